@@ -1,0 +1,42 @@
+// Times, lengths of time and temperatures, as the input files and the report write them.
+import time
+import ./lines { Line }
+
+pub type Degrees = Decimal(2)
+
+// No liquid in a cellar is outside this range, and a slip such as 720C mustn't count as hot.
+pub type Celsius = Degrees where -20 <= it <= 150
+
+pub fn read_celsius(line: Line, word: Str) -> Celsius {
+  parse_celsius(word)
+    else fail line.mistake("expected a temperature from -20C to 150C, but found '{word}'")
+}
+
+fn parse_celsius(word: Str) -> Celsius? { Celsius.of(try Degrees.read(try word.strip_suffix("C"))) }
+
+pub fn celsius_text(celsius: Celsius) -> Text { "{celsius.text().without_trailing_zeros()}C" }
+
+// Reads a positive, whole number of seconds.
+pub fn read_duration(line: Line, word: Str) -> Duration {
+  if time.parse_duration(word) is some(length)
+      and length > 0s
+      and length.micros() % 1_000_000 == 0 {
+    return length
+  }
+
+  fail line.mistake("expected a length of time such as 90s, 20m or 1h30m, but found '{word}'")
+}
+
+pub fn duration_text(length: Duration) -> Text {
+  seconds = length.seconds()
+  var text = ""
+  if seconds >= 3600 { text.add("{seconds / 3600}h") }
+  if seconds / 60 % 60 > 0 { text.add("{seconds / 60 % 60}m") }
+  if seconds % 60 > 0 or seconds == 0 { text.add("{seconds % 60}s") }
+  text
+}
+
+expect [0s, 90s, 20m, 1h + 5s, 50h].map(duration_text) == ["0s", "1m30s", "20m", "1h5s", "50h"]
+expect parse_celsius("72.50C").map(celsius_text) == "72.5C"
+expect parse_celsius("70C").map(celsius_text) == "70C"
+expect parse_celsius(each("72", "160F", "720C", "-21C", "C")) is none
