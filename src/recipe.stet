@@ -19,7 +19,9 @@ pub data Recipe {
   pause: Duration,  // The longest break within one wash or one transfer.
 }
 
-pub fn read_liquid(liquids: [Liquid], line: Line, name: Str) -> Liquid {
+pub fn Recipe.liquid(self, line: Line, name: Str) -> Liquid { read_liquid(@liquids, line, name) }
+
+fn read_liquid(liquids: [Liquid], line: Line, name: Str) -> Liquid {
   liquids.first_where(liquid => liquid.name == name)
     else fail line.mistake("the recipe has no liquid named '{name}'")
 }

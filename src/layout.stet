@@ -1,0 +1,115 @@
+// The pipe layout: places, and the parts that join them.
+import ./lines { Line, Mistake }
+import ./recipe { Liquid, Recipe }
+
+pub type PlaceId = index of Layout.places
+pub type PartId = index of Layout.parts
+
+pub type PlaceKind =
+  | junction
+  | port                // A junction that takes a hose, and is capped when it has none.
+  | tank(List<Liquid>)  // It holds these when the log begins.
+  | drain
+
+pub data Place { name: Text, kind: PlaceKind, fixed_parts: List<PartId> }
+
+// A route starts or ends at a vessel, and never passes through one.
+pub fn Place.is_vessel(self) -> Bool { @kind is :tank(_) | :drain }
+
+pub type PartKind = pipe | hose | pump | valve
+
+// The order matters only for a pump.
+pub data Ends { from: PlaceId, to: PlaceId }
+
+// A hose has no ends here, since the log says where it's connected.
+pub data Part { name: Text, kind: PartKind, ends: Ends? }
+
+// A section is a part that has a history, and has to be washed.
+pub fn Part.is_section(self) -> Bool { @kind is not :valve }
+
+pub type Layout {
+  pub readonly places: List<Place> = [],
+  pub readonly parts: List<Part> = [],
+  place_ids: Map<Text, PlaceId> = Map(),
+  part_ids: Map<Text, PartId> = Map(),
+}
+
+pub fn Layout.find_place(self, name: Str) -> PlaceId? { try @place_ids.get(name) }
+
+pub fn Layout.find_part(self, name: Str) -> PartId? { try @part_ids.get(name) }
+
+const forms = "expected 'tank NAME LIQUID', 'tank NAME empty', 'drain NAME', 'port NAME...', "
+  + "'hose NAME...', 'pipe NAME END END', 'valve NAME END END' or 'pump NAME FROM TO'"
+
+pub fn parse(text: Str, recipe: Recipe) -> Layout {
+  var layout = Layout {}
+  statements = lines.split(text)
+  for line in statements {
+    match line.words {
+      ["tank", name, "empty"] => layout.declare(line, name, :tank([]))
+      ["tank", name, liquid] => layout.declare(line, name, :tank([recipe.liquid(line, liquid)]))
+      ["drain", name] => layout.declare(line, name, :drain)
+      ["port", _, ..] => for name in line.words[1..] { layout.declare(line, name, :port) }
+      ["hose", _, ..] => for name in line.words[1..] {
+        _ = layout.add_part(line, name, :hose, none)
+      }
+      ["pipe", name, from, to] => layout.add_fixed_part(line, name, :pipe, from, to)
+      ["valve", name, from, to] => layout.add_fixed_part(line, name, :valve, from, to)
+      ["pump", name, from, to] => layout.add_fixed_part(line, name, :pump, from, to)
+      else => fail line.mistake(forms)
+    }
+  }
+
+  layout.refuse_loose_ends(statements)
+  layout
+}
+
+// A place is a junction unless some line, earlier or later, says that it's something else.
+fn Layout.mention(edit self, name: Str) -> PlaceId {
+  if @find_place(name) is some(id) { return id }
+  @places.push(Place { name, kind: :junction, fixed_parts: [] })
+  id = PlaceId.at(@places, @places.size - 1)
+  @place_ids[name] = id
+  id
+}
+
+fn Layout.declare(edit self, line: Line, name: Str, take kind: PlaceKind) {
+  id = @mention(name)
+  if @places[id].kind is not :junction {
+    fail line.mistake("there's already a tank, drain or port named '{name}'")
+  }
+
+  @places[id].kind = kind
+}
+
+fn Layout.add_part(edit self, line: Line, name: Str, kind: PartKind, ends: Ends?) -> PartId {
+  if @part_ids.has(name) {
+    fail line.mistake("there's already a pipe, hose, pump or valve named '{name}'")
+  }
+
+  @parts.push(Part { name, kind, ends })
+  id = PartId.at(@parts, @parts.size - 1)
+  @part_ids[name] = id
+  id
+}
+
+fn Layout.add_fixed_part(edit self, line: Line, name: Str, kind: PartKind, from: Str, to: Str) {
+  if from == to { fail line.mistake("both ends of '{name}' are at '{from}'") }
+  ends = Ends { from: @mention(from), to: @mention(to) }
+  id = @add_part(line, name, kind, ends)
+  @places[ends.from].fixed_parts.push(id)
+  @places[ends.to].fixed_parts.push(id)
+}
+
+// A junction that joins nothing is most likely a misspelled name, which would hide a real route.
+fn Layout.refuse_loose_ends(self, statements: [Line]) {
+  for line in statements {
+    ["pipe" | "valve" | "pump", _, from, to] = line.words else continue
+    for name in [from, to] {
+      place = @places[@find_place(name) else panic("every end was added as a place")]
+      if place.kind is :junction and place.fixed_parts.size == 1 {
+        fail line.mistake("nothing else joins '{name}': if it's a capped end, add 'port {name}'")
+      }
+    }
+  }
+}
