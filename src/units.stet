@@ -36,6 +36,17 @@ pub fn duration_text(length: Duration) -> Text {
   text
 }
 
+// The log keeps to one clock, so its times are treated as UTC and printed as they were written.
+pub fn read_moment(line: Line, date: Str, time_of_day: Str) -> Moment {
+  day = time.Date.parse(date)
+    else fail line.mistake("expected a date such as 2027-01-04, but found '{date}'")
+  if time.TimeOfDay.parse(time_of_day) is some(clock) and not time_of_day.has('.') {
+    return day.at(clock)
+  }
+
+  fail line.mistake("expected a time such as 06:30 or 06:30:15, but found '{time_of_day}'")
+}
+
 expect [0s, 90s, 20m, 1h + 5s, 50h].map(duration_text) == ["0s", "1m30s", "20m", "1h5s", "50h"]
 expect parse_celsius("72.50C").map(celsius_text) == "72.5C"
 expect parse_celsius("70C").map(celsius_text) == "70C"
