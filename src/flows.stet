@@ -1,0 +1,98 @@
+// Works out where liquid goes while the cellar stands as it does.
+//
+// Each circuit is solved twice. With its unknown valves open, it shows all that the liquid may have
+// reached. With them closed, it shows what the liquid certainly flowed through.
+import ./cellar { Cellar }
+import ./circuit { Circuit, Motion, Mouth }
+import ./layout { PartId, PlaceId }
+import ./recipe { Liquid }
+
+// How a liquid met a section, from least to most.
+pub type Reach =
+  | dead_end  // It could get in, but there was no way through.
+  | maybe     // The log doesn't show whether it flowed through.
+  | through
+
+pub data Reached { section: PartId, reach: Reach }
+
+// A tank or drain at one end of a flow. It's in doubt if that depends on an unknown valve.
+pub data Terminal { vessel: PlaceId, is_in_doubt: Bool }
+
+// Why a running pump can't have moved liquid from one vessel to another.
+pub type Trouble = no_source | no_way_out | no_route | short_circuit
+
+pub data Flow {
+  pumps: List<PartId>,
+  sources: List<Terminal>,
+  destinations: List<Terminal>,
+  liquids: List<Liquid>,    // All that the sources hold.
+  sections: List<Reached>,  // In order from the sources. It's empty if there's no liquid.
+  unknown_valves: List<PartId>,
+  trouble: Trouble?,
+}
+
+pub fn Flow.has_beer(self) -> Bool { @liquids.any(liquid => liquid.kind is :beer) }
+
+// Returns a flow for each set of running pumps that may be joined. No section is in two of them.
+pub fn trace(cellar: Cellar) -> List<Flow> {
+  var flows = List<Flow>()
+  for pump in cellar.running {
+    if not flows.any(flow => flow.pumps.has(pump)) {
+      flows.push(solve(cellar, circuit.around(cellar, pump)))
+    }
+  }
+
+  flows
+}
+
+fn solve(cellar: Cellar, circuit: Circuit) -> Flow {
+  possible = circuit.motion()
+  has_doubt = circuit.links.any(link => link.is_in_doubt)
+  certain = if has_doubt { circuit.without_doubt().motion() } else { possible }
+  sources = terminals(possible.sources, certain.sources)
+  var liquids = List<Liquid>()
+  for source in sources {
+    for liquid in cellar.contents[source.vessel] { _ = liquids.push_unique(liquid) }
+  }
+
+  links = circuit.links_from(possible.sources)
+  wetted = links.filter(link => cellar.layout.parts[link.part].is_section() and liquids.size > 0)
+  Flow {
+    pumps: links.filter(link => link.is_pump).map(link => link.part),
+    sources,
+    destinations: terminals(possible.destinations, certain.destinations),
+    liquids,
+    sections: wetted.map(link => {
+      Reached { section: link.part, reach: reach_of(link.part, possible, certain) }
+    }),
+    unknown_valves: links.filter(link => link.is_in_doubt).map(link => link.part),
+    trouble: trouble_of(possible),
+  }
+}
+
+// Opening a valve never takes a part off a route, but it can let a pump churn its own liquid.
+fn reach_of(part: PartId, possible: Motion, certain: Motion) -> Reach {
+  if certain.carrying.has(part) and certain.is_complete and not possible.is_short_circuit {
+    :through
+  } else if possible.carrying.has(part) {
+    :maybe
+  } else {
+    :dead_end
+  }
+}
+
+fn trouble_of(possible: Motion) -> Trouble? {
+  if possible.sources.is_empty() { return :no_source }
+  if possible.destinations.is_empty() { return :no_way_out }
+  if not possible.is_complete { return :no_route }
+  if possible.is_short_circuit { :short_circuit } else { none }
+}
+
+// Lists each vessel once, in the layout's order.
+fn terminals(possible: [Mouth], certain: [Mouth]) -> List<Terminal> {
+  var vessels = possible.map(mouth => mouth.vessel).sorted_by(vessel => Int(vessel))
+  vessels.dedup()
+  vessels.map(vessel => {
+    Terminal { vessel, is_in_doubt: not certain.any(mouth => mouth.vessel == vessel) }
+  })
+}

@@ -1,0 +1,99 @@
+import ./events
+import ./layout as layouts
+import ./recipe as recipes
+
+const recipe_text = "rinse water\nstep rinse water 5m\nhold 1h\npause 1m"
+
+// Describes each flow after these events. ? marks a doubt, and brackets a dead end.
+fn flows_after(layout_text: Str, actions: [Str]) -> List<Text> {
+  recipe = recipes.parse(recipe_text)
+  layout = layouts.parse("tank mains water\ntank FV beer\ndrain floor\n{layout_text}", recipe)
+  log = actions.map(action => "2027-01-04 06:00 {action}").join("\n")
+  var cellar = Cellar.new(layout)
+  for event in events.parse(log, layout, recipe) { cellar.apply(event) }
+  trace(cellar).map(flow => {
+    sections = flow.sections.map(reached => {
+      name = layout.parts[reached.section].name
+      match reached.reach {
+        :through => "{name}"
+        :maybe => "{name}?"
+        :dead_end => "[{name}]"
+      }
+    })
+
+    var words = names(layout, flow.sources) + sections + names(layout, flow.destinations)
+    if flow.trouble is some(trouble) { words.push("!{trouble.name}") }
+    words.join(" ")
+  })
+}
+
+fn names(layout: layouts.Layout, ends: [Terminal]) -> List<Text> {
+  ends.map(end => layout.places[end.vessel].name + (if end.is_in_doubt { "?" } else { "" }))
+}
+
+const tee = """
+  valve W mains a
+  valve B FV a
+  pump P a b
+  pipe main b c
+  valve D c floor
+  pipe branch c d
+  valve E d floor
+  """
+
+test "a branch is a dead end until its far end is known to be open" {
+  expect flows_after(tee, ["open W D", "close B E"]) == []
+  expect flows_after(tee, ["open W D", "close B E", "start P"]) == ["mains P main [branch] floor"]
+  expect flows_after(tee, ["open W D", "close B", "start P"]) == ["mains P main branch? floor"]
+  expect flows_after(tee, ["open W D E", "close B", "start P"]) == ["mains P main branch floor"]
+}
+
+test "an unknown valve at either end puts the whole route in doubt" {
+  expect flows_after(tee, ["open D", "close B E", "start P"]) == ["mains? P? main? [branch] floor"]
+  expect flows_after(tee, ["open W", "close B E", "start P"]) == ["mains P? main? [branch] floor?"]
+}
+
+test "an unknown valve may let in a second liquid" {
+  expect flows_after(tee, ["open W D", "close E", "start P"]) == ["mains FV? P main [branch] floor"]
+}
+
+test "a pump with nothing to draw, or no way out, is in trouble" {
+  expect flows_after(tee, ["open D", "close W B E", "start P"]) == ["floor !no_source"]
+  expect flows_after(tee, ["open W D", "close B E", "empty mains", "start P"])
+    == ["floor !no_source"]
+  expect flows_after(tee, ["open W", "close B D E", "start P"])
+    == ["mains P? [main] [branch] !no_way_out"]
+}
+
+test "a bypass that may be open lets the pump churn, so nothing is certain" {
+  bypassed = "pump P a b\npipe in mains a\npipe out b floor\nvalve X a b"
+  expect flows_after(bypassed, ["close X", "start P"]) == ["mains in P out floor"]
+  expect flows_after(bypassed, ["start P"]) == ["mains in? P? out? mains? floor !short_circuit"]
+}
+
+test "pumps in series make one flow, and a stopped pump blocks it" {
+  series = "pump P mains a\npipe one a b\npump Q b c\npipe two c floor"
+  expect flows_after(series, ["start Q P"]) == ["mains P one Q two floor"]
+  expect flows_after(series, ["start P"]) == ["mains P? [one] !no_way_out"]
+}
+
+test "a pump with no feed of its own can't vouch for its outlet" {
+  pair = "port dry\npump P mains a\npump Q dry b\npipe leg b a\npipe out a floor"
+  expect flows_after(pair, ["start P Q"]) == ["mains P? out? leg? Q? floor !no_route"]
+}
+
+test "two flows into one drain stay apart" {
+  both = "pump P mains a\npipe one a floor\npump Q FV b\npipe two b floor"
+  expect flows_after(both, ["start P Q"]) == ["mains P one floor", "FV Q two floor"]
+}
+
+test "liquid can go round through a tank" {
+  expect flows_after("pump P mains a\npipe loop a mains", ["start P"]) == ["mains P loop mains"]
+}
+
+test "hoses make a route only while they're connected" {
+  portable = "port in out link\npump P in out\nhose H I J"
+  hooked_up = ["connect H FV in", "connect I link out", "connect J link floor", "start P"]
+  expect flows_after(portable, hooked_up) == ["FV H P I J floor"]
+  expect flows_after(portable, hooked_up + ["disconnect J"]) == ["FV H? P? [I] !no_way_out"]
+}
