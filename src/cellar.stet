@@ -48,6 +48,21 @@ pub fn Cellar.ends_of(self, part: PartId) -> Ends {
 
 pub fn Cellar.parts_joining(self, place: PlaceId) -> [PartId] { @parts_at[place] }
 
+// Whether a vessel's contents change when this liquid is pumped in. Pumping only ever spoils them:
+// it takes a `fill` line to make a tank a source of cleaning liquid.
+pub fn Cellar.would_keep(self, vessel: PlaceId, liquid: Liquid) -> Bool {
+  if @layout.places[vessel].kind is :drain or @contents[vessel].has(liquid) { return false }
+  match liquid.kind {
+    :beer => true
+    :chemical(_) => not @contents[vessel].is_empty()
+    :rinse => false
+  }
+}
+
+pub fn Cellar.receive(edit self, tank: PlaceId, take liquid: Liquid) {
+  @contents[tank].push(liquid)
+}
+
 // Fails if the event can't have happened, which means that the log has lost an earlier one.
 pub fn Cellar.apply(edit self, event: Event) {
   match event.action {

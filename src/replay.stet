@@ -1,0 +1,102 @@
+// Plays the log forward, and cuts it into runs: stretches of time in which a flow didn't change.
+import ./cellar { Cellar }
+import ./events { Event }
+import ./flows { Flow, Terminal, Trouble }
+import ./layout { Layout, PartId }
+import ./recipe { Liquid }
+import ./units { Celsius }
+
+pub data Reading { at: Moment, celsius: Celsius }
+
+// Lines with the same time are played one by one, so a run may take no time. It still wets pipes.
+pub data Run { flow: Flow, line: Int, from: Moment, to: Moment, readings: List<Reading> }
+
+// Something that a person should look into, apart from the state of the pipes.
+pub type Problem =
+  | pumping(List<PartId>, Trouble, Duration)
+  | spill(Liquid, Terminal, held: List<Liquid>)
+  | idle_reading(PartId)
+  | never_stopped(PartId)
+
+pub data Warning { line: Int, at: Moment, problem: Problem }
+
+// Both lists are in order of time. `end` is the time of the last event.
+pub data Replay { runs: List<Run> = [], warnings: List<Warning> = [], end: Moment? = none }
+
+pub fn play(layout: Layout, log: [Event]) -> Replay {
+  var replay = Replay {}
+  var cellar = Cellar.new(layout)
+  var current = List<Int>()  // The runs that were going when the event came.
+  for index, event in log {
+    cellar.apply(event)
+    if event.action is :reading(pump, celsius) { replay.add_reading(current, event, pump, celsius) }
+    until = log.get(index + 1)?.at else event.at
+    var next = List<Int>()
+    for flow in take replay.settle(edit cellar, event) {
+      run = current.first_where(run => replay.runs[run].flow == flow) else replay.start(flow, event)
+      replay.runs[run].to = until
+      next.push(run)
+    }
+
+    current = next
+  }
+
+  if log.last() is some(last) {
+    replay.end = last.at
+    for pump in cellar.running { replay.warn(last, :never_stopped(pump)) }
+  }
+
+  replay.warn_of_troubled_runs()
+  replay
+}
+
+fn Replay.start(edit self, take flow: Flow, event: Event) -> Int {
+  @runs.push(Run { flow, line: event.line, from: event.at, to: event.at, readings: [] })
+  @runs.size - 1
+}
+
+fn Replay.add_reading(edit self, current: [Int], event: Event, pump: PartId, celsius: Celsius) {
+  match current.first_where(run => @runs[run].flow.pumps.has(pump)) {
+    some(run) => @runs[run].readings.push(Reading { at: event.at, celsius })
+    none => @warn(event, :idle_reading(pump))
+  }
+}
+
+// Returns the flows, once each tank holds what they bring it. Another flow may draw on that tank,
+// so this goes round until nothing new arrives.
+fn Replay.settle(edit self, edit cellar: Cellar, event: Event) -> List<Flow> {
+  loop {
+    traced = flows.trace(cellar)
+    var is_settled = true
+    for flow in traced {
+      for destination in flow.destinations {
+        for liquid in flow.liquids {
+          if not cellar.would_keep(destination.vessel, liquid) { continue }
+          held = cellar.contents[destination.vessel]
+          if not held.is_empty() { @warn(event, :spill(liquid, destination, held)) }
+          cellar.receive(destination.vessel, liquid)
+          is_settled = false
+        }
+      }
+    }
+
+    if is_settled { return traced }
+  }
+}
+
+// A run that takes no time is only the moment between two lines, such as closing one valve and
+// opening the next.
+fn Replay.warn_of_troubled_runs(edit self) {
+  for run in @runs {
+    if run.flow.trouble is some(trouble) and run.from < run.to {
+      problem = Problem.pumping(run.flow.pumps, trouble, run.to - run.from)
+      @warnings.push(Warning { line: run.line, at: run.from, problem })
+    }
+  }
+
+  @warnings.sort_by(warning => warning.line)
+}
+
+fn Replay.warn(edit self, event: Event, take problem: Problem) {
+  @warnings.push(Warning { line: event.line, at: event.at, problem })
+}

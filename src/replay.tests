@@ -1,0 +1,60 @@
+import ./layout as layouts
+import ./recipe as recipes
+import ./small_cellar
+
+fn played(text: Str, more_layout: Str = "") -> Replay {
+  recipe = recipes.parse(small_cellar.recipe_text)
+  layout = layouts.parse("{small_cellar.layout_text}\n{more_layout}", recipe)
+  play(layout, events.parse(small_cellar.log_of(text), layout, recipe))
+}
+
+fn Replay.summary(self) -> List<Text> {
+  @runs.map(run => {
+    liquids = run.flow.liquids.map(liquid => liquid.name).join("+")
+    "{liquids} {units.duration_text(run.to - run.from)}"
+  })
+}
+
+test "a run lasts until its own flow changes" {
+  replay = played("""
+    06:00 open W D; start P
+    06:02 open E; temp P 12C
+    06:05 open C; close W
+    06:25 stop P
+    """)
+  expect replay.summary() == ["water 5m", "water+caustic 0s", "caustic 20m"]
+  expect replay.runs.map(run => run.readings.size) == [1, 0, 0]
+  expect replay.warnings == []
+}
+
+test "a pump that ran against closed valves is reported, unless that took no time" {
+  expect played("06:00 start P; open W; open D\n06:05 stop P").warnings == []
+  expect played("06:00 open W; start P\n06:05 stop P").warnings
+    is [Warning { line: 3, problem: :pumping(_, :no_way_out, _), .. }]
+}
+
+test "a reading from a stopped pump, and a pump that's never stopped, are reported" {
+  expect played("06:00 temp P 80C; open W D; start P").warnings.map(warning => warning.problem)
+    is [:idle_reading(_), :never_stopped(_)]
+}
+
+test "beer stays in a tank, even one that's being drawn on, until the log says otherwise" {
+  replay = played(
+    """
+      06:00 fill BBT water; start Q
+      06:01 open 1 T; start P
+      06:02 stop P
+      06:04 fill BBT water
+      06:08 stop Q
+      """,
+    "pump Q BBT floor",
+  )
+  expect replay.summary() == ["water 1m", "water+beer 3m", "beer 1m", "water 4m"]
+  expect replay.warnings is [Warning { problem: :spill(_, _, _), .. }]
+}
+
+test "a chemical spoils a tank that holds something, but an empty tank stays empty" {
+  expect played("06:00 open C T; start P\n06:01 stop P").warnings == []
+  expect played("06:00 fill BBT beer; open C D; unknown T; start P\n06:01 stop P").warnings
+    is [Warning { problem: :spill(_, Terminal { is_in_doubt: true, .. }, _), .. }]
+}
