@@ -11,6 +11,7 @@ pub type Cellar {
   ends: SideTable<PartId, Ends?>,
   parts_at: SideTable<PlaceId, List<PartId>>,
   pub readonly contents: SideTable<PlaceId, List<Liquid>>,
+  pub readonly fills: SideTable<PlaceId, Int>,  // How many times the log has filled or emptied it.
 }
 
 // Until the log says otherwise, valves are unknown, hoses are off and pumps are stopped.
@@ -21,6 +22,7 @@ pub fn Cellar.new(layout: Layout) -> Cellar {
     ends: SideTable<PartId, Ends?>.filled(layout.parts, none),
     parts_at: SideTable<PlaceId, List<PartId>>.filled(layout.places, []),
     contents: SideTable<PlaceId, List<Liquid>>.filled(layout.places, []),
+    fills: SideTable<PlaceId, Int>.filled(layout.places, 0),
   }
 
   for id: PartId, part in layout.parts { cellar.ends[id] = part.ends }
@@ -79,7 +81,10 @@ pub fn Cellar.apply(edit self, event: Event) {
       ends = @ends[hose].take() else fail @impossible(event, hose, "isn't connected")
       for place in [ends.from, ends.to] { @parts_at[place].retain(part => part != hose) }
     }
-    :fill(tank, liquids) => @contents[tank] = liquids
+    :fill(tank, liquids) => {
+      @contents[tank] = liquids
+      @fills[tank] += 1
+    }
     :reading(_, _) => {}
   }
 }

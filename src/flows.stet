@@ -18,6 +18,9 @@ pub data Reached { section: PartId, reach: Reach }
 // A tank or drain at one end of a flow. It's in doubt if that depends on an unknown valve.
 pub data Terminal { vessel: PlaceId, is_in_doubt: Bool }
 
+// The beer in one tank. Each time that the log fills the tank, it's a different batch.
+pub data Batch { tank: Terminal, fills: Int }
+
 // Why a running pump can't have moved liquid from one vessel to another.
 pub type Trouble = no_source | no_way_out | no_route | short_circuit
 
@@ -26,12 +29,11 @@ pub data Flow {
   sources: List<Terminal>,
   destinations: List<Terminal>,
   liquids: List<Liquid>,    // All that the sources hold.
+  batches: List<Batch>,     // The beer among that.
   sections: List<Reached>,  // In order from the sources. It's empty if there's no liquid.
   unknown_valves: List<PartId>,
   trouble: Trouble?,
 }
-
-pub fn Flow.has_beer(self) -> Bool { @liquids.any(liquid => liquid.kind is :beer) }
 
 // Returns a flow for each set of running pumps that may be joined. No section is in two of them.
 pub fn trace(cellar: Cellar) -> List<Flow> {
@@ -50,9 +52,14 @@ fn solve(cellar: Cellar, circuit: Circuit) -> Flow {
   has_doubt = circuit.links.any(link => link.is_in_doubt)
   certain = if has_doubt { circuit.without_doubt().motion() } else { possible }
   sources = terminals(possible.sources, certain.sources)
-  var liquids = List<Liquid>()
+  var liquids = List<Liquid>(), batches = List<Batch>()
   for source in sources {
-    for liquid in cellar.contents[source.vessel] { _ = liquids.push_unique(liquid) }
+    for liquid in cellar.contents[source.vessel] {
+      _ = liquids.push_unique(liquid)
+      if liquid.kind is :beer {
+        batches.push(Batch { tank: source, fills: cellar.fills[source.vessel] })
+      }
+    }
   }
 
   links = circuit.links_from(possible.sources)
@@ -62,6 +69,7 @@ fn solve(cellar: Cellar, circuit: Circuit) -> Flow {
     sources,
     destinations: terminals(possible.destinations, certain.destinations),
     liquids,
+    batches,
     sections: wetted.map(link => {
       Reached { section: link.part, reach: reach_of(link.part, possible, certain) }
     }),

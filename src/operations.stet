@@ -1,0 +1,90 @@
+// Groups runs into beer transfers and cleaning cycles.
+import ./flows { Batch, Flow }
+import ./layout { PartId }
+import ./recipe { Recipe }
+import ./replay { Run }
+
+pub type Kind = transfer | cycle
+
+// Transfers and cycles are each numbered from 1. `runs` has positions in the replay's list.
+pub data Operation { kind: Kind, number: Int, from: Moment, to: Moment, runs: List<Int> }
+
+pub data Grouping {
+  operations: List<Operation>,  // In order of their start.
+  operation_of: List<Int?>,     // For each run. It's none if the run moved no liquid.
+}
+
+// How far a cycle has got, going by its liquids alone. This only decides where a cycle ends.
+type Progress { steps_begun: Size = 0, sections: Set<PartId> = Set() }
+
+type Grouper {
+  recipe: read Recipe,
+  operations: List<Operation> = [],
+  transfer_count: Int = 0,
+  latest_transfer: Map<List<Batch>, Int> = Map(),
+  latest_through: Map<PartId, Int> = Map(),  // The last operation that may have used each section.
+  cycles: Map<Int, Progress> = Map(),
+}
+
+pub fn group(runs: [Run], recipe: Recipe) -> Grouping {
+  var grouper = Grouper { recipe }
+  var operation_of = List<Int?>()
+  for index, run in runs {
+    operation_of.push(if run.flow.liquids.is_empty() { none } else { grouper.add(index, run) })
+  }
+
+  Grouping { operations: take grouper.operations, operation_of }
+}
+
+fn Grouper.add(edit self, index: Int, run: Run) -> Int {
+  id = if run.flow.batches.is_empty() { @cycle_for(run) } else { @transfer_for(run) }
+  @operations[id].runs.push(index)
+  @operations[id].to = max(@operations[id].to, run.to)
+  for section in used_by(run.flow) { @latest_through[section] = id }
+  id
+}
+
+// A transfer goes on for as long as the same beer does. Beer that's in doubt isn't the same as beer
+// that's certain, so an unknown valve can't make two transfers pass for one.
+fn Grouper.transfer_for(edit self, run: Run) -> Int {
+  if @latest_transfer.get(run.flow.batches) is some(id) and @is_recent(id, run) { return id }
+  @transfer_count += 1
+  id = @begin(:transfer, @transfer_count, run)
+  @latest_transfer[run.flow.batches] = id
+  id
+}
+
+fn Grouper.cycle_for(edit self, run: Run) -> Int {
+  earlier = used_by(run.flow).filter_map(section => try @latest_through.get(section))
+  id = earlier.filter(id => @continues_cycle(id, run)).max()
+    else @begin(:cycle, @cycles.size + 1, run)
+  steps = @recipe.steps
+  edit progress = @cycles.get_or_insert(id, Progress {})
+  progress.sections.extend(used_by(run.flow))
+  while steps.get(progress.steps_begun) is some(step) and run.flow.liquids == [step.liquid] {
+    progress.steps_begun += 1
+  }
+
+  id
+}
+
+// Once a cycle has come to its last step, liquid sent anywhere new is the start of another.
+fn Grouper.continues_cycle(self, id: Int, run: Run) -> Bool {
+  progress = @cycles.get(id) else return false
+  has_steps_left = progress.steps_begun < @recipe.steps.size
+  @is_recent(id, run)
+    and (has_steps_left or used_by(run.flow).all(section => progress.sections.has(section)))
+}
+
+fn Grouper.is_recent(self, id: Int, run: Run) -> Bool {
+  run.from - @operations[id].to <= @recipe.pause
+}
+
+fn Grouper.begin(edit self, kind: Kind, number: Int, run: Run) -> Int {
+  @operations.push(Operation { kind, number, from: run.from, to: run.to, runs: [] })
+  @operations.size - 1
+}
+
+fn used_by(flow: Flow) -> List<PartId> {
+  flow.sections.filter(reached => reached.reach is not :dead_end).map(reached => reached.section)
+}

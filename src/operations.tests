@@ -1,0 +1,62 @@
+import ./events
+import ./layout as layouts
+import ./recipe as recipes
+import ./small_cellar
+import ./units
+
+fn grouped(text: Str, more_layout: Str = "") -> List<Text> {
+  recipe = recipes.parse(small_cellar.recipe_text)
+  layout = layouts.parse("{small_cellar.layout_text}\n{more_layout}", recipe)
+  runs = replay.play(layout, events.parse(small_cellar.log_of(text), layout, recipe)).runs
+  group(runs, recipe).operations.map(operation => {
+    "{operation.kind.name} {operation.number} {units.duration_text(operation.to - operation.from)}"
+  })
+}
+
+const wash = """
+  06:00 open W D; start P
+  06:05 open C; close W
+  06:25 open W; close C
+  """
+
+test "the steps of a wash make one cycle" {
+  expect grouped("{wash}\n06:30 stop P") == ["cycle 1 30m"]
+}
+
+test "washing a new route straight afterwards is another cycle" {
+  expect grouped("{wash}\n06:30 open X E; close D\n06:40 stop P") == ["cycle 1 30m", "cycle 2 10m"]
+}
+
+test "a cycle ends at a long break, or when beer comes through" {
+  rinse = "06:00 open W D; start P\n06:05 stop P"
+  expect grouped("{rinse}\n06:35 start P\n06:40 stop P") == ["cycle 1 40m"]
+  expect grouped("{rinse}\n06:36 start P\n06:40 stop P") == ["cycle 1 5m", "cycle 2 4m"]
+  expect grouped("{rinse}\n06:06 open 1; start P\n06:07 close 1\n06:09 stop P")
+    == ["cycle 1 5m", "transfer 1 1m", "cycle 2 2m"]
+}
+
+test "washes at the same time on separate routes are separate cycles" {
+  expect grouped("06:00 open W D; start P Q\n06:05 stop P Q", "pump Q mains floor")
+    == ["cycle 1 5m", "cycle 2 5m"]
+}
+
+test "a transfer outlasts a pause and a change of destination" {
+  expect grouped(
+    "06:00 open 1 T; start P\n06:10 stop P\n06:40 close T; open D; start P\n06:50 stop P"
+  ) == ["transfer 1 50m"]
+}
+
+test "a long break, another tank, a refill or a doubt begins another transfer" {
+  second = each(
+    "06:41 start P",
+    "06:11 close 1; open 2; start P",
+    "06:11 fill FV1 beer; start P",
+    "06:11 unknown 1; start P",
+  )
+  expect grouped("06:00 open 1 T; start P\n06:10 stop P\n{second}; stop P")
+    == ["transfer 1 10m", "transfer 2 0s"]
+}
+
+test "a pump that moved nothing is in no operation" {
+  expect grouped("06:00 start P\n06:10 stop P") == []
+}
