@@ -55,7 +55,7 @@ fn solve(cellar: Cellar, circuit: Circuit) -> Flow {
   var liquids = List<Liquid>(), batches = List<Batch>()
   for source in sources {
     for liquid in cellar.contents[source.vessel] {
-      _ = liquids.push_unique(liquid)
+      liquids.push_unique(liquid)
       if liquid.kind is :beer {
         batches.push(Batch { tank: source, fills: cellar.fills[source.vessel] })
       }

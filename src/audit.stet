@@ -1,0 +1,154 @@
+// Gives every section its history, and flags the transfers that put beer at risk.
+import ./contacts { Contact }
+import ./events { Event }
+import ./flows { Reach }
+import ./hygiene { Fault, Hygiene }
+import ./layout { Layout, PartId }
+import ./operations { Grouping, Operation }
+import ./recipe { Liquid, Recipe }
+import ./replay { Run, Warning }
+
+// The step that a wash didn't finish, as a position in the recipe, and the time that it did get.
+pub data Stall { step: Size, time: Duration }
+
+// How a section stood at some time.
+pub data Condition {
+  faults: List<Fault>,
+  washed_at: Moment?,
+  last_transfer: Int?,  // A position in the list of operations.
+  stall: Stall?,        // It's about the latest wash since that transfer.
+}
+
+// An unbroken part that a section played in one operation.
+pub data Visit {
+  section: PartId,
+  operation: Int,
+  from: Moment,
+  to: Moment,
+  reach: Reach,  // The most that it was reached.
+  was_flushed: Bool,
+  condition: Condition,  // As a transfer found it, or as a cycle left it.
+}
+
+pub data History { section: PartId, visits: List<Visit>, condition: Condition }
+
+pub type Hazard =
+  | unclean(Visit)
+  | mixed(Liquid)  // A chemical was, or may have been, pumped along with the beer.
+
+pub data Flag { transfer: Int, hazard: Hazard }
+
+pub data Audit {
+  runs: List<Run>,
+  operations: List<Operation>,
+  histories: List<History>,  // In the layout's order, with each condition as the log ends.
+  flags: List<Flag>,
+  warnings: List<Warning>,
+}
+
+pub fn Audit.is_all_clear(self) -> Bool { @flags.is_empty() and @warnings.is_empty() }
+
+pub fn of_log(layout: Layout, recipe: Recipe, log: [Event]) -> Audit {
+  replay.Replay { runs, warnings, end } = take replay.play(layout, log)
+  grouping = operations.group(runs, recipe)
+  timelines = contacts.of_parts(layout, runs)
+  var histories = List<History>()
+  for section: PartId, part in layout.parts {
+    if not part.is_section() { continue }
+    var tracker = Tracker { section, runs, grouping, hygiene: Hygiene.new(recipe) }
+    var visits = List<Visit>()
+    for stretch in timelines[section].contacts.chunks_by(
+      contact => grouping.operation_of[contact.run]
+    ) {
+      visits.push(tracker.visit(stretch))
+    }
+
+    // With an empty log nothing has been washed, so any time gives the same condition.
+    histories.push(History {
+      section,
+      visits,
+      condition: tracker.condition(end else Moment.epoch()),
+    })
+  }
+
+  flags = find_flags(runs, grouping.operations, histories)
+  Audit { runs, operations: grouping.operations, histories, flags, warnings }
+}
+
+// Follows one section through the log.
+type Tracker {
+  section: PartId,
+  runs: [Run],
+  grouping: read Grouping,
+  hygiene: Hygiene,
+  last_transfer: Int? = none,
+  is_wash_begun: Bool = false,  // Since the last transfer.
+}
+
+// A transfer is judged by what came before it, so that its own beer isn't held against it.
+fn Tracker.visit(edit self, stretch: [Contact]) -> Visit {
+  first = stretch[0]
+  to = stretch[stretch.size - 1].to
+  operation = @grouping.operation_of[first.run] else panic("a run with liquid is in an operation")
+  found = @condition(arrival(stretch))
+  var was_flushed = false
+  var reach = first.reach
+  for contact in stretch {
+    if Int(contact.reach) > Int(reach) { reach = contact.reach }
+    liquids = @runs[contact.run].flow.liquids
+    if contact.as_flush(liquids) is some(flush) {
+      @hygiene.flush(flush)
+      was_flushed = true
+    } else {
+      for liquid in liquids { @hygiene.wet(liquid) }
+    }
+  }
+
+  is_transfer = @grouping.operations[operation].kind is :transfer
+  if is_transfer { @last_transfer = operation }
+  @is_wash_begun = not is_transfer and (@is_wash_begun or was_flushed)
+  condition = if is_transfer { found } else { @condition(to) }
+  Visit { section: @section, operation, from: first.from, to, reach, was_flushed, condition }
+}
+
+// When the liquid first went through. If that's in doubt, it's the latest time that it could have.
+fn arrival(stretch: [Contact]) -> Moment {
+  if stretch.first_where(contact => contact.reach is :through) is some(first) { return first.from }
+  stretch.last_where(contact => contact.reach is :maybe)?.to else stretch[0].from
+}
+
+fn Tracker.condition(self, now: Moment) -> Condition {
+  is_stalled = @is_wash_begun and @hygiene.steps_done < @hygiene.recipe.steps.size
+  Condition {
+    faults: @hygiene.faults(now),
+    washed_at: @hygiene.washed_at,
+    last_transfer: @last_transfer,
+    stall: if is_stalled {
+      Stall { step: @hygiene.steps_done, time: @hygiene.step_time }
+    } else {
+      none
+    },
+  }
+}
+
+// Returns the flags in order of their transfers.
+fn find_flags(runs: [Run], all: [Operation], histories: [History]) -> List<Flag> {
+  var flags = List<Flag>()
+  for transfer, operation in all {
+    if operation.kind is not :transfer { continue }
+    for liquid in Set.of(operation.runs.flat_map(run => runs[run].flow.liquids)) {
+      if liquid.kind is :chemical(_) { flags.push(Flag { transfer, hazard: :mixed(liquid) }) }
+    }
+  }
+
+  for history in histories {
+    for visit in history.visits {
+      is_beer_sent = all[visit.operation].kind is :transfer and visit.reach is not :dead_end
+      if is_beer_sent and not visit.condition.faults.is_empty() {
+        flags.push(Flag { transfer: visit.operation, hazard: :unclean(visit) })
+      }
+    }
+  }
+
+  flags.sorted_by(flag => flag.transfer)
+}

@@ -1,0 +1,96 @@
+import ./layout as layouts
+import ./recipe as recipes
+import ./small_cellar
+
+// Describes each flag. ? marks beer that only may have gone through the section.
+fn flags_of(text: Str, hold: Str = "48h") -> List<Text> {
+  recipe = recipes.parse(small_cellar.recipe_text.replace("48h", hold))
+  layout = layouts.parse(small_cellar.layout_text, recipe)
+  audit = of_log(layout, recipe, events.parse(small_cellar.log_of(text), layout, recipe))
+  audit.flags.map(flag => match flag.hazard {
+    :mixed(liquid) => "mixed with {liquid.name}"
+    :unclean(visit) => {
+      doubt = if visit.reach is :maybe { "?" } else { "" }
+      faults = visit.condition.faults.map(fault_name).join(" ")
+      "{layout.parts[visit.section].name}{doubt} {faults}"
+    }
+  })
+}
+
+fn fault_name(fault: Fault) -> Text {
+  match fault {
+    :unwashed => "unwashed"
+    :unrinsed(_) => "unrinsed"
+    :stood(_) => "stood"
+  }
+}
+
+// Washes the pump and the main line, and whatever else these events open up, until 06:30.
+fn wash(before: Str = "close X") -> Text {
+  """
+    06:00 {before}; open W D; start P
+    06:05 open C; close W; temp P 72C
+    06:25 temp P 71C; open W; close C
+    06:30 stop P; close W D X E
+
+    """
+}
+
+const by_main = "07:00 open 1 T; start P\n07:20 stop P; close 1 T\n"
+const by_branch = "07:00 open 1 X U; start P\n07:20 stop P; close 1 X U\n"
+
+test "beer through washed pipes isn't flagged" {
+  expect flags_of(wash() + by_main) == []
+  expect flags_of(wash("open X E") + by_branch) == []
+}
+
+test "beer through pipes that were never washed is flagged" {
+  expect flags_of(by_main) == ["P unwashed", "main unwashed"]
+  expect flags_of(wash() + by_branch) == ["branch unwashed"]
+}
+
+test "a dead end gets no credit from the wash, and keeps its caustic" {
+  expect flags_of(wash("open X") + by_branch) == ["branch unwashed unrinsed"]
+}
+
+test "an unknown valve gives no credit, and lets beer through" {
+  expect flags_of(wash("open X; unknown E") + by_branch) == ["branch unwashed unrinsed"]
+  expect flags_of(wash() + "07:00 unknown X U\n" + by_main) == ["branch? unwashed"]
+}
+
+test "beer past the mouth of a branch isn't flagged, but does dirty it" {
+  expect flags_of(wash() + "07:00 open X\n" + by_main) == []
+  second = wash().replace("06:", "08:") + by_branch.replace("07:", "09:")
+  expect flags_of(wash("open X E") + "07:00 open X\n" + by_main + "07:20 close X\n" + second)
+    == ["branch unwashed"]
+}
+
+test "caustic after the wash leaves the pipes unrinsed" {
+  expect flags_of(wash() + "06:40 open C D; start P; stop P; close C D\n" + by_main)
+    == ["P unrinsed", "main unrinsed"]
+}
+
+test "the hold time runs until the beer first goes through" {
+  expect flags_of(wash() + by_main, hold: "30m") == []
+  expect flags_of(wash() + by_main, hold: "29m") == ["P stood", "main stood"]
+
+  late = "07:00 open 1 T X; start P\n07:10 open U\n07:20 stop P"
+  expect flags_of(wash("open X E") + late, hold: "35m") == ["branch stood"]
+  expect flags_of(wash("open X E") + late.replace("open U", "unknown U"), hold: "45m")
+    == ["branch? stood"]
+}
+
+test "a paused transfer isn't flagged for its own beer, but a second beer is" {
+  expect flags_of(wash() + by_main + "07:30 open 1 T; start P; stop P") == []
+  expect flags_of(wash() + by_main + "07:30 open 2 T; start P; stop P")
+    == ["P unwashed", "main unwashed"]
+}
+
+test "caustic during a transfer's pause is noticed" {
+  pause = "07:25 open C D; start P; stop P; close C D\n07:30 open 1 T; start P; stop P"
+  expect flags_of(wash() + by_main + pause) == ["P unwashed unrinsed", "main unwashed unrinsed"]
+}
+
+test "a chemical that may have been drawn along with the beer is flagged" {
+  expect flags_of(wash() + "07:00 unknown C\n" + by_main) == ["mixed with caustic"]
+}
