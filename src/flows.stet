@@ -50,7 +50,7 @@ pub fn trace(cellar: Cellar) -> List<Flow> {
 fn solve(cellar: Cellar, circuit: Circuit) -> Flow {
   possible = circuit.motion()
   has_doubt = circuit.links.any(link => link.is_in_doubt)
-  certain = if has_doubt { circuit.without_doubt().motion() } else { possible }
+  certain = if has_doubt { circuit.without_doubt().motion() } else { copy possible }
   sources = terminals(possible.sources, certain.sources)
   var liquids = List<Liquid>(), batches = List<Batch>()
   for source in sources {

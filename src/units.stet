@@ -47,6 +47,14 @@ pub fn read_moment(line: Line, date: Str, time_of_day: Str) -> Moment {
   fail line.mistake("expected a time such as 06:30 or 06:30:15, but found '{time_of_day}'")
 }
 
+pub fn moment_text(moment: Moment) -> Text {
+  clock = time.time_of_day(moment)
+  seconds = if clock.second == 0 { "" } else { ":{clock.second.zero_pad(2)}" }
+  "{time.date(moment)} {clock.hour.zero_pad(2)}:{clock.minute.zero_pad(2)}{seconds}"
+}
+
+expect moment_text(Moment.epoch() + 25h + 5m) == "1970-01-02 01:05"
+expect moment_text(Moment.epoch() + 7s) == "1970-01-01 00:00:07"
 expect [0s, 90s, 20m, 1h + 5s, 50h].map(duration_text) == ["0s", "1m30s", "20m", "1h5s", "50h"]
 expect parse_celsius("72.50C").map(celsius_text) == "72.5C"
 expect parse_celsius("70C").map(celsius_text) == "70C"
