@@ -111,6 +111,8 @@ pub fn Circuit.motion(self) -> Motion {
 pub fn Circuit.links_from(self, sources: [Mouth]) -> List<Link> {
   backwards = @links.filter(link => not link.is_pump).map(link => (Int(link.to), Int(link.from)))
   var arrival = List.filled(@point_count, @point_count)
+
+  // allow(slow-guard): it's one pass over the sources, beside a search of the whole circuit
   for order, point in @graph_of(ends_of(@links) + backwards).reachable(points_of(sources)) {
     arrival[point] = order
   }

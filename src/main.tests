@@ -93,6 +93,36 @@ test "a flag says what the last wash lacked, and what's in doubt" with scenarios
   })
 }
 
+test "routes show their doubts, and a cycle says why a section got no credit" with scenarios {
+  with_example(() => {
+    result = run_small_cellar("""
+      06:00 open W D X; unknown E; start P
+      06:05 stop P
+      08:00 close X; unknown C; start P
+      08:05 stop P; close W C D
+      09:00 open 1; start P; open T
+      09:10 stop P
+      """)
+    unrinsed = "unrinsed (caustic needs another 5m of rinsing)"
+    stall = "(hot-caustic had 0s of its 20m at 70C)"
+    expect result.stdout.starts_with("""
+      == Transfers and cleaning cycles ==
+      cycle 1, 2027-01-04 06:00, for 5m
+        2027-01-04 06:00 water for 5m: mains -> P, main, branch? -> floor (unknown: E)
+        P, main: flushed, now unwashed {stall}
+        branch: no credit for a route in doubt, now unwashed
+      cycle 2, 2027-01-04 08:00, for 5m
+        2027-01-04 08:00 water + caustic for 5m: mains + lye? -> P, main -> floor (unknown: C)
+        P, main: no credit for mixed liquids, now unwashed {stall}; {unrinsed}
+      transfer 1, 2027-01-04 09:00, for 10m
+        2027-01-04 09:00 beer for 0s: FV1 -> P? -> nowhere
+        2027-01-04 09:00 beer for 10m: FV1 -> P, main -> BBT
+        P, main: beer went through while it was unwashed {stall}; {unrinsed}
+
+      """)
+  })
+}
+
 test "a mistake is named with its file and line, and there's no report" with scenarios {
   with_example(() => {
     expect run_command("layout recipe x") == refusal("x: no such file or folder")

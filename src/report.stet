@@ -1,10 +1,10 @@
 // Puts an audit into words. The flags come last, where they're left on the screen.
-import ./audit { Audit, Condition, Flag, Stall }
-import ./flows { Trouble }
+import ./audit { Audit, Condition, Flag, Stall, Visit }
+import ./flows { Reach, Terminal, Trouble }
 import ./hygiene { Fault }
 import ./layout { Layout, PartId }
 import ./recipe { Liquid, Recipe }
-import ./replay { Problem }
+import ./replay { Problem, Run }
 import ./units { celsius_text, duration_text, moment_text }
 
 type Report { layout: read Layout, recipe: read Recipe, audit: read Audit }
@@ -12,6 +12,7 @@ type Report { layout: read Layout, recipe: read Recipe, audit: read Audit }
 pub fn text(layout: Layout, recipe: Recipe, audit: Audit) -> Text {
   report = Report { layout, recipe, audit }
   var out = ""
+  report.add_operations(edit out)
   report.add_warnings(edit out)
   report.add_flags(edit out)
   out
@@ -21,6 +22,80 @@ fn add_heading(edit out: Text, heading: Str, is_empty: Bool) {
   if not out.is_empty() { out.add("\n") }
   out.add("== {heading} ==\n")
   if is_empty { out.add("None.\n") }
+}
+
+fn Report.add_operations(self, edit out: Text) {
+  add_heading(edit out, "Transfers and cleaning cycles", @audit.operations.is_empty())
+  outcomes = @outcomes()
+  for id, operation in @audit.operations {
+    out.add("{@title(id)}\n")
+    for index in operation.runs {
+      // In a cycle, a run that takes no time is only the changeover between two others.
+      run = @audit.runs[index]
+      is_changeover =
+        operation.kind is :cycle and run.from == run.to and operation.from < operation.to
+      if not is_changeover { out.add("  {@run_text(run)}\n") }
+    }
+
+    for outcome, sections in outcomes[id] { out.add("  {@names(sections)}: {outcome}\n") }
+  }
+}
+
+// For each operation, its sections, grouped by what there is to say of them.
+fn Report.outcomes(self) -> List<Map<Text, List<PartId>>> {
+  var outcomes = List.filled(@audit.operations.size, Map<Text, List<PartId>>())
+  for history in @audit.histories {
+    for visit in history.visits {
+      outcomes[visit.operation].get_or_insert(@visit_text(visit), []).push(visit.section)
+    }
+  }
+
+  outcomes
+}
+
+fn Report.run_text(self, run: Run) -> Text {
+  flow = run.flow
+  route = flow.sections.filter(reached => reached.reach is not :dead_end).map(reached => {
+    doubted(@layout.parts[reached.section].name, reached.reach is :maybe)
+  })
+
+  destinations = if flow.destinations.is_empty() { "nowhere" } else { @vessels(flow.destinations) }
+  var text =
+    "{moment_text(run.from)} {mixture(flow.liquids)} for {duration_text(run.to - run.from)}"
+  readings = run.readings.map(reading => reading.celsius)
+  if readings.min() is some(lowest) { text.add(", lowest return {celsius_text(lowest)}") }
+  text.add(": {@vessels(flow.sources)} -> {route.join(", ")} -> {destinations}")
+  if not flow.unknown_valves.is_empty() { text.add(" (unknown: {@names(flow.unknown_valves)})") }
+  text
+}
+
+fn Report.vessels(self, terminals: [Terminal]) -> Text {
+  terminals.map(end => doubted(@layout.places[end.vessel].name, end.is_in_doubt)).join(" + ")
+}
+
+fn doubted(name: Str, is_in_doubt: Bool) -> Text {
+  if is_in_doubt { "{name}?" } else { name }
+}
+
+fn Report.visit_text(self, visit: Visit) -> Text {
+  condition = @condition_text(visit.condition)
+  match @audit.operations[visit.operation].kind {
+    :transfer => "{beer_text(visit.reach)} while it was {condition}"
+    :cycle => "{cleaning_text(visit.reach, visit.was_flushed)}, now {condition}"
+  }
+}
+
+table beer_text(reach: Reach) -> Str {
+  :through  => "beer went through"
+  :maybe    => "beer may have gone through"
+  :dead_end => "dead end open to the beer"
+}
+
+table cleaning_text(reach: Reach, was_flushed: Bool) -> Str {
+  :through  | true  => "flushed"
+  :through  | false => "no credit for mixed liquids"
+  :maybe    | _     => "no credit for a route in doubt"
+  :dead_end | _     => "no credit for a dead end"
 }
 
 fn Report.add_warnings(self, edit out: Text) {
