@@ -11,6 +11,27 @@ transfer 1, 2027-01-07 09:00, for 45m
   spur: beer went through while it was unwashed; unrinsed (caustic needs another 5m of rinsing)
   red-hose: beer went through while it was unwashed
 
+== History of each section ==
+pump P1
+  2027-01-04 06:00 cycle 1: flushed, now clean
+  2027-01-07 09:00 transfer 1: beer went through while it was left standing too long (74h22m, limit 48h)
+  as the log ends: unwashed since transfer 1
+pipe header
+  2027-01-04 06:00 cycle 1: flushed, now clean
+  2027-01-07 09:00 transfer 1: beer went through while it was left standing too long (74h22m, limit 48h)
+  as the log ends: unwashed since transfer 1
+pipe spur
+  2027-01-04 06:00 cycle 1: no credit for a dead end, now unwashed; unrinsed (caustic needs another 5m of rinsing)
+  2027-01-07 09:00 transfer 1: beer went through while it was unwashed; unrinsed (caustic needs another 5m of rinsing)
+  as the log ends: unwashed since transfer 1; unrinsed (caustic needs another 5m of rinsing)
+hose red-hose
+  2027-01-07 09:00 transfer 1: beer went through while it was unwashed
+  as the log ends: unwashed since transfer 1
+
+== Never reached by cleaning ==
+spur: no credit for a dead end (1 time)
+red-hose: no cycle was open to it
+
 == Warnings ==
 None.
 

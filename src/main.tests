@@ -37,6 +37,32 @@ test "the example gives its report" with scenarios {
   })
 }
 
+test "a clean section's history says how long it stays clean" with scenarios {
+  with_example(() => {
+    result = run_small_cellar("""
+      06:00 open W D X E; start P
+      06:05 open C; close W; temp P 70C
+      06:25 temp P 70C; open W; close C
+      06:30 stop P; close W D X E
+      07:00 open 1 T; start P
+      07:10 stop P
+      """)
+    expect result.exit_code == 0
+    expect result.stdout.contains("""
+      pipe main
+        2027-01-04 06:00 cycle 1: flushed, now clean
+        2027-01-04 07:00 transfer 1: beer went through while it was clean
+        as the log ends: unwashed since transfer 1
+      pipe branch
+        2027-01-04 06:00 cycle 1: flushed, now clean
+        as the log ends: clean until 2027-01-06 06:30
+
+      == Never reached by cleaning ==
+      None.
+      """)
+  })
+}
+
 test "a log with nothing wrong in it exits with 0" with scenarios {
   with_example(() => {
     write_file("log", each("", "2027-01-04 06:00 close dump"))

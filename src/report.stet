@@ -1,5 +1,5 @@
 // Puts an audit into words. The flags come last, where they're left on the screen.
-import ./audit { Audit, Condition, Flag, Stall, Visit }
+import ./audit { Audit, Condition, Flag, History, Stall, Visit }
 import ./flows { Reach, Terminal, Trouble }
 import ./hygiene { Fault }
 import ./layout { Layout, PartId }
@@ -13,6 +13,8 @@ pub fn text(layout: Layout, recipe: Recipe, audit: Audit) -> Text {
   report = Report { layout, recipe, audit }
   var out = ""
   report.add_operations(edit out)
+  report.add_histories(edit out)
+  report.add_unreached(edit out)
   report.add_warnings(edit out)
   report.add_flags(edit out)
   out
@@ -96,6 +98,46 @@ table cleaning_text(reach: Reach, was_flushed: Bool) -> Str {
   :through  | false => "no credit for mixed liquids"
   :maybe    | _     => "no credit for a route in doubt"
   :dead_end | _     => "no credit for a dead end"
+}
+
+fn Report.add_histories(self, edit out: Text) {
+  add_heading(edit out, "History of each section", @audit.histories.is_empty())
+  for history in @audit.histories {
+    part = @layout.parts[history.section]
+    out.add("{part.kind.name} {part.name}\n")
+    for visit in history.visits {
+      out.add("  {moment_text(visit.from)} {@label(visit.operation)}: {@visit_text(visit)}\n")
+    }
+
+    condition = history.condition
+    out.add("  as the log ends: {@condition_text(condition)}")
+    if condition.faults.is_empty() and condition.washed_at is some(washed_at) {
+      out.add(" until {moment_text(washed_at + @recipe.hold)}")
+    }
+
+    out.add("\n")
+  }
+}
+
+// The sections that no cleaning liquid is known to have flowed through, anywhere in the log.
+fn Report.add_unreached(self, edit out: Text) {
+  unreached = @audit.histories.filter(history => not history.visits.any(visit => visit.was_flushed))
+  add_heading(edit out, "Never reached by cleaning", unreached.is_empty())
+  for history in unreached {
+    out.add("{@names([history.section])}: {@near_misses(history)}\n")
+  }
+}
+
+fn Report.near_misses(self, history: History) -> Text {
+  var counts = Map<Text, Int>()
+  for visit in history.visits {
+    if @audit.operations[visit.operation].kind is :cycle {
+      counts.increment(cleaning_text(visit.reach, visit.was_flushed))
+    }
+  }
+
+  if counts.is_empty() { return "no cycle was open to it" }
+  counts.map((why, count) => "{why} ({count.with_noun("time", "times")})").join("; ")
 }
 
 fn Report.add_warnings(self, edit out: Text) {
