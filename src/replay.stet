@@ -15,6 +15,7 @@ pub data Run { flow: Flow, line: Int, from: Moment, to: Moment, readings: List<R
 pub type Problem =
   | pumping(List<PartId>, Trouble, Duration)
   | spill(Liquid, Terminal, held: List<Liquid>)
+  | beer_in_doubt(unknown_valves: List<PartId>)
   | idle_reading(PartId)
   | never_stopped(PartId)
 
@@ -46,7 +47,7 @@ pub fn play(layout: Layout, log: [Event]) -> Replay {
     for pump in cellar.running { replay.warn(last, :never_stopped(pump)) }
   }
 
-  replay.warn_of_troubled_runs()
+  replay.warn_of_runs()
   replay
 }
 
@@ -84,17 +85,32 @@ fn Replay.settle(edit self, edit cellar: Cellar, event: Event) -> List<Flow> {
   }
 }
 
-// A run that takes no time is only the moment between two lines, such as closing one valve and
-// opening the next.
-fn Replay.warn_of_troubled_runs(edit self) {
+fn Replay.warn_of_runs(edit self) {
   for run in @runs {
-    if run.flow.trouble is some(trouble) and run.from < run.to {
-      problem = Problem.pumping(run.flow.pumps, trouble, run.to - run.from)
+    for problem in problems_of(run) {
       @warnings.push(Warning { line: run.line, at: run.from, problem })
     }
   }
 
   @warnings.sort_by(warning => warning.line)
+}
+
+fn problems_of(run: Run) -> List<Problem> {
+  flow = run.flow
+  var problems = List<Problem>()
+
+  // A run that takes no time is only the moment between two lines, such as closing one valve and
+  // opening the next.
+  if flow.trouble is some(trouble) and run.from < run.to {
+    problems.push(:pumping(flow.pumps, trouble, run.to - run.from))
+  }
+
+  // What looks like one transfer may have been two, with no wash between them.
+  if not flow.batches.is_empty() and not flow.unknown_valves.is_empty() {
+    problems.push(:beer_in_doubt(flow.unknown_valves))
+  }
+
+  problems
 }
 
 fn Replay.warn(edit self, event: Event, take problem: Problem) {

@@ -58,3 +58,10 @@ test "a chemical spoils a tank that holds something, but an empty tank stays emp
   expect played("06:00 fill BBT beer; open C D; unknown T; start P\n06:01 stop P").warnings
     is [Warning { problem: :spill(_, Terminal { is_in_doubt: true, .. }, _), .. }]
 }
+
+test "an unknown valve is reported if beer may have met it" {
+  expect played("06:00 open W D; unknown X; start P\n06:01 stop P").warnings == []
+  expect played("06:00 open 1 D; unknown E; start P\n06:01 stop P").warnings == []
+  expect played("06:00 open D; unknown 1; start P\n06:01 stop P").warnings
+    is [Warning { problem: :beer_in_doubt([_]), .. }]
+}

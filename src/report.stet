@@ -156,6 +156,8 @@ fn Report.problem_text(self, problem: Problem) -> Text {
       verb = if tank.is_in_doubt { "may have gone" } else { "went" }
       "{liquid.name} {verb} into {@layout.places[tank.vessel].name}, which held {mixture(held)}"
     }
+    :beer_in_doubt(valves) =>
+      "beer may have been pumped with no position known for {@names(valves)}"
     :idle_reading(pump) => "{@names([pump])} wasn't running, so this temperature counts for nothing"
     :never_stopped(pump) => "{@names([pump])} is still running as the log ends"
   }
