@@ -165,10 +165,12 @@ fn actual(log: [Line], section: Str) -> List<List<Text>> {
     else panic("it's in the layout")
   flagged = result.flags.filter_map(flag => {
     :unclean(visit) = flag.hazard else return none
-    if visit.section == history.section { visit.condition } else { none }
+    history.visits.find(visit)
   })
 
-  (flagged + [history.condition]).map(condition => condition.faults.map(fault => match fault {
+  // Flags are grouped by transfer, and one that's resumed can have visits after a later one's.
+  conditions = flagged.sorted().map(at => history.visits[at].condition) + [history.condition]
+  conditions.map(condition => condition.faults.map(fault => match fault {
     :unwashed => "unwashed"
     :unrinsed(_) => "unrinsed"
     :stood(_) => "stood"
@@ -212,7 +214,7 @@ fn sloppy_log(seed: Int) -> List<Line> {
 test "the flags and the final conditions agree with the model" {
   set_time_limit(120s)
   var outcomes = Set<List<Text>>(), clean_logs = 0
-  for seed in 0..1500 {
+  for seed in 0..3000 {
     log = sloppy_log(seed)
     for section in ["main", "branch"] {
       verdicts = expected(log, section)
