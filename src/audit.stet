@@ -118,13 +118,13 @@ fn arrival(stretch: [Contact]) -> Moment {
 }
 
 fn Tracker.condition(self, now: Moment) -> Condition {
-  is_stalled = @is_wash_begun and @hygiene.steps_done < @hygiene.recipe.steps.size
+  is_stalled = @is_wash_begun and @hygiene.wash.steps_done < @hygiene.wash.recipe.steps.size
   Condition {
     faults: @hygiene.faults(now),
-    washed_at: @hygiene.washed_at,
+    washed_at: @hygiene.wash.washed_at,
     last_transfer: @last_transfer,
     stall: if is_stalled {
-      Stall { step: @hygiene.steps_done, time: @hygiene.step_time }
+      Stall { step: @hygiene.wash.steps_done, time: @hygiene.wash.step_time }
     } else {
       none
     },

@@ -1,6 +1,6 @@
 // Lists each section's contacts with liquid, and decides which of them count as cleaning.
 import ./flows { Reach }
-import ./hygiene { Flush }
+import ./wash { Flush }
 import ./layout { Layout, PartId }
 import ./recipe { Liquid }
 import ./replay { Run }

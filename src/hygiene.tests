@@ -1,4 +1,5 @@
 import ./recipe as recipes
+import ./units { Celsius }
 
 fn three_steps() -> Recipe {
   recipes.parse("""
@@ -16,7 +17,7 @@ fn three_steps() -> Recipe {
 fn minute(n: Int) -> Moment { Moment.epoch() + 1m * n }
 
 fn Hygiene.liquid(self, name: Str) -> Liquid {
-  @recipe.liquids.first_where(liquid => liquid.name == name) else panic("it's in the recipe")
+  @wash.recipe.liquids.first_where(liquid => liquid.name == name) else panic("it's in the recipe")
 }
 
 fn Hygiene.run(edit self, name: Str, from: Int, to: Int, celsius: Celsius? = none) {
@@ -111,7 +112,7 @@ test "a long last step puts off the end of the wash, but a rinse on another day 
   var pipe = washed(recipe)
   pipe.run("water", 30, 45)
   pipe.run("water", 2000, 2100)
-  expect pipe.washed_at == minute(45)
+  expect pipe.wash.washed_at == minute(45)
 }
 
 test "one flush can serve two steps, but the same minute can't" {
