@@ -87,6 +87,11 @@ type Tracker {
 
 // A transfer is judged by what came before it, so that its own beer isn't held against it.
 fn Tracker.visit(edit self, stretch: [Contact]) -> Visit {
+  // Liquid that didn't certainly flow through leaves the section no cleaner than it was.
+  claim if stretch.all(contact => contact.reach is not :through) {
+    is_no_cleaner(@hygiene, old @hygiene)
+  }
+
   first = stretch[0]
   to = stretch[stretch.size - 1].to
   operation = @grouping.operation_of[first.run] else panic("a run with liquid is in an operation")
@@ -111,6 +116,11 @@ fn Tracker.visit(edit self, stretch: [Contact]) -> Visit {
   Visit { section: @section, operation, from: first.from, to, reach, was_flushed, condition }
 }
 
+spec fn is_no_cleaner(now: Hygiene, before: Hygiene) -> Bool {
+  (identical(now.wash, before.wash) or (now.wash.washed_at is none and now.wash.flushes.size == 0))
+    and hygiene.rinse_owed(now) >= hygiene.rinse_owed(before)
+}
+
 // When the liquid first went through. If that's in doubt, it's the latest time that it could have.
 fn arrival(stretch: [Contact]) -> Moment {
   if stretch.first_where(contact => contact.reach is :through) is some(first) { return first.from }
@@ -133,6 +143,19 @@ fn Tracker.condition(self, now: Moment) -> Condition {
 
 // Returns the flags in order of their transfers.
 fn find_flags(runs: [Run], all: [Operation], histories: [History]) -> List<Flag> {
+  // Every visit that puts beer at risk is flagged, and no other visit is.
+  claim every history in histories {
+    every visit in history.visits {
+      if is_risky(all, visit) {
+        result.has(Flag { transfer: visit.operation, hazard: :unclean(visit) })
+      }
+    }
+  }
+
+  claim every flag in result {
+    if flag.hazard is :unclean(visit) { is_risky(all, visit) }
+  }
+
   var flags = List<Flag>()
   for transfer, operation in all {
     if operation.kind is not :transfer { continue }
@@ -151,4 +174,10 @@ fn find_flags(runs: [Run], all: [Operation], histories: [History]) -> List<Flag>
   }
 
   flags.sorted_by(flag => flag.transfer)
+}
+
+spec fn is_risky(all: [Operation], visit: Visit) -> Bool {
+  all.get(visit.operation)?.kind == :transfer
+    and visit.reach is :through | :maybe
+    and visit.condition.faults.size > 0
 }

@@ -17,6 +17,11 @@ fn cleaning_liquid(liquids: [Liquid], reach: Reach) -> read Liquid? {
 
 // `liquids` is all that may have been in the contact's run.
 pub fn Contact.as_flush(self, liquids: [Liquid]) -> Flush? {
+  // A dead end, a route in doubt, a mixture and beer all count for nothing.
+  claim if result is some(flush) {
+    @reach is :through and liquids == [flush.liquid] and flush.liquid.kind is not :beer
+  }
+
   Flush { liquid: try cleaning_liquid(liquids, @reach), from: @from, to: @to, celsius: @celsius }
 }
 

@@ -9,12 +9,30 @@ pub data Residue { chemical: Text, rinse_left: Duration }
 pub type Fault = unwashed | unrinsed(Residue) | stood(Duration)
 
 pub type Hygiene { pub readonly wash: Wash, pub readonly residue: Residue? = none }
+  claim if @residue is some(residue) { residue.rinse_left > 0s }
+
+// These are in microseconds.
+pub spec fn rinse_owed(section: Hygiene) -> Int {
+  if section.residue is some(residue) { residue.rinse_left.micros() } else { 0 }
+}
+
+pub spec fn rinse_needed(liquid: Liquid) -> Int {
+  if liquid.kind is :chemical(rinse_time) { rinse_time.micros() } else { 0 }
+}
 
 // Nothing is known of the time before the log, so a section starts out unwashed.
 pub fn Hygiene.new(recipe: Recipe) -> Hygiene { Hygiene { wash: Wash.new(recipe) } }
 
 // Records that a liquid got into the section, or may have. This can only make things worse.
 pub fn Hygiene.wet(edit self, liquid: Liquid) {
+  claim if liquid.kind is :beer {
+    @wash.washed_at is none and @wash.flushes.size == 0
+  } else {
+    identical(@wash, old @wash)
+  }
+
+  claim rinse_owed(self) == max(rinse_owed(old self), rinse_needed(liquid))
+
   match liquid.kind {
     :beer => @wash.undo()
     :chemical(rinse_time) => if rinse_time > @rinse_left() {
@@ -29,6 +47,15 @@ fn Hygiene.rinse_left(self) -> Duration { @residue?.rinse_left else 0s }
 // Records a flush, which is the only thing that cleans. Flushes come in order of time.
 pub fn Hygiene.flush(edit self, flush: Flush) {
   require flush.liquid.kind is not :beer
+  claim @wash.flushes == old @wash.flushes + [flush]
+
+  // Only a rinse takes a chemical out, and only by as much time as it flows for.
+  claim rinse_owed(self)
+    == if flush.liquid.kind is :rinse {
+      max(rinse_owed(old self) - (flush.to.micros() - flush.from.micros()), 0)
+    } else {
+      max(rinse_owed(old self), rinse_needed(flush.liquid))
+    }
 
   @wet(flush.liquid)
   if flush.liquid.kind is :rinse { @rinse(flush.to - flush.from) }
@@ -45,6 +72,11 @@ fn Hygiene.rinse(edit self, length: Duration) {
 
 // What's wrong with sending beer through the section at this time. It's empty if nothing is.
 pub fn Hygiene.faults(self, now: Moment) -> List<Fault> {
+  claim result.is_empty()
+    == (rinse_owed(self) == 0
+      and @wash.washed_at is some(end)
+      and now.micros() - end.micros() <= @wash.recipe.hold.micros())
+
   var faults = List<Fault>()
   match @wash.washed_at {
     none => faults.push(:unwashed)
