@@ -1,0 +1,58 @@
+#!/bin/sh
+# Runs the built program, $PROGRAM, on years of a large cellar's log, and on one very long line.
+set -eu
+
+recipe=$(dirname "$0")/../example/recipe.txt
+
+# A header of 200 pipes, with a valved branch to a tank at each joint.
+awk 'BEGIN {
+  print "tank mains water\ntank lye caustic\ntank FV beer\ndrain floor"
+  print "valve W mains in\nvalve C lye in\nvalve B FV in\npump P in j0"
+  for (i = 1; i <= 200; i++) {
+    print "pipe header" i, "j" (i - 1), "m" i
+    print "valve block" i, "m" i, "j" i
+    print "tank T" i, "empty\nvalve branch" i, "m" i, "b" i "\npipe leg" i, "b" i, "e" i
+    print "valve dump" i, "e" i, "floor\nvalve fill" i, "e" i, "T" i
+  }
+  print "port j200"
+}' > layout
+
+# Five years, with eight washes and transfers a day. The last wash is too cool.
+awk 'function line(minute, what) { printf "%s %02d:%02d %s\n", date, hour, minute, what }
+BEGIN {
+  date = "2021-12-31"
+  line(0, "close W C B")
+  for (i = 1; i <= 200; i++) line(0, "close branch" i " dump" i " fill" i)
+  for (i = 1; i <= 200; i++) line(0, "open block" i)
+  for (n = 0; n < 5 * 12 * 28 * 8; n++) {
+    day = int(n / 8)
+    date = sprintf("%d-%02d-%02d", 2022 + int(day / 336), int(day / 28) % 12 + 1, day % 28 + 1)
+    hour = n % 8 * 3
+    i = n % 200 + 1
+    line(0, "close block" i); line(0, "open W branch" i " dump" i); line(0, "start P")
+    line(5, "open C"); line(5, "close W"); line(5, "temp P 75C")
+    line(25, n == 13439 ? "temp P 65C" : "temp P 72C"); line(25, "open W"); line(25, "close C")
+    line(30, "stop P"); line(30, "close W dump" i)
+    line(35, "open B fill" i); line(35, "start P"); line(55, "stop P")
+    line(55, "close B fill" i " branch" i); line(55, "open block" i)
+  }
+}' > log
+
+code=0
+"$PROGRAM" layout "$recipe" log > out || code=$?
+test "$code" = 1
+sed -n '/^== Flagged beer ==$/,$p' out > flags
+test "$(grep -c '^transfer' flags)" = 1
+grep -q '^transfer 13440,' flags
+test "$(grep -c 'hot-caustic had 0s' flags)" = 42  # The pump, 40 pipes of the header and one leg.
+
+# The search for routes mustn't run out of stack.
+awk 'BEGIN {
+  print "tank FV beer\ndrain j200000\npump P FV j0"
+  for (i = 1; i <= 200000; i++) print "pipe p" i, "j" (i - 1), "j" i
+}' > layout
+printf '2027-01-04 06:00 start P\n2027-01-04 06:10 stop P\n' > log
+code=0
+"$PROGRAM" layout "$recipe" log > out || code=$?
+test "$code" = 1
+test "$(grep -c '^  went through' out)" = 200001
