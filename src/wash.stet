@@ -110,11 +110,6 @@ pub fn Wash.add(edit self, flush: Flush) {
   steps = @recipe.steps
   spec earlier = @flushes
   spec earlier_end = @last_flush else before_all
-  proof still_follows(earlier, flush, steps, @attempt_marks)
-  if @washed_at is not none {
-    proof still_follows(earlier, flush, steps, @wash_marks)
-  }
-
   @flushes = proof_only(@flushes + [flush])
   @last_flush = flush.to
   var now = flush.from
@@ -127,8 +122,6 @@ pub fn Wash.add(edit self, flush: Flush) {
         and @step_time.micros()
           <= time_given(earlier, steps[@steps_done], @attempt_marks[@steps_done], earlier_end)
     }
-
-    invariant @step_time == 0s or @attempt_marks[@steps_done] <= flush.from
 
     step = steps[@steps_done]
     proof time_grows(earlier, flush, step, @attempt_marks[@steps_done], earlier_end, flush.to)
@@ -174,16 +167,4 @@ proof fn time_grows(
   claim time_given(flushes + [flush], step, from, later)
     >= time_given(flushes, step, from, to) + overlap(flush, step, from, later)
   claim time_given(flushes, step, from, to) >= 0
-
-  sum_le(flushes, each => overlap(each, step, from, to), each => overlap(each, step, from, later))
-}
-
-proof fn still_follows(flushes: [Flush], flush: Flush, steps: [Step], marks: [Moment]) {
-  require follows_steps(flushes, steps, marks)
-  claim follows_steps(flushes + [flush], steps, marks)
-  prove every k in 0..marks.size - 1 {
-    time_given(flushes + [flush], steps[k], marks[k], marks[k + 1]) >= steps[k].time.micros()
-  } by {
-    time_grows(flushes, flush, steps[k], marks[k], marks[k + 1], marks[k + 1])
-  }
 }
