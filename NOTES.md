@@ -11,6 +11,8 @@
   The log has no flow rates, so a leg that took only a trickle can't be told from the others.
 - **Can liquid move without a pump?** We say no, since the log has only pump runs. A transfer by
   gravity or gas pressure has to be laid out and logged as if it had a pump.
+- **Are tanks and valve bodies checked too?** No, only pipes, hoses and pumps. A route ends at a
+  tank, so to pump cleaning liquid out of a beer tank, log a `fill` with that liquid first.
 - **Does wash liquid carry dirt from one section into the next?** We say no. Each section is judged
   by the liquids that were pumped to it.
 
@@ -23,3 +25,30 @@
 4. Beer sent through a pipe that was unwashed, unrinsed or left standing too long is always flagged.
 5. A pipe that was properly washed and rinsed, and used in time, is not flagged.
 6. A line that can't be understood is never skipped. The command names it, and gives no verdict.
+
+## Other rules
+- Every section starts the log unwashed.
+- A step's time adds up across breaks and other liquids. A break longer than `pause` abandons the
+  wash for that section.
+- The hold time runs from the end of the last step until beer first goes through. If that's in
+  doubt, it runs until the latest time that the beer could have. A later rinse doesn't restart it,
+  unless it follows the wash within `pause` and suits the last step.
+- Beer that only passes the mouth of an unclean branch is shown in the history, but not flagged.
+- Beer that may have gone through an unclean section is flagged, and so is a chemical that may have
+  been pumped along with beer.
+- Pumps whose pipes may be joined make one flow, which carries all that any of them may draw. If
+  that's more than one liquid, nothing gets credit. Meeting in a tank or a drain doesn't join them.
+- A flow gets no credit if a pump's outlet may lead back to its intake without passing through a
+  tank, or if one of its pumps isn't known to have both a source and a way out.
+- Beer that may have been pumped into a tank is in it until the next `fill` or `empty`. So is a
+  chemical, unless the tank was empty. Rinse liquid changes nothing.
+- A transfer is beer from the same tanks, with no refill and no break longer than `pause`. Its own
+  beer isn't held against it, unless another transfer or a cycle reached the section in between.
+- A cycle is cleaning flows that share a section, with no beer between them and no break longer than
+  `pause`. Once it has come to the last step, flow through a new section starts another. How flows
+  are grouped into cycles never affects a verdict on how far a wash got.
+- There's a warning for a pump that ran without a route or never stopped, a temperature from a
+  stopped pump, beer pumped beside an unknown valve, and beer or a chemical sent into a tank that
+  held something else.
+- A log is refused if its time goes backwards, or if it starts a running pump, stops a stopped one,
+  connects a connected hose, disconnects a loose one or uses a port that's taken.
