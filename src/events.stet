@@ -23,6 +23,15 @@ const forms = "expected a date, a time, and then 'open VALVE...', 'close VALVE..
 
 // Returns the events, whose times never go backwards.
 pub fn parse(text: Str, layout: Layout, recipe: Recipe) -> List<Event> {
+  // No statement is skipped: each one becomes an event, or the whole log is refused.
+  claim if succeeds {
+    result.map(event => event.line) == lines.split(text).map(line => line.number)
+  }
+
+  claim if succeeds {
+    every i in 1..result.size { result[i - 1].at <= result[i].at }
+  }
+
   var events = List<Event>()
   for line in lines.split(text) {
     [date, time, _, _, ..] = line.words else fail line.mistake(forms)

@@ -164,6 +164,13 @@ test "a mistake is named with its file and line, and there's no report" with sce
   })
 }
 
+test "a log with bare CR line ends is refused, and not read as one comment" with scenarios {
+  with_example(() => {
+    write_file("log", "# January\n{example_log.utf8_lossy()}".replace("\n", "\r"))
+    expect run_command(arguments) == refusal("log:1: each line has to end with LF or CR LF")
+  })
+}
+
 test "a reader that goes away ends the tool with 141" with scenarios {
   with_example(() => {
     process = start_command(arguments)
