@@ -122,3 +122,65 @@ test "one flush can serve two steps, but the same minute can't" {
   pipe.run("water", 0, length, 85)
   expect pipe.faults(minute(10)).is_empty() == (length == 10)
 }
+
+// Caustic takes longer to rinse out than the step after it lasts. The sanitizer may be left in.
+fn two_chemicals_and_a_sanitizer() -> Recipe {
+  recipes.parse("""
+    rinse water
+    chemical caustic rinse 10m
+    chemical acid rinse 3m
+    chemical peracetic no-rinse
+    step hot-caustic caustic 20m 70C
+    step first-rinse water 4m
+    step descale acid 10m
+    step second-rinse water 2m
+    step sanitize peracetic 5m
+    hold 4h
+    pause 30m
+    """)
+}
+
+// The second rinse may end as late as minute 50, and the sanitizer runs from then until minute 55.
+fn sanitized(recipe: Recipe, first_rinse: Int, second_rinse: Int) -> Hygiene {
+  var pipe = Hygiene.new(recipe)
+  pipe.run("caustic", 0, 20, 70)
+  pipe.run("water", 20, 20 + first_rinse)
+  pipe.run("acid", 30, 40)
+  pipe.run("water", 40, 40 + second_rinse)
+  pipe.run("peracetic", 50, 55)
+  pipe
+}
+
+test "each of two chemicals needs its own rinse, though one rinse can serve both" {
+  recipe = two_chemicals_and_a_sanitizer()
+  acid_left: Fault = :unrinsed(Residue { chemical: "acid", rinse_left: 1m })
+  expect sanitized(recipe, 10, 3).faults(minute(55)) == []
+  expect sanitized(recipe, 10, 2).faults(minute(55)) == [acid_left]
+  expect sanitized(recipe, 4, 6).faults(minute(55)) == []
+  expect sanitized(recipe, 4, 5).faults(minute(55)) == [caustic_left(1m)]
+}
+
+test "a wash that ends in a no-rinse sanitizer is dated by the sanitizer, and not by later water" {
+  recipe = two_chemicals_and_a_sanitizer()
+  var pipe = sanitized(recipe, 10, 3)
+  if each(false, true) { pipe.run("water", 55, 60) }
+  expect pipe.faults(minute(55) + 4h) == []
+  expect pipe.faults(minute(56) + 4h) == [:stood(4h + 1m)]
+}
+
+test "sanitizer alone doesn't renew a wash that has stood for longer than a pause" {
+  recipe = two_chemicals_and_a_sanitizer()
+  gap = each(30, 31)
+  var pipe = sanitized(recipe, 10, 3)
+  pipe.run("peracetic", 55 + gap, 100)
+  expect pipe.wash.washed_at == minute(if gap == 30 { 100 } else { 55 })
+}
+
+test "the last step may come late, if other liquids have kept the wash going" {
+  recipe = three_steps()
+  var pipe = washed(recipe)
+  pipe.run("peracetic", 30, 200)
+  expect pipe.wash.washed_at == minute(30)
+  pipe.run("water", 200, 205)
+  expect pipe.wash.washed_at == minute(205)
+}
