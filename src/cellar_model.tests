@@ -1,0 +1,203 @@
+// Checks the whole audit against a slow model of any cellar, on logs with no unknown valve. The
+// model walks every route after every line of the log, and calls none of the real code.
+import random
+import ./random_cellar { Cellar, Line, Part, tanks }
+import ./washing_model { Seen }
+
+type State {
+  parts: List<Part>,      // The fixed parts, and the hoses that are connected.
+  on: Set<Text> = Set(),  // The open valves and the running pumps.
+  contents: Map<Text, List<Text>>,
+  fills: Map<Text, Int> = Map(),
+}
+
+fn State.apply(edit self, line: Line) {
+  name = line.operands[0]
+  match line.verb {
+    "open" | "start" => @on.extend(line.operands)
+    "close" | "stop" => @on.retain(part => not line.operands.has(part))
+    "connect" => {
+      @parts.push(Part { kind: "hose", name, from: line.operands[1], to: line.operands[2] })
+    }
+    "disconnect" => @parts.retain(part => part.name != name)
+    "fill" | "empty" => {
+      @contents[name] = line.operands[1..]
+      @fills.increment(name)
+    }
+    else => {}
+  }
+}
+
+fn is_vessel(place: Text) -> Bool { place == "floor" or tanks.has(place) }
+
+fn are_joined(a: Part, b: Part) -> Bool {
+  [a.from, a.to].any(place => not is_vessel(place) and (place == b.from or place == b.to))
+}
+
+// A way along open parts other than pumps, which visits no place twice and stops at any vessel.
+data Route { places: List<Text>, parts: List<Text> }
+
+fn Route.end(self) -> Text { @places[@places.size - 1] }
+
+fn routes_from(start: Text, parts: [Part]) -> List<Route> {
+  var routes: List<Route> = [Route { places: [start], parts: [] }], done = 0
+  while done < routes.size {
+    route = routes[done]
+    done += 1
+    if is_vessel(route.end()) { continue }
+    for part in parts {
+      if part.kind == "pump" or (part.from != route.end() and part.to != route.end()) { continue }
+      next = if part.from == route.end() { part.to } else { part.from }
+      if not route.places.has(next) {
+        routes.push(Route { places: route.places + [next], parts: route.parts + [part.name] })
+      }
+    }
+  }
+
+  routes
+}
+
+// A running pump, and all that's joined to it.
+data Stream {
+  parts: List<Part>,
+  on_a_route: Set<Text> = Set(),
+  sources: Set<Text> = Set(),
+  destinations: Set<Text> = Set(),
+  is_sound: Bool = true,  // Each pump has a feed and a way out, and none can feed itself.
+}
+
+fn State.stream_of(self, first: Part) -> Stream {
+  open = @parts.filter(part => part.kind is "pipe" | "hose" or @on.has(part.name))
+  var parts: List<Part> = [first]
+  while open.first_where(a => not parts.has(a) and parts.any(b => are_joined(a, b))) is some(next) {
+    parts.push(next)
+  }
+
+  var stream = Stream { parts }, pumps_fed = 0
+  pumps = parts.filter(part => part.kind == "pump")
+  for pump in pumps {
+    feeds = routes_from(pump.from, parts).filter(route => {
+      (@contents.get(route.end())?.size else 0) > 0 or pumps.any(other => other.to == route.end())
+    })
+
+    exits = routes_from(pump.to, parts).filter(route => {
+      is_vessel(route.end()) or pumps.any(other => other.from == route.end())
+    })
+
+    stream.on_a_route.extend([pump.name] + (feeds + exits).flat_map(route => route.parts))
+    stream.sources.extend(feeds.map(route => route.end()).filter(place => is_vessel(place)))
+    stream.destinations.extend(exits.map(route => route.end()).filter(place => is_vessel(place)))
+    if feeds.is_empty() or exits.is_empty() or exits.any(route => route.end() == pump.from) {
+      stream.is_sound = false
+    }
+
+    if feeds.any(route => not is_vessel(route.end())) { pumps_fed += 1 }
+  }
+
+  // If every pump is fed by a pump, then they make a ring.
+  if pumps_fed == pumps.size { stream.is_sound = false }
+  stream
+}
+
+fn State.liquids_of(self, stream: Stream) -> List<Text> {
+  Set.of(stream.sources.keys().flat_map(tank => @contents[tank])).keys()
+}
+
+// Returns the streams, once every tank has been spoiled by what they bring it.
+fn State.settle(edit self) -> List<Stream> {
+  loop {
+    before = copy @contents
+    var streams = List<Stream>()
+    for pump in @parts.filter(part => part.kind == "pump" and @on.has(part.name)) {
+      if not streams.any(stream => stream.parts.has(pump)) { streams.push(@stream_of(pump)) }
+    }
+
+    for stream in streams {
+      for liquid in @liquids_of(stream) {
+        for vessel in stream.destinations {
+          edit held = @contents.get(vessel) else continue
+          if liquid == "beer" or (liquid != "water" and held.size > 0) { held.push_unique(liquid) }
+        }
+      }
+    }
+
+    if @contents == before { return streams }
+  }
+}
+
+// What each section saw.
+fn watch(cellar: Cellar) -> Map<Text, List<Seen>> {
+  var seen = Map.of(cellar.section_names(), name => (name, List<Seen>()))
+  contents = Map.of(tanks, tank => (tank, random_cellar.first_contents(tank)))
+  var state = State { parts: cellar.parts, contents }, now = 0
+  var transfers = Map<List<(Text, Int)>, (Int, Int)>()  // For each beer, its transfer and its end.
+  var transfer_count = 0
+  for line in cellar.log {
+    state.apply(line)
+    from = now
+    now += line.minutes
+    for stream in state.settle() {
+      liquids = state.liquids_of(stream)
+      if liquids.is_empty() { continue }
+      beers = tanks
+        .filter(tank => stream.sources.has(tank) and state.contents[tank].has("beer"))
+        .map(tank => (tank, state.fills.get(tank) else 0))
+      var transfer: Int? = none
+      if not beers.is_empty() {
+        transfer_count += 1
+        id = match transfers.get(beers) {
+          some((earlier, to)) if from - to <= cellar.recipe.pause => earlier
+          else => transfer_count
+        }
+
+        transfers[beers] = (id, now)
+        transfer = id
+      }
+
+      is_measured = line.verb == "temp" and stream.parts.any(part => part.name == line.operands[0])
+      reading = if is_measured { line.operands[1].trim_suffix("C").to_int() } else { none }
+      for part in stream.parts {
+        edit entries = seen.get(part.name) else continue
+        flow: washing_model.Flow = if not stream.on_a_route.has(part.name) {
+          :past_its_mouth
+        } else if stream.is_sound {
+          :through
+        } else {
+          :in_doubt
+        }
+
+        entries.push(Seen { liquids, flow, from, to: now, reading, transfer })
+      }
+    }
+  }
+
+  seen
+}
+
+test "in random cellars, with random recipes, the flags and conditions agree with the model" {
+  set_time_limit(120s)
+  var outcomes = Set<List<Text>>(), clean_beer = Map<Text, Int>()
+  for seed in 0..4000 {
+    var rng = random.new(seed)
+    cellar = random_cellar.generate(edit rng, has_doubt: false)
+    result = cellar.audited()
+    seen = watch(cellar)
+    end = cellar.log.sum(line => line.minutes)
+    for index, name in cellar.section_names() {
+      verdicts = cellar.recipe.expected(seen[name], end)
+      expect (seed, name, washing_model.actual(result, result.histories[index]))
+        == (seed, name, verdicts)
+      outcomes.extend(verdicts.map(verdict => washing_model.kind_of(verdict)))
+      has_had_beer = seen[name].any(entry => entry.flow is :through and entry.liquids.has("beer"))
+      if has_had_beer and verdicts.size == 1 {
+        clean_beer.increment(name)
+        clean_beer.increment(cellar.recipe.steps[cellar.recipe.steps.size - 1].liquid)
+      }
+    }
+  }
+
+  // Every verdict comes up. Beer often goes unflagged through hoses and the second pump, and after
+  // a wash that ends in water or in sanitizer.
+  expect outcomes.size == 6
+  for name in ["H1", "H2", "H3", "Q", "water", "sanitizer"] { expect clean_beer[name] > 20 }
+}

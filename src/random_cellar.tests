@@ -1,0 +1,202 @@
+// Random cellars for tests: each has its own pipework and recipe, two pumps, three hoses, and a log
+// of washes and transfers with slips in it.
+import random { Rng }
+import ./audit { Audit }
+import ./events
+import ./layout as layouts
+import ./recipe as recipes
+import ./washing_model { Recipe, Step }
+
+pub data Part { kind: Text, name: Text, from: Text, to: Text }
+
+// One line of a log. Nothing changes for `minutes` after it.
+pub data Line { verb: Text, operands: List<Text>, minutes: Int = 0 }
+
+pub data Cellar { recipe: Recipe, parts: List<Part>, log: List<Line> }
+
+// Each cleaning liquid comes from a tank of the same name.
+const cleaners: List<Text> = ["water", "caustic", "acid", "sanitizer"]
+const supplies: List<Text> = cleaners + ["FV1", "FV2"]
+pub const tanks: List<Text> = supplies + ["buffer"]
+pub const hoses: List<Text> = ["H1", "H2", "H3"]
+const joints: List<Text> = ["a", "b", "c", "d", "e", "f", "g", "h"]
+
+// Q draws on the buffer tank. `coupling` has no fixed part, so it can join two hoses.
+const backbone = "pump P a b;pipe one b c;pipe two c d;valve D d floor;valve T d buffer;"
+  + "valve S buffer e;pump Q e f;pipe three f g;valve E g floor"
+
+pub fn first_contents(tank: Str) -> List<Text> {
+  if tank == "buffer" { [] } else if tank.starts_with("FV") { ["beer"] } else { [tank] }
+}
+
+pub fn pick(edit rng: Rng, names: [Text]) -> Text { names[rng.below(names.size)] }
+
+pub fn Cellar.names_of(self, kind: Str) -> List<Text> {
+  @parts.filter(part => part.kind == kind).map(part => part.name)
+}
+
+// Half are recipes that a brewery might have, and the rest are any steps at all.
+fn random_recipe(edit rng: Rng) -> Recipe {
+  liquids: List<Text> = match rng.below(6) {
+    0 => ["water", "caustic", "water", "acid", "water"]
+    1 => ["caustic", "water", "sanitizer"]
+    2 => ["caustic", "water", "acid", "water", "sanitizer"]
+    else => List.filled_by(1 + rng.below(4), _ => pick(edit rng, cleaners))
+  }
+
+  Recipe {
+    chemicals: [("caustic", 1 + rng.below(4)), ("acid", 1 + rng.below(3)), ("sanitizer", 0)],
+    steps: liquids.map(liquid => {
+      celsius: Int? = if rng.below(3) == 0 { 60 + 10 * rng.below(2) } else { none }
+      Step { liquid, minutes: 1 + rng.below(3), celsius }
+    }),
+    hold: 4 + rng.below(8),
+    pause: 1 + rng.below(5),
+  }
+}
+
+// Joins the backbone up at random, which gives it branches, loops, bypasses and pumps in series.
+fn random_parts(edit rng: Rng) -> List<Part> {
+  var parts = supplies.map(tank => Part { kind: "valve", name: "{tank}-out", from: tank, to: "a" })
+  for statement in backbone.split(';') {
+    [kind, name, from, to] = statement.words().list() else panic("it has four words")
+    parts.push(Part { kind, name, from, to })
+  }
+
+  for n in 0..4 {
+    from = pick(edit rng, joints)
+    to = pick(edit rng, joints + ["buffer", "floor", "floor", "caustic"])
+    parts.push(Part { kind: "pipe", name: "leg{n}", from, to: "end{n}" })
+    parts.push(Part { kind: "valve", name: "V{n}", from: "end{n}", to })
+  }
+
+  parts
+}
+
+fn line(text: Str, minutes: Int = 0) -> Line {
+  words = text.words().list().map(word => "{word}")
+  Line { verb: words[0], operands: words[1..], minutes }
+}
+
+// A wash by the recipe, and perhaps a transfer, which go out by a valve or by hoses.
+fn routine(edit rng: Rng, recipe: Recipe) -> List<Line> {
+  (setup, teardown): (List<Text>, List<Text>) = match rng.below(4) {
+    0 => (["connect H1 d floor"], ["disconnect H1"])
+    1 => (["connect H1 d coupling", "connect H2 floor coupling"], ["disconnect H2"])
+    2 => (["connect H3 d e", "open E", "start Q"], ["stop Q", "close E", "disconnect H3"])
+    else => (["open D"], ["close D"])
+  }
+
+  var lines = setup.map(text => line(text)) + [line("start P")]
+  for step in recipe.steps {
+    lines.push(line("open {step.liquid}-out"))
+    if step.celsius is some(celsius) { lines.push(line("temp P {celsius + rng.below(2)}C")) }
+    lines[lines.size - 1].minutes = step.minutes + rng.below(2)
+    if step.celsius is some(celsius) { lines.push(line("temp P {celsius + rng.below(2)}C")) }
+    lines.push(line("close {step.liquid}-out"))
+  }
+
+  lines.push(line("stop P", rng.below(7)))
+  if rng.below(4) > 0 {
+    tank = pick(edit rng, ["FV1", "FV2"])
+    lines += [line("open {tank}-out"), line("start P", 2), line("stop P"), line("close {tank}-out")]
+  }
+
+  lines + teardown.map(text => line(text))
+}
+
+fn random_slip(edit rng: Rng, valves: [Text], has_doubt: Bool) -> Text {
+  pump = pick(edit rng, ["P", "Q"])
+  hose = pick(edit rng, hoses)
+  hose_ends = joints + ["coupling", "buffer", "floor", "water"]
+  match rng.below(if has_doubt { 16 } else { 12 }) {
+    0..=2 => "open {pick(edit rng, valves)}"
+    3 | 4 => "close {pick(edit rng, valves)}"
+    5 | 6 => "connect {hose} {pick(edit rng, joints)} {pick(edit rng, hose_ends)}"
+    7 => "disconnect {hose}"
+    8 => "{pick(edit rng, ["start", "stop"])} {pump}"
+    9 => "temp {pump} {pick(edit rng, ["59C", "69C", "80C"])}"
+    10 => "fill {pick(edit rng, ["buffer", "FV1"])} {pick(edit rng, cleaners + ["beer"])}"
+    11 => "empty {pick(edit rng, tanks)}"
+    else => "unknown {pick(edit rng, valves)}"
+  }
+}
+
+// Leaves out the lines that the program would refuse, such as starting a running pump.
+fn possible_lines(planned: [Line]) -> List<Line> {
+  var log = List<Line>(), running = Set<Text>(), hose_ends = Map<Text, List<Text>>()
+  for next in planned {
+    name = next.operands[0]
+    match next.verb {
+      "start" => if not running.add(name) { continue }
+      "stop" => if not running.swap_remove(name) { continue }
+      "disconnect" => if hose_ends.swap_remove(name) is none { continue }
+      "connect" => {
+        ends = next.operands[1..]
+        taken = hose_ends.values().flat_map(places => places)
+        is_full = ends.any(end => joints.has(end) and taken.has(end))
+          or (ends.has("coupling") and taken.count(end => end == "coupling") == 2)
+        if is_full or ends[0] == ends[1] or hose_ends.has(name) { continue }
+        hose_ends[name] = ends
+      }
+      else => {}
+    }
+
+    log.push(next)
+  }
+
+  log
+}
+
+// With `has_doubt`, some valves are logged as unknown, and the first line leaves others out.
+pub fn generate(edit rng: Rng, has_doubt: Bool) -> Cellar {
+  var cellar = Cellar { recipe: random_recipe(edit rng), parts: random_parts(edit rng), log: [] }
+  valves = cellar.names_of("valve")
+  listed = valves.filter(valve => not has_doubt or valve.ends_with("-out") or rng.below(8) > 0)
+  var planned: List<Line> = [Line { verb: "close", operands: listed }]
+  odds = 4 + rng.below(30)
+  for _ in 0..1 + rng.below(3) {
+    for next in routine(edit rng, cellar.recipe) {
+      if rng.below(2 * odds) > 0 { planned.push(next) }
+      if rng.below(2 * odds) == 0 { planned[planned.size - 1].minutes = rng.below(10) }
+      if rng.below(odds) == 0 {
+        planned.push(line(random_slip(edit rng, valves, has_doubt), rng.below(3)))
+      }
+    }
+  }
+
+  cellar.log = possible_lines(planned) + [line("close D")]  // The log ends at its last line.
+  cellar
+}
+
+pub fn Cellar.layout_text(self) -> Text {
+  var text = "drain floor\nport coupling {joints.join(" ")}\nhose {hoses.join(" ")}\n"
+  for tank in tanks {
+    text.add("tank {tank} {first_contents(tank).first() else "empty"}\n")
+  }
+
+  for part in @parts { text.add("{part.kind} {part.name} {part.from} {part.to}\n") }
+  text
+}
+
+pub fn Cellar.log_text(self) -> Text {
+  var text = "", now = 0
+  for next in @log {
+    time = "{(now / 60).zero_pad(2)}:{(now % 60).zero_pad(2)}"
+    text.add("2027-01-04 {time} {next.verb} {next.operands.join(" ")}\n")
+    now += next.minutes
+  }
+
+  text
+}
+
+// Its histories are in the order of `section_names`.
+pub fn Cellar.audited(self) -> Audit {
+  recipe = recipes.parse(@recipe.file_text())
+  layout = layouts.parse(@layout_text(), recipe)
+  audit.of_log(layout, recipe, events.parse(@log_text(), layout, recipe))
+}
+
+pub fn Cellar.section_names(self) -> List<Text> {
+  hoses + @parts.filter(part => part.kind != "valve").map(part => part.name)
+}
