@@ -2,8 +2,11 @@
 // `unknown` replaced by a position that the valve might really have had.
 import random { Rng }
 import ./audit { Audit }
+import ./cellar as cellars
 import ./events
+import ./flows { Flow }
 import ./layout as layouts
+import ./random_cellar { Cellar, Line, pick }
 import ./recipe as recipes
 
 const recipe_text = """
@@ -39,8 +42,6 @@ const backbone = """
 const places: List<Text> = ["a", "b", "c", "d", "e", "f", "g", "h", "buffer", "floor", "lye"]
 const extra_valves: List<Text> = ["V1", "V2", "V3", "V4", "V5"]
 const valves: List<Text> = ["W", "C", "B", "D", "S", "E"] + extra_valves
-
-fn pick(edit rng: Rng, names: [Text]) -> Text { names[rng.below(names.size)] }
 
 // Joins the backbone up at random, which gives it branches, loops, bypasses and pumps in series.
 fn random_layout(edit rng: Rng) -> Text {
@@ -108,6 +109,30 @@ fn flagged_sections(result: Audit, first_beer_only: Bool = false) -> Set<Int> {
   }))
 }
 
+// Returns the positions of the histories that end clean, though some flow was in doubt.
+fn check_doubt_never_helps(seed: Int, written: Audit, real: Audit) -> List<Int> {
+  var clean_despite_doubt = List<Int>()
+  for index, history in written.histories {
+    if not history.condition.faults.is_empty() { continue }
+    truth = real.histories[index].condition
+    expect (seed, truth.faults) == (seed, [])
+    expect truth.washed_at is some(real_time)
+      and history.condition.washed_at is some(time)
+      and real_time >= time
+    if written.runs.any(run => not run.flow.unknown_valves.is_empty()) {
+      clean_despite_doubt.push(index)
+    }
+  }
+
+  // Nor does the doubt hide beer that should have been flagged. It can make two transfers look
+  // like one, and then there's a warning.
+  is_warned = written.warnings.any(warning => warning.problem is :beer_in_doubt(_))
+  hidden = flagged_sections(real, first_beer_only: is_warned).difference(flagged_sections(written))
+  expect (seed, hidden.size) == (seed, 0)
+  expect real.flags.is_empty() or not written.is_all_clear()
+  clean_despite_doubt
+}
+
 test "a section that's called clean is clean however the unknown valves stood" {
   set_time_limit(120s)
   var clean_despite_doubt = 0
@@ -116,26 +141,104 @@ test "a section that's called clean is clean however the unknown valves stood" {
     layout = random_layout(edit rng)
     (written_log, real_log) = random_logs(edit rng)
     written = audited(layout, written_log)
-    real = audited(layout, real_log)
-    for index, history in written.histories {
-      if not history.condition.faults.is_empty() { continue }
-      truth = real.histories[index].condition
-      expect (seed, truth.faults) == (seed, [])
-      expect truth.washed_at is some(real_time)
-        and history.condition.washed_at is some(time)
-        and real_time >= time
-      if written.runs.any(run => not run.flow.unknown_valves.is_empty()) {
-        clean_despite_doubt += 1
-      }
-    }
-
-    // Nor does the doubt hide beer that should have been flagged. It can make two transfers look
-    // like one, and then there's a warning.
-    is_warned = written.warnings.any(warning => warning.problem is :beer_in_doubt(_))
-    hidden =
-      flagged_sections(real, first_beer_only: is_warned).difference(flagged_sections(written))
-    expect (seed, hidden.size) == (seed, 0)
+    clean_despite_doubt += check_doubt_never_helps(seed, written, audited(layout, real_log)).size
   }
 
   expect clean_despite_doubt > 100
+}
+
+// Gives each valve a position wherever the log doesn't, and moves it now and then while it's
+// unknown.
+fn as_it_really_was(edit rng: Rng, written: Cellar) -> Cellar {
+  var log = List<Line>(), in_doubt = written.names_of("valve")
+  for valve in in_doubt { log.push(random_position(edit rng, valve)) }
+  for line in written.log {
+    if line.verb is "open" | "close" { in_doubt.retain(valve => not line.operands.has(valve)) }
+    if line.verb == "unknown" {
+      in_doubt.push_unique(line.operands[0])
+      log.push(random_position(edit rng, line.operands[0]))
+    } else {
+      log.push(Line { ..line, minutes: 0 })
+    }
+
+    if not in_doubt.is_empty() and rng.below(10) == 0 {
+      log.push(random_position(edit rng, pick(edit rng, in_doubt)))
+    }
+
+    log[log.size - 1].minutes = line.minutes
+  }
+
+  Cellar { ..written, log }
+}
+
+fn random_position(edit rng: Rng, valve: Text) -> Line {
+  Line { verb: pick(edit rng, ["open", "close"]), operands: [valve] }
+}
+
+test "the same goes for hoses, any recipe, and valves that the log never mentions" {
+  set_time_limit(120s)
+  var clean_hoses = 0, clean_beside_unmentioned = 0
+  for seed in 0..3000 {
+    var rng = random.new(seed)
+    cellar = random_cellar.generate(edit rng, has_doubt: true)
+    real = as_it_really_was(edit rng, cellar).audited()
+    clean = check_doubt_never_helps(seed, cellar.audited(), real)
+    if clean.any(index => index < random_cellar.hoses.size) { clean_hoses += 1 }
+    mentioned = cellar.log.flat_map(line => line.operands)
+    if not clean.is_empty() and not cellar.names_of("valve").all(valve => mentioned.has(valve)) {
+      clean_beside_unmentioned += 1
+    }
+  }
+
+  expect clean_hoses > 30 and clean_beside_unmentioned > 30
+}
+
+// The flows as the log ends.
+fn last_flows(cellar: Cellar) -> List<Flow> {
+  recipe = recipes.parse(cellar.recipe.file_text())
+  layout = layouts.parse(cellar.layout_text(), recipe)
+  var state = cellars.Cellar.new(layout)
+  for event in events.parse(cellar.log_text(), layout, recipe) { state.apply(event) }
+  flows.trace(state)
+}
+
+// Each section's reach, with the liquids that may have got to it.
+fn by_section(traced: [Flow]) -> Map<Int, (flows.Reach, List<recipes.Liquid>)> {
+  Map.of_pairs(traced.flat_map(flow => {
+    flow.sections.map(reached => (Int(reached.section), (reached.reach, copy flow.liquids)))
+  }))
+}
+
+test "a route holds for every way that its unknown valves could stand" {
+  set_time_limit(120s)
+  var certain_despite_doubt = 0
+  for seed in 0..1000 {
+    var rng = random.new(seed)
+    var cellar = random_cellar.generate(edit rng, has_doubt: false)
+    cellar.log.truncate(1 + rng.below(cellar.log.size))
+    in_doubt = List.filled_by(3, _ => pick(edit rng, cellar.names_of("valve")))
+    unknown = Line { verb: "unknown", operands: in_doubt }
+    written = by_section(last_flows(Cellar { ..cellar, log: cellar.log + [unknown] }))
+    if written.any((_, seen) => seen.0 is :through) { certain_despite_doubt += 1 }
+    for positions in 0..8 {
+      settings = List.filled_by(3, n => {
+        Line {
+          verb: if ((positions >> n) & 1) == 1 { "open" } else { "close" },
+          operands: [in_doubt[n]],
+        }
+      })
+
+      real = by_section(last_flows(Cellar { ..cellar, log: cellar.log + settings }))
+      for section, (reach, _) in written {
+        if reach is :through { expect (seed, real[section].0) == (seed, :through) }
+      }
+
+      for section, (reach, liquids) in real {
+        expect liquids.all(liquid => written[section].1.has(liquid))
+        if reach is not :dead_end { expect (seed, written[section].0) != (seed, :dead_end) }
+      }
+    }
+  }
+
+  expect certain_despite_doubt > 100
 }
