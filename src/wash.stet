@@ -2,6 +2,8 @@
 import ./recipe { Liquid, Recipe, Step }
 import ./units { Celsius }
 
+part proofs/wash
+
 // A stretch of time for which one cleaning liquid certainly flowed through the section. It has a
 // temperature only if it's known to have been at least that hot throughout.
 pub data Flush { liquid: Liquid, from: Moment, to: Moment, celsius: Celsius? } where from <= to
@@ -23,6 +25,9 @@ pub type Wash {
   attempt_marks: ProofOnly<List<Moment>> = proof_only([before_all]),
   wash_marks: ProofOnly<List<Moment>> = proof_only([]),
 }
+  // It's washed exactly when the flushes hold a full wash, and the hold time runs from the latest.
+  claim @washed_at == wash_end(@recipe, @flushes)
+
   // A section is washed only if each step has had its own stretch of time, one after another, in
   // which its liquid flowed for long enough and hot enough.
   claim if @washed_at is not none {
@@ -41,23 +46,25 @@ pub type Wash {
   claim every i in 1..@flushes.size { @flushes[i - 1].to <= @flushes[i].from }
   claim @last_flush == @flushes.last()?.to
 
-  // The attempt that's under way has earned what it has so far.
+  claim every flush in @flushes { flush.to <= (@last_flush else before_all) }
+
+  // The attempt that's under way began after the last long break. It has earned what it has so far,
+  // and has been given all that it earned.
   claim @attempt_marks.size == @steps_done + 1
     and follows_steps(@flushes, @recipe.steps, @attempt_marks)
+    and is_earliest(@flushes, @recipe.steps, @attempt_marks)
+    and is_attempt_start(@flushes, @recipe.pause, @attempt_marks[0])
   claim @steps_done <= @recipe.steps.size
     and @attempt_marks[@steps_done] <= (@last_flush else before_all)
   claim if @steps_done < @recipe.steps.size {
     0s <= @step_time < @recipe.steps[@steps_done].time
-      and @step_time.micros() <= time_given(
-        @flushes,
-        @recipe.steps[@steps_done],
-        @attempt_marks[@steps_done],
-        @last_flush else before_all,
-      )
+      and @step_time.micros()
+        == time_given(@flushes, @recipe.steps[@steps_done], @attempt_marks[@steps_done], after_all)
   }
 
-// The earliest Moment that there is.
+// The earliest and the latest Moment that there are.
 const before_all = Moment.epoch() - Duration.from_ms(Int.max_value())
+const after_all = Moment.epoch() + Duration.from_ms(Int.max_value())
 
 pub spec fn suits(flush: Flush, step: Step) -> Bool {
   flush.liquid == step.liquid
@@ -85,6 +92,83 @@ spec fn follows_steps(flushes: [Flush], steps: [Step], marks: [Moment]) -> Bool 
   }
 }
 
+// Whether nothing flowed for longer than the pause, just before this flush.
+spec fn follows_break(flushes: [Flush], pause: Duration, at: Int) -> Bool {
+  1 <= at < flushes.size
+    and flushes[at].from.micros() - flushes[at - 1].to.micros() > pause.micros()
+}
+
+spec fn is_unbroken_since(flushes: [Flush], pause: Duration, start: Moment) -> Bool {
+  every at in 1..flushes.size {
+    if follows_break(flushes, pause, at) { flushes[at].from <= start }
+  }
+}
+
+// A full wash that ends with the last flush: every step had its time, in order, the last flush
+// suits the last step, and there has been no long break since the first step began.
+spec fn is_wash(recipe: Recipe, flushes: [Flush], marks: [Moment]) -> Bool {
+  flushes.size > 0
+    and suits(flushes[flushes.size - 1], recipe.steps[recipe.steps.size - 1])
+    and marks.size == recipe.steps.size + 1
+    and follows_steps(flushes, recipe.steps, marks)
+    and is_unbroken_since(flushes, recipe.pause, marks[0])
+}
+
+spec data Marks { times: List<Moment> }
+
+// Any way of dividing the time among the steps will do, and not just the one that the code finds.
+spec fn ends_in_wash(recipe: Recipe, flushes: [Flush]) -> Bool {
+  any marks: Marks { is_wash(recipe, flushes, marks.times) }
+}
+
+// When the latest full wash among these flushes ended.
+pub spec fn wash_end(recipe: Recipe, flushes: [Flush]) -> Moment? {
+  last = try flushes.last()
+  if ends_in_wash(recipe, flushes) {
+    last.to
+  } else {
+    wash_end(recipe, flushes[..flushes.size - 1])
+  }
+}
+
+// A wash by the book is accepted, whatever came before it: one flush for each step, in order.
+pub proof fn proper_wash_is_accepted(recipe: Recipe, before: [Flush], wash: [Flush]) {
+  require wash.size == recipe.steps.size
+  require every flush in before { flush.to <= wash[0].from }
+  require every k in 0..wash.size {
+    suits(wash[k], recipe.steps[k]) and wash[k].to - wash[k].from >= recipe.steps[k].time
+  }
+
+  require every k in 1..wash.size { 0s <= wash[k].from - wash[k - 1].to <= recipe.pause }
+  claim wash_end(recipe, before + wash) == wash[wash.size - 1].to
+
+  marks = [wash[0].from] + wash.map(flush => flush.to)
+  prove every k in 0..wash.size {
+    time_given(before + wash, recipe.steps[k], marks[k], marks[k + 1])
+      >= recipe.steps[k].time.micros()
+  } by {
+    one_counts(before + wash, before.size + k, recipe.steps[k], marks[k], marks[k + 1])
+  }
+
+  wash_found(recipe, before + wash, Marks { times: marks })
+}
+
+// After a long break, a rinse doesn't restart the hold time, unless it's a whole wash by itself.
+pub proof fn late_rinse_renews_nothing(recipe: Recipe, before: [Flush], rinse: Flush, k: Int) {
+  require before.size > 0 and every flush in before { rinse.from - flush.to > recipe.pause }
+  require recipe.pause >= 0s and 0 <= k < recipe.steps.size and not suits(rinse, recipe.steps[k])
+  claim wash_end(recipe, before + [rinse]) == wash_end(recipe, before)
+
+  prove follows_break(before + [rinse], recipe.pause, before.size)
+  prove every marks: Marks {
+    if is_wash(recipe, before + [rinse], marks.times) { false }
+  } by {
+    prove every n in 0..marks.times.size { rinse.from <= marks.times[n] }
+    none_yet(before, recipe.steps[k], marks.times[k])
+    time_adds(before, rinse, recipe.steps[k], marks.times[k], marks.times[k + 1])
+  }
+}
+
 pub fn Wash.new(recipe: Recipe) -> Wash { Wash { recipe } }
 
 // Forgets all washing, because beer has been in the section.
@@ -104,36 +188,47 @@ pub fn Wash.add(edit self, flush: Flush) {
   if @last_flush is some(last) and flush.from - last > @recipe.pause {
     @steps_done = 0
     @step_time = 0s
-    @attempt_marks = proof_only([before_all])
+    @attempt_marks = proof_only([flush.from])
   }
 
   steps = @recipe.steps
   spec earlier = @flushes
-  spec earlier_end = @last_flush else before_all
+  spec start = @attempt_marks[0]
+  proof attempt_goes_on(earlier, flush, @recipe.pause, (old @attempt_marks)[0], start)
+  proof marks_stand(earlier, flush, steps, @attempt_marks)
+  proof if @steps_done < steps.size { none_yet(earlier, steps[@steps_done], flush.from) }
   @flushes = proof_only(@flushes + [flush])
   @last_flush = flush.to
   var now = flush.from
   while @steps_done < steps.size {
     invariant flush.from <= now <= flush.to and @steps_done <= steps.size
-    invariant @attempt_marks.size == @steps_done + 1 and @attempt_marks[@steps_done] <= now
+    invariant @attempt_marks.size == @steps_done + 1 and @attempt_marks[0] == start
+    invariant now == max(@attempt_marks[@steps_done], flush.from)
     invariant follows_steps(@flushes, steps, @attempt_marks)
+    invariant is_earliest(@flushes, steps, @attempt_marks)
     invariant if @steps_done < steps.size {
       0s <= @step_time < steps[@steps_done].time
         and @step_time.micros()
-          <= time_given(earlier, steps[@steps_done], @attempt_marks[@steps_done], earlier_end)
+          == time_given(earlier, steps[@steps_done], @attempt_marks[@steps_done], after_all)
     }
 
     step = steps[@steps_done]
-    proof time_grows(earlier, flush, step, @attempt_marks[@steps_done], earlier_end, flush.to)
-    if not serves(flush, step) { return }
+    spec mark = @attempt_marks[@steps_done]
+    proof time_adds(earlier, flush, step, mark, after_all)
+    if not serves(flush, step) {
+      proof no_wash_yet(@recipe, @flushes, @attempt_marks)
+      return
+    }
+
     needed = step.time - @step_time
     if flush.to - now < needed {
       @step_time += flush.to - now
+      proof no_wash_yet(@recipe, @flushes, @attempt_marks)
       return
     }
 
     now += needed
-    proof time_grows(earlier, flush, step, @attempt_marks[@steps_done], earlier_end, now)
+    proof step_ends(earlier, flush, steps, @attempt_marks, now)
     @attempt_marks = proof_only(@attempt_marks + [now])
     @steps_done += 1
     @step_time = 0s
@@ -141,6 +236,7 @@ pub fn Wash.add(edit self, flush: Flush) {
 
   // The wash ends when its last step does, even if that step runs longer than it has to.
   if serves(flush, steps[steps.size - 1]) {
+    proof wash_found(@recipe, @flushes, Marks { times: @attempt_marks })
     @washed_at = flush.to
     @wash_marks = @attempt_marks
   }
@@ -152,19 +248,4 @@ fn serves(flush: Flush, step: Step) -> Bool {
   if flush.liquid != step.liquid { return false }
   min_celsius = step.min_celsius else return true
   flush.celsius is some(celsius) and celsius >= min_celsius
-}
-
-// Another flush, or a later end, never takes time away from a step.
-proof fn time_grows(
-  flushes: [Flush],
-  flush: Flush,
-  step: Step,
-  from: Moment,
-  to: Moment,
-  later: Moment,
-) {
-  require to <= later
-  claim time_given(flushes + [flush], step, from, later)
-    >= time_given(flushes, step, from, to) + overlap(flush, step, from, later)
-  claim time_given(flushes, step, from, to) >= 0
 }
