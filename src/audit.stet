@@ -5,6 +5,7 @@ import ./flows { Reach }
 import ./hygiene { Fault, Hygiene }
 import ./layout { Layout, PartId }
 import ./operations { Grouping, Operation }
+import ./past
 import ./recipe { Liquid, Recipe }
 import ./replay { Run, Warning }
 
@@ -83,6 +84,49 @@ type Tracker {
   hygiene: Hygiene,
   last_transfer: Int? = none,
   is_wash_begun: Bool = false,  // Since the last transfer.
+  seen: ProofOnly<List<Contact>> = proof_only([]),
+}
+  claim is_left_by(@hygiene, @runs, @seen)
+
+spec fn is_left_by(section: Hygiene, runs: [Run], seen: [Contact]) -> Bool {
+  section.wash.flushes == past.flushes_since_beer(runs, seen)
+    and hygiene.rinse_owed(section) == past.rinse_owed(runs, seen)
+}
+
+// Whether this is how a section with this past really stood at this time.
+spec fn is_condition(
+  condition: Condition,
+  recipe: Recipe,
+  runs: [Run],
+  seen: [Contact],
+  now: Moment,
+) -> Bool {
+  washed_at = past.washed_at(recipe, runs, seen)
+  condition.washed_at == washed_at
+    and hygiene.are_faults(condition.faults, recipe, washed_at, past.rinse_owed(runs, seen), now)
+}
+
+// Whether the visit is a true account of a stretch of contacts that came after those in `seen`.
+spec fn is_account(
+  visit: Visit,
+  recipe: Recipe,
+  runs: [Run],
+  grouping: Grouping,
+  seen: [Contact],
+  stretch: [Contact],
+) -> Bool {
+  stretch.size > 0
+    and grouping.operation_of.get(stretch[0].run) == some(some(visit.operation))
+    and visit.from == stretch[0].from
+    and visit.to == stretch[stretch.size - 1].to
+    and (visit.reach is :through) == (any contact in stretch { contact.reach is :through })
+    and (visit.reach is :dead_end) == (every contact in stretch { contact.reach is :dead_end })
+    and visit.was_flushed == (any contact in stretch { past.flush_in(runs, contact) is not none })
+    and if grouping.operations.get(visit.operation)?.kind == :transfer {
+      is_condition(visit.condition, recipe, runs, seen, arrived_at(stretch))
+    } else {
+      is_condition(visit.condition, recipe, runs, seen + stretch, visit.to)
+    }
 }
 
 // A transfer is judged by what came before it, so that its own beer isn't held against it.
@@ -92,28 +136,72 @@ fn Tracker.visit(edit self, stretch: [Contact]) -> Visit {
     is_no_cleaner(@hygiene, old @hygiene)
   }
 
+  // Every contact is taken into account, so beer and chemicals leave their mark.
+  claim @seen == old @seen + stretch
+  claim result.section == @section
+    and is_account(result, @hygiene.wash.recipe, @runs, @grouping, old @seen, stretch)
+  claim identical(@hygiene.wash.recipe, old @hygiene.wash.recipe)
+
   first = stretch[0]
   to = stretch[stretch.size - 1].to
   operation = @grouping.operation_of[first.run] else panic("a run with liquid is in an operation")
   found = @condition(arrival(stretch))
   var was_flushed = false
   var reach = first.reach
-  for contact in stretch {
+  for at, contact in stretch {
+    invariant is_left_by(@hygiene, @runs, @seen + stretch[..at])
+    invariant identical(@hygiene.wash.recipe, old @hygiene.wash.recipe)
+    invariant every earlier in stretch[..at] { Int(earlier.reach) <= Int(reach) }
+    invariant any other in stretch { other.reach == reach }
+    invariant was_flushed
+      == any earlier in stretch[..at] { past.flush_in(@runs, earlier) is not none }
+
     if Int(contact.reach) > Int(reach) { reach = contact.reach }
-    liquids = @runs[contact.run].flow.liquids
-    if contact.as_flush(liquids) is some(flush) {
-      @hygiene.flush(flush)
-      was_flushed = true
-    } else {
-      for liquid in liquids { @hygiene.wet(liquid) }
-    }
+    if meet(edit @hygiene, @runs, contact, proof_only(@seen + stretch[..at])) { was_flushed = true }
   }
 
+  @seen = proof_only(@seen + stretch)
   is_transfer = @grouping.operations[operation].kind is :transfer
   if is_transfer { @last_transfer = operation }
   @is_wash_begun = not is_transfer and (@is_wash_begun or was_flushed)
   condition = if is_transfer { found } else { @condition(to) }
   Visit { section: @section, operation, from: first.from, to, reach, was_flushed, condition }
+}
+
+// Records one contact, and returns whether it was a flush.
+fn meet(
+  edit section: Hygiene,
+  runs: [Run],
+  contact: Contact,
+  seen: ProofOnly<List<Contact>>,
+) -> Bool {
+  proved require is_left_by(section, runs, seen)
+  claim is_left_by(section, runs, seen + [contact])
+  claim result == (past.flush_in(runs, contact) is not none)
+  claim if not result { is_no_cleaner(section, old section) }
+  claim identical(section.wash.recipe, old section.wash.recipe)
+
+  liquids = runs[contact.run].flow.liquids
+  if contact.as_flush(liquids) is some(flush) {
+    section.flush(flush)
+    return true
+  }
+
+  for at, liquid in liquids {
+    invariant identical(section.wash.recipe, old section.wash.recipe)
+    invariant if past.has_beer(liquids[..at]) {
+      section.wash.flushes.size == 0
+    } else {
+      identical(section.wash, old section.wash)
+    }
+
+    invariant hygiene.rinse_owed(section)
+      == max(hygiene.rinse_owed(old section), past.most_rinse_needed(liquids[..at]))
+
+    section.wet(liquid)
+  }
+
+  false
 }
 
 spec fn is_no_cleaner(now: Hygiene, before: Hygiene) -> Bool {
@@ -122,12 +210,28 @@ spec fn is_no_cleaner(now: Hygiene, before: Hygiene) -> Bool {
 }
 
 // When the liquid first went through. If that's in doubt, it's the latest time that it could have.
+spec fn arrived_at(stretch: [Contact]) -> Moment {
+  if stretch.find_where(contact => contact.reach is :through) is some(at) {
+    return stretch[at].from
+  }
+
+  if stretch.find_last_where(contact => contact.reach is :maybe) is some(at) {
+    return stretch[at].to
+  }
+
+  stretch.first()?.from else Moment.epoch()
+}
+
 fn arrival(stretch: [Contact]) -> Moment {
+  claim result == arrived_at(stretch)
+
   if stretch.first_where(contact => contact.reach is :through) is some(first) { return first.from }
   stretch.last_where(contact => contact.reach is :maybe)?.to else stretch[0].from
 }
 
 fn Tracker.condition(self, now: Moment) -> Condition {
+  claim is_condition(result, @hygiene.wash.recipe, @runs, @seen, now)
+
   is_stalled = @is_wash_begun and @hygiene.wash.steps_done < @hygiene.wash.recipe.steps.size
   Condition {
     faults: @hygiene.faults(now),

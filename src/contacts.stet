@@ -22,6 +22,11 @@ pub fn Contact.as_flush(self, liquids: [Liquid]) -> Flush? {
     @reach is :through and liquids == [flush.liquid] and flush.liquid.kind is not :beer
   }
 
+  // Any other contact does count.
+  claim if @reach is :through and liquids is [liquid] and liquid.kind is not :beer {
+    result is some(flush) and flush.from == @from and flush.to == @to and flush.celsius == @celsius
+  }
+
   Flush { liquid: try cleaning_liquid(liquids, @reach), from: @from, to: @to, celsius: @celsius }
 }
 

@@ -20,6 +20,24 @@ pub spec fn rinse_needed(liquid: Liquid) -> Int {
   if liquid.kind is :chemical(rinse_time) { rinse_time.micros() } else { 0 }
 }
 
+// Each fault is there exactly when it should be, with the right length of time.
+pub spec fn are_faults(
+  faults: [Fault],
+  recipe: Recipe,
+  washed_at: Moment?,
+  owed: Int,
+  now: Moment,
+) -> Bool {
+  has_stood = washed_at is some(end) and now - end > recipe.hold
+  faults.size
+      == (if washed_at is none or has_stood { 1 } else { 0 }) + (if owed > 0 { 1 } else { 0 })
+    and (if washed_at is none { faults[0] is :unwashed })
+    and (if washed_at is some(end) and has_stood { faults[0] == :stood(now - end) })
+    and if owed > 0 {
+      faults[faults.size - 1] is :unrinsed(residue) and residue.rinse_left.micros() == owed
+    }
+}
+
 // Nothing is known of the time before the log, so a section starts out unwashed.
 pub fn Hygiene.new(recipe: Recipe) -> Hygiene { Hygiene { wash: Wash.new(recipe) } }
 
@@ -76,6 +94,7 @@ pub fn Hygiene.faults(self, now: Moment) -> List<Fault> {
     == (rinse_owed(self) == 0
       and @wash.washed_at is some(end)
       and now.micros() - end.micros() <= @wash.recipe.hold.micros())
+  claim are_faults(result, @wash.recipe, @wash.washed_at, rinse_owed(self), now)
 
   var faults = List<Fault>()
   match @wash.washed_at {
