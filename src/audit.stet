@@ -7,7 +7,9 @@ import ./layout { Layout, PartId }
 import ./operations { Grouping, Operation }
 import ./past
 import ./recipe { Liquid, Recipe }
-import ./replay { Run, Warning }
+import ./replay { Replay, Run, Warning }
+
+part proofs/audit
 
 // The step that a wash didn't finish, as a position in the recipe, and the time that it did get.
 pub data Stall { step: Size, time: Duration }
@@ -50,30 +52,153 @@ pub data Audit {
 pub fn Audit.is_all_clear(self) -> Bool { @flags.is_empty() and @warnings.is_empty() }
 
 pub fn of_log(layout: Layout, recipe: Recipe, log: [Event]) -> Audit {
-  replay.Replay { runs, warnings, end } = take replay.play(layout, log)
+  of_replay(layout, recipe, replay.play(layout, log))
+}
+
+fn of_replay(layout: Layout, recipe: Recipe, take played: Replay) -> Audit {
+  spec grouped = operations.group((old played).runs, recipe)
+  spec met = contacts.of_parts(layout, (old played).runs)
+
+  // Every section has a history, and every history is true.
+  claim every id, part in layout.parts {
+    if part.is_section() {
+      any history in result.histories { Int(history.section) == id }
+    }
+  }
+
+  claim every history in result.histories {
+    is_history(
+      history,
+      recipe,
+      result.runs,
+      grouped,
+      met[history.section].contacts,
+      (old played).end else Moment.epoch(),
+    )
+  }
+
+  // Beer that went, or may have gone, through a section is flagged exactly when that was unfit.
+  claim every history in result.histories {
+    every at, visit in history.visits {
+      result.flags.has(Flag { transfer: visit.operation, hazard: :unclean(visit) })
+        == is_beer_at_risk(
+          recipe,
+          result.runs,
+          stretches_of(grouped, met[history.section].contacts),
+          at,
+        )
+    }
+  }
+
+  Replay { runs, warnings, end } = take played
   grouping = operations.group(runs, recipe)
   timelines = contacts.of_parts(layout, runs)
   var histories = List<History>()
+
+  // With an empty log nothing has been washed, so any time gives the same condition.
+  now = end else Moment.epoch()
   for section: PartId, part in layout.parts {
-    if not part.is_section() { continue }
-    var tracker = Tracker { section, runs, grouping, hygiene: Hygiene.new(recipe) }
-    var visits = List<Visit>()
-    for stretch in timelines[section].contacts.chunks_by(
-      contact => grouping.operation_of[contact.run]
-    ) {
-      visits.push(tracker.visit(stretch))
+    invariant every earlier in 0..Int(section) {
+      if layout.parts[earlier].is_section() {
+        any history in histories { Int(history.section) == earlier }
+      }
     }
 
-    // With an empty log nothing has been washed, so any time gives the same condition.
-    histories.push(History {
-      section,
-      visits,
-      condition: tracker.condition(end else Moment.epoch()),
-    })
+    invariant every history in histories {
+      is_history(history, recipe, runs, grouping, timelines[history.section].contacts, now)
+    }
+
+    if part.is_section() {
+      histories.push(history_of(section, recipe, runs, grouping, timelines[section].contacts, now))
+    }
+  }
+
+  prove every history in histories {
+    every at, visit in history.visits {
+      is_risky(grouping.operations, visit) == is_beer_at_risk(
+        recipe,
+        runs,
+        stretches_of(grouping, timelines[history.section].contacts),
+        at,
+      )
+    }
+  } by {
+    risk_is_real(recipe, runs, grouping, timelines[history.section].contacts, visit, at)
   }
 
   flags = find_flags(runs, grouping.operations, histories)
   Audit { runs, operations: grouping.operations, histories, flags, warnings }
+}
+
+fn history_of(
+  section: PartId,
+  recipe: Recipe,
+  runs: [Run],
+  grouping: Grouping,
+  met: [Contact],
+  end: Moment,
+) -> History {
+  claim result.section == section and is_history(result, recipe, runs, grouping, met, end)
+
+  var tracker = Tracker { section, runs, grouping, hygiene: Hygiene.new(recipe) }
+  var visits = List<Visit>()
+  stretches = met.chunks_by(contact => grouping.operation_of.get(contact.run))
+  for at, stretch in stretches {
+    invariant tracker.seen == before(stretches, at) and visits.size == at
+    invariant identical(tracker.hygiene.wash.recipe, recipe)
+    invariant every done in 0..at {
+      visits[done].section == section
+        and is_account(
+          visits[done],
+          recipe,
+          runs,
+          grouping,
+          before(stretches, done),
+          stretches[done],
+        )
+    }
+
+    visits.push(tracker.visit(stretch))
+  }
+
+  History { section, visits, condition: tracker.condition(end) }
+}
+
+// Cuts a section's contacts wherever one operation gives way to another.
+spec fn stretches_of(grouping: Grouping, met: [Contact]) -> [List<Contact>] {
+  met.chunks_by(contact => grouping.operation_of.get(contact.run))
+}
+
+spec fn before(stretches: [List<Contact>], at: Int) -> [Contact] {
+  require 0 <= at <= stretches.size
+
+  stretches[..at].flat_map(stretch => stretch)
+}
+
+// There's a true account of each stretch, and of how the section stands at the end.
+spec fn is_history(
+  history: History,
+  recipe: Recipe,
+  runs: [Run],
+  grouping: Grouping,
+  met: [Contact],
+  end: Moment,
+) -> Bool {
+  stretches = stretches_of(grouping, met)
+  history.visits.size == stretches.size
+    and is_condition(history.condition, recipe, runs, met, end)
+    and every at, visit in history.visits {
+      visit.section == history.section
+        and is_account(visit, recipe, runs, grouping, before(stretches, at), stretches[at])
+    }
+}
+
+spec fn is_beer_at_risk(recipe: Recipe, runs: [Run], stretches: [List<Contact>], at: Int) -> Bool {
+  0 <= at < stretches.size
+    and (any contact in stretches[at] {
+      contact.reach is not :dead_end and past.has_beer(past.liquids_in(runs, contact))
+    })
+    and not past.is_fit(recipe, runs, before(stretches, at), arrived_at(stretches[at]))
 }
 
 // Follows one section through the log.

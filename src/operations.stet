@@ -1,6 +1,7 @@
 // Groups runs into beer transfers and cleaning cycles.
 import ./flows { Batch, Flow }
 import ./layout { PartId }
+import ./past
 import ./recipe { Recipe }
 import ./replay { Run }
 
@@ -26,10 +27,42 @@ type Grouper {
   cycles: Map<Int, Progress> = Map(),
 }
 
+spec fn has_kind(operations: [Operation], id: Int, kind: Kind) -> Bool {
+  0 <= id < operations.size and operations[id].kind == kind
+}
+
+spec fn is_sorted_by_kind(grouper: Grouper) -> Bool {
+  (every _, id in grouper.latest_transfer { has_kind(grouper.operations, id, :transfer) })
+    and every id, _ in grouper.cycles { has_kind(grouper.operations, id, :cycle) }
+}
+
+spec fn keeps_kinds(now: [Operation], before: [Operation]) -> Bool {
+  before.size <= now.size and every id in 0..before.size { now[id].kind == before[id].kind }
+}
+
+// A run that may have beer in it belongs to a transfer, and any other with liquid to a cycle.
+pub spec fn is_right_operation(operations: [Operation], run: Run, operation: Int?) -> Bool {
+  id = operation else return run.flow.liquids.size == 0
+  has_kind(operations, id, if past.has_beer(run.flow.liquids) { :transfer } else { :cycle })
+}
+
+pub spec fn is_grouping_of(grouping: Grouping, runs: [Run]) -> Bool {
+  grouping.operation_of.size == runs.size and every index in 0..runs.size {
+    is_right_operation(grouping.operations, runs[index], grouping.operation_of[index])
+  }
+}
+
 pub fn group(runs: [Run], recipe: Recipe) -> Grouping {
+  claim is_grouping_of(result, runs)
+
   var grouper = Grouper { recipe }
   var operation_of = List<Int?>()
   for index, run in runs {
+    invariant is_sorted_by_kind(grouper) and operation_of.size == index
+    invariant every done in 0..index {
+      is_right_operation(grouper.operations, runs[done], operation_of[done])
+    }
+
     operation_of.push(if run.flow.liquids.is_empty() { none } else { grouper.add(index, run) })
   }
 
@@ -37,7 +70,12 @@ pub fn group(runs: [Run], recipe: Recipe) -> Grouping {
 }
 
 fn Grouper.add(edit self, index: Int, run: Run) -> Int {
-  id = if run.flow.batches.is_empty() { @cycle_for(run) } else { @transfer_for(run) }
+  proved require is_sorted_by_kind(self)
+  claim is_sorted_by_kind(self) and keeps_kinds(@operations, old @operations)
+  claim is_right_operation(@operations, run, result)
+
+  has_beer = run.flow.liquids.any(liquid => liquid.kind is :beer)
+  id = if has_beer { @transfer_for(run) } else { @cycle_for(run) }
   @operations[id].runs.push(index)
   @operations[id].to = max(@operations[id].to, run.to)
   for section in used_by(run.flow) { @latest_through[section] = id }
