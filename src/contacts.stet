@@ -2,9 +2,12 @@
 import ./flows { Reach }
 import ./wash { Flush }
 import ./layout { Layout, PartId }
+import ./pieces { Piece }
 import ./recipe { Liquid }
 import ./replay { Run }
 import ./units { Celsius }
+
+part proofs/contacts
 
 // All or part of a run, as one section saw it. `run` is a position in the replay's list.
 pub data Contact { run: Int, reach: Reach, from: Moment, to: Moment, celsius: Celsius? = none }
@@ -32,9 +35,30 @@ pub fn Contact.as_flush(self, liquids: [Liquid]) -> Flush? {
 
 // Returns each part's contacts, in order of time.
 pub fn of_parts(layout: Layout, runs: [Run]) -> SideTable<PartId, Timeline> {
+  // A section gets all of each run that reached it, and nothing else.
+  claim result.items.size == layout.parts.size and every section, timeline in result.items {
+    timeline.pieces == pieces.from_runs(runs, runs.size, section)
+  }
+
   var timelines = SideTable<PartId, Timeline>.filled(layout.parts, Timeline {})
   for index, run in runs {
-    for reached in run.flow.sections { timelines[reached.section].add(runs, index, reached.reach) }
+    invariant timelines.items.size == layout.parts.size
+      and every section, timeline in timelines.items {
+        knows_cleaner(timeline.pieces, runs)
+          and timeline.pieces == pieces.from_runs(runs, index, section)
+      }
+
+    for at, reached in run.flow.sections {
+      invariant timelines.items.size == layout.parts.size
+        and every section, timeline in timelines.items {
+          knows_cleaner(timeline.pieces, runs)
+            and timeline.pieces
+              == pieces.from_runs(runs, index, section)
+                + pieces.from_run(run, index, run.flow.sections[..at], section)
+        }
+
+      timelines[reached.section].add(runs, index, reached.reach)
+    }
   }
 
   timelines
@@ -46,33 +70,91 @@ type Mark { celsius: Celsius, next_contact: Size }
 pub type Timeline {
   pub readonly contacts: List<Contact> = [],
   last_reading: Mark? = none,  // It's forgotten when the flush that it measured is broken off.
+  pub readonly pieces: ProofOnly<List<Piece>> = proof_only([]),
+}
+  // There's a contact for each piece, and it's exactly as hot as the readings bear out.
+  claim @contacts.size == @pieces.size and every at, contact in @contacts {
+    is_contact_for(contact, @pieces[at]) and contact.celsius == pieces.heat(@pieces, at)
+  }
+
+  claim @last_reading?.celsius == latest_reading(@pieces)
+  claim if @last_reading is some(mark) {
+    mark.next_contact <= @pieces.size
+      and every at in 0..@pieces.size { is_waiting(@pieces, at) == (at >= mark.next_contact) }
+  }
+
+spec fn is_contact_for(contact: Contact, piece: Piece) -> Bool {
+  contact.run == piece.run
+    and contact.reach == piece.reach
+    and contact.from == piece.from
+    and contact.to == piece.to
+}
+
+spec fn knows_cleaner(all: [Piece], runs: [Run]) -> Bool {
+  if all.last() is some(last) {
+    0 <= last.run < runs.size and last.cleaner == pieces.cleaner_in(runs[last.run], last.reach)
+  }
 }
 
 fn Timeline.add(edit self, runs: [Run], index: Int, reach: Reach) {
+  proved require 0 <= index < runs.size and knows_cleaner(@pieces, runs)
+  claim knows_cleaner(@pieces, runs)
+  claim @pieces
+    == old @pieces
+      + pieces.first_pieces(runs[index], index, reach, pieces.cut_count(runs[index], reach) + 1)
+
   run = runs[index]
   liquid = cleaning_liquid(run.flow.liquids, reach)
-  is_unbroken = @contacts.last() is some(last)
+  var is_unbroken = liquid is not none
+    and @contacts.last() is some(last)
     and last.to == run.from
     and cleaning_liquid(runs[last.run].flow.liquids, last.reach) == liquid
-  if not is_unbroken { @last_reading = none }
-
   var from = run.from
   if liquid is not none {
-    for reading in run.readings {
-      @contacts.push(Contact { run: index, reach, from, to: reading.at })
-      @measure(reading.celsius)
-      from = reading.at
+    for n, reading in run.readings {
+      invariant @pieces == old @pieces + pieces.first_pieces(run, index, reach, n)
+      invariant from == pieces.piece_of(run, index, reach, n).from
+      invariant is_unbroken
+        == pieces.flows_on(@pieces + [pieces.piece_of(run, index, reach, n)], @pieces.size)
+
+      contact = Contact { run: index, reach, from, to: reading.at }
+      @push(
+        contact,
+        is_unbroken,
+        reading.celsius,
+        proof_only(pieces.piece_of(run, index, reach, n)),
+      )
+      (from, is_unbroken) = (reading.at, true)
     }
   }
 
-  @contacts.push(Contact { run: index, reach, from, to: run.to })
+  spec last_piece = pieces.piece_of(run, index, reach, pieces.cut_count(run, reach))
+  @push(Contact { run: index, reach, from, to: run.to }, is_unbroken, none, proof_only(last_piece))
 }
 
 // Time has a temperature only if there's a reading on each side of it, and it gets the lower one.
-fn Timeline.measure(edit self, celsius: Celsius) {
+// `reading` is the one at the contact's end.
+fn Timeline.push(
+  edit self,
+  contact: Contact,
+  is_unbroken: Bool,
+  reading: Celsius?,
+  piece: ProofOnly<Piece>,
+) {
+  proved require is_contact_for(contact, piece)
+    and contact.celsius is none
+    and reading == piece.reading
+  proved require is_unbroken == pieces.flows_on(@pieces + [piece], @pieces.size)
+  claim @pieces == old @pieces + [piece]
+
+  proof piece_added(@pieces, piece)
+  @pieces = proof_only(@pieces + [piece])
+  @contacts.push(contact)
+  if not is_unbroken { @last_reading = none }
+  celsius = reading else return
   if @last_reading is some(mark) {
-    for edit contact in @contacts[mark.next_contact..] {
-      contact.celsius = min(mark.celsius, celsius)
+    for edit measured in @contacts[mark.next_contact..] {
+      measured.celsius = min(mark.celsius, celsius)
     }
   }
 
