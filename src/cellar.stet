@@ -1,6 +1,6 @@
 // How the cellar stands at one point in the log: its valves, hoses, pumps and tanks.
 import ./events { Event, Position }
-import ./layout { Ends, Layout, PartId, PlaceId }
+import ./layout { Ends, Layout, PartId, PartKind, PlaceId }
 import ./lines { Mistake }
 import ./recipe { Liquid }
 
@@ -16,6 +16,10 @@ pub type Cellar {
 
 // Until the log says otherwise, valves are unknown, hoses are off and pumps are stopped.
 pub fn Cellar.new(layout: Layout) -> Cellar {
+  claim result.running.is_empty() and every id: PartId, part in layout.parts {
+    if part.kind is :valve { result.position(id) is :unknown }
+  }
+
   var cellar = Cellar {
     layout,
     valves: SideTable<PartId, Position>.filled(layout.parts, :unknown),
@@ -36,6 +40,9 @@ pub fn Cellar.new(layout: Layout) -> Cellar {
 
 // Whether liquid can get through a part.
 pub fn Cellar.position(self, part: PartId) -> Position {
+  claim (result is :open) == @is_known_open(part)
+  claim (result is :unknown) == (@kind_of(part) == :valve and @logged(part) == :unknown)
+
   match @layout.parts[part].kind {
     :pipe => :open
     :valve => @valves[part]
@@ -44,7 +51,31 @@ pub fn Cellar.position(self, part: PartId) -> Position {
   }
 }
 
+// What the log last said of a valve.
+pub spec fn Cellar.logged(self, valve: PartId) -> Position? { @valves.items.get(Int(valve)) }
+
+pub spec fn Cellar.kind_of(self, part: PartId) -> PartKind? { @layout.parts.get(Int(part))?.kind }
+
+pub spec fn Cellar.is_vessel(self, place: PlaceId) -> Bool {
+  @layout.places.get(Int(place)) is some(found) and found.kind is :tank(_) | :drain
+}
+
+pub spec fn Cellar.span(self, part: PartId) -> Ends? { try @ends.items.get(Int(part)) }
+
+// Whether the log shows that liquid can get through a part.
+pub spec fn Cellar.is_known_open(self, part: PartId) -> Bool {
+  match @kind_of(part) {
+    some(:valve) => @logged(part) == :open
+    some(:pump) => @running.has(part)
+    some(:hose) => @span(part) is not none
+    some(:pipe) => true
+    none => false
+  }
+}
+
 pub fn Cellar.ends_of(self, part: PartId) -> Ends {
+  claim @span(part) == result
+
   @ends[part] else panic("a hose is only looked at while it's connected")
 }
 
@@ -67,6 +98,16 @@ pub fn Cellar.receive(edit self, tank: PlaceId, take liquid: Liquid) {
 
 // Fails if the event can't have happened, which means that the log has lost an earlier one.
 pub fn Cellar.apply(edit self, event: Event) {
+  // A valve's position is the one on the last line that named it.
+  claim every valve: PartId {
+    @logged(valve)
+      == if event.action is :set_valves(valves, position) and valves.has(valve) {
+        some(position)
+      } else {
+        (old self).logged(valve)
+      }
+  }
+
   match event.action {
     :set_valves(valves, position) => for valve in valves { @valves[valve] = position }
     :start(pumps) => for pump in pumps {

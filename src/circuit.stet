@@ -1,8 +1,10 @@
 // The parts that are joined to a running pump, as a network of numbered points.
 import graph { Graph }
 import ./cellar { Cellar }
-import ./layout { PartId, PlaceId }
-import ./routes
+import ./layout { Ends, PartId, PlaceId }
+import ./routes { Branch }
+
+part proofs/circuit
 
 // A part that isn't known to be closed. Only a valve can be in doubt.
 pub data Link { part: PartId, from: Size, to: Size, is_pump: Bool, is_in_doubt: Bool }
@@ -14,20 +16,88 @@ pub type Circuit {
   pub readonly links: List<Link> = [],
   mouths: List<Mouth> = [],
   point_count: Size = 0,
+  places: ProofOnly<List<PlaceId>> = proof_only([]),  // Where each point is.
+}
+
+// Each link is a part of the cellar, between the right places, and a junction has only one point.
+pub spec fn Circuit.is_in(self, cellar: Cellar) -> Bool {
+  @places.size == @point_count
+    and (every a in 0..@places.size {
+      every b in 0..a {
+        if @places[a] == @places[b] { cellar.is_vessel(@places[a]) }
+      }
+    })
+    and (every mouth in @mouths {
+      mouth.point < @point_count and cellar.is_vessel(@places[mouth.point])
+    })
+    and every link in @links {
+      link.from < @point_count
+        and link.to < @point_count
+        and cellar.span(link.part) == Ends { from: @places[link.from], to: @places[link.to] }
+        and link.is_pump == (cellar.kind_of(link.part) == :pump)
+        and link.is_in_doubt == not cellar.is_known_open(link.part)
+    }
+}
+
+// Some junctions and ports, and the one junction or port at which they hang off the rest.
+pub spec data Leg { places: List<PlaceId>, mouth: PlaceId }
+
+// Whether the leg would be a dead end if these unknown valves were really open, and the rest
+// closed. It would if it has no vessel and no running pump, and nothing leads out of it but its
+// mouth.
+pub spec fn is_dead_leg(cellar: Cellar, really_open: [PartId], leg: Leg) -> Bool {
+  not leg.places.has(leg.mouth)
+    and not cellar.is_vessel(leg.mouth)
+    and (every place in leg.places { not cellar.is_vessel(place) })
+    and every part: PartId {
+      is_open = cellar.is_known_open(part) or really_open.has(part)
+      if is_open and is_in_leg(cellar, part, leg) and cellar.span(part) is some(ends) {
+        cellar.kind_of(part) != :pump
+          and (leg.places.has(ends.from) or ends.from == leg.mouth)
+          and (leg.places.has(ends.to) or ends.to == leg.mouth)
+      }
+    }
+}
+
+spec fn is_in_leg(cellar: Cellar, part: PartId, leg: Leg) -> Bool {
+  cellar.span(part) is some(ends) and (leg.places.has(ends.from) or leg.places.has(ends.to))
+}
+
+// The log shows that the part is open, and it's in no dead end however the unknown valves stand.
+pub spec fn is_surely_on_route(cellar: Cellar, part: PartId) -> Bool {
+  cellar.is_known_open(part) and every really_open: List<PartId> {
+    every leg: Leg {
+      if is_dead_leg(cellar, really_open, leg) { not is_in_leg(cellar, part, leg) }
+    }
+  }
 }
 
 // Gathers all that's joined to a running pump if every unknown valve is open.
 pub fn around(cellar: Cellar, pump: PartId) -> Circuit {
+  require cellar.position(pump) is not :closed
+  claim result.is_in(cellar)
+
   var circuit = Circuit {}
   var junctions = Map<PlaceId, Size>()
   var seen = Set.of([pump])
   var pending: List<PartId> = [pump]
   while pending.pop() is some(part) {
+    invariant circuit.is_in(cellar) and are_junctions(junctions, circuit, cellar)
+    invariant every next in pending { may_be_open(cellar, next) }
+
     ends = cellar.ends_of(part)
-    for place in [ends.from, ends.to] {
+    for at, place in [ends.from, ends.to] {
+      invariant circuit.is_in(cellar) and are_junctions(junctions, circuit, cellar)
+      invariant every next in pending { may_be_open(cellar, next) }
+      invariant every done in [ends.from, ends.to][..at] {
+        cellar.is_vessel(done) or junctions.has(done)
+      }
+
       if cellar.layout.places[place].is_vessel() or junctions.has(place) { continue }
-      junctions[place] = circuit.add_point()
+      junctions[place] = circuit.add_point(proof_only(place))
       for next in cellar.parts_joining(place) {
+        invariant every other in pending { may_be_open(cellar, other) }
+
         if cellar.position(next) is not :closed and seen.add(next) { pending.push(next) }
       }
     }
@@ -47,19 +117,26 @@ pub fn around(cellar: Cellar, pump: PartId) -> Circuit {
   circuit
 }
 
-fn Circuit.add_point(edit self) -> Size {
+fn Circuit.add_point(edit self, place: ProofOnly<PlaceId>) -> Size {
+  @places = proof_only(@places + [place])
   @point_count += 1
   @point_count - 1
 }
 
 fn Circuit.add_mouth(edit self, cellar: Cellar, vessel: PlaceId) -> Size {
-  point = @add_point()
+  point = @add_point(proof_only(vessel))
   @mouths.push(Mouth { point, vessel, has_liquid: not cellar.contents[vessel].is_empty() })
   point
 }
 
 // The same circuit if every unknown valve is closed.
 pub fn Circuit.without_doubt(self) -> Circuit {
+  claim every link in result.links { not link.is_in_doubt and @links.has(link) }
+  claim every link in @links { link.is_in_doubt or result.links.has(link) }
+  claim every cellar: Cellar {
+    if @is_in(cellar) { result.is_in(cellar) }
+  }
+
   Circuit { ..self, links: @links.filter(link => not link.is_in_doubt) }
 }
 
@@ -77,6 +154,11 @@ pub data Motion {
 // A zone is a set of points that are joined without a pump between them. A pump draws from the
 // tanks in the zone of its intake, and sends to the vessels in the zone of its outlet.
 pub fn Circuit.motion(self) -> Motion {
+  // No part of a side branch carries flow.
+  claim every part in result.carrying {
+    any link in @links { link.part == part and is_in_no_side_branch(self, link) }
+  }
+
   pumps = @links.filter(link => link.is_pump)
   pipework = @links.filter(link => not link.is_pump)
   zones = @graph_of(ends_of(pipework)).connected_components().labels
@@ -90,8 +172,22 @@ pub fn Circuit.motion(self) -> Motion {
   exits = points_of(destinations) + intakes
   drawn = routes.carrying(@point_count, ends_of(pipework), feeds, intakes)
   sent = routes.carrying(@point_count, ends_of(pipework), outlets, exits)
+  prove every index, link in pipework {
+    if drawn[index] or sent[index] { is_in_no_side_branch(self, link) }
+  } by {
+    if drawn[index] {
+      carrier_is_in_no_side_branch(self, ends_of(pipework), feeds, intakes, link)
+    } else {
+      carrier_is_in_no_side_branch(self, ends_of(pipework), outlets, exits, link)
+    }
+  }
+
   var carrying = Set.of(pumps.map(pump => pump.part))
   for index, link in pipework {
+    invariant every part in carrying {
+      any other in @links { other.part == part and is_in_no_side_branch(self, other) }
+    }
+
     if drawn[index] or sent[index] { _ = carrying.add(link.part) }
   }
 

@@ -3,7 +3,7 @@
 // Each circuit is solved twice. With its unknown valves open, it shows all that the liquid may have
 // reached. With them closed, it shows what the liquid certainly flowed through.
 import ./cellar { Cellar }
-import ./circuit { Circuit, Motion, Mouth }
+import ./circuit as circuits { Circuit, Motion, Mouth }
 import ./layout { PartId, PlaceId }
 import ./recipe { Liquid }
 
@@ -37,20 +37,48 @@ pub data Flow {
 
 // Returns a flow for each set of running pumps that may be joined. No section is in two of them.
 pub fn trace(cellar: Cellar) -> List<Flow> {
+  // Liquid is only said to flow through a section that isn't in a dead end, whichever way each
+  // unknown valve really stands.
+  claim every flow in result { has_sure_route(cellar, flow) }
+
   var flows = List<Flow>()
   for pump in cellar.running {
     if not flows.any(flow => flow.pumps.has(pump)) {
-      flows.push(solve(cellar, circuit.around(cellar, pump)))
+      flows.push(solve(cellar, circuits.around(cellar, pump)))
     }
   }
 
   flows
 }
 
+spec fn has_sure_route(cellar: Cellar, flow: Flow) -> Bool {
+  every reached in flow.sections {
+    if reached.reach is :through { circuits.is_surely_on_route(cellar, reached.section) }
+  }
+}
+
 fn solve(cellar: Cellar, circuit: Circuit) -> Flow {
+  proved require circuit.is_in(cellar)
+  claim has_sure_route(cellar, result)
+
+  // The pumps have to manage with every unknown valve closed, and mustn't churn with them all open.
+  claim every reached in result.sections {
+    if reached.reach is :through {
+      circuit.without_doubt().motion().is_complete and not circuit.motion().is_short_circuit
+    }
+  }
+
   possible = circuit.motion()
   has_doubt = circuit.links.any(link => link.is_in_doubt)
   certain = if has_doubt { circuit.without_doubt().motion() } else { copy possible }
+  prove every part in certain.carrying { circuits.is_surely_on_route(cellar, part) } by {
+    circuits.known_route_is_sure(
+      cellar,
+      if has_doubt { circuit.without_doubt() } else { circuit },
+      part,
+    )
+  }
+
   sources = terminals(possible.sources, certain.sources)
   var liquids = List<Liquid>(), batches = List<Batch>()
   for source in sources {
