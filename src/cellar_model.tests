@@ -1,6 +1,7 @@
 // Checks the whole audit against a slow model of any cellar, on logs with no unknown valve. The
 // model walks every route after every line of the log, and calls none of the real code.
 import random
+import ./audit { Audit }
 import ./random_cellar { Cellar, Line, Part, tanks }
 import ./washing_model { Seen }
 
@@ -174,6 +175,28 @@ fn watch(cellar: Cellar) -> Map<Text, List<Seen>> {
   seen
 }
 
+// Each chemical that was pumped along with beer, once for each transfer that it was in.
+fn mixtures(seen: Map<Text, List<Seen>>) -> List<Text> {
+  var found = Set<(Int, Text)>()
+  for entry in seen["P"] + seen["Q"] {
+    transfer = entry.transfer else continue
+    for liquid in entry.liquids {
+      if liquid is not "beer" | "water" { _ = found.add((transfer, liquid)) }
+    }
+  }
+
+  found.map(pair => copy pair.1).sorted()
+}
+
+fn flagged_mixtures(result: Audit) -> List<Text> {
+  result.flags
+    .filter_map(flag => {
+      :mixed(chemical) = flag.hazard else return none
+      copy chemical.name
+    })
+    .sorted()
+}
+
 test "in random cellars, with random recipes, the flags and conditions agree with the model" {
   set_time_limit(120s)
   var outcomes = Set<List<Text>>(), clean_beer = Map<Text, Int>()
@@ -182,6 +205,7 @@ test "in random cellars, with random recipes, the flags and conditions agree wit
     cellar = random_cellar.generate(edit rng, has_doubt: false)
     result = cellar.audited()
     seen = watch(cellar)
+    expect (seed, flagged_mixtures(result)) == (seed, mixtures(seen))
     end = cellar.log.sum(line => line.minutes)
     for index, name in cellar.section_names() {
       verdicts = cellar.recipe.expected(seen[name], end)

@@ -149,6 +149,26 @@ test "routes show their doubts, and a cycle says why a section got no credit" wi
   })
 }
 
+test "the warnings say what was wrong with a route" with scenarios {
+  with_example(() => {
+    write_file("layout", "{small_cellar.layout_text}\nvalve bypass a b\nport dry\npump Q dry c")
+    write_file("log", small_cellar.log_of("""
+      06:00 open bypass W D; start P
+      06:01 close bypass; start Q
+      06:03 stop P Q; fill BBT water; close W D; open 1 T X; start P
+      06:04 stop P
+      """))
+    report = run_command(arguments).stdout
+    expect report.contains("transfer 1: dead end open to the beer while it was unwashed\n")
+    expect report.contains("""
+      == Warnings ==
+      2027-01-04 06:00 (line 3): P ran for 1m while liquid may have been going from outlet back to intake
+      2027-01-04 06:01 (line 5): P, Q ran for 2m while one of them had nothing to draw or no way out
+      2027-01-04 06:03 (line 10): beer went into BBT, which held water
+      """)
+  })
+}
+
 test "a mistake is named with its file and line, and there's no report" with scenarios {
   with_example(() => {
     expect run_command("layout recipe x") == refusal("x: no such file or folder")

@@ -59,9 +59,18 @@ test "a chemical spoils a tank that holds something, but an empty tank stays emp
     is [Warning { problem: :spill(_, Terminal { is_in_doubt: true, .. }, _), .. }]
 }
 
+test "so does a chemical that needs no rinsing" {
+  recipe = recipes.parse("{small_cellar.recipe_text}\nchemical peracetic no-rinse")
+  layout = layouts.parse(small_cellar.layout_text, recipe)
+  log = small_cellar.log_of("06:00 fill BBT beer; fill lye peracetic; open C T; start P; stop P")
+  expect play(layout, events.parse(log, layout, recipe)).warnings
+    is [Warning { problem: :spill(_, _, _), .. }]
+}
+
 test "an unknown valve is reported if beer may have met it" {
   expect played("06:00 open W D; unknown X; start P\n06:01 stop P").warnings == []
   expect played("06:00 open 1 D; unknown E; start P\n06:01 stop P").warnings == []
-  expect played("06:00 open D; unknown 1; start P\n06:01 stop P").warnings
+  doubt = each("unknown 1", "open 1; unknown X")
+  expect played("06:00 open D; {doubt}; start P\n06:01 stop P").warnings
     is [Warning { problem: :beer_in_doubt([_]), .. }]
 }
