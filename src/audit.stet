@@ -98,12 +98,6 @@ fn of_replay(layout: Layout, recipe: Recipe, take played: Replay) -> Audit {
   // With an empty log nothing has been washed, so any time gives the same condition.
   now = end else Moment.epoch()
   for section: PartId, part in layout.parts {
-    invariant every earlier in 0..Int(section) {
-      if layout.parts[earlier].is_section() {
-        any history in histories { Int(history.section) == earlier }
-      }
-    }
-
     invariant every history in histories {
       is_history(history, recipe, runs, grouping, timelines[history.section].contacts, now)
     }
@@ -274,8 +268,6 @@ fn Tracker.visit(edit self, stretch: [Contact]) -> Visit {
   var was_flushed = false
   var reach = first.reach
   for at, contact in stretch {
-    invariant is_left_by(@hygiene, @runs, @seen + stretch[..at])
-    invariant identical(@hygiene.wash.recipe, old @hygiene.wash.recipe)
     invariant every earlier in stretch[..at] { Int(earlier.reach) <= Int(reach) }
     invariant any other in stretch { other.reach == reach }
     invariant was_flushed

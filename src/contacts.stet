@@ -42,12 +42,6 @@ pub fn of_parts(layout: Layout, runs: [Run]) -> SideTable<PartId, Timeline> {
 
   var timelines = SideTable<PartId, Timeline>.filled(layout.parts, Timeline {})
   for index, run in runs {
-    invariant timelines.items.size == layout.parts.size
-      and every section, timeline in timelines.items {
-        knows_cleaner(timeline.pieces, runs)
-          and timeline.pieces == pieces.from_runs(runs, index, section)
-      }
-
     for at, reached in run.flow.sections {
       invariant timelines.items.size == layout.parts.size
         and every section, timeline in timelines.items {
@@ -114,8 +108,6 @@ fn Timeline.add(edit self, runs: [Run], index: Int, reach: Reach) {
     for n, reading in run.readings {
       invariant @pieces == old @pieces + pieces.first_pieces(run, index, reach, n)
       invariant from == pieces.piece_of(run, index, reach, n).from
-      invariant is_unbroken
-        == pieces.flows_on(@pieces + [pieces.piece_of(run, index, reach, n)], @pieces.size)
 
       contact = Contact { run: index, reach, from, to: reading.at }
       @push(

@@ -59,9 +59,6 @@ pub fn group(runs: [Run], recipe: Recipe) -> Grouping {
   var operation_of = List<Int?>()
   for index, run in runs {
     invariant is_sorted_by_kind(grouper) and operation_of.size == index
-    invariant every done in 0..index {
-      is_right_operation(grouper.operations, runs[done], operation_of[done])
-    }
 
     operation_of.push(if run.flow.liquids.is_empty() { none } else { grouper.add(index, run) })
   }

@@ -234,8 +234,6 @@ fn points_on_route(tree: Tree, lowest: [Int]) -> List<Bool> {
   var is_on_route = List.filled(lowest.size, false)
   is_on_route[lowest.size - 1] = true
   for at in 1..tree.visits.size {
-    invariant are_on_route(tree, lowest, is_on_route, at)
-
     visit = tree.visits[at]
     has_other_way = lowest[visit.point] < tree.rank_of(visit.parent)
     is_on_route[visit.point] = is_on_route[visit.parent] and has_other_way

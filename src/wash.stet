@@ -159,13 +159,10 @@ pub proof fn late_rinse_renews_nothing(recipe: Recipe, before: [Flush], rinse: F
   require recipe.pause >= 0s and 0 <= k < recipe.steps.size and not suits(rinse, recipe.steps[k])
   claim wash_end(recipe, before + [rinse]) == wash_end(recipe, before)
 
-  prove follows_break(before + [rinse], recipe.pause, before.size)
   prove every marks: Marks {
     if is_wash(recipe, before + [rinse], marks.times) { false }
   } by {
-    prove every n in 0..marks.times.size { rinse.from <= marks.times[n] }
     none_yet(before, recipe.steps[k], marks.times[k])
-    time_adds(before, rinse, recipe.steps[k], marks.times[k], marks.times[k + 1])
   }
 }
 

@@ -34,8 +34,6 @@ proof fn one_operation_each(grouping: Grouping, met: [Contact]) {
   decreases met.size
 
   if stretches_of(grouping, met).first() is some(first) {
-    prove stretches_of(grouping, met)
-      == [met[..first.size]] + stretches_of(grouping, met[first.size..])
     one_operation_each(grouping, met[first.size..])
   }
 }

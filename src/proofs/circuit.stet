@@ -63,6 +63,7 @@ proof fn carrier_is_in_no_side_branch(
 
   claim is_in_no_side_branch(circuit, link)
 
+  // Every inlet and outlet is a vessel's mouth or a pump's end, and a side branch has neither.
   prove every branch: Branch {
     if is_side_branch(circuit, branch) {
       routes.is_dead_end(circuit.point_count, pairs, inlets, outlets, branch)
@@ -97,10 +98,6 @@ proof fn dead_leg_is_side_branch(
   require circuit.is_in(cellar) and every link in circuit.links { not link.is_in_doubt }
   require is_dead_leg(cellar, really_open, leg)
   claim is_side_branch(circuit, branch_for(circuit, leg))
-
-  prove every point, place in circuit.places {
-    if place == leg.mouth { point == branch_for(circuit, leg).mouth }
-  }
 }
 
 pub proof fn known_route_is_sure(cellar: Cellar, circuit: Circuit, part: PartId) {
@@ -108,6 +105,7 @@ pub proof fn known_route_is_sure(cellar: Cellar, circuit: Circuit, part: PartId)
   require any link in circuit.links { link.part == part and is_in_no_side_branch(circuit, link) }
   claim is_surely_on_route(cellar, part)
 
+  // This is where the unknown valves' real positions drop out.
   prove every really_open: List<PartId> {
     every leg: Leg {
       if is_dead_leg(cellar, really_open, leg) { is_side_branch(circuit, branch_for(circuit, leg)) }

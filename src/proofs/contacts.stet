@@ -12,14 +12,6 @@ spec fn latest_reading(all: [Piece]) -> Celsius? {
   (try all.last()).reading else pieces.reading_before(all, all.size - 1)
 }
 
-proof fn past_stands(all: [Piece], next: Piece, at: Int) {
-  require 0 <= at < all.size
-  claim pieces.reading_before(all + [next], at) == pieces.reading_before(all, at)
-  decreases at
-
-  if at > 0 { past_stands(all, next, at - 1) }
-}
-
 // A new piece only matters to those that were waiting for a reading.
 proof fn wait_ends(all: [Piece], next: Piece, at: Int) {
   require 0 <= at < all.size
@@ -35,8 +27,6 @@ proof fn wait_ends(all: [Piece], next: Piece, at: Int) {
   claim is_waiting(all + [next], at)
     == (is_waiting(all, at) and pieces.flows_on(all + [next], all.size) and next.reading is none)
   decreases all.size - at
-
-  prove every n in 0..all.size { pieces.flows_on(all + [next], n) == pieces.flows_on(all, n) }
 
   if at + 1 < all.size { wait_ends(all, next, at + 1) }
 }
@@ -54,7 +44,6 @@ proof fn piece_added(all: [Piece], next: Piece) {
     pieces.heat(all + [next], at)
       == if is_waiting(all, at) { measured } else { pieces.heat(all, at) }
   } by {
-    past_stands(all, next, at)
     wait_ends(all, next, at)
   }
 
@@ -66,13 +55,9 @@ proof fn piece_added(all: [Piece], next: Piece) {
 
   claim every at in 0..all.size {
     is_waiting(all + [next], at) == (is_waiting(all, at) and goes_on and next.reading is none)
-  } by {
-    wait_ends(all, next, at)
   }
 
   claim pieces.heat(all + [next], all.size) == measured
   claim latest_reading(all + [next]) == (next.reading else earlier)
   claim is_waiting(all + [next], all.size) == (next.reading is none)
-
-  if all.size > 0 { past_stands(all, next, all.size - 1) }
 }

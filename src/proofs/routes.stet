@@ -159,8 +159,6 @@ proof fn mouth_comes_first(neighbors: [List<Int>], tree: Tree, branch: Branch, p
   decreases rank(tree, point)
 
   parent = tree.visits[rank(tree, point) - 1].parent
-  prove neighbors[parent].has(point)
-  prove neighbors[point].has(parent)
   if parent != branch.mouth { mouth_comes_first(neighbors, tree, branch, parent) }
 }
 
@@ -177,9 +175,6 @@ proof fn no_way_back(found: Findings, branch: Branch, point: Int) {
   decreases tree.visits.size - rank(tree, point)
 
   mouth_comes_first(found.neighbors, tree, branch, point)
-  prove every next in found.neighbors[point] { rank(tree, next) >= rank(tree, branch.mouth) } by {
-    if next != branch.mouth { mouth_comes_first(found.neighbors, tree, branch, next) }
-  }
 
   prove every k in 1..tree.visits.size {
     if tree.visits[k].parent == point {
@@ -201,7 +196,6 @@ proof fn dead_end_is_off_route(found: Findings, branch: Branch, point: Int) {
 
   if rank(tree, point) >= 0 {
     parent = tree.visits[rank(tree, point) - 1].parent
-    prove found.neighbors[parent].has(point)
     prove found.neighbors[point].has(parent)
     if parent == branch.mouth {
       no_way_back(found, branch, point)
@@ -271,11 +265,8 @@ proof fn turning_is_closed(found: Findings, top: Int, last: Int, a: Int, b: Int)
   claim b == mouth or top <= rank(tree, b) <= last
 
   top_is_lowest(found, top, rank(tree, a))
-  prove tree.visits[rank(tree, a) - 1].point == a
-  prove rank(tree, b) >= rank(tree, mouth) >= 1
   prove stays_below(tree, rank(tree, a), rank(tree, b))
   prove found.neighbors[b].has(a)
-  prove stays_below(tree, rank(tree, b), rank(tree, a))
 }
 
 spec fn ranked_between(tree: Tree, low: Int, high: Int) -> List<Int> {

@@ -31,10 +31,6 @@ proof fn attempt_goes_on(
   require start
     == if follows_break(earlier + [flush], pause, earlier.size) { flush.from } else { was }
   claim is_attempt_start(earlier + [flush], pause, start)
-
-  prove every at in 1..earlier.size {
-    follows_break(earlier + [flush], pause, at) == follows_break(earlier, pause, at)
-  }
 }
 
 // A shorter stretch never has more of a step.
@@ -88,10 +84,6 @@ proof fn step_ends(earlier: [Flush], flush: Flush, steps: [Step], marks: [Moment
   claim follows_steps(earlier + [flush], steps, marks + [now])
   claim is_earliest(earlier + [flush], steps, marks + [now])
   claim if marks.size < steps.size { time_given(earlier, steps[marks.size], now, after_all) == 0 }
-
-  time_adds(earlier, flush, step, mark, now)
-  time_adds(earlier, flush, step, mark, now - 1us)
-  if marks.size < steps.size { none_yet(earlier, steps[marks.size], now) }
 }
 
 // No other marks for the same attempt are ahead of the earliest ones.
@@ -107,19 +99,7 @@ proof fn never_behind(
   claim earliest[k] <= other[k]
   decreases k
 
-  if k > 0 {
-    never_behind(flushes, steps, earliest, other, k - 1)
-    if other[k] < earliest[k] {
-      time_shrinks(
-        flushes,
-        steps[k - 1],
-        earliest[k - 1],
-        earliest[k] - 1us,
-        other[k - 1],
-        other[k],
-      )
-    }
-  }
+  if k > 0 { never_behind(flushes, steps, earliest, other, k - 1) }
 }
 
 // If the earliest marks are stuck at a step, then so are all others.
