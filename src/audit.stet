@@ -61,7 +61,7 @@ fn of_replay(layout: Layout, recipe: Recipe, take played: Replay) -> Audit {
 
   // Every section has a history, and every history is true.
   claim every id, part in layout.parts {
-    if part.is_section() {
+    if part.kind is not :valve {
       any history in result.histories { Int(history.section) == id }
     }
   }
