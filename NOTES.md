@@ -15,6 +15,10 @@
   tank, so to pump cleaning liquid out of a beer tank, log a `fill` with that liquid first.
 - **Does wash liquid carry dirt from one section into the next?** We say no. Each section is judged
   by the liquids that were pumped to it.
+- **May a wash's last step come long after the rest?** We say yes, if other cleaning liquids kept
+  flowing with no break longer than `pause`. So water after hours of cold caustic restarts the hold
+  time, and so does a pump that's started and stopped at the same logged time. A step has no upper
+  limit, and the recipe has no limit on a whole wash.
 
 ## Rules that must always hold
 1. A pipe is never called washed unless every step of the recipe flowed through it, in order, for
@@ -32,7 +36,10 @@
   wash for that section.
 - The hold time runs from the end of the last step until beer first goes through. If that's in
   doubt, it runs until the latest time that the beer could have. A later rinse doesn't restart it,
-  unless it follows the wash within `pause` and suits the last step.
+  unless it suits the last step, and cleaning has gone on since the wash with no break longer than
+  `pause`.
+- One rinse counts for every chemical that's in a section. The report names only the one that needs
+  the most rinsing.
 - Beer that only passes the mouth of an unclean branch is shown in the history, but not flagged.
 - Beer that may have gone through an unclean section is flagged, and so is a chemical that may have
   been pumped along with beer.

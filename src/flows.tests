@@ -82,7 +82,7 @@ test "a pump with no feed of its own can't vouch for its outlet" {
   expect flows_after(pair, ["start P Q"]) == ["mains P? out? leg? Q? floor !no_route"]
 }
 
-test "pumps that only an unknown valve joins get no credit, since neither's readings can be trusted" {
+test "pumps that only an unknown valve joins get no credit" {
   pair = "pump P mains a\npipe one a floor\npump Q mains b\npipe two b floor\nvalve X a b"
   expect flows_after(pair, ["open X", "start P Q"]) == ["mains P Q one two floor"]
   expect flows_after(pair, ["start P Q"]) == ["mains P? Q? one? two? floor"]
