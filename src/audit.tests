@@ -3,9 +3,9 @@ import ./recipe as recipes
 import ./small_cellar
 
 // Describes each flag. ? marks beer that only may have gone through the section.
-fn flags_of(text: Str, hold: Str = "48h") -> List<Text> {
+fn flags_of(text: Str, hold: Str = "48h", more_layout: Str = "") -> List<Text> {
   recipe = recipes.parse(small_cellar.recipe_text.replace("48h", hold))
-  layout = layouts.parse(small_cellar.layout_text, recipe)
+  layout = layouts.parse("{small_cellar.layout_text}\n{more_layout}", recipe)
   audit = of_log(layout, recipe, events.parse(small_cellar.log_of(text), layout, recipe))
   audit.flags.map(flag => match flag.hazard {
     :mixed(liquid) => "mixed with {liquid.name}"
@@ -93,4 +93,19 @@ test "caustic during a transfer's pause is noticed" {
 
 test "a chemical that may have been drawn along with the beer is flagged" {
   expect flags_of(wash() + "07:00 unknown C\n" + by_main) == ["mixed with caustic"]
+}
+
+test "a pump's temperature says nothing of another line that shares its supply" {
+  second_line = "pump Q a f\npipe other f floor"
+  readings = each("temp P 75C; temp Q 40C", "temp Q 40C; temp P 75C", "temp P 75C")
+  washed = """
+    06:00 open W D; start P Q
+    06:05 open C; close W; {readings}
+    06:25 {each(readings, "temp P 75C; temp Q 40C")}; open W; close C
+    06:30 stop P Q; close W D
+
+    """
+  expect flags_of(washed + "07:00 open 1; start Q\n07:20 stop Q", more_layout: second_line)
+    == ["Q unwashed", "other unwashed"]
+  expect flags_of(washed + by_main, more_layout: second_line) == []
 }
