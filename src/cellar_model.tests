@@ -62,6 +62,8 @@ fn routes_from(start: Text, parts: [Part]) -> List<Route> {
 data Stream {
   parts: List<Part>,
   on_a_route: Set<Text> = Set(),
+  feeds: Map<Text, List<Route>> = Map(),  // Each pump's routes back from its intake,
+  exits: Map<Text, List<Route>> = Map(),  // and on from its outlet.
   sources: Set<Text> = Set(),
   destinations: Set<Text> = Set(),
   is_sound: Bool = true,  // Each pump has a feed and a way out, and none can feed itself.
@@ -93,11 +95,32 @@ fn State.stream_of(self, first: Part) -> Stream {
     }
 
     if feeds.any(route => not is_vessel(route.end())) { pumps_fed += 1 }
+    stream.feeds[pump.name] = feeds
+    stream.exits[pump.name] = exits
   }
 
   // If every pump is fed by a pump, then they make a ring.
   if pumps_fed == pumps.size { stream.is_sound = false }
   stream
+}
+
+// Whether the liquid in a part also goes through this pump, before or afterwards. A cellar has only
+// two pumps, so there's at most one more on the way.
+fn Stream.is_moved_by(self, pump: Text, part: Text) -> Bool {
+  feeds = @feeds.get(pump) else return false
+  exits = @exits[pump]
+  var names = [pump] + (feeds + exits).flat_map(route => route.parts)
+  for other in @parts.filter(other => other.kind == "pump") {
+    if feeds.any(route => route.end() == other.to) {
+      names += [other.name] + @feeds[other.name].flat_map(route => route.parts)
+    }
+
+    if exits.any(route => route.end() == other.from) {
+      names += [other.name] + @exits[other.name].flat_map(route => route.parts)
+    }
+  }
+
+  names.has(part)
 }
 
 fn State.liquids_of(self, stream: Stream) -> List<Text> {
@@ -155,10 +178,10 @@ fn watch(cellar: Cellar) -> Map<Text, List<Seen>> {
         transfer = id
       }
 
-      is_measured = line.verb == "temp" and stream.parts.any(part => part.name == line.operands[0])
-      reading = if is_measured { line.operands[1].trim_suffix("C").to_int() } else { none }
       for part in stream.parts {
         edit entries = seen.get(part.name) else continue
+        is_measured = line.verb == "temp" and stream.is_moved_by(line.operands[0], part.name)
+        reading = if is_measured { line.operands[1].trim_suffix("C").to_int() } else { none }
         flow: washing_model.Flow = if not stream.on_a_route.has(part.name) {
           :past_its_mouth
         } else if stream.is_sound {

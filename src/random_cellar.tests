@@ -78,21 +78,29 @@ fn line(text: Str, minutes: Int = 0) -> Line {
   Line { verb: words[0], operands: words[1..], minutes }
 }
 
-// A wash by the recipe, and perhaps a transfer, which go out by a valve or by hoses.
+fn readings(edit rng: Rng, pumps: [Text], step: Step) -> List<Line> {
+  celsius = step.celsius else return []
+  pumps.map(pump => line("temp {pump} {celsius + rng.below(2)}C"))
+}
+
+// A wash by the recipe, and perhaps a transfer, which go out by a valve or by hoses. Q may run
+// after P, or beside it on the same supply.
 fn routine(edit rng: Rng, recipe: Recipe) -> List<Line> {
-  (setup, teardown): (List<Text>, List<Text>) = match rng.below(4) {
+  (setup, teardown): (List<Text>, List<Text>) = match rng.below(5) {
     0 => (["connect H1 d floor"], ["disconnect H1"])
     1 => (["connect H1 d coupling", "connect H2 floor coupling"], ["disconnect H2"])
     2 => (["connect H3 d e", "open E", "start Q"], ["stop Q", "close E", "disconnect H3"])
+    3 => (["connect H3 a e", "open D E", "start Q"], ["stop Q", "close D E", "disconnect H3"])
     else => (["open D"], ["close D"])
   }
 
+  measured: List<Text> = if setup.has("start Q") and rng.below(3) > 0 { ["P", "Q"] } else { ["P"] }
   var lines = setup.map(text => line(text)) + [line("start P")]
   for step in recipe.steps {
     lines.push(line("open {step.liquid}-out"))
-    if step.celsius is some(celsius) { lines.push(line("temp P {celsius + rng.below(2)}C")) }
+    lines += readings(edit rng, measured, step)
     lines[lines.size - 1].minutes = step.minutes + rng.below(2)
-    if step.celsius is some(celsius) { lines.push(line("temp P {celsius + rng.below(2)}C")) }
+    lines += readings(edit rng, measured, step)
     lines.push(line("close {step.liquid}-out"))
   }
 

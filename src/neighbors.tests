@@ -1,0 +1,63 @@
+// What goes on in one line never changes the verdict on a line beside it. Each log here is audited
+// twice: as written, and with the neighbor left out.
+import random { Rng }
+import ./audit { Audit }
+import ./events
+import ./hygiene { Fault }
+import ./layout as layouts
+import ./recipe as recipes
+
+const recipe_text = """
+  rinse water
+  step hot-rinse water 3m 70C
+  hold 1h
+  pause 4m
+  """
+
+// Two lines, which may share a supply pipe, a return pipe or both. The second is the neighbor.
+fn random_layout(edit rng: Rng) -> Text {
+  from = if rng.below(4) > 0 { "tee" } else { "supply" }
+  to = if rng.below(2) > 0 { "join" } else { "floor" }
+  """
+    pipe in tee a
+    pump P a b
+    pipe out b join
+    tank supply water
+    drain floor
+    pipe header supply tee
+    pipe return join floor
+    pipe in2 {from} c
+    pump Q c d
+    pipe out2 d {to}
+    """
+}
+
+// The faults that `in`, `P` and `out` are left with.
+fn verdicts(layout_text: Str, log: Str) -> List<List<Fault>> {
+  recipe = recipes.parse(recipe_text)
+  layout = layouts.parse(layout_text, recipe)
+  result = audit.of_log(layout, recipe, events.parse(log, layout, recipe))
+  result.histories[..3].map(history => copy history.condition.faults)
+}
+
+test "a neighbor's temperatures neither wash a line nor spoil its wash" {
+  var washed = 0
+  for seed in 0..500 {
+    var rng = random.new(seed), minute = 0
+    layout = random_layout(edit rng)
+    var both = "2027-01-04 06:00 start P Q\n", alone = "2027-01-04 06:00 start P\n"
+    for _ in 0..rng.below(10) {
+      minute += rng.below(3)
+      pump = if rng.below(2) == 0 { "P" } else { "Q" }
+      line = "2027-01-04 06:{minute.zero_pad(2)} temp {pump} {68 + rng.below(8)}C\n"
+      both.add(line)
+      if pump == "P" { alone.add(line) }
+    }
+
+    expected = verdicts(layout, alone)
+    expect (seed, verdicts(layout, both)) == (seed, expected)
+    if expected.all(faults => faults.is_empty()) { washed += 1 }
+  }
+
+  expect 50 < washed < 450
+}
