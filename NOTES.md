@@ -38,6 +38,8 @@
   doubt, it runs until the latest time that the beer could have. A later rinse doesn't restart it,
   unless it suits the last step, and cleaning has gone on since the wash with no break longer than
   `pause`.
+- If an unknown valve decides whether a reading is from a section's line, the time on each side of
+  that reading isn't hot for the section.
 - One rinse counts for every chemical that's in a section. The report names only the one that needs
   the most rinsing.
 - Beer that only passes the mouth of an unclean branch is shown in the history, but not flagged.

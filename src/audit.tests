@@ -109,3 +109,22 @@ test "a pump's temperature says nothing of another line that shares its supply" 
     == ["Q unwashed", "other unwashed"]
   expect flags_of(washed + by_main, more_layout: second_line) == []
 }
+
+test "a reading counts along pumps in series, but not for a leg that leaves between them" {
+  booster = "valve V c f\npump Q f g\npipe other g floor"
+  washed = wash("open V X E; start Q").replace("temp P", "temp Q").replace("stop P", "stop P Q")
+  beer = "07:00 open 1 X E; start P Q\n07:20 stop P Q"
+  expect flags_of(washed + beer, more_layout: booster) == ["branch unwashed"]
+  expect flags_of(washed.replace("temp Q", "temp P") + beer, more_layout: booster) == []
+}
+
+test "a cold reading counts against a line that an unknown valve may join to its pump" {
+  second_line = "pump Q a f\npipe other f floor\nvalve cross f b"
+  washed = wash("close X; start Q")
+    .replace("\n06:25", "\n06:15 temp Q 40C\n06:25")
+    .replace("stop P", "stop P Q; close cross")
+  expect flags_of("05:00 close cross\n" + washed + by_main, more_layout: second_line) == []
+  cross = each("open", "unknown")
+  expect flags_of("05:00 {cross} cross\n" + washed + by_main, more_layout: second_line)
+    == ["main unwashed"]
+}

@@ -162,8 +162,8 @@ pub fn Circuit.motion(self) -> Motion {
   pumps = @links.filter(link => link.is_pump)
   pipework = @links.filter(link => not link.is_pump)
   zones = @graph_of(ends_of(pipework)).connected_components().labels
-  intakes: List<Int> = pumps.map(pump => Int(pump.from))
-  outlets: List<Int> = pumps.map(pump => Int(pump.to))
+  intakes = intakes_of(pumps)
+  outlets = outlets_of(pumps)
   sources = @mouths.filter(mouth => mouth.has_liquid and shares_zone(zones, mouth.point, intakes))
   destinations = @mouths.filter(mouth => shares_zone(zones, mouth.point, outlets))
 
@@ -203,6 +203,31 @@ pub fn Circuit.motion(self) -> Motion {
   Motion { sources, destinations, carrying, is_short_circuit, is_complete }
 }
 
+// The parts whose liquid also goes through this pump, before or afterwards. That takes in pumps in
+// series with it, but not a line that only shares its supply or its return.
+pub fn Circuit.line_of(self, part: PartId) -> Set<PartId> {
+  pumps = @links.filter(link => link.is_pump)
+  pipework = @links.filter(link => not link.is_pump)
+  zones = @graph_of(ends_of(pipework)).connected_components().labels
+  between_zones = @graph_of(pumps.map(pump => (Int(zones[pump.from]), Int(zones[pump.to]))))
+  own = pumps.first_where(pump => pump.part == part) else panic("the pump is in the circuit")
+  is_upstream = between_zones.reversed().reached([Int(zones[own.from])])
+  is_downstream = between_zones.reached([Int(zones[own.to])])
+  before = pumps.filter(pump => pump == own or is_upstream[zones[pump.to]])
+  after = pumps.filter(pump => pump == own or is_downstream[zones[pump.from]])
+
+  feeds = points_of(@mouths.filter(mouth => mouth.has_liquid)) + outlets_of(pumps)
+  exits = points_of(@mouths) + intakes_of(pumps)
+  drawn = routes.carrying(@point_count, ends_of(pipework), feeds, intakes_of(before))
+  sent = routes.carrying(@point_count, ends_of(pipework), outlets_of(after), exits)
+  var line = Set.of((before + after).map(pump => pump.part))
+  for index, link in pipework {
+    if drawn[index] or sent[index] { _ = line.add(link.part) }
+  }
+
+  line
+}
+
 // The links in the order that liquid from these mouths would get to them.
 pub fn Circuit.links_from(self, sources: [Mouth]) -> List<Link> {
   backwards = @links.filter(link => not link.is_pump).map(link => (Int(link.to), Int(link.from)))
@@ -221,6 +246,10 @@ fn Circuit.graph_of(self, edges: [(Int, Int)]) -> Graph {
 }
 
 fn ends_of(links: [Link]) -> List<(Int, Int)> { links.map(link => (Int(link.from), Int(link.to))) }
+
+fn intakes_of(pumps: [Link]) -> List<Int> { pumps.map(pump => Int(pump.from)) }
+
+fn outlets_of(pumps: [Link]) -> List<Int> { pumps.map(pump => Int(pump.to)) }
 
 fn points_of(mouths: [Mouth]) -> List<Int> { mouths.map(mouth => Int(mouth.point)) }
 

@@ -1,10 +1,10 @@
 // Lists each section's contacts with liquid, and decides which of them count as cleaning.
-import ./flows { Reach }
+import ./flows { Reach, Reached }
 import ./wash { Flush }
 import ./layout { Layout, PartId }
 import ./pieces { Piece }
 import ./recipe { Liquid }
-import ./replay { Run }
+import ./replay { Reading, Run }
 import ./units { Celsius }
 
 part proofs/contacts
@@ -51,7 +51,7 @@ pub fn of_parts(layout: Layout, runs: [Run]) -> SideTable<PartId, Timeline> {
                 + pieces.from_run(run, index, run.flow.sections[..at], section)
         }
 
-      timelines[reached.section].add(runs, index, reached.reach)
+      timelines[reached.section].add(runs, index, reached)
     }
   }
 
@@ -90,14 +90,19 @@ spec fn knows_cleaner(all: [Piece], runs: [Run]) -> Bool {
   }
 }
 
-fn Timeline.add(edit self, runs: [Run], index: Int, reach: Reach) {
+fn Timeline.add(edit self, runs: [Run], index: Int, reached: Reached) {
   proved require 0 <= index < runs.size and knows_cleaner(@pieces, runs)
   claim knows_cleaner(@pieces, runs)
   claim @pieces
-    == old @pieces
-      + pieces.first_pieces(runs[index], index, reach, pieces.cut_count(runs[index], reach) + 1)
+    == old @pieces + pieces.first_pieces(
+      runs[index],
+      index,
+      reached,
+      pieces.cut_count(runs[index], reached.reach) + 1,
+    )
 
   run = runs[index]
+  reach = reached.reach
   liquid = cleaning_liquid(run.flow.liquids, reach)
   var is_unbroken = liquid is not none
     and @contacts.last() is some(last)
@@ -106,22 +111,28 @@ fn Timeline.add(edit self, runs: [Run], index: Int, reach: Reach) {
   var from = run.from
   if liquid is not none {
     for n, reading in run.readings {
-      invariant @pieces == old @pieces + pieces.first_pieces(run, index, reach, n)
-      invariant from == pieces.piece_of(run, index, reach, n).from
+      invariant @pieces == old @pieces + pieces.first_pieces(run, index, reached, n)
+      invariant from == pieces.piece_of(run, index, reached, n).from
 
       contact = Contact { run: index, reach, from, to: reading.at }
       @push(
         contact,
         is_unbroken,
-        reading.celsius,
-        proof_only(pieces.piece_of(run, index, reach, n)),
+        celsius_in(reached.section, reading),
+        proof_only(pieces.piece_of(run, index, reached, n)),
       )
       (from, is_unbroken) = (reading.at, true)
     }
   }
 
-  spec last_piece = pieces.piece_of(run, index, reach, pieces.cut_count(run, reach))
+  spec last_piece = pieces.piece_of(run, index, reached, pieces.cut_count(run, reach))
   @push(Contact { run: index, reach, from, to: run.to }, is_unbroken, none, proof_only(last_piece))
+}
+
+// A reading that may be from another line can't just be left out, since it may be a cold one.
+fn celsius_in(section: PartId, reading: Reading) -> Celsius? {
+  if reading.bypassed.surely.has(section) { return none }
+  if reading.bypassed.maybe.has(section) { units.coldest } else { reading.celsius }
 }
 
 // Time has a temperature only if there's a reading on each side of it, and it gets the lower one.

@@ -117,6 +117,24 @@ fn reach_of(part: PartId, possible: Motion, certain: Motion) -> Reach {
   }
 }
 
+// The sections of a flow that one of its pumps can't vouch for.
+pub data Bypassed {
+  surely: Set<PartId> = Set(),  // Their liquid doesn't go through that pump.
+  maybe: Set<PartId> = Set(),   // Whether it does depends on an unknown valve.
+}
+
+pub fn bypassed(cellar: Cellar, flow: Flow, pump: PartId) -> Bypassed {
+  if flow.pumps.size == 1 { return Bypassed {} }
+  circuit = circuits.around(cellar, pump)
+  possible = circuit.line_of(pump)
+  certain = circuit.without_doubt().line_of(pump)
+  sections = Set.of(flow.sections.map(reached => reached.section))
+  Bypassed {
+    surely: sections.difference(possible),
+    maybe: sections.intersection(possible).difference(certain),
+  }
+}
+
 fn trouble_of(possible: Motion) -> Trouble? {
   if possible.sources.is_empty() { return :no_source }
   if possible.destinations.is_empty() { return :no_way_out }

@@ -1,8 +1,9 @@
 // How a section's time is cut up by runs and readings, and which of that time counts as hot. Only
 // claims use this.
 import ./flows { Reach, Reached }
+import ./layout { PartId }
 import ./recipe { Liquid }
-import ./replay { Run }
+import ./replay { Reading, Run }
 import ./units { Celsius }
 
 pub data Piece {
@@ -24,9 +25,16 @@ pub spec fn cut_count(run: Run, reach: Reach) -> Int {
   if cleaner_in(run, reach) is none { 0 } else { run.readings.size }
 }
 
-pub spec fn piece_of(run: Run, index: Int, reach: Reach, n: Int) -> Piece {
-  require 0 <= n <= cut_count(run, reach) and 0 <= index <= Int.max_value()
+// A reading says nothing of another pump's line, and shows no heat where that's in doubt.
+pub spec fn reading_for(reading: Reading, section: PartId) -> Celsius? {
+  if reading.bypassed.surely.has(section) { return none }
+  if reading.bypassed.maybe.has(section) { units.coldest } else { reading.celsius }
+}
 
+pub spec fn piece_of(run: Run, index: Int, reached: Reached, n: Int) -> Piece {
+  require 0 <= n <= cut_count(run, reached.reach) and 0 <= index <= Int.max_value()
+
+  reach = reached.reach
   is_last = n == cut_count(run, reach)
   Piece {
     run: index,
@@ -34,16 +42,16 @@ pub spec fn piece_of(run: Run, index: Int, reach: Reach, n: Int) -> Piece {
     from: if n == 0 { run.from } else { run.readings[n - 1].at },
     to: if is_last { run.to } else { run.readings[n].at },
     cleaner: cleaner_in(run, reach),
-    reading: if is_last { none } else { run.readings[n].celsius },
+    reading: if is_last { none } else { reading_for(run.readings[n], reached.section) },
   }
 }
 
 // The first `count` pieces of a run.
-pub spec fn first_pieces(run: Run, index: Int, reach: Reach, count: Int) -> [Piece] {
-  require 0 <= count <= cut_count(run, reach) + 1 and 0 <= index <= Int.max_value()
+pub spec fn first_pieces(run: Run, index: Int, reached: Reached, count: Int) -> [Piece] {
+  require 0 <= count <= cut_count(run, reached.reach) + 1 and 0 <= index <= Int.max_value()
 
   if count == 0 { return [] }
-  first_pieces(run, index, reach, count - 1) + [piece_of(run, index, reach, count - 1)]
+  first_pieces(run, index, reached, count - 1) + [piece_of(run, index, reached, count - 1)]
 }
 
 // The pieces that a run gives a section, going by these entries of its route.
@@ -53,7 +61,7 @@ pub spec fn from_run(run: Run, index: Int, route: [Reached], section: Int) -> [P
   last = route.last() else return []
   earlier = from_run(run, index, route[..route.size - 1], section)
   if Int(last.section) != section { return earlier }
-  earlier + first_pieces(run, index, last.reach, cut_count(run, last.reach) + 1)
+  earlier + first_pieces(run, index, last, cut_count(run, last.reach) + 1)
 }
 
 // All that the first `count` runs give a section.

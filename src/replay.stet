@@ -1,12 +1,12 @@
 // Plays the log forward, and cuts it into runs: stretches of time in which a flow didn't change.
 import ./cellar { Cellar }
 import ./events { Event }
-import ./flows { Flow, Terminal, Trouble }
+import ./flows { Bypassed, Flow, Terminal, Trouble }
 import ./layout { Layout, PartId }
 import ./recipe { Liquid }
 import ./units { Celsius }
 
-pub data Reading { at: Moment, celsius: Celsius }
+pub data Reading { at: Moment, celsius: Celsius, bypassed: Bypassed }
 
 // Lines with the same time are played one by one, so a run may take no time. It still wets pipes.
 pub data Run { flow: Flow, line: Int, from: Moment, to: Moment, readings: List<Reading> }
@@ -30,7 +30,10 @@ pub fn play(layout: Layout, log: [Event]) -> Replay {
   var current = List<Int>()  // The runs that were going when the event came.
   for index, event in log {
     cellar.apply(event)
-    if event.action is :reading(pump, celsius) { replay.add_reading(current, event, pump, celsius) }
+    if event.action is :reading(pump, celsius) {
+      replay.add_reading(cellar, current, event, pump, celsius)
+    }
+
     until = log.get(index + 1)?.at else event.at
     var next = List<Int>()
     for flow in take replay.settle(edit cellar, event) {
@@ -56,9 +59,19 @@ fn Replay.start(edit self, take flow: Flow, event: Event) -> Int {
   @runs.size - 1
 }
 
-fn Replay.add_reading(edit self, current: [Int], event: Event, pump: PartId, celsius: Celsius) {
+fn Replay.add_reading(
+  edit self,
+  cellar: Cellar,
+  current: [Int],
+  event: Event,
+  pump: PartId,
+  celsius: Celsius,
+) {
   match current.first_where(run => @runs[run].flow.pumps.has(pump)) {
-    some(run) => @runs[run].readings.push(Reading { at: event.at, celsius })
+    some(run) => {
+      bypassed = flows.bypassed(cellar, @runs[run].flow, pump)
+      @runs[run].readings.push(Reading { at: event.at, celsius, bypassed })
+    }
     none => @warn(event, :idle_reading(pump))
   }
 }

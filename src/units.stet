@@ -7,6 +7,8 @@ pub type Degrees = Decimal(2)
 // No liquid in a cellar is outside this range, and a slip such as 720C mustn't count as hot.
 pub type Celsius = Degrees where -20 <= it <= 150
 
+pub const coldest: Celsius = -20
+
 pub fn read_celsius(line: Line, word: Str) -> Celsius {
   parse_celsius(word)
     else fail line.mistake("expected a temperature from -20C to 150C, but found '{word}'")
