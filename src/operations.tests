@@ -60,3 +60,13 @@ test "a long break, another tank, a refill or a doubt begins another transfer" {
 test "a pump that moved nothing is in no operation" {
   expect grouped("06:00 start P\n06:10 stop P") == []
 }
+
+test "another beer that's pumped into a tank begins another transfer out of it" {
+  first = "06:00 open 1 T; start P\n06:10 stop P; close 1; start Q\n06:20 stop Q"
+  second = "start P\n06:25 stop P; start Q\n06:40 stop Q"
+  expect grouped("{first}; open 1; {second}", "pump Q BBT floor")
+    == ["transfer 1 25m", "transfer 2 30m"]
+  refill = each("open 2", "fill FV1 beer; open 1")
+  expect grouped("{first}; {refill}; {second}", "pump Q BBT floor")
+    == ["transfer 1 10m", "transfer 2 10m", "transfer 3 5m", "transfer 4 15m"]
+}
