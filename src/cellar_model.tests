@@ -10,6 +10,7 @@ type State {
   on: Set<Text> = Set(),  // The open valves and the running pumps.
   contents: Map<Text, List<Text>>,
   fills: Map<Text, Int> = Map(),
+  brews: Map<Text, Set<Text>>,  // The beers in each tank, named for where they began.
 }
 
 fn State.apply(edit self, line: Line) {
@@ -24,9 +25,14 @@ fn State.apply(edit self, line: Line) {
     "fill" | "empty" => {
       @contents[name] = line.operands[1..]
       @fills.increment(name)
+      @brews[name] = brews_in("{name} {@fills[name]}", @contents[name])
     }
     else => {}
   }
+}
+
+fn brews_in(name: Text, contents: [Text]) -> Set<Text> {
+  if contents.has("beer") { Set.of([name]) } else { Set() }
 }
 
 fn is_vessel(place: Text) -> Bool { place == "floor" or tanks.has(place) }
@@ -130,13 +136,18 @@ fn State.liquids_of(self, stream: Stream) -> List<Text> {
 // Returns the streams, once every tank has been spoiled by what they bring it.
 fn State.settle(edit self) -> List<Stream> {
   loop {
-    before = copy @contents
+    before = (copy @contents, copy @brews)
     var streams = List<Stream>()
     for pump in @parts.filter(part => part.kind == "pump" and @on.has(part.name)) {
       if not streams.any(stream => stream.parts.has(pump)) { streams.push(@stream_of(pump)) }
     }
 
     for stream in streams {
+      brews = stream.sources.keys().flat_map(tank => @brews[tank].keys())
+      for vessel in stream.destinations {
+        if edit @brews.get(vessel) is some(held) { held.extend(brews) }
+      }
+
       for liquid in @liquids_of(stream) {
         for vessel in stream.destinations {
           edit held = @contents.get(vessel) else continue
@@ -145,7 +156,7 @@ fn State.settle(edit self) -> List<Stream> {
       }
     }
 
-    if @contents == before { return streams }
+    if (@contents, @brews) == before { return streams }
   }
 }
 
@@ -153,8 +164,9 @@ fn State.settle(edit self) -> List<Stream> {
 fn watch(cellar: Cellar) -> Map<Text, List<Seen>> {
   var seen = Map.of(cellar.section_names(), name => (name, List<Seen>()))
   contents = Map.of(tanks, tank => (tank, random_cellar.first_contents(tank)))
-  var state = State { parts: cellar.parts, contents }, now = 0
-  var transfers = Map<List<(Text, Int)>, (Int, Int)>()  // For each beer, its transfer and its end.
+  brews = Map.of(tanks, tank => (tank, brews_in(tank, contents[tank])))
+  var state = State { parts: cellar.parts, contents, brews }, now = 0
+  var transfers = Map<List<(Text, Int, Int)>, (Int, Int)>()  // Each beer's transfer, and its end.
   var transfer_count = 0
   for line in cellar.log {
     state.apply(line)
@@ -165,7 +177,7 @@ fn watch(cellar: Cellar) -> Map<Text, List<Seen>> {
       if liquids.is_empty() { continue }
       beers = tanks
         .filter(tank => stream.sources.has(tank) and state.contents[tank].has("beer"))
-        .map(tank => (tank, state.fills.get(tank) else 0))
+        .map(tank => (tank, state.fills.get(tank) else 0, Int(state.brews[tank].size)))
       var transfer: Int? = none
       if not beers.is_empty() {
         transfer_count += 1

@@ -1,3 +1,4 @@
+import random
 import ./events
 import ./layout as layouts
 import ./recipe as recipes
@@ -69,4 +70,40 @@ test "another beer that's pumped into a tank begins another transfer out of it" 
   refill = each("open 2", "fill FV1 beer; open 1")
   expect grouped("{first}; {refill}; {second}", "pump Q BBT floor")
     == ["transfer 1 10m", "transfer 2 10m", "transfer 3 5m", "transfer 4 15m"]
+}
+
+test "two runs are in one transfer exactly when they carry the same brews from the same tank" {
+  recipe = recipes.parse(small_cellar.recipe_text)
+  var layout_text = "drain T3\n"
+  for from in 0..3 {
+    layout_text.add("tank T{from} beer\n")
+    for to in 0..4 {
+      layout_text.add(
+        "pump P{from}{to} T{from} at{from}{to}\npipe L{from}{to} at{from}{to} T{to}\n"
+      )
+    }
+  }
+
+  layout = layouts.parse(layout_text, recipe)
+  for seed in 0..500 {
+    var rng = random.new(seed), log = "", carried = List<(Int, Set<Int>)>()
+    var brews = List.filled_by(4, tank => Set.of([Int(tank)]))
+    for minute in 10..20 {
+      (from, to) = (rng.below(3), rng.below(4))
+      stamp = "2027-01-04 06:{minute}"
+      if rng.below(5) == 0 {
+        log.add("{stamp} fill T{from} beer\n")
+        brews[from] = Set.of([Int(minute)])
+      } else {
+        log.add("{stamp} start P{from}{to}\n{stamp}:30 stop P{from}{to}\n")
+        carried.push((from, brews[from]))
+        brews[to] = brews[to].union(brews[from])
+      }
+    }
+
+    runs = replay.play(layout, events.parse(log, layout, recipe)).runs
+    transfers = group(runs, recipe).operation_of
+    expect (seed, transfers.map(transfer => transfers.find(transfer)))
+      == (seed, carried.map(beer => carried.find(beer)))
+  }
 }
