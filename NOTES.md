@@ -53,6 +53,8 @@
   chemical, unless the tank was empty. Rinse liquid changes nothing.
 - A transfer is beer from the same tanks, with no refill and no break longer than `pause`. Its own
   beer isn't held against it, unless another transfer or a cycle reached the section in between.
+- A tank is refilled by a `fill` or an `empty`, or when a beer that it didn't hold may have been
+  pumped into it. More of the same beer isn't a refill.
 - A cycle is cleaning flows that share a section, with no beer between them and no break longer than
   `pause`. Once it has come to the last step, flow through a new section starts another. How flows
   are grouped into cycles never affects a verdict on how far a wash got.

@@ -4,6 +4,9 @@ import ./layout { Ends, Layout, PartId, PartKind, PlaceId }
 import ./lines { Mistake }
 import ./recipe { Liquid }
 
+// One beer, known by the tank that the layout or the log put it in, and by that tank's fills then.
+data Brew { tank: PlaceId, fills: Int }
+
 pub type Cellar {
   pub readonly layout: read Layout,
   pub readonly running: List<PartId> = [],
@@ -11,7 +14,10 @@ pub type Cellar {
   ends: SideTable<PartId, Ends?>,
   parts_at: SideTable<PlaceId, List<PartId>>,
   pub readonly contents: SideTable<PlaceId, List<Liquid>>,
-  pub readonly fills: SideTable<PlaceId, Int>,  // How many times the log has filled or emptied it.
+  brews: SideTable<PlaceId, Map<Brew, Bool>>,  // Each beer in it, and whether that's in doubt.
+
+  // How many times the log has filled or emptied it, or another beer has been pumped in.
+  pub readonly fills: SideTable<PlaceId, Int>,
 }
 
 // Until the log says otherwise, valves are unknown, hoses are off and pumps are stopped.
@@ -26,13 +32,14 @@ pub fn Cellar.new(layout: Layout) -> Cellar {
     ends: SideTable<PartId, Ends?>.filled(layout.parts, none),
     parts_at: SideTable<PlaceId, List<PartId>>.filled(layout.places, []),
     contents: SideTable<PlaceId, List<Liquid>>.filled(layout.places, []),
+    brews: SideTable<PlaceId, Map<Brew, Bool>>.filled(layout.places, Map()),
     fills: SideTable<PlaceId, Int>.filled(layout.places, 0),
   }
 
   for id: PartId, part in layout.parts { cellar.ends[id] = part.ends }
   for id: PlaceId, place in layout.places {
     cellar.parts_at[id] = place.fixed_parts
-    if place.kind is :tank(liquids) { cellar.contents[id] = liquids }
+    if place.kind is :tank(liquids) { cellar.fill(id, liquids) }
   }
 
   cellar
@@ -96,6 +103,34 @@ pub fn Cellar.receive(edit self, tank: PlaceId, take liquid: Liquid) {
   @contents[tank].push(liquid)
 }
 
+// Records that one tank's beer was, or may have been, pumped into a vessel, and returns whether
+// that refilled it. More of the same beer doesn't, so a transfer can go on by way of a buffer tank.
+pub fn Cellar.pass_beer(edit self, from: PlaceId, to: PlaceId, is_in_doubt: Bool) -> Bool {
+  if @layout.places[to].kind is :drain { return false }
+  new = @brews[from].filter_map((brew, was_in_doubt) => {
+    arrives_in_doubt = is_in_doubt or was_in_doubt
+
+    // Beer that only may have come earlier could really be coming for the first time now.
+    is_known =
+      @brews[to].get(brew) is some(held_in_doubt) and (arrives_in_doubt or not held_in_doubt)
+    if is_known { none } else { some((brew, arrives_in_doubt)) }
+  })
+
+  if new.is_empty() { return false }
+  for (brew, arrives_in_doubt) in new { @brews[to][brew] = arrives_in_doubt }
+  @fills[to] += 1
+  true
+}
+
+fn Cellar.fill(edit self, tank: PlaceId, liquids: [Liquid]) {
+  @contents[tank] = liquids
+  @fills[tank] += 1
+  @brews[tank].clear()
+  if liquids.any(liquid => liquid.kind is :beer) {
+    @brews[tank][Brew { tank, fills: @fills[tank] }] = false
+  }
+}
+
 // Fails if the event can't have happened, which means that the log has lost an earlier one.
 pub fn Cellar.apply(edit self, event: Event) {
   // A valve's position is the one on the last line that named it.
@@ -122,10 +157,7 @@ pub fn Cellar.apply(edit self, event: Event) {
       ends = @ends[hose].take() else fail @impossible(event, hose, "isn't connected")
       for place in [ends.from, ends.to] { @parts_at[place].retain(part => part != hose) }
     }
-    :fill(tank, liquids) => {
-      @contents[tank] = liquids
-      @fills[tank] += 1
-    }
+    :fill(tank, liquids) => @fill(tank, liquids)
     :reading(_, _) => {}
   }
 }

@@ -18,7 +18,7 @@ pub data Reached { section: PartId, reach: Reach }
 // A tank or drain at one end of a flow. It's in doubt if that depends on an unknown valve.
 pub data Terminal { vessel: PlaceId, is_in_doubt: Bool }
 
-// The beer in one tank. Each time that the log fills the tank, it's a different batch.
+// The beer in one tank. Each time that the tank is refilled, it's a different batch.
 pub data Batch { tank: Terminal, fills: Int }
 
 // Why a running pump can't have moved liquid from one vessel to another.

@@ -107,3 +107,12 @@ test "two runs are in one transfer exactly when they carry the same brews from t
       == (seed, carried.map(beer => carried.find(beer)))
   }
 }
+
+test "beer that may have got into a tank earlier still refills it when it surely does" {
+  log = """
+    06:00 fill BBT beer; open 2 D; unknown T; start P; stop P; close T; start Q
+    06:10 stop Q; open T; start P; stop P; start Q
+    06:20 stop Q
+    """
+  expect grouped(log, "pump Q BBT floor") == ["transfer 1 10m", "transfer 2 10m", "transfer 3 10m"]
+}

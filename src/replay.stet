@@ -91,6 +91,13 @@ fn Replay.settle(edit self, edit cellar: Cellar, event: Event) -> List<Flow> {
           cellar.receive(destination.vessel, liquid)
           is_settled = false
         }
+
+        for batch in flow.batches {
+          is_in_doubt = batch.tank.is_in_doubt or destination.is_in_doubt
+          if cellar.pass_beer(batch.tank.vessel, destination.vessel, is_in_doubt) {
+            is_settled = false
+          }
+        }
       }
     }
 
