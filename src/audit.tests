@@ -128,3 +128,11 @@ test "a cold reading counts against a line that an unknown valve may join to its
   expect flags_of("05:00 {cross} cross\n" + washed + by_main, more_layout: second_line)
     == ["main unwashed"]
 }
+
+test "a transfer that goes on elsewhere doesn't excuse a branch in which its beer stood" {
+  shut = each("close X U", "close U")
+  left = wash("open X E") + "07:00 open 1 T X U; start P\n07:10 {shut}\n"
+  expect flags_of(left + "07:40 open X U\n23:10 stop P", hold: "1h") == []
+  expect flags_of(left + "{each("23:00", "07:41")} open X U\n23:10 stop P", hold: "1h")
+    == ["branch unwashed"]
+}
