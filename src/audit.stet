@@ -90,6 +90,17 @@ fn of_replay(layout: Layout, recipe: Recipe, take played: Replay) -> Audit {
     }
   }
 
+  // One verdict never covers beer that came back to a section after a long break.
+  claim every history in result.histories {
+    every stretch in stretches_of(grouped, met[history.section].contacts) {
+      every at, contact in stretch {
+        if past.has_beer(past.liquids_in(result.runs, contact)) {
+          not past.comes_back_late(recipe, stretch[..at], contact)
+        }
+      }
+    }
+  }
+
   Replay { runs, warnings, end } = take played
   grouping = operations.group(runs, recipe)
   timelines = contacts.of_parts(layout, runs)

@@ -66,6 +66,17 @@ pub spec fn is_fit(recipe: Recipe, runs: [Run], past: [Contact], now: Moment) ->
     and rinse_owed(runs, past) == 0
 }
 
+// When liquid last went, or may have gone, through the section.
+pub spec fn last_flow(past: [Contact]) -> Moment? {
+  last = try past.last()
+  if last.reach is :dead_end { last_flow(past[..past.size - 1]) } else { last.to }
+}
+
+// Whether liquid goes through again, after standing in the section for longer than the pause.
+pub spec fn comes_back_late(recipe: Recipe, past: [Contact], next: Contact) -> Bool {
+  next.reach is not :dead_end and last_flow(past) is some(end) and next.from - end > recipe.pause
+}
+
 // Once beer has got into a section, or may have, only what came afterwards can wash it.
 pub proof fn beer_undoes_all_washing(recipe: Recipe, runs: [Run], past: [Contact], at: Int) {
   require 0 <= at < past.size and has_beer(liquids_in(runs, past[at]))

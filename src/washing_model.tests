@@ -97,10 +97,27 @@ fn Recipe.faults(self, seen: [Seen], now: Int) -> List<Fault> {
   found
 }
 
+// Cuts a section's past where the transfer changes, and where its beer comes back after a break.
+fn Recipe.visits(self, seen: [Seen]) -> List<List<Seen>> {
+  var visits = List<List<Seen>>()
+  for stretch in seen.chunks_by(entry => entry.transfer) {
+    for at, entry in stretch {
+      is_late = entry.transfer is not none
+        and entry.flow is not :past_its_mouth
+        and stretch[..at].last_where(other => other.flow is not :past_its_mouth) is some(earlier)
+        and entry.from - earlier.to > @pause
+      if at == 0 or is_late { visits.push([]) }
+      visits[visits.size - 1].push(entry)
+    }
+  }
+
+  visits
+}
+
 // The faults that each flagged transfer met, and then those that the section is left with.
 pub fn Recipe.expected(self, seen: [Seen], end: Int) -> List<List<Fault>> {
   var verdicts = List<List<Fault>>(), start = 0
-  for stretch in seen.chunks_by(entry => entry.transfer) {
+  for stretch in @visits(seen) {
     arrival = stretch.first_where(entry => entry.flow is :through)?.from
       else stretch.last_where(entry => entry.flow is :in_doubt)?.to
     if stretch[0].transfer is not none and arrival is some(now) {
