@@ -52,7 +52,8 @@
 - Beer that may have been pumped into a tank is in it until the next `fill` or `empty`. So is a
   chemical, unless the tank was empty. Rinse liquid changes nothing.
 - A transfer is beer from the same tanks, with no refill and no break longer than `pause`. Its own
-  beer isn't held against it, unless another transfer or a cycle reached the section in between.
+  beer isn't held against it, unless another transfer or a cycle reached the section in between, or
+  no beer went through that section for longer than `pause`.
 - A tank is refilled by a `fill` or an `empty`, or when a beer that it didn't hold may have been
   pumped into it. More of the same beer isn't a refill.
 - A cycle is cleaning flows that share a section, with no beer between them and no break longer than

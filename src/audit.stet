@@ -84,7 +84,7 @@ fn of_replay(layout: Layout, recipe: Recipe, take played: Replay) -> Audit {
         == is_beer_at_risk(
           recipe,
           result.runs,
-          stretches_of(grouped, met[history.section].contacts),
+          stretches_of(recipe, result.runs, grouped, met[history.section].contacts),
           at,
         )
     }
@@ -92,7 +92,7 @@ fn of_replay(layout: Layout, recipe: Recipe, take played: Replay) -> Audit {
 
   // One verdict never covers beer that came back to a section after a long break.
   claim every history in result.histories {
-    every stretch in stretches_of(grouped, met[history.section].contacts) {
+    every stretch in stretches_of(recipe, result.runs, grouped, met[history.section].contacts) {
       every at, contact in stretch {
         if past.has_beer(past.liquids_in(result.runs, contact)) {
           not past.comes_back_late(recipe, stretch[..at], contact)
@@ -123,7 +123,7 @@ fn of_replay(layout: Layout, recipe: Recipe, take played: Replay) -> Audit {
       is_risky(grouping.operations, visit) == is_beer_at_risk(
         recipe,
         runs,
-        stretches_of(grouping, timelines[history.section].contacts),
+        stretches_of(recipe, runs, grouping, timelines[history.section].contacts),
         at,
       )
     }
@@ -147,7 +147,7 @@ fn history_of(
 
   var tracker = Tracker { section, runs, grouping, hygiene: Hygiene.new(recipe) }
   var visits = List<Visit>()
-  stretches = met.chunks_by(contact => grouping.operation_of.get(contact.run))
+  stretches = stretches_of(recipe, runs, grouping, met)
   for at, stretch in stretches {
     invariant tracker.seen == before(stretches, at) and visits.size == at
     invariant identical(tracker.hygiene.wash.recipe, recipe)
@@ -169,9 +169,74 @@ fn history_of(
   History { section, visits, condition: tracker.condition(end) }
 }
 
-// Cuts a section's contacts wherever one operation gives way to another.
-spec fn stretches_of(grouping: Grouping, met: [Contact]) -> [List<Contact>] {
-  met.chunks_by(contact => grouping.operation_of.get(contact.run))
+// Cuts a section's contacts wherever one operation gives way to another. A transfer may go on
+// elsewhere while its beer stands here, so they're also cut where that comes back after a break.
+fn stretches_of(
+  recipe: Recipe,
+  runs: [Run],
+  grouping: Grouping,
+  met: [Contact],
+) -> List<List<Contact>> {
+  claim result.flat_map(stretch => stretch) == met and are_stretches(result, recipe, runs, grouping)
+
+  var done = List<List<Contact>>(), current = List<Contact>()
+  var last_flow: Moment? = none
+  for at, contact in met {
+    invariant done.flat_map(stretch => stretch) + current == met[..at]
+    invariant last_flow == past.last_flow(current)
+    invariant if current.size == 0 {
+      done.size == 0
+    } else {
+      are_stretches(done + [current], recipe, runs, grouping)
+    }
+
+    is_flow = contact.reach is not :dead_end
+    is_late = is_flow
+      and last_flow is some(end)
+      and contact.from - end > recipe.pause
+      and runs[contact.run].flow.liquids.any(liquid => liquid.kind is :beer)
+    if current.first() is some(first)
+        and (is_late
+          or grouping.operation_of.get(contact.run) != grouping.operation_of.get(first.run)) {
+      done.push(replace(edit current, []))
+      last_flow = none
+    }
+
+    current.push(contact)
+    if is_flow { last_flow = contact.to }
+  }
+
+  if not current.is_empty() { done.push(current) }
+  done
+}
+
+// The cuts are exactly where they should be.
+spec fn are_stretches(
+  stretches: [List<Contact>],
+  recipe: Recipe,
+  runs: [Run],
+  grouping: Grouping,
+) -> Bool {
+  every n, stretch in stretches {
+    stretch.size > 0
+      and (n == 0 or not goes_on(recipe, runs, grouping, stretches[n - 1], stretch[0]))
+      and every at in 1..stretch.size {
+        goes_on(recipe, runs, grouping, stretch[..at], stretch[at])
+      }
+  }
+}
+
+spec fn goes_on(
+  recipe: Recipe,
+  runs: [Run],
+  grouping: Grouping,
+  stretch: [Contact],
+  next: Contact,
+) -> Bool {
+  stretch.first() is some(first)
+    and grouping.operation_of.get(next.run) == grouping.operation_of.get(first.run)
+    and not (past.has_beer(past.liquids_in(runs, next))
+      and past.comes_back_late(recipe, stretch, next))
 }
 
 spec fn before(stretches: [List<Contact>], at: Int) -> [Contact] {
@@ -189,7 +254,7 @@ spec fn is_history(
   met: [Contact],
   end: Moment,
 ) -> Bool {
-  stretches = stretches_of(grouping, met)
+  stretches = stretches_of(recipe, runs, grouping, met)
   history.visits.size == stretches.size
     and is_condition(history.condition, recipe, runs, met, end)
     and every at, visit in history.visits {
