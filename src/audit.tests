@@ -136,3 +136,13 @@ test "a transfer that goes on elsewhere doesn't excuse a branch in which its bee
   expect flags_of(left + "{each("23:00", "07:41")} open X U\n23:10 stop P", hold: "1h")
     == ["branch unwashed"]
 }
+
+test "a flow that takes no time neither keeps a wash going nor restarts the hold time" {
+  blip = "06:55 open W D; start P; stop P; close W D\n"
+  expect flags_of(wash() + blip + by_main, hold: "29m") == ["P stood", "main stood"]
+
+  unfinished = wash().replace("06:30", "06:25")
+  rinse = "07:20 open W D; start P\n07:25 stop P; close W D\n"
+  expect flags_of(unfinished + blip + rinse + by_main.replace("07:", "08:"))
+    == ["P unwashed", "main unwashed"]
+}

@@ -198,3 +198,13 @@ test "a reader that goes away ends the tool with 141" with scenarios {
     expect process.wait_for_exit(1m) == 141
   })
 }
+
+test "a branch that was open only between two lines of the log was never reached" with scenarios {
+  with_example(() => {
+    report = run_small_cellar("06:00 open W D X E; start P; close E\n06:05 stop P").stdout
+    expect report.contains("""
+      == Never reached by cleaning ==
+      branch: no credit for a flow that took no time (1 time)
+      """)
+  })
+}
