@@ -14,10 +14,10 @@ pub spec fn has_beer(liquids: [Liquid]) -> Bool {
   any liquid in liquids { liquid.kind is :beer }
 }
 
-// A contact cleans only if one liquid, other than beer, certainly flowed through.
+// A contact cleans only if one liquid, other than beer, certainly flowed through for some time.
 pub spec fn flush_in(runs: [Run], contact: Contact) -> Flush? {
   [liquid] = liquids_in(runs, contact) else return none
-  if contact.reach is not :through or liquid.kind is :beer or contact.to < contact.from {
+  if contact.reach is not :through or liquid.kind is :beer or contact.to <= contact.from {
     return none
   }
 

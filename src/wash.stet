@@ -6,7 +6,7 @@ part proofs/wash
 
 // A stretch of time for which one cleaning liquid certainly flowed through the section. It has a
 // temperature only if it's known to have been at least that hot throughout.
-pub data Flush { liquid: Liquid, from: Moment, to: Moment, celsius: Celsius? } where from <= to
+pub data Flush { liquid: Liquid, from: Moment, to: Moment, celsius: Celsius? } where from < to
 
 pub type Wash {
   pub readonly recipe: read Recipe,

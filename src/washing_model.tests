@@ -30,7 +30,9 @@ pub data Seen { liquids: List<Text>, flow: Flow, from: Int, to: Int, reading: In
 
 fn Seen.is_flush_of(self, liquid: Str) -> Bool { @flow is :through and @liquids == [liquid] }
 
-fn Seen.is_flush(self) -> Bool { @is_flush_of(@liquids[0]) and not @liquids.has("beer") }
+fn Seen.is_flush(self) -> Bool {
+  @is_flush_of(@liquids[0]) and not @liquids.has("beer") and @from < @to
+}
 
 // The lower of the readings on each side of this entry, if its liquid flowed all the way between.
 fn heat(seen: [Seen], at: Int) -> Int? {
@@ -46,7 +48,7 @@ fn heat(seen: [Seen], at: Int) -> Int? {
 }
 
 fn counts_for(seen: [Seen], at: Int, step: Step) -> Bool {
-  if not seen[at].is_flush_of(step.liquid) { return false }
+  if not seen[at].is_flush() or seen[at].liquids != [step.liquid] { return false }
   least = step.celsius else return true
   heat(seen, at) is some(celsius) and celsius >= least
 }
