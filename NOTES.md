@@ -17,8 +17,7 @@
   by the liquids that were pumped to it.
 - **May a wash's last step come long after the rest?** We say yes, if other cleaning liquids kept
   flowing with no break longer than `pause`. So water after hours of cold caustic restarts the hold
-  time, and so does a pump that's started and stopped at the same logged time. A step has no upper
-  limit, and the recipe has no limit on a whole wash.
+  time. A step has no upper limit, and the recipe has no limit on a whole wash.
 
 ## Rules that must always hold
 1. A pipe is never called washed unless every step of the recipe flowed through it, in order, for
@@ -34,6 +33,7 @@
 - Every section starts the log unwashed.
 - A step's time adds up across breaks and other liquids. A break longer than `pause` abandons the
   wash for that section.
+- A flow that begins and ends at the same logged time can dirty a section, but never cleans it.
 - The hold time runs from the end of the last step until beer first goes through. If that's in
   doubt, it runs until the latest time that the beer could have. A later rinse doesn't restart it,
   unless it suits the last step, and cleaning has gone on since the wash with no break longer than

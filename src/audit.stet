@@ -30,6 +30,7 @@ pub data Visit {
   to: Moment,
   reach: Reach,  // The most that it was reached.
   was_flushed: Bool,
+  took_time: Bool,       // Liquid certainly flowed through for more than an instant.
   condition: Condition,  // As a transfer found it, or as a cycle left it.
 }
 
@@ -358,7 +359,17 @@ fn Tracker.visit(edit self, stretch: [Contact]) -> Visit {
   if is_transfer { @last_transfer = operation }
   @is_wash_begun = not is_transfer and (@is_wash_begun or was_flushed)
   condition = if is_transfer { found } else { @condition(to) }
-  Visit { section: @section, operation, from: first.from, to, reach, was_flushed, condition }
+  took_time = stretch.any(contact => contact.reach is :through and contact.from < contact.to)
+  Visit {
+    section: @section,
+    operation,
+    from: first.from,
+    to,
+    reach,
+    was_flushed,
+    took_time,
+    condition,
+  }
 }
 
 // Records one contact, and returns whether it was a flush.

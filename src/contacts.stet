@@ -25,11 +25,12 @@ pub fn Contact.as_flush(self, liquids: [Liquid]) -> Flush? {
     @reach is :through and liquids == [flush.liquid] and flush.liquid.kind is not :beer
   }
 
-  // Any other contact does count.
-  claim if @reach is :through and liquids is [liquid] and liquid.kind is not :beer {
+  // Any other contact does count, unless it's only the instant between two lines of the log.
+  claim if @from < @to and @reach is :through and liquids is [liquid] and liquid.kind is not :beer {
     result is some(flush) and flush.from == @from and flush.to == @to and flush.celsius == @celsius
   }
 
+  if @to <= @from { return none }
   Flush { liquid: try cleaning_liquid(liquids, @reach), from: @from, to: @to, celsius: @celsius }
 }
 

@@ -3,7 +3,7 @@ import ./layout as layouts
 import ./recipe as recipes
 import ./small_cellar
 
-// Describes the section's flushes that took some time.
+// Describes the section's flushes.
 fn flushes(section: Str, text: Str) -> List<Text> {
   recipe = recipes.parse(small_cellar.recipe_text)
   layout = layouts.parse(small_cellar.layout_text, recipe)
@@ -11,7 +11,6 @@ fn flushes(section: Str, text: Str) -> List<Text> {
   timelines = of_parts(layout, runs)
   timelines[layout.find_part(section) else panic("it's there")].contacts.filter_map(contact => {
     flush = try contact.as_flush(runs[contact.run].flow.liquids)
-    if flush.from == flush.to { return none }
     heat = flush.celsius.map(units.celsius_text) else "-"
     "{flush.liquid.name} {units.duration_text(flush.to - flush.from)} {heat}"
   })

@@ -83,7 +83,7 @@ fn Report.visit_text(self, visit: Visit) -> Text {
   condition = @condition_text(visit.condition)
   match @audit.operations[visit.operation].kind {
     :transfer => "{beer_text(visit.reach)} while it was {condition}"
-    :cycle => "{cleaning_text(visit.reach, visit.was_flushed)}, now {condition}"
+    :cycle => "{cleaning_text(visit.reach, visit.took_time, visit.was_flushed)}, now {condition}"
   }
 }
 
@@ -93,11 +93,12 @@ table beer_text(reach: Reach) -> Str {
   :dead_end => "dead end open to the beer"
 }
 
-table cleaning_text(reach: Reach, was_flushed: Bool) -> Str {
-  :through  | true  => "flushed"
-  :through  | false => "no credit for mixed liquids"
-  :maybe    | _     => "no credit for a route in doubt"
-  :dead_end | _     => "no credit for a dead end"
+table cleaning_text(reach: Reach, took_time: Bool, was_flushed: Bool) -> Str {
+  :through  | _     | true  => "flushed"
+  :through  | true  | false => "no credit for mixed liquids"
+  :through  | false | false => "no credit for a flow that took no time"
+  :maybe    | _     | _     => "no credit for a route in doubt"
+  :dead_end | _     | _     => "no credit for a dead end"
 }
 
 fn Report.add_histories(self, edit out: Text) {
@@ -132,7 +133,7 @@ fn Report.near_misses(self, history: History) -> Text {
   var counts = Map<Text, Int>()
   for visit in history.visits {
     if @audit.operations[visit.operation].kind is :cycle {
-      counts.increment(cleaning_text(visit.reach, visit.was_flushed))
+      counts.increment(cleaning_text(visit.reach, visit.took_time, visit.was_flushed))
     }
   }
 
