@@ -208,3 +208,15 @@ test "a branch that was open only between two lines of the log was never reached
       """)
   })
 }
+
+test "a brief flow of caustic after the rinse is shown in its cycle" with scenarios {
+  with_example(() => {
+    time = each("06:05", "06:15")
+    report = run_small_cellar("""
+      06:00 open W D; start P
+      06:05 stop P; close W
+      {time} open C; start P; stop P
+      """).stdout
+    expect report.contains("  2027-01-04 {time} caustic for 0s: lye -> P, main -> floor\n")
+  })
+}
