@@ -1,4 +1,5 @@
 import random
+import time
 import ./layout as layouts
 import ./random_cellar
 import ./recipe as recipes
@@ -42,4 +43,37 @@ test "the report leaves out no flag, fault or warning, and no section that clean
   }
 
   expect most_flags > 10
+}
+
+// Whether a line such as "  2027-01-04 06:00 water for 5m: ..." shows this liquid flowing then.
+fn shows(line: Str, liquid: Liquid, at: Moment) -> Bool {
+  (flow, some(rest)) = line.cut_text(" for ") else return false
+  words = flow.words().list()
+  from = (time.Date.parse(words[0]) else return false).at(
+    time.TimeOfDay.parse(words[1]) else panic("a time follows the date")
+  )
+  length = time.parse_duration(rest.cut(':').0.cut(',').0) else panic("a length follows 'for'")
+  words.has(liquid.name) and from <= at <= from + length
+}
+
+test "whenever a liquid flowed, its transfer or cycle shows it" {
+  set_time_limit(120s)
+  for seed in 0..500 {
+    var rng = random.new(seed)
+    cellar = random_cellar.generate(edit rng, has_doubt: true)
+    recipe = recipes.parse(cellar.recipe.file_text())
+    result = cellar.audited()
+    report = text(layouts.parse(cellar.layout_text(), recipe), recipe, result)
+    printed = lines_under(report, "Transfers and cleaning cycles")
+    blocks = printed.chunks_by(line => line.starts_with(" "))  // Each title, and then its lines.
+    for id, operation in result.operations {
+      for run in operation.runs.map(index => copy result.runs[index]) {
+        missing = run.flow.liquids.filter(liquid => {
+          not blocks[2 * id + 1].any(line => shows(line, liquid, run.from))
+        })
+
+        expect (seed, missing) == (seed, [])
+      }
+    }
+  }
 }
