@@ -3,6 +3,7 @@ import ./audit { Audit, Condition, Flag, History, Stall, Visit }
 import ./flows { Reach, Terminal, Trouble }
 import ./hygiene { Fault }
 import ./layout { Layout, PartId }
+import ./operations { Operation }
 import ./recipe { Liquid, Recipe }
 import ./replay { Problem, Run }
 import ./units { celsius_text, duration_text, moment_text }
@@ -31,16 +32,26 @@ fn Report.add_operations(self, edit out: Text) {
   outcomes = @outcomes()
   for id, operation in @audit.operations {
     out.add("{@title(id)}\n")
-    for index in operation.runs {
-      // In a cycle, a run that takes no time is only the changeover between two others.
-      run = @audit.runs[index]
-      is_changeover =
-        operation.kind is :cycle and run.from == run.to and operation.from < operation.to
-      if not is_changeover { out.add("  {@run_text(run)}\n") }
-    }
-
+    for index in @runs_to_show(operation) { out.add("  {@run_text(@audit.runs[index])}\n") }
     for outcome, sections in outcomes[id] { out.add("  {@names(sections)}: {outcome}\n") }
   }
+}
+
+// Leaves out a cycle's changeovers: runs that take no time, and whose liquids are all in longer
+// runs that begin or end then.
+fn Report.runs_to_show(self, operation: Operation) -> List<Int> {
+  if operation.kind is :transfer { return operation.runs }
+  var ends = Set<(Moment, Liquid)>()
+  for index in operation.runs {
+    run = @audit.runs[index]
+    if run.from == run.to { continue }
+    for liquid in run.flow.liquids { ends.extend([(run.from, liquid), (run.to, liquid)]) }
+  }
+
+  operation.runs.filter(index => {
+    run = @audit.runs[index]
+    run.from < run.to or not run.flow.liquids.all(liquid => ends.has((run.from, liquid)))
+  })
 }
 
 // For each operation, its sections, grouped by what there is to say of them.
