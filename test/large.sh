@@ -56,3 +56,12 @@ code=0
 "$PROGRAM" layout "$recipe" log > out || code=$?
 test "$code" = 1
 test "$(grep -c '^  went through' out)" = 200001
+
+# A wash of that line has to be as quick. This takes a few seconds.
+printf 'tank mains water\ntank lye caustic\nvalve W mains in\nvalve C lye in\n' >> layout
+sed 's/^pump P FV/pump P in/' layout > washable
+printf '2027-01-04 %s\n' '06:00 close C' '06:00 open W' '06:00 start P' '06:05 open C' \
+  '06:05 close W' '06:05 temp P 75C' '06:25 temp P 75C' '06:25 open W' '06:25 close C' \
+  '06:28 stop P' '06:29 start P' '06:35 stop P' > log
+timeout 60 "$PROGRAM" washable "$recipe" log > out
+test "$(grep -c 'as the log ends: clean' out)" = 200001
