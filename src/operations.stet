@@ -90,8 +90,8 @@ fn Grouper.transfer_for(edit self, run: Run) -> Int {
 }
 
 fn Grouper.cycle_for(edit self, run: Run) -> Int {
-  earlier = used_by(run.flow).filter_map(section => try @latest_through.get(section))
-  id = earlier.filter(id => @continues_cycle(id, run)).max()
+  earlier = Set.of(used_by(run.flow).filter_map(section => try @latest_through.get(section)))
+  id = earlier.keys().filter(id => @continues_cycle(id, run)).max()
     else @begin(:cycle, @cycles.size + 1, run)
   steps = @recipe.steps
   edit progress = @cycles.get_or_insert(id, Progress {})
