@@ -1,6 +1,28 @@
 # Notes
 
 ## Open questions about the spec
+In the first five, beer can be at risk while nothing is flagged.
+- **Should an empty tank remember a chemical that was pumped into it?** We say no, so that washing a
+  tank needs no extra lines. So if caustic is pumped into an empty tank and left there, and a pump
+  then draws beer with that tank's outlet open, all is clear. The alternative is an `empty` line
+  after every tank wash.
+- **Should beer that only passes the mouth of an unclean branch be flagged?** We say no, even if the
+  branch holds caustic, since the spec says "sent through". The history shows it.
+- **Should water pumped into a tank of beer or caustic get a warning?** We say no, since beer is
+  often pushed out with water. So an hour of rinse water into a full beer tank is all clear, and a
+  diluted caustic tank still washes. Nor is there a warning when two beers are blended.
+- **Does a later chemical undo a no-rinse sanitizer?** We say no. Caustic and a rinse after the
+  sanitizer leave the section clean until its hold time is up.
+- **Is a warning enough where unknown valves may hide a second beer?** If two beer tanks' valves are
+  both unknown, what looks like one transfer may have been two. There's a warning and exit code 1,
+  but the history says that the section was clean. The alternative is to flag all such beer.
+- **How long may a transfer's own beer stand in a section?** We say `pause`, even if the transfer
+  goes on elsewhere, so going back to top up a tank an hour later may be flagged. `hold` would be
+  looser. A branch that has only been a dead end to the beer has until its hold time is up.
+- **How far apart may two readings be?** There's no limit: two hot readings a day apart, in one
+  unbroken flow, make the whole day hot.
+- **Is a branch "never reached" if it only ever got the pre-rinse?** We say no: one flush anywhere
+  in the log takes it off that list. Its history still says that it's unwashed.
 - **Does a dead-end branch get dirty from flow past its mouth?** The spec only says that it gets no
   credit. We chose the safe side: beer or a chemical gets into every branch that's open to it, and
   only flow through the branch gets it out.
@@ -10,7 +32,7 @@
 - **Does a split flow wash both legs?** We say yes, if each leg has a way in and another way out.
   The log has no flow rates, so a leg that took only a trickle can't be told from the others.
 - **Can liquid move without a pump?** We say no, since the log has only pump runs. A transfer by
-  gravity or gas pressure has to be laid out and logged as if it had a pump.
+  gravity or gas pressure has to be laid out and logged as if it had a pump, or it isn't seen.
 - **Are tanks and valve bodies checked too?** No, only pipes, hoses and pumps. A route ends at a
   tank, so to pump cleaning liquid out of a beer tank, log a `fill` with that liquid first.
 - **Does wash liquid carry dirt from one section into the next?** We say no. Each section is judged
@@ -42,7 +64,6 @@
   that reading isn't hot for the section.
 - One rinse counts for every chemical that's in a section. The report names only the one that needs
   the most rinsing.
-- Beer that only passes the mouth of an unclean branch is shown in the history, but not flagged.
 - Beer that may have gone through an unclean section is flagged, and so is a chemical that may have
   been pumped along with beer.
 - Pumps whose pipes may be joined make one flow, which carries all that any of them may draw. If
@@ -59,6 +80,8 @@
 - A cycle is cleaning flows that share a section, with no beer between them and no break longer than
   `pause`. Once it has come to the last step, flow through a new section starts another. How flows
   are grouped into cycles never affects a verdict on how far a wash got.
+- A cycle's flow that took no time is left out of the report if its liquids are all in longer flows
+  that begin or end then.
 - There's a warning for a pump that ran without a route or never stopped, a temperature from a
   stopped pump, beer pumped beside an unknown valve, and beer or a chemical sent into a tank that
   held something else.
