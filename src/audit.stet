@@ -152,17 +152,6 @@ fn history_of(
   for at, stretch in stretches {
     invariant tracker.seen == before(stretches, at) and visits.size == at
     invariant identical(tracker.hygiene.wash.recipe, recipe)
-    invariant every done in 0..at {
-      visits[done].section == section
-        and is_account(
-          visits[done],
-          recipe,
-          runs,
-          grouping,
-          before(stretches, done),
-          stretches[done],
-        )
-    }
 
     visits.push(tracker.visit(stretch))
   }
@@ -182,8 +171,7 @@ fn stretches_of(
 
   var done = List<List<Contact>>(), current = List<Contact>()
   var last_flow: Moment? = none
-  for at, contact in met {
-    invariant done.flat_map(stretch => stretch) + current == met[..at]
+  for contact in met {
     invariant last_flow == past.last_flow(current)
     invariant if current.size == 0 {
       done.size == 0

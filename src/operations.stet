@@ -58,6 +58,7 @@ pub fn group(runs: [Run], recipe: Recipe) -> Grouping {
   var grouper = Grouper { recipe }
   var operation_of = List<Int?>()
   for index, run in runs {
+    // Transfers and cycles are never mixed up, and each run so far has its entry.
     invariant is_sorted_by_kind(grouper) and operation_of.size == index
 
     operation_of.push(if run.flow.liquids.is_empty() { none } else { grouper.add(index, run) })

@@ -191,6 +191,8 @@ pub fn Wash.add(edit self, flush: Flush) {
   steps = @recipe.steps
   spec earlier = @flushes
   spec start = @attempt_marks[0]
+
+  // The attempt still begins after the last long break, and keeps all that it had earned.
   proof attempt_goes_on(earlier, flush, @recipe.pause, (old @attempt_marks)[0], start)
   proof marks_stand(earlier, flush, steps, @attempt_marks)
   proof if @steps_done < steps.size { none_yet(earlier, steps[@steps_done], flush.from) }
@@ -233,6 +235,7 @@ pub fn Wash.add(edit self, flush: Flush) {
 
   // The wash ends when its last step does, even if that step runs longer than it has to.
   if serves(flush, steps[steps.size - 1]) {
+    // The attempt's marks are one way to divide the time among the steps.
     proof wash_found(@recipe, @flushes, Marks { times: @attempt_marks })
     @washed_at = flush.to
     @wash_marks = @attempt_marks
