@@ -35,10 +35,12 @@ pub const layout_text = """
   valve U e BBT
   """
 
-// Makes a log for 2027-01-04 from lines such as "06:00 open W; start P". It begins with one line
-// that closes every valve.
-pub fn log_of(text: Str) -> Text {
-  var log = "2027-01-04 00:00 close W C 1 2 D T X E U\n"
+// A log that begins with one line that closes every valve.
+pub fn log_of(text: Str) -> Text { dated("00:00 close W C 1 2 D T X E U\n{text}") }
+
+// Makes a log for 2027-01-04 from lines such as "06:00 open W; start P".
+pub fn dated(text: Str) -> Text {
+  var log = ""
   for line in text.lines() {
     (time, some(actions)) = line.cut(' ') else continue
     for action in actions.split(';') { log.add("2027-01-04 {time} {action}\n") }

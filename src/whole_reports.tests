@@ -1,0 +1,192 @@
+// Whole reports, word for word, as the owner wrote them out.
+import ./audit
+import ./events
+import ./layout as layouts
+import ./recipe as recipes
+import ./report
+import ./small_cellar
+
+const one_line = """
+  tank mains water
+  tank lye caustic
+  tank FV1 beer
+  tank FV2 beer
+  tank BBT empty
+  drain floor
+  valve w mains in
+  valve c lye in
+  valve f1 FV1 in
+  valve f2 FV2 in
+  valve b-out BBT in
+  pump P in out
+  pipe line out end
+  valve dump end floor
+  valve b-in end BBT
+  """
+
+const ends_in_water = """
+  rinse water
+  chemical caustic rinse 5m
+  step pre-rinse water 5m
+  step caustic caustic 20m
+  step final-rinse water 5m
+  hold 48h
+  pause 30m
+  """
+
+const sanitizer_drum = "tank drum sanitizer\nvalve z drum in"
+const ends_in_sanitizer = """
+  rinse water
+  chemical caustic rinse 5m
+  chemical sanitizer no-rinse
+  step rinse water 5m
+  step sanitize sanitizer 10m
+  hold 2h
+  pause 30m
+  """
+
+data Outcome { is_all_clear: Bool, report: Text }
+
+fn outcome(log: Str, more_layout: Str = "", recipe_text: Str = ends_in_water) -> Outcome {
+  recipe = recipes.parse(recipe_text)
+  layout = layouts.parse("{one_line}\n{more_layout}", recipe)
+  result = audit.of_log(layout, recipe, events.parse(small_cellar.dated(log), layout, recipe))
+  Outcome { is_all_clear: result.is_all_clear(), report: report.text(layout, recipe, result) }
+}
+
+test "beer on top of caustic in an empty tank gets a warning" {
+  log = """
+    06:00 close w c f1 f2 b-out dump b-in; open w dump; start P
+    06:05 stop P; close w; close dump; open c b-in; start P
+    06:25 stop P; close c b-in; open dump; open w; start P
+    06:30 stop P; close w dump
+    09:00 open f1 b-in; start P
+    09:45 stop P
+    """
+  expected = """
+    == Transfers and cleaning cycles ==
+    cycle 1, 2027-01-04 06:00, for 30m
+      2027-01-04 06:00 water for 5m: mains -> P, line -> floor
+      2027-01-04 06:05 caustic for 20m: lye -> P, line -> BBT
+      2027-01-04 06:25 water for 5m: mains -> P, line -> floor
+      P, line: flushed, now clean
+    transfer 1, 2027-01-04 09:00, for 45m
+      2027-01-04 09:00 beer for 45m: FV1 -> P, line -> BBT
+      P, line: beer went through while it was clean
+
+    == History of each section ==
+    pump P
+      2027-01-04 06:00 cycle 1: flushed, now clean
+      2027-01-04 09:00 transfer 1: beer went through while it was clean
+      as the log ends: unwashed since transfer 1
+    pipe line
+      2027-01-04 06:00 cycle 1: flushed, now clean
+      2027-01-04 09:00 transfer 1: beer went through while it was clean
+      as the log ends: unwashed since transfer 1
+
+    == Never reached by cleaning ==
+    None.
+
+    == Warnings ==
+    2027-01-04 09:00 (line 17): beer went into BBT, which held caustic
+
+    == Flagged beer ==
+    None.
+
+    """
+  expect outcome(log) == Outcome { is_all_clear: false, report: expected }
+}
+
+test "caustic that was left in an empty tank dirties pipes, and washes none" {
+  log = """
+    06:00 close w c f1 f2 b-out dump b-in; open c b-in; start P
+    06:02 stop P; close c b-in; open w dump; start P
+    06:07 stop P; close w; open b-out; start P
+    06:27 stop P; close b-out; open w; start P
+    06:32 stop P; close w
+    09:00 open f1 b-out; start P
+    09:45 stop P
+    """
+  expected = """
+    == Transfers and cleaning cycles ==
+    cycle 1, 2027-01-04 06:00, for 32m
+      2027-01-04 06:00 caustic for 2m: lye -> P, line -> BBT
+      2027-01-04 06:02 water for 5m: mains -> P, line -> floor
+      2027-01-04 06:07 caustic for 20m: BBT? -> P?, line? -> floor
+      2027-01-04 06:27 water for 5m: mains -> P, line -> floor
+      P, line: flushed, now unwashed (caustic had 0s of its 20m)
+    transfer 1, 2027-01-04 09:00, for 45m
+      2027-01-04 09:00 beer + caustic for 45m: FV1 + BBT? -> P, line -> floor
+      P, line: beer went through while it was unwashed (caustic had 0s of its 20m)
+
+    == History of each section ==
+    pump P
+      2027-01-04 06:00 cycle 1: flushed, now unwashed (caustic had 0s of its 20m)
+      2027-01-04 09:00 transfer 1: beer went through while it was unwashed (caustic had 0s of its 20m)
+      as the log ends: unwashed since transfer 1; unrinsed (caustic needs another 5m of rinsing)
+    pipe line
+      2027-01-04 06:00 cycle 1: flushed, now unwashed (caustic had 0s of its 20m)
+      2027-01-04 09:00 transfer 1: beer went through while it was unwashed (caustic had 0s of its 20m)
+      as the log ends: unwashed since transfer 1; unrinsed (caustic needs another 5m of rinsing)
+
+    == Never reached by cleaning ==
+    None.
+
+    == Warnings ==
+    None.
+
+    == Flagged beer ==
+    transfer 1, 2027-01-04 09:00, for 45m
+      caustic may have been pumped along with the beer
+      went through P: unwashed (caustic had 0s of its 20m)
+      went through line: unwashed (caustic had 0s of its 20m)
+
+    """
+  expect outcome(log) == Outcome { is_all_clear: false, report: expected }
+}
+
+test "a whole last step renews a wash, and its sanitizer leaves an empty tank empty" {
+  log = """
+    06:00 close w c f1 f2 b-out dump b-in z; open w dump; start P
+    06:05 stop P; close w; open z; start P
+    06:15 stop P; close z; open w; start P
+    08:40 stop P; close w dump; open z b-in; start P
+    08:50 stop P; close z
+    09:00 open f1; start P
+    09:45 stop P
+    """
+  expected = """
+    == Transfers and cleaning cycles ==
+    cycle 1, 2027-01-04 06:00, for 2h50m
+      2027-01-04 06:00 water for 5m: mains -> P, line -> floor
+      2027-01-04 06:05 sanitizer for 10m: drum -> P, line -> floor
+      2027-01-04 06:15 water for 2h25m: mains -> P, line -> floor
+      2027-01-04 08:40 sanitizer for 10m: drum -> P, line -> BBT
+      P, line: flushed, now clean
+    transfer 1, 2027-01-04 09:00, for 45m
+      2027-01-04 09:00 beer for 45m: FV1 -> P, line -> BBT
+      P, line: beer went through while it was clean
+
+    == History of each section ==
+    pump P
+      2027-01-04 06:00 cycle 1: flushed, now clean
+      2027-01-04 09:00 transfer 1: beer went through while it was clean
+      as the log ends: unwashed since transfer 1
+    pipe line
+      2027-01-04 06:00 cycle 1: flushed, now clean
+      2027-01-04 09:00 transfer 1: beer went through while it was clean
+      as the log ends: unwashed since transfer 1
+
+    == Never reached by cleaning ==
+    None.
+
+    == Warnings ==
+    None.
+
+    == Flagged beer ==
+    None.
+
+    """
+  expect outcome(log, sanitizer_drum, ends_in_sanitizer)
+    == Outcome { is_all_clear: true, report: expected }
+}
