@@ -67,6 +67,14 @@ pub spec fn Cellar.is_vessel(self, place: PlaceId) -> Bool {
   @layout.places.get(Int(place)) is some(found) and found.kind is :tank(_) | :drain
 }
 
+pub spec fn Cellar.is_tank(self, place: PlaceId) -> Bool {
+  @layout.places.get(Int(place)) is some(found) and found.kind is :tank(_)
+}
+
+pub spec fn Cellar.holds(self, tank: PlaceId, liquid: Liquid) -> Bool {
+  @contents.items.get(Int(tank)) is some(liquids) and liquids.has(liquid)
+}
+
 pub spec fn Cellar.span(self, part: PartId) -> Ends? { try @ends.items.get(Int(part)) }
 
 // Whether the log shows that liquid can get through a part.
@@ -141,6 +149,15 @@ pub fn Cellar.apply(edit self, event: Event) {
       } else {
         (old self).logged(valve)
       }
+  }
+
+  // A tank forgets nothing, unless this line fills or empties it.
+  claim every tank: PlaceId {
+    every liquid: Liquid {
+      if (old self).holds(tank, liquid) {
+        @holds(tank, liquid) or (event.action is :fill(filled, _) and filled == tank)
+      }
+    }
   }
 
   match event.action {

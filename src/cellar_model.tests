@@ -9,6 +9,7 @@ type State {
   parts: List<Part>,      // The fixed parts, and the hoses that are connected.
   on: Set<Text> = Set(),  // The open valves and the running pumps.
   contents: Map<Text, List<Text>>,
+  unmeasured: Set<Text> = Set(),  // The tanks that were empty until a chemical was pumped in.
   fills: Map<Text, Int> = Map(),
   brews: Map<Text, Set<Text>>,  // The beers in each tank, named for where they began.
 }
@@ -24,6 +25,7 @@ fn State.apply(edit self, line: Line) {
     "disconnect" => @parts.retain(part => part.name != name)
     "fill" | "empty" => {
       @contents[name] = line.operands[1..]
+      _ = @unmeasured.swap_remove(name)
       @fills.increment(name)
       @brews[name] = brews_in("{name} {@fills[name]}", @contents[name])
     }
@@ -75,7 +77,8 @@ data Stream {
   is_sound: Bool = true,  // Each pump has a feed and a way out, and none can feed itself.
 }
 
-fn State.stream_of(self, first: Part) -> Stream {
+// The tanks in `dry` are taken to have nothing to give.
+fn State.stream_of(self, first: Part, dry: [Text] = []) -> Stream {
   open = @parts.filter(part => part.kind is "pipe" | "hose" or @on.has(part.name))
   var parts: List<Part> = [first]
   while open.first_where(a => not parts.has(a) and parts.any(b => are_joined(a, b))) is some(next) {
@@ -86,7 +89,8 @@ fn State.stream_of(self, first: Part) -> Stream {
   pumps = parts.filter(part => part.kind == "pump")
   for pump in pumps {
     feeds = routes_from(pump.from, parts).filter(route => {
-      (@contents.get(route.end())?.size else 0) > 0 or pumps.any(other => other.to == route.end())
+      has_liquid = (@contents.get(route.end())?.size else 0) > 0 and not dry.has(route.end())
+      has_liquid or pumps.any(other => other.to == route.end())
     })
 
     exits = routes_from(pump.to, parts).filter(route => {
@@ -151,7 +155,10 @@ fn State.settle(edit self) -> List<Stream> {
       for liquid in @liquids_of(stream) {
         for vessel in stream.destinations {
           edit held = @contents.get(vessel) else continue
-          if liquid == "beer" or (liquid != "water" and held.size > 0) { held.push_unique(liquid) }
+          if liquid == "water" or (liquid == "sanitizer" and held.is_empty()) { continue }
+          if held.is_empty() { _ = @unmeasured.add(vessel) }
+          if liquid == "beer" { _ = @unmeasured.swap_remove(vessel) }
+          held.push_unique(liquid)
         }
       }
     }
@@ -190,13 +197,18 @@ fn watch(cellar: Cellar) -> Map<Text, List<Seen>> {
         transfer = id
       }
 
+      sure = state.stream_of(stream.parts[0], dry: state.unmeasured.keys())
       for part in stream.parts {
         edit entries = seen.get(part.name) else continue
-        is_measured = line.verb == "temp" and stream.is_moved_by(line.operands[0], part.name)
-        reading = if is_measured { line.operands[1].trim_suffix("C").to_int() } else { none }
+        var reading: Int? = none
+        if line.verb == "temp" and stream.is_moved_by(line.operands[0], part.name) {
+          is_sure = sure.is_moved_by(line.operands[0], part.name)
+          reading = if is_sure { line.operands[1].trim_suffix("C").to_int() } else { 0 }
+        }
+
         flow: washing_model.Flow = if not stream.on_a_route.has(part.name) {
           :past_its_mouth
-        } else if stream.is_sound {
+        } else if sure.is_sound and sure.on_a_route.has(part.name) {
           :through
         } else {
           :in_doubt

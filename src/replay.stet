@@ -2,7 +2,8 @@
 import ./cellar { Cellar }
 import ./events { Event }
 import ./flows { Bypassed, Flow, Terminal, Trouble }
-import ./layout { Layout, PartId }
+import ./hygiene
+import ./layout { Layout, PartId, PlaceId }
 import ./recipe { Liquid }
 import ./units { Celsius }
 
@@ -79,6 +80,24 @@ fn Replay.add_reading(
 // Returns the flows, once each tank holds what they bring it. Another flow may draw on that tank,
 // so this goes round until nothing new arrives.
 fn Replay.settle(edit self, edit cellar: Cellar, event: Event) -> List<Flow> {
+  // A chemical that needs rinsing is in every tank that it may have been pumped into.
+  claim every flow in result {
+    every destination in flow.destinations {
+      every liquid in flow.liquids {
+        if cellar.is_tank(destination.vessel) and hygiene.rinse_needed(liquid) > 0 {
+          cellar.holds(destination.vessel, liquid)
+        }
+      }
+    }
+  }
+
+  // Pumping never takes a liquid out of a tank.
+  claim every tank: PlaceId {
+    every liquid: Liquid {
+      if (old cellar).holds(tank, liquid) { cellar.holds(tank, liquid) }
+    }
+  }
+
   loop {
     traced = flows.trace(cellar)
     var is_settled = true
