@@ -1,11 +1,7 @@
 # Notes
 
 ## Open questions about the spec
-In the first five, beer can be at risk while nothing is flagged.
-- **Should an empty tank remember a chemical that was pumped into it?** We say no, so that washing a
-  tank needs no extra lines. So if caustic is pumped into an empty tank and left there, and a pump
-  then draws beer with that tank's outlet open, all is clear. The alternative is an `empty` line
-  after every tank wash.
+In the first four, beer can be at risk while nothing is flagged.
 - **Should beer that only passes the mouth of an unclean branch be flagged?** We say no, even if the
   branch holds caustic, since the spec says "sent through". The history shows it.
 - **Should water pumped into a tank of beer or caustic get a warning?** We say no, since beer is
@@ -50,6 +46,7 @@ In the first five, beer can be at risk while nothing is flagged.
 4. Beer sent through a pipe that was unwashed, unrinsed or left standing too long is always flagged.
 5. A pipe that was properly washed and rinsed, and used in time, is not flagged.
 6. A line that can't be understood is never skipped. The command names it, and gives no verdict.
+7. A chemical that needs rinsing is never forgotten by a tank until the log fills or empties it.
 
 ## Other rules
 - Every section starts the log unwashed.
@@ -60,8 +57,8 @@ In the first five, beer can be at risk while nothing is flagged.
   doubt, it runs until the latest time that the beer could have. A later rinse doesn't restart it,
   unless it suits the last step, and cleaning has gone on since the wash with no break longer than
   `pause`.
-- If an unknown valve decides whether a reading is from a section's line, the time on each side of
-  that reading isn't hot for the section.
+- If an unknown valve or a source in doubt decides whether a reading is from a section's line, the
+  time on each side of that reading isn't hot for the section.
 - One rinse counts for every chemical that's in a section. The report names only the one that needs
   the most rinsing.
 - Beer that may have gone through an unclean section is flagged, and so is a chemical that may have
@@ -71,7 +68,9 @@ In the first five, beer can be at risk while nothing is flagged.
 - A flow gets no credit if a pump's outlet may lead back to its intake without passing through a
   tank, or if one of its pumps isn't known to have both a source and a way out.
 - Beer that may have been pumped into a tank is in it until the next `fill` or `empty`. So is a
-  chemical, unless the tank was empty. Rinse liquid changes nothing.
+  chemical, except that a no-rinse one leaves an empty tank empty. Rinse liquid changes nothing.
+- A tank that was empty when a chemical went in is a source in doubt (`BBT?`), until a `fill` or
+  until beer may have gone in. It dirties pipes, and cleans none.
 - A transfer is beer from the same tanks, with no refill and no break longer than `pause`. Its own
   beer isn't held against it, unless another transfer or a cycle reached the section in between, or
   no beer went through that section for longer than `pause`.

@@ -14,6 +14,7 @@ pub type Cellar {
   ends: SideTable<PartId, Ends?>,
   parts_at: SideTable<PlaceId, List<PartId>>,
   pub readonly contents: SideTable<PlaceId, List<Liquid>>,
+  is_unmeasured: SideTable<PlaceId, Bool>,
   brews: SideTable<PlaceId, Map<Brew, Bool>>,  // Each beer in it, and whether that's in doubt.
 
   // How many times the log has filled or emptied it, or another beer has been pumped in.
@@ -32,6 +33,7 @@ pub fn Cellar.new(layout: Layout) -> Cellar {
     ends: SideTable<PartId, Ends?>.filled(layout.parts, none),
     parts_at: SideTable<PlaceId, List<PartId>>.filled(layout.places, []),
     contents: SideTable<PlaceId, List<Liquid>>.filled(layout.places, []),
+    is_unmeasured: SideTable<PlaceId, Bool>.filled(layout.places, false),
     brews: SideTable<PlaceId, Map<Brew, Bool>>.filled(layout.places, Map()),
     fills: SideTable<PlaceId, Int>.filled(layout.places, 0),
   }
@@ -96,18 +98,23 @@ pub fn Cellar.ends_of(self, part: PartId) -> Ends {
 
 pub fn Cellar.parts_joining(self, place: PlaceId) -> [PartId] { @parts_at[place] }
 
+// Whether all that a tank holds is chemicals that were pumped in. Nobody knows how much is there.
+pub fn Cellar.is_source_in_doubt(self, tank: PlaceId) -> Bool { @is_unmeasured[tank] }
+
 // Whether a vessel's contents change when this liquid is pumped in. Pumping only ever spoils them:
 // it takes a `fill` line to make a tank a source of cleaning liquid.
 pub fn Cellar.would_keep(self, vessel: PlaceId, liquid: Liquid) -> Bool {
   if @layout.places[vessel].kind is :drain or @contents[vessel].has(liquid) { return false }
   match liquid.kind {
     :beer => true
-    :chemical(_) => not @contents[vessel].is_empty()
+    :chemical(rinse_time) => rinse_time > 0s or not @contents[vessel].is_empty()
     :rinse => false
   }
 }
 
 pub fn Cellar.receive(edit self, tank: PlaceId, take liquid: Liquid) {
+  @is_unmeasured[tank] =
+    liquid.kind is not :beer and (@contents[tank].is_empty() or @is_unmeasured[tank])
   @contents[tank].push(liquid)
 }
 
@@ -132,6 +139,7 @@ pub fn Cellar.pass_beer(edit self, from: PlaceId, to: PlaceId, is_in_doubt: Bool
 
 fn Cellar.fill(edit self, tank: PlaceId, liquids: [Liquid]) {
   @contents[tank] = liquids
+  @is_unmeasured[tank] = false
   @fills[tank] += 1
   @brews[tank].clear()
   if liquids.any(liquid => liquid.kind is :beer) {

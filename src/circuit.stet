@@ -10,7 +10,8 @@ part proofs/circuit
 pub data Link { part: PartId, from: Size, to: Size, is_pump: Bool, is_in_doubt: Bool }
 
 // Where a link meets a vessel. Each has its own point, so that no route passes through the vessel.
-pub data Mouth { point: Size, vessel: PlaceId, has_liquid: Bool }
+// It's in doubt if the vessel's liquid may be too little to draw.
+pub data Mouth { point: Size, vessel: PlaceId, has_liquid: Bool, is_in_doubt: Bool }
 
 pub type Circuit {
   pub readonly links: List<Link> = [],
@@ -125,11 +126,16 @@ fn Circuit.add_point(edit self, place: ProofOnly<PlaceId>) -> Size {
 
 fn Circuit.add_mouth(edit self, cellar: Cellar, vessel: PlaceId) -> Size {
   point = @add_point(proof_only(vessel))
-  @mouths.push(Mouth { point, vessel, has_liquid: not cellar.contents[vessel].is_empty() })
+  has_liquid = not cellar.contents[vessel].is_empty()
+  @mouths.push(Mouth { point, vessel, has_liquid, is_in_doubt: cellar.is_source_in_doubt(vessel) })
   point
 }
 
-// The same circuit if every unknown valve is closed.
+pub fn Circuit.has_doubt(self) -> Bool {
+  @links.any(link => link.is_in_doubt) or @mouths.any(mouth => mouth.is_in_doubt)
+}
+
+// The same circuit if every unknown valve is closed, and every source in doubt is dry.
 pub fn Circuit.without_doubt(self) -> Circuit {
   claim every link in result.links { not link.is_in_doubt and @links.has(link) }
   claim every link in @links { link.is_in_doubt or result.links.has(link) }
@@ -137,7 +143,13 @@ pub fn Circuit.without_doubt(self) -> Circuit {
     if @is_in(cellar) { result.is_in(cellar) }
   }
 
-  Circuit { ..self, links: @links.filter(link => not link.is_in_doubt) }
+  Circuit {
+    ..self,
+    links: @links.filter(link => not link.is_in_doubt),
+    mouths: @mouths.map(mouth => {
+      Mouth { ..mouth, has_liquid: mouth.has_liquid and not mouth.is_in_doubt, is_in_doubt: false }
+    }),
+  }
 }
 
 // What the pumps do to a circuit whose links are all open.

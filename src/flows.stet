@@ -1,7 +1,8 @@
 // Works out where liquid goes while the cellar stands as it does.
 //
 // Each circuit is solved twice. With its unknown valves open, it shows all that the liquid may have
-// reached. With them closed, it shows what the liquid certainly flowed through.
+// reached. With them closed, and its sources in doubt dry, it shows what the liquid certainly
+// flowed through.
 import ./cellar { Cellar }
 import ./circuit as circuits { Circuit, Motion, Mouth }
 import ./layout { PartId, PlaceId }
@@ -15,7 +16,8 @@ pub type Reach =
 
 pub data Reached { section: PartId, reach: Reach }
 
-// A tank or drain at one end of a flow. It's in doubt if that depends on an unknown valve.
+// A tank or drain at one end of a flow. It's in doubt if that depends on an unknown valve, or if
+// it's a source that may have too little to draw.
 pub data Terminal { vessel: PlaceId, is_in_doubt: Bool }
 
 // The beer in one tank. Each time that the tank is refilled, it's a different batch.
@@ -69,7 +71,7 @@ fn solve(cellar: Cellar, circuit: Circuit) -> Flow {
   }
 
   possible = circuit.motion()
-  has_doubt = circuit.links.any(link => link.is_in_doubt)
+  has_doubt = circuit.has_doubt()
   certain = if has_doubt { circuit.without_doubt().motion() } else { copy possible }
   prove every part in certain.carrying { circuits.is_surely_on_route(cellar, part) } by {
     circuits.known_route_is_sure(
@@ -120,7 +122,7 @@ fn reach_of(part: PartId, possible: Motion, certain: Motion) -> Reach {
 // The sections of a flow that one of its pumps can't vouch for.
 pub data Bypassed {
   surely: Set<PartId> = Set(),  // Their liquid doesn't go through that pump.
-  maybe: Set<PartId> = Set(),   // Whether it does depends on an unknown valve.
+  maybe: Set<PartId> = Set(),  // Whether it does depends on an unknown valve, or a source in doubt.
 }
 
 pub fn bypassed(cellar: Cellar, flow: Flow, pump: PartId) -> Bypassed {

@@ -53,7 +53,7 @@ test "beer stays in a tank, even one that's being drawn on, until the log says o
   expect replay.warnings is [Warning { problem: :spill(_, _, _), .. }]
 }
 
-test "a chemical spoils a tank that holds something, but an empty tank stays empty" {
+test "a chemical gets a warning if it goes into a tank that holds something" {
   expect played("06:00 open C T; start P\n06:01 stop P").warnings == []
   expect played("06:00 fill BBT beer; open C D; unknown T; start P\n06:01 stop P").warnings
     is [Warning { problem: :spill(_, Terminal { is_in_doubt: true, .. }, _), .. }]
@@ -65,6 +65,23 @@ test "so does a chemical that needs no rinsing" {
   log = small_cellar.log_of("06:00 fill BBT beer; fill lye peracetic; open C T; start P; stop P")
   expect play(layout, events.parse(log, layout, recipe)).warnings
     is [Warning { problem: :spill(_, _, _), .. }]
+}
+
+// The liquids that Q draws from BBT, after caustic may have gone into it and these events followed.
+fn drawn_after(events: Str) -> Text {
+  inlet = each("open", "unknown")
+  log = "06:00 open C; {inlet} T; start P; stop P; close C T\n06:10 {events}; start Q"
+  run = played(log, "pump Q BBT floor").runs.last() else panic("Q is running")
+  doubt = if run.flow.sources.any(source => source.is_in_doubt) { "?" } else { "" }
+  run.flow.liquids.map(liquid => liquid.name).join("+") + doubt
+}
+
+test "a chemical in an empty tank is a source in doubt, until a fill or until beer may go in" {
+  expect drawn_after("open {each("W", "C")} T; start P; stop P") == "caustic?"
+  expect drawn_after("open 1; {each("open", "unknown")} T; start P; stop P") == "caustic+beer"
+  expect drawn_after("fill BBT caustic") == "caustic"
+  expect drawn_after("fill BBT water; open C T; start P; stop P") == "water+caustic"
+  expect drawn_after("empty BBT") == ""
 }
 
 test "an unknown valve is reported if beer may have met it" {
