@@ -116,3 +116,14 @@ test "beer that may have got into a tank earlier still refills it when it surely
     """
   expect grouped(log, "pump Q BBT floor") == ["transfer 1 10m", "transfer 2 10m", "transfer 3 10m"]
 }
+
+test "a flow with an unknown valve ends its transfer only if a section or the beer is in doubt" {
+  pumped = "start P\n06:10 stop P; start P\n06:20 stop P"
+  in_doubt = each("unknown T", "open T X; unknown U", "open T; unknown 2")
+  expect grouped("06:00 open 1; {in_doubt}; {pumped}") == ["transfer 1 10m", "transfer 2 10m"]
+
+  // These put a `?` only on a dead end's valve, a destination, a water tank or a pump with no exit.
+  for harmless in ["open T; unknown X", "open T; unknown D", "open T; unknown W", "close T"] {
+    expect grouped("06:00 open 1; {harmless}; {pumped}") == ["transfer 1 20m"]
+  }
+}

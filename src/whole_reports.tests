@@ -190,3 +190,111 @@ test "a whole last step renews a wash, and its sanitizer leaves an empty tank em
   expect outcome(log, sanitizer_drum, ends_in_sanitizer)
     == Outcome { is_all_clear: true, report: expected }
 }
+
+test "two beers behind unknown valves don't pass for one transfer" {
+  log = """
+    06:00 close w c f1 f2 b-out dump b-in; open w dump; start P
+    06:05 stop P; close w; open c; start P
+    06:25 stop P; close c; open w; start P
+    06:30 stop P; close w dump
+    09:00 unknown f1 f2; open b-in; start P
+    09:20 stop P
+    09:25 unknown f1 f2; start P
+    09:45 stop P
+    """
+  expected = """
+    == Transfers and cleaning cycles ==
+    cycle 1, 2027-01-04 06:00, for 30m
+      2027-01-04 06:00 water for 5m: mains -> P, line -> floor
+      2027-01-04 06:05 caustic for 20m: lye -> P, line -> floor
+      2027-01-04 06:25 water for 5m: mains -> P, line -> floor
+      P, line: flushed, now clean
+    transfer 1, 2027-01-04 09:00, for 20m
+      2027-01-04 09:00 beer for 20m: FV1? + FV2? -> P?, line? -> BBT (unknown: f2, f1)
+      P, line: beer may have gone through while it was clean
+    transfer 2, 2027-01-04 09:25, for 20m
+      2027-01-04 09:25 beer for 20m: FV1? + FV2? -> P?, line? -> BBT (unknown: f2, f1)
+      P, line: beer may have gone through while it was unwashed since transfer 1
+
+    == History of each section ==
+    pump P
+      2027-01-04 06:00 cycle 1: flushed, now clean
+      2027-01-04 09:00 transfer 1: beer may have gone through while it was clean
+      2027-01-04 09:25 transfer 2: beer may have gone through while it was unwashed since transfer 1
+      as the log ends: unwashed since transfer 2
+    pipe line
+      2027-01-04 06:00 cycle 1: flushed, now clean
+      2027-01-04 09:00 transfer 1: beer may have gone through while it was clean
+      2027-01-04 09:25 transfer 2: beer may have gone through while it was unwashed since transfer 1
+      as the log ends: unwashed since transfer 2
+
+    == Never reached by cleaning ==
+    None.
+
+    == Warnings ==
+    2027-01-04 09:00 (line 16): beer may have been pumped with no position known for f2, f1
+    2027-01-04 09:25 (line 19): beer may have been pumped with no position known for f2, f1
+
+    == Flagged beer ==
+    transfer 2, 2027-01-04 09:25, for 20m
+      may have gone through P: unwashed since transfer 1
+      may have gone through line: unwashed since transfer 1
+
+    """
+  expect outcome(log) == Outcome { is_all_clear: false, report: expected }
+}
+
+test "a flow that may never have happened doesn't bridge a break" {
+  log = """
+    06:00 close w c f1 f2 b-out dump b-in; open w dump; start P
+    06:05 stop P; close w; open c; start P
+    06:25 stop P; close c; open w; start P
+    06:30 stop P; close w dump
+    09:00 open f1 b-in; start P
+    09:20 stop P; unknown b-in
+    09:45 start P
+    10:00 stop P; open b-in
+    10:20 start P
+    10:40 stop P
+    """
+  expected = """
+    == Transfers and cleaning cycles ==
+    cycle 1, 2027-01-04 06:00, for 30m
+      2027-01-04 06:00 water for 5m: mains -> P, line -> floor
+      2027-01-04 06:05 caustic for 20m: lye -> P, line -> floor
+      2027-01-04 06:25 water for 5m: mains -> P, line -> floor
+      P, line: flushed, now clean
+    transfer 1, 2027-01-04 09:00, for 1h
+      2027-01-04 09:00 beer for 20m: FV1 -> P, line -> BBT
+      2027-01-04 09:45 beer for 15m: FV1 -> P?, line? -> BBT? (unknown: b-in)
+      P, line: beer went through while it was clean
+    transfer 2, 2027-01-04 10:20, for 20m
+      2027-01-04 10:20 beer for 20m: FV1 -> P, line -> BBT
+      P, line: beer went through while it was unwashed since transfer 1
+
+    == History of each section ==
+    pump P
+      2027-01-04 06:00 cycle 1: flushed, now clean
+      2027-01-04 09:00 transfer 1: beer went through while it was clean
+      2027-01-04 10:20 transfer 2: beer went through while it was unwashed since transfer 1
+      as the log ends: unwashed since transfer 2
+    pipe line
+      2027-01-04 06:00 cycle 1: flushed, now clean
+      2027-01-04 09:00 transfer 1: beer went through while it was clean
+      2027-01-04 10:20 transfer 2: beer went through while it was unwashed since transfer 1
+      as the log ends: unwashed since transfer 2
+
+    == Never reached by cleaning ==
+    None.
+
+    == Warnings ==
+    2027-01-04 09:45 (line 18): beer may have been pumped with no position known for b-in
+
+    == Flagged beer ==
+    transfer 2, 2027-01-04 10:20, for 20m
+      went through P: unwashed since transfer 1
+      went through line: unwashed since transfer 1
+
+    """
+  expect outcome(log) == Outcome { is_all_clear: false, report: expected }
+}
