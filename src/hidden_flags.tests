@@ -1,0 +1,161 @@
+// An unknown valve never hides a flag. Each log here moves beer about a freshly washed cellar, and
+// is audited twice: as written, and with the positions that its valves really had. A valve may move
+// whenever it isn't part of a flow.
+import random { Rng }
+import ./audit { Audit, Visit }
+import ./cellar { Cellar }
+import ./events
+import ./flows
+import ./layout as layouts { Layout, PartId }
+import ./random_cellar { pick }
+import ./recipe as recipes { Recipe }
+import ./small_cellar
+
+const recipe_text = """
+  rinse water
+  chemical caustic rinse 1m
+  step rinse water 1m
+  hold 6m
+  pause 2m
+  """
+
+const pumps: List<Text> = ["P", "Q"]
+const sources: List<Text> = ["FV1", "FV2", "BBT1", "BBT2", "lye"]
+const destinations: List<Text> = ["BBT1", "BBT2", "floor"]
+
+// Each pump can draw on any source, and send to any destination, by a valve and a pipe of its own.
+// The two lines can be joined before the pumps, or after them.
+fn layout_text() -> Text {
+  var text = "tank FV1 beer\ntank FV2 beer\ntank BBT1 empty\ntank BBT2 empty\ntank lye caustic\n"
+  text.add("drain floor\nvalve before P-in Q-in\nvalve after P-out Q-out\n")
+  for pump in pumps {
+    text.add("pump {pump} {pump}-in {pump}-out\n")
+    for tank in sources {
+      name = "{tank}>{pump}"
+      text.add("valve {name} {tank} {name}\npipe pipe-{name} {name} {pump}-in\n")
+    }
+
+    for vessel in destinations {
+      name = "{pump}>{vessel}"
+      text.add("pipe pipe-{name} {pump}-out {name}\nvalve {name} {name} {vessel}\n")
+    }
+  }
+
+  text
+}
+
+fn valves_of(pump: Str) -> List<Text> {
+  sources.map(tank => "{tank}>{pump}") + destinations.map(vessel => "{pump}>{vessel}")
+}
+
+// Rinses every pipe, and leaves the tanks as they were and the valves closed.
+fn wash() -> Text {
+  valves = pumps.flat_map(pump => valves_of(pump)).join(" ")
+  water = sources.map(tank => "fill {tank} water").join("; ")
+  """
+    05:59 close before after; {water}; open {valves}; start P Q
+    06:00 stop P Q; close {valves}
+    06:00 fill FV1 beer; fill FV2 beer; empty BBT1; empty BBT2; fill lye caustic
+
+    """
+}
+
+// P fills a tank that Q draws on, or each pump has a beer of its own.
+const in_series: List<Text> = ["FV1>P", "P>BBT1", "BBT1>Q", "Q>floor"]
+const side_by_side: List<Text> = ["FV1>P", "P>BBT1", "FV2>Q", "Q>BBT2"]
+
+// Lines such as "06:02 unknown FV1>P". Each log keeps to a few valves, so that its flows recur.
+fn random_lines(edit rng: Rng) -> List<Text> {
+  usual = if rng.below(2) == 0 { in_series } else { side_by_side }
+  var valves = usual.filter(_ => rng.below(4) > 0) + [pick(edit rng, ["before", "after"])]
+  for _ in 0..3 {
+    valves.push(pick(edit rng, valves_of(pick(edit rng, pumps))))
+  }
+
+  var lines = valves.map(valve => "06:00 {pick(edit rng, ["open", "open", "close"])} {valve}")
+  if rng.below(2) == 0 { lines.push("06:00 fill BBT1 beer") }
+  if usual == in_series { lines.push("06:00 unknown {pick(edit rng, usual)}") }
+
+  var running = Set<Text>(), minute = 0
+  for _ in 0..4 + rng.below(12) {
+    minute += rng.below(3)
+    pump = pick(edit rng, pumps)
+    action = match rng.below(16) {
+      0 | 1 => "unknown {pick(edit rng, valves)}"
+      2..=5 => "{pick(edit rng, ["open", "close"])} {pick(edit rng, valves)}"
+      6 => pick(edit rng, ["fill BBT1 beer", "fill FV1 beer", "empty BBT1"])
+      else => if running.swap_remove(pump) {
+        "stop {pump}"
+      } else {
+        running.extend([pump])
+        "start {pump}"
+      }
+    }
+
+    lines.push("06:{minute.zero_pad(2)} {action}")
+  }
+
+  lines
+}
+
+// Before each line, every unknown valve that isn't part of a flow takes a new position.
+fn as_it_really_was(edit rng: Rng, layout: Layout, recipe: Recipe, lines: [Text]) -> List<Text> {
+  var real = List<Text>(), state = Cellar.new(layout)
+  for event in events.parse(small_cellar.dated(wash()), layout, recipe) { state.apply(event) }
+  for line in lines {
+    time = line.cut(' ').0
+    in_a_flow = flows.trace(state).flat_map(flow => flow.unknown_valves)
+    for id: PartId, part in layout.parts {
+      if state.position(id) is :unknown and not in_a_flow.has(id) {
+        real.push("{time} {pick(edit rng, ["open", "close"])} {part.name}")
+      }
+    }
+
+    state.apply(events.parse(small_cellar.dated(line), layout, recipe)[0])
+    if in_a_flow.any(id => line == "{time} unknown {layout.parts[id].name}") {
+      real.push("{time} temp P 20C")  // The valve stays as it is, and this only keeps the time.
+    } else {
+      real.push(line.replace("unknown", pick(edit rng, ["open", "close"])))
+    }
+  }
+
+  real
+}
+
+fn audited(layout: Layout, recipe: Recipe, lines: [Text]) -> Audit {
+  log = small_cellar.dated(wash() + lines.join("\n"))
+  audit.of_log(layout, recipe, events.parse(log, layout, recipe))
+}
+
+fn flagged_visits(result: Audit) -> List<Visit> {
+  result.flags.filter_map(flag => {
+    :unclean(visit) = flag.hazard else return none
+    copy visit
+  })
+}
+
+test "beer that would be flagged for some way that the valves stood is flagged there and then" {
+  set_time_limit(120s)
+  recipe = recipes.parse(recipe_text)
+  layout = layouts.parse(layout_text(), recipe)
+  var unflagged_beside_doubt = 0
+  for seed in 0..12_000 {
+    var rng = random.new(seed)
+    lines = random_lines(edit rng)
+    written = audited(layout, recipe, lines)
+    flagged = flagged_visits(written)
+    real = audited(layout, recipe, as_it_really_was(edit rng, layout, recipe, lines))
+    hidden = flagged_visits(real).filter(truth => {
+      not flagged.any(visit => {
+        visit.section == truth.section and visit.from <= truth.to and truth.from <= visit.to
+      })
+    })
+
+    expect (seed, hidden.map(visit => copy layout.parts[visit.section].name)) == (seed, [])
+    has_doubt = written.warnings.any(warning => warning.problem is :beer_in_doubt(_))
+    if has_doubt and flagged.is_empty() { unflagged_beside_doubt += 1 }
+  }
+
+  // It isn't that all beer near an unknown valve is flagged.
+  expect unflagged_beside_doubt > 500
+}
