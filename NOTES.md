@@ -1,7 +1,7 @@
 # Notes
 
 ## Open questions about the spec
-In the first four, beer can be at risk while nothing is flagged.
+In the first three, beer can be at risk while nothing is flagged.
 - **Should beer that only passes the mouth of an unclean branch be flagged?** We say no, even if the
   branch holds caustic, since the spec says "sent through". The history shows it.
 - **Should water pumped into a tank of beer or caustic get a warning?** We say no, since beer is
@@ -9,9 +9,6 @@ In the first four, beer can be at risk while nothing is flagged.
   diluted caustic tank still washes. Nor is there a warning when two beers are blended.
 - **Does a later chemical undo a no-rinse sanitizer?** We say no. Caustic and a rinse after the
   sanitizer leave the section clean until its hold time is up.
-- **Is a warning enough where unknown valves may hide a second beer?** If two beer tanks' valves are
-  both unknown, what looks like one transfer may have been two. There's a warning and exit code 1,
-  but the history says that the section was clean. The alternative is to flag all such beer.
 - **How long may a transfer's own beer stand in a section?** We say `pause`, even if the transfer
   goes on elsewhere, so going back to top up a tank an hour later may be flagged. `hold` would be
   looser. A branch that has only been a dead end to the beer has until its hold time is up.
@@ -42,7 +39,8 @@ In the first four, beer can be at risk while nothing is flagged.
    long enough and hot enough, since beer was last in it.
 2. A dead-end branch gets no credit from flow past its mouth.
 3. An unknown valve never helps: a pipe that's called clean would be clean whichever way that valve
-   really stood.
+   really stood. If beer would be flagged in a section for some way that the valve stood, it's
+   flagged there.
 4. Beer sent through a pipe that was unwashed, unrinsed or left standing too long is always flagged.
 5. A pipe that was properly washed and rinsed, and used in time, is not flagged.
 6. A line that can't be understood is never skipped. The command names it, and gives no verdict.
@@ -74,6 +72,9 @@ In the first four, beer can be at risk while nothing is flagged.
 - A transfer is beer from the same tanks, with no refill and no break longer than `pause`. Its own
   beer isn't held against it, unless another transfer or a cycle reached the section in between, or
   no beer went through that section for longer than `pause`.
+- If a flow of beer has an unknown valve, and a `?` on any of its sections or on a beer tank that it
+  draws from, it's the last flow to begin in its transfer. Beer that would have continued that
+  transfer begins a new one.
 - A tank is refilled by a `fill` or an `empty`, or when a beer that it didn't hold may have been
   pumped into it. More of the same beer isn't a refill.
 - A cycle is cleaning flows that share a section, with no beer between them and no break longer than

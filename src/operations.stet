@@ -22,7 +22,7 @@ type Grouper {
   recipe: read Recipe,
   operations: List<Operation> = [],
   transfer_count: Int = 0,
-  latest_transfer: Map<List<Batch>, Int> = Map(),
+  open_transfers: Map<List<Batch>, Int> = Map(),  // The one that more of each beer may continue.
   latest_through: Map<PartId, Int> = Map(),  // The last operation that may have used each section.
   cycles: Map<Int, Progress> = Map(),
 }
@@ -32,7 +32,7 @@ spec fn has_kind(operations: [Operation], id: Int, kind: Kind) -> Bool {
 }
 
 spec fn is_sorted_by_kind(grouper: Grouper) -> Bool {
-  (every _, id in grouper.latest_transfer { has_kind(grouper.operations, id, :transfer) })
+  (every _, id in grouper.open_transfers { has_kind(grouper.operations, id, :transfer) })
     and every id, _ in grouper.cycles { has_kind(grouper.operations, id, :cycle) }
 }
 
@@ -80,14 +80,26 @@ fn Grouper.add(edit self, index: Int, run: Run) -> Int {
   id
 }
 
-// A transfer goes on for as long as the same beer does. Beer that's in doubt isn't the same as beer
-// that's certain, so an unknown valve can't make two transfers pass for one.
+// A transfer goes on for as long as the same beer is known to. Beer that's in doubt isn't the same
+// as beer that's certain, and no flow can follow on from one that may not have gone as it seems.
 fn Grouper.transfer_for(edit self, run: Run) -> Int {
-  if @latest_transfer.get(run.flow.batches) is some(id) and @is_recent(id, run) { return id }
-  @transfer_count += 1
-  id = @begin(:transfer, @transfer_count, run)
-  @latest_transfer[run.flow.batches] = id
+  id = match @open_transfers.swap_remove(run.flow.batches) {
+    some(earlier) if @is_recent(earlier, run) => earlier
+    else => {
+      @transfer_count += 1
+      @begin(:transfer, @transfer_count, run)
+    }
+  }
+
+  if not is_beer_in_doubt(run.flow) { @open_transfers[run.flow.batches] = id }
   id
+}
+
+// Whether an unknown valve may decide which beer flowed, or where it went through.
+fn is_beer_in_doubt(flow: Flow) -> Bool {
+  not flow.unknown_valves.is_empty()
+    and (flow.sections.any(reached => reached.reach is :maybe)
+      or flow.batches.any(batch => batch.tank.is_in_doubt))
 }
 
 fn Grouper.cycle_for(edit self, run: Run) -> Int {

@@ -124,8 +124,8 @@ fn check_doubt_never_helps(seed: Int, written: Audit, real: Audit) -> List<Int> 
     }
   }
 
-  // Nor does the doubt hide beer that should have been flagged. It can make two transfers look
-  // like one, and then there's a warning.
+  // Nor does the doubt hide beer that should have been flagged. These valves may move in the middle
+  // of a flow, which can make two transfers look like one, and then there's a warning.
   is_warned = written.warnings.any(warning => warning.problem is :beer_in_doubt(_))
   hidden = flagged_sections(real, first_beer_only: is_warned).difference(flagged_sections(written))
   expect (seed, hidden.size) == (seed, 0)
