@@ -146,3 +146,17 @@ test "a flow that takes no time neither keeps a wash going nor restarts the hold
   expect flags_of(unfinished + blip + rinse + by_main.replace("07:", "08:"))
     == ["P unwashed", "main unwashed"]
 }
+
+test "an unknown valve between two pumps doesn't hide that a blend gave way to one beer" {
+  second_line = "pump Q FV2 f\npipe other f floor\nvalve cross f b"
+  blend = "05:00 close cross\n" + wash() + "07:00 open 1 T cross; start P Q\n"
+  really = flags_of(blend + "07:10 close cross\n07:20 stop P Q", more_layout: second_line)
+  written = flags_of(blend + "07:10 unknown cross\n07:20 stop P Q", more_layout: second_line)
+  expect really.has("main unwashed") and written.has("main? unwashed")
+}
+
+test "a tank that an unknown valve may have left dry doesn't show when other beer arrived" {
+  earlier = "05:00 open 2 D; {each("close", "unknown")} T; start P; stop P; close 2 D T\n"
+  log = earlier + wash() + "07:00 open 1 D; start P Q\n07:20 stop P Q"
+  expect flags_of(log, hold: "40m", more_layout: "pump Q BBT c").has("main? stood")
+}

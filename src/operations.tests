@@ -127,3 +127,33 @@ test "a flow with an unknown valve ends its transfer only if a section or the be
     expect grouped("06:00 open 1; {harmless}; {pumped}") == ["transfer 1 20m"]
   }
 }
+
+test "each flow that may be the first to bring a tank a beer refills it, but only once" {
+  begun = "06:00 fill BBT beer; open 2 D; unknown T; start P; start Q"
+  expect grouped("{begun}\n06:10 open E\n06:20 stop P Q", "pump Q BBT floor")
+    == ["transfer 1 20m", "transfer 2 20m"]
+  expect grouped("{begun}\n06:10 stop P; start P\n06:20 stop P Q", "pump Q BBT floor")
+    == ["transfer 1 20m", "transfer 2 10m", "transfer 3 10m"]
+}
+
+test "beer that could only reach a tank by a valve between two pumps isn't surely in it" {
+  log = """
+    06:00 open 1 D; start P R; stop P R; close cross; start Q
+    06:10 stop Q; open T; start P; stop P; start Q
+    06:20 stop Q
+    """
+  expect grouped(log, "pump Q BBT floor\npump R FV2 f\npipe other f BBT\nvalve cross f c")
+    == ["transfer 1 0s", "transfer 2 10m", "transfer 3 0s", "transfer 4 10m"]
+}
+
+test "a flow ends its transfer if a section is only fed by a tank that may have been left dry" {
+  inlet = each("open", "unknown")
+  log = """
+    05:00 close S; open {each("2", "C")}; {inlet} T; start P; stop P; close 2 C T
+    06:00 open 1 S D; start P
+    06:10 stop P; start P
+    06:20 stop P
+    """
+  expect grouped(log, "valve S BBT f\npipe leg f a")[1..].size
+    == if inlet == "open" { 1 } else { 2 }
+}
