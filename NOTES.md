@@ -75,6 +75,7 @@ In the first three, beer can be at risk while nothing is flagged.
 - If a flow of beer has an unknown valve, and a `?` on any of its sections or on a beer tank that it
   draws from, it's the last flow to begin in its transfer. Beer that would have continued that
   transfer begins a new one.
+- A flow from several beer tanks, whose pumps only unknown valves join, begins a new transfer.
 - A tank is refilled by a `fill` or an `empty`, or when a beer that it didn't hold may have been
   pumped into it. More of the same beer isn't a refill.
 - A cycle is cleaning flows that share a section, with no beer between them and no break longer than

@@ -158,9 +158,8 @@ pub data Motion {
   destinations: List<Mouth>,
   carrying: Set<PartId>,   // The parts that are on a route, as opposed to in a dead end.
   is_short_circuit: Bool,  // Liquid can get from a pump's outlet back to its intake.
-
-  // The pumps are all joined, and each has something to draw and somewhere to send it.
-  is_complete: Bool,
+  is_joined: Bool,         // The pumps are all joined.
+  is_complete: Bool,       // They are, and each has something to draw and somewhere to send it.
 }
 
 // A zone is a set of points that are joined without a pump between them. A pump draws from the
@@ -204,15 +203,14 @@ pub fn Circuit.motion(self) -> Motion {
   }
 
   pieces = @graph_of(ends_of(@links)).connected_components().labels
-  is_complete = pumps.all(pump => {
-    pieces[pump.from] == pieces[pumps[0].from]
-      and shares_zone(zones, pump.from, feeds)
-      and shares_zone(zones, pump.to, exits)
+  is_joined = pumps.all(pump => pieces[pump.from] == pieces[pumps[0].from])
+  is_complete = is_joined and pumps.all(pump => {
+    shares_zone(zones, pump.from, feeds) and shares_zone(zones, pump.to, exits)
   })
 
   between_zones = @graph_of(pumps.map(pump => (Int(zones[pump.from]), Int(zones[pump.to]))))
   is_short_circuit = between_zones.cycles().any(cycle => cycle is not none)
-  Motion { sources, destinations, carrying, is_short_circuit, is_complete }
+  Motion { sources, destinations, carrying, is_short_circuit, is_joined, is_complete }
 }
 
 // The parts whose liquid also goes through this pump, before or afterwards. That takes in pumps in

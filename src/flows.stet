@@ -34,6 +34,7 @@ pub data Flow {
   batches: List<Batch>,     // The beer among that.
   sections: List<Reached>,  // In order from the sources. It's empty if there's no liquid.
   unknown_valves: List<PartId>,
+  may_be_split: Bool,  // Only unknown valves join its pumps, so it may really be several flows.
   trouble: Trouble?,
 }
 
@@ -104,6 +105,7 @@ fn solve(cellar: Cellar, circuit: Circuit) -> Flow {
       Reached { section: link.part, reach: reach_of(link.part, possible, certain) }
     }),
     unknown_valves: links.filter(link => link.is_in_doubt).map(link => link.part),
+    may_be_split: not certain.is_joined,
     trouble: trouble_of(possible),
   }
 }

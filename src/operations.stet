@@ -83,8 +83,10 @@ fn Grouper.add(edit self, index: Int, run: Run) -> Int {
 // A transfer goes on for as long as the same beer is known to. Beer that's in doubt isn't the same
 // as beer that's certain, and no flow can follow on from one that may not have gone as it seems.
 fn Grouper.transfer_for(edit self, run: Run) -> Int {
+  // What looks like more of a blend may be each of its beers by itself.
+  may_be_other_beer = run.flow.may_be_split and run.flow.batches.size > 1
   id = match @open_transfers.swap_remove(run.flow.batches) {
-    some(earlier) if @is_recent(earlier, run) => earlier
+    some(earlier) if @is_recent(earlier, run) and not may_be_other_beer => earlier
     else => {
       @transfer_count += 1
       @begin(:transfer, @transfer_count, run)
