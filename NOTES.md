@@ -77,7 +77,8 @@ In the first three, beer can be at risk while nothing is flagged.
   transfer begins a new one.
 - A flow from several beer tanks, whose pumps only unknown valves join, begins a new transfer.
 - A tank is refilled by a `fill` or an `empty`, or when a beer that it didn't hold may have been
-  pumped into it. More of the same beer isn't a refill.
+  pumped into it. More of the same beer isn't a refill, unless it's in doubt whether the first of it
+  got there.
 - A cycle is cleaning flows that share a section, with no beer between them and no break longer than
   `pause`. Once it has come to the last step, flow through a new section starts another. How flows
   are grouped into cycles never affects a verdict on how far a wash got.

@@ -7,6 +7,10 @@ import ./recipe { Liquid }
 // One beer, known by the tank that the layout or the log put it in, and by that tank's fills then.
 data Brew { tank: PlaceId, fills: Int }
 
+// Whether a beer is in a tank. If that's in doubt, it has the line of the latest run that may have
+// brought it.
+type Presence = sure | maybe(line: Int)
+
 pub type Cellar {
   pub readonly layout: read Layout,
   pub readonly running: List<PartId> = [],
@@ -15,7 +19,7 @@ pub type Cellar {
   parts_at: SideTable<PlaceId, List<PartId>>,
   pub readonly contents: SideTable<PlaceId, List<Liquid>>,
   is_unmeasured: SideTable<PlaceId, Bool>,
-  brews: SideTable<PlaceId, Map<Brew, Bool>>,  // Each beer in it, and whether that's in doubt.
+  brews: SideTable<PlaceId, Map<Brew, Presence>>,
 
   // How many times the log has filled or emptied it, or another beer has been pumped in.
   pub readonly fills: SideTable<PlaceId, Int>,
@@ -34,7 +38,7 @@ pub fn Cellar.new(layout: Layout) -> Cellar {
     parts_at: SideTable<PlaceId, List<PartId>>.filled(layout.places, []),
     contents: SideTable<PlaceId, List<Liquid>>.filled(layout.places, []),
     is_unmeasured: SideTable<PlaceId, Bool>.filled(layout.places, false),
-    brews: SideTable<PlaceId, Map<Brew, Bool>>.filled(layout.places, Map()),
+    brews: SideTable<PlaceId, Map<Brew, Presence>>.filled(layout.places, Map()),
     fills: SideTable<PlaceId, Int>.filled(layout.places, 0),
   }
 
@@ -118,21 +122,32 @@ pub fn Cellar.receive(edit self, tank: PlaceId, take liquid: Liquid) {
   @contents[tank].push(liquid)
 }
 
-// Records that one tank's beer was, or may have been, pumped into a vessel, and returns whether
-// that refilled it. More of the same beer doesn't, so a transfer can go on by way of a buffer tank.
-pub fn Cellar.pass_beer(edit self, from: PlaceId, to: PlaceId, is_in_doubt: Bool) -> Bool {
-  if @layout.places[to].kind is :drain { return false }
-  new = @brews[from].filter_map((brew, was_in_doubt) => {
-    arrives_in_doubt = is_in_doubt or was_in_doubt
+// Records that one tank's beer was, or may have been, pumped into a vessel by a run that began on
+// this line, and returns whether that refilled it. More of the same beer doesn't, so a transfer can
+// go on by way of a buffer tank.
+pub fn Cellar.pass_beer(
+  edit self,
+  from: PlaceId,
+  to: PlaceId,
+  line: Int,
+  is_in_doubt: Bool,
+) -> Bool {
+  if @layout.places[to].kind is :drain or from == to { return false }
+  new = @brews[from].filter_map((brew, presence) => {
+    arrival: Presence = if is_in_doubt or presence is :maybe(_) { :maybe(line) } else { :sure }
+    is_known = match @brews[to].get(brew) {
+      none => false
+      some(:sure) => true
 
-    // Beer that only may have come earlier could really be coming for the first time now.
-    is_known =
-      @brews[to].get(brew) is some(held_in_doubt) and (arrives_in_doubt or not held_in_doubt)
-    if is_known { none } else { some((brew, arrives_in_doubt)) }
+      // Beer that only may have come in an earlier run could really be coming for the first time.
+      some(:maybe(latest)) => arrival is :maybe(_) and line <= latest
+    }
+
+    if is_known { none } else { some((brew, arrival)) }
   })
 
   if new.is_empty() { return false }
-  for (brew, arrives_in_doubt) in new { @brews[to][brew] = arrives_in_doubt }
+  for (brew, arrival) in new { @brews[to][brew] = arrival }
   @fills[to] += 1
   true
 }
@@ -143,7 +158,7 @@ fn Cellar.fill(edit self, tank: PlaceId, liquids: [Liquid]) {
   @fills[tank] += 1
   @brews[tank].clear()
   if liquids.any(liquid => liquid.kind is :beer) {
-    @brews[tank][Brew { tank, fills: @fills[tank] }] = false
+    @brews[tank][Brew { tank, fills: @fills[tank] }] = :sure
   }
 }
 

@@ -37,7 +37,7 @@ pub fn play(layout: Layout, log: [Event]) -> Replay {
 
     until = log.get(index + 1)?.at else event.at
     var next = List<Int>()
-    for flow in take replay.settle(edit cellar, event) {
+    for flow in take replay.settle(edit cellar, current, event) {
       run = current.first_where(run => replay.runs[run].flow == flow) else replay.start(flow, event)
       replay.runs[run].to = until
       next.push(run)
@@ -79,7 +79,7 @@ fn Replay.add_reading(
 
 // Returns the flows, once each tank holds what they bring it. Another flow may draw on that tank,
 // so this goes round until nothing new arrives.
-fn Replay.settle(edit self, edit cellar: Cellar, event: Event) -> List<Flow> {
+fn Replay.settle(edit self, edit cellar: Cellar, current: [Int], event: Event) -> List<Flow> {
   // A chemical that needs rinsing is in every tank that it may have been pumped into.
   claim every flow in result {
     every destination in flow.destinations {
@@ -102,6 +102,8 @@ fn Replay.settle(edit self, edit cellar: Cellar, event: Event) -> List<Flow> {
     traced = flows.trace(cellar)
     var is_settled = true
     for flow in traced {
+      line = current.first_where(run => @runs[run].flow == flow).map(run => @runs[run].line)
+        else event.line
       for destination in flow.destinations {
         for liquid in flow.liquids {
           if not cellar.would_keep(destination.vessel, liquid) { continue }
@@ -112,8 +114,8 @@ fn Replay.settle(edit self, edit cellar: Cellar, event: Event) -> List<Flow> {
         }
 
         for batch in flow.batches {
-          is_in_doubt = batch.tank.is_in_doubt or destination.is_in_doubt
-          if cellar.pass_beer(batch.tank.vessel, destination.vessel, is_in_doubt) {
+          is_in_doubt = batch.tank.is_in_doubt or destination.is_in_doubt or flow.may_be_split
+          if cellar.pass_beer(batch.tank.vessel, destination.vessel, line, is_in_doubt) {
             is_settled = false
           }
         }
