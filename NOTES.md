@@ -76,6 +76,8 @@ In the first three, beer can be at risk while nothing is flagged.
   draws from, it's the last flow to begin in its transfer. Beer that would have continued that
   transfer begins a new one.
 - A flow from several beer tanks, whose pumps only unknown valves join, begins a new transfer.
+- If an unknown valve may have left a tank dry, and a flow draws on it along with another tank's
+  beer, that counts as the flow's own unknown valve. A section that needs that tank gets a `?`.
 - A tank is refilled by a `fill` or an `empty`, or when a beer that it didn't hold may have been
   pumped into it. More of the same beer isn't a refill, unless it's in doubt whether the first of it
   got there.

@@ -18,7 +18,8 @@ pub type Cellar {
   ends: SideTable<PartId, Ends?>,
   parts_at: SideTable<PlaceId, List<PartId>>,
   pub readonly contents: SideTable<PlaceId, List<Liquid>>,
-  is_unmeasured: SideTable<PlaceId, Bool>,
+  was_empty: SideTable<PlaceId, Bool>,    // As the layout or the log last gave it.
+  is_presumed: SideTable<PlaceId, Bool>,  // An unknown valve may have decided what's come in since.
   brews: SideTable<PlaceId, Map<Brew, Presence>>,
 
   // How many times the log has filled or emptied it, or another beer has been pumped in.
@@ -37,7 +38,8 @@ pub fn Cellar.new(layout: Layout) -> Cellar {
     ends: SideTable<PartId, Ends?>.filled(layout.parts, none),
     parts_at: SideTable<PlaceId, List<PartId>>.filled(layout.places, []),
     contents: SideTable<PlaceId, List<Liquid>>.filled(layout.places, []),
-    is_unmeasured: SideTable<PlaceId, Bool>.filled(layout.places, false),
+    was_empty: SideTable<PlaceId, Bool>.filled(layout.places, false),
+    is_presumed: SideTable<PlaceId, Bool>.filled(layout.places, false),
     brews: SideTable<PlaceId, Map<Brew, Presence>>.filled(layout.places, Map()),
     fills: SideTable<PlaceId, Int>.filled(layout.places, 0),
   }
@@ -103,7 +105,19 @@ pub fn Cellar.ends_of(self, part: PartId) -> Ends {
 pub fn Cellar.parts_joining(self, place: PlaceId) -> [PartId] { @parts_at[place] }
 
 // Whether all that a tank holds is chemicals that were pumped in. Nobody knows how much is there.
-pub fn Cellar.is_source_in_doubt(self, tank: PlaceId) -> Bool { @is_unmeasured[tank] }
+pub fn Cellar.is_source_in_doubt(self, tank: PlaceId) -> Bool {
+  liquids = @contents[tank]
+  @was_empty[tank] and not liquids.is_empty() and liquids.all(liquid => liquid.kind is not :beer)
+}
+
+pub fn Cellar.has_presumed_liquid(self, tank: PlaceId) -> Bool { @is_presumed[tank] }
+
+// Whether a tank would have less to draw, had some unknown valve stood another way.
+pub fn Cellar.may_be_dry(self, tank: PlaceId) -> Bool {
+  @was_empty[tank]
+    and @is_presumed[tank]
+    and @brews[tank].all((_, presence) => presence is not :sure)
+}
 
 // Whether a vessel's contents change when this liquid is pumped in. Pumping only ever spoils them:
 // it takes a `fill` line to make a tank a source of cleaning liquid.
@@ -116,10 +130,9 @@ pub fn Cellar.would_keep(self, vessel: PlaceId, liquid: Liquid) -> Bool {
   }
 }
 
-pub fn Cellar.receive(edit self, tank: PlaceId, take liquid: Liquid) {
-  @is_unmeasured[tank] =
-    liquid.kind is not :beer and (@contents[tank].is_empty() or @is_unmeasured[tank])
+pub fn Cellar.receive(edit self, tank: PlaceId, take liquid: Liquid, is_presumed: Bool) {
   @contents[tank].push(liquid)
+  if is_presumed { @is_presumed[tank] = true }
 }
 
 // Records that one tank's beer was, or may have been, pumped into a vessel by a run that began on
@@ -154,7 +167,8 @@ pub fn Cellar.pass_beer(
 
 fn Cellar.fill(edit self, tank: PlaceId, liquids: [Liquid]) {
   @contents[tank] = liquids
-  @is_unmeasured[tank] = false
+  @was_empty[tank] = liquids.is_empty()
+  @is_presumed[tank] = false
   @fills[tank] += 1
   @brews[tank].clear()
   if liquids.any(liquid => liquid.kind is :beer) {

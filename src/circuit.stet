@@ -152,6 +152,16 @@ pub fn Circuit.without_doubt(self) -> Circuit {
   }
 }
 
+// The same circuit if these tanks have nothing to draw.
+pub fn Circuit.with_dry(self, tanks: [PlaceId]) -> Circuit {
+  Circuit {
+    ..self,
+    mouths: @mouths.map(mouth => {
+      Mouth { ..mouth, has_liquid: mouth.has_liquid and not tanks.has(mouth.vessel) }
+    }),
+  }
+}
+
 // What the pumps do to a circuit whose links are all open.
 pub data Motion {
   sources: List<Mouth>,

@@ -35,6 +35,9 @@ pub data Flow {
   sections: List<Reached>,  // In order from the sources. It's empty if there's no liquid.
   unknown_valves: List<PartId>,
   may_be_split: Bool,  // Only unknown valves join its pumps, so it may really be several flows.
+
+  // An unknown valve in an earlier flow may have left one source dry, while another gives beer.
+  may_lack_a_source: Bool,
   trouble: Trouble?,
 }
 
@@ -93,6 +96,14 @@ fn solve(cellar: Cellar, circuit: Circuit) -> Flow {
     }
   }
 
+  dry = sources.map(source => source.vessel).filter(tank => cellar.may_be_dry(tank))
+  may_lack_a_source = dry.any(tank => batches.any(batch => batch.tank.vessel != tank))
+  lacking: Motion? = if may_lack_a_source {
+    circuit.without_doubt().with_dry(dry).motion()
+  } else {
+    none
+  }
+
   links = circuit.links_from(possible.sources)
   wetted = links.filter(link => cellar.layout.parts[link.part].is_section() and liquids.size > 0)
   Flow {
@@ -102,23 +113,29 @@ fn solve(cellar: Cellar, circuit: Circuit) -> Flow {
     liquids,
     batches,
     sections: wetted.map(link => {
-      Reached { section: link.part, reach: reach_of(link.part, possible, certain) }
+      Reached { section: link.part, reach: reach_of(link.part, possible, certain, lacking) }
     }),
     unknown_valves: links.filter(link => link.is_in_doubt).map(link => link.part),
     may_be_split: not certain.is_joined,
+    may_lack_a_source,
     trouble: trouble_of(possible),
   }
 }
 
 // Opening a valve never takes a part off a route, but it can let a pump churn its own liquid.
-fn reach_of(part: PartId, possible: Motion, certain: Motion) -> Reach {
-  if certain.carrying.has(part) and certain.is_complete and not possible.is_short_circuit {
+fn reach_of(part: PartId, possible: Motion, certain: Motion, lacking: Motion?) -> Reach {
+  needs_dry_source = lacking is some(motion) and not flows_through(motion, part)
+  if flows_through(certain, part) and not possible.is_short_circuit and not needs_dry_source {
     :through
   } else if possible.carrying.has(part) {
     :maybe
   } else {
     :dead_end
   }
+}
+
+fn flows_through(motion: Motion, part: PartId) -> Bool {
+  motion.is_complete and motion.carrying.has(part)
 }
 
 // The sections of a flow that one of its pumps can't vouch for.

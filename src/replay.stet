@@ -109,7 +109,9 @@ fn Replay.settle(edit self, edit cellar: Cellar, current: [Int], event: Event) -
           if not cellar.would_keep(destination.vessel, liquid) { continue }
           held = cellar.contents[destination.vessel]
           if not held.is_empty() { @warn(event, :spill(liquid, destination, held)) }
-          cellar.receive(destination.vessel, liquid)
+          is_presumed = not flow.unknown_valves.is_empty()
+            or flow.sources.any(source => cellar.has_presumed_liquid(source.vessel))
+          cellar.receive(destination.vessel, liquid, is_presumed)
           is_settled = false
         }
 
