@@ -2,7 +2,7 @@ import ./layout as layouts
 import ./recipe as recipes
 import ./small_cellar
 
-// Describes each flag. ? marks beer that only may have gone through the section.
+// Describes each flag. ? marks beer that only may have gone through, and brackets a dead end.
 fn flags_of(text: Str, hold: Str = "48h", more_layout: Str = "") -> List<Text> {
   recipe = recipes.parse(small_cellar.recipe_text.replace("48h", hold))
   layout = layouts.parse("{small_cellar.layout_text}\n{more_layout}", recipe)
@@ -10,9 +10,13 @@ fn flags_of(text: Str, hold: Str = "48h", more_layout: Str = "") -> List<Text> {
   audit.flags.map(flag => match flag.hazard {
     :mixed(liquid) => "mixed with {liquid.name}"
     :unclean(visit) => {
-      doubt = if visit.reach is :maybe { "?" } else { "" }
+      name = layout.parts[visit.section].name
       faults = visit.condition.faults.map(fault_name).join(" ")
-      "{layout.parts[visit.section].name}{doubt} {faults}"
+      match visit.reach {
+        :through => "{name} {faults}"
+        :maybe => "{name}? {faults}"
+        :dead_end => "[{name}] {faults}"
+      }
     }
   })
 }
@@ -58,11 +62,22 @@ test "an unknown valve gives no credit, and lets beer through" {
   expect flags_of(wash() + "07:00 unknown X U\n" + by_main) == ["branch? unwashed"]
 }
 
-test "beer past the mouth of a branch isn't flagged, but does dirty it" {
+test "beer past the mouth of an unwashed branch isn't flagged, but does dirty it" {
   expect flags_of(wash() + "07:00 open X\n" + by_main) == []
   second = wash().replace("06:", "08:") + by_branch.replace("07:", "09:")
   expect flags_of(wash("open X E") + "07:00 open X\n" + by_main + "07:20 close X\n" + second)
     == ["branch unwashed"]
+}
+
+test "beer past the mouth of a branch is flagged only if that's unrinsed" {
+  beside = "07:00 {each("open", "unknown")} X\n" + by_main
+  expect flags_of(wash("open X") + beside) == ["[branch] unwashed unrinsed"]
+  expect flags_of(wash("open X") + by_main) == []
+  expect flags_of(wash("open X E") + beside, hold: "29m") == ["P stood", "main stood"]
+
+  splash = "06:40 open C X; start P; stop P; close C X\n"
+  expect flags_of(wash("open X E") + splash + beside, more_layout: "pipe last c floor")
+    == ["P unrinsed", "main unrinsed", "[branch] unrinsed", "last unrinsed"]
 }
 
 test "caustic after the wash leaves the pipes unrinsed" {

@@ -24,6 +24,8 @@ const one_line = """
   valve b-in end BBT
   """
 
+const two_branches = "pipe spur end cap\nvalve s end s0\npipe stub s0 cap2\nport cap cap2"
+
 const ends_in_water = """
   rinse water
   chemical caustic rinse 5m
@@ -297,4 +299,59 @@ test "a flow that may never have happened doesn't bridge a break" {
 
     """
   expect outcome(log) == Outcome { is_all_clear: false, report: expected }
+}
+
+test "beer past the mouth of an unrinsed branch is flagged" {
+  log = """
+    06:00 close w c f1 f2 b-out dump b-in s; open w dump; start P
+    06:05 stop P; close w; open c; start P
+    06:25 stop P; close c; open w; start P
+    06:30 stop P; close w dump
+    09:00 open f1 b-in s; start P
+    09:45 stop P
+    """
+  expected = """
+    == Transfers and cleaning cycles ==
+    cycle 1, 2027-01-04 06:00, for 30m
+      2027-01-04 06:00 water for 5m: mains -> P, line -> floor
+      2027-01-04 06:05 caustic for 20m: lye -> P, line -> floor
+      2027-01-04 06:25 water for 5m: mains -> P, line -> floor
+      P, line: flushed, now clean
+      spur: no credit for a dead end, now unwashed; unrinsed (caustic needs another 5m of rinsing)
+    transfer 1, 2027-01-04 09:00, for 45m
+      2027-01-04 09:00 beer for 45m: FV1 -> P, line -> BBT
+      P, line: beer went through while it was clean
+      spur: dead end open to the beer while it was unwashed; unrinsed (caustic needs another 5m of rinsing)
+      stub: dead end open to the beer while it was unwashed
+
+    == History of each section ==
+    pump P
+      2027-01-04 06:00 cycle 1: flushed, now clean
+      2027-01-04 09:00 transfer 1: beer went through while it was clean
+      as the log ends: unwashed since transfer 1
+    pipe line
+      2027-01-04 06:00 cycle 1: flushed, now clean
+      2027-01-04 09:00 transfer 1: beer went through while it was clean
+      as the log ends: unwashed since transfer 1
+    pipe spur
+      2027-01-04 06:00 cycle 1: no credit for a dead end, now unwashed; unrinsed (caustic needs another 5m of rinsing)
+      2027-01-04 09:00 transfer 1: dead end open to the beer while it was unwashed; unrinsed (caustic needs another 5m of rinsing)
+      as the log ends: unwashed since transfer 1; unrinsed (caustic needs another 5m of rinsing)
+    pipe stub
+      2027-01-04 09:00 transfer 1: dead end open to the beer while it was unwashed
+      as the log ends: unwashed since transfer 1
+
+    == Never reached by cleaning ==
+    spur: no credit for a dead end (1 time)
+    stub: no cycle was open to it
+
+    == Warnings ==
+    None.
+
+    == Flagged beer ==
+    transfer 1, 2027-01-04 09:00, for 45m
+      passed the mouth of spur: unwashed; unrinsed (caustic needs another 5m of rinsing)
+
+    """
+  expect outcome(log, two_branches) == Outcome { is_all_clear: false, report: expected }
 }
