@@ -78,7 +78,8 @@ fn of_replay(layout: Layout, recipe: Recipe, take played: Replay) -> Audit {
     )
   }
 
-  // Beer that went, or may have gone, through a section is flagged exactly when that was unfit.
+  // Beer that went, or may have gone, through a section is flagged exactly when that was unfit. If
+  // it only passed the mouth, it's flagged exactly when the section was unrinsed.
   claim every history in result.histories {
     every at, visit in history.visits {
       result.flags.has(Flag { transfer: visit.operation, hazard: :unclean(visit) })
@@ -253,11 +254,14 @@ spec fn is_history(
 }
 
 spec fn is_beer_at_risk(recipe: Recipe, runs: [Run], stretches: [List<Contact>], at: Int) -> Bool {
-  0 <= at < stretches.size
-    and (any contact in stretches[at] {
-      contact.reach is not :dead_end and past.has_beer(past.liquids_in(runs, contact))
-    })
-    and not past.is_fit(recipe, runs, before(stretches, at), arrived_at(stretches[at]))
+  0 <= at < stretches.size and any contact in stretches[at] {
+    past.has_beer(past.liquids_in(runs, contact))
+      and if contact.reach is :dead_end {
+        past.rinse_owed(runs, before(stretches, at)) > 0
+      } else {
+        not past.is_fit(recipe, runs, before(stretches, at), arrived_at(stretches[at]))
+      }
+  }
 }
 
 // Follows one section through the log.

@@ -122,8 +122,8 @@ pub fn Recipe.expected(self, seen: [Seen], end: Int) -> List<List<Fault>> {
   for stretch in @visits(seen) {
     arrival = stretch.first_where(entry => entry.flow is :through)?.from
       else stretch.last_where(entry => entry.flow is :in_doubt)?.to
-    if stretch[0].transfer is not none and arrival is some(now) {
-      found = @faults(seen[..start], now)
+    if stretch[0].transfer is not none and (arrival is not none or @rinse_owed(seen[..start]) > 0) {
+      found = @faults(seen[..start], arrival else stretch[0].from)
       if not found.is_empty() { verdicts.push(found) }
     }
 
