@@ -1,9 +1,7 @@
 # Notes
 
 ## Open questions about the spec
-In the first three, beer can be at risk while nothing is flagged.
-- **Should beer that only passes the mouth of an unclean branch be flagged?** We say no, even if the
-  branch holds caustic, since the spec says "sent through". The history shows it.
+In the first two, beer can be at risk while nothing is flagged.
 - **Should water pumped into a tank of beer or caustic get a warning?** We say no, since beer is
   often pushed out with water. So an hour of rinse water into a full beer tank is all clear, and a
   diluted caustic tank still washes. Nor is there a warning when two beers are blended.
@@ -61,6 +59,8 @@ In the first three, beer can be at risk while nothing is flagged.
   the most rinsing.
 - Beer that may have gone through an unclean section is flagged, and so is a chemical that may have
   been pumped along with beer.
+- A section that's only a dead end to the beer is flagged if it's unrinsed as the beer arrives, but
+  not if it's only unwashed or past its hold time.
 - Pumps whose pipes may be joined make one flow, which carries all that any of them may draw. If
   that's more than one liquid, nothing gets credit. Meeting in a tank or a drain doesn't join them.
 - A flow gets no credit if a pump's outlet may lead back to its intake without passing through a

@@ -466,8 +466,11 @@ fn find_flags(runs: [Run], all: [Operation], histories: [History]) -> List<Flag>
 
   for history in histories {
     for visit in history.visits {
-      is_beer_sent = all[visit.operation].kind is :transfer and visit.reach is not :dead_end
-      if is_beer_sent and not visit.condition.faults.is_empty() {
+      is_unfit = visit.condition.faults.any(fault => {
+        visit.reach is not :dead_end or fault is :unrinsed(_)
+      })
+
+      if all[visit.operation].kind is :transfer and is_unfit {
         flags.push(Flag { transfer: visit.operation, hazard: :unclean(visit) })
       }
     }
@@ -478,6 +481,9 @@ fn find_flags(runs: [Run], all: [Operation], histories: [History]) -> List<Flag>
 
 spec fn is_risky(all: [Operation], visit: Visit) -> Bool {
   all.get(visit.operation)?.kind == :transfer
-    and visit.reach is :through | :maybe
-    and visit.condition.faults.size > 0
+    and if visit.reach is :dead_end {
+      any fault in visit.condition.faults { fault is :unrinsed(_) }
+    } else {
+      visit.condition.faults.size > 0
+    }
 }

@@ -194,10 +194,15 @@ fn Report.flag_text(self, flag: Flag) -> Text {
   match flag.hazard {
     :mixed(chemical) => "{chemical.name} may have been pumped along with the beer"
     :unclean(visit) => {
-      verb = if visit.reach is :through { "went" } else { "may have gone" }
-      "{verb} through {@names([visit.section])}: {@condition_text(visit.condition)}"
+      "{passage_text(visit.reach)} {@names([visit.section])}: {@condition_text(visit.condition)}"
     }
   }
+}
+
+table passage_text(reach: Reach) -> Str {
+  :through  => "went through"
+  :maybe    => "may have gone through"
+  :dead_end => "passed the mouth of"
 }
 
 fn Report.condition_text(self, condition: Condition) -> Text {
