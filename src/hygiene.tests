@@ -184,3 +184,36 @@ test "the last step may come late, if other liquids have kept the wash going" {
   pipe.run("water", 200, 205)
   expect pipe.wash.washed_at == minute(205)
 }
+
+test "a late last step moves the end of a wash only once it has had its whole time again" {
+  recipe = three_steps()
+  gap = each(30, 31)
+  var pipe = washed(recipe)
+  pipe.run("peracetic", 30, 30 + gap)
+  pipe.run("water", 30 + gap, 65)
+  expect pipe.wash.washed_at == minute(if gap == 30 { 65 } else { 30 })
+  pipe.run("water", 95, 96)
+  expect pipe.wash.washed_at == minute(96)
+}
+
+test "an unfinished last step starts over too, but the steps before it stand" {
+  recipe = three_steps()
+  var pipe = Hygiene.new(recipe)
+  pipe.run("water", 0, 5)
+  pipe.run("caustic", 5, 25, 70)
+  pipe.run("water", 25, 29)
+  pipe.run("peracetic", 29, 60)
+  pipe.run("water", 60, 64)
+  expect pipe.faults(minute(64)) == [:unwashed]
+  pipe.run("water", 64, 65)
+  expect pipe.faults(minute(65)) == []
+}
+
+test "flow that's too cool doesn't keep a hot last step going" {
+  recipe = recipes.parse("rinse water\nstep scald water 5m 80C\nhold 1h\npause 10m")
+  var pipe = Hygiene.new(recipe)
+  pipe.run("water", 0, 5, 85)
+  pipe.run("water", 5, 16, 60)
+  pipe.run("water", 16, 17, 85)
+  expect pipe.wash.washed_at == minute(5)
+}

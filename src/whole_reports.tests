@@ -355,3 +355,51 @@ test "beer past the mouth of an unrinsed branch is flagged" {
     """
   expect outcome(log, two_branches) == Outcome { is_all_clear: false, report: expected }
 }
+
+test "a splash of sanitizer after hours of water doesn't restart the hold time" {
+  log = """
+    06:00 close w c f1 f2 b-out dump b-in z; open w dump; start P
+    06:05 stop P; close w; open z; start P
+    06:15 stop P; close z; open w; start P
+    08:49 stop P; close w dump; open z b-in; start P
+    08:50 stop P; close z
+    09:00 open f1; start P
+    09:45 stop P
+    """
+  expected = """
+    == Transfers and cleaning cycles ==
+    cycle 1, 2027-01-04 06:00, for 2h50m
+      2027-01-04 06:00 water for 5m: mains -> P, line -> floor
+      2027-01-04 06:05 sanitizer for 10m: drum -> P, line -> floor
+      2027-01-04 06:15 water for 2h34m: mains -> P, line -> floor
+      2027-01-04 08:49 sanitizer for 1m: drum -> P, line -> BBT
+      P, line: flushed, now left standing too long (2h35m, limit 2h)
+    transfer 1, 2027-01-04 09:00, for 45m
+      2027-01-04 09:00 beer for 45m: FV1 -> P, line -> BBT
+      P, line: beer went through while it was left standing too long (2h45m, limit 2h)
+
+    == History of each section ==
+    pump P
+      2027-01-04 06:00 cycle 1: flushed, now left standing too long (2h35m, limit 2h)
+      2027-01-04 09:00 transfer 1: beer went through while it was left standing too long (2h45m, limit 2h)
+      as the log ends: unwashed since transfer 1
+    pipe line
+      2027-01-04 06:00 cycle 1: flushed, now left standing too long (2h35m, limit 2h)
+      2027-01-04 09:00 transfer 1: beer went through while it was left standing too long (2h45m, limit 2h)
+      as the log ends: unwashed since transfer 1
+
+    == Never reached by cleaning ==
+    None.
+
+    == Warnings ==
+    None.
+
+    == Flagged beer ==
+    transfer 1, 2027-01-04 09:00, for 45m
+      went through P: left standing too long (2h45m, limit 2h)
+      went through line: left standing too long (2h45m, limit 2h)
+
+    """
+  expect outcome(log, sanitizer_drum, ends_in_sanitizer)
+    == Outcome { is_all_clear: false, report: expected }
+}
