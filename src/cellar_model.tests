@@ -272,3 +272,38 @@ test "in random cellars, with random recipes, the flags and conditions agree wit
   expect outcomes.size == 6
   for name in ["H1", "H2", "H3", "Q", "water", "sanitizer"] { expect clean_beer[name] > 20 }
 }
+
+test "so does a pipe's condition after hours of cleaning liquids in any order" {
+  set_time_limit(120s)
+  var washed = 0
+  for seed in 0..1000 {
+    var rng = random.new(seed)
+    var cellar = random_cellar.generate(edit rng, has_doubt: false)
+    cellar.log = [
+      Line { verb: "close", operands: cellar.names_of("valve") },
+      Line { verb: "open", operands: ["D"] },
+      Line { verb: "start", operands: ["P"] },
+    ]
+
+    steps = cellar.recipe.steps
+    for _ in 0..rng.below(30) {
+      supply: List<Text> = ["{steps[rng.below(steps.size)].liquid}-out"]
+      reading: List<Text> = ["P", random_cellar.pick(edit rng, ["59C", "80C", "80C"])]
+      cellar.log += [
+        Line { verb: "open", operands: supply },
+        Line { verb: "temp", operands: reading, minutes: 1 + rng.below(3) },
+        Line { verb: "temp", operands: reading },
+        Line { verb: "close", operands: supply, minutes: rng.below(4) / 2 * rng.below(3) },
+      ]
+    }
+
+    cellar.log.push(Line { verb: "stop", operands: ["P"] })
+    result = cellar.audited()
+    pump = result.histories[cellar.section_names().find("P") else panic("it's a section")]
+    verdicts = cellar.recipe.expected(watch(cellar)["P"], cellar.log.sum(line => line.minutes))
+    expect (seed, washing_model.actual(result, pump)) == (seed, verdicts)
+    if not verdicts[0].has(:unwashed) { washed += 1 }
+  }
+
+  expect 200 < washed < 800
+}

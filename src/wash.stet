@@ -104,14 +104,32 @@ spec fn is_unbroken_since(flushes: [Flush], pause: Duration, start: Moment) -> B
   }
 }
 
-// A full wash that ends with the last flush: every step had its time, in order, the last flush
-// suits the last step, and there has been no long break since the first step began.
+// Whether this flush suits the step, and no other had for longer than the pause.
+spec fn follows_lapse(flushes: [Flush], step: Step, pause: Duration, at: Int) -> Bool {
+  0 <= at < flushes.size and suits(flushes[at], step) and every i in 0..at {
+    if suits(flushes[i], step) {
+      flushes[at].from.micros() - flushes[i].to.micros() > pause.micros()
+    }
+  }
+}
+
+spec fn is_kept_up_since(flushes: [Flush], step: Step, pause: Duration, start: Moment) -> Bool {
+  every at in 0..flushes.size {
+    if follows_lapse(flushes, step, pause, at) { flushes[at].from <= start }
+  }
+}
+
+// A full wash that ends with the last flush: every step had its time, in order, and the last flush
+// suits the last step. There has been no long break since the first step began, and none in the
+// last step's own flow since that began.
 spec fn is_wash(recipe: Recipe, flushes: [Flush], marks: [Moment]) -> Bool {
+  last = recipe.steps.size - 1
   flushes.size > 0
-    and suits(flushes[flushes.size - 1], recipe.steps[recipe.steps.size - 1])
+    and suits(flushes[flushes.size - 1], recipe.steps[last])
     and marks.size == recipe.steps.size + 1
     and follows_steps(flushes, recipe.steps, marks)
     and is_unbroken_since(flushes, recipe.pause, marks[0])
+    and is_kept_up_since(flushes, recipe.steps[last], recipe.pause, marks[last])
 }
 
 spec data Marks { times: List<Moment> }
@@ -142,7 +160,7 @@ pub proof fn proper_wash_is_accepted(recipe: Recipe, before: [Flush], wash: [Flu
   require every k in 1..wash.size { 0s <= wash[k].from - wash[k - 1].to <= recipe.pause }
   claim wash_end(recipe, before + wash) == wash[wash.size - 1].to
 
-  marks = [wash[0].from] + wash.map(flush => flush.to)
+  marks = wash.map(flush => flush.from) + [wash[wash.size - 1].to]
   prove every k in 0..wash.size {
     time_given(before + wash, recipe.steps[k], marks[k], marks[k + 1])
       >= recipe.steps[k].time.micros()
@@ -150,6 +168,7 @@ pub proof fn proper_wash_is_accepted(recipe: Recipe, before: [Flush], wash: [Flu
     one_counts(before + wash, before.size + k, recipe.steps[k], marks[k], marks[k + 1])
   }
 
+  prove every k in reverse 0..wash.size { wash[k].from <= wash[wash.size - 1].from }
   wash_found(recipe, before + wash, Marks { times: marks })
 }
 
@@ -163,6 +182,27 @@ pub proof fn late_rinse_renews_nothing(recipe: Recipe, before: [Flush], rinse: F
     if is_wash(recipe, before + [rinse], marks.times) { false }
   } by {
     none_yet(before, recipe.steps[k], marks.times[k])
+  }
+}
+
+// Whatever else kept flowing, a late flush that's shorter than the last step doesn't restart it.
+pub proof fn splash_renews_nothing(recipe: Recipe, before: [Flush], splash: Flush) {
+  spec step = recipe.steps[recipe.steps.size - 1]
+
+  require splash.to.micros() - splash.from.micros() < step.time.micros()
+  require every flush in before {
+    flush.to <= splash.from and if suits(flush, step) { splash.from - flush.to > recipe.pause }
+  }
+
+  claim wash_end(recipe, before + [splash]) == wash_end(recipe, before)
+
+  spec last = recipe.steps.size - 1
+  prove every marks: Marks {
+    if is_wash(recipe, before + [splash], marks.times) { false }
+  } by {
+    prove follows_lapse(before + [splash], step, recipe.pause, before.size)
+    none_yet(before, step, marks.times[last])
+    time_adds(before, splash, step, marks.times[last], marks.times[last + 1])
   }
 }
 

@@ -55,14 +55,22 @@ fn counts_for(seen: [Seen], at: Int, step: Step) -> Bool {
 
 // Whether the recipe's minutes can be found in order, going back from this entry.
 fn Recipe.wash_ends_at(self, seen: [Seen], last: Int) -> Bool {
-  if not counts_for(seen, last, @steps[@steps.size - 1]) { return false }
+  last_step = @steps[@steps.size - 1]
+  if not counts_for(seen, last, last_step) { return false }
   var wanted = @steps.flat_map(step => List.filled(step.minutes, step)), later = seen[last].from
+  var last_step_from = seen[last].from
+  earlier_minutes = wanted.size - last_step.minutes
   for at in reverse 0..last + 1 {
     entry = seen[at]
     if entry.liquids.has("beer") { break }
     if not entry.is_flush() { continue }
     if later - entry.to > @pause { break }
     later = entry.from
+    if wanted.size > earlier_minutes and counts_for(seen, at, last_step) {
+      if last_step_from - entry.to > @pause { break }
+      last_step_from = entry.from
+    }
+
     for _ in entry.from..entry.to {
       if wanted.last() is some(step) and counts_for(seen, at, step) { _ = wanted.pop() }
     }
