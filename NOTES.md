@@ -29,8 +29,8 @@ In the first two, beer can be at risk while nothing is flagged.
 - **Does wash liquid carry dirt from one section into the next?** We say no. Each section is judged
   by the liquids that were pumped to it.
 - **May a wash's last step come long after the rest?** We say yes, if other cleaning liquids kept
-  flowing with no break longer than `pause`. So water after hours of cold caustic restarts the hold
-  time. A step has no upper limit, and the recipe has no limit on a whole wash.
+  flowing with no break longer than `pause`. So a whole final rinse after hours of cold caustic
+  restarts the hold time. A step has no upper limit, and the recipe has no limit on a whole wash.
 
 ## Rules that must always hold
 1. A pipe is never called washed unless every step of the recipe flowed through it, in order, for
@@ -43,16 +43,19 @@ In the first two, beer can be at risk while nothing is flagged.
 5. A pipe that was properly washed and rinsed, and used in time, is not flagged.
 6. A line that can't be understood is never skipped. The command names it, and gives no verdict.
 7. A chemical that needs rinsing is never forgotten by a tank until the log fills or empties it.
+8. A wash by the book is always accepted.
 
 ## Other rules
 - Every section starts the log unwashed.
 - A step's time adds up across breaks and other liquids. A break longer than `pause` abandons the
   wash for that section.
+- When more than `pause` passes with no flow that suits the last step, that step's time starts over,
+  even if other liquids flowed meanwhile. Until it flows again, the report gives the time it had.
 - A flow that begins and ends at the same logged time can dirty a section, but never cleans it.
 - The hold time runs from the end of the last step until beer first goes through. If that's in
-  doubt, it runs until the latest time that the beer could have. A later rinse doesn't restart it,
-  unless it suits the last step, and cleaning has gone on since the wash with no break longer than
-  `pause`.
+  doubt, it runs until the latest time that the beer could have.
+- More of the last step moves a wash's end. If the step's time has started over, it does so only
+  once the step has had its whole time again. Until then the earlier wash stands, with its own end.
 - If an unknown valve or a source in doubt decides whether a reading is from a section's line, the
   time on each side of that reading isn't hot for the section.
 - One rinse counts for every chemical that's in a section. The report names only the one that needs

@@ -428,7 +428,7 @@ fn arrival(stretch: [Contact]) -> Moment {
 fn Tracker.condition(self, now: Moment) -> Condition {
   claim is_condition(result, @hygiene.wash.recipe, @runs, @seen, now)
 
-  is_stalled = @is_wash_begun and @hygiene.wash.steps_done < @hygiene.wash.recipe.steps.size
+  is_stalled = @is_wash_begun and @hygiene.wash.washed_at is none
   Condition {
     faults: @hygiene.faults(now),
     washed_at: @hygiene.wash.washed_at,

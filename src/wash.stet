@@ -11,10 +11,12 @@ pub data Flush { liquid: Liquid, from: Moment, to: Moment, celsius: Celsius? } w
 pub type Wash {
   pub readonly recipe: read Recipe,
 
-  // The latest attempt has finished this many steps, and this much of the next.
+  // The latest attempt has left this many steps behind, and has had this much of the next. It never
+  // leaves the last step, whose time may start over.
   pub readonly steps_done: Size = 0,
   pub readonly step_time: Duration = 0s,
   last_flush: Moment? = none,
+  last_step_flush: Moment? = none,  // When the latest flush that suited the last step ended.
 
   // When the latest full wash ended.
   pub readonly washed_at: Moment? = none,
@@ -24,6 +26,7 @@ pub type Wash {
   pub readonly flushes: ProofOnly<List<Flush>> = proof_only([]),
   attempt_marks: ProofOnly<List<Moment>> = proof_only([before_all]),
   wash_marks: ProofOnly<List<Moment>> = proof_only([]),
+  resumed_at: ProofOnly<Moment> = proof_only(before_all),  // The last step's latest lapse ended.
 }
   // It's washed exactly when the flushes hold a full wash, and the hold time runs from the latest.
   claim @washed_at == wash_end(@recipe, @flushes)
@@ -54,13 +57,11 @@ pub type Wash {
     and follows_steps(@flushes, @recipe.steps, @attempt_marks)
     and is_earliest(@flushes, @recipe.steps, @attempt_marks)
     and is_attempt_start(@flushes, @recipe.pause, @attempt_marks[0])
-  claim @steps_done <= @recipe.steps.size
+  claim @steps_done < @recipe.steps.size
     and @attempt_marks[@steps_done] <= (@last_flush else before_all)
-  claim if @steps_done < @recipe.steps.size {
-    0s <= @step_time < @recipe.steps[@steps_done].time
-      and @step_time.micros()
-        == time_given(@flushes, @recipe.steps[@steps_done], @attempt_marks[@steps_done], after_all)
-  }
+  claim has_had(@recipe, @flushes, @attempt_marks, @resumed_at, @step_time)
+  claim is_last_end(@flushes, @recipe.steps[@recipe.steps.size - 1], @last_step_flush)
+    and is_resumption(@flushes, @recipe.steps[@recipe.steps.size - 1], @recipe.pause, @resumed_at)
 
 // The earliest and the latest Moment that there are.
 const before_all = Moment.epoch() - Duration.from_ms(Int.max_value())
@@ -229,43 +230,62 @@ pub fn Wash.add(edit self, flush: Flush) {
   }
 
   steps = @recipe.steps
+  last_step = steps.size - 1
   spec earlier = @flushes
   spec start = @attempt_marks[0]
+  if serves(flush, steps[last_step]) {
+    is_kept_up = @last_step_flush is some(end) and flush.from - end <= @recipe.pause
+    if not is_kept_up {
+      if @steps_done == last_step { @step_time = 0s }
+      @resumed_at = proof_only(flush.from)
+    }
+
+    @last_step_flush = flush.to
+  }
 
   // The attempt still begins after the last long break, and keeps all that it had earned.
   proof attempt_goes_on(earlier, flush, @recipe.pause, (old @attempt_marks)[0], start)
+  proof last_step_goes_on(
+    earlier,
+    flush,
+    steps[last_step],
+    @recipe.pause,
+    old @resumed_at,
+    @resumed_at,
+  )
   proof marks_stand(earlier, flush, steps, @attempt_marks)
-  proof if @steps_done < steps.size { none_yet(earlier, steps[@steps_done], flush.from) }
+  proof none_yet(earlier, steps[@steps_done], flush.from)
   @flushes = proof_only(@flushes + [flush])
   @last_flush = flush.to
   var now = flush.from
-  while @steps_done < steps.size {
-    invariant flush.from <= now <= flush.to and @steps_done <= steps.size
+  loop {
+    invariant flush.from <= now <= flush.to and @steps_done < steps.size
     invariant @attempt_marks.size == @steps_done + 1 and @attempt_marks[0] == start
     invariant now == max(@attempt_marks[@steps_done], flush.from)
     invariant follows_steps(@flushes, steps, @attempt_marks)
     invariant is_earliest(@flushes, steps, @attempt_marks)
-    invariant if @steps_done < steps.size {
-      0s <= @step_time < steps[@steps_done].time
-        and @step_time.micros()
-          == time_given(earlier, steps[@steps_done], @attempt_marks[@steps_done], after_all)
-    }
+    invariant has_had(@recipe, earlier, @attempt_marks, @resumed_at, @step_time)
+    invariant @washed_at == old @washed_at and @wash_marks == old @wash_marks
 
     step = steps[@steps_done]
-    spec mark = @attempt_marks[@steps_done]
+    spec mark = step_start(@recipe, @attempt_marks, @resumed_at)
     proof time_adds(earlier, flush, step, mark, after_all)
     if not serves(flush, step) {
-      proof no_wash_yet(@recipe, @flushes, @attempt_marks)
+      proof if @step_time < step.time {
+        no_wash_yet(@recipe, @flushes, @attempt_marks, @resumed_at)
+      }
+
       return
     }
 
     needed = step.time - @step_time
     if flush.to - now < needed {
       @step_time += flush.to - now
-      proof no_wash_yet(@recipe, @flushes, @attempt_marks)
+      proof no_wash_yet(@recipe, @flushes, @attempt_marks, @resumed_at)
       return
     }
 
+    if @steps_done == last_step { break }
     now += needed
     proof step_ends(earlier, flush, steps, @attempt_marks, now)
     @attempt_marks = proof_only(@attempt_marks + [now])
@@ -274,12 +294,10 @@ pub fn Wash.add(edit self, flush: Flush) {
   }
 
   // The wash ends when its last step does, even if that step runs longer than it has to.
-  if serves(flush, steps[steps.size - 1]) {
-    // The attempt's marks are one way to divide the time among the steps.
-    proof wash_found(@recipe, @flushes, Marks { times: @attempt_marks })
-    @washed_at = flush.to
-    @wash_marks = @attempt_marks
-  }
+  @step_time = steps[last_step].time
+  @washed_at = flush.to
+  @wash_marks = proof_only(full_marks(@recipe, @attempt_marks, @resumed_at, flush.to))
+  proof wash_ends(@recipe, @flushes, @attempt_marks, @resumed_at)
 }
 
 fn serves(flush: Flush, step: Step) -> Bool {

@@ -16,6 +16,48 @@ spec fn is_attempt_start(flushes: [Flush], pause: Duration, start: Moment) -> Bo
     })
 }
 
+// The end of the latest flush that suits the step, if there has been one.
+spec fn is_last_end(flushes: [Flush], step: Step, last_end: Moment?) -> Bool {
+  end = last_end else return every flush in flushes { not suits(flush, step) }
+  (any flush in flushes { suits(flush, step) and flush.to == end }) and every flush in flushes {
+    if suits(flush, step) { flush.to <= end }
+  }
+}
+
+// The end of the last lapse in the step's flow, if it has flowed.
+spec fn is_resumption(flushes: [Flush], step: Step, pause: Duration, start: Moment) -> Bool {
+  is_kept_up_since(flushes, step, pause, start)
+    and (start == before_all or any at in 0..flushes.size {
+      follows_lapse(flushes, step, pause, at) and flushes[at].from == start
+    })
+}
+
+// When the time of the step that's under way began to count.
+spec fn step_start(recipe: Recipe, marks: [Moment], resumed_at: Moment) -> Moment {
+  mark = marks.last() else before_all
+  if marks.size == recipe.steps.size { max(mark, resumed_at) } else { mark }
+}
+
+// The step that's under way has had this much of its time. Only the last can have had it all.
+spec fn has_had(
+  recipe: Recipe,
+  flushes: [Flush],
+  marks: [Moment],
+  resumed_at: Moment,
+  time: Duration,
+) -> Bool {
+  step = recipe.steps.get(marks.size - 1) else return false
+  given = time_given(flushes, step, step_start(recipe, marks, resumed_at), after_all)
+  0s <= time
+    and time.micros() == min(given, step.time.micros())
+    and (time < step.time or marks.size == recipe.steps.size)
+}
+
+// The marks of an attempt whose last step ends at this time.
+spec fn full_marks(recipe: Recipe, marks: [Moment], resumed_at: Moment, end: Moment) -> [Moment] {
+  marks[..max(marks.size - 1, 0)] + [step_start(recipe, marks, resumed_at), end]
+}
+
 spec fn all_end_by(flushes: [Flush], time: Moment) -> Bool {
   every flush in flushes { flush.to <= time }
 }
@@ -31,6 +73,24 @@ proof fn attempt_goes_on(
   require start
     == if follows_break(earlier + [flush], pause, earlier.size) { flush.from } else { was }
   claim is_attempt_start(earlier + [flush], pause, start)
+}
+
+proof fn last_step_goes_on(
+  earlier: [Flush],
+  flush: Flush,
+  step: Step,
+  pause: Duration,
+  was: Moment,
+  start: Moment,
+) {
+  require is_resumption(earlier, step, pause, was) and all_end_by(earlier, flush.from)
+  require start
+    == if follows_lapse(earlier + [flush], step, pause, earlier.size) { flush.from } else { was }
+  claim is_resumption(earlier + [flush], step, pause, start) and start <= flush.from
+
+  prove every at in 0..earlier.size {
+    follows_lapse(earlier + [flush], step, pause, at) == follows_lapse(earlier, step, pause, at)
+  }
 }
 
 // A shorter stretch never has more of a step.
@@ -103,14 +163,16 @@ proof fn never_behind(
 }
 
 // If the earliest marks are stuck at a step, then so are all others.
-proof fn no_wash_yet(recipe: Recipe, flushes: [Flush], marks: [Moment]) {
+proof fn no_wash_yet(recipe: Recipe, flushes: [Flush], marks: [Moment], resumed_at: Moment) {
   require 0 < marks.size <= recipe.steps.size
   require is_earliest(flushes, recipe.steps, marks)
     and is_attempt_start(flushes, recipe.pause, marks[0])
+  require is_resumption(flushes, recipe.steps[recipe.steps.size - 1], recipe.pause, resumed_at)
 
   spec k = marks.size - 1
+  spec start = step_start(recipe, marks, resumed_at)
 
-  require time_given(flushes, recipe.steps[k], marks[k], after_all) < recipe.steps[k].time.micros()
+  require time_given(flushes, recipe.steps[k], start, after_all) < recipe.steps[k].time.micros()
 
   claim not ends_in_wash(recipe, flushes)
 
@@ -118,8 +180,35 @@ proof fn no_wash_yet(recipe: Recipe, flushes: [Flush], marks: [Moment]) {
     if is_wash(recipe, flushes, other.times) { false }
   } by {
     never_behind(flushes, recipe.steps, marks, other.times, k)
-    time_shrinks(flushes, recipe.steps[k], marks[k], after_all, other.times[k], other.times[k + 1])
+    time_shrinks(flushes, recipe.steps[k], start, after_all, other.times[k], other.times[k + 1])
   }
+}
+
+// Once the last step has had its time, the attempt's marks are one way to divide up a wash.
+proof fn wash_ends(recipe: Recipe, flushes: [Flush], marks: [Moment], resumed_at: Moment) {
+  require marks.size == recipe.steps.size and flushes.size > 0
+
+  spec k = marks.size - 1
+  spec step = recipe.steps[k]
+  spec start = step_start(recipe, marks, resumed_at)
+  spec end = flushes[flushes.size - 1].to
+  spec full = full_marks(recipe, marks, resumed_at, end)
+
+  require suits(flushes[flushes.size - 1], step) and all_end_by(flushes, end)
+  require follows_steps(flushes, recipe.steps, marks)
+    and is_unbroken_since(flushes, recipe.pause, marks[0])
+    and is_kept_up_since(flushes, step, recipe.pause, resumed_at)
+  require time_given(flushes, step, start, after_all) >= step.time.micros()
+
+  claim is_wash(recipe, flushes, full) and ends_in_wash(recipe, flushes)
+
+  if start >= end { none_yet(flushes, step, start) }
+  time_adds(flushes, flushes[0], step, start, end)
+  if k > 0 {
+    time_shrinks(flushes, recipe.steps[k - 1], marks[k - 1], start, marks[k - 1], marks[k])
+  }
+
+  wash_found(recipe, flushes, Marks { times: full })
 }
 
 proof fn wash_found(recipe: Recipe, flushes: [Flush], marks: Marks) {
