@@ -220,3 +220,15 @@ test "a brief flow of caustic after the rinse is shown in its cycle" with scenar
     expect report.contains("  2027-01-04 {time} caustic for 0s: lye -> P, main -> floor\n")
   })
 }
+
+test "an unwashed section gives only its latest break, and none from before beer" with scenarios {
+  with_example(() => {
+    twice = "06:00 open W D; start P\n06:01 stop P\n07:00 start P\n07:01 stop P\n"
+    expect run_small_cellar(twice + "07:31 start P\n07:33 stop P").stdout
+      .contains("ends: unwashed (pre-rinse had 3m of its 5m; started over after a break of 59m,")
+    expect run_small_cellar(twice + "07:32 start P\n07:33 stop P").stdout
+      .contains("(pre-rinse had 1m of its 5m; started over after a break of 31m, limit 30m)\n")
+    expect run_small_cellar(twice + "07:32 open 1; start P; close 1\n07:33 stop P").stdout
+      .contains("ends: unwashed since transfer 1 (pre-rinse had 1m of its 5m)\n")
+  })
+}

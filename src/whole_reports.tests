@@ -403,3 +403,53 @@ test "a splash of sanitizer after hours of water doesn't restart the hold time" 
   expect outcome(log, sanitizer_drum, ends_in_sanitizer)
     == Outcome { is_all_clear: false, report: expected }
 }
+
+test "a flag says that a wash started over after a break" {
+  log = """
+    06:00 close w c f1 f2 b-out dump b-in; open w dump; start P
+    06:05 stop P; close w; open c; start P
+    06:25 stop P; close c
+    07:05 open w; start P
+    07:10 stop P; close w dump
+    09:00 open f1 b-in; start P
+    09:45 stop P
+    """
+  expected = """
+    == Transfers and cleaning cycles ==
+    cycle 1, 2027-01-04 06:00, for 25m
+      2027-01-04 06:00 water for 5m: mains -> P, line -> floor
+      2027-01-04 06:05 caustic for 20m: lye -> P, line -> floor
+      P, line: flushed, now unwashed (final-rinse had 0s of its 5m); unrinsed (caustic needs another 5m of rinsing)
+    cycle 2, 2027-01-04 07:05, for 5m
+      2027-01-04 07:05 water for 5m: mains -> P, line -> floor
+      P, line: flushed, now unwashed (caustic had 0s of its 20m; started over after a break of 40m, limit 30m)
+    transfer 1, 2027-01-04 09:00, for 45m
+      2027-01-04 09:00 beer for 45m: FV1 -> P, line -> BBT
+      P, line: beer went through while it was unwashed (caustic had 0s of its 20m; started over after a break of 40m, limit 30m)
+
+    == History of each section ==
+    pump P
+      2027-01-04 06:00 cycle 1: flushed, now unwashed (final-rinse had 0s of its 5m); unrinsed (caustic needs another 5m of rinsing)
+      2027-01-04 07:05 cycle 2: flushed, now unwashed (caustic had 0s of its 20m; started over after a break of 40m, limit 30m)
+      2027-01-04 09:00 transfer 1: beer went through while it was unwashed (caustic had 0s of its 20m; started over after a break of 40m, limit 30m)
+      as the log ends: unwashed since transfer 1
+    pipe line
+      2027-01-04 06:00 cycle 1: flushed, now unwashed (final-rinse had 0s of its 5m); unrinsed (caustic needs another 5m of rinsing)
+      2027-01-04 07:05 cycle 2: flushed, now unwashed (caustic had 0s of its 20m; started over after a break of 40m, limit 30m)
+      2027-01-04 09:00 transfer 1: beer went through while it was unwashed (caustic had 0s of its 20m; started over after a break of 40m, limit 30m)
+      as the log ends: unwashed since transfer 1
+
+    == Never reached by cleaning ==
+    None.
+
+    == Warnings ==
+    None.
+
+    == Flagged beer ==
+    transfer 1, 2027-01-04 09:00, for 45m
+      went through P: unwashed (caustic had 0s of its 20m; started over after a break of 40m, limit 30m)
+      went through line: unwashed (caustic had 0s of its 20m; started over after a break of 40m, limit 30m)
+
+    """
+  expect outcome(log) == Outcome { is_all_clear: false, report: expected }
+}
