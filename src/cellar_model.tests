@@ -2,7 +2,10 @@
 // model walks every route after every line of the log, and calls none of the real code.
 import random
 import ./audit { Audit }
+import ./layout as layouts
 import ./random_cellar { Cellar, Line, Part, tanks }
+import ./recipe as recipes
+import ./report
 import ./washing_model { Seen }
 
 type State {
@@ -306,4 +309,29 @@ test "so does a pipe's condition after hours of cleaning liquids in any order" {
   }
 
   expect 200 < washed < 800
+}
+
+test "the report gives a break for just the unwashed sections that the model finds one for" {
+  set_time_limit(120s)
+  var breaks = 0
+  for seed in 0..500 {
+    var rng = random.new(seed)
+    cellar = random_cellar.generate(edit rng, has_doubt: false)
+    recipe = recipes.parse(cellar.recipe.file_text())
+    text = report.text(layouts.parse(cellar.layout_text(), recipe), recipe, cellar.audited())
+    endings = text.lines().filter(line => line.starts_with("  as the log ends: "))
+    seen = watch(cellar)
+    for index, name in cellar.section_names() {
+      ending = endings[index]
+      if ending.contains("unwashed") and cellar.recipe.latest_break(seen[name]) is some(minutes) {
+        limit = cellar.recipe.pause
+        expect ending.contains("; started over after a break of {minutes}m, limit {limit}m)")
+        breaks += 1
+      } else {
+        expect not ending.contains("started over")
+      }
+    }
+  }
+
+  expect breaks > 50
 }

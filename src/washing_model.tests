@@ -79,6 +79,18 @@ fn Recipe.wash_ends_at(self, seen: [Seen], last: Int) -> Bool {
   wanted.is_empty()
 }
 
+// The minutes of the latest break between flushes that was too long, if there's been no beer since.
+pub fn Recipe.latest_break(self, seen: [Seen]) -> Int? {
+  start = seen.find_last_where(entry => entry.liquids.has("beer")) else 0
+  flushes = seen[start..].filter(entry => entry.is_flush())
+  for at in reverse 1..flushes.size {
+    minutes = flushes[at].from - flushes[at - 1].to
+    if minutes > @pause { return minutes }
+  }
+
+  none
+}
+
 // Each chemical is followed separately, from the last time that it was in the section.
 fn Recipe.rinse_owed(self, seen: [Seen]) -> Int {
   var owed = 0
