@@ -49,6 +49,9 @@ In the first two, beer can be at risk while nothing is flagged.
 - Every section starts the log unwashed.
 - A step's time adds up across breaks and other liquids. A break longer than `pause` abandons the
   wash for that section.
+- If an unwashed section's latest attempt began after such a break, with no beer in the section
+  since before it, the report gives that break beside the step that fell short. Only flow that could
+  earn credit ends a break.
 - When more than `pause` passes with no flow that suits the last step, that step's time starts over,
   even if other liquids flowed meanwhile. Until it flows again, the report gives the time it had.
 - A flow that begins and ends at the same logged time can dirty a section, but never cleans it.

@@ -12,7 +12,8 @@ import ./replay { Replay, Run, Warning }
 part proofs/audit
 
 // The step that a wash didn't finish, as a position in the recipe, and the time that it did get.
-pub data Stall { step: Size, time: Duration }
+// If it had started over, it also has the length of the break that made it.
+pub data Stall { step: Size, time: Duration, after_break: Duration? }
 
 // How a section stood at some time.
 pub data Condition {
@@ -434,7 +435,11 @@ fn Tracker.condition(self, now: Moment) -> Condition {
     washed_at: @hygiene.wash.washed_at,
     last_transfer: @last_transfer,
     stall: if is_stalled {
-      Stall { step: @hygiene.wash.steps_done, time: @hygiene.wash.step_time }
+      Stall {
+        step: @hygiene.wash.steps_done,
+        time: @hygiene.wash.step_time,
+        after_break: @hygiene.wash.after_break,
+      }
     } else {
       none
     },

@@ -229,7 +229,10 @@ fn Report.fault_text(self, fault: Fault, condition: Condition) -> Text {
 fn Report.stall_text(self, stall: Stall) -> Text {
   step = @recipe.steps[stall.step]
   heat = step.min_celsius.map(celsius => " at {celsius_text(celsius)}") else ""
-  "{step.name} had {duration_text(stall.time)} of its {duration_text(step.time)}{heat}"
+  lack = "{step.name} had {duration_text(stall.time)} of its {duration_text(step.time)}{heat}"
+  length = stall.after_break else return lack
+  limit = duration_text(@recipe.pause)
+  "{lack}; started over after a break of {duration_text(length)}, limit {limit}"
 }
 
 fn Report.label(self, operation: Int) -> Text {

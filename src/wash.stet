@@ -15,6 +15,7 @@ pub type Wash {
   // leaves the last step, whose time may start over.
   pub readonly steps_done: Size = 0,
   pub readonly step_time: Duration = 0s,
+  pub readonly after_break: Duration? = none,  // The break that ended the attempt before it.
   last_flush: Moment? = none,
   last_step_flush: Moment? = none,  // When the latest flush that suited the last step ended.
 
@@ -44,6 +45,8 @@ pub type Wash {
       flush.to == end and suits(flush, @recipe.steps[@recipe.steps.size - 1])
     }
   }
+
+  claim @after_break == latest_break(@flushes, @recipe.pause)
 
   // No moment is counted twice.
   claim every i in 1..@flushes.size { @flushes[i - 1].to <= @flushes[i].from }
@@ -97,6 +100,17 @@ spec fn follows_steps(flushes: [Flush], steps: [Step], marks: [Moment]) -> Bool 
 spec fn follows_break(flushes: [Flush], pause: Duration, at: Int) -> Bool {
   1 <= at < flushes.size
     and flushes[at].from.micros() - flushes[at - 1].to.micros() > pause.micros()
+}
+
+// The length of the latest break between these flushes that was longer than the pause.
+pub spec fn latest_break(flushes: [Flush], pause: Duration) -> Duration? {
+  at = flushes.size - 1
+  if at < 1 { return none }
+  if follows_break(flushes, pause, at) {
+    flushes[at].from - flushes[at - 1].to
+  } else {
+    latest_break(flushes[..at], pause)
+  }
 }
 
 spec fn is_unbroken_since(flushes: [Flush], pause: Duration, start: Moment) -> Bool {
@@ -226,6 +240,7 @@ pub fn Wash.add(edit self, flush: Flush) {
   if @last_flush is some(last) and flush.from - last > @recipe.pause {
     @steps_done = 0
     @step_time = 0s
+    @after_break = flush.from - last
     @attempt_marks = proof_only([flush.from])
   }
 
