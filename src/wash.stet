@@ -27,7 +27,9 @@ pub type Wash {
   pub readonly flushes: ProofOnly<List<Flush>> = proof_only([]),
   attempt_marks: ProofOnly<List<Moment>> = proof_only([before_all]),
   wash_marks: ProofOnly<List<Moment>> = proof_only([]),
-  resumed_at: ProofOnly<Moment> = proof_only(before_all),  // The last step's latest lapse ended.
+
+  // When the last step's time last started over.
+  resumed_at: ProofOnly<Moment> = proof_only(before_all),
 }
   // It's washed exactly when the flushes hold a full wash, and the hold time runs from the latest.
   claim @washed_at == wash_end(@recipe, @flushes)
@@ -248,6 +250,8 @@ pub fn Wash.add(edit self, flush: Flush) {
   last_step = steps.size - 1
   spec earlier = @flushes
   spec start = @attempt_marks[0]
+
+  // Other liquids keep the attempt going, but only its own flow keeps the last step's time.
   if serves(flush, steps[last_step]) {
     is_kept_up = @last_step_flush is some(end) and flush.from - end <= @recipe.pause
     if not is_kept_up {
