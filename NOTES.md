@@ -11,7 +11,7 @@ None.
    really stood. If beer would be flagged in a section for some way that the valve stood, it's
    flagged there.
 4. Beer sent through a pipe that was unwashed, unrinsed or left standing too long is always flagged.
-5. A pipe that was properly washed and rinsed, and used in time, is not flagged.
+5. A pipe that the log shows was properly washed and rinsed, and used in time, is not flagged.
 6. A line that can't be understood is never skipped. The command names it, and gives no verdict.
 7. A chemical that needs rinsing is never forgotten by a tank until the log fills or empties it.
 8. A wash by the book is always accepted.
