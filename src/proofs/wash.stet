@@ -87,10 +87,6 @@ proof fn last_step_goes_on(
   require start
     == if follows_lapse(earlier + [flush], step, pause, earlier.size) { flush.from } else { was }
   claim is_resumption(earlier + [flush], step, pause, start) and start <= flush.from
-
-  prove every at in 0..earlier.size {
-    follows_lapse(earlier + [flush], step, pause, at) == follows_lapse(earlier, step, pause, at)
-  }
 }
 
 // A shorter stretch never has more of a step.
@@ -202,13 +198,9 @@ proof fn wash_ends(recipe: Recipe, flushes: [Flush], marks: [Moment], resumed_at
 
   claim is_wash(recipe, flushes, full) and ends_in_wash(recipe, flushes)
 
-  if start >= end { none_yet(flushes, step, start) }
-  time_adds(flushes, flushes[0], step, start, end)
   if k > 0 {
     time_shrinks(flushes, recipe.steps[k - 1], marks[k - 1], start, marks[k - 1], marks[k])
   }
-
-  wash_found(recipe, flushes, Marks { times: full })
 }
 
 proof fn wash_found(recipe: Recipe, flushes: [Flush], marks: Marks) {
