@@ -1,24 +1,31 @@
 # Notes
 
 ## Open questions about the spec
-None.
+- Should a return pump that's started *before* the supply also be spared the warning for having
+  nothing to draw? The ticket speaks of one that runs on afterwards, so for now it's warned of.
 
 ## Rules that must always hold
 1. A pipe is never called washed unless every step of the recipe flowed through it, in order, for
    long enough and hot enough, since beer was last in it.
 2. A dead-end branch gets no credit from flow past its mouth.
-3. An unknown valve never helps: a pipe that's called clean would be clean whichever way that valve
-   really stood. If beer would be flagged in a section for some way that the valve stood, it's
-   flagged there.
+3. An unknown valve never helps: a pipe or a tank that's called clean would be clean whichever way
+   that valve really stood. If beer would be flagged in a section for some way that the valve stood,
+   it's flagged there.
 4. Beer sent through a pipe that was unwashed, unrinsed or left standing too long is always flagged.
 5. A pipe that the log shows was properly washed and rinsed, and used in time, is not flagged.
 6. A line that can't be understood is never skipped. The command names it, and gives no verdict.
-7. A chemical that needs rinsing is never forgotten by a tank until the log fills or empties it.
+7. A chemical that needs rinsing is never forgotten by a tank until the log fills or empties it, or
+   it's rinsed out of a checked tank that holds only chemicals that were pumped in.
 8. A wash by the book is always accepted.
+9. A tank is called washed only if every step went in by its ball while the tank was being drained,
+   since beer was last in it.
+10. Beer that goes into an unclean checked tank is always flagged, or warned of if it came by a
+    `fill`.
 
 ## Other rules
-- Only pipes, hoses and pumps are checked, and not tanks or valve bodies. A route ends at a tank, so
-  to wash pipes with liquid from a beer tank, log a `fill` with that liquid first.
+- Only pipes, hoses, pumps and tanks with a ball are checked, and not other tanks or valve bodies. A
+  route ends at a tank unless liquid passes through it, so to wash pipes with liquid from a beer
+  tank, log a `fill` with that liquid first.
 - Liquid moves only when a pump runs. A transfer by gravity or gas pressure has to be laid out and
   logged as if it had a pump, or it isn't seen.
 - Every section starts the log unwashed. A second beer that follows the first with no wash is
@@ -56,13 +63,15 @@ None.
 - A section that's only a dead end to the beer is flagged if it's unrinsed as the beer arrives, but
   not if it's only unwashed or past its hold time.
 - Pumps whose pipes may be joined make one flow, which carries all that any of them may draw. If
-  that's more than one liquid, nothing gets credit. Meeting in a tank or a drain doesn't join them.
-- A flow gets no credit if a pump's outlet may lead back to its intake without passing through a
-  tank, or if one of its pumps isn't known to have both a source and a way out.
+  that's more than one liquid, nothing gets credit. Meeting in a tank, a ball or a drain doesn't
+  join them, unless liquid passes through that tank.
+- A flow gets no credit if a pump's outlet may lead back to its intake other than by a tank that's a
+  source, or if one of its pumps isn't known to have both a source and a way out.
 - Beer that may have been pumped into a tank is in it until the next `fill` or `empty`. So is a
-  chemical, except that a no-rinse one leaves an empty tank empty. Rinse liquid changes nothing.
-- A tank that was empty when a chemical went in is a source in doubt (`BBT?`), until a `fill` or
-  until beer may have gone in. It dirties pipes, and cleans none.
+  chemical, except that a no-rinse one leaves an empty tank empty. Rinse liquid changes nothing,
+  unless it passes through.
+- A tank that was empty when a chemical went in is a source in doubt (`BBT?`), until a `fill`, until
+  it's empty again, or until beer may have gone in. It dirties pipes, and cleans none.
 - A transfer is beer from the same tanks, with no refill and no break longer than `pause`. Its own
   beer isn't held against it, unless another transfer or a cycle reached the section in between, or
   no beer went through that section for longer than `pause`. That holds even if the transfer goes on
@@ -84,7 +93,30 @@ None.
 - One flush anywhere in the log, even a pre-rinse, takes a section off "Never reached by cleaning".
 - There's a warning for a pump that ran without a route or never stopped, a temperature from a
   stopped pump, beer pumped beside an unknown valve, and beer or a chemical sent into a tank that
-  held something else. There's none for blending two beers, or for rinse liquid sent into any tank,
-  since beer is often pushed out with water. A diluted caustic tank still washes.
+  held something else. There's none for blending two beers, or for rinse liquid sent into a tank,
+  since beer is often pushed out with water. A diluted caustic tank still washes. But rinse liquid
+  that may go by a ball into beer gets a chemical's warning, once for each flow.
 - A log is refused if its time goes backwards, or if it starts a running pump, stops a stopped one,
   connects a connected hose, disconnects a loose one or uses a port that's taken.
+
+### Checked tanks
+- A ball is refused if its tank isn't one or already has a ball, or if a tank, drain, port or ball
+  has its name. It takes any number of parts and hoses, as a tank does.
+- Liquid passes through a tank that's empty, or holds only chemicals that were pumped in, when
+  another tank's liquid, with no beer, is pumped to its ball while a running pump draws from it. The
+  tank is then like a pipe in the route, and neither a source nor a destination.
+- If an unknown valve decides whether liquid passes through, that flow cleans nothing, and dirties
+  all that it would either way.
+- A tank that was filled with a cleaning liquid is flushed by a flow that draws on it and returns by
+  its ball.
+- Otherwise a tank's own liquid changes nothing, and it's a dead end to any other that's open to it.
+- A chemical that needs rinsing stays in a tank even if it passed through. A tank that holds only
+  chemicals that were pumped in is empty again once it's no longer unrinsed.
+- What a `fill` or the layout puts in a tank dirties it, as in a dead end. Neither `fill` nor
+  `empty` washes or rinses it.
+- Another tank's beer that may be pumped in, by any end, is judged as beer through a pipe is. So
+  topping up in a later transfer is flagged.
+- A `fill` with beer is an entry in the history, and leaves the tank plain `unwashed`. It's a
+  warning if the tank wasn't clean. Other fills add no entry, and don't split a cycle's.
+- A pump gets no warning for having nothing to draw, if that ends within `pause` after liquid passed
+  through the tank that it drains.
