@@ -59,7 +59,7 @@ pub fn Cellar.position(self, part: PartId) -> Position {
   claim (result is :unknown) == (@kind_of(part) == :valve and @logged(part) == :unknown)
 
   match @layout.parts[part].kind {
-    :pipe => :open
+    :pipe | :tank => :open
     :valve => @valves[part]
     :hose => if @ends[part] is none { :closed } else { :open }
     :pump => if @running.has(part) { :open } else { :closed }
@@ -72,7 +72,7 @@ pub spec fn Cellar.logged(self, valve: PartId) -> Position? { @valves.items.get(
 pub spec fn Cellar.kind_of(self, part: PartId) -> PartKind? { @layout.parts.get(Int(part))?.kind }
 
 pub spec fn Cellar.is_vessel(self, place: PlaceId) -> Bool {
-  @layout.places.get(Int(place)) is some(found) and found.kind is :tank(_) | :drain
+  @layout.places.get(Int(place)) is some(found) and found.kind is :tank(_) | :drain | :ball(_)
 }
 
 pub spec fn Cellar.is_tank(self, place: PlaceId) -> Bool {
@@ -91,7 +91,7 @@ pub spec fn Cellar.is_known_open(self, part: PartId) -> Bool {
     some(:valve) => @logged(part) == :open
     some(:pump) => @running.has(part)
     some(:hose) => @span(part) is not none
-    some(:pipe) => true
+    some(:pipe | :tank) => true
     none => false
   }
 }

@@ -11,7 +11,7 @@ pub data Link { part: PartId, from: Size, to: Size, is_pump: Bool, is_in_doubt: 
 
 // Where a link meets a vessel. Each has its own point, so that no route passes through the vessel.
 // It's in doubt if the vessel's liquid may be too little to draw.
-pub data Mouth { point: Size, vessel: PlaceId, has_liquid: Bool, is_in_doubt: Bool }
+pub data Mouth { point: Size, vessel: PlaceId, is_ball: Bool, has_liquid: Bool, is_in_doubt: Bool }
 
 pub type Circuit {
   pub readonly links: List<Link> = [],
@@ -124,10 +124,13 @@ fn Circuit.add_point(edit self, place: ProofOnly<PlaceId>) -> Size {
   @point_count - 1
 }
 
-fn Circuit.add_mouth(edit self, cellar: Cellar, vessel: PlaceId) -> Size {
-  point = @add_point(proof_only(vessel))
-  has_liquid = not cellar.contents[vessel].is_empty()
-  @mouths.push(Mouth { point, vessel, has_liquid, is_in_doubt: cellar.is_source_in_doubt(vessel) })
+fn Circuit.add_mouth(edit self, cellar: Cellar, place: PlaceId) -> Size {
+  point = @add_point(proof_only(place))
+  vessel = cellar.layout.vessel_at(place)
+  is_ball = vessel != place
+  has_liquid = not is_ball and not cellar.contents[vessel].is_empty()
+  is_in_doubt = has_liquid and cellar.is_source_in_doubt(vessel)
+  @mouths.push(Mouth { point, vessel, is_ball, has_liquid, is_in_doubt })
   point
 }
 

@@ -10,15 +10,18 @@ pub type PlaceKind =
   | port                // A junction that takes a hose, and is capped when it has none.
   | tank(List<Liquid>)  // It holds these when the log begins.
   | drain
+  | ball(PlaceId)  // A spray ball, by which liquid enters this tank and is never drawn out.
 
-pub data Place { name: Text, kind: PlaceKind, fixed_parts: List<PartId> }
+// A tank with a ball is checked, and has a section.
+pub data Place { name: Text, kind: PlaceKind, fixed_parts: List<PartId>, section: PartId? = none }
 
-// A route starts or ends at a vessel, and never passes through one.
-pub fn Place.is_vessel(self) -> Bool { @kind is :tank(_) | :drain }
+// A route starts or ends at a vessel.
+pub fn Place.is_vessel(self) -> Bool { @kind is :tank(_) | :drain | :ball(_) }
 
-pub type PartKind = pipe | hose | pump | valve
+// The part that's a tank is the inside of a checked one, which leads from its ball to its place.
+pub type PartKind = pipe | hose | pump | valve | tank
 
-// The order matters only for a pump.
+// The order matters only for a pump or a tank.
 pub data Ends { from: PlaceId, to: PlaceId }
 
 // A hose has no ends here, since the log says where it's connected.
@@ -38,8 +41,14 @@ pub fn Layout.find_place(self, name: Str) -> PlaceId? { try @place_ids.get(name)
 
 pub fn Layout.find_part(self, name: Str) -> PartId? { try @part_ids.get(name) }
 
-const forms = "expected 'tank NAME LIQUID', 'tank NAME empty', 'drain NAME', 'port NAME...', "
-  + "'hose NAME...', 'pipe NAME END END', 'valve NAME END END' or 'pump NAME FROM TO'"
+// The tank that a ball is in. Any other place is its own vessel.
+pub fn Layout.vessel_at(self, place: PlaceId) -> PlaceId {
+  if @places[place].kind is :ball(tank) { tank } else { place }
+}
+
+const forms = "expected 'tank NAME LIQUID', 'tank NAME empty', 'ball NAME TANK', 'drain NAME', "
+  + "'port NAME...', 'hose NAME...', 'pipe NAME END END', 'valve NAME END END' or "
+  + "'pump NAME FROM TO'"
 
 pub fn parse(text: Str, recipe: Recipe) -> Layout {
   var layout = Layout {}
@@ -48,6 +57,7 @@ pub fn parse(text: Str, recipe: Recipe) -> Layout {
     match line.words {
       ["tank", name, "empty"] => layout.declare(line, name, :tank([]))
       ["tank", name, liquid] => layout.declare(line, name, :tank([recipe.liquid(line, liquid)]))
+      ["ball", name, tank] => layout.add_ball(line, name, tank)
       ["drain", name] => layout.declare(line, name, :drain)
       ["port", _, ..] => for name in line.words[1..] { layout.declare(line, name, :port) }
       ["hose", _, ..] => for name in line.words[1..] {
@@ -60,6 +70,7 @@ pub fn parse(text: Str, recipe: Recipe) -> Layout {
     }
   }
 
+  layout.refuse_stray_balls(statements)
   layout.refuse_loose_ends(statements)
   layout
 }
@@ -75,6 +86,7 @@ fn Layout.mention(edit self, name: Str) -> PlaceId {
 
 fn Layout.declare(edit self, line: Line, name: Str, take kind: PlaceKind) {
   id = @mention(name)
+  if @places[id].kind is :ball(_) { fail line.mistake("there's already a ball named '{name}'") }
   if @places[id].kind is not :junction {
     fail line.mistake("there's already a tank, drain or port named '{name}'")
   }
@@ -99,6 +111,26 @@ fn Layout.add_fixed_part(edit self, line: Line, name: Str, kind: PartKind, from:
   id = @add_part(line, name, kind, ends)
   @places[ends.from].fixed_parts.push(id)
   @places[ends.to].fixed_parts.push(id)
+}
+
+// The log never names a tank as a part, so a pipe may still have the same name.
+fn Layout.add_ball(edit self, line: Line, name: Str, tank: Str) {
+  ends = Ends { from: @mention(name), to: @mention(tank) }
+  @declare(line, name, :ball(ends.to))
+  if @places[ends.to].section is not none { fail line.mistake("'{tank}' already has a ball") }
+  @parts.push(Part { name: tank, kind: :tank, ends })
+  id = PartId.at(@parts, @parts.size - 1)
+  @places[ends.to].section = id
+  for end in [ends.from, ends.to] { @places[end].fixed_parts.push(id) }
+}
+
+// A tank may be declared after its ball, so this has to wait for the last line.
+fn Layout.refuse_stray_balls(self, statements: [Line]) {
+  for line in statements {
+    ["ball", _, name] = line.words else continue
+    place = @places[@find_place(name) else panic("every ball's tank was added as a place")]
+    if place.kind is not :tank(_) { fail line.mistake("the layout has no tank named '{name}'") }
+  }
 }
 
 // A junction that joins nothing is most likely a misspelled name, which would hide a real route.

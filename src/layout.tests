@@ -44,3 +44,18 @@ test "a wrong line is refused, with its number" {
   )
   expect read("port a b\npipe main a b\n{wrong}") fails Mistake { line: 3, .. }
 }
+
+test "a ball makes its tank a section, in the place of the ball's line" {
+  layout = read("pipe BBT top BBT\nball top BBT\nhose red\ntank BBT empty")
+  expect layout.parts.map(part => (part.kind, part.name))
+    == [(:pipe, "BBT"), (:tank, "BBT"), (:hose, "red")]
+  expect layout.find_part("BBT").map(id => layout.parts[id].kind) == :pipe
+}
+
+test "a ball needs a tank of its own, and a name that's free" {
+  known = "tank T empty\ntank U empty\ndrain floor\nport p\nball top T"
+  stray = "ball new {each("floor", "p", "top", "new", "nowhere", "T")}"
+  taken = "ball {each("T", "U", "floor", "p", "top")} U"
+  wrong = each(stray, taken, "tank top empty", "port top", "ball new")
+  expect read("{known}\n{wrong}") fails Mistake { line: 6, .. }
+}
