@@ -104,6 +104,10 @@ pub fn Cellar.ends_of(self, part: PartId) -> Ends {
 
 pub fn Cellar.parts_joining(self, place: PlaceId) -> [PartId] { @parts_at[place] }
 
+pub fn Cellar.has_beer(self, tank: PlaceId) -> Bool {
+  @contents[tank].any(liquid => liquid.kind is :beer)
+}
+
 // Whether all that a tank holds is chemicals that were pumped in. Nobody knows how much is there.
 pub fn Cellar.is_source_in_doubt(self, tank: PlaceId) -> Bool {
   liquids = @contents[tank]

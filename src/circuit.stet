@@ -134,6 +134,16 @@ fn Circuit.add_mouth(edit self, cellar: Cellar, place: PlaceId) -> Size {
   point
 }
 
+// The checked tanks that it has a mouth at.
+pub fn Circuit.checked_tanks(self, cellar: Cellar) -> List<PlaceId> {
+  var tanks = List<PlaceId>()
+  for mouth in @mouths {
+    if cellar.layout.is_checked(mouth.vessel) { tanks.push_unique(mouth.vessel) }
+  }
+
+  tanks
+}
+
 pub fn Circuit.has_doubt(self) -> Bool {
   @links.any(link => link.is_in_doubt) or @mouths.any(mouth => mouth.is_in_doubt)
 }
@@ -173,6 +183,10 @@ pub data Motion {
   is_short_circuit: Bool,  // Liquid can get from a pump's outlet back to its intake.
   is_joined: Bool,         // The pumps are all joined.
   is_complete: Bool,       // They are, and each has something to draw and somewhere to send it.
+}
+
+pub fn Motion.sends_to(self, vessel: PlaceId) -> Bool {
+  @destinations.any(mouth => mouth.vessel == vessel)
 }
 
 // A zone is a set of points that are joined without a pump between them. A pump draws from the

@@ -7,6 +7,7 @@ import ./cellar { Cellar }
 import ./circuit as circuits { Circuit, Motion, Mouth }
 import ./layout { PartId, PlaceId }
 import ./recipe { Liquid }
+import ./tanks
 
 // How a liquid met a section, from least to most.
 pub type Reach =
@@ -30,9 +31,12 @@ pub data Flow {
   pumps: List<PartId>,
   sources: List<Terminal>,
   destinations: List<Terminal>,
-  liquids: List<Liquid>,    // All that the sources hold.
-  batches: List<Batch>,     // The beer among that.
-  sections: List<Reached>,  // In order from the sources. It's empty if there's no liquid.
+  liquids: List<Liquid>,  // All that the sources hold.
+  batches: List<Batch>,   // The beer among that.
+
+  // The route in order from the sources, and then the checked tanks at its ends. It's empty if
+  // there's no liquid.
+  sections: List<Reached>,
   unknown_valves: List<PartId>,
   may_be_split: Bool,  // Only unknown valves join its pumps, so it may really be several flows.
 
@@ -59,7 +63,9 @@ pub fn trace(cellar: Cellar) -> List<Flow> {
 
 spec fn has_sure_route(cellar: Cellar, flow: Flow) -> Bool {
   every reached in flow.sections {
-    if reached.reach is :through { circuits.is_surely_on_route(cellar, reached.section) }
+    if reached.reach is :through and cellar.kind_of(reached.section) != :tank {
+      circuits.is_surely_on_route(cellar, reached.section)
+    }
   }
 }
 
@@ -104,17 +110,21 @@ fn solve(cellar: Cellar, circuit: Circuit) -> Flow {
     none
   }
 
+  motions = Motions { possible, certain, lacking }
   links = circuit.links_from(possible.sources)
   wetted = links.filter(link => cellar.layout.parts[link.part].is_section() and liquids.size > 0)
+  route = wetted.map(link => {
+    Reached { section: link.part, reach: reach_of(link.part, motions) }
+  })
+
+  ends = circuit.checked_tanks(cellar).filter_map(tank => tanks.reached(cellar, tank, motions))
   Flow {
     pumps: links.filter(link => link.is_pump).map(link => link.part),
     sources,
     destinations: terminals(possible.destinations, certain.destinations),
     liquids,
     batches,
-    sections: wetted.map(link => {
-      Reached { section: link.part, reach: reach_of(link.part, possible, certain, lacking) }
-    }),
+    sections: route + ends,
     unknown_valves: links.filter(link => link.is_in_doubt).map(link => link.part),
     may_be_split: not certain.is_joined,
     may_lack_a_source,
@@ -122,20 +132,25 @@ fn solve(cellar: Cellar, circuit: Circuit) -> Flow {
   }
 }
 
-// Opening a valve never takes a part off a route, but it can let a pump churn its own liquid.
-fn reach_of(part: PartId, possible: Motion, certain: Motion, lacking: Motion?) -> Reach {
-  needs_dry_source = lacking is some(motion) and not flows_through(motion, part)
-  if flows_through(certain, part) and not possible.is_short_circuit and not needs_dry_source {
+// What the pumps do with all the unknown valves open, with them all closed, and also without the
+// tanks that an earlier one may have left dry.
+pub data Motions { possible: read Motion, certain: read Motion, lacking: read Motion? }
+
+// Whether liquid certainly flows, and does this. Opening a valve never takes anything off a route,
+// but it can let a pump churn its own liquid.
+pub fn Motions.surely(self, happens: fn(Motion) -> Bool) -> Bool {
+  if @lacking is some(motion) and not (motion.is_complete and happens(motion)) { return false }
+  @certain.is_complete and happens(@certain) and not @possible.is_short_circuit
+}
+
+fn reach_of(part: PartId, motions: Motions) -> Reach {
+  if motions.surely(motion => motion.carrying.has(part)) {
     :through
-  } else if possible.carrying.has(part) {
+  } else if motions.possible.carrying.has(part) {
     :maybe
   } else {
     :dead_end
   }
-}
-
-fn flows_through(motion: Motion, part: PartId) -> Bool {
-  motion.is_complete and motion.carrying.has(part)
 }
 
 // The sections of a flow that one of its pumps can't vouch for.

@@ -107,7 +107,7 @@ test "hoses make a route only while they're connected" {
 test "liquid enters a tank by its ball, and is never drawn out that way" {
   sprayer = "ball top FV\nport in out\npump P in out\nhose H I"
   expect flows_after(sprayer, ["connect H mains in", "connect I out top", "start P"])
-    == ["mains H P I FV"]
+    == ["mains H P I [FV] FV"]
   expect flows_after(sprayer, ["connect H top in", "connect I out floor", "start P"])
     == ["floor !no_source"]
 }

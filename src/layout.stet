@@ -41,6 +41,14 @@ pub fn Layout.find_place(self, name: Str) -> PlaceId? { try @place_ids.get(name)
 
 pub fn Layout.find_part(self, name: Str) -> PartId? { try @part_ids.get(name) }
 
+pub fn Layout.is_checked(self, place: PlaceId) -> Bool { @places[place].section is not none }
+
+pub fn Layout.section_of(self, tank: PlaceId) -> PartId {
+  @places[tank].section else panic("it's a checked tank")
+}
+
+pub fn Layout.is_tank(self, section: PartId) -> Bool { @parts[section].kind is :tank }
+
 // The tank that a ball is in. Any other place is its own vessel.
 pub fn Layout.vessel_at(self, place: PlaceId) -> PlaceId {
   if @places[place].kind is :ball(tank) { tank } else { place }

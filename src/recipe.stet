@@ -8,6 +8,11 @@ pub type LiquidKind =
   | chemical(rinse_time: Duration)  // The time is 0s for one that may be left in the pipe.
 
 pub data Liquid { name: Text, kind: LiquidKind }
+
+pub fn Liquid.rinse_time(self) -> Duration {
+  if @kind is :chemical(time) { time } else { 0s }
+}
+
 pub type StepTime = Duration where it > 0s
 pub data Step { name: Text, liquid: Liquid, time: StepTime, min_celsius: Celsius? }
 pub type Steps = List<Step> where it.size > 0

@@ -68,9 +68,9 @@ fn Report.outcomes(self) -> List<Map<Text, List<PartId>>> {
 
 fn Report.run_text(self, run: Run) -> Text {
   flow = run.flow
-  route = flow.sections.filter(reached => reached.reach is not :dead_end).map(reached => {
-    doubted(@layout.parts[reached.section].name, reached.reach is :maybe)
-  })
+  route = flow.sections
+    .filter(reached => reached.reach is not :dead_end and not @layout.is_tank(reached.section))
+    .map(reached => doubted(@layout.parts[reached.section].name, reached.reach is :maybe))
 
   destinations = if flow.destinations.is_empty() { "nowhere" } else { @vessels(flow.destinations) }
   var text =
@@ -93,15 +93,27 @@ fn doubted(name: Str, is_in_doubt: Bool) -> Text {
 fn Report.visit_text(self, visit: Visit) -> Text {
   condition = @condition_text(visit.condition)
   match @audit.operations[visit.operation].kind {
-    :transfer => "{beer_text(visit.reach)} while it was {condition}"
-    :cycle => "{cleaning_text(visit.reach, visit.took_time, visit.was_flushed)}, now {condition}"
+    :transfer => {
+      "{beer_text(visit.reach, @layout.is_tank(visit.section))} while it was {condition}"
+    }
+    :cycle => "{@credit_text(visit)}, now {condition}"
   }
 }
 
-table beer_text(reach: Reach) -> Str {
-  :through  => "beer went through"
-  :maybe    => "beer may have gone through"
-  :dead_end => "dead end open to the beer"
+table beer_text(reach: Reach, is_tank: Bool) -> Str {
+  :through  | false => "beer went through"
+  :through  | true  => "beer went in"
+  :maybe    | false => "beer may have gone through"
+  :maybe    | true  => "beer may have gone in"
+  :dead_end | _     => "dead end open to the beer"
+}
+
+fn Report.credit_text(self, visit: Visit) -> Text {
+  if visit.reach is :dead_end and @layout.is_tank(visit.section) {
+    return "no credit unless sprayed and drained"
+  }
+
+  cleaning_text(visit.reach, visit.took_time, visit.was_flushed)
 }
 
 table cleaning_text(reach: Reach, took_time: Bool, was_flushed: Bool) -> Str {
@@ -143,9 +155,7 @@ fn Report.add_unreached(self, edit out: Text) {
 fn Report.near_misses(self, history: History) -> Text {
   var counts = Map<Text, Int>()
   for visit in history.visits {
-    if @audit.operations[visit.operation].kind is :cycle {
-      counts.increment(cleaning_text(visit.reach, visit.took_time, visit.was_flushed))
-    }
+    if @audit.operations[visit.operation].kind is :cycle { counts.increment(@credit_text(visit)) }
   }
 
   if counts.is_empty() { return "no cycle was open to it" }
@@ -194,15 +204,18 @@ fn Report.flag_text(self, flag: Flag) -> Text {
   match flag.hazard {
     :mixed(chemical) => "{chemical.name} may have been pumped along with the beer"
     :unclean(visit) => {
-      "{passage_text(visit.reach)} {@names([visit.section])}: {@condition_text(visit.condition)}"
+      passage = passage_text(visit.reach, @layout.is_tank(visit.section))
+      "{passage} {@names([visit.section])}: {@condition_text(visit.condition)}"
     }
   }
 }
 
-table passage_text(reach: Reach) -> Str {
-  :through  => "went through"
-  :maybe    => "may have gone through"
-  :dead_end => "passed the mouth of"
+table passage_text(reach: Reach, is_tank: Bool) -> Str {
+  :through  | false => "went through"
+  :through  | true  => "went into"
+  :maybe    | false => "may have gone through"
+  :maybe    | true  => "may have gone into"
+  :dead_end | _     => "passed the mouth of"
 }
 
 fn Report.condition_text(self, condition: Condition) -> Text {

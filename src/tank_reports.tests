@@ -1,0 +1,118 @@
+// Whole reports for checked tanks, word for word, as the owner wrote them out.
+import ./small_cellar { dated }
+import ./tank_cellar { Outcome, outcome }
+
+test "a tank that's sprayed and not drained gets no credit" {
+  log = """
+    05:50 close w c f waste b-in spray bottom dump back rouse
+    06:00 open w spray; start S
+    06:05 stop S; close w; open c; start S; temp S 75C
+    06:25 temp S 72C; stop S; close c; open w; start S
+    06:30 stop S; close w spray
+    06:40 empty BBT
+    09:00 open f b-in; start S
+    09:45 stop S
+    """
+  expected = """
+    == Transfers and cleaning cycles ==
+    cycle 1, 2027-01-04 06:00, for 30m
+      2027-01-04 06:00 water for 5m: mains -> S, supply -> BBT
+      2027-01-04 06:05 caustic for 20m, lowest return 72C: lye -> S, supply -> BBT
+      2027-01-04 06:25 water for 5m: mains -> S, supply -> BBT
+      S, supply: flushed, now clean
+      BBT: no credit unless sprayed and drained, now unwashed; unrinsed (caustic needs another 5m of rinsing)
+    transfer 1, 2027-01-04 09:00, for 45m
+      2027-01-04 09:00 beer for 45m: FV -> S, supply -> BBT
+      S, supply: beer went through while it was clean
+      BBT: beer went in while it was unwashed; unrinsed (caustic needs another 5m of rinsing)
+
+    == History of each section ==
+    pump S
+      2027-01-04 06:00 cycle 1: flushed, now clean
+      2027-01-04 09:00 transfer 1: beer went through while it was clean
+      as the log ends: unwashed since transfer 1
+    pipe supply
+      2027-01-04 06:00 cycle 1: flushed, now clean
+      2027-01-04 09:00 transfer 1: beer went through while it was clean
+      as the log ends: unwashed since transfer 1
+    tank BBT
+      2027-01-04 06:00 cycle 1: no credit unless sprayed and drained, now unwashed; unrinsed (caustic needs another 5m of rinsing)
+      2027-01-04 09:00 transfer 1: beer went in while it was unwashed; unrinsed (caustic needs another 5m of rinsing)
+      as the log ends: unwashed since transfer 1; unrinsed (caustic needs another 5m of rinsing)
+    pump R
+      as the log ends: unwashed
+    pipe return
+      as the log ends: unwashed
+
+    == Never reached by cleaning ==
+    BBT: no credit unless sprayed and drained (1 time)
+    R: no cycle was open to it
+    return: no cycle was open to it
+
+    == Warnings ==
+    None.
+
+    == Flagged beer ==
+    transfer 1, 2027-01-04 09:00, for 45m
+      went into BBT: unwashed; unrinsed (caustic needs another 5m of rinsing)
+
+    """
+  expect outcome(tank_cellar.layout_text, dated(log))
+    == Outcome { is_all_clear: false, report: expected }
+}
+
+test "beer that may have gone into an unwashed tank is flagged" {
+  log = """
+    05:50 close w c f waste b-in spray bottom dump back rouse
+    06:00 open w waste; start S
+    06:05 stop S; close w; open c; start S; temp S 75C
+    06:25 temp S 72C; stop S; close c; open w; start S
+    06:30 stop S; close w
+    09:00 unknown b-in; open f; start S
+    09:45 stop S
+    """
+  expected = """
+    == Transfers and cleaning cycles ==
+    cycle 1, 2027-01-04 06:00, for 30m
+      2027-01-04 06:00 water for 5m: mains -> S, supply -> floor
+      2027-01-04 06:05 caustic for 20m, lowest return 72C: lye -> S, supply -> floor
+      2027-01-04 06:25 water for 5m: mains -> S, supply -> floor
+      S, supply: flushed, now clean
+    transfer 1, 2027-01-04 09:00, for 45m
+      2027-01-04 09:00 beer for 45m: FV -> S, supply -> BBT? + floor (unknown: b-in)
+      S, supply: beer went through while it was clean
+      BBT: beer may have gone in while it was unwashed
+
+    == History of each section ==
+    pump S
+      2027-01-04 06:00 cycle 1: flushed, now clean
+      2027-01-04 09:00 transfer 1: beer went through while it was clean
+      as the log ends: unwashed since transfer 1
+    pipe supply
+      2027-01-04 06:00 cycle 1: flushed, now clean
+      2027-01-04 09:00 transfer 1: beer went through while it was clean
+      as the log ends: unwashed since transfer 1
+    tank BBT
+      2027-01-04 09:00 transfer 1: beer may have gone in while it was unwashed
+      as the log ends: unwashed since transfer 1
+    pump R
+      as the log ends: unwashed
+    pipe return
+      as the log ends: unwashed
+
+    == Never reached by cleaning ==
+    BBT: no cycle was open to it
+    R: no cycle was open to it
+    return: no cycle was open to it
+
+    == Warnings ==
+    2027-01-04 09:00 (line 18): beer may have been pumped with no position known for b-in
+
+    == Flagged beer ==
+    transfer 1, 2027-01-04 09:00, for 45m
+      may have gone into BBT: unwashed
+
+    """
+  expect outcome(tank_cellar.layout_text, dated(log))
+    == Outcome { is_all_clear: false, report: expected }
+}
