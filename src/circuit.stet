@@ -189,6 +189,10 @@ pub fn Motion.sends_to(self, vessel: PlaceId) -> Bool {
   @destinations.any(mouth => mouth.vessel == vessel)
 }
 
+pub fn Motion.sprays(self, tank: PlaceId) -> Bool {
+  @destinations.any(mouth => mouth.vessel == tank and mouth.is_ball)
+}
+
 // A zone is a set of points that are joined without a pump between them. A pump draws from the
 // tanks in the zone of its intake, and sends to the vessels in the zone of its outlet.
 pub fn Circuit.motion(self) -> Motion {

@@ -7,7 +7,7 @@ import ./cellar { Cellar }
 import ./circuit as circuits { Circuit, Motion, Mouth }
 import ./layout { PartId, PlaceId }
 import ./recipe { Liquid }
-import ./tanks
+import ./tanks { Dilution }
 
 // How a liquid met a section, from least to most.
 pub type Reach =
@@ -43,6 +43,7 @@ pub data Flow {
   // An unknown valve in an earlier flow may have left one source dry, while another gives beer.
   may_lack_a_source: Bool,
   trouble: Trouble?,
+  dilutions: List<Dilution> = [],
 }
 
 // Returns a flow for each set of running pumps that may be joined. No section is in two of them.
@@ -118,10 +119,12 @@ fn solve(cellar: Cellar, circuit: Circuit) -> Flow {
   })
 
   ends = circuit.checked_tanks(cellar).filter_map(tank => tanks.reached(cellar, tank, motions))
+  destinations = terminals(possible.destinations, certain.destinations)
+  dilutions = destinations.flat_map(tank => tanks.dilutions(cellar, tank, possible))
   Flow {
     pumps: links.filter(link => link.is_pump).map(link => link.part),
     sources,
-    destinations: terminals(possible.destinations, certain.destinations),
+    destinations,
     liquids,
     batches,
     sections: route + ends,
@@ -129,6 +132,7 @@ fn solve(cellar: Cellar, circuit: Circuit) -> Flow {
     may_be_split: not certain.is_joined,
     may_lack_a_source,
     trouble: trouble_of(possible),
+    dilutions,
   }
 }
 

@@ -140,7 +140,7 @@ fn Replay.warn_of_runs(edit self) {
 
 fn problems_of(run: Run) -> List<Problem> {
   flow = run.flow
-  var problems = List<Problem>()
+  var problems = flow.dilutions.map(found => Problem.spill(found.rinse, found.tank, found.held))
 
   // A run that takes no time is only the moment between two lines, such as closing one valve and
   // opening the next.

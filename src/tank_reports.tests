@@ -116,3 +116,47 @@ test "beer that may have gone into an unwashed tank is flagged" {
   expect outcome(tank_cellar.layout_text, dated(log))
     == Outcome { is_all_clear: false, report: expected }
 }
+
+test "water that's sprayed into beer gets a warning" {
+  log = """
+    05:50 close w c f waste b-in spray bottom dump back rouse
+    06:00 open w spray; start S
+    06:02 stop S
+    """
+  expected = """
+    == Transfers and cleaning cycles ==
+    cycle 1, 2027-01-04 06:00, for 2m
+      2027-01-04 06:00 water for 2m: mains -> S, supply -> BBT
+      S, supply: flushed, now unwashed (pre-rinse had 2m of its 5m)
+      BBT: no credit unless sprayed and drained, now unwashed
+
+    == History of each section ==
+    pump S
+      2027-01-04 06:00 cycle 1: flushed, now unwashed (pre-rinse had 2m of its 5m)
+      as the log ends: unwashed (pre-rinse had 2m of its 5m)
+    pipe supply
+      2027-01-04 06:00 cycle 1: flushed, now unwashed (pre-rinse had 2m of its 5m)
+      as the log ends: unwashed (pre-rinse had 2m of its 5m)
+    tank BBT
+      2027-01-04 06:00 cycle 1: no credit unless sprayed and drained, now unwashed
+      as the log ends: unwashed
+    pump R
+      as the log ends: unwashed
+    pipe return
+      as the log ends: unwashed
+
+    == Never reached by cleaning ==
+    BBT: no credit unless sprayed and drained (1 time)
+    R: no cycle was open to it
+    return: no cycle was open to it
+
+    == Warnings ==
+    2027-01-04 06:00 (line 3): water went into BBT, which held beer
+
+    == Flagged beer ==
+    None.
+
+    """
+  expect outcome(tank_cellar.layout_text.replace("BBT empty", "BBT beer"), dated(log))
+    == Outcome { is_all_clear: false, report: expected }
+}

@@ -1,7 +1,9 @@
 // How a flow meets the checked tanks at its ends.
 import ./cellar { Cellar }
-import ./flows { Motions, Reach, Reached }
+import ./circuit { Motion }
+import ./flows { Motions, Reach, Reached, Terminal }
 import ./layout { PlaceId }
+import ./recipe { Liquid }
 
 // Returns none if the flow changes nothing in the tank.
 pub fn reached(cellar: Cellar, tank: PlaceId, motions: Motions) -> Reached? {
@@ -10,7 +12,7 @@ pub fn reached(cellar: Cellar, tank: PlaceId, motions: Motions) -> Reached? {
 
 fn reach_of(cellar: Cellar, tank: PlaceId, motions: Motions) -> Reach? {
   possible = motions.possible
-  others = possible.sources.map(mouth => mouth.vessel).filter(source => source != tank)
+  others = other_sources(possible, tank)
   if others.any(source => cellar.has_beer(source)) {
     if not possible.sends_to(tank) { return :dead_end }
     is_sure = motions.surely(motion => {
@@ -27,4 +29,18 @@ fn reach_of(cellar: Cellar, tank: PlaceId, motions: Motions) -> Reach? {
   })
 
   if is_met { :dead_end } else { none }
+}
+
+fn other_sources(motion: Motion, tank: PlaceId) -> List<PlaceId> {
+  motion.sources.map(mouth => mouth.vessel).filter(source => source != tank)
+}
+
+// Rinse liquid that may go by a ball into beer. Nobody pushes beer out that way.
+pub data Dilution { rinse: Liquid, tank: Terminal, held: List<Liquid> }
+
+pub fn dilutions(cellar: Cellar, tank: Terminal, possible: Motion) -> List<Dilution> {
+  if not cellar.has_beer(tank.vessel) or not possible.sprays(tank.vessel) { return [] }
+  liquids = other_sources(possible, tank.vessel).flat_map(source => cellar.contents[source])
+  Set.of(liquids.filter(liquid => liquid.kind is :rinse))
+    .map(rinse => { Dilution { rinse, tank, held: cellar.contents[tank.vessel] } })
 }

@@ -9,6 +9,10 @@ fn flags(log: Str, more_layout: Str = "") -> List<Text> {
   under(report_of(log, more_layout), "Flagged beer").filter(line => line.contains(" BBT: "))
 }
 
+fn warnings(log: Str, more_layout: Str = "") -> List<Text> {
+  under(report_of(log, more_layout), "Warnings").map(line => copy line.cut_text("): ").1 else "")
+}
+
 const beer_in = "09:00 open f b-in; start S\n09:45 stop S; close f b-in\n"
 
 test "beer is judged whichever end it goes in by" {
@@ -43,4 +47,15 @@ test "a tank that's open to an intake is a dead end to the beer, and flagged onl
   expect flags(past, "pipe feed FV r0") == []
   expect flags("06:00 open c b-in; start S; stop S; empty BBT\n{past}", "pipe feed FV r0")
     == ["passed the mouth of BBT: unwashed; unrinsed (caustic needs another 5m of rinsing)"]
+}
+
+test "water that may go by the ball into beer gets one warning for each flow" {
+  sprayed = "10:00 open w spray; start S\n10:01 temp S 10C; close back\n10:02 stop S\n"
+  warning: Text = "water went into BBT, which held beer"
+  expect warnings(beer_in + sprayed) == [warning]
+  expect warnings(beer_in + sprayed + "10:03 start S; stop S") == [warning, warning]
+  expect warnings(beer_in + sprayed.replace("w spray", "w; unknown spray"))
+    == ["water may have gone into BBT, which held beer"]
+  expect warnings(beer_in + sprayed.replace("spray", "b-in")) == []
+  expect warnings(beer_in + "09:50 empty BBT\n" + sprayed) == []
 }
