@@ -7,7 +7,7 @@ import ./layout { Layout, PartId }
 import ./operations { Grouping, Operation }
 import ./past
 import ./recipe { Liquid, Recipe }
-import ./replay { Replay, Run, Warning }
+import ./replay { Problem, Replay, Run, Warning }
 
 part proofs/audit
 
@@ -19,8 +19,8 @@ pub data Stall { step: Size, time: Duration, after_break: Duration? }
 pub data Condition {
   faults: List<Fault>,
   washed_at: Moment?,
-  last_transfer: Int?,  // A position in the list of operations.
-  stall: Stall?,        // It's about the latest wash since that transfer.
+  last_transfer: Int?,  // A position in the list of operations. A fill with beer clears it.
+  stall: Stall?,        // It's about the latest wash since beer was in it.
 }
 
 // An unbroken part that a section played in one operation.
@@ -32,7 +32,7 @@ pub data Visit {
   reach: Reach,  // The most that it was reached.
   was_flushed: Bool,
   took_time: Bool,       // Liquid certainly flowed through for more than an instant.
-  condition: Condition,  // As a transfer found it, or as a cycle left it.
+  condition: Condition,  // As a transfer or a fill found it, or as a cycle left it.
 }
 
 pub data History { section: PartId, visits: List<Visit>, condition: Condition }
@@ -135,7 +135,10 @@ fn of_replay(layout: Layout, recipe: Recipe, take played: Replay) -> Audit {
   }
 
   flags = find_flags(runs, grouping.operations, histories)
-  Audit { runs, operations: grouping.operations, histories, flags, warnings }
+  all_warnings = (warnings + fill_warnings(runs, grouping.operations, histories)).sorted_by(
+    warning => warning.line
+  )
+  Audit { runs, operations: grouping.operations, histories, flags, warnings: all_warnings }
 }
 
 fn history_of(
@@ -257,6 +260,7 @@ spec fn is_history(
 spec fn is_beer_at_risk(recipe: Recipe, runs: [Run], stretches: [List<Contact>], at: Int) -> Bool {
   0 <= at < stretches.size and any contact in stretches[at] {
     past.has_beer(past.liquids_in(runs, contact))
+      and not past.is_fill(runs, contact)
       and if contact.reach is :dead_end {
         past.rinse_owed(runs, before(stretches, at)) > 0
       } else {
@@ -272,7 +276,7 @@ type Tracker {
   grouping: read Grouping,
   hygiene: Hygiene,
   last_transfer: Int? = none,
-  is_wash_begun: Bool = false,  // Since the last transfer.
+  is_wash_begun: Bool = false,  // Since beer was last in it.
   seen: ProofOnly<List<Contact>> = proof_only([]),
 }
   claim is_left_by(@hygiene, @runs, @seen)
@@ -311,10 +315,10 @@ spec fn is_account(
     and (visit.reach is :through) == (any contact in stretch { contact.reach is :through })
     and (visit.reach is :dead_end) == (every contact in stretch { contact.reach is :dead_end })
     and visit.was_flushed == (any contact in stretch { past.flush_in(runs, contact) is not none })
-    and if grouping.operations.get(visit.operation)?.kind == :transfer {
-      is_condition(visit.condition, recipe, runs, seen, arrived_at(stretch))
-    } else {
+    and if grouping.operations.get(visit.operation)?.kind == :cycle {
       is_condition(visit.condition, recipe, runs, seen + stretch, visit.to)
+    } else {
+      is_condition(visit.condition, recipe, runs, seen, arrived_at(stretch))
     }
 }
 
@@ -348,10 +352,14 @@ fn Tracker.visit(edit self, stretch: [Contact]) -> Visit {
   }
 
   @seen = proof_only(@seen + stretch)
-  is_transfer = @grouping.operations[operation].kind is :transfer
-  if is_transfer { @last_transfer = operation }
-  @is_wash_begun = not is_transfer and (@is_wash_begun or was_flushed)
-  condition = if is_transfer { found } else { @condition(to) }
+  kind = @grouping.operations[operation].kind
+  has_beer = @runs[first.run].flow.has_beer()
+  if has_beer {
+    @last_transfer = if kind is :transfer { operation } else { none }
+  }
+
+  @is_wash_begun = not has_beer and (@is_wash_begun or was_flushed)
+  condition = if kind is :cycle { @condition(to) } else { found }
   took_time = stretch.any(contact => contact.reach is :through and contact.from < contact.to)
   Visit {
     section: @section,
@@ -491,4 +499,26 @@ spec fn is_risky(all: [Operation], visit: Visit) -> Bool {
     } else {
       visit.condition.faults.size > 0
     }
+}
+
+// The run of an operation that's a fill with beer.
+pub fn beer_fill(runs: [Run], operation: Operation) -> read Run? {
+  if operation.kind is not :fill { return none }
+  run = runs[operation.runs[0]]
+  if run.flow.has_beer() { run } else { none }
+}
+
+fn fill_warnings(runs: [Run], all: [Operation], histories: [History]) -> List<Warning> {
+  var warnings = List<Warning>()
+  for history in histories {
+    for visit in history.visits {
+      if beer_fill(runs, all[visit.operation]) is some(run)
+          and not visit.condition.faults.is_empty() {
+        problem: Problem = :unclean_fill(visit.section, visit.condition)
+        warnings.push(Warning { line: run.line, at: run.from, problem })
+      }
+    }
+  }
+
+  warnings
 }

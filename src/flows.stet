@@ -46,6 +46,27 @@ pub data Flow {
   dilutions: List<Dilution> = [],
 }
 
+// What a `fill` or the layout puts in a checked tank dirties it as a dead end does, so it's kept as
+// a flow with no pumps.
+pub fn of_fill(tank: PartId, liquids: [Liquid]) -> Flow {
+  Flow {
+    pumps: [],
+    sources: [],
+    destinations: [],
+    liquids,
+    batches: [],
+    sections: [Reached { section: tank, reach: :dead_end }],
+    unknown_valves: [],
+    may_be_split: false,
+    may_lack_a_source: false,
+    trouble: none,
+  }
+}
+
+pub fn Flow.is_fill(self) -> Bool { @pumps.is_empty() }
+
+pub fn Flow.has_beer(self) -> Bool { @liquids.any(liquid => liquid.kind is :beer) }
+
 // Returns a flow for each set of running pumps that may be joined. No section is in two of them.
 pub fn trace(cellar: Cellar) -> List<Flow> {
   // Liquid is only said to flow through a section that isn't in a dead end, whichever way each

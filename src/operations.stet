@@ -5,7 +5,8 @@ import ./past
 import ./recipe { Recipe }
 import ./replay { Run }
 
-pub type Kind = transfer | cycle
+// Each fill of a checked tank is an operation by itself, which has no number.
+pub type Kind = transfer | cycle | fill
 
 // Transfers and cycles are each numbered from 1. `runs` has positions in the replay's list.
 pub data Operation { kind: Kind, number: Int, from: Moment, to: Moment, runs: List<Int> }
@@ -40,9 +41,11 @@ spec fn keeps_kinds(now: [Operation], before: [Operation]) -> Bool {
   before.size <= now.size and every id in 0..before.size { now[id].kind == before[id].kind }
 }
 
-// A run that may have beer in it belongs to a transfer, and any other with liquid to a cycle.
+// A pumped run that may have beer in it belongs to a transfer, and any other with liquid to a
+// cycle.
 pub spec fn is_right_operation(operations: [Operation], run: Run, operation: Int?) -> Bool {
   id = operation else return run.flow.liquids.size == 0
+  if run.flow.pumps.size == 0 { return has_kind(operations, id, :fill) }
   has_kind(operations, id, if past.has_beer(run.flow.liquids) { :transfer } else { :cycle })
 }
 
@@ -72,8 +75,14 @@ fn Grouper.add(edit self, index: Int, run: Run) -> Int {
   claim is_sorted_by_kind(self) and keeps_kinds(@operations, old @operations)
   claim is_right_operation(@operations, run, result)
 
-  has_beer = run.flow.liquids.any(liquid => liquid.kind is :beer)
-  id = if has_beer { @transfer_for(run) } else { @cycle_for(run) }
+  id = if run.flow.is_fill() {
+    @begin(:fill, 0, run)
+  } else if run.flow.has_beer() {
+    @transfer_for(run)
+  } else {
+    @cycle_for(run)
+  }
+
   @operations[id].runs.push(index)
   @operations[id].to = max(@operations[id].to, run.to)
   for section in used_by(run.flow) { @latest_through[section] = id }

@@ -10,6 +10,10 @@ pub spec fn liquids_in(runs: [Run], contact: Contact) -> [Liquid] {
   if 0 <= contact.run < runs.size { runs[contact.run].flow.liquids } else { [] }
 }
 
+pub spec fn is_fill(runs: [Run], contact: Contact) -> Bool {
+  0 <= contact.run < runs.size and runs[contact.run].flow.pumps.size == 0
+}
+
 pub spec fn has_beer(liquids: [Liquid]) -> Bool {
   any liquid in liquids { liquid.kind is :beer }
 }

@@ -1,4 +1,5 @@
 // Plays the log forward, and cuts it into runs: stretches of time in which a flow didn't change.
+import ./audit { Condition }
 import ./cellar { Cellar }
 import ./events { Event }
 import ./flows { Bypassed, Flow, Terminal, Trouble }
@@ -19,6 +20,7 @@ pub type Problem =
   | beer_in_doubt(unknown_valves: List<PartId>)
   | idle_reading(PartId)
   | never_stopped(PartId)
+  | unclean_fill(PartId, Condition)  // With beer. It takes the audit to find these.
 
 pub data Warning { line: Int, at: Moment, problem: Problem }
 
@@ -28,9 +30,14 @@ pub data Replay { runs: List<Run> = [], warnings: List<Warning> = [], end: Momen
 pub fn play(layout: Layout, log: [Event]) -> Replay {
   var replay = Replay {}
   var cellar = Cellar.new(layout)
+  replay.add_first_contents(layout)
   var current = List<Int>()  // The runs that were going when the event came.
   for index, event in log {
     cellar.apply(event)
+    if event.action is :fill(tank, liquids) and layout.is_checked(tank) and not liquids.is_empty() {
+      _ = replay.start(flows.of_fill(layout.section_of(tank), liquids), event)
+    }
+
     if event.action is :reading(pump, celsius) {
       replay.add_reading(cellar, current, event, pump, celsius)
     }
@@ -53,6 +60,16 @@ pub fn play(layout: Layout, log: [Event]) -> Replay {
 
   replay.warn_of_runs()
   replay
+}
+
+// A tank starts out unwashed anyway, so beer that the layout puts in it is left out.
+fn Replay.add_first_contents(edit self, layout: Layout) {
+  for place in layout.places {
+    if place.section is some(tank) and place.kind is :tank([liquid]) and liquid.kind is not :beer {
+      flow = flows.of_fill(tank, [liquid])
+      @runs.push(Run { flow, line: 0, from: Moment.epoch(), to: Moment.epoch(), readings: [] })
+    }
+  }
 }
 
 fn Replay.start(edit self, take flow: Flow, event: Event) -> Int {

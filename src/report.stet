@@ -1,5 +1,5 @@
 // Puts an audit into words. The flags come last, where they're left on the screen.
-import ./audit { Audit, Condition, Flag, History, Stall, Visit }
+import ./audit as audits { Audit, Condition, Flag, History, Stall, Visit }
 import ./flows { Reach, Terminal, Trouble }
 import ./hygiene { Fault }
 import ./layout { Layout, PartId }
@@ -28,9 +28,11 @@ fn add_heading(edit out: Text, heading: Str, is_empty: Bool) {
 }
 
 fn Report.add_operations(self, edit out: Text) {
-  add_heading(edit out, "Transfers and cleaning cycles", @audit.operations.is_empty())
+  is_empty = @audit.operations.all(operation => operation.kind is :fill)
+  add_heading(edit out, "Transfers and cleaning cycles", is_empty)
   outcomes = @outcomes()
   for id, operation in @audit.operations {
+    if operation.kind is :fill { continue }
     out.add("{@title(id)}\n")
     for index in @runs_to_show(operation) { out.add("  {@run_text(@audit.runs[index])}\n") }
     for outcome, sections in outcomes[id] { out.add("  {@names(sections)}: {outcome}\n") }
@@ -58,12 +60,45 @@ fn Report.runs_to_show(self, operation: Operation) -> List<Int> {
 fn Report.outcomes(self) -> List<Map<Text, List<PartId>>> {
   var outcomes = List.filled(@audit.operations.size, Map<Text, List<PartId>>())
   for history in @audit.histories {
-    for visit in history.visits {
+    @each_entry(history, visit => {
       outcomes[visit.operation].get_or_insert(@visit_text(visit), []).push(visit.section)
-    }
+    })
   }
 
   outcomes
+}
+
+// A fill with anything but beer has no entry, and doesn't split a cycle's.
+fn Report.each_entry(self, history: History, show: fn(Visit)) {
+  if not @layout.is_tank(history.section) {
+    for visit in history.visits { show(visit) }
+    return
+  }
+
+  var entries = List<Visit>()
+  for visit in history.visits {
+    operation = @audit.operations[visit.operation]
+    if operation.kind is :fill and audits.beer_fill(@audit.runs, operation) is none { continue }
+    if operation.kind is :cycle
+        and edit entries.last() is some(last)
+        and last.operation == visit.operation {
+      last = joined(last, visit)
+    } else {
+      entries.push(visit)
+    }
+  }
+
+  for entry in entries { show(entry) }
+}
+
+fn joined(earlier: Visit, later: Visit) -> Visit {
+  Visit {
+    ..later,
+    from: earlier.from,
+    reach: if Int(earlier.reach) > Int(later.reach) { earlier.reach } else { later.reach },
+    was_flushed: earlier.was_flushed or later.was_flushed,
+    took_time: earlier.took_time or later.took_time,
+  }
 }
 
 fn Report.run_text(self, run: Run) -> Text {
@@ -97,6 +132,7 @@ fn Report.visit_text(self, visit: Visit) -> Text {
       "{beer_text(visit.reach, @layout.is_tank(visit.section))} while it was {condition}"
     }
     :cycle => "{@credit_text(visit)}, now {condition}"
+    :fill => "filled with beer while it was {condition}"
   }
 }
 
@@ -129,9 +165,11 @@ fn Report.add_histories(self, edit out: Text) {
   for history in @audit.histories {
     part = @layout.parts[history.section]
     out.add("{part.kind.name} {part.name}\n")
-    for visit in history.visits {
-      out.add("  {moment_text(visit.from)} {@label(visit.operation)}: {@visit_text(visit)}\n")
-    }
+    @each_entry(history, visit => {
+      is_fill = @audit.operations[visit.operation].kind is :fill
+      label = if is_fill { "" } else { "{@label(visit.operation)}: " }
+      out.add("  {moment_text(visit.from)} {label}{@visit_text(visit)}\n")
+    })
 
     condition = history.condition
     out.add("  as the log ends: {@condition_text(condition)}")
@@ -154,9 +192,9 @@ fn Report.add_unreached(self, edit out: Text) {
 
 fn Report.near_misses(self, history: History) -> Text {
   var counts = Map<Text, Int>()
-  for visit in history.visits {
+  @each_entry(history, visit => {
     if @audit.operations[visit.operation].kind is :cycle { counts.increment(@credit_text(visit)) }
-  }
+  })
 
   if counts.is_empty() { return "no cycle was open to it" }
   counts.map((why, count) => "{why} ({count.with_noun("time", "times")})").join("; ")
@@ -182,6 +220,9 @@ fn Report.problem_text(self, problem: Problem) -> Text {
       "beer may have been pumped with no position known for {@names(valves)}"
     :idle_reading(pump) => "{@names([pump])} wasn't running, so this temperature counts for nothing"
     :never_stopped(pump) => "{@names([pump])} is still running as the log ends"
+    :unclean_fill(tank, condition) => {
+      "{@names([tank])} was filled with beer while it was {@condition_text(condition)}"
+    }
   }
 }
 

@@ -1,5 +1,5 @@
 // The rules for checked tanks, by example.
-import ./tank_cellar { history, report_of, under }
+import ./tank_cellar { history, outcome, report_of, under }
 
 fn of_tank(log: Str, more_layout: Str = "") -> List<Text> {
   history(report_of(log, more_layout), "tank BBT")
@@ -58,4 +58,39 @@ test "water that may go by the ball into beer gets one warning for each flow" {
     == ["water may have gone into BBT, which held beer"]
   expect warnings(beer_in + sprayed.replace("spray", "b-in")) == []
   expect warnings(beer_in + "09:50 empty BBT\n" + sprayed) == []
+}
+
+const unrinsed = "unwashed; unrinsed (caustic needs another 5m of rinsing)"
+
+test "what a fill or the layout puts in dirties a tank, with no entry, and no fill rinses it" {
+  ending: Text = "as the log ends: {unrinsed}"
+  log = "06:00 fill BBT caustic\n06:10 {each("empty BBT", "fill BBT water")}\n07:00 empty BBT"
+  expect of_tank(log) == [ending]
+  expect under(report_of(log), "Transfers and cleaning cycles") == []
+  expect history(outcome("tank lye caustic\nball top lye", "").report, "tank lye") == [ending]
+  expect outcome("tank FV beer\nball top FV", "").is_all_clear
+}
+
+test "a fill with beer is an entry and a warning, and leaves the tank plain unwashed" {
+  log = beer_in + "10:00 fill BBT beer"
+  expect of_tank(log)[1..] == [
+    "10:00 filled with beer while it was unwashed since transfer 1",
+    "as the log ends: unwashed",
+  ]
+  expect warnings(log) == ["BBT was filled with beer while it was unwashed since transfer 1"]
+}
+
+test "another fill doesn't split a cycle's entry, and doesn't count in one that's over" {
+  sprayed = "06:00 open w spray; start S\n06:05 stop S; fill BBT caustic\n"
+  entry = "06:00 cycle 1: no credit unless sprayed and drained, now"
+  expect of_tank(sprayed)[0] == "{entry} unwashed"
+  again = sprayed + "06:06 start S\n06:07 stop S"
+  expect of_tank(again) == ["{entry} {unrinsed}", "as the log ends: {unrinsed}"]
+  expect under(report_of(again), "Never reached by cleaning")[0]
+    == "BBT: no credit unless sprayed and drained (1 time)"
+}
+
+test "a fill during a transfer's pause is noticed" {
+  expect flags(beer_in + "09:50 fill BBT caustic; empty BBT; open f b-in; start S; stop S")[1]
+    == "went into BBT: {unrinsed.replace("unwashed", "unwashed since transfer 1")}"
 }

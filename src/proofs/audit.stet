@@ -16,9 +16,9 @@ proof fn risk_is_real(
 
   claim is_risky(grouping.operations, visit) == is_beer_at_risk(recipe, runs, stretches, at)
 
-  // A stretch is all of one operation, so it has beer throughout or not at all.
+  // A stretch is all of one operation, so it has pumped beer throughout or not at all.
   prove every contact in stretches[at] {
-    past.has_beer(past.liquids_in(runs, contact))
+    (past.has_beer(past.liquids_in(runs, contact)) and not past.is_fill(runs, contact))
       == (grouping.operations.get(visit.operation)?.kind == :transfer)
   }
 }
