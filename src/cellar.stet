@@ -108,6 +108,10 @@ pub fn Cellar.has_beer(self, tank: PlaceId) -> Bool {
   @contents[tank].any(liquid => liquid.kind is :beer)
 }
 
+pub fn Cellar.was_filled_with_cleaner(self, tank: PlaceId) -> Bool {
+  not @was_empty[tank] and not @has_beer(tank)
+}
+
 // Whether all that a tank holds is chemicals that were pumped in. Nobody knows how much is there.
 pub fn Cellar.is_source_in_doubt(self, tank: PlaceId) -> Bool {
   liquids = @contents[tank]

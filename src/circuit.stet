@@ -185,6 +185,8 @@ pub data Motion {
   is_complete: Bool,       // They are, and each has something to draw and somewhere to send it.
 }
 
+pub fn Motion.draws_on(self, tank: PlaceId) -> Bool { @sources.any(mouth => mouth.vessel == tank) }
+
 pub fn Motion.sends_to(self, vessel: PlaceId) -> Bool {
   @destinations.any(mouth => mouth.vessel == vessel)
 }

@@ -67,7 +67,8 @@ pub fn Flow.is_fill(self) -> Bool { @pumps.is_empty() }
 
 pub fn Flow.has_beer(self) -> Bool { @liquids.any(liquid => liquid.kind is :beer) }
 
-// Returns a flow for each set of running pumps that may be joined. No section is in two of them.
+// Returns a flow for each set of running pumps that may be joined. No section but a checked tank
+// is in two of them.
 pub fn trace(cellar: Cellar) -> List<Flow> {
   // Liquid is only said to flow through a section that isn't in a dead end, whichever way each
   // unknown valve really stands.
@@ -80,6 +81,7 @@ pub fn trace(cellar: Cellar) -> List<Flow> {
     }
   }
 
+  if cellar.layout.has_balls { tanks.share(cellar, edit flows) }
   flows
 }
 

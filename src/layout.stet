@@ -33,6 +33,7 @@ pub fn Part.is_section(self) -> Bool { @kind is not :valve }
 pub type Layout {
   pub readonly places: List<Place> = [],
   pub readonly parts: List<Part> = [],
+  pub readonly has_balls: Bool = false,
   place_ids: Map<Text, PlaceId> = Map(),
   part_ids: Map<Text, PartId> = Map(),
 }
@@ -129,6 +130,7 @@ fn Layout.add_ball(edit self, line: Line, name: Str, tank: Str) {
   @parts.push(Part { name: tank, kind: :tank, ends })
   id = PartId.at(@parts, @parts.size - 1)
   @places[ends.to].section = id
+  @has_balls = true
   for end in [ends.from, ends.to] { @places[end].fixed_parts.push(id) }
 }
 

@@ -160,3 +160,49 @@ test "water that's sprayed into beer gets a warning" {
   expect outcome(tank_cellar.layout_text.replace("BBT empty", "BBT beer"), dated(log))
     == Outcome { is_all_clear: false, report: expected }
 }
+
+test "a tank is washed by recirculating, and a late fill with beer gets a warning" {
+  layout = "tank FV empty\nball top FV\nvalve bottom FV in\npump P in out\nport out\nhose red"
+  log = """
+    05:50 open bottom; connect red out top
+    06:00 fill FV water; start P
+    06:05 stop P
+    06:06 fill FV caustic; start P; temp P 75C
+    06:26 temp P 72C; stop P
+    06:27 fill FV water; start P
+    06:32 stop P
+    06:33 empty FV; close bottom; disconnect red
+    """
+  expected = """
+    == Transfers and cleaning cycles ==
+    cycle 1, 2027-01-04 06:00, for 32m
+      2027-01-04 06:00 water for 5m: FV -> P, red -> FV
+      2027-01-04 06:06 caustic for 20m, lowest return 72C: FV -> P, red -> FV
+      2027-01-04 06:27 water for 5m: FV -> P, red -> FV
+      FV, P, red: flushed, now clean
+
+    == History of each section ==
+    tank FV
+      2027-01-04 06:00 cycle 1: flushed, now clean
+      2027-01-07 09:00 filled with beer while it was left standing too long (74h28m, limit 48h)
+      as the log ends: unwashed
+    pump P
+      2027-01-04 06:00 cycle 1: flushed, now clean
+      as the log ends: left standing too long (74h28m, limit 48h)
+    hose red
+      2027-01-04 06:00 cycle 1: flushed, now clean
+      as the log ends: left standing too long (74h28m, limit 48h)
+
+    == Never reached by cleaning ==
+    None.
+
+    == Warnings ==
+    2027-01-07 09:00 (line 17): FV was filled with beer while it was left standing too long (74h28m, limit 48h)
+
+    == Flagged beer ==
+    None.
+
+    """
+  expect outcome(layout, dated(log) + "2027-01-07 09:00 fill FV beer")
+    == Outcome { is_all_clear: false, report: expected }
+}

@@ -1,8 +1,8 @@
 // How a flow meets the checked tanks at its ends.
 import ./cellar { Cellar }
 import ./circuit { Motion }
-import ./flows { Motions, Reach, Reached, Terminal }
-import ./layout { PlaceId }
+import ./flows { Flow, Motions, Reach, Reached, Terminal }
+import ./layout { PartId, PlaceId }
 import ./recipe { Liquid }
 
 // Returns none if the flow changes nothing in the tank.
@@ -22,13 +22,49 @@ fn reach_of(cellar: Cellar, tank: PlaceId, motions: Motions) -> Reach? {
     return if is_sure { :through } else { :maybe }
   }
 
+  if cellar.was_filled_with_cleaner(tank) and recirculates(possible, tank) {
+    return if motions.surely(motion => recirculates(motion, tank)) { :through } else { :maybe }
+  }
+
   // A transfer of the tank's own beer is no part of its history, even if water pushes it out.
-  is_own_transfer = cellar.has_beer(tank) and possible.sources.any(mouth => mouth.vessel == tank)
+  is_own_transfer = cellar.has_beer(tank) and possible.draws_on(tank)
   is_met = others.any(source => {
     cellar.contents[source].any(liquid => not is_own_transfer or liquid.rinse_time() > 0s)
   })
 
   if is_met { :dead_end } else { none }
+}
+
+fn recirculates(motion: Motion, tank: PlaceId) -> Bool {
+  motion.draws_on(tank) and motion.sprays(tank)
+}
+
+// Several flows can meet in a tank. Only the first that may recirculate it can flush it, and none
+// can while another is open to it with beer or a different chemical.
+pub fn share(cellar: Cellar, edit traced: List<Flow>) {
+  for at in 0..traced.size {
+    if traced[at].has_beer() { continue }
+    for n in 0..traced[at].sections.size {
+      tank = traced[at].sections[n].section
+      if cellar.layout.is_tank(tank) and is_contested(traced, at, tank) {
+        traced[at].sections[n].reach = :dead_end
+      }
+    }
+  }
+}
+
+fn is_contested(traced: [Flow], at: Int, tank: PartId) -> Bool {
+  for other, flow in traced {
+    if other == at { continue }
+    reached = flow.sections.first_where(reached => reached.section == tank) else continue
+    brings_dirt = flow.liquids.any(liquid => {
+      liquid.kind is not :rinse and not traced[at].liquids.has(liquid)
+    })
+
+    if brings_dirt or (other < at and reached.reach is not :dead_end) { return true }
+  }
+
+  false
 }
 
 fn other_sources(motion: Motion, tank: PlaceId) -> List<PlaceId> {

@@ -94,3 +94,49 @@ test "a fill during a transfer's pause is noticed" {
   expect flags(beer_in + "09:50 fill BBT caustic; empty BBT; open f b-in; start S; stop S")[1]
     == "went into BBT: {unrinsed.replace("unwashed", "unwashed since transfer 1")}"
 }
+
+// With this, R can return to the ball.
+const ring = "valve up r2 top"
+const recirculated = """
+  06:00 open up bottom; fill BBT water; start R
+  06:05 fill BBT caustic; temp R 75C
+  06:25 temp R 75C; fill BBT water
+  06:30 stop R; close up bottom; empty BBT
+
+  """
+
+test "recirculating washes a tank only if it's known to return by the ball" {
+  expect of_tank(recirculated, ring)[0] == "06:00 cycle 1: flushed, now clean"
+  expect of_tank(recirculated.replace("open up", "close up; open rouse"), ring)
+    == ["as the log ends: {unrinsed}"]
+  expect of_tank(recirculated.replace("open up", "unknown up; open rouse"), ring)[0]
+    == "06:00 cycle 1: no credit for a route in doubt, now {unrinsed}"
+}
+
+test "a chemical that was pumped into an empty tank doesn't wash it by recirculating" {
+  pumped_in = "05:30 open c b-in; start S; stop S\n"
+  expect of_tank(pumped_in + "06:00 open up bottom; start R\n06:20 stop R", ring)
+    == of_tank(pumped_in)
+}
+
+test "a fill with beer is no warning if the tank is clean, and beer that follows it is flagged" {
+  log = recirculated + "07:00 fill BBT beer\n"
+  expect of_tank(log, ring)[1] == "07:00 filled with beer while it was clean"
+  expect warnings(log, ring) == []
+  expect flags(recirculated + beer_in, ring) == []
+  expect flags(log + beer_in, ring) == ["went into BBT: unwashed"]
+}
+
+test "two pumps that recirculate a tank at once don't count its time twice" {
+  log = "06:00 open up bottom; fill BBT water; start R Q\n06:02 stop R\n06:03 stop Q"
+  expect of_tank(log, "{ring}\npump Q BBT top").last()
+    == "as the log ends: unwashed (pre-rinse had 3m of its 5m)"
+}
+
+test "a tank isn't flushed while another flow is open to it with beer or a chemical" {
+  other = "{ring}\npump Q q floor\npipe side BBT q\npipe feed {each("FV", "lye")} q"
+  log = "05:30 start Q\n{recirculated}06:30 stop Q"
+  expect of_tank(log, other).all(line => not line.contains("clean"))
+  expect of_tank(log, other.replace("FV", "mains").replace("lye", "mains")).last()
+    == "as the log ends: clean until 2027-01-06 06:30"
+}
