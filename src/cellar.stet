@@ -108,6 +108,9 @@ pub fn Cellar.has_beer(self, tank: PlaceId) -> Bool {
   @contents[tank].any(liquid => liquid.kind is :beer)
 }
 
+// Whether a tank is empty, or holds only chemicals that were pumped in.
+pub fn Cellar.is_hollow(self, tank: PlaceId) -> Bool { @was_empty[tank] and not @has_beer(tank) }
+
 pub fn Cellar.was_filled_with_cleaner(self, tank: PlaceId) -> Bool {
   not @was_empty[tank] and not @has_beer(tank)
 }

@@ -1,7 +1,9 @@
 // The parts that are joined to a running pump, as a network of numbered points.
 import graph { Graph }
 import ./cellar { Cellar }
+import ./flows { Terminal }
 import ./layout { Ends, PartId, PlaceId }
+import ./passages { Passage }
 import ./routes { Branch }
 
 part proofs/circuit
@@ -15,6 +17,7 @@ pub data Mouth { point: Size, vessel: PlaceId, is_ball: Bool, has_liquid: Bool, 
 
 pub type Circuit {
   pub readonly links: List<Link> = [],
+  pub readonly passages: List<Passage> = [],
   mouths: List<Mouth> = [],
   point_count: Size = 0,
   places: ProofOnly<List<PlaceId>> = proof_only([]),  // Where each point is.
@@ -73,15 +76,16 @@ pub spec fn is_surely_on_route(cellar: Cellar, part: PartId) -> Bool {
   }
 }
 
-// Gathers all that's joined to a running pump if every unknown valve is open.
-pub fn around(cellar: Cellar, pump: PartId) -> Circuit {
-  require cellar.position(pump) is not :closed
+// Gathers all that's joined to these running pumps if every unknown valve is open. A tank with a
+// passage is like a pipe, between a junction at its ball and one at its own place.
+pub fn around(cellar: Cellar, pumps: [PartId], passages: [Passage]) -> Circuit {
+  require pumps.all(pump => cellar.position(pump) is not :closed)
   claim result.is_in(cellar)
 
   var circuit = Circuit {}
   var junctions = Map<PlaceId, Size>()
-  var seen = Set.of([pump])
-  var pending: List<PartId> = [pump]
+  var seen = Set.of(pumps)
+  var pending = copy pumps
   while pending.pop() is some(part) {
     invariant circuit.is_in(cellar) and are_junctions(junctions, circuit, cellar)
     invariant every next in pending { may_be_open(cellar, next) }
@@ -94,8 +98,14 @@ pub fn around(cellar: Cellar, pump: PartId) -> Circuit {
         cellar.is_vessel(done) or junctions.has(done)
       }
 
-      if cellar.layout.places[place].is_vessel() or junctions.has(place) { continue }
-      junctions[place] = circuit.add_point(proof_only(place))
+      passage = passages.first_where(passage => passage.tank == cellar.layout.vessel_at(place))
+      is_end = cellar.layout.places[place].is_vessel() and passage is none
+      if is_end or junctions.has(place) { continue }
+      junctions[place] = match passage {
+        some(found) => circuit.add_passage(cellar, place, found)
+        none => circuit.add_point(proof_only(place))
+      }
+
       for next in cellar.parts_joining(place) {
         invariant every other in pending { may_be_open(cellar, other) }
 
@@ -134,6 +144,16 @@ fn Circuit.add_mouth(edit self, cellar: Cellar, place: PlaceId) -> Size {
   point
 }
 
+fn Circuit.add_passage(edit self, cellar: Cellar, place: PlaceId, passage: Passage) -> Size {
+  @passages.push_unique(passage)
+  if not passage.is_in_doubt { return @add_point(proof_only(place)) }
+  point = @add_mouth(cellar, place)
+  edit mouth = @mouths[@mouths.size - 1]
+  mouth.has_liquid = mouth.has_liquid and passage.may_be_source
+  mouth.is_in_doubt = true
+  point
+}
+
 // The checked tanks that it has a mouth at.
 pub fn Circuit.checked_tanks(self, cellar: Cellar) -> List<PlaceId> {
   var tanks = List<PlaceId>()
@@ -142,6 +162,10 @@ pub fn Circuit.checked_tanks(self, cellar: Cellar) -> List<PlaceId> {
   }
 
   tanks
+}
+
+pub fn Circuit.passes(self, tank: PlaceId) -> Bool {
+  @passages.any(passage => passage.tank == tank)
 }
 
 pub fn Circuit.has_doubt(self) -> Bool {
@@ -175,6 +199,35 @@ pub fn Circuit.with_dry(self, tanks: [PlaceId]) -> Circuit {
   }
 }
 
+// Leaves every other tank with nothing to draw. A pump can't suck on a tank that's only joined to
+// it by way of a passage.
+pub fn Circuit.draw_only(edit self, sources: [Terminal]) {
+  for edit mouth in @mouths {
+    own = sources.filter(source => source.vessel == mouth.vessel)
+    if own.is_empty() { mouth.has_liquid = false }
+    if mouth.has_liquid and own.all(source => source.is_in_doubt) { mouth.is_in_doubt = true }
+  }
+}
+
+// Whether some pump's intake is open to a tank, other than by its ball.
+pub fn Circuit.drains(self, tank: PlaceId) -> Bool {
+  zones = @zones()
+  intakes = intakes_of(@links.filter(link => link.is_pump))
+  @mouths.any(mouth => {
+    mouth.vessel == tank and not mouth.is_ball and shares_zone(zones, mouth.point, intakes)
+  })
+}
+
+// The mouths that the pumps would send liquid to from these others.
+pub fn Circuit.fed_by(self, is_supply: fn(Mouth) -> Bool) -> List<Mouth> {
+  zones = @zones()
+  pumps = @links.filter(link => link.is_pump)
+  supplies = @mouths.filter(mouth => not mouth.is_ball and is_supply(mouth))
+  is_wet = @between(zones, pumps).reached(supplies.map(mouth => Int(zones[mouth.point])))
+  outlets = outlets_of(pumps.filter(pump => is_wet[zones[pump.from]]))
+  @mouths.filter(mouth => shares_zone(zones, mouth.point, outlets))
+}
+
 // What the pumps do to a circuit whose links are all open.
 pub data Motion {
   sources: List<Mouth>,
@@ -195,8 +248,8 @@ pub fn Motion.sprays(self, tank: PlaceId) -> Bool {
   @destinations.any(mouth => mouth.vessel == tank and mouth.is_ball)
 }
 
-// A zone is a set of points that are joined without a pump between them. A pump draws from the
-// tanks in the zone of its intake, and sends to the vessels in the zone of its outlet.
+// A pump draws from the tanks in the zone of its intake, and sends to the vessels in the zone of
+// its outlet.
 pub fn Circuit.motion(self) -> Motion {
   // No part of a side branch carries flow.
   claim every part in result.carrying {
@@ -205,7 +258,7 @@ pub fn Circuit.motion(self) -> Motion {
 
   pumps = @links.filter(link => link.is_pump)
   pipework = @links.filter(link => not link.is_pump)
-  zones = @graph_of(ends_of(pipework)).connected_components().labels
+  zones = @zones()
   intakes = intakes_of(pumps)
   outlets = outlets_of(pumps)
   sources = @mouths.filter(mouth => mouth.has_liquid and shares_zone(zones, mouth.point, intakes))
@@ -241,7 +294,7 @@ pub fn Circuit.motion(self) -> Motion {
     shares_zone(zones, pump.from, feeds) and shares_zone(zones, pump.to, exits)
   })
 
-  between_zones = @graph_of(pumps.map(pump => (Int(zones[pump.from]), Int(zones[pump.to]))))
+  between_zones = @between(zones, pumps)
   is_short_circuit = between_zones.cycles().any(cycle => cycle is not none)
   Motion { sources, destinations, carrying, is_short_circuit, is_joined, is_complete }
 }
@@ -251,8 +304,8 @@ pub fn Circuit.motion(self) -> Motion {
 pub fn Circuit.line_of(self, part: PartId) -> Set<PartId> {
   pumps = @links.filter(link => link.is_pump)
   pipework = @links.filter(link => not link.is_pump)
-  zones = @graph_of(ends_of(pipework)).connected_components().labels
-  between_zones = @graph_of(pumps.map(pump => (Int(zones[pump.from]), Int(zones[pump.to]))))
+  zones = @zones()
+  between_zones = @between(zones, pumps)
   own = pumps.first_where(pump => pump.part == part) else panic("the pump is in the circuit")
   is_upstream = between_zones.reversed().reached([Int(zones[own.from])])
   is_downstream = between_zones.reached([Int(zones[own.to])])
@@ -282,6 +335,15 @@ pub fn Circuit.links_from(self, sources: [Mouth]) -> List<Link> {
   }
 
   @links.sorted_by(link => max(arrival[link.from], arrival[link.to]))
+}
+
+// Each point's zone, which is all the points that are joined to it without a pump between them.
+fn Circuit.zones(self) -> List<u32> {
+  @graph_of(ends_of(@links.filter(link => not link.is_pump))).connected_components().labels
+}
+
+fn Circuit.between(self, zones: [u32], pumps: [Link]) -> Graph {
+  @graph_of(pumps.map(pump => (Int(zones[pump.from]), Int(zones[pump.to]))))
 }
 
 fn Circuit.graph_of(self, edges: [(Int, Int)]) -> Graph {

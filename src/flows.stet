@@ -6,6 +6,7 @@
 import ./cellar { Cellar }
 import ./circuit as circuits { Circuit, Motion, Mouth }
 import ./layout { PartId, PlaceId }
+import ./passages { Passage }
 import ./recipe { Liquid }
 import ./tanks { Dilution }
 
@@ -37,6 +38,7 @@ pub data Flow {
   // The route in order from the sources, and then the checked tanks at its ends. It's empty if
   // there's no liquid.
   sections: List<Reached>,
+  passages: List<Passage> = [],
   unknown_valves: List<PartId>,
   may_be_split: Bool,  // Only unknown valves join its pumps, so it may really be several flows.
 
@@ -74,14 +76,30 @@ pub fn trace(cellar: Cellar) -> List<Flow> {
   // unknown valve really stands.
   claim every flow in result { has_sure_route(cellar, flow) }
 
+  apart = trace_with(cellar, [], [])
+  if not cellar.layout.has_balls { return apart }
+  found = passages.find(cellar)
+  var flows = if found.is_empty() { apart } else { trace_with(cellar, found, apart) }
+  tanks.share(cellar, edit flows)
+  flows
+}
+
+// `apart` is what the flows would be with no passages, if there are any.
+fn trace_with(cellar: Cellar, found: [Passage], apart: [Flow]) -> List<Flow> {
+  claim every flow in result { has_sure_route(cellar, flow) }
+
   var flows = List<Flow>()
   for pump in cellar.running {
-    if not flows.any(flow => flow.pumps.has(pump)) {
-      flows.push(solve(cellar, circuits.around(cellar, pump)))
+    if flows.any(flow => flow.pumps.has(pump)) { continue }
+    var circuit = circuits.around(cellar, [pump], found)
+    if not circuit.passages.is_empty() {
+      joined = apart.filter(flow => circuit.links.any(link => link.part == flow.pumps[0]))
+      circuit.draw_only(joined.flat_map(flow => flow.sources))
     }
+
+    flows.push(solve(cellar, circuit))
   }
 
-  if cellar.layout.has_balls { tanks.share(cellar, edit flows) }
   flows
 }
 
@@ -134,15 +152,23 @@ fn solve(cellar: Cellar, circuit: Circuit) -> Flow {
     none
   }
 
-  motions = Motions { possible, certain, lacking }
-  links = circuit.links_from(possible.sources)
-  wetted = links.filter(link => cellar.layout.parts[link.part].is_section() and liquids.size > 0)
-  route = wetted.map(link => {
-    Reached { section: link.part, reach: reach_of(link.part, motions) }
+  may_not_pass = circuit.passages.any(passage => passage.is_in_doubt)
+  motions = Motions { possible, certain, lacking, may_not_pass }
+  links = circuit.links_from(possible.sources.filter(mouth => not circuit.passes(mouth.vessel)))
+
+  // Beer never passes through a tank, so a flow with beer meets each one as it would at an end.
+  has_beer = not batches.is_empty()
+  wetted = links.filter(link => {
+    part = cellar.layout.parts[link.part]
+    part.is_section() and liquids.size > 0 and not (has_beer and part.kind is :tank)
   })
 
-  ends = circuit.checked_tanks(cellar).filter_map(tank => tanks.reached(cellar, tank, motions))
-  destinations = terminals(possible.destinations, certain.destinations)
+  route = wetted.map(link => Reached { section: link.part, reach: reach_of(link.part, motions) })
+  at_ends = circuit.checked_tanks(cellar).filter(tank => not circuit.passes(tank))
+    + circuit.passages.filter(_ => has_beer).map(passage => passage.tank)
+  ends = at_ends.filter_map(tank => tanks.reached(cellar, tank, motions))
+  surely_sent = certain.destinations.filter(mouth => not circuit.passes(mouth.vessel))
+  destinations = terminals(possible.destinations, surely_sent)
   dilutions = destinations.flat_map(tank => tanks.dilutions(cellar, tank, possible))
   Flow {
     pumps: links.filter(link => link.is_pump).map(link => link.part),
@@ -151,8 +177,9 @@ fn solve(cellar: Cellar, circuit: Circuit) -> Flow {
     liquids,
     batches,
     sections: route + ends,
+    passages: circuit.passages,
     unknown_valves: links.filter(link => link.is_in_doubt).map(link => link.part),
-    may_be_split: not certain.is_joined,
+    may_be_split: may_not_pass or not certain.is_joined,
     may_lack_a_source,
     trouble: trouble_of(possible),
     dilutions,
@@ -161,13 +188,21 @@ fn solve(cellar: Cellar, circuit: Circuit) -> Flow {
 
 // What the pumps do with all the unknown valves open, with them all closed, and also without the
 // tanks that an earlier one may have left dry.
-pub data Motions { possible: read Motion, certain: read Motion, lacking: read Motion? }
+pub data Motions {
+  possible: read Motion,
+  certain: read Motion,
+  lacking: read Motion?,
+  may_not_pass: Bool,  // A passage is in doubt, and then nothing is certain.
+}
 
 // Whether liquid certainly flows, and does this. Opening a valve never takes anything off a route,
 // but it can let a pump churn its own liquid.
 pub fn Motions.surely(self, happens: fn(Motion) -> Bool) -> Bool {
   if @lacking is some(motion) and not (motion.is_complete and happens(motion)) { return false }
-  @certain.is_complete and happens(@certain) and not @possible.is_short_circuit
+  @certain.is_complete
+    and happens(@certain)
+    and not @possible.is_short_circuit
+    and not @may_not_pass
 }
 
 fn reach_of(part: PartId, motions: Motions) -> Reach {
@@ -188,7 +223,8 @@ pub data Bypassed {
 
 pub fn bypassed(cellar: Cellar, flow: Flow, pump: PartId) -> Bypassed {
   if flow.pumps.size == 1 { return Bypassed {} }
-  circuit = circuits.around(cellar, pump)
+  var circuit = circuits.around(cellar, [pump], flow.passages)
+  if not flow.passages.is_empty() { circuit.draw_only(flow.sources) }
   possible = circuit.line_of(pump)
   certain = circuit.without_doubt().line_of(pump)
   sections = Set.of(flow.sections.map(reached => reached.section))

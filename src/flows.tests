@@ -111,3 +111,59 @@ test "liquid enters a tank by its ball, and is never drawn out that way" {
   expect flows_after(sprayer, ["connect H top in", "connect I out floor", "start P"])
     == ["floor !no_source"]
 }
+
+const sprayed = """
+  tank T empty
+  ball top T
+  valve W mains a
+  pump S a b
+  valve V b top
+  valve X T c
+  pump R c d
+  valve D d floor
+  """
+
+test "liquid passes through a tank that's sprayed while it's drained" {
+  all_open = "open W V X D"
+  expect flows_after(sprayed, [all_open, "start R S"]) == ["mains S T R floor"]
+  expect flows_after(sprayed, [all_open, "start S"]) == ["mains S [T] T"]
+  expect flows_after(sprayed, [all_open, "close D", "start S R"]) == ["mains S? T? R? !no_way_out"]
+  expect flows_after(sprayed.replace("b top", "b T"), [all_open, "start S R"])
+    == ["mains S [T] T", "floor !no_source"]
+  expect flows_after(sprayed, [all_open, "fill T water", "start S R"])
+    == ["mains S [T] T", "T R floor"]
+  expect flows_after(sprayed, [all_open, "fill mains beer", "start S R"])
+    == ["mains S T T", "floor !no_source"]
+}
+
+test "if an unknown valve decides that, nothing is certain" {
+  doubt = each("V", "X")
+  expect flows_after(sprayed, ["open W V X D", "unknown {doubt}", "start S R"])
+    == ["mains S? T? R? floor T?"]
+  expect flows_after("{sprayed}\nvalve Y b floor", ["open W V X D", "start S R"])
+    == ["mains S T R floor"]
+}
+
+test "a tank that's passed through is like a pipe" {
+  washing = ["open W V X D", "start S R"]
+  expect flows_after("{sprayed}\nport cap\npipe leg T cap", washing) == ["mains S T [leg] R floor"]
+  expect flows_after("{sprayed}\npipe side b T", washing) == ["mains S side T R floor"]
+  expect flows_after("{sprayed}\npipe back d T", washing)
+    == ["mains S? T? back? R? floor !short_circuit"]
+}
+
+test "the return pump draws nothing from a tank that's only open to the supply's outlet" {
+  expect flows_after("{sprayed}\npipe side b FV", ["open W V X D", "start S R"])
+    == ["mains S side T R FV floor"]
+}
+
+test "beer that joins the return line doesn't go through the tank" {
+  expect flows_after("{sprayed}\npipe side FV c", ["open W V X D", "start S R"])
+    == ["mains FV side R S [T] FV floor"]
+}
+
+test "liquid can pass through one tank after another" {
+  second = "tank U empty\nball crown U\npipe link d crown\npump Q U floor"
+  expect flows_after("{sprayed}\n{second}", ["open W V X", "close D", "start Q R S"])
+    == ["mains S T R link U Q floor"]
+}

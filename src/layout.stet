@@ -15,7 +15,7 @@ pub type PlaceKind =
 // A tank with a ball is checked, and has a section.
 pub data Place { name: Text, kind: PlaceKind, fixed_parts: List<PartId>, section: PartId? = none }
 
-// A route starts or ends at a vessel.
+// A route starts or ends at a vessel, unless that's a checked tank which liquid passes through.
 pub fn Place.is_vessel(self) -> Bool { @kind is :tank(_) | :drain | :ball(_) }
 
 // The part that's a tank is the inside of a checked one, which leads from its ball to its place.

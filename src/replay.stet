@@ -126,9 +126,7 @@ fn Replay.settle(edit self, edit cellar: Cellar, current: [Int], event: Event) -
           if not cellar.would_keep(destination.vessel, liquid) { continue }
           held = cellar.contents[destination.vessel]
           if not held.is_empty() { @warn(event, :spill(liquid, destination, held)) }
-          is_presumed = not flow.unknown_valves.is_empty()
-            or flow.sources.any(source => cellar.has_presumed_liquid(source.vessel))
-          cellar.receive(destination.vessel, liquid, is_presumed)
+          cellar.receive(destination.vessel, liquid, is_presumed(cellar, flow))
           is_settled = false
         }
 
@@ -139,10 +137,25 @@ fn Replay.settle(edit self, edit cellar: Cellar, current: [Int], event: Event) -
           }
         }
       }
+
+      for passage in flow.passages {
+        for liquid in flow.liquids {
+          if liquid.rinse_time() > 0s and cellar.would_keep(passage.tank, liquid) {
+            cellar.receive(passage.tank, liquid, is_presumed(cellar, flow))
+            is_settled = false
+          }
+        }
+      }
     }
 
     if is_settled { return traced }
   }
+}
+
+// Whether an unknown valve, now or earlier, may decide what the flow brings a tank.
+fn is_presumed(cellar: Cellar, flow: Flow) -> Bool {
+  not flow.unknown_valves.is_empty()
+    or flow.sources.any(source => cellar.has_presumed_liquid(source.vessel))
 }
 
 fn Replay.warn_of_runs(edit self) {

@@ -103,8 +103,10 @@ fn joined(earlier: Visit, later: Visit) -> Visit {
 
 fn Report.run_text(self, run: Run) -> Text {
   flow = run.flow
+  passed = flow.passages.map(passage => @layout.section_of(passage.tank))
   route = flow.sections
-    .filter(reached => reached.reach is not :dead_end and not @layout.is_tank(reached.section))
+    .filter(reached => reached.reach is not :dead_end)
+    .filter(reached => not @layout.is_tank(reached.section) or passed.has(reached.section))
     .map(reached => doubted(@layout.parts[reached.section].name, reached.reach is :maybe))
 
   destinations = if flow.destinations.is_empty() { "nowhere" } else { @vessels(flow.destinations) }

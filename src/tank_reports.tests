@@ -206,3 +206,62 @@ test "a tank is washed by recirculating, and a late fill with beer gets a warnin
   expect outcome(layout, dated(log) + "2027-01-07 09:00 fill FV beer")
     == Outcome { is_all_clear: false, report: expected }
 }
+
+test "a cool, short wash leaves the tank unwashed and holding caustic" {
+  log = """
+    05:50 close w c f waste b-in spray bottom dump back rouse
+    06:00 open w spray bottom dump; start S R
+    06:05 stop S R; close w dump; open c back; start S R; temp R 75C
+    06:25 temp R 65C; stop S R; close c back; open w dump; start S R
+    06:28 stop S R; close w spray bottom dump
+    09:00 open f b-in; start S
+    09:45 stop S
+    """
+  expected = """
+    == Transfers and cleaning cycles ==
+    cycle 1, 2027-01-04 06:00, for 28m
+      2027-01-04 06:00 water for 5m: mains -> S, supply, BBT, R, return -> floor
+      2027-01-04 06:05 caustic for 20m, lowest return 65C: lye -> S, supply, BBT, R, return -> lye
+      2027-01-04 06:25 water for 3m: mains -> S, supply, BBT, R, return -> floor
+      S, supply, BBT, R, return: flushed, now unwashed (hot-caustic had 0s of its 20m at 70C); unrinsed (caustic needs another 2m of rinsing)
+    transfer 1, 2027-01-04 09:00, for 45m
+      2027-01-04 09:00 beer for 45m: FV -> S, supply -> BBT
+      S, supply: beer went through while it was unwashed (hot-caustic had 0s of its 20m at 70C); unrinsed (caustic needs another 2m of rinsing)
+      BBT: beer went in while it was unwashed (hot-caustic had 0s of its 20m at 70C); unrinsed (caustic needs another 2m of rinsing)
+
+    == History of each section ==
+    pump S
+      2027-01-04 06:00 cycle 1: flushed, now unwashed (hot-caustic had 0s of its 20m at 70C); unrinsed (caustic needs another 2m of rinsing)
+      2027-01-04 09:00 transfer 1: beer went through while it was unwashed (hot-caustic had 0s of its 20m at 70C); unrinsed (caustic needs another 2m of rinsing)
+      as the log ends: unwashed since transfer 1; unrinsed (caustic needs another 2m of rinsing)
+    pipe supply
+      2027-01-04 06:00 cycle 1: flushed, now unwashed (hot-caustic had 0s of its 20m at 70C); unrinsed (caustic needs another 2m of rinsing)
+      2027-01-04 09:00 transfer 1: beer went through while it was unwashed (hot-caustic had 0s of its 20m at 70C); unrinsed (caustic needs another 2m of rinsing)
+      as the log ends: unwashed since transfer 1; unrinsed (caustic needs another 2m of rinsing)
+    tank BBT
+      2027-01-04 06:00 cycle 1: flushed, now unwashed (hot-caustic had 0s of its 20m at 70C); unrinsed (caustic needs another 2m of rinsing)
+      2027-01-04 09:00 transfer 1: beer went in while it was unwashed (hot-caustic had 0s of its 20m at 70C); unrinsed (caustic needs another 2m of rinsing)
+      as the log ends: unwashed since transfer 1; unrinsed (caustic needs another 2m of rinsing)
+    pump R
+      2027-01-04 06:00 cycle 1: flushed, now unwashed (hot-caustic had 0s of its 20m at 70C); unrinsed (caustic needs another 2m of rinsing)
+      as the log ends: unwashed (hot-caustic had 0s of its 20m at 70C); unrinsed (caustic needs another 2m of rinsing)
+    pipe return
+      2027-01-04 06:00 cycle 1: flushed, now unwashed (hot-caustic had 0s of its 20m at 70C); unrinsed (caustic needs another 2m of rinsing)
+      as the log ends: unwashed (hot-caustic had 0s of its 20m at 70C); unrinsed (caustic needs another 2m of rinsing)
+
+    == Never reached by cleaning ==
+    None.
+
+    == Warnings ==
+    2027-01-04 09:00 (line 17): beer went into BBT, which held caustic
+
+    == Flagged beer ==
+    transfer 1, 2027-01-04 09:00, for 45m
+      went through S: unwashed (hot-caustic had 0s of its 20m at 70C); unrinsed (caustic needs another 2m of rinsing)
+      went through supply: unwashed (hot-caustic had 0s of its 20m at 70C); unrinsed (caustic needs another 2m of rinsing)
+      went into BBT: unwashed (hot-caustic had 0s of its 20m at 70C); unrinsed (caustic needs another 2m of rinsing)
+
+    """
+  expect outcome(tank_cellar.layout_text, dated(log))
+    == Outcome { is_all_clear: false, report: expected }
+}

@@ -140,3 +140,41 @@ test "a tank isn't flushed while another flow is open to it with beer or a chemi
   expect of_tank(log, other.replace("FV", "mains").replace("lye", "mains")).last()
     == "as the log ends: clean until 2027-01-06 06:30"
 }
+
+// Washes BBT and both lines by the book, until 06:30.
+const washed = """
+  06:00 open w spray bottom dump; start S R
+  06:05 open c; close w; temp R 75C
+  06:25 temp R 75C; open w; close c
+  06:30 stop S R; close w spray bottom dump
+
+  """
+
+test "either pump's readings count for the whole line" {
+  log = washed.replace("temp R", each("temp R", "temp S"))
+  expect under(report_of(log), "Transfers and cleaning cycles").last()
+    == "S, supply, BBT, R, return: flushed, now clean"
+  expect of_tank(log.replace("\n06:25", "\n06:15 temp R 60C\n06:25"))[0].contains("now unwashed")
+}
+
+test "one chemical that passes through after another is no warning, and both stay" {
+  log = washed.replace("temp R 75C; open w; close c", "fill lye acid") + "07:00 open bottom dump"
+  report = report_of(log + "; start R; stop R")
+  expect under(report, "Warnings") == []
+  expect report.contains("07:00 caustic + acid for 0s: BBT? -> R?, return? -> floor")
+}
+
+test "a passage in doubt cleans nothing, and dirties all that it would either way" {
+  valve = each("spray", "bottom")
+  report = report_of(washed.replace("start S R", "unknown {valve}; open waste; start S R"))
+  expect under(report, "Transfers and cleaning cycles").last()
+    == "S, supply, BBT, R, return: no credit for a route in doubt, now {unrinsed}"
+}
+
+test "what a tank holds gets into the return line only if the spray may be shut" {
+  log = "05:30 open c b-in; start S; stop S; close c b-in\n06:00 open w spray bottom dump"
+  expect history(report_of("{log}; unknown spray; start S R"), "pump R").last()
+    == "as the log ends: {unrinsed}"
+  expect history(report_of("{log}; unknown bottom; start S R"), "pump R").last()
+    == "as the log ends: unwashed"
+}
