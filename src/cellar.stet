@@ -22,6 +22,10 @@ pub type Cellar {
   is_presumed: SideTable<PlaceId, Bool>,  // An unknown valve may have decided what's come in since.
   brews: SideTable<PlaceId, Map<Brew, Presence>>,
 
+  // What a checked tank is still owed. The audit works that out afterwards, but what the tank holds
+  // depends on it now.
+  pub readonly rinse_left: SideTable<PlaceId, Duration>,
+
   // How many times the log has filled or emptied it, or another beer has been pumped in.
   pub readonly fills: SideTable<PlaceId, Int>,
 }
@@ -41,6 +45,7 @@ pub fn Cellar.new(layout: Layout) -> Cellar {
     was_empty: SideTable<PlaceId, Bool>.filled(layout.places, false),
     is_presumed: SideTable<PlaceId, Bool>.filled(layout.places, false),
     brews: SideTable<PlaceId, Map<Brew, Presence>>.filled(layout.places, Map()),
+    rinse_left: SideTable<PlaceId, Duration>.filled(layout.places, 0s),
     fills: SideTable<PlaceId, Int>.filled(layout.places, 0),
   }
 
@@ -146,6 +151,25 @@ pub fn Cellar.receive(edit self, tank: PlaceId, take liquid: Liquid, is_presumed
   if is_presumed { @is_presumed[tank] = true }
 }
 
+// Records that an unknown valve may have decided what's left in a tank.
+pub fn Cellar.presume(edit self, tank: PlaceId) {
+  if not @contents[tank].is_empty() { @is_presumed[tank] = true }
+}
+
+// Records that a liquid got into a tank, or may have, whether or not it stays.
+pub fn Cellar.wet(edit self, tank: PlaceId, liquid: Liquid) {
+  @rinse_left[tank] = max(@rinse_left[tank], liquid.rinse_time())
+}
+
+// Chemicals that were pumped into an empty tank are gone once it's no longer unrinsed.
+pub fn Cellar.rinse(edit self, tank: PlaceId, length: Duration) {
+  @rinse_left[tank] = max(@rinse_left[tank] - length, 0s)
+  if @rinse_left[tank] == 0s and @is_hollow(tank) {
+    @contents[tank].clear()
+    @is_presumed[tank] = false
+  }
+}
+
 // Records that one tank's beer was, or may have been, pumped into a vessel by a run that began on
 // this line, and returns whether that refilled it. More of the same beer doesn't, so a transfer can
 // go on by way of a buffer tank.
@@ -182,6 +206,7 @@ fn Cellar.fill(edit self, tank: PlaceId, liquids: [Liquid]) {
   @is_presumed[tank] = false
   @fills[tank] += 1
   @brews[tank].clear()
+  for liquid in liquids { @wet(tank, liquid) }
   if liquids.any(liquid => liquid.kind is :beer) {
     @brews[tank][Brew { tank, fills: @fills[tank] }] = :sure
   }

@@ -69,6 +69,12 @@ pub fn Flow.is_fill(self) -> Bool { @pumps.is_empty() }
 
 pub fn Flow.has_beer(self) -> Bool { @liquids.any(liquid => liquid.kind is :beer) }
 
+// Whether an unknown valve, now or earlier, may decide what the flow does to a tank.
+pub fn Flow.is_presumed(self, cellar: Cellar) -> Bool {
+  not @unknown_valves.is_empty()
+    or @sources.any(source => cellar.has_presumed_liquid(source.vessel))
+}
+
 // Returns a flow for each set of running pumps that may be joined. No section but a checked tank
 // is in two of them.
 pub fn trace(cellar: Cellar) -> List<Flow> {

@@ -48,6 +48,10 @@ pub fn Layout.section_of(self, tank: PlaceId) -> PartId {
   @places[tank].section else panic("it's a checked tank")
 }
 
+pub fn Layout.place_of(self, tank: PartId) -> PlaceId {
+  @parts[tank].ends?.to else panic("a tank has ends")
+}
+
 pub fn Layout.is_tank(self, section: PartId) -> Bool { @parts[section].kind is :tank }
 
 // The tank that a ball is in. Any other place is its own vessel.

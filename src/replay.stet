@@ -6,6 +6,7 @@ import ./flows { Bypassed, Flow, Terminal, Trouble }
 import ./hygiene
 import ./layout { Layout, PartId, PlaceId }
 import ./recipe { Liquid }
+import ./tanks
 import ./units { Celsius }
 
 pub data Reading { at: Moment, celsius: Celsius, bypassed: Bypassed }
@@ -47,6 +48,10 @@ pub fn play(layout: Layout, log: [Event]) -> Replay {
     for flow in take replay.settle(edit cellar, current, event) {
       run = current.first_where(run => replay.runs[run].flow == flow) else replay.start(flow, event)
       replay.runs[run].to = until
+      if layout.has_balls {
+        tanks.wash(edit cellar, replay.runs[run].flow, until - event.at)
+      }
+
       next.push(run)
     }
 
@@ -126,7 +131,7 @@ fn Replay.settle(edit self, edit cellar: Cellar, current: [Int], event: Event) -
           if not cellar.would_keep(destination.vessel, liquid) { continue }
           held = cellar.contents[destination.vessel]
           if not held.is_empty() { @warn(event, :spill(liquid, destination, held)) }
-          cellar.receive(destination.vessel, liquid, is_presumed(cellar, flow))
+          cellar.receive(destination.vessel, liquid, flow.is_presumed(cellar))
           is_settled = false
         }
 
@@ -141,7 +146,7 @@ fn Replay.settle(edit self, edit cellar: Cellar, current: [Int], event: Event) -
       for passage in flow.passages {
         for liquid in flow.liquids {
           if liquid.rinse_time() > 0s and cellar.would_keep(passage.tank, liquid) {
-            cellar.receive(passage.tank, liquid, is_presumed(cellar, flow))
+            cellar.receive(passage.tank, liquid, flow.is_presumed(cellar))
             is_settled = false
           }
         }
@@ -150,12 +155,6 @@ fn Replay.settle(edit self, edit cellar: Cellar, current: [Int], event: Event) -
 
     if is_settled { return traced }
   }
-}
-
-// Whether an unknown valve, now or earlier, may decide what the flow brings a tank.
-fn is_presumed(cellar: Cellar, flow: Flow) -> Bool {
-  not flow.unknown_valves.is_empty()
-    or flow.sources.any(source => cellar.has_presumed_liquid(source.vessel))
 }
 
 fn Replay.warn_of_runs(edit self) {

@@ -1,4 +1,4 @@
-// How a flow meets the checked tanks at its ends.
+// How flows meet checked tanks, and what they leave in them.
 import ./cellar { Cellar }
 import ./circuit { Motion }
 import ./flows { Flow, Motions, Reach, Reached, Terminal }
@@ -69,6 +69,21 @@ fn is_contested(traced: [Flow], at: Int, tank: PartId) -> Bool {
 
 fn other_sources(motion: Motion, tank: PlaceId) -> List<PlaceId> {
   motion.sources.map(mouth => mouth.vessel).filter(source => source != tank)
+}
+
+// Records what a flow does to its checked tanks, in this much time.
+pub fn wash(edit cellar: Cellar, flow: Flow, length: Duration) {
+  is_rinse = flow.liquids is [liquid] and liquid.kind is :rinse
+  for met in flow.sections {
+    if not cellar.layout.is_tank(met.section) { continue }
+    tank = cellar.layout.place_of(met.section)
+    for liquid in flow.liquids { cellar.wet(tank, liquid) }
+    if is_rinse and met.reach is :through { cellar.rinse(tank, length) }
+  }
+
+  if flow.is_presumed(cellar) {
+    for passage in flow.passages { cellar.presume(passage.tank) }
+  }
 }
 
 // Rinse liquid that may go by a ball into beer. Nobody pushes beer out that way.

@@ -178,3 +178,25 @@ test "what a tank holds gets into the return line only if the spray may be shut"
   expect history(report_of("{log}; unknown bottom; start S R"), "pump R").last()
     == "as the log ends: unwashed"
 }
+
+test "a tank is empty again just when it's no longer unrinsed" {
+  spill: Text = "beer went into BBT, which held caustic"
+  short = washed.replace("06:30", "06:29")
+  again = "06:40 open w spray bottom dump; start S R\n06:41 stop S R; close w spray bottom dump\n"
+  expect warnings(washed + beer_in) == []
+  expect warnings(short + beer_in) == [spill]
+  expect warnings(short + again + beer_in) == []
+  expect warnings(short + again.replace("start", "unknown bottom; start") + beer_in) == [spill]
+}
+
+test "a chemical that's pumped in stays until one that an `empty` left behind is rinsed too" {
+  acid = "05:30 fill BBT caustic; empty BBT; fill lye acid; open c b-in; start S; stop S\n"
+  rinse = "06:00 close c b-in; open w spray bottom dump; start S R\n06:04 stop S R; close w\n"
+  expect warnings(acid + rinse + beer_in) == ["beer went into BBT, which held acid"]
+  expect warnings(acid + rinse.replace("06:04", "06:05") + beer_in) == []
+}
+
+test "rinsing by recirculating doesn't empty a tank that was filled" {
+  log = recirculated.replace("; empty BBT", "") + beer_in
+  expect warnings(log, ring) == ["beer went into BBT, which held water"]
+}
