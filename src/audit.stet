@@ -54,7 +54,7 @@ pub data Audit {
 pub fn Audit.is_all_clear(self) -> Bool { @flags.is_empty() and @warnings.is_empty() }
 
 pub fn of_log(layout: Layout, recipe: Recipe, log: [Event]) -> Audit {
-  of_replay(layout, recipe, replay.play(layout, log))
+  of_replay(layout, recipe, replay.play(layout, recipe, log))
 }
 
 fn of_replay(layout: Layout, recipe: Recipe, take played: Replay) -> Audit {

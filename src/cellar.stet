@@ -25,6 +25,7 @@ pub type Cellar {
   // What a checked tank is still owed. The audit works that out afterwards, but what the tank holds
   // depends on it now.
   pub readonly rinse_left: SideTable<PlaceId, Duration>,
+  pub passed_at: SideTable<PlaceId, Moment?>,  // When liquid last certainly passed through.
 
   // How many times the log has filled or emptied it, or another beer has been pumped in.
   pub readonly fills: SideTable<PlaceId, Int>,
@@ -46,6 +47,7 @@ pub fn Cellar.new(layout: Layout) -> Cellar {
     is_presumed: SideTable<PlaceId, Bool>.filled(layout.places, false),
     brews: SideTable<PlaceId, Map<Brew, Presence>>.filled(layout.places, Map()),
     rinse_left: SideTable<PlaceId, Duration>.filled(layout.places, 0s),
+    passed_at: SideTable<PlaceId, Moment?>.filled(layout.places, none),
     fills: SideTable<PlaceId, Int>.filled(layout.places, 0),
   }
 

@@ -199,6 +199,19 @@ pub fn Circuit.with_dry(self, tanks: [PlaceId]) -> Circuit {
   }
 }
 
+// The same circuit if these tanks have something to draw.
+pub fn Circuit.with_wet(self, tanks: [PlaceId]) -> Circuit {
+  Circuit {
+    ..self,
+    mouths: @mouths.map(mouth => {
+      Mouth {
+        ..mouth,
+        has_liquid: mouth.has_liquid or (tanks.has(mouth.vessel) and not mouth.is_ball),
+      }
+    }),
+  }
+}
+
 // Leaves every other tank with nothing to draw. A pump can't suck on a tank that's only joined to
 // it by way of a passage.
 pub fn Circuit.draw_only(edit self, sources: [Terminal]) {
@@ -235,7 +248,8 @@ pub data Motion {
   carrying: Set<PartId>,   // The parts that are on a route, as opposed to in a dead end.
   is_short_circuit: Bool,  // Liquid can get from a pump's outlet back to its intake.
   is_joined: Bool,         // The pumps are all joined.
-  is_complete: Bool,       // They are, and each has something to draw and somewhere to send it.
+  is_fed: Bool,            // Each has something to draw.
+  is_complete: Bool,       // Both of those hold, and each has somewhere to send it.
 }
 
 pub fn Motion.draws_on(self, tank: PlaceId) -> Bool { @sources.any(mouth => mouth.vessel == tank) }
@@ -290,13 +304,12 @@ pub fn Circuit.motion(self) -> Motion {
 
   pieces = @graph_of(ends_of(@links)).connected_components().labels
   is_joined = pumps.all(pump => pieces[pump.from] == pieces[pumps[0].from])
-  is_complete = is_joined and pumps.all(pump => {
-    shares_zone(zones, pump.from, feeds) and shares_zone(zones, pump.to, exits)
-  })
+  is_fed = pumps.all(pump => shares_zone(zones, pump.from, feeds))
+  is_complete = is_joined and is_fed and pumps.all(pump => shares_zone(zones, pump.to, exits))
 
   between_zones = @between(zones, pumps)
   is_short_circuit = between_zones.cycles().any(cycle => cycle is not none)
-  Motion { sources, destinations, carrying, is_short_circuit, is_joined, is_complete }
+  Motion { sources, destinations, carrying, is_short_circuit, is_joined, is_fed, is_complete }
 }
 
 // The parts whose liquid also goes through this pump, before or afterwards. That takes in pumps in

@@ -7,7 +7,7 @@ import ./small_cellar
 fn flushes(section: Str, text: Str) -> List<Text> {
   recipe = recipes.parse(small_cellar.recipe_text)
   layout = layouts.parse(small_cellar.layout_text, recipe)
-  runs = replay.play(layout, events.parse(small_cellar.log_of(text), layout, recipe)).runs
+  runs = replay.play(layout, recipe, events.parse(small_cellar.log_of(text), layout, recipe)).runs
   timelines = of_parts(layout, runs)
   timelines[layout.find_part(section) else panic("it's there")].contacts.filter_map(contact => {
     flush = try contact.as_flush(runs[contact.run].flow.liquids)

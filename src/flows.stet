@@ -45,6 +45,9 @@ pub data Flow {
   // An unknown valve in an earlier flow may have left one source dry, while another gives beer.
   may_lack_a_source: Bool,
   trouble: Trouble?,
+
+  // If the trouble is that return pumps have nothing to draw, when liquid last came to them.
+  runs_on_since: Moment? = none,
   dilutions: List<Dilution> = [],
 }
 
@@ -188,6 +191,7 @@ fn solve(cellar: Cellar, circuit: Circuit) -> Flow {
     may_be_split: may_not_pass or not certain.is_joined,
     may_lack_a_source,
     trouble: trouble_of(possible),
+    runs_on_since: tanks.runs_on_since(cellar, circuit, possible),
     dilutions,
   }
 }

@@ -8,7 +8,7 @@ import ./units
 fn grouped(text: Str, more_layout: Str = "") -> List<Text> {
   recipe = recipes.parse(small_cellar.recipe_text)
   layout = layouts.parse("{small_cellar.layout_text}\n{more_layout}", recipe)
-  runs = replay.play(layout, events.parse(small_cellar.log_of(text), layout, recipe)).runs
+  runs = replay.play(layout, recipe, events.parse(small_cellar.log_of(text), layout, recipe)).runs
   group(runs, recipe).operations.map(operation => {
     "{operation.kind.name} {operation.number} {units.duration_text(operation.to - operation.from)}"
   })
@@ -101,7 +101,7 @@ test "two runs are in one transfer exactly when they carry the same brews from t
       }
     }
 
-    runs = replay.play(layout, events.parse(log, layout, recipe)).runs
+    runs = replay.play(layout, recipe, events.parse(log, layout, recipe)).runs
     transfers = group(runs, recipe).operation_of
     expect (seed, transfers.map(transfer => transfers.find(transfer)))
       == (seed, carried.map(beer => carried.find(beer)))

@@ -5,7 +5,7 @@ import ./events { Event }
 import ./flows { Bypassed, Flow, Terminal, Trouble }
 import ./hygiene
 import ./layout { Layout, PartId, PlaceId }
-import ./recipe { Liquid }
+import ./recipe { Liquid, Recipe }
 import ./tanks
 import ./units { Celsius }
 
@@ -28,7 +28,7 @@ pub data Warning { line: Int, at: Moment, problem: Problem }
 // Both lists are in order of time. `end` is the time of the last event.
 pub data Replay { runs: List<Run> = [], warnings: List<Warning> = [], end: Moment? = none }
 
-pub fn play(layout: Layout, log: [Event]) -> Replay {
+pub fn play(layout: Layout, recipe: Recipe, log: [Event]) -> Replay {
   var replay = Replay {}
   var cellar = Cellar.new(layout)
   replay.add_first_contents(layout)
@@ -49,7 +49,7 @@ pub fn play(layout: Layout, log: [Event]) -> Replay {
       run = current.first_where(run => replay.runs[run].flow == flow) else replay.start(flow, event)
       replay.runs[run].to = until
       if layout.has_balls {
-        tanks.wash(edit cellar, replay.runs[run].flow, until - event.at)
+        tanks.wash(edit cellar, replay.runs[run].flow, event.at, until)
       }
 
       next.push(run)
@@ -63,7 +63,7 @@ pub fn play(layout: Layout, log: [Event]) -> Replay {
     for pump in cellar.running { replay.warn(last, :never_stopped(pump)) }
   }
 
-  replay.warn_of_runs()
+  replay.warn_of_runs(recipe.pause)
   replay
 }
 
@@ -157,9 +157,9 @@ fn Replay.settle(edit self, edit cellar: Cellar, current: [Int], event: Event) -
   }
 }
 
-fn Replay.warn_of_runs(edit self) {
+fn Replay.warn_of_runs(edit self, pause: Duration) {
   for run in @runs {
-    for problem in problems_of(run) {
+    for problem in problems_of(run, pause) {
       @warnings.push(Warning { line: run.line, at: run.from, problem })
     }
   }
@@ -167,13 +167,14 @@ fn Replay.warn_of_runs(edit self) {
   @warnings.sort_by(warning => warning.line)
 }
 
-fn problems_of(run: Run) -> List<Problem> {
+fn problems_of(run: Run, pause: Duration) -> List<Problem> {
   flow = run.flow
   var problems = flow.dilutions.map(found => Problem.spill(found.rinse, found.tank, found.held))
 
   // A run that takes no time is only the moment between two lines, such as closing one valve and
-  // opening the next.
-  if flow.trouble is some(trouble) and run.from < run.to {
+  // opening the next. And a return pump usually runs on after the supply stops.
+  is_run_on = flow.runs_on_since is some(since) and run.to - since <= pause
+  if flow.trouble is some(trouble) and run.from < run.to and not is_run_on {
     problems.push(:pumping(flow.pumps, trouble, run.to - run.from))
   }
 

@@ -5,7 +5,7 @@ import ./small_cellar
 fn played(text: Str, more_layout: Str = "") -> Replay {
   recipe = recipes.parse(small_cellar.recipe_text)
   layout = layouts.parse("{small_cellar.layout_text}\n{more_layout}", recipe)
-  play(layout, events.parse(small_cellar.log_of(text), layout, recipe))
+  play(layout, recipe, events.parse(small_cellar.log_of(text), layout, recipe))
 }
 
 fn Replay.summary(self) -> List<Text> {
@@ -63,7 +63,7 @@ test "so does a chemical that needs no rinsing" {
   recipe = recipes.parse("{small_cellar.recipe_text}\nchemical peracetic no-rinse")
   layout = layouts.parse(small_cellar.layout_text, recipe)
   log = small_cellar.log_of("06:00 fill BBT beer; fill lye peracetic; open C T; start P; stop P")
-  expect play(layout, events.parse(log, layout, recipe)).warnings
+  expect play(layout, recipe, events.parse(log, layout, recipe)).warnings
     is [Warning { problem: :spill(_, _, _), .. }]
 }
 

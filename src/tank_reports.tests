@@ -265,3 +265,129 @@ test "a cool, short wash leaves the tank unwashed and holding caustic" {
   expect outcome(tank_cellar.layout_text, dated(log))
     == Outcome { is_all_clear: false, report: expected }
 }
+
+test "a tank is washed by its ball while a return pump drains it" {
+  log = """
+    05:50 close w c f waste b-in spray bottom dump back rouse
+    06:00 open w spray bottom dump; start S
+    06:01 start R
+    06:06 stop S R; close w dump; open c back; start S R
+    06:08 temp R 75C
+    06:28 temp R 72C; stop S
+    06:29 stop R; close c back; open w dump; start S R
+    06:34 stop S
+    06:35 stop R; close w spray bottom dump
+    09:00 open f b-in; start S
+    09:45 stop S
+    """
+  expected = """
+    == Transfers and cleaning cycles ==
+    cycle 1, 2027-01-04 06:00, for 34m
+      2027-01-04 06:00 water for 1m: mains -> S, supply -> BBT
+      2027-01-04 06:01 water for 5m: mains -> S, supply, BBT, R, return -> floor
+      2027-01-04 06:06 caustic for 22m, lowest return 72C: lye -> S, supply, BBT, R, return -> lye
+      2027-01-04 06:28 caustic for 1m: BBT? -> R?, return? -> lye
+      2027-01-04 06:29 water for 5m: mains -> S, supply, BBT, R, return -> floor
+      S, supply, BBT, R, return: flushed, now clean
+    transfer 1, 2027-01-04 09:00, for 45m
+      2027-01-04 09:00 beer for 45m: FV -> S, supply -> BBT
+      S, supply: beer went through while it was clean
+      BBT: beer went in while it was clean
+
+    == History of each section ==
+    pump S
+      2027-01-04 06:00 cycle 1: flushed, now clean
+      2027-01-04 09:00 transfer 1: beer went through while it was clean
+      as the log ends: unwashed since transfer 1
+    pipe supply
+      2027-01-04 06:00 cycle 1: flushed, now clean
+      2027-01-04 09:00 transfer 1: beer went through while it was clean
+      as the log ends: unwashed since transfer 1
+    tank BBT
+      2027-01-04 06:00 cycle 1: flushed, now clean
+      2027-01-04 09:00 transfer 1: beer went in while it was clean
+      as the log ends: unwashed since transfer 1
+    pump R
+      2027-01-04 06:01 cycle 1: flushed, now clean
+      as the log ends: clean until 2027-01-06 06:34
+    pipe return
+      2027-01-04 06:01 cycle 1: flushed, now clean
+      as the log ends: clean until 2027-01-06 06:34
+
+    == Never reached by cleaning ==
+    None.
+
+    == Warnings ==
+    None.
+
+    == Flagged beer ==
+    None.
+
+    """
+  expect outcome(tank_cellar.layout_text, dated(log))
+    == Outcome { is_all_clear: true, report: expected }
+}
+
+test "a return pump may run on for only so long, and rousing leaves the tank alone" {
+  log = """
+    05:50 close w c f waste b-in spray bottom dump back rouse
+    06:00 open w spray bottom dump; start S R
+    06:05 stop S R; close w dump; open c back; start S R; temp R 75C
+    06:25 temp R 70C; stop S R; close c back; open w dump; start S R
+    06:30 stop S
+    07:01 stop R; close w spray bottom dump
+    09:00 open f b-in; start S
+    09:45 stop S; close f b-in
+    12:00 open bottom rouse; start R
+    12:10 stop R
+    """
+  expected = """
+    == Transfers and cleaning cycles ==
+    cycle 1, 2027-01-04 06:00, for 30m
+      2027-01-04 06:00 water for 5m: mains -> S, supply, BBT, R, return -> floor
+      2027-01-04 06:05 caustic for 20m, lowest return 70C: lye -> S, supply, BBT, R, return -> lye
+      2027-01-04 06:25 water for 5m: mains -> S, supply, BBT, R, return -> floor
+      S, supply, BBT, R, return: flushed, now clean
+    transfer 1, 2027-01-04 09:00, for 45m
+      2027-01-04 09:00 beer for 45m: FV -> S, supply -> BBT
+      S, supply: beer went through while it was clean
+      BBT: beer went in while it was clean
+    transfer 2, 2027-01-04 12:00, for 10m
+      2027-01-04 12:00 beer for 10m: BBT -> R, return -> BBT
+      R, return: beer went through while it was clean
+
+    == History of each section ==
+    pump S
+      2027-01-04 06:00 cycle 1: flushed, now clean
+      2027-01-04 09:00 transfer 1: beer went through while it was clean
+      as the log ends: unwashed since transfer 1
+    pipe supply
+      2027-01-04 06:00 cycle 1: flushed, now clean
+      2027-01-04 09:00 transfer 1: beer went through while it was clean
+      as the log ends: unwashed since transfer 1
+    tank BBT
+      2027-01-04 06:00 cycle 1: flushed, now clean
+      2027-01-04 09:00 transfer 1: beer went in while it was clean
+      as the log ends: unwashed since transfer 1
+    pump R
+      2027-01-04 06:00 cycle 1: flushed, now clean
+      2027-01-04 12:00 transfer 2: beer went through while it was clean
+      as the log ends: unwashed since transfer 2
+    pipe return
+      2027-01-04 06:00 cycle 1: flushed, now clean
+      2027-01-04 12:00 transfer 2: beer went through while it was clean
+      as the log ends: unwashed since transfer 2
+
+    == Never reached by cleaning ==
+    None.
+
+    == Warnings ==
+    2027-01-04 06:30 (line 14): R ran for 31m with no liquid to draw
+
+    == Flagged beer ==
+    None.
+
+    """
+  expect outcome(tank_cellar.layout_text, dated(log))
+    == Outcome { is_all_clear: false, report: expected }
+}

@@ -1,6 +1,6 @@
 // How flows meet checked tanks, and what they leave in them.
 import ./cellar { Cellar }
-import ./circuit { Motion }
+import ./circuit { Circuit, Motion }
 import ./flows { Flow, Motions, Reach, Reached, Terminal }
 import ./layout { PartId, PlaceId }
 import ./recipe { Liquid }
@@ -71,19 +71,38 @@ fn other_sources(motion: Motion, tank: PlaceId) -> List<PlaceId> {
   motion.sources.map(mouth => mouth.vessel).filter(source => source != tank)
 }
 
-// Records what a flow does to its checked tanks, in this much time.
-pub fn wash(edit cellar: Cellar, flow: Flow, length: Duration) {
+// Records what a flow does to its checked tanks, between two times.
+pub fn wash(edit cellar: Cellar, flow: Flow, from: Moment, to: Moment) {
   is_rinse = flow.liquids is [liquid] and liquid.kind is :rinse
   for met in flow.sections {
     if not cellar.layout.is_tank(met.section) { continue }
     tank = cellar.layout.place_of(met.section)
     for liquid in flow.liquids { cellar.wet(tank, liquid) }
-    if is_rinse and met.reach is :through { cellar.rinse(tank, length) }
+    if met.reach is not :through { continue }
+    if is_rinse { cellar.rinse(tank, to - from) }
+    if flow.passages.any(passage => passage.tank == tank) { cellar.passed_at[tank] = to }
   }
 
   if flow.is_presumed(cellar) {
     for passage in flow.passages { cellar.presume(passage.tank) }
   }
+}
+
+// If pumps have nothing to draw only because liquid has stopped passing through the tanks that they
+// drain, returns when it stopped for the one that has gone without for longest.
+pub fn runs_on_since(cellar: Cellar, circuit: Circuit, possible: Motion) -> Moment? {
+  if possible.is_fed or not cellar.layout.has_balls { return none }
+  certain = circuit.without_doubt()
+  drained = certain.checked_tanks(cellar)
+    .filter(tank => cellar.passed_at[tank] is not none and certain.drains(tank))
+    .sorted_by(tank => cellar.passed_at[tank] else panic("it was passed through"))
+  for at, tank in reverse drained {
+    fed = certain.with_wet(drained[at..]).motion()
+    is_sound = fed.is_complete and not possible.is_short_circuit
+    if fed.is_fed and (possible.sources.is_empty() or is_sound) { return cellar.passed_at[tank] }
+  }
+
+  none
 }
 
 // Rinse liquid that may go by a ball into beer. Nobody pushes beer out that way.

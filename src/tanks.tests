@@ -200,3 +200,22 @@ test "rinsing by recirculating doesn't empty a tank that was filled" {
   log = recirculated.replace("; empty BBT", "") + beer_in
   expect warnings(log, ring) == ["beer went into BBT, which held water"]
 }
+
+const supply_stopped = washed.replace("stop S R; close w spray bottom dump", "stop S")
+
+test "a return pump may run on for as long as the pause, in the tank that was washed" {
+  expect warnings(supply_stopped + "07:00 stop R") == []
+  expect warnings(supply_stopped + "06:35 close dump\n06:40 stop R\n06:50 start R\n07:00 stop R")
+    == []
+  expect warnings(supply_stopped + "07:00:01 stop R") == ["R ran for 30m1s with no liquid to draw"]
+  expect warnings(supply_stopped + "06:35 {each("close", "unknown")} bottom\n06:37 stop R")
+    == ["R ran for 2m with no liquid to draw"]
+  expect warnings("05:59 open bottom dump; start R\n06:00 stop R\n" + washed)
+    == ["R ran for 1m with no liquid to draw"]
+}
+
+test "it may run on beside a pump that has liquid, but doesn't excuse one that has none" {
+  log = supply_stopped + "06:31 start Q\n06:35 stop Q R"
+  expect warnings(log, "pump Q mains r2") == []
+  expect warnings(log, "port cap\npump Q cap r2") == ["R, Q ran for 4m with no liquid to draw"]
+}
