@@ -386,7 +386,8 @@ fn meet(
   claim if not result { is_no_cleaner(section, old section) }
   claim identical(section.wash.recipe, old section.wash.recipe)
 
-  liquids = runs[contact.run].flow.liquids
+  flow = runs[contact.run].flow
+  liquids = flow.liquids
   if contact.as_flush(liquids) is some(flush) {
     section.flush(flush)
     return true
@@ -400,10 +401,12 @@ fn meet(
       identical(section.wash, old section.wash)
     }
 
-    invariant hygiene.rinse_owed(section)
-      == max(hygiene.rinse_owed(old section), past.most_rinse_needed(liquids[..at]))
+    invariant hygiene.rinse_owed(section) == max(
+      hygiene.rinse_owed(old section),
+      past.most_rinse_needed(past.dirt_in(runs, contact, liquids[..at])),
+    )
 
-    section.wet(liquid)
+    if flow.dirties(contact.section, liquid) { section.wet(liquid) }
   }
 
   false

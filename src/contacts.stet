@@ -10,7 +10,14 @@ import ./units { Celsius }
 part proofs/contacts
 
 // All or part of a run, as one section saw it. `run` is a position in the replay's list.
-pub data Contact { run: Int, reach: Reach, from: Moment, to: Moment, celsius: Celsius? = none }
+pub data Contact {
+  section: PartId,
+  run: Int,
+  reach: Reach,
+  from: Moment,
+  to: Moment,
+  celsius: Celsius? = none,
+}
 
 // The liquid that a run cleans a section with, if it does.
 fn cleaning_liquid(liquids: [Liquid], reach: Reach) -> read Liquid? {
@@ -79,7 +86,8 @@ pub type Timeline {
   }
 
 spec fn is_contact_for(contact: Contact, piece: Piece) -> Bool {
-  contact.run == piece.run
+  contact.section == piece.section
+    and contact.run == piece.run
     and contact.reach == piece.reach
     and contact.from == piece.from
     and contact.to == piece.to
@@ -103,7 +111,7 @@ fn Timeline.add(edit self, runs: [Run], index: Int, reached: Reached) {
     )
 
   run = runs[index]
-  reach = reached.reach
+  Reached { section, reach } = reached
   liquid = cleaning_liquid(run.flow.liquids, reach)
   var is_unbroken = liquid is not none
     and @contacts.last() is some(last)
@@ -115,11 +123,11 @@ fn Timeline.add(edit self, runs: [Run], index: Int, reached: Reached) {
       invariant @pieces == old @pieces + pieces.first_pieces(run, index, reached, n)
       invariant from == pieces.piece_of(run, index, reached, n).from
 
-      contact = Contact { run: index, reach, from, to: reading.at }
+      contact = Contact { section, run: index, reach, from, to: reading.at }
       @push(
         contact,
         is_unbroken,
-        celsius_in(reached.section, reading),
+        celsius_in(section, reading),
         proof_only(pieces.piece_of(run, index, reached, n)),
       )
       (from, is_unbroken) = (reading.at, true)
@@ -127,7 +135,8 @@ fn Timeline.add(edit self, runs: [Run], index: Int, reached: Reached) {
   }
 
   spec last_piece = pieces.piece_of(run, index, reached, pieces.cut_count(run, reach))
-  @push(Contact { run: index, reach, from, to: run.to }, is_unbroken, none, proof_only(last_piece))
+  last_contact = Contact { section, run: index, reach, from, to: run.to }
+  @push(last_contact, is_unbroken, none, proof_only(last_piece))
 }
 
 // A reading that may be from another line can't just be left out, since it may be a cold one.

@@ -8,7 +8,7 @@ import ./circuit as circuits { Circuit, Motion, Mouth }
 import ./layout { PartId, PlaceId }
 import ./passages { Passage }
 import ./recipe { Liquid }
-import ./tanks { Dilution }
+import ./tanks { Dilution, Leftover }
 
 // How a liquid met a section, from least to most.
 pub type Reach =
@@ -39,6 +39,7 @@ pub data Flow {
   // there's no liquid.
   sections: List<Reached>,
   passages: List<Passage> = [],
+  leftovers: List<Leftover> = [],
   unknown_valves: List<PartId>,
   may_be_split: Bool,  // Only unknown valves join its pumps, so it may really be several flows.
 
@@ -71,6 +72,10 @@ pub fn of_fill(tank: PartId, liquids: [Liquid]) -> Flow {
 pub fn Flow.is_fill(self) -> Bool { @pumps.is_empty() }
 
 pub fn Flow.has_beer(self) -> Bool { @liquids.any(liquid => liquid.kind is :beer) }
+
+pub fn Flow.dirties(self, section: PartId, liquid: Liquid) -> Bool {
+  liquid.kind is :beer or not @leftovers.any(own => own.tank == section and own.liquid == liquid)
+}
 
 // Whether an unknown valve, now or earlier, may decide what the flow does to a tank.
 pub fn Flow.is_presumed(self, cellar: Cellar) -> Bool {
@@ -187,6 +192,8 @@ fn solve(cellar: Cellar, circuit: Circuit) -> Flow {
     batches,
     sections: route + ends,
     passages: circuit.passages,
+    leftovers: circuit.checked_tanks(cellar)
+      .flat_map(tank => tanks.leftovers(cellar, tank, possible)),
     unknown_valves: links.filter(link => link.is_in_doubt).map(link => link.part),
     may_be_split: may_not_pass or not certain.is_joined,
     may_lack_a_source,

@@ -53,13 +53,27 @@ pub spec fn most_rinse_needed(liquids: [Liquid]) -> Int {
   max(most_rinse_needed(liquids[..liquids.size - 1]), rinse_needed(last))
 }
 
+// Whether the section is a tank, and the flow only has this chemical because it draws on that.
+pub spec fn is_leftover(runs: [Run], contact: Contact, liquid: Liquid) -> Bool {
+  0 <= contact.run < runs.size
+    and liquid.kind is not :beer
+    and flush_in(runs, contact) is none
+    and any own in runs[contact.run].flow.leftovers {
+      own.tank == contact.section and own.liquid == liquid
+    }
+}
+
+pub spec fn dirt_in(runs: [Run], contact: Contact, liquids: [Liquid]) -> [Liquid] {
+  liquids.filter(liquid => not is_leftover(runs, contact, liquid))
+}
+
 pub spec fn rinse_owed(runs: [Run], past: [Contact]) -> Int {
   claim result >= 0
 
   last = past.last() else return 0
   max(
     rinse_owed(runs, past[..past.size - 1]) - rinse_given(runs, last),
-    most_rinse_needed(liquids_in(runs, last)),
+    most_rinse_needed(dirt_in(runs, last, liquids_in(runs, last))),
   )
 }
 
@@ -105,6 +119,7 @@ pub proof fn each_chemical_needs_its_rinse(
   chemical: Liquid,
 ) {
   require 0 <= at < past.size and liquids_in(runs, past[at]).has(chemical)
+  require not is_leftover(runs, past[at], chemical)
   claim rinse_owed(runs, past)
     >= rinse_needed(chemical) - past[at + 1..].sum(later => rinse_given(runs, later))
   decreases past.size

@@ -7,6 +7,7 @@ import ./replay { Reading, Run }
 import ./units { Celsius }
 
 pub data Piece {
+  section: PartId,
   run: Int,
   reach: Reach,
   from: Moment,
@@ -37,6 +38,7 @@ pub spec fn piece_of(run: Run, index: Int, reached: Reached, n: Int) -> Piece {
   reach = reached.reach
   is_last = n == cut_count(run, reach)
   Piece {
+    section: reached.section,
     run: index,
     reach,
     from: if n == 0 { run.from } else { run.readings[n - 1].at },

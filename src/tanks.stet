@@ -12,8 +12,8 @@ pub fn reached(cellar: Cellar, tank: PlaceId, motions: Motions) -> Reached? {
 
 fn reach_of(cellar: Cellar, tank: PlaceId, motions: Motions) -> Reach? {
   possible = motions.possible
-  others = other_sources(possible, tank)
-  if others.any(source => cellar.has_beer(source)) {
+  others = other_liquids(cellar, possible, tank)
+  if others.any(liquid => liquid.kind is :beer) {
     if not possible.sends_to(tank) { return :dead_end }
     is_sure = motions.surely(motion => {
       motion.sends_to(tank) and motion.sources.any(mouth => mouth.vessel != tank)
@@ -28,10 +28,7 @@ fn reach_of(cellar: Cellar, tank: PlaceId, motions: Motions) -> Reach? {
 
   // A transfer of the tank's own beer is no part of its history, even if water pushes it out.
   is_own_transfer = cellar.has_beer(tank) and possible.draws_on(tank)
-  is_met = others.any(source => {
-    cellar.contents[source].any(liquid => not is_own_transfer or liquid.rinse_time() > 0s)
-  })
-
+  is_met = others.any(liquid => not is_own_transfer or liquid.rinse_time() > 0s)
   if is_met { :dead_end } else { none }
 }
 
@@ -67,8 +64,22 @@ fn is_contested(traced: [Flow], at: Int, tank: PartId) -> Bool {
   false
 }
 
-fn other_sources(motion: Motion, tank: PlaceId) -> List<PlaceId> {
-  motion.sources.map(mouth => mouth.vessel).filter(source => source != tank)
+// All that a flow may draw from other tanks than this.
+fn other_liquids(cellar: Cellar, possible: Motion, tank: PlaceId) -> List<Liquid> {
+  others = possible.sources.filter(mouth => mouth.vessel != tank)
+  others.flat_map(mouth => cellar.contents[mouth.vessel])
+}
+
+// What a flow draws from a checked tank, and from no other. That may have been partly rinsed out,
+// and it doesn't dirty the tank afresh by leaving.
+pub data Leftover { tank: PartId, liquid: Liquid }
+
+pub fn leftovers(cellar: Cellar, tank: PlaceId, possible: Motion) -> List<Leftover> {
+  if not possible.draws_on(tank) { return [] }
+  others = other_liquids(cellar, possible, tank)
+  cellar.contents[tank]
+    .filter(liquid => liquid.rinse_time() > 0s and not others.has(liquid))
+    .map(liquid => Leftover { tank: cellar.layout.section_of(tank), liquid })
 }
 
 // Records what a flow does to its checked tanks, between two times.
@@ -77,7 +88,10 @@ pub fn wash(edit cellar: Cellar, flow: Flow, from: Moment, to: Moment) {
   for met in flow.sections {
     if not cellar.layout.is_tank(met.section) { continue }
     tank = cellar.layout.place_of(met.section)
-    for liquid in flow.liquids { cellar.wet(tank, liquid) }
+    for liquid in flow.liquids {
+      if flow.dirties(met.section, liquid) { cellar.wet(tank, liquid) }
+    }
+
     if met.reach is not :through { continue }
     if is_rinse { cellar.rinse(tank, to - from) }
     if flow.passages.any(passage => passage.tank == tank) { cellar.passed_at[tank] = to }
@@ -110,7 +124,7 @@ pub data Dilution { rinse: Liquid, tank: Terminal, held: List<Liquid> }
 
 pub fn dilutions(cellar: Cellar, tank: Terminal, possible: Motion) -> List<Dilution> {
   if not cellar.has_beer(tank.vessel) or not possible.sprays(tank.vessel) { return [] }
-  liquids = other_sources(possible, tank.vessel).flat_map(source => cellar.contents[source])
+  liquids = other_liquids(cellar, possible, tank.vessel)
   Set.of(liquids.filter(liquid => liquid.kind is :rinse))
     .map(rinse => { Dilution { rinse, tank, held: cellar.contents[tank.vessel] } })
 }

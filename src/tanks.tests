@@ -219,3 +219,13 @@ test "it may run on beside a pump that has liquid, but doesn't excuse one that h
   expect warnings(log, "pump Q mains r2") == []
   expect warnings(log, "port cap\npump Q cap r2") == ["R, Q ran for 4m with no liquid to draw"]
 }
+
+test "a tank's own chemical doesn't undo its rinsing by being drawn out with another liquid" {
+  log = washed.replace("06:30", "06:28") + "06:28 open bottom dump push; start R\n06:29 stop R"
+  stalled = "unwashed (final-rinse had 3m of its 5m)"
+  pushed = "05:00 close push\n{log}"
+  expect of_tank(pushed, "valve push mains r0").last()
+    == "as the log ends: {unrinsed.replace("5m", "2m").replace("unwashed", stalled)}"
+  expect of_tank(pushed, "valve push lye r0").last()
+    == "as the log ends: {unrinsed.replace("unwashed", stalled)}"
+}
