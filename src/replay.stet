@@ -12,7 +12,14 @@ import ./units { Celsius }
 pub data Reading { at: Moment, celsius: Celsius, bypassed: Bypassed }
 
 // Lines with the same time are played one by one, so a run may take no time. It still wets pipes.
-pub data Run { flow: Flow, line: Int, from: Moment, to: Moment, readings: List<Reading> }
+pub data Run {
+  flow: Flow,
+  line: Int,
+  from: Moment,
+  to: Moment,
+  readings: List<Reading>,
+  is_spoiled: Bool = false,  // It may take beer into an unrinsed tank.
+}
 
 // Something that a person should look into, apart from the state of the pipes.
 pub type Problem =
@@ -44,14 +51,23 @@ pub fn play(layout: Layout, recipe: Recipe, log: [Event]) -> Replay {
     }
 
     until = log.get(index + 1)?.at else event.at
-    var next = List<Int>()
-    for flow in take replay.settle(edit cellar, current, event) {
-      run = current.first_where(run => replay.runs[run].flow == flow) else replay.start(flow, event)
-      replay.runs[run].to = until
-      if layout.has_balls {
-        tanks.wash(edit cellar, replay.runs[run].flow, event.at, until)
-      }
+    var traced = replay.settle(edit cellar, current, event)
+    if layout.has_balls {
+      for flow in traced { tanks.wash(edit cellar, flow, event.at, until) }
+      traced.sort_by(flow => tanks.is_beer_spoiled(cellar, flow))
+    }
 
+    // If a chemical gets into a tank while beer is going in, the rest of that beer is a new run. It
+    // comes after the chemical's, so that the tank is judged again.
+    var next = List<Int>()
+    for flow in take traced {
+      is_spoiled = tanks.is_beer_spoiled(cellar, flow)
+      run = current.first_where(run => {
+        replay.runs[run].flow == flow and replay.runs[run].is_spoiled == is_spoiled
+      }) else replay.start(flow, event)
+
+      replay.runs[run].to = until
+      replay.runs[run].is_spoiled = is_spoiled
       next.push(run)
     }
 

@@ -102,6 +102,15 @@ pub fn wash(edit cellar: Cellar, flow: Flow, from: Moment, to: Moment) {
   }
 }
 
+// Whether beer may go into a tank that's unrinsed, by some chemical that the flow didn't bring.
+pub fn is_beer_spoiled(cellar: Cellar, flow: Flow) -> Bool {
+  flow.liquids.all(liquid => liquid.rinse_time() == 0s) and flow.destinations.any(tank => {
+    cellar.layout.is_checked(tank.vessel)
+      and cellar.rinse_left[tank.vessel] > 0s
+      and flow.batches.any(batch => batch.tank.vessel != tank.vessel)
+  })
+}
+
 // If pumps have nothing to draw only because liquid has stopped passing through the tanks that they
 // drain, returns when it stopped for the one that has gone without for longest.
 pub fn runs_on_since(cellar: Cellar, circuit: Circuit, possible: Motion) -> Moment? {

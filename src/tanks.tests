@@ -229,3 +229,22 @@ test "a tank's own chemical doesn't undo its rinsing by being drawn out with ano
   expect of_tank(pushed, "valve push lye r0").last()
     == "as the log ends: {unrinsed.replace("unwashed", stalled)}"
 }
+
+test "beer is flagged if it goes on into a tank that a chemical has since got into" {
+  slip = each("start Q; stop Q", "fill BBT caustic")
+  log = washed + beer_in.replace("\n09:45", "\n09:10 {slip}\n09:45")
+  expect flags(log, "pump Q lye BBT")
+    == ["went into BBT: {unrinsed.replace("unwashed", "unwashed since transfer 1")}"]
+  expect flags(washed + beer_in.replace("start S", "start S Q"), "pump Q lye BBT")
+    == ["went into BBT: unrinsed (caustic needs another 5m of rinsing)"]
+
+  // The chemical may come along with another beer.
+  mixed = washed + beer_in.replace("\n09:45", "\n09:10 start Q; stop Q\n09:45")
+  expect flags(mixed, "pipe one lye q\npipe two FV2 q\npump Q q BBT\ntank FV2 beer")[0]
+    == "went into BBT: {unrinsed.replace("unwashed", "unwashed since transfer 2")}"
+}
+
+test "two beers that go into a tank at once are each judged" {
+  log = washed + beer_in.replace("\n09:45", "\n09:10 start Q\n09:20 stop Q\n09:45")
+  expect flags(log, "tank FV2 beer\npump Q FV2 BBT") == ["went into BBT: unwashed since transfer 1"]
+}
