@@ -314,7 +314,7 @@ pub fn Circuit.motion(self) -> Motion {
 
 // The parts whose liquid also goes through this pump, before or afterwards. That takes in pumps in
 // series with it, but not a line that only shares its supply or its return.
-pub fn Circuit.line_of(self, part: PartId) -> Set<PartId> {
+pub fn Circuit.line_of(self, cellar: Cellar, part: PartId) -> Set<PartId> {
   pumps = @links.filter(link => link.is_pump)
   pipework = @links.filter(link => not link.is_pump)
   zones = @zones()
@@ -332,6 +332,14 @@ pub fn Circuit.line_of(self, part: PartId) -> Set<PartId> {
   var line = Set.of((before + after).map(pump => pump.part))
   for index, link in pipework {
     if drawn[index] or sent[index] { _ = line.add(link.part) }
+  }
+
+  // A checked tank is on the line that draws on it, and on the one that sprays it.
+  for mouth in @mouths {
+    tank = cellar.layout.places[mouth.vessel].section else continue
+    is_drawn = mouth.has_liquid and shares_zone(zones, mouth.point, intakes_of(before))
+    is_sprayed = mouth.is_ball and shares_zone(zones, mouth.point, outlets_of(after))
+    if is_drawn or is_sprayed { _ = line.add(tank) }
   }
 
   line

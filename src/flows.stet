@@ -242,8 +242,8 @@ pub fn bypassed(cellar: Cellar, flow: Flow, pump: PartId) -> Bypassed {
   if flow.pumps.size == 1 { return Bypassed {} }
   var circuit = circuits.around(cellar, [pump], flow.passages)
   if not flow.passages.is_empty() { circuit.draw_only(flow.sources) }
-  possible = circuit.line_of(pump)
-  certain = circuit.without_doubt().line_of(pump)
+  possible = circuit.line_of(cellar, pump)
+  certain = circuit.without_doubt().line_of(cellar, pump)
   sections = Set.of(flow.sections.map(reached => reached.section))
   Bypassed {
     surely: sections.difference(possible),

@@ -248,3 +248,10 @@ test "two beers that go into a tank at once are each judged" {
   log = washed + beer_in.replace("\n09:45", "\n09:10 start Q\n09:20 stop Q\n09:45")
   expect flags(log, "tank FV2 beer\npump Q FV2 BBT") == ["went into BBT: unwashed since transfer 1"]
 }
+
+test "a reading counts for a tank that's recirculated by pumps in series" {
+  booster = "valve up r2 q\npump Q q top"
+  log = recirculated.replace("start R", "start R Q").replace("stop R", "stop R Q")
+  expect of_tank(log.replace("temp R", each("temp R", "temp Q")), booster)[0]
+    == "06:00 cycle 1: flushed, now clean"
+}
