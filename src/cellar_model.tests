@@ -15,6 +15,8 @@ type State {
   unmeasured: Set<Text> = Set(),  // The tanks that were empty until a chemical was pumped in.
   fills: Map<Text, Int> = Map(),
   brews: Map<Text, Set<Text>>,  // The beers in each tank, named for where they began.
+  // The tanks that liquid passes through, and whether that's sure.
+  passed: Map<Text, Bool> = Map(),
 }
 
 fn State.apply(edit self, line: Line) {
@@ -40,7 +42,10 @@ fn brews_in(name: Text, contents: [Text]) -> Set<Text> {
   if contents.has("beer") { Set.of([name]) } else { Set() }
 }
 
-fn is_vessel(place: Text) -> Bool { place == "floor" or tanks.has(place) }
+const balls: Map<Text, Text> =
+  Map.of_pairs([("top", "buffer"), ("crown", "caustic"), ("rose", "FV2")])
+
+fn is_vessel(place: Text) -> Bool { place == "floor" or tanks.has(place) or balls.has(place) }
 
 fn are_joined(a: Part, b: Part) -> Bool {
   [a.from, a.to].any(place => not is_vessel(place) and (place == b.from or place == b.to))
@@ -80,10 +85,41 @@ data Stream {
   is_sound: Bool = true,  // Each pump has a feed and a way out, and none can feed itself.
 }
 
+fn Stream.vessels_filled(self) -> List<Text> {
+  @destinations.map(end => copy balls.get(end) else end)
+}
+
+fn Stream.has(self, name: Str) -> Bool { @parts.any(part => part.name == name) }
+
+// A tank that's passed through becomes a pipe, between two joints that stand for it and its ball.
+// If that's in doubt, the tank is still there too, on a stub.
+fn State.open_parts(self) -> List<Part> {
+  var open = @parts.filter(part => {
+    if part.kind == "ball" {
+      @passed.has(part.name)
+    } else {
+      part.kind is "pipe" | "hose" or @on.has(part.name)
+    }
+  })
+
+  for edit part in open {
+    if @passed.has(balls.get(part.from) else part.from) { part.from += "*" }
+    if @passed.has(balls.get(part.to) else part.to) { part.to += "*" }
+  }
+
+  for tank, is_sure in @passed {
+    if not is_sure {
+      open.push(Part { kind: "valve", name: "stub", from: "{tank}*", to: tank })
+    }
+  }
+
+  open
+}
+
 // The tanks in `dry` are taken to have nothing to give.
-fn State.stream_of(self, first: Part, dry: [Text] = []) -> Stream {
-  open = @parts.filter(part => part.kind is "pipe" | "hose" or @on.has(part.name))
-  var parts: List<Part> = [first]
+fn State.stream_of(self, first: Str, dry: [Text] = []) -> Stream {
+  open = @open_parts()
+  var parts = open.filter(part => part.name == first)
   while open.first_where(a => not parts.has(a) and parts.any(b => are_joined(a, b))) is some(next) {
     parts.push(next)
   }
@@ -122,41 +158,112 @@ fn State.stream_of(self, first: Part, dry: [Text] = []) -> Stream {
 fn Stream.is_moved_by(self, pump: Text, part: Text) -> Bool {
   feeds = @feeds.get(pump) else return false
   exits = @exits[pump]
-  var names = [pump] + (feeds + exits).flat_map(route => route.parts)
+  var routes = feeds + exits, names: List<Text> = [pump]
+  var drawn = ends_of(feeds), filled = ends_of(exits)
   for other in @parts.filter(other => other.kind == "pump") {
     if feeds.any(route => route.end() == other.to) {
-      names += [other.name] + @feeds[other.name].flat_map(route => route.parts)
+      names.push(other.name)
+      routes += @feeds[other.name]
+      drawn += ends_of(@feeds[other.name])
     }
 
     if exits.any(route => route.end() == other.from) {
-      names += [other.name] + @exits[other.name].flat_map(route => route.parts)
+      names.push(other.name)
+      routes += @exits[other.name]
+      filled += ends_of(@exits[other.name])
     }
   }
 
-  names.has(part)
+  is_tank_on_line = drawn.has(part) or filled.any(end => balls.get(end) == part)
+  names.has(part) or routes.any(route => route.parts.has(part)) or is_tank_on_line
 }
 
 fn State.liquids_of(self, stream: Stream) -> List<Text> {
   Set.of(stream.sources.keys().flat_map(tank => @contents[tank])).keys()
 }
 
+fn State.streams(self, dry: [Text] = []) -> List<Stream> {
+  var streams = List<Stream>()
+  for pump in ["P", "Q"] {
+    if @on.has(pump) and not streams.any(stream => stream.has(pump)) {
+      streams.push(@stream_of(pump, dry))
+    }
+  }
+
+  streams
+}
+
+fn State.is_hollow(self, tank: Text) -> Bool { @contents[tank].is_empty() or @unmeasured.has(tank) }
+
+// The places that a running pump's routes end at, on one side of it.
+fn ends_of(sides: [Route]) -> List<Text> { sides.map(route => route.end()) }
+
+// The ends that liquid from these tanks is pumped to, by one pump or by two in a row.
+fn State.pumped_to(self, supplies: [Text]) -> List<Text> {
+  open = @open_parts()
+  var wet = copy supplies, ends = List<Text>()
+  for _ in 0..2 {
+    for pump in open.filter(part => part.kind == "pump") {
+      if ends_of(routes_from(pump.from, open)).any(end => wet.has(end)) {
+        wet.push(pump.to)
+        ends += ends_of(routes_from(pump.to, open))
+      }
+    }
+  }
+
+  ends
+}
+
+// The tanks that are sprayed with another's liquid and drained, if those in `dry` give nothing.
+fn State.passed_through(self, dry: [Text]) -> List<Text> {
+  open = @open_parts()
+  intakes = open.filter(part => part.kind == "pump").map(pump => pump.from)
+  drained = intakes.flat_map(intake => ends_of(routes_from(intake, open)))
+  sent_beer = @pumped_to(tanks.filter(tank => @contents[tank].has("beer")))
+  var found = List<Text>()
+  for _ in 0..2 {
+    for ball, tank in balls {
+      supplies =
+        found + tanks.filter(other => not @contents[other].is_empty() and not dry.has(other))
+      if @is_hollow(tank)
+          and drained.has(tank)
+          and @pumped_to(supplies.filter(other => other != tank)).has(ball)
+          and not sent_beer.has(ball)
+          and not sent_beer.has(tank) {
+        found.push_unique(tank)
+      }
+    }
+  }
+
+  found
+}
+
+// Finds the tanks that are passed through, and returns those that no pump of such a line draws on.
+fn State.find_passages(edit self) -> List<Text> {
+  @passed.clear()
+  if not @parts.any(part => part.kind == "ball") { return [] }
+  apart = @streams()
+  sure = @passed_through(dry: @unmeasured.keys())
+  @passed = Map.of(@passed_through(dry: []), tank => (tank, sure.has(tank)))
+  tanks.filter(tank => not apart.any(stream => stream.sources.has(tank)))
+}
+
 // Returns the streams, once every tank has been spoiled by what they bring it.
 fn State.settle(edit self) -> List<Stream> {
   loop {
     before = (copy @contents, copy @brews)
-    var streams = List<Stream>()
-    for pump in @parts.filter(part => part.kind == "pump" and @on.has(part.name)) {
-      if not streams.any(stream => stream.parts.has(pump)) { streams.push(@stream_of(pump)) }
-    }
-
+    undrawn = @find_passages()
+    streams = @streams(dry: undrawn)
     for stream in streams {
       brews = stream.sources.keys().flat_map(tank => @brews[tank].keys())
-      for vessel in stream.destinations {
+      for vessel in stream.vessels_filled() {
         if edit @brews.get(vessel) is some(held) { held.extend(brews) }
       }
 
       for liquid in @liquids_of(stream) {
-        for vessel in stream.destinations {
+        is_left_behind = liquid is "caustic" | "acid"
+        passed = @passed.keys().filter(tank => is_left_behind and stream.has(tank))
+        for vessel in stream.vessels_filled() + passed {
           edit held = @contents.get(vessel) else continue
           if liquid == "water" or (liquid == "sanitizer" and held.is_empty()) { continue }
           if held.is_empty() { _ = @unmeasured.add(vessel) }
@@ -170,19 +277,87 @@ fn State.settle(edit self) -> List<Stream> {
   }
 }
 
-// What each section saw.
-fn watch(cellar: Cellar) -> Map<Text, List<Seen>> {
+// How a stream meets a checked tank that isn't on its route, and with which liquids.
+fn State.meeting(
+  self,
+  tank: Text,
+  stream: Stream,
+  sure: Stream,
+) -> (washing_model.Flow, List<Text>)? {
+  ball = balls.keys().first_where(ball => balls[ball] == tank) else panic("it's checked")
+  is_open = stream.parts.any(part => [part.from, part.to].any(end => end == tank or end == ball))
+  others =
+    Set.of(stream.sources.keys().filter(other => other != tank).flat_map(other => @contents[other]))
+  if not is_open and not stream.has(tank) { return none }
+  if others.has("beer") and stream.vessels_filled().has(tank) {
+    return (if sure.is_sound { :through } else { :in_doubt }, others.keys())
+  }
+
+  is_drawn = stream.sources.has(tank)
+  has_beer = @contents[tank].has("beer")
+  if is_drawn
+      and stream.destinations.has(ball)
+      and not has_beer
+      and not @is_hollow(tank)
+      and not others.has("beer") {
+    return (if sure.is_sound { :through } else { :in_doubt }, @liquids_of(stream))
+  }
+
+  if others.is_empty()
+      or (is_drawn and has_beer and others.all(other => other is "water" | "sanitizer")) {
+    return none
+  }
+
+  (:past_its_mouth, others.keys() + (if is_drawn and has_beer { ["beer"] } else { [] }))
+}
+
+fn reading_for(section: Text, line: Line, stream: Stream, sure: Stream) -> Int? {
+  if line.verb != "temp" or not stream.is_moved_by(line.operands[0], section) { return none }
+  is_sure = sure.is_moved_by(line.operands[0], section)
+  if is_sure { line.operands[1].trim_suffix("C").to_int() } else { 0 }
+}
+
+fn filled_with(liquids: [Text], at: Int) -> Seen {
+  Seen { liquids, flow: :past_its_mouth, from: at, to: at, reading: none, transfer: none }
+}
+
+// What each section saw. The tanks in `shared` were open to two streams at once, or were filled
+// while beer was going in, and the model has no order for what happens at the same time.
+data Watched { seen: Map<Text, List<Seen>>, shared: Set<Text> }
+
+fn watch(cellar: Cellar) -> Watched {
+  var shared = Set<Text>(), met = Set<Text>()
   var seen = Map.of(cellar.section_names(), name => (name, List<Seen>()))
+  checked = cellar.names_of("ball")
+  for tank in checked {
+    if tank != "buffer" {
+      seen[tank].push(filled_with(random_cellar.first_contents(tank), 0))
+    }
+  }
+
   contents = Map.of(tanks, tank => (tank, random_cellar.first_contents(tank)))
   brews = Map.of(tanks, tank => (tank, brews_in(tank, contents[tank])))
   var state = State { parts: cellar.parts, contents, brews }, now = 0
   var transfers = Map<List<(Text, Int, Int)>, (Int, Int)>()  // Each beer's transfer, and its end.
   var transfer_count = 0
   for line in cellar.log {
+    if line.verb == "fill" and line.operands is [tank, liquid] and checked.has(tank) {
+      held = state.contents[tank]
+      if met.has(tank) and held.has("beer") { _ = shared.add(tank) }
+
+      // More of the cleaner that it already holds changes nothing.
+      if liquid == "beer" or held != [liquid] or state.is_hollow(tank) {
+        seen[tank].push(filled_with([liquid], now))
+      }
+    }
+
     state.apply(line)
     from = now
     now += line.minutes
-    for stream in state.settle() {
+    met.clear()
+    streams = state.settle()
+    undrawn = state.find_passages()
+    for stream in streams {
       liquids = state.liquids_of(stream)
       if liquids.is_empty() { continue }
       beers = tanks
@@ -200,15 +375,12 @@ fn watch(cellar: Cellar) -> Map<Text, List<Seen>> {
         transfer = id
       }
 
-      sure = state.stream_of(stream.parts[0], dry: state.unmeasured.keys())
+      var sure = state.stream_of(stream.parts[0].name, dry: undrawn + state.unmeasured.keys())
+      if stream.has("stub") { sure.is_sound = false }
       for part in stream.parts {
+        if part.kind == "ball" and not beers.is_empty() { continue }
         edit entries = seen.get(part.name) else continue
-        var reading: Int? = none
-        if line.verb == "temp" and stream.is_moved_by(line.operands[0], part.name) {
-          is_sure = sure.is_moved_by(line.operands[0], part.name)
-          reading = if is_sure { line.operands[1].trim_suffix("C").to_int() } else { 0 }
-        }
-
+        reading = reading_for(part.name, line, stream, sure)
         flow: washing_model.Flow = if not stream.on_a_route.has(part.name) {
           :past_its_mouth
         } else if sure.is_sound and sure.on_a_route.has(part.name) {
@@ -217,12 +389,30 @@ fn watch(cellar: Cellar) -> Map<Text, List<Seen>> {
           :in_doubt
         }
 
-        entries.push(Seen { liquids, flow, from, to: now, reading, transfer })
+        // A tank's own liquid changes nothing in it.
+        others = stream.sources.keys().filter(source => source != part.name)
+        brought = Set.of(others.flat_map(source => state.contents[source])).keys()
+        entries.push(Seen { liquids: brought, flow, from, to: now, reading, transfer })
+      }
+
+      for tank in checked {
+        if stream.has(tank) and beers.is_empty() { continue }
+        (flow, brought) = state.meeting(tank, stream, sure) else continue
+        reading = reading_for(tank, line, stream, sure)
+        if not met.add(tank) { _ = shared.add(tank) }
+        seen[tank].push(Seen { liquids: brought, flow, from, to: now, reading, transfer })
+      }
+    }
+
+    for tank in checked {
+      if state.is_hollow(tank) and cellar.recipe.rinse_owed(seen[tank]) == 0 {
+        state.contents[tank].clear()
+        _ = state.unmeasured.swap_remove(tank)
       }
     }
   }
 
-  seen
+  Watched { seen, shared }
 }
 
 // Each chemical that was pumped along with beer, once for each transfer that it was in.
@@ -254,7 +444,7 @@ test "in random cellars, with random recipes, the flags and conditions agree wit
     var rng = random.new(seed)
     cellar = random_cellar.generate(edit rng, has_doubt: false)
     result = cellar.audited()
-    seen = watch(cellar)
+    seen = watch(cellar).seen
     expect (seed, flagged_mixtures(result)) == (seed, mixtures(seen))
     end = cellar.log.sum(line => line.minutes)
     for index, name in cellar.section_names() {
@@ -303,7 +493,7 @@ test "so does a pipe's condition after hours of cleaning liquids in any order" {
     cellar.log.push(Line { verb: "stop", operands: ["P"] })
     result = cellar.audited()
     pump = result.histories[cellar.section_names().find("P") else panic("it's a section")]
-    verdicts = cellar.recipe.expected(watch(cellar)["P"], cellar.log.sum(line => line.minutes))
+    verdicts = cellar.recipe.expected(watch(cellar).seen["P"], cellar.log.sum(line => line.minutes))
     expect (seed, washing_model.actual(result, pump)) == (seed, verdicts)
     if not verdicts[0].has(:unwashed) { washed += 1 }
   }
@@ -320,7 +510,7 @@ test "the report gives a break for just the unwashed sections that the model fin
     recipe = recipes.parse(cellar.recipe.file_text())
     text = report.text(layouts.parse(cellar.layout_text(), recipe), recipe, cellar.audited())
     endings = text.lines().filter(line => line.starts_with("  as the log ends: "))
-    seen = watch(cellar)
+    seen = watch(cellar).seen
     for index, name in cellar.section_names() {
       ending = endings[index]
       if ending.contains("unwashed") and cellar.recipe.latest_break(seen[name]) is some(minutes) {
@@ -334,4 +524,35 @@ test "the report gives a break for just the unwashed sections that the model fin
   }
 
   expect breaks > 50
+}
+
+test "so do the flags and conditions in cellars with spray balls" {
+  set_time_limit(120s)
+  var outcomes = Set<List<Text>>(), clean_beer = 0
+  for seed in 0..1500 {
+    var rng = random.new(seed)
+    cellar = random_cellar.generate(edit rng, has_doubt: false, has_balls: true)
+    result = cellar.audited()
+    Watched { seen, shared } = watch(cellar)
+    expect (seed, flagged_mixtures(result)) == (seed, mixtures(seen))
+    end = cellar.log.sum(line => line.minutes)
+    for index, name in cellar.section_names() {
+      var verdicts = cellar.recipe.expected(seen[name], end)
+      var found = washing_model.actual(result, result.histories[index])
+
+      // How often a shared tank is flagged depends on that order, but how it's left doesn't.
+      if shared.has(name) {
+        (found, verdicts) = (found.last_items(1), verdicts.last_items(1))
+      }
+
+      expect (seed, name, found) == (seed, name, verdicts)
+      if name != "buffer" or shared.has(name) { continue }
+      outcomes.extend(verdicts.map(verdict => washing_model.kind_of(verdict)))
+      if verdicts.size == 1 and seen[name].any(entry => entry.transfer is not none) {
+        clean_beer += 1
+      }
+    }
+  }
+
+  expect outcomes.size == 6 and clean_beer > 100
 }

@@ -25,6 +25,10 @@ const joints: List<Text> = ["a", "b", "c", "d", "e", "f", "g", "h"]
 const backbone = "pump P a b;pipe one b c;pipe two c d;valve D d floor;valve T d buffer;"
   + "valve S buffer e;pump Q e f;pipe three f g;valve E g floor"
 
+// A ball is a part that's named for its tank. U sprays the buffer from P, and the rest follow Q.
+const spray_lines = "ball buffer top buffer;ball caustic crown caustic;ball FV2 rose FV2;"
+  + "valve U d top;valve R g top;valve X g crown;valve Y g rose"
+
 pub fn first_contents(tank: Str) -> List<Text> {
   if tank == "buffer" { [] } else if tank.starts_with("FV") { ["beer"] } else { [tank] }
 }
@@ -58,11 +62,7 @@ fn random_recipe(edit rng: Rng) -> Recipe {
 // Joins the backbone up at random, which gives it branches, loops, bypasses and pumps in series.
 fn random_parts(edit rng: Rng) -> List<Part> {
   var parts = supplies.map(tank => Part { kind: "valve", name: "{tank}-out", from: tank, to: "a" })
-  for statement in backbone.split(';') {
-    [kind, name, from, to] = statement.words().list() else panic("it has four words")
-    parts.push(Part { kind, name, from, to })
-  }
-
+  parts += parts_in(backbone)
   for n in 0..4 {
     from = pick(edit rng, joints)
     to = pick(edit rng, joints + ["buffer", "floor", "floor", "caustic"])
@@ -71,6 +71,13 @@ fn random_parts(edit rng: Rng) -> List<Part> {
   }
 
   parts
+}
+
+fn parts_in(statements: Str) -> List<Part> {
+  statements.split(';').map(statement => {
+    [kind, name, from, to] = statement.words().list() else panic("it has four words")
+    Part { kind, name, from, to }
+  })
 }
 
 fn line(text: Str, minutes: Int = 0) -> Line {
@@ -111,6 +118,31 @@ fn routine(edit rng: Rng, recipe: Recipe) -> List<Line> {
   }
 
   lines + teardown.map(text => line(text))
+}
+
+// A wash of the buffer tank, by passing through or by recirculating, and then perhaps beer.
+fn tank_routine(edit rng: Rng, recipe: Recipe) -> List<Line> {
+  is_passing = rng.below(3) > 0
+  valves = if is_passing { "S U {pick(edit rng, ["E", "E", "E", "E", "X", "E Y"])}" } else { "S R" }
+  pumps = if is_passing { ["P", "Q"] } else { ["Q", "Q"] }
+  var lines = [line("open {valves}")] + pumps.map(pump => line("start {pump}"))
+  if rng.below(3) > 0 { lines.insert(0, line("empty buffer")) }
+  measured: List<Text> = if is_passing and rng.below(2) == 0 { ["P", "Q"] } else { ["Q"] }
+  for step in recipe.steps {
+    lines.push(
+      line(if is_passing { "open {step.liquid}-out" } else { "fill buffer {step.liquid}" })
+    )
+    lines += readings(edit rng, measured, step)
+    lines[lines.size - 1].minutes = step.minutes + rng.below(2)
+    lines += readings(edit rng, measured, step)
+    lines.push(line(if is_passing { "close {step.liquid}-out" } else { "empty buffer" }))
+  }
+
+  lines += [line("stop P", rng.below(2)), line("stop Q"), line("close {valves}", rng.below(5))]
+  if rng.below(5) == 0 { return lines + [line("fill buffer beer")] }
+  if rng.below(5) == 0 { return lines }
+  route = "{pick(edit rng, ["FV1", "FV2"])}-out {pick(edit rng, ["T", "T", "U"])}"
+  lines + [line("open {route}"), line("start P", 2), line("stop P"), line("close {route}")]
 }
 
 fn random_slip(edit rng: Rng, valves: [Text], has_doubt: Bool) -> Text {
@@ -157,14 +189,21 @@ fn possible_lines(planned: [Line]) -> List<Line> {
 }
 
 // With `has_doubt`, some valves are logged as unknown, and the first line leaves others out.
-pub fn generate(edit rng: Rng, has_doubt: Bool) -> Cellar {
+pub fn generate(edit rng: Rng, has_doubt: Bool, has_balls: Bool = false) -> Cellar {
   var cellar = Cellar { recipe: random_recipe(edit rng), parts: random_parts(edit rng), log: [] }
+  if has_balls { cellar.parts += parts_in(spray_lines) }
   valves = cellar.names_of("valve")
   listed = valves.filter(valve => not has_doubt or valve.ends_with("-out") or rng.below(8) > 0)
   var planned: List<Line> = [Line { verb: "close", operands: listed }]
   odds = 4 + rng.below(30)
   for _ in 0..1 + rng.below(3) {
-    for next in routine(edit rng, cellar.recipe) {
+    lines = if has_balls and rng.below(4) > 0 {
+      tank_routine(edit rng, cellar.recipe)
+    } else {
+      routine(edit rng, cellar.recipe)
+    }
+
+    for next in lines {
       if rng.below(2 * odds) > 0 { planned.push(next) }
       if rng.below(2 * odds) == 0 { planned[planned.size - 1].minutes = rng.below(10) }
       if rng.below(odds) == 0 {
@@ -183,7 +222,11 @@ pub fn Cellar.layout_text(self) -> Text {
     text.add("tank {tank} {first_contents(tank).first() else "empty"}\n")
   }
 
-  for part in @parts { text.add("{part.kind} {part.name} {part.from} {part.to}\n") }
+  for part in @parts {
+    name = if part.kind == "ball" { "" } else { part.name }
+    text.add("{part.kind} {name} {part.from} {part.to}\n")
+  }
+
   text
 }
 

@@ -92,7 +92,7 @@ pub fn Recipe.latest_break(self, seen: [Seen]) -> Int? {
 }
 
 // Each chemical is followed separately, from the last time that it was in the section.
-fn Recipe.rinse_owed(self, seen: [Seen]) -> Int {
+pub fn Recipe.rinse_owed(self, seen: [Seen]) -> Int {
   var owed = 0
   for (chemical, minutes) in @chemicals {
     at = seen.find_last_where(entry => entry.liquids.has(chemical)) else continue
@@ -105,7 +105,7 @@ fn Recipe.rinse_owed(self, seen: [Seen]) -> Int {
 
 pub type Fault = unwashed | stood(Int) | unrinsed(Int)
 
-fn Recipe.faults(self, seen: [Seen], now: Int) -> List<Fault> {
+pub fn Recipe.faults(self, seen: [Seen], now: Int) -> List<Fault> {
   var washed_at: Int? = none
   for at, entry in seen {
     if entry.liquids.has("beer") { washed_at = none }
