@@ -77,6 +77,8 @@ pub fn Flow.dirties(self, section: PartId, liquid: Liquid) -> Bool {
   liquid.kind is :beer or not @leftovers.any(own => own.tank == section and own.liquid == liquid)
 }
 
+pub fn Flow.section_set(self) -> Set<PartId> { Set.of(@sections.map(reached => reached.section)) }
+
 // Whether an unknown valve, now or earlier, may decide what the flow does to a tank.
 pub fn Flow.is_presumed(self, cellar: Cellar) -> Bool {
   not @unknown_valves.is_empty()
@@ -93,7 +95,17 @@ pub fn trace(cellar: Cellar) -> List<Flow> {
   apart = trace_with(cellar, [], [])
   if not cellar.layout.has_balls { return apart }
   found = passages.find(cellar)
-  var flows = if found.is_empty() { apart } else { trace_with(cellar, found, apart) }
+  var joined = found.filter(passage => not cellar.has_beer(passage.tank))
+  var flows = if joined.is_empty() { copy apart } else { trace_with(cellar, joined, apart) }
+
+  // Beer that may be in a tank is taken to be there, except where that would help.
+  while found.first_where(passage => {
+    not joined.has(passage) and would_do_harm(cellar, passage.tank, joined, apart, flows)
+  }) is some(passage) {
+    joined.push(passage)
+    flows = trace_with(cellar, joined, apart)
+  }
+
   tanks.share(cellar, edit flows)
   flows
 }
@@ -115,6 +127,36 @@ fn trace_with(cellar: Cellar, found: [Passage], apart: [Flow]) -> List<Flow> {
   }
 
   flows
+}
+
+// Whether liquid that passed through this tank might do worse than the flows that stop at it. It
+// wouldn't if it only carried the supply's liquid along the same two lines, just as surely.
+fn would_do_harm(
+  cellar: Cellar,
+  tank: PlaceId,
+  joined: [Passage],
+  apart: [Flow],
+  flows: [Flow],
+) -> Bool {
+  passage = Passage { tank, is_in_doubt: false, may_be_source: false }
+  passing = trace_with(cellar, joined + [passage], apart)
+  whole = passing.first_where(flow => flow.passages.has(passage)) else panic("a pump drains it")
+  [first, second] = flows.filter(flow => whole.pumps.has(flow.pumps[0])) else return true
+  sections = Set.of(first.sections + second.sections)
+  destinations = first.destinations + second.destinations
+  (whole.sources != first.sources and whole.sources != second.sources)
+    or whole.destinations.any(destination => not destinations.has(destination))
+    or whole.sections.any(met => {
+      met.section != cellar.layout.section_of(tank) and not sections.has(met)
+    })
+}
+
+// Whether a flow would be one with another pump's, but for beer that may not be in a tank.
+pub fn may_be_joined(cellar: Cellar, flow: Flow, pump: PartId) -> Bool {
+  cellar.layout.has_balls
+    and not flow.pumps.has(pump)
+    and circuits.around(cellar, [pump], passages.find(cellar)).links
+      .any(link => link.part == flow.pumps[0])
 }
 
 spec fn has_sure_route(cellar: Cellar, flow: Flow) -> Bool {
@@ -244,7 +286,7 @@ pub fn bypassed(cellar: Cellar, flow: Flow, pump: PartId) -> Bypassed {
   if not flow.passages.is_empty() { circuit.draw_only(flow.sources) }
   possible = circuit.line_of(cellar, pump)
   certain = circuit.without_doubt().line_of(cellar, pump)
-  sections = Set.of(flow.sections.map(reached => reached.section))
+  sections = flow.section_set()
   Bypassed {
     surely: sections.difference(possible),
     maybe: sections.intersection(possible).difference(certain),

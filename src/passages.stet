@@ -4,19 +4,22 @@ import ./circuit as circuits { Circuit }
 import ./layout { PlaceId }
 
 // A passage is in doubt if it depends on an unknown valve, or on a source in doubt. The tank may
-// then be a destination after all, and a source too unless it's certainly sprayed.
+// then be a destination after all, and a source too unless it's certainly hollow and sprayed.
 pub data Passage { tank: PlaceId, is_in_doubt: Bool, may_be_source: Bool }
 
+// Some may be through a tank that holds beer, if it's only by an unknown valve that it does.
 pub fn find(cellar: Cellar) -> List<Passage> {
   possible = circuits.around(cellar, cellar.running, [])
   certain = possible.without_doubt()
-  hollow = possible.checked_tanks(cellar).filter(tank => {
+  checked = possible.checked_tanks(cellar)
+  hollow = checked.filter(tank => {
     cellar.is_hollow(tank) and not is_sent_beer(cellar, possible, tank)
   })
 
+  maybe_hollow = checked.filter(tank => cellar.has_beer(tank) and cellar.may_be_dry(tank))
   sure = passed(cellar, certain, hollow)
-  passed(cellar, possible, hollow).map(tank => {
-    may_be_source = not is_sprayed(cellar, certain, tank, sure)
+  passed(cellar, possible, hollow + maybe_hollow).map(tank => {
+    may_be_source = cellar.has_beer(tank) or not is_sprayed(cellar, certain, tank, sure)
     Passage { tank, is_in_doubt: not sure.has(tank), may_be_source }
   })
 }

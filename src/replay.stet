@@ -47,7 +47,7 @@ pub fn play(layout: Layout, recipe: Recipe, log: [Event]) -> Replay {
     }
 
     if event.action is :reading(pump, celsius) {
-      replay.add_reading(cellar, current, event, pump, celsius)
+      replay.add_reading(cellar, recipe, current, event, pump, celsius)
     }
 
     until = log.get(index + 1)?.at else event.at
@@ -101,6 +101,7 @@ fn Replay.start(edit self, take flow: Flow, event: Event) -> Int {
 fn Replay.add_reading(
   edit self,
   cellar: Cellar,
+  recipe: Recipe,
   current: [Int],
   event: Event,
   pump: PartId,
@@ -111,7 +112,20 @@ fn Replay.add_reading(
       bypassed = flows.bypassed(cellar, @runs[run].flow, pump)
       @runs[run].readings.push(Reading { at: event.at, celsius, bypassed })
     }
-    none => @warn(event, :idle_reading(pump))
+    none => return @warn(event, :idle_reading(pump))
+  }
+
+  // One that's too cold for a step also counts against a line that may really be joined to its own.
+  for index in current {
+    edit run = @runs[index]
+    is_too_cold = recipe.steps.any(step => {
+      run.flow.liquids == [step.liquid] and step.min_celsius is some(least) and celsius < least
+    })
+
+    if is_too_cold and flows.may_be_joined(cellar, run.flow, pump) {
+      bypassed = Bypassed { maybe: run.flow.section_set() }
+      run.readings.push(Reading { at: event.at, celsius, bypassed })
+    }
   }
 }
 

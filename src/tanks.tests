@@ -255,3 +255,24 @@ test "a reading counts for a tank that's recirculated by pumps in series" {
   expect of_tank(log.replace("temp R", each("temp R", "temp Q")), booster)[0]
     == "06:00 cycle 1: flushed, now clean"
 }
+
+const maybe_beer = "05:30 open f waste; unknown b-in; start S; stop S; close f waste b-in\n"
+
+test "beer that only may be in a tank stops a wash from passing through" {
+  log = maybe_beer + washed.replace("temp R", "temp R 75C; temp S")
+  expect history(report_of(log), "pipe supply")[1] == "06:00 cycle 1: flushed, now clean"
+  expect of_tank(log).all(line => not line.contains("flushed"))
+  expect warnings(log).has("water went into BBT, which held beer")
+}
+
+test "but the supply line gets no credit that it would lose if the tank were empty" {
+  log = maybe_beer + washed.replace("temp R", "temp R 75C; temp S")
+  slip = each("06:15 temp R 60C", "06:15 close dump\n06:16 open dump")
+  ending = history(report_of(log.replace("\n06:25", "\n{slip}\n06:25")), "pipe supply").last()
+  expect ending is some(line) and line.starts_with("as the log ends: unwashed")
+}
+
+test "and a branch off that tank is dirtied as it would be then" {
+  report = report_of(maybe_beer + washed, "port cap\npipe leg BBT cap")
+  expect history(report, "pipe leg").last() is some(line) and line.contains("unrinsed")
+}

@@ -193,6 +193,29 @@ test "the same goes for hoses, any recipe, and valves that the log never mention
   expect clean_hoses > 30 and clean_beside_unmentioned > 30
 }
 
+// When beer was filled into an unclean tank.
+fn unclean_fills(result: Audit) -> List<Moment> {
+  result.warnings
+    .filter(warning => warning.problem is :unclean_fill(_, _))
+    .map(warning => warning.at)
+}
+
+test "and for checked tanks" {
+  set_time_limit(120s)
+  var clean_tanks = 0
+  for seed in 0..2000 {
+    var rng = random.new(seed)
+    cellar = random_cellar.generate(edit rng, has_doubt: true, has_balls: true)
+    real = as_it_really_was(edit rng, cellar).audited()
+    written = cellar.audited()
+    clean = check_doubt_never_helps(seed, written, real)
+    expect unclean_fills(real).all(at => unclean_fills(written).has(at))
+    if clean.any(index => cellar.section_names()[index] == "buffer") { clean_tanks += 1 }
+  }
+
+  expect clean_tanks > 5
+}
+
 // The flows as the log ends.
 fn last_flows(cellar: Cellar) -> List<Flow> {
   recipe = recipes.parse(cellar.recipe.file_text())
