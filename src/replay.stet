@@ -41,11 +41,11 @@ pub fn play(layout: Layout, recipe: Recipe, log: [Event]) -> Replay {
   replay.add_first_contents(layout)
   var current = List<Int>()  // The runs that were going when the event came.
   for index, event in log {
-    cellar.apply(event)
-    if event.action is :fill(tank, liquids) and layout.is_checked(tank) and not liquids.is_empty() {
+    if event.action is :fill(tank, liquids) and tanks.is_dirtied_by_fill(cellar, tank, liquids) {
       _ = replay.start(flows.of_fill(layout.section_of(tank), liquids), event)
     }
 
+    cellar.apply(event)
     if event.action is :reading(pump, celsius) {
       replay.add_reading(cellar, recipe, current, event, pump, celsius)
     }

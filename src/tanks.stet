@@ -37,14 +37,20 @@ fn recirculates(motion: Motion, tank: PlaceId) -> Bool {
 }
 
 // Several flows can meet in a tank. Only the first that may recirculate it can flush it, and none
-// can while another is open to it with beer or a different chemical.
+// can while another is open to it with beer or a different chemical. The others are harmless to a
+// tank that is flushed, so they leave it out, and don't come between its readings.
 pub fn share(cellar: Cellar, edit traced: List<Flow>) {
   for at in 0..traced.size {
     if traced[at].has_beer() { continue }
     for n in 0..traced[at].sections.size {
-      tank = traced[at].sections[n].section
-      if cellar.layout.is_tank(tank) and is_contested(traced, at, tank) {
+      Reached { section, reach } = traced[at].sections[n]
+      if not cellar.layout.is_tank(section) { continue }
+      if is_contested(traced, at, section) {
         traced[at].sections[n].reach = :dead_end
+      } else if reach is :through {
+        for other, edit flow in traced {
+          if other != at { flow.sections.retain(met => met.section != section) }
+        }
       }
     }
   }
@@ -80,6 +86,12 @@ pub fn leftovers(cellar: Cellar, tank: PlaceId, possible: Motion) -> List<Leftov
   cellar.contents[tank]
     .filter(liquid => liquid.rinse_time() > 0s and not others.has(liquid))
     .map(liquid => Leftover { tank: cellar.layout.section_of(tank), liquid })
+}
+
+// More of the cleaner that a tank was filled with changes nothing.
+pub fn is_dirtied_by_fill(cellar: Cellar, tank: PlaceId, liquids: [Liquid]) -> Bool {
+  is_top_up = cellar.was_filled_with_cleaner(tank) and cellar.contents[tank] == liquids
+  cellar.layout.is_checked(tank) and not liquids.is_empty() and not is_top_up
 }
 
 // Records what a flow does to its checked tanks, between two times.

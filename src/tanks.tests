@@ -276,3 +276,10 @@ test "and a branch off that tank is dirtied as it would be then" {
   report = report_of(maybe_beer + washed, "port cap\npipe leg BBT cap")
   expect history(report, "pipe leg").last() is some(line) and line.contains("unrinsed")
 }
+
+test "topping up a tank that's recirculated doesn't come between its readings" {
+  top_up = each("fill BBT caustic", "open w b-in; start S; stop S; close w b-in")
+  log = recirculated.replace("\n06:25", "\n06:10 {top_up}; open back; close back\n06:25")
+  expect of_tank(log, ring)
+    == ["06:00 cycle 1: flushed, now clean", "as the log ends: clean until 2027-01-06 06:30"]
+}
