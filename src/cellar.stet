@@ -24,7 +24,7 @@ pub type Cellar {
 
   // What a checked tank is still owed. The audit works that out afterwards, but what the tank holds
   // depends on it now.
-  pub readonly rinse_left: SideTable<PlaceId, Duration>,
+  rinse_left: SideTable<PlaceId, Duration>,
   pub passed_at: SideTable<PlaceId, Moment?>,  // When liquid last certainly passed through.
 
   // How many times the log has filled or emptied it, or another beer has been pumped in.

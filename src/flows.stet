@@ -73,6 +73,8 @@ pub fn Flow.is_fill(self) -> Bool { @pumps.is_empty() }
 
 pub fn Flow.has_beer(self) -> Bool { @liquids.any(liquid => liquid.kind is :beer) }
 
+pub fn Flow.needs_rinsing(self) -> Bool { @liquids.any(liquid => liquid.rinse_time() > 0s) }
+
 pub fn Flow.dirties(self, section: PartId, liquid: Liquid) -> Bool {
   liquid.kind is :beer or not @leftovers.any(own => own.tank == section and own.liquid == liquid)
 }

@@ -108,7 +108,7 @@ fn Grouper.transfer_for(edit self, run: Run) -> Int {
 
 // Whether an unknown valve may decide which beer flowed, or where it went through.
 fn is_beer_in_doubt(flow: Flow) -> Bool {
-  (not flow.unknown_valves.is_empty() or flow.may_lack_a_source)
+  (not flow.unknown_valves.is_empty() or flow.may_lack_a_source or flow.may_be_split)
     and (flow.sections.any(reached => reached.reach is :maybe)
       or flow.batches.any(batch => batch.tank.is_in_doubt))
 }

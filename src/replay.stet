@@ -12,14 +12,7 @@ import ./units { Celsius }
 pub data Reading { at: Moment, celsius: Celsius, bypassed: Bypassed }
 
 // Lines with the same time are played one by one, so a run may take no time. It still wets pipes.
-pub data Run {
-  flow: Flow,
-  line: Int,
-  from: Moment,
-  to: Moment,
-  readings: List<Reading>,
-  is_spoiled: Bool = false,  // It may take beer into an unrinsed tank.
-}
+pub data Run { flow: Flow, line: Int, from: Moment, to: Moment, readings: List<Reading> }
 
 // Something that a person should look into, apart from the state of the pipes.
 pub type Problem =
@@ -41,6 +34,7 @@ pub fn play(layout: Layout, recipe: Recipe, log: [Event]) -> Replay {
   replay.add_first_contents(layout)
   var current = List<Int>()  // The runs that were going when the event came.
   for index, event in log {
+    first_new = replay.runs.size
     if event.action is :fill(tank, liquids) and tanks.is_dirtied_by_fill(cellar, tank, liquids) {
       _ = replay.start(flows.of_fill(layout.section_of(tank), liquids), event)
     }
@@ -51,24 +45,18 @@ pub fn play(layout: Layout, recipe: Recipe, log: [Event]) -> Replay {
     }
 
     until = log.get(index + 1)?.at else event.at
-    var traced = replay.settle(edit cellar, current, event)
-    if layout.has_balls {
-      for flow in traced { tanks.wash(edit cellar, flow, event.at, until) }
-      traced.sort_by(flow => tanks.is_beer_spoiled(cellar, flow))
+    var next = List<Int>()
+    for flow in take replay.settle(edit cellar, current, event) {
+      next.push(replay.run_for(cellar, current, flow, event))
     }
 
-    // If a chemical gets into a tank while beer is going in, the rest of that beer is a new run. It
-    // comes after the chemical's, so that the tank is judged again.
-    var next = List<Int>()
-    for flow in take traced {
-      is_spoiled = tanks.is_beer_spoiled(cellar, flow)
-      run = current.first_where(run => {
-        replay.runs[run].flow == flow and replay.runs[run].is_spoiled == is_spoiled
-      }) else replay.start(flow, event)
+    for edit run in next {
+      if layout.has_balls {
+        run = replay.after_chemicals(cellar, run, first_new, event)
+        tanks.wash(edit cellar, replay.runs[run].flow, event.at, until)
+      }
 
       replay.runs[run].to = until
-      replay.runs[run].is_spoiled = is_spoiled
-      next.push(run)
     }
 
     current = next
@@ -91,6 +79,32 @@ fn Replay.add_first_contents(edit self, layout: Layout) {
       @runs.push(Run { flow, line: 0, from: Moment.epoch(), to: Moment.epoch(), readings: [] })
     }
   }
+}
+
+// Finds the run that a flow continues, or starts one.
+fn Replay.run_for(edit self, cellar: Cellar, current: [Int], take flow: Flow, event: Event) -> Int {
+  if current.first_where(run => @runs[run].flow == flow) is some(run) { return run }
+
+  // An instant of it stands for whichever came first, and leaves the warnings to the rest.
+  if tanks.may_follow_itself(cellar, flow) {
+    _ = @start(Flow { ..flow, unknown_valves: [], dilutions: [] }, event)
+  }
+
+  @start(flow, event)
+}
+
+// If a new run gets a chemical into a tank while this one's beer is going in, the rest of that beer
+// is a run after it, so that the tank is judged again.
+fn Replay.after_chemicals(
+  edit self,
+  cellar: Cellar,
+  run: Int,
+  first_new: Int,
+  event: Event,
+) -> Int {
+  flow = @runs[run].flow
+  later = @runs[max(first_new, run + 1)..]
+  if later.any(other => tanks.spoils(cellar, other.flow, flow)) { @start(flow, event) } else { run }
 }
 
 fn Replay.start(edit self, take flow: Flow, event: Event) -> Int {

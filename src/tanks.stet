@@ -27,7 +27,8 @@ fn reach_of(cellar: Cellar, tank: PlaceId, motions: Motions) -> Reach? {
   }
 
   // A transfer of the tank's own beer is no part of its history, even if water pushes it out.
-  is_own_transfer = cellar.has_beer(tank) and possible.draws_on(tank)
+  is_one_flow = motions.certain.is_joined and not motions.may_not_pass
+  is_own_transfer = cellar.has_beer(tank) and motions.certain.draws_on(tank) and is_one_flow
   is_met = others.any(liquid => not is_own_transfer or liquid.rinse_time() > 0s)
   if is_met { :dead_end } else { none }
 }
@@ -114,13 +115,22 @@ pub fn wash(edit cellar: Cellar, flow: Flow, from: Moment, to: Moment) {
   }
 }
 
-// Whether beer may go into a tank that's unrinsed, by some chemical that the flow didn't bring.
-pub fn is_beer_spoiled(cellar: Cellar, flow: Flow) -> Bool {
-  flow.liquids.all(liquid => liquid.rinse_time() == 0s) and flow.destinations.any(tank => {
-    cellar.layout.is_checked(tank.vessel)
-      and cellar.rinse_left[tank.vessel] > 0s
-      and flow.batches.any(batch => batch.tank.vessel != tank.vessel)
+// Whether one flow leaves a tank unrinsed that another's beer may be going into.
+pub fn spoils(cellar: Cellar, flow: Flow, beer: Flow) -> Bool {
+  beer.has_beer() and flow.needs_rinsing() and beer.sections.any(met => {
+    cellar.layout.is_tank(met.section)
+      and met.reach is not :dead_end
+      and flow.sections.any(other => other.section == met.section)
   })
+}
+
+// Whether the flow may really be a beer and something else that spoils a tank for it, from pumps
+// that only meet there.
+pub fn may_follow_itself(cellar: Cellar, flow: Flow) -> Bool {
+  flow.may_be_split
+    and flow.has_beer()
+    and (flow.batches.size > 1 or flow.needs_rinsing())
+    and flow.sections.any(met => cellar.layout.is_tank(met.section))
 }
 
 // If pumps have nothing to draw only because liquid has stopped passing through the tanks that they

@@ -236,7 +236,7 @@ test "beer is flagged if it goes on into a tank that a chemical has since got in
   expect flags(log, "pump Q lye BBT")
     == ["went into BBT: {unrinsed.replace("unwashed", "unwashed since transfer 1")}"]
   expect flags(washed + beer_in.replace("start S", "start S Q"), "pump Q lye BBT")
-    == ["went into BBT: unrinsed (caustic needs another 5m of rinsing)"]
+    == flags(log, "pump Q lye BBT")
 
   // The chemical may come along with another beer.
   mixed = washed + beer_in.replace("\n09:45", "\n09:10 start Q; stop Q\n09:45")
@@ -282,4 +282,18 @@ test "topping up a tank that's recirculated doesn't come between its readings" {
   log = recirculated.replace("\n06:25", "\n06:10 {top_up}; open back; close back\n06:25")
   expect of_tank(log, ring)
     == ["06:00 cycle 1: flushed, now clean", "as the log ends: clean until 2027-01-06 06:30"]
+}
+
+test "an unknown valve between two pumps doesn't hide that they spoil a tank for each other" {
+  second = "tank other {each("beer", "caustic")}\npump Q other q\npipe leg q BBT\nvalve cross q s2"
+  log = "05:00 close cross\n{washed}07:00 {each("close", "unknown")} cross\n"
+  expect flags(log + beer_in.replace(" S", " S Q"), second).size == 1
+}
+
+test "nor does one on its outlet hide that water got in during a transfer" {
+  (position, transfer) = each(("close", 1), ("unknown", 2))
+  slip = "09:10 {position} bottom; open rouse push; start R; stop R\n09:11 open waste"
+  log = washed + beer_in.replace("09:45", "{slip}\n09:45")
+  expect flags("05:00 close push\n" + log, "valve push mains r0")
+    == ["went into BBT: unwashed since transfer {transfer}"]
 }
