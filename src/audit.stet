@@ -27,6 +27,7 @@ pub data Condition {
 pub data Visit {
   section: PartId,
   operation: Int,
+  first_run: Int,
   from: Moment,
   to: Moment,
   reach: Reach,  // The most that it was reached.
@@ -93,6 +94,20 @@ fn of_replay(layout: Layout, recipe: Recipe, take played: Replay) -> Audit {
     }
   }
 
+  // Beer that's filled into a section is warned of whenever that was unfit.
+  claim every history in result.histories {
+    every at, visit in history.visits {
+      if is_fill_at_risk(
+        recipe,
+        result.runs,
+        stretches_of(recipe, result.runs, grouped, met[history.section].contacts),
+        at,
+      ) {
+        has_fill_warning(result.warnings, visit)
+      }
+    }
+  }
+
   // One verdict never covers beer that came back to a section after a long break.
   claim every history in result.histories {
     every stretch in stretches_of(recipe, result.runs, grouped, met[history.section].contacts) {
@@ -129,6 +144,21 @@ fn of_replay(layout: Layout, recipe: Recipe, take played: Replay) -> Audit {
         stretches_of(recipe, runs, grouping, timelines[history.section].contacts),
         at,
       )
+    }
+  } by {
+    risk_is_real(recipe, runs, grouping, timelines[history.section].contacts, visit, at)
+  }
+
+  prove every history in histories {
+    every at, visit in history.visits {
+      if is_fill_at_risk(
+        recipe,
+        runs,
+        stretches_of(recipe, runs, grouping, timelines[history.section].contacts),
+        at,
+      ) {
+        is_unclean_fill(runs, grouping.operations, visit)
+      }
     }
   } by {
     risk_is_real(recipe, runs, grouping, timelines[history.section].contacts, visit, at)
@@ -269,6 +299,20 @@ spec fn is_beer_at_risk(recipe: Recipe, runs: [Run], stretches: [List<Contact>],
   }
 }
 
+spec fn is_fill_at_risk(recipe: Recipe, runs: [Run], stretches: [List<Contact>], at: Int) -> Bool {
+  0 <= at < stretches.size
+    and stretches[at].first() is some(contact)
+    and past.is_fill(runs, contact)
+    and past.has_beer(past.liquids_in(runs, contact))
+    and not past.is_fit(recipe, runs, before(stretches, at), arrived_at(stretches[at]))
+}
+
+spec fn has_fill_warning(warnings: [Warning], visit: Visit) -> Bool {
+  any warning in warnings {
+    warning.problem == :unclean_fill(visit.section, visit.condition)
+  }
+}
+
 // Follows one section through the log.
 type Tracker {
   section: PartId,
@@ -310,6 +354,7 @@ spec fn is_account(
 ) -> Bool {
   stretch.size > 0
     and grouping.operation_of.get(stretch[0].run) == some(some(visit.operation))
+    and visit.first_run == stretch[0].run
     and visit.from == stretch[0].from
     and visit.to == stretch[stretch.size - 1].to
     and (visit.reach is :through) == (any contact in stretch { contact.reach is :through })
@@ -364,6 +409,7 @@ fn Tracker.visit(edit self, stretch: [Contact]) -> Visit {
   Visit {
     section: @section,
     operation,
+    first_run: first.run,
     from: first.from,
     to,
     reach,
@@ -504,19 +550,19 @@ spec fn is_risky(all: [Operation], visit: Visit) -> Bool {
     }
 }
 
-// The run of an operation that's a fill with beer.
-pub fn beer_fill(runs: [Run], operation: Operation) -> read Run? {
-  if operation.kind is not :fill { return none }
-  run = runs[operation.runs[0]]
-  if run.flow.has_beer() { run } else { none }
-}
-
 fn fill_warnings(runs: [Run], all: [Operation], histories: [History]) -> List<Warning> {
+  claim every history in histories {
+    every visit in history.visits {
+      if is_unclean_fill(runs, all, visit) { has_fill_warning(result, visit) }
+    }
+  }
+
   var warnings = List<Warning>()
   for history in histories {
     for visit in history.visits {
-      if beer_fill(runs, all[visit.operation]) is some(run)
-          and not visit.condition.faults.is_empty() {
+      if all[visit.operation].kind is not :fill or visit.condition.faults.is_empty() { continue }
+      run = runs[visit.first_run]
+      if run.flow.has_beer() {
         problem: Problem = :unclean_fill(visit.section, visit.condition)
         warnings.push(Warning { line: run.line, at: run.from, problem })
       }
@@ -524,4 +570,11 @@ fn fill_warnings(runs: [Run], all: [Operation], histories: [History]) -> List<Wa
   }
 
   warnings
+}
+
+spec fn is_unclean_fill(runs: [Run], all: [Operation], visit: Visit) -> Bool {
+  all.get(visit.operation)?.kind == :fill
+    and runs.get(visit.first_run) is some(run)
+    and past.has_beer(run.flow.liquids)
+    and visit.condition.faults.size > 0
 }

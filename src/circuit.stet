@@ -79,13 +79,17 @@ pub spec fn is_surely_on_route(cellar: Cellar, part: PartId) -> Bool {
 // Gathers all that's joined to these running pumps if every unknown valve is open. A tank with a
 // passage is like a pipe, between a junction at its ball and one at its own place.
 pub fn around(cellar: Cellar, pumps: [PartId], passages: [Passage]) -> Circuit {
-  require pumps.all(pump => cellar.position(pump) is not :closed)
   claim result.is_in(cellar)
 
   var circuit = Circuit {}
   var junctions = Map<PlaceId, Size>()
   var seen = Set.of(pumps)
-  var pending = copy pumps
+  var pending = List<PartId>()
+  for pump in pumps {
+    if cellar.position(pump) is :closed { panic("the pumps are running") }
+    pending.push(pump)
+  }
+
   while pending.pop() is some(part) {
     invariant circuit.is_in(cellar) and are_junctions(junctions, circuit, cellar)
     invariant every next in pending { may_be_open(cellar, next) }
@@ -98,12 +102,13 @@ pub fn around(cellar: Cellar, pumps: [PartId], passages: [Passage]) -> Circuit {
         cellar.is_vessel(done) or junctions.has(done)
       }
 
-      passage = passages.first_where(passage => passage.tank == cellar.layout.vessel_at(place))
-      is_end = cellar.layout.places[place].is_vessel() and passage is none
-      if is_end or junctions.has(place) { continue }
-      junctions[place] = match passage {
-        some(found) => circuit.add_passage(cellar, place, found)
-        none => circuit.add_point(proof_only(place))
+      if junctions.has(place) { continue }
+      if cellar.layout.places[place].is_vessel() {
+        tank = cellar.layout.vessel_at(place)
+        passage = passages.first_where(passage => passage.tank == tank) else continue
+        junctions[place] = circuit.add_passage(cellar, place, passage)
+      } else {
+        junctions[place] = circuit.add_point(proof_only(place))
       }
 
       for next in cellar.parts_joining(place) {

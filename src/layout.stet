@@ -37,6 +37,9 @@ pub type Layout {
   place_ids: Map<Text, PlaceId> = Map(),
   part_ids: Map<Text, PartId> = Map(),
 }
+  claim every place in @places {
+    if place.section is some(id) { @parts.get(Int(id))?.kind == :tank }
+  }
 
 pub fn Layout.find_place(self, name: Str) -> PlaceId? { try @place_ids.get(name) }
 

@@ -157,6 +157,17 @@ fn Replay.settle(edit self, edit cellar: Cellar, current: [Int], event: Event) -
     }
   }
 
+  // It's in every tank that it may have passed through, too.
+  claim every flow in result {
+    every passage in flow.passages {
+      every liquid in flow.liquids {
+        if cellar.is_tank(passage.tank) and hygiene.rinse_needed(liquid) > 0 {
+          cellar.holds(passage.tank, liquid)
+        }
+      }
+    }
+  }
+
   // Pumping never takes a liquid out of a tank.
   claim every tank: PlaceId {
     every liquid: Liquid {

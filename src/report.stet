@@ -1,5 +1,5 @@
 // Puts an audit into words. The flags come last, where they're left on the screen.
-import ./audit as audits { Audit, Condition, Flag, History, Stall, Visit }
+import ./audit { Audit, Condition, Flag, History, Stall, Visit }
 import ./flows { Reach, Terminal, Trouble }
 import ./hygiene { Fault }
 import ./layout { Layout, PartId }
@@ -78,7 +78,7 @@ fn Report.each_entry(self, history: History, show: fn(Visit)) {
   var entries = List<Visit>()
   for visit in history.visits {
     operation = @audit.operations[visit.operation]
-    if operation.kind is :fill and audits.beer_fill(@audit.runs, operation) is none { continue }
+    if operation.kind is :fill and not @audit.runs[visit.first_run].flow.has_beer() { continue }
     if operation.kind is :cycle
         and edit entries.last() is some(last)
         and last.operation == visit.operation {
@@ -94,6 +94,7 @@ fn Report.each_entry(self, history: History, show: fn(Visit)) {
 fn joined(earlier: Visit, later: Visit) -> Visit {
   Visit {
     ..later,
+    first_run: earlier.first_run,
     from: earlier.from,
     reach: if Int(earlier.reach) > Int(later.reach) { earlier.reach } else { later.reach },
     was_flushed: earlier.was_flushed or later.was_flushed,

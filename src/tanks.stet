@@ -3,11 +3,41 @@ import ./cellar { Cellar }
 import ./circuit { Circuit, Motion }
 import ./flows { Flow, Motions, Reach, Reached, Terminal }
 import ./layout { PartId, PlaceId }
+import ./past
 import ./recipe { Liquid }
 
 // Returns none if the flow changes nothing in the tank.
 pub fn reached(cellar: Cellar, tank: PlaceId, motions: Motions) -> Reached? {
+  claim if result is some(met) { cellar.kind_of(met.section) == :tank }
+
+  // Without another tank's beer, it's flushed only if it's certainly sprayed and drawn on.
+  claim if result?.reach == :through {
+    motions.certain.is_complete
+      and not motions.possible.is_short_circuit
+      and (has_other_beer(cellar, motions.possible, tank)
+        or is_sprayed_and_drawn(motions.certain, tank))
+  }
+
+  // Another tank's beer that may be pumped in is always judged.
+  claim if has_other_beer(cellar, motions.possible, tank)
+      and (any mouth in motions.possible.destinations { mouth.vessel == tank }) {
+    result is some(met) and met.reach is not :dead_end
+  }
+
   Reached { section: cellar.layout.section_of(tank), reach: try reach_of(cellar, tank, motions) }
+}
+
+spec fn has_other_beer(cellar: Cellar, motion: Motion, tank: PlaceId) -> Bool {
+  any mouth in motion.sources {
+    mouth.vessel != tank
+      and cellar.contents.items.get(Int(mouth.vessel)) is some(liquids)
+      and past.has_beer(liquids)
+  }
+}
+
+spec fn is_sprayed_and_drawn(motion: Motion, tank: PlaceId) -> Bool {
+  (any mouth in motion.destinations { mouth.vessel == tank and mouth.is_ball })
+    and any mouth in motion.sources { mouth.vessel == tank }
 }
 
 fn reach_of(cellar: Cellar, tank: PlaceId, motions: Motions) -> Reach? {
@@ -41,9 +71,15 @@ fn recirculates(motion: Motion, tank: PlaceId) -> Bool {
 // can while another is open to it with beer or a different chemical. The others are harmless to a
 // tank that is flushed, so they leave it out, and don't come between its readings.
 pub fn share(cellar: Cellar, edit traced: List<Flow>) {
+  claim gains_no_credit(traced, old traced)
+
   for at in 0..traced.size {
+    invariant gains_no_credit(traced, old traced)
+
     if traced[at].has_beer() { continue }
     for n in 0..traced[at].sections.size {
+      invariant gains_no_credit(traced, old traced)
+
       Reached { section, reach } = traced[at].sections[n]
       if not cellar.layout.is_tank(section) { continue }
       if is_contested(traced, at, section) {
@@ -54,6 +90,12 @@ pub fn share(cellar: Cellar, edit traced: List<Flow>) {
         }
       }
     }
+  }
+}
+
+spec fn gains_no_credit(now: [Flow], before: [Flow]) -> Bool {
+  now.size == before.size and every at, flow in now {
+    every met in flow.sections { met.reach is :dead_end or before[at].sections.has(met) }
   }
 }
 
@@ -97,6 +139,20 @@ pub fn is_dirtied_by_fill(cellar: Cellar, tank: PlaceId, liquids: [Liquid]) -> B
 
 // Records what a flow does to its checked tanks, between two times.
 pub fn wash(edit cellar: Cellar, flow: Flow, from: Moment, to: Moment) {
+  // Nothing but a flush of rinse liquid takes anything out of a tank, and that never takes beer.
+  claim every tank: PlaceId {
+    every liquid: Liquid {
+      if (old cellar).holds(tank, liquid) and not cellar.holds(tank, liquid) {
+        liquid.kind is not :beer
+          and flow.liquids is [only]
+          and only.kind is :rinse
+          and any met in flow.sections {
+            met.reach is :through and cellar.layout.parts.get(Int(met.section))?.ends?.to == tank
+          }
+      }
+    }
+  }
+
   is_rinse = flow.liquids is [liquid] and liquid.kind is :rinse
   for met in flow.sections {
     if not cellar.layout.is_tank(met.section) { continue }

@@ -15,6 +15,9 @@ proof fn risk_is_real(
   require is_account(visit, recipe, runs, grouping, before(stretches, at), stretches[at])
 
   claim is_risky(grouping.operations, visit) == is_beer_at_risk(recipe, runs, stretches, at)
+  claim if is_fill_at_risk(recipe, runs, stretches, at) {
+    is_unclean_fill(runs, grouping.operations, visit)
+  }
 
   // A stretch is all of one operation, so it has pumped beer throughout or not at all.
   prove every contact in stretches[at] {
