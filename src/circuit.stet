@@ -241,6 +241,8 @@ pub fn Circuit.fed_by(self, is_supply: fn(Mouth) -> Bool) -> List<Mouth> {
   zones = @zones()
   pumps = @links.filter(link => link.is_pump)
   supplies = @mouths.filter(mouth => not mouth.is_ball and is_supply(mouth))
+
+  // allow(slow-guard): it's one pass over the supplies, beside a search of the whole circuit
   is_wet = @between(zones, pumps).reached(supplies.map(mouth => Int(zones[mouth.point])))
   outlets = outlets_of(pumps.filter(pump => is_wet[zones[pump.from]]))
   @mouths.filter(mouth => shares_zone(zones, mouth.point, outlets))
@@ -325,7 +327,11 @@ pub fn Circuit.line_of(self, cellar: Cellar, part: PartId) -> Set<PartId> {
   zones = @zones()
   between_zones = @between(zones, pumps)
   own = pumps.first_where(pump => pump.part == part) else panic("the pump is in the circuit")
+
+  // allow(slow-guard): there's only one start to check
   is_upstream = between_zones.reversed().reached([Int(zones[own.from])])
+
+  // allow(slow-guard): there's only one start to check
   is_downstream = between_zones.reached([Int(zones[own.to])])
   before = pumps.filter(pump => pump == own or is_upstream[zones[pump.to]])
   after = pumps.filter(pump => pump == own or is_downstream[zones[pump.from]])

@@ -232,3 +232,10 @@ test "an unwashed section gives only its latest break, and none from before beer
       .contains("ends: unwashed since transfer 1 (pre-rinse had 1m of its 5m)\n")
   })
 }
+
+test "a ball in something that isn't a tank is refused" with scenarios {
+  with_example(() => {
+    write_file("layout", "drain floor\nball top floor")
+    expect run_command(arguments) == refusal("layout:2: the layout has no tank named 'floor'")
+  })
+}

@@ -46,6 +46,43 @@ test "$(grep -c '^transfer' flags)" = 1
 grep -q '^transfer 13440,' flags
 test "$(grep -c 'hot-caustic had 0s' flags)" = 42  # The pump, 40 pipes of the header and one leg.
 
+# A year of the same cellar with a ball in each tank. Each wash passes through one to a return pump,
+# which runs on. Only the last is too cool.
+awk 'BEGIN {
+  print "pump R r0 r1\npipe return r1 floor"
+  for (i = 1; i <= 200; i++) {
+    print "ball top" i, "T" i "\nvalve spray" i, "e" i, "top" i "\nvalve bottom" i, "T" i, "r0"
+  }
+}' >> layout
+awk 'function line(minute, what) { printf "%s %02d:%02d %s\n", date, hour, minute, what }
+BEGIN {
+  date = "2021-12-31"
+  line(0, "close W C B")
+  for (i = 1; i <= 200; i++) line(0, "close branch" i " dump" i " fill" i " spray" i " bottom" i)
+  for (i = 1; i <= 200; i++) line(0, "open block" i)
+  for (n = 0; n < 12 * 28 * 8; n++) {
+    day = int(n / 8)
+    date = sprintf("2022-%02d-%02d", int(day / 28) + 1, day % 28 + 1)
+    hour = n % 8 * 3
+    i = n % 200 + 1
+    line(0, "empty T" i); line(0, "close block" i); line(0, "open W branch" i " spray" i)
+    line(0, "open bottom" i); line(0, "start P R")
+    line(5, "open C"); line(5, "close W"); line(5, "temp R 75C")
+    line(25, n == 2687 ? "temp R 65C" : "temp R 72C"); line(25, "open W"); line(25, "close C")
+    line(30, "stop P"); line(32, "stop R"); line(32, "close W spray" i " bottom" i)
+    line(35, "open B fill" i); line(35, "start P"); line(55, "stop P")
+    line(55, "close B fill" i " branch" i); line(55, "open block" i)
+  }
+}' > log
+
+code=0
+"$PROGRAM" layout "$recipe" log > out || code=$?
+test "$code" = 1
+test "$(sed -n '/^== Warnings ==$/{n;p;}' out)" = None.
+sed -n '/^== Flagged beer ==$/,$p' out > flags
+test "$(grep -c '^transfer' flags)" = 1
+grep -q '^  went into T88: unwashed since transfer 2488 (hot-caustic had 0s' flags
+
 # The search for routes mustn't run out of stack.
 awk 'BEGIN {
   print "tank FV beer\ndrain j200000\npump P FV j0"
