@@ -68,8 +68,9 @@ fn recirculates(motion: Motion, tank: PlaceId) -> Bool {
 }
 
 // Several flows can meet in a tank. Only the first that may recirculate it can flush it, and none
-// can while another is open to it with beer or a different chemical. The others are harmless to a
-// tank that is flushed, so they leave it out, and don't come between its readings.
+// can while another is open to it with beer, or a different chemical that needs rinsing. The others
+// are harmless to a tank that is flushed, so they leave it out, and don't come between its
+// readings.
 pub fn share(cellar: Cellar, edit traced: List<Flow>) {
   claim gains_no_credit(traced, old traced)
 
@@ -84,7 +85,7 @@ pub fn share(cellar: Cellar, edit traced: List<Flow>) {
       if not cellar.layout.is_tank(section) { continue }
       if is_contested(traced, at, section) {
         traced[at].sections[n].reach = :dead_end
-      } else if reach is :through {
+      } else if reach is :through and traced[at].liquids.size == 1 {
         for other, edit flow in traced {
           if other != at { flow.sections.retain(met => met.section != section) }
         }
@@ -104,7 +105,7 @@ fn is_contested(traced: [Flow], at: Int, tank: PartId) -> Bool {
     if other == at { continue }
     reached = flow.sections.first_where(reached => reached.section == tank) else continue
     brings_dirt = flow.liquids.any(liquid => {
-      liquid.kind is not :rinse and not traced[at].liquids.has(liquid)
+      (liquid.kind is :beer or liquid.rinse_time() > 0s) and not traced[at].liquids.has(liquid)
     })
 
     if brings_dirt or (other < at and reached.reach is not :dead_end) { return true }

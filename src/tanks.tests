@@ -297,3 +297,14 @@ test "nor does one on its outlet hide that water got in during a transfer" {
   expect flags("05:00 close push\n" + log, "valve push mains r0")
     == ["went into BBT: unwashed since transfer {transfer}"]
 }
+
+test "a chemical that's pumped into water as that's recirculated leaves the tank unrinsed" {
+  log = "06:00 open up bottom c b-in; fill BBT water; start R S\n06:05 stop R S"
+  expect of_tank(log, ring).last() == "as the log ends: {unrinsed}"
+}
+
+test "a sanitizer that's only open to a tank doesn't stop it from being flushed" {
+  other = "{ring}\ntank drum sanitizer\npump Q q floor\npipe side BBT q\npipe feed drum q"
+  expect of_tank("05:30 start Q\n{recirculated}06:30 stop Q", other).last()
+    == "as the log ends: clean until 2027-01-06 06:30"
+}
