@@ -3,6 +3,8 @@
 ## Open questions about the spec
 - Should a return pump that's started *before* the supply also be spared the warning for having
   nothing to draw? The ticket speaks of one that runs on afterwards, so for now it's warned of.
+- Should an open branch off a tank get dirty when liquid passes through the tank? For now it does,
+  as a dead end off a pipe would, so it has to be shut off at the tank or washed along with it.
 
 ## Rules that must always hold
 1. A pipe is never called washed unless every step of the recipe flowed through it, in order, for
@@ -105,18 +107,31 @@
 - Liquid passes through a tank that's empty, or holds only chemicals that were pumped in, when
   another tank's liquid, with no beer, is pumped to its ball while a running pump draws from it. The
   tank is then like a pipe in the route, and neither a source nor a destination.
+- As with a pipe, the liquid also gets into every branch and vessel that's open to that tank, and a
+  return that may lead back into the tank is a short circuit. But a return pump draws nothing from
+  other tanks by way of it, and beer that joins the return line finds it only a dead end.
 - If an unknown valve decides whether liquid passes through, that flow cleans nothing, and dirties
-  all that it would either way.
+  all that it would either way. So does one whose only supply is a source in doubt.
+- Beer that only may be in a tank stops liquid from passing through. But if passing through would
+  have left any line worse off, the passage counts as in doubt. A return reading that's too cold
+  for the step counts against the supply line either way.
 - A tank that was filled with a cleaning liquid is flushed by a flow that draws on it and returns by
-  its ball.
+  its ball. If several do, only the one whose pump started first counts. None does while another
+  flow is open to the tank with beer, or a different chemical that needs rinsing.
 - Otherwise a tank's own liquid changes nothing, and it's a dead end to any other that's open to it.
+  A transfer of its own beer isn't in its history, even if water pushes that out.
 - A chemical that needs rinsing stays in a tank even if it passed through. A tank that holds only
   chemicals that were pumped in is empty again once it's no longer unrinsed.
 - What a `fill` or the layout puts in a tank dirties it, as in a dead end. Neither `fill` nor
   `empty` washes or rinses it.
 - Another tank's beer that may be pumped in, by any end, is judged as beer through a pipe is. So
-  topping up in a later transfer is flagged.
+  topping up in a later transfer is flagged, and so is the second of two beers that go in at once.
+- If a chemical that needs rinsing gets into a tank while beer is going in, the rest of that beer is
+  judged again. So is beer that's resumed after any `fill` of that tank.
+- If only unknown valves join the pumps of a flow that meets a checked tank, and it has two beers or
+  beer and a chemical that needs rinsing, its first instant is a transfer by itself.
 - A `fill` with beer is an entry in the history, and leaves the tank plain `unwashed`. It's a
   warning if the tank wasn't clean. Other fills add no entry, and don't split a cycle's.
 - A pump gets no warning for having nothing to draw, if that ends within `pause` after liquid passed
-  through the tank that it drains.
+  through the tank that it drains. No unknown valve may decide that it passed, or that the pump
+  drains it.

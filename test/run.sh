@@ -22,6 +22,9 @@ example=$(dirname "$0")/../example
 expect_exit 1 "$PROGRAM" "$example/layout.txt" "$example/recipe.txt" "$example/log.txt"
 diff "$example/report.txt" out
 
+expect_exit 0 "$PROGRAM" "$example/tank/layout.txt" "$example/recipe.txt" "$example/tank/log.txt"
+expect_text out 'S, supply, BBT, R, return: flushed, now clean'
+
 : > empty
 expect_exit 0 "$PROGRAM" "$example/layout.txt" "$example/recipe.txt" empty
 
