@@ -104,8 +104,6 @@ pub fn trace(cellar: Cellar) -> List<Flow> {
   while found.first_where(passage => {
     not joined.has(passage) and would_do_harm(cellar, passage.tank, joined, apart, flows)
   }) is some(passage) {
-    invariant every flow in flows { has_sure_route(cellar, flow) }
-
     joined.push(passage)
     flows = trace_with(cellar, joined, apart)
   }

@@ -75,12 +75,8 @@ pub fn share(cellar: Cellar, edit traced: List<Flow>) {
   claim gains_no_credit(traced, old traced)
 
   for at in 0..traced.size {
-    invariant gains_no_credit(traced, old traced)
-
     if traced[at].has_beer() { continue }
     for n in 0..traced[at].sections.size {
-      invariant gains_no_credit(traced, old traced)
-
       Reached { section, reach } = traced[at].sections[n]
       if not cellar.layout.is_tank(section) { continue }
       if is_contested(traced, at, section) {

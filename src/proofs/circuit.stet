@@ -111,6 +111,7 @@ pub proof fn known_route_is_sure(cellar: Cellar, circuit: Circuit, part: PartId)
       if is_dead_leg(cellar, really_open, leg) { is_side_branch(circuit, branch_for(circuit, leg)) }
     }
   } by {
+    // Closing the unknown valves only makes more dead ends.
     dead_leg_is_side_branch(cellar, circuit, really_open, leg)
   }
 }
