@@ -1,10 +1,11 @@
 # Notes
 
 ## Open questions about the spec
-- Should a return pump that's started *before* the supply also be spared the warning for having
-  nothing to draw? The ticket speaks of one that runs on afterwards, so for now it's warned of.
-- Should an open branch off a tank get dirty when liquid passes through the tank? For now it does,
-  as a dead end off a pipe would, so it has to be shut off at the tank or washed along with it.
+- Should a top-up be flagged if the tank wasn't clean when the first beer went in? For now it is,
+  with the fault that the first beer found, since rule 10 holds and the ticket only excuses the beer
+  that's in the tank and its time there.
+- Should beer that the *layout* puts in a checked tank vouch for that tank? For now it doesn't. The
+  log shows no wash, so a top-up is flagged as `unwashed`.
 
 ## Rules that must always hold
 1. A pipe is never called washed unless every step of the recipe flowed through it, in order, for
@@ -22,7 +23,9 @@
 9. A tank is called washed only if every step went in by its ball while the tank was being drained,
    since beer was last in it.
 10. Beer that goes into an unclean checked tank is always flagged, or warned of if it came by a
-    `fill`.
+    `fill`. For a top-up, the beer that's there and its time there don't make the tank unclean.
+11. Topping up never changes the verdict on a pipe, a hose or a pump.
+12. The rules for checked tanks change no answer for a layout with no ball.
 
 ## Other rules
 - Only pipes, hoses, pumps and tanks with a ball are checked, and not other tanks or valve bodies. A
@@ -124,8 +127,8 @@
   chemicals that were pumped in is empty again once it's no longer unrinsed.
 - What a `fill` or the layout puts in a tank dirties it, as in a dead end. Neither `fill` nor
   `empty` washes or rinses it.
-- Another tank's beer that may be pumped in, by any end, is judged as beer through a pipe is. So
-  topping up in a later transfer is flagged, and so is the second of two beers that go in at once.
+- Another tank's beer that may be pumped in, by any end, is judged as beer through a pipe is, unless
+  it tops the tank up.
 - If a chemical that needs rinsing gets into a tank while beer is going in, the rest of that beer is
   judged again. So is beer that's resumed after any `fill` of that tank.
 - If only unknown valves join the pumps of a flow that meets a checked tank, and it has two beers or
@@ -134,4 +137,17 @@
   warning if the tank wasn't clean. Other fills add no entry, and don't split a cycle's.
 - A pump gets no warning for having nothing to draw, if that ends within `pause` after liquid passed
   through the tank that it drains. No unknown valve may decide that it passed, or that the pump
-  drains it.
+  drains it. One that's started before the supply is warned of.
+
+### Topping up
+- A top-up finds the tank as washed as the first beer found it, with the hold time stopped then, and
+  with any chemical that's in it now. If that isn't clean, it's flagged and worded as any other beer
+  that goes in, with just those faults.
+- Only beer that's certainly there can be topped up: it came by the layout or a `fill`, or it
+  certainly went in, however briefly, from a tank that certainly had beer. Beer that follows beer
+  that only may have gone in finds the tank `unwashed since` that.
+- Beer is there until the next `fill` or `empty`, however much of it has been pumped out.
+- The second of two beers that go in at once tops up the first. So does a transfer's own beer,
+  whenever that's judged again.
+- If a tank is emptied partway through a top-up, and that beer goes on going in without being judged
+  again, none of it is a top-up.
