@@ -27,6 +27,10 @@ pub type Cellar {
   rinse_left: SideTable<PlaceId, Duration>,
   pub passed_at: SideTable<PlaceId, Moment?>,  // When liquid last certainly passed through.
 
+  // Whether a checked tank has beer to top up: the layout or a `fill` put it there, or it certainly
+  // went in.
+  pub can_top_up: SideTable<PlaceId, Bool>,
+
   // How many times the log has filled or emptied it, or another beer has been pumped in.
   pub readonly fills: SideTable<PlaceId, Int>,
 }
@@ -48,6 +52,7 @@ pub fn Cellar.new(layout: Layout) -> Cellar {
     brews: SideTable<PlaceId, Map<Brew, Presence>>.filled(layout.places, Map()),
     rinse_left: SideTable<PlaceId, Duration>.filled(layout.places, 0s),
     passed_at: SideTable<PlaceId, Moment?>.filled(layout.places, none),
+    can_top_up: SideTable<PlaceId, Bool>.filled(layout.places, false),
     fills: SideTable<PlaceId, Int>.filled(layout.places, 0),
   }
 
@@ -115,6 +120,11 @@ pub fn Cellar.has_beer(self, tank: PlaceId) -> Bool {
   @contents[tank].any(liquid => liquid.kind is :beer)
 }
 
+// Whether a tank would have beer however each unknown valve had stood.
+pub fn Cellar.has_sure_beer(self, tank: PlaceId) -> Bool {
+  @brews[tank].any((_, presence) => presence is :sure)
+}
+
 // Whether a tank is empty, or holds only chemicals that were pumped in.
 pub fn Cellar.is_hollow(self, tank: PlaceId) -> Bool { @was_empty[tank] and not @has_beer(tank) }
 
@@ -132,9 +142,7 @@ pub fn Cellar.has_presumed_liquid(self, tank: PlaceId) -> Bool { @is_presumed[ta
 
 // Whether a tank would have less to draw, had some unknown valve stood another way.
 pub fn Cellar.may_be_dry(self, tank: PlaceId) -> Bool {
-  @was_empty[tank]
-    and @is_presumed[tank]
-    and @brews[tank].all((_, presence) => presence is not :sure)
+  @was_empty[tank] and @is_presumed[tank] and not @has_sure_beer(tank)
 }
 
 // Whether a vessel's contents change when this liquid is pumped in. Pumping only ever spoils them:
@@ -209,9 +217,8 @@ fn Cellar.fill(edit self, tank: PlaceId, liquids: [Liquid]) {
   @fills[tank] += 1
   @brews[tank].clear()
   for liquid in liquids { @wet(tank, liquid) }
-  if liquids.any(liquid => liquid.kind is :beer) {
-    @brews[tank][Brew { tank, fills: @fills[tank] }] = :sure
-  }
+  @can_top_up[tank] = @has_beer(tank)
+  if @has_beer(tank) { @brews[tank][Brew { tank, fills: @fills[tank] }] = :sure }
 }
 
 // Fails if the event can't have happened, which means that the log has lost an earlier one.

@@ -12,7 +12,17 @@ import ./units { Celsius }
 pub data Reading { at: Moment, celsius: Celsius, bypassed: Bypassed }
 
 // Lines with the same time are played one by one, so a run may take no time. It still wets pipes.
-pub data Run { flow: Flow, line: Int, from: Moment, to: Moment, readings: List<Reading> }
+pub data Run {
+  flow: Flow,
+  line: Int,
+  from: Moment,
+  to: Moment,
+  readings: List<Reading>,
+
+  // The checked tanks that its beer may go into, and that had beer in them from before it began
+  // until it ended. This is no part of the flow, so that it never ends a run or a transfer.
+  tops_up: List<PartId> = [],
+}
 
 // Something that a person should look into, apart from the state of the pipes.
 pub type Problem =
@@ -59,6 +69,7 @@ pub fn play(layout: Layout, recipe: Recipe, log: [Event]) -> Replay {
       replay.runs[run].to = until
     }
 
+    if layout.has_balls { replay.find_top_ups(edit cellar, next, first_new) }
     current = next
   }
 
@@ -105,6 +116,23 @@ fn Replay.after_chemicals(
   flow = @runs[run].flow
   later = @runs[max(first_new, run + 1)..]
   if later.any(other => tanks.spoils(cellar, other.flow, flow)) { @start(flow, event) } else { run }
+}
+
+// `going` is the runs that go on after an event. Those that it began are taken in order, so the
+// second of two beers that go in at once tops up the first.
+fn Replay.find_top_ups(edit self, edit cellar: Cellar, going: [Int], first_new: Int) {
+  earlier = going.filter(run => run < first_new)
+
+  // The event may have emptied a tank.
+  for run in earlier {
+    @runs[run].tops_up.retain(tank => cellar.can_top_up[cellar.layout.place_of(tank)])
+  }
+
+  for run in earlier { tanks.pour_beer(edit cellar, @runs[run].flow) }
+  for edit run in @runs[first_new..] {
+    run.tops_up = tanks.topped_up(cellar, run.flow)
+    tanks.pour_beer(edit cellar, run.flow)
+  }
 }
 
 fn Replay.start(edit self, take flow: Flow, event: Event) -> Int {

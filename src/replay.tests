@@ -91,3 +91,41 @@ test "an unknown valve is reported if beer may have met it" {
   expect played("06:00 open D; {doubt}; start P\n06:01 stop P").warnings
     is [Warning { problem: :beer_in_doubt([_]), .. }]
 }
+
+// Whether each pumped run tops up BBT, once that's checked.
+fn top_ups(text: Str, more_layout: Str = "") -> List<Bool> {
+  pumped = played(text, "ball top BBT\n{more_layout}").runs.filter(run => not run.flow.is_fill())
+  pumped.map(run => not run.tops_up.is_empty())
+}
+
+const first_beer = "06:00 open 1 T; start P\n06:10 stop P; close 1 T\n"
+const second_beer = "08:00 open 2 T; start P\n08:10 stop P\n"
+
+test "beer tops up a checked tank that has beer, until the log fills or empties it" {
+  expect top_ups(first_beer + second_beer) == [false, true]
+  expect top_ups("06:00 fill BBT beer\n" + second_beer) == [true]
+  gone = each("empty BBT", "fill BBT water")
+  expect top_ups(first_beer + "07:00 {gone}\n" + second_beer) == [false, false]
+  expect top_ups(first_beer + second_beer.replace("stop P", "{gone}; stop P")) == [false, false]
+}
+
+test "nothing else is topped up, and only beer tops up" {
+  expect played(first_beer + second_beer).runs.all(run => run.tops_up.is_empty())
+  expect top_ups(first_beer + second_beer.replace("open 2", "open W")) == [false, false]
+}
+
+test "beer that only may be in a tank can't be topped up" {
+  doubt = each("open 1 D; unknown T", "open T; unknown 1", "open W T; unknown 1")
+  log = "06:00 {doubt}; start P\n06:10 stop P; close 1 W D T\n"
+  expect top_ups(log + second_beer) == [false, false]
+}
+
+test "nor can beer from a tank that only may have had any" {
+  maybe_filled = "05:00 fill FV1 water; unknown V; start Q; stop Q\n"
+  expect top_ups(maybe_filled + first_beer + second_beer, "pump Q FV2 q\nvalve V q FV1")
+    == [false, false, false]
+}
+
+test "the second of two beers that go in at once tops up the first" {
+  expect top_ups("06:00 open 1 T; start P Q\n06:10 stop P Q", "pump Q FV2 BBT") == [false, true]
+}

@@ -168,6 +168,28 @@ pub fn wash(edit cellar: Cellar, flow: Flow, from: Moment, to: Moment) {
   }
 }
 
+// The checked tanks in which a flow's beer would, or might, land on beer that's certainly there.
+pub fn topped_up(cellar: Cellar, flow: Flow) -> List<PartId> {
+  if not flow.has_beer() { return [] }
+  flow.sections.filter_map(met => {
+    if met.reach is :dead_end or not cellar.layout.is_tank(met.section) { return none }
+    if cellar.can_top_up[cellar.layout.place_of(met.section)] { met.section } else { none }
+  })
+}
+
+// Records the checked tanks that a flow certainly puts beer in. A route that's certain isn't
+// enough, since all that certainly takes it may be water.
+pub fn pour_beer(edit cellar: Cellar, flow: Flow) {
+  sure =
+    flow.sources.filter(source => not source.is_in_doubt and cellar.has_sure_beer(source.vessel))
+  if sure.is_empty() { return }
+  for met in flow.sections {
+    if met.reach is not :through or not cellar.layout.is_tank(met.section) { continue }
+    tank = cellar.layout.place_of(met.section)
+    if sure.any(source => source.vessel != tank) { cellar.can_top_up[tank] = true }
+  }
+}
+
 // Whether one flow leaves a tank unrinsed that another's beer may be going into.
 pub fn spoils(cellar: Cellar, flow: Flow, beer: Flow) -> Bool {
   beer.has_beer() and flow.needs_rinsing() and beer.sections.any(met => {
