@@ -33,6 +33,7 @@ pub data Visit {
   reach: Reach,  // The most that it was reached.
   was_flushed: Bool,
   took_time: Bool,       // Liquid certainly flowed through for more than an instant.
+  is_top_up: Bool,       // Its beer went, or may have gone, into a tank on top of other beer.
   condition: Condition,  // As a transfer or a fill found it, or as a cycle left it.
 }
 
@@ -321,6 +322,14 @@ type Tracker {
   hygiene: Hygiene,
   last_transfer: Int? = none,
   is_wash_begun: Bool = false,  // Since beer was last in it.
+
+  // As it was found by the latest beer that went in and was no top-up.
+  under_beer: Condition = Condition {
+    faults: [:unwashed],
+    washed_at: none,
+    last_transfer: none,
+    stall: none,
+  },
   seen: ProofOnly<List<Contact>> = proof_only([]),
 }
   claim is_left_by(@hygiene, @runs, @seen)
@@ -404,7 +413,20 @@ fn Tracker.visit(edit self, stretch: [Contact]) -> Visit {
   }
 
   @is_wash_begun = not has_beer and (@is_wash_begun or was_flushed)
-  condition = if kind is :cycle { @condition(to) } else { found }
+  goes_in = has_beer and reach is not :dead_end
+  is_top_up = goes_in and stretch.all(contact => {
+    contact.reach is :dead_end or @runs[contact.run].tops_up.has(contact.section)
+  })
+
+  if (goes_in and not is_top_up) or (has_beer and kind is :fill) { @under_beer = found }
+  condition = if kind is :cycle {
+    @condition(to)
+  } else if is_top_up {
+    found_by_top_up(@under_beer, found)
+  } else {
+    found
+  }
+
   took_time = stretch.any(contact => contact.reach is :through and contact.from < contact.to)
   Visit {
     section: @section,
@@ -415,8 +437,16 @@ fn Tracker.visit(edit self, stretch: [Contact]) -> Visit {
     reach,
     was_flushed,
     took_time,
+    is_top_up,
     condition,
   }
+}
+
+// The beer that's in a tank isn't held against a top-up, and nor is its time there. All else is:
+// what was wrong with the wash as that beer arrived, and any chemical that's in the tank now.
+fn found_by_top_up(under_beer: Condition, now: Condition) -> Condition {
+  of_wash = under_beer.faults.filter(fault => fault is not :unrinsed(_))
+  Condition { ..under_beer, faults: of_wash + now.faults.filter(fault => fault is :unrinsed(_)) }
 }
 
 // Records one contact, and returns whether it was a flush.

@@ -340,6 +340,7 @@ fn watch(cellar: Cellar) -> Watched {
   var state = State { parts: cellar.parts, contents, brews }, now = 0
   var transfers = Map<List<(Text, Int, Int)>, (Int, Int)>()  // Each beer's transfer, and its end.
   var transfer_count = 0
+  var with_beer = Set.of(tanks.filter(tank => contents[tank].has("beer")))  // Certainly so.
   for line in cellar.log {
     if line.verb == "fill" and line.operands is [tank, liquid] and checked.has(tank) {
       held = state.contents[tank]
@@ -352,6 +353,11 @@ fn watch(cellar: Cellar) -> Watched {
     }
 
     state.apply(line)
+    if line.verb is "fill" | "empty" {
+      _ = with_beer.swap_remove(line.operands[0])
+      if line.operands.has("beer") { _ = with_beer.add(line.operands[0]) }
+    }
+
     from = now
     now += line.minutes
     met.clear()
@@ -400,7 +406,18 @@ fn watch(cellar: Cellar) -> Watched {
         (flow, brought) = state.meeting(tank, stream, sure) else continue
         reading = reading_for(tank, line, stream, sure)
         if not met.add(tank) { _ = shared.add(tank) }
-        seen[tank].push(Seen { liquids: brought, flow, from, to: now, reading, transfer })
+        is_on_beer = with_beer.has(tank)
+        seen[tank].push(Seen {
+          liquids: brought,
+          flow,
+          from,
+          to: now,
+          reading,
+          transfer,
+          is_on_beer,
+        })
+
+        if flow is :through and brought.has("beer") { _ = with_beer.add(tank) }
       }
     }
 

@@ -131,6 +131,9 @@ fn doubted(name: Str, is_in_doubt: Bool) -> Text {
 fn Report.visit_text(self, visit: Visit) -> Text {
   condition = @condition_text(visit.condition)
   match @audit.operations[visit.operation].kind {
+    :transfer if visit.is_top_up and visit.condition.faults.is_empty() => {
+      if visit.reach is :through { "beer topped it up" } else { "beer may have topped it up" }
+    }
     :transfer => {
       "{beer_text(visit.reach, @layout.is_tank(visit.section))} while it was {condition}"
     }

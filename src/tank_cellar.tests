@@ -43,10 +43,13 @@ pub fn outcome(layout_file: Str, log: Str) -> Outcome {
 
 const more_chemicals = "chemical acid rinse 2m\nchemical sanitizer no-rinse"
 
-// The report for a log that begins by closing the valves above.
+// A log that begins by closing the valves above.
+pub fn dated_log(log: Str) -> Text {
+  small_cellar.dated("05:00 close w c f waste b-in spray bottom dump back rouse\n{log}")
+}
+
 pub fn report_of(log: Str, more_layout: Str = "") -> Text {
-  closed = "05:00 close w c f waste b-in spray bottom dump back rouse"
-  outcome("{layout_text}\n{more_layout}", small_cellar.dated("{closed}\n{log}")).report
+  outcome("{layout_text}\n{more_layout}", dated_log(log)).report
 }
 
 // The lines under a heading of a report, without their dates.

@@ -1,4 +1,5 @@
 // The rules for checked tanks, by example.
+import ./small_cellar
 import ./tank_cellar { history, outcome, report_of, under }
 
 fn of_tank(log: Str, more_layout: Str = "") -> List<Text> {
@@ -24,7 +25,7 @@ test "beer is judged whichever end it goes in by" {
 test "topping up is judged again only in a later transfer" {
   expect flags(beer_in + "10:15 open f b-in; start S; stop S").size == 1
   expect flags(beer_in + "10:16 open f b-in; start S; stop S")
-    == ["went into BBT: unwashed", "went into BBT: unwashed since transfer 1"]
+    == ["went into BBT: unwashed", "went into BBT: unwashed"]
 }
 
 test "a tank's own beer changes nothing, even if it's pushed out with water" {
@@ -35,7 +36,7 @@ test "a tank's own beer changes nothing, even if it's pushed out with water" {
 test "beer that only may be mixed with a tank's own only may have gone in" {
   roused = "12:00 open bottom rouse; start R; stop R"
   expect flags(beer_in + roused, "valve blend FV r0")
-    == ["went into BBT: unwashed", "may have gone into BBT: unwashed since transfer 1"]
+    == ["went into BBT: unwashed", "may have gone into BBT: unwashed"]
 }
 
 test "a tank that's open to an intake is a dead end to the beer, and flagged only if unrinsed" {
@@ -119,12 +120,13 @@ test "a chemical that was pumped into an empty tank doesn't wash it by recircula
     == of_tank(pumped_in)
 }
 
-test "a fill with beer is no warning if the tank is clean, and beer that follows it is flagged" {
+test "a fill with beer is no warning if the tank is clean, and beer that follows it tops it up" {
   log = recirculated + "07:00 fill BBT beer\n"
   expect of_tank(log, ring)[1] == "07:00 filled with beer while it was clean"
   expect warnings(log, ring) == []
   expect flags(recirculated + beer_in, ring) == []
-  expect flags(log + beer_in, ring) == ["went into BBT: unwashed"]
+  expect flags(log + beer_in, ring) == []
+  expect of_tank(log + beer_in, ring)[2] == "09:00 transfer 1: beer topped it up"
 }
 
 test "two pumps that recirculate a tank at once don't count its time twice" {
@@ -231,22 +233,28 @@ test "a tank's own chemical doesn't undo its rinsing by being drawn out with ano
 }
 
 test "beer is flagged if it goes on into a tank that a chemical has since got into" {
-  slip = each("start Q; stop Q", "fill BBT caustic")
-  log = washed + beer_in.replace("\n09:45", "\n09:10 {slip}\n09:45")
-  expect flags(log, "pump Q lye BBT")
+  flag: Text = "went into BBT: unrinsed (caustic needs another 5m of rinsing)"
+  log = washed + beer_in.replace("\n09:45", "\n09:10 start Q; stop Q\n09:45")
+  expect flags(log, "pump Q lye BBT") == [flag]
+  expect flags(washed + beer_in.replace("start S", "start S Q"), "pump Q lye BBT") == [flag]
+
+  // A fill takes the beer's place, so what follows is no top-up.
+  expect flags(log.replace("start Q; stop Q", "fill BBT caustic"))
     == ["went into BBT: {unrinsed.replace("unwashed", "unwashed since transfer 1")}"]
-  expect flags(washed + beer_in.replace("start S", "start S Q"), "pump Q lye BBT")
-    == flags(log, "pump Q lye BBT")
 
   // The chemical may come along with another beer.
-  mixed = washed + beer_in.replace("\n09:45", "\n09:10 start Q; stop Q\n09:45")
-  expect flags(mixed, "pipe one lye q\npipe two FV2 q\npump Q q BBT\ntank FV2 beer")[0]
-    == "went into BBT: {unrinsed.replace("unwashed", "unwashed since transfer 2")}"
+  expect flags(log, "pipe one lye q\npipe two FV2 q\npump Q q BBT\ntank FV2 beer") == [flag]
 }
 
 test "two beers that go into a tank at once are each judged" {
-  log = washed + beer_in.replace("\n09:45", "\n09:10 start Q\n09:20 stop Q\n09:45")
-  expect flags(log, "tank FV2 beer\npump Q FV2 BBT") == ["went into BBT: unwashed since transfer 1"]
+  log = beer_in.replace("\n09:45", "\n09:10 start Q\n09:20 stop Q\n09:45")
+  second = "tank FV2 beer\npump Q FV2 BBT"
+  expect flags(log, second) == ["went into BBT: unwashed", "went into BBT: unwashed"]
+  expect of_tank(washed + log, second)[1..] == [
+    "09:00 transfer 1: beer went in while it was clean",
+    "09:10 transfer 2: beer topped it up",
+    "as the log ends: unwashed since transfer 2",
+  ]
 }
 
 test "a reading counts for a tank that's recirculated by pumps in series" {
@@ -285,17 +293,22 @@ test "topping up a tank that's recirculated doesn't come between its readings" {
 }
 
 test "an unknown valve between two pumps doesn't hide that they spoil a tank for each other" {
-  second = "tank other {each("beer", "caustic")}\npump Q other q\npipe leg q BBT\nvalve cross q s2"
-  log = "05:00 close cross\n{washed}07:00 {each("close", "unknown")} cross\n"
-  expect flags(log + beer_in.replace(" S", " S Q"), second).size == 1
+  (liquid, position) = (each("beer", "caustic"), each("close", "unknown"))
+  second = "tank other {liquid}\npump Q other q\npipe leg q BBT\nvalve cross q s2"
+  log = "05:00 close cross\n{washed}07:00 {position} cross\n"
+
+  // One beer tops up another only if that's known to have gone in.
+  is_top_up = liquid == "beer" and position == "close"
+  expect flags(log + beer_in.replace(" S", " S Q"), second).size == if is_top_up { 0 } else { 1 }
 }
 
 test "nor does one on its outlet hide that water got in during a transfer" {
-  (position, transfer) = each(("close", 1), ("unknown", 2))
-  slip = "09:10 {position} bottom; open rouse push; start R; stop R\n09:11 open waste"
-  log = washed + beer_in.replace("09:45", "{slip}\n09:45")
-  expect flags("05:00 close push\n" + log, "valve push mains r0")
-    == ["went into BBT: unwashed since transfer {transfer}"]
+  slip = "09:10 {each("close", "unknown")} bottom; open rouse push; start R; stop R"
+  log = beer_in.replace("09:45", "{slip}\n09:11 open waste\n09:45")
+  entries = of_tank("05:00 close push\n{washed}{log}", "valve push mains r0")
+  expect entries.count(entry => entry.starts_with("09:11 transfer 1: beer topped it up")) == 1
+  expect flags("05:00 close push\n{log}", "valve push mains r0")
+    == ["went into BBT: unwashed", "went into BBT: unwashed"]
 }
 
 test "a chemical that's pumped into water as that's recirculated leaves the tank unrinsed" {
@@ -307,4 +320,74 @@ test "a sanitizer that's only open to a tank doesn't stop it from being flushed"
   other = "{ring}\ntank drum sanitizer\npump Q q floor\npipe side BBT q\npipe feed drum q"
   expect of_tank("05:30 start Q\n{recirculated}06:30 stop Q", other).last()
     == "as the log ends: clean until 2027-01-06 06:30"
+}
+
+const second_beer = "11:00 open f b-in; start S\n11:30 stop S; close f b-in\n"
+
+test "a top-up isn't flagged for the beer that's there, or for how long that has been there" {
+  first = each(beer_in, "09:00 fill BBT beer\n")
+  log = tank_cellar.dated_log(washed + first)
+  later = small_cellar.dated(second_beer + second_beer.replace("11:", "13:"))
+  report = outcome(tank_cellar.layout_text, log + later.replace("2027-01-04", "2099-12-31")).report
+  expect history(report, "tank BBT").count(entry => entry.ends_with(": beer topped it up")) == 2
+  expect under(report, "Flagged beer").all(line => not line.contains("BBT"))
+}
+
+test "beer that only may have gone in may have topped it up, and later beer still does" {
+  unsure = second_beer.replace("open f b-in", "open f waste; unknown b-in")
+  expect of_tank(washed + beer_in + unsure + second_beer.replace("11:", "13:"))[2..] == [
+    "11:00 transfer 2: beer may have topped it up",
+    "13:00 transfer 3: beer topped it up",
+    "as the log ends: unwashed since transfer 3",
+  ]
+}
+
+test "a top-up is flagged for what was wrong as the first beer went in" {
+  short = washed.replace("06:25 temp R 75C", "06:25 temp R 60C")
+  cool: Text = "went into BBT: unwashed (hot-caustic had 0s of its 20m at 70C)"
+  expect flags(short + beer_in + second_beer) == [cool, cool]
+  expect flags(short + "09:00 fill BBT beer\n" + second_beer) == [cool]
+  expect of_tank(beer_in + second_beer)[1] == "11:00 transfer 2: beer went in while it was unwashed"
+
+  late = small_cellar.dated(beer_in + second_beer).replace("01-04", "01-07")
+  report = outcome(tank_cellar.layout_text, tank_cellar.dated_log(washed) + late).report
+  stood: Text = "went into BBT: left standing too long (74h30m, limit 48h)"
+  expect under(report, "Flagged beer").filter(line => line.contains("BBT")) == [stood, stood]
+}
+
+test "and for a chemical that has got in since, unless that needs no rinsing" {
+  slip = "10:00 open c b-in; start S; stop S; close c b-in\n"
+  expect flags(washed + beer_in + slip + second_beer)
+    == ["went into BBT: unrinsed (caustic needs another 5m of rinsing)"]
+  expect flags(washed + beer_in + "10:00 fill lye sanitizer\n" + slip + second_beer) == []
+}
+
+test "the layout's beer doesn't show that its tank was ever washed" {
+  layout = tank_cellar.layout_text.replace("BBT empty", "BBT beer")
+  expect under(outcome(layout, tank_cellar.dated_log(second_beer)).report, "Flagged beer").last()
+    == "went into BBT: unwashed"
+}
+
+test "beer that only may be there doesn't stop the hold time" {
+  unsure =
+    beer_in.replace("open f b-in", "open f {each("waste; unknown b-in", "w b-in; unknown f")}")
+  late = small_cellar.dated("10:00 close w\n{second_beer}").replace("01-04", "01-07")
+  report = outcome(tank_cellar.layout_text, tank_cellar.dated_log(washed + unsure) + late).report
+  expect under(report, "Flagged beer").last() == "went into BBT: unwashed since transfer 1"
+}
+
+test "beer is no top-up once the tank is emptied, even partway through, and nor is a fill" {
+  flag: Text = "went into BBT: unwashed since transfer 1"
+  third = second_beer.replace("11:", "13:")
+  expect flags(washed + beer_in + "10:00 empty BBT\n" + second_beer + third) == [flag, flag]
+  expect flags(washed + beer_in + "10:00 fill BBT beer\n" + second_beer) == [flag]
+  slip = each("empty BBT", "stop S; empty BBT; start S")
+  expect flags(washed + beer_in + second_beer.replace("11:30", "11:10 {slip}\n11:30")) == [flag]
+}
+
+test "a tank that's emptied and washed starts afresh" {
+  again = "08:00 empty BBT\n" + washed.replace("06:", "08:")
+  log = "05:30 fill BBT beer\n{again}{beer_in}{second_beer}"
+  expect flags(log) == []
+  expect of_tank(log)[3] == "11:00 transfer 2: beer topped it up"
 }

@@ -26,7 +26,15 @@ pub fn Recipe.file_text(self) -> Text {
 pub type Flow = through | in_doubt | past_its_mouth
 
 // What one section saw from one line of the log until the next. `reading` was taken at its start.
-pub data Seen { liquids: List<Text>, flow: Flow, from: Int, to: Int, reading: Int?, transfer: Int? }
+pub data Seen {
+  liquids: List<Text>,
+  flow: Flow,
+  from: Int,
+  to: Int,
+  reading: Int?,
+  transfer: Int?,
+  is_on_beer: Bool = false,  // It's a tank, and certainly had beer in it already.
+}
 
 fn Seen.is_flush_of(self, liquid: Str) -> Bool { @flow is :through and @liquids == [liquid] }
 
@@ -139,18 +147,36 @@ fn Recipe.visits(self, seen: [Seen]) -> List<List<Seen>> {
 // The faults that each flagged transfer met, and then those that the section is left with.
 pub fn Recipe.expected(self, seen: [Seen], end: Int) -> List<List<Fault>> {
   var verdicts = List<List<Fault>>(), start = 0
+
+  // Where the beer that a tank holds begins in its past, and when it arrived.
+  var first_beer = 0, first_arrival = 0
   for stretch in @visits(seen) {
     arrival = stretch.first_where(entry => entry.flow is :through)?.from
       else stretch.last_where(entry => entry.flow is :in_doubt)?.to
-    if stretch[0].transfer is not none and (arrival is not none or @rinse_owed(seen[..start]) > 0) {
-      found = @faults(seen[..start], arrival else stretch[0].from)
-      if not found.is_empty() { verdicts.push(found) }
+    if stretch[0].transfer is none {
+      if stretch.find_last_where(entry => entry.liquids.has("beer")) is some(fill) {
+        (first_beer, first_arrival) = (start + fill, stretch[fill].from)
+      }
+    } else if arrival is some(now) {
+      if stretch.all(entry => entry.flow is :past_its_mouth or entry.is_on_beer) {
+        // A top-up is judged as if that beer had never come, and no time had passed since.
+        no_beer = seen[first_beer..start].map(entry => {
+          Seen { ..entry, liquids: entry.liquids.map(liquid => liquid.replace("beer", "air")) }
+        })
+
+        verdicts.push(@faults(seen[..first_beer] + no_beer, first_arrival))
+      } else {
+        (first_beer, first_arrival) = (start, now)
+        verdicts.push(@faults(seen[..start], now))
+      }
+    } else if @rinse_owed(seen[..start]) > 0 {
+      verdicts.push(@faults(seen[..start], stretch[0].from))
     }
 
     start += stretch.size
   }
 
-  verdicts + [@faults(seen, end)]
+  verdicts.filter(faults => not faults.is_empty()) + [@faults(seen, end)]
 }
 
 // What the real audit says of a section, in the same form.
