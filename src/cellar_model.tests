@@ -543,6 +543,32 @@ test "the report gives a break for just the unwashed sections that the model fin
   expect breaks > 50
 }
 
+// Returns the verdicts on the buffer tank, unless the model has no order for them.
+fn check_with_balls(seed: Int, cellar: Cellar, result: Audit) -> List<List<washing_model.Fault>> {
+  Watched { seen, shared } = watch(cellar)
+  expect (seed, flagged_mixtures(result)) == (seed, mixtures(seen))
+  end = cellar.log.sum(line => line.minutes)
+  var on_buffer = List<List<washing_model.Fault>>()
+  for index, name in cellar.section_names() {
+    var verdicts = cellar.recipe.expected(seen[name], end)
+    var found = washing_model.actual(result, result.histories[index])
+
+    // How often a shared tank is flagged depends on that order, but how it's left doesn't.
+    if shared.has(name) {
+      (found, verdicts) = (found.last_items(1), verdicts.last_items(1))
+    }
+
+    expect (seed, name, found) == (seed, name, verdicts)
+    if name == "buffer" and not shared.has(name) { on_buffer = verdicts }
+  }
+
+  on_buffer
+}
+
+fn buffer_visits(cellar: Cellar, result: Audit) -> List<audit.Visit> {
+  result.histories[cellar.section_names().find("buffer") else panic("it's checked")].visits
+}
+
 test "so do the flags and conditions in cellars with spray balls" {
   set_time_limit(120s)
   var outcomes = Set<List<Text>>(), clean_beer = 0
@@ -550,26 +576,30 @@ test "so do the flags and conditions in cellars with spray balls" {
     var rng = random.new(seed)
     cellar = random_cellar.generate(edit rng, has_doubt: false, has_balls: true)
     result = cellar.audited()
-    Watched { seen, shared } = watch(cellar)
-    expect (seed, flagged_mixtures(result)) == (seed, mixtures(seen))
-    end = cellar.log.sum(line => line.minutes)
-    for index, name in cellar.section_names() {
-      var verdicts = cellar.recipe.expected(seen[name], end)
-      var found = washing_model.actual(result, result.histories[index])
+    verdicts = check_with_balls(seed, cellar, result)
+    outcomes.extend(verdicts.map(verdict => washing_model.kind_of(verdict)))
+    has_had_beer = buffer_visits(cellar, result)
+      .any(visit => { result.operations[visit.operation].kind is :transfer })
 
-      // How often a shared tank is flagged depends on that order, but how it's left doesn't.
-      if shared.has(name) {
-        (found, verdicts) = (found.last_items(1), verdicts.last_items(1))
-      }
-
-      expect (seed, name, found) == (seed, name, verdicts)
-      if name != "buffer" or shared.has(name) { continue }
-      outcomes.extend(verdicts.map(verdict => washing_model.kind_of(verdict)))
-      if verdicts.size == 1 and seen[name].any(entry => entry.transfer is not none) {
-        clean_beer += 1
-      }
-    }
+    if verdicts.size == 1 and has_had_beer { clean_beer += 1 }
   }
 
   expect outcomes.size == 6 and clean_beer > 100
+}
+
+test "and when a tank is topped up" {
+  set_time_limit(120s)
+  var by_faults = Map<Int, Int>()
+  for seed in 0..800 {
+    var rng = random.new(seed)
+    cellar = random_cellar.generate(edit rng, has_doubt: false, has_balls: true, has_top_ups: true)
+    result = cellar.audited()
+    if check_with_balls(seed, cellar, result).is_empty() { continue }
+    for visit in buffer_visits(cellar, result) {
+      if visit.is_top_up { by_faults.increment(visit.condition.faults.size) }
+    }
+  }
+
+  // Top-ups often find the tank clean, and often with one fault or with two.
+  for faults in 0..3 { expect by_faults[faults] > 50 }
 }

@@ -141,8 +141,23 @@ fn tank_routine(edit rng: Rng, recipe: Recipe) -> List<Line> {
   lines += [line("stop P", rng.below(2)), line("stop Q"), line("close {valves}", rng.below(5))]
   if rng.below(5) == 0 { return lines + [line("fill buffer beer")] }
   if rng.below(5) == 0 { return lines }
-  route = "{pick(edit rng, ["FV1", "FV2"])}-out {pick(edit rng, ["T", "T", "U"])}"
-  lines + [line("open {route}"), line("start P", 2), line("stop P"), line("close {route}")]
+  lines + to_buffer(edit rng, ["FV1", "FV2"])
+}
+
+fn to_buffer(edit rng: Rng, sources: [Text]) -> List<Line> {
+  route = "{pick(edit rng, sources)}-out {pick(edit rng, ["T", "T", "U"])}"
+  [line("open {route}"), line("start P", 2), line("stop P"), line("close {route}")]
+}
+
+// More for the buffer tank, which is mostly beer, and may come after the hold time.
+fn top_ups(edit rng: Rng) -> List<Line> {
+  var lines = List<Line>()
+  for _ in 0..rng.below(4) {
+    lines.push(line(if rng.below(8) == 0 { "empty buffer" } else { "close D" }, rng.below(12)))
+    lines += to_buffer(edit rng, if rng.below(6) == 0 { cleaners } else { ["FV1", "FV2"] })
+  }
+
+  lines
 }
 
 fn random_slip(edit rng: Rng, valves: [Text], has_doubt: Bool) -> Text {
@@ -189,7 +204,12 @@ fn possible_lines(planned: [Line]) -> List<Line> {
 }
 
 // With `has_doubt`, some valves are logged as unknown, and the first line leaves others out.
-pub fn generate(edit rng: Rng, has_doubt: Bool, has_balls: Bool = false) -> Cellar {
+pub fn generate(
+  edit rng: Rng,
+  has_doubt: Bool,
+  has_balls: Bool = false,
+  has_top_ups: Bool = false,
+) -> Cellar {
   var cellar = Cellar { recipe: random_recipe(edit rng), parts: random_parts(edit rng), log: [] }
   if has_balls { cellar.parts += parts_in(spray_lines) }
   valves = cellar.names_of("valve")
@@ -198,7 +218,7 @@ pub fn generate(edit rng: Rng, has_doubt: Bool, has_balls: Bool = false) -> Cell
   odds = 4 + rng.below(30)
   for _ in 0..1 + rng.below(3) {
     lines = if has_balls and rng.below(4) > 0 {
-      tank_routine(edit rng, cellar.recipe)
+      tank_routine(edit rng, cellar.recipe) + if has_top_ups { top_ups(edit rng) } else { [] }
     } else {
       routine(edit rng, cellar.recipe)
     }

@@ -216,6 +216,38 @@ test "and for checked tanks" {
   expect clean_tanks > 5
 }
 
+fn tank_visits(result: Audit, cellar: Cellar) -> List<audit.Visit> {
+  result.histories[cellar.section_names().find("buffer") else panic("it's checked")].visits
+}
+
+test "a top-up that finds a tank clean would however the unknown valves stood" {
+  set_time_limit(120s)
+  var clean_despite_doubt = 0
+  for seed in 0..1500 {
+    var rng = random.new(seed)
+    cellar = random_cellar.generate(edit rng, has_doubt: true, has_balls: true, has_top_ups: true)
+    real = as_it_really_was(edit rng, cellar).audited()
+    written = cellar.audited()
+    _ = check_doubt_never_helps(seed, written, real)
+    for visit in tank_visits(written, cellar) {
+      if not visit.is_top_up or not visit.condition.faults.is_empty() or visit.from == visit.to {
+        continue
+      }
+
+      truths = tank_visits(real, cellar).filter(truth => {
+        truth.reach is not :dead_end and visit.from <= truth.from < truth.to <= visit.to
+      })
+
+      expect (seed, truths.flat_map(truth => truth.condition.faults)) == (seed, [])
+      if written.runs[..visit.first_run + 1].any(run => not run.flow.unknown_valves.is_empty()) {
+        clean_despite_doubt += 1
+      }
+    }
+  }
+
+  expect clean_despite_doubt > 20
+}
+
 // The flows as the log ends.
 fn last_flows(cellar: Cellar) -> List<Flow> {
   recipe = recipes.parse(cellar.recipe.file_text())
