@@ -149,5 +149,5 @@
 - Beer is there until the next `fill` or `empty`, however much of it has been pumped out.
 - The second of two beers that go in at once tops up the first. So does a transfer's own beer,
   whenever that's judged again.
-- If a tank is emptied partway through a top-up, and that beer goes on going in without being judged
-  again, none of it is a top-up.
+- If a top-up's transfer is resumed after an `empty`, the rest of its beer is judged again. If one
+  flow goes on unchanged through the `empty`, none of that flow is a top-up.

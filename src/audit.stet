@@ -196,7 +196,8 @@ fn history_of(
 }
 
 // Cuts a section's contacts wherever one operation gives way to another. A transfer may go on
-// elsewhere while its beer stands here, so they're also cut where that comes back after a break.
+// elsewhere while its beer stands here, so they're also cut where that comes back after a break,
+// and where it stops being a top-up.
 fn stretches_of(
   recipe: Recipe,
   runs: [Run],
@@ -206,7 +207,7 @@ fn stretches_of(
   claim result.flat_map(stretch => stretch) == met and are_stretches(result, recipe, runs, grouping)
 
   var done = List<List<Contact>>(), current = List<Contact>()
-  var last_flow: Moment? = none
+  var last_flow: Moment? = none, is_top_up = false
   for contact in met {
     invariant last_flow == past.last_flow(current)
     invariant if current.size == 0 {
@@ -220,20 +221,27 @@ fn stretches_of(
       and last_flow is some(end)
       and contact.from - end > recipe.pause
       and runs[contact.run].flow.liquids.any(liquid => liquid.kind is :beer)
+    ends_top_up = is_top_up and is_flow and not tops_up(runs, contact)
     if current.first() is some(first)
         and (is_late
+          or ends_top_up
           or grouping.operation_of.get(contact.run) != grouping.operation_of.get(first.run)) {
       done.push(replace(edit current, []))
-      last_flow = none
+      (last_flow, is_top_up) = (none, false)
     }
 
     current.push(contact)
-    if is_flow { last_flow = contact.to }
+    if is_flow {
+      if last_flow is none { is_top_up = tops_up(runs, contact) }
+      last_flow = contact.to
+    }
   }
 
   if not current.is_empty() { done.push(current) }
   done
 }
+
+fn tops_up(runs: [Run], contact: Contact) -> Bool { runs[contact.run].tops_up.has(contact.section) }
 
 // The cuts are exactly where they should be.
 spec fn are_stretches(
@@ -413,11 +421,9 @@ fn Tracker.visit(edit self, stretch: [Contact]) -> Visit {
   }
 
   @is_wash_begun = not has_beer and (@is_wash_begun or was_flushed)
-  goes_in = has_beer and reach is not :dead_end
-  is_top_up = goes_in and stretch.all(contact => {
-    contact.reach is :dead_end or @runs[contact.run].tops_up.has(contact.section)
-  })
-
+  goes_in = kind is :transfer and reach is not :dead_end
+  is_top_up =
+    goes_in and stretch.all(contact => contact.reach is :dead_end or tops_up(@runs, contact))
   if (goes_in and not is_top_up) or (has_beer and kind is :fill) { @under_beer = found }
   condition = if kind is :cycle {
     @condition(to)

@@ -341,6 +341,7 @@ fn watch(cellar: Cellar) -> Watched {
   var transfers = Map<List<(Text, Int, Int)>, (Int, Int)>()  // Each beer's transfer, and its end.
   var transfer_count = 0
   var with_beer = Set.of(tanks.filter(tank => contents[tank].has("beer")))  // Certainly so.
+  var flowing = Map<Text, Int>()  // Where each flow that meets a tank begins in that tank's past.
   for line in cellar.log {
     if line.verb == "fill" and line.operands is [tank, liquid] and checked.has(tank) {
       held = state.contents[tank]
@@ -361,6 +362,7 @@ fn watch(cellar: Cellar) -> Watched {
     from = now
     now += line.minutes
     met.clear()
+    was_flowing = replace(edit flowing, Map())
     streams = state.settle()
     undrawn = state.find_passages()
     for stream in streams {
@@ -416,6 +418,15 @@ fn watch(cellar: Cellar) -> Watched {
           transfer,
           is_on_beer,
         })
+
+        // A flow that goes on unchanged is a top-up throughout, or not at all.
+        sections = stream.parts.filter(part => part.kind != "valve").map(part => part.name)
+        going = "{tank} {sections.sorted()} {stream.vessels_filled().sorted()} {brought} {beers}"
+        flowing[going] = was_flowing.get(going) else seen[tank].size - 1
+        edit unchanged = seen[tank][flowing[going]..]
+        if unchanged.any(other => not other.is_on_beer) {
+          for edit other in unchanged { other.is_on_beer = false }
+        }
 
         if flow is :through and brought.has("beer") { _ = with_beer.add(tank) }
       }

@@ -381,8 +381,17 @@ test "beer is no top-up once the tank is emptied, even partway through, and nor 
   third = second_beer.replace("11:", "13:")
   expect flags(washed + beer_in + "10:00 empty BBT\n" + second_beer + third) == [flag, flag]
   expect flags(washed + beer_in + "10:00 fill BBT beer\n" + second_beer) == [flag]
-  slip = each("empty BBT", "stop S; empty BBT; start S")
-  expect flags(washed + beer_in + second_beer.replace("11:30", "11:10 {slip}\n11:30")) == [flag]
+  expect flags(washed + beer_in + second_beer.replace("11:30", "11:10 empty BBT\n11:30")) == [flag]
+}
+
+test "a top-up stands if its transfer is resumed after an `empty`, and the rest is judged again" {
+  resumed = second_beer.replace("11:30", "11:10 stop S; empty BBT; start S\n11:30")
+  expect of_tank(washed + beer_in + resumed)[2..] == [
+    "11:00 transfer 2: beer topped it up",
+    "11:10 transfer 2: beer went in while it was unwashed since transfer 2",
+    "as the log ends: unwashed since transfer 2",
+  ]
+  expect flags(washed + beer_in + resumed) == ["went into BBT: unwashed since transfer 2"]
 }
 
 test "a tank that's emptied and washed starts afresh" {

@@ -127,7 +127,13 @@ pub fn Recipe.faults(self, seen: [Seen], now: Int) -> List<Fault> {
   found
 }
 
-// Cuts a section's past where the transfer changes, and where its beer comes back after a break.
+fn is_top_up(visit: [Seen]) -> Bool {
+  flows = visit.filter(entry => entry.flow is not :past_its_mouth)
+  not flows.is_empty() and flows.all(entry => entry.is_on_beer)
+}
+
+// Cuts a section's past where the transfer changes, where its beer comes back after a break, and
+// where a top-up ends.
 fn Recipe.visits(self, seen: [Seen]) -> List<List<Seen>> {
   var visits = List<List<Seen>>()
   for stretch in seen.chunks_by(entry => entry.transfer) {
@@ -136,7 +142,9 @@ fn Recipe.visits(self, seen: [Seen]) -> List<List<Seen>> {
         and entry.flow is not :past_its_mouth
         and stretch[..at].last_where(other => other.flow is not :past_its_mouth) is some(earlier)
         and entry.from - earlier.to > @pause
-      if at == 0 or is_late { visits.push([]) }
+      ends_top_up =
+        visits.last() is some(last) and is_top_up(last) and not is_top_up(last + [entry])
+      if at == 0 or is_late or ends_top_up { visits.push([]) }
       visits[visits.size - 1].push(entry)
     }
   }
@@ -158,7 +166,7 @@ pub fn Recipe.expected(self, seen: [Seen], end: Int) -> List<List<Fault>> {
         (first_beer, first_arrival) = (start + fill, stretch[fill].from)
       }
     } else if arrival is some(now) {
-      if stretch.all(entry => entry.flow is :past_its_mouth or entry.is_on_beer) {
+      if is_top_up(stretch) {
         // A top-up is judged as if that beer had never come, and no time had passed since.
         no_beer = seen[first_beer..start].map(entry => {
           Seen { ..entry, liquids: entry.liquids.map(liquid => liquid.replace("beer", "air")) }
