@@ -125,6 +125,11 @@ pub fn Cellar.has_sure_beer(self, tank: PlaceId) -> Bool {
   @brews[tank].any((_, presence) => presence is :sure)
 }
 
+// Whether some beer only may have got into a tank.
+pub fn Cellar.has_unsure_beer(self, tank: PlaceId) -> Bool {
+  @brews[tank].any((_, presence) => presence is :maybe(_))
+}
+
 // Whether a tank is empty, or holds only chemicals that were pumped in.
 pub fn Cellar.is_hollow(self, tank: PlaceId) -> Bool { @was_empty[tank] and not @has_beer(tank) }
 

@@ -170,11 +170,20 @@ pub fn wash(edit cellar: Cellar, flow: Flow, from: Moment, to: Moment) {
 
 // The checked tanks in which a flow's beer would, or might, land on beer that's certainly there.
 pub fn topped_up(cellar: Cellar, flow: Flow) -> List<PartId> {
-  if not flow.has_beer() { return [] }
+  if not flow.has_beer() or may_bring_chemical_first(cellar, flow) { return [] }
   flow.sections.filter_map(met => {
     if met.reach is :dead_end or not cellar.layout.is_tank(met.section) { return none }
     if cellar.can_top_up[cellar.layout.place_of(met.section)] { met.section } else { none }
   })
+}
+
+// If an unknown valve decides which beer comes with a chemical, that beer may really have begun
+// later, and found the tank unrinsed.
+fn may_bring_chemical_first(cellar: Cellar, flow: Flow) -> Bool {
+  flow.needs_rinsing()
+    and flow.batches.any(
+      batch => batch.tank.is_in_doubt or cellar.has_unsure_beer(batch.tank.vessel)
+    )
 }
 
 // Records the checked tanks that a flow certainly puts beer in. A route that's certain isn't

@@ -400,3 +400,16 @@ test "a tank that's emptied and washed starts afresh" {
   expect flags(log) == []
   expect of_tank(log)[3] == "11:00 transfer 2: beer topped it up"
 }
+
+test "an unknown valve doesn't hide that a chemical may have got in ahead of a top-up" {
+  both = second_beer.replace("open f", "open c f")
+  expect flags(washed + beer_in + both) == []
+  expect under(report_of(washed + beer_in + both), "Flagged beer")
+    .has("caustic may have been pumped along with the beer")
+
+  // The beer's valve is unknown, or the one by which beer may be getting into the caustic.
+  flag: Text = "went into BBT: unwashed since transfer 1"
+  expect flags(washed + beer_in + both.replace("open c f", "unknown f; open c")) == [flag]
+  from_lye = "10:59 start Q\n" + both.replace("open c f", "open c")
+  expect flags(washed + beer_in + from_lye, "pump Q FV q\nvalve leak q lye") == [flag]
+}
