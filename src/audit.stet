@@ -82,7 +82,8 @@ fn of_replay(layout: Layout, recipe: Recipe, take played: Replay) -> Audit {
   }
 
   // Beer that went, or may have gone, through a section is flagged exactly when that was unfit. If
-  // it only passed the mouth, it's flagged exactly when the section was unrinsed.
+  // it only passed the mouth, it's flagged exactly when the section was unrinsed. A top-up is
+  // flagged exactly when the tank is unrinsed, or wasn't freshly washed as its first beer came.
   claim every history in result.histories {
     every at, visit in history.visits {
       result.flags.has(Flag { transfer: visit.operation, hazard: :unclean(visit) })
@@ -106,6 +107,13 @@ fn of_replay(layout: Layout, recipe: Recipe, take played: Replay) -> Audit {
       ) {
         has_fill_warning(result.warnings, visit)
       }
+    }
+  }
+
+  // A section that no run tops up is judged as if there were no such thing.
+  claim every history in result.histories {
+    if every run in result.runs { not run.tops_up.has(history.section) } {
+      every contact in met[history.section].contacts { not past.is_on_beer(result.runs, contact) }
     }
   }
 
@@ -188,6 +196,7 @@ fn history_of(
   for at, stretch in stretches {
     invariant tracker.seen == before(stretches, at) and visits.size == at
     invariant identical(tracker.hygiene.wash.recipe, recipe)
+    invariant tracker.first_beer == first_beer(runs, stretches, at)
 
     visits.push(tracker.visit(stretch))
   }
@@ -210,6 +219,8 @@ fn stretches_of(
   var last_flow: Moment? = none, is_top_up = false
   for contact in met {
     invariant last_flow == past.last_flow(current)
+    invariant (last_flow is none) == (every earlier in current { earlier.reach is :dead_end })
+    invariant is_top_up == past.is_top_up(runs, current)
     invariant if current.size == 0 {
       done.size == 0
     } else {
@@ -270,12 +281,27 @@ spec fn goes_on(
     and grouping.operation_of.get(next.run) == grouping.operation_of.get(first.run)
     and not (past.has_beer(past.liquids_in(runs, next))
       and past.comes_back_late(recipe, stretch, next))
+    and if past.is_top_up(runs, stretch) { next.reach is :dead_end or past.is_on_beer(runs, next) }
 }
 
 spec fn before(stretches: [List<Contact>], at: Int) -> [Contact] {
   require 0 <= at <= stretches.size
 
   stretches[..at].flat_map(stretch => stretch)
+}
+
+// What a section had met when some beer came, and when that was.
+spec data Arrival { seen: List<Contact>, at: Moment }
+
+// The latest beer before this stretch that was no top-up. If there's none, a tank's beer is from
+// the layout, and nothing came before it.
+spec fn first_beer(runs: [Run], stretches: [List<Contact>], at: Int) -> Arrival {
+  if at <= 0 or at > stretches.size { return Arrival { seen: [], at: Moment.epoch() } }
+  if past.is_first_beer(runs, stretches[at - 1]) {
+    Arrival { seen: before(stretches, at - 1), at: arrived_at(stretches[at - 1]) }
+  } else {
+    first_beer(runs, stretches, at - 1)
+  }
 }
 
 // There's a true account of each stretch, and of how the section stands at the end.
@@ -292,7 +318,15 @@ spec fn is_history(
     and is_condition(history.condition, recipe, runs, met, end)
     and every at, visit in history.visits {
       visit.section == history.section
-        and is_account(visit, recipe, runs, grouping, before(stretches, at), stretches[at])
+        and is_account(
+          visit,
+          recipe,
+          runs,
+          grouping,
+          before(stretches, at),
+          first_beer(runs, stretches, at),
+          stretches[at],
+        )
     }
 }
 
@@ -302,6 +336,10 @@ spec fn is_beer_at_risk(recipe: Recipe, runs: [Run], stretches: [List<Contact>],
       and not past.is_fill(runs, contact)
       and if contact.reach is :dead_end {
         past.rinse_owed(runs, before(stretches, at)) > 0
+      } else if past.is_top_up(runs, stretches[at]) {
+        first = first_beer(runs, stretches, at)
+        not past.is_freshly_washed(recipe, runs, first.seen, first.at)
+          or past.rinse_owed(runs, before(stretches, at)) > 0
       } else {
         not past.is_fit(recipe, runs, before(stretches, at), arrived_at(stretches[at]))
       }
@@ -339,8 +377,10 @@ type Tracker {
     stall: none,
   },
   seen: ProofOnly<List<Contact>> = proof_only([]),
+  first_beer: ProofOnly<Arrival> = proof_only(Arrival { seen: [], at: Moment.epoch() }),
 }
   claim is_left_by(@hygiene, @runs, @seen)
+  claim is_condition(@under_beer, @hygiene.wash.recipe, @runs, @first_beer.seen, @first_beer.at)
 
 spec fn is_left_by(section: Hygiene, runs: [Run], seen: [Contact]) -> Bool {
   section.wash.flushes == past.flushes_since_beer(runs, seen)
@@ -360,6 +400,25 @@ spec fn is_condition(
     and hygiene.are_faults(condition.faults, recipe, washed_at, past.rinse_owed(runs, seen), now)
 }
 
+// A top-up finds the wash as the first beer did, and whatever rinse is owed now.
+spec fn is_top_up_condition(
+  condition: Condition,
+  recipe: Recipe,
+  runs: [Run],
+  seen: [Contact],
+  first: Arrival,
+) -> Bool {
+  washed_at = past.washed_at(recipe, runs, first.seen)
+  condition.washed_at == washed_at
+    and hygiene.are_faults(
+      condition.faults,
+      recipe,
+      washed_at,
+      past.rinse_owed(runs, seen),
+      first.at,
+    )
+}
+
 // Whether the visit is a true account of a stretch of contacts that came after those in `seen`.
 spec fn is_account(
   visit: Visit,
@@ -367,6 +426,7 @@ spec fn is_account(
   runs: [Run],
   grouping: Grouping,
   seen: [Contact],
+  first: Arrival,
   stretch: [Contact],
 ) -> Bool {
   stretch.size > 0
@@ -377,8 +437,13 @@ spec fn is_account(
     and (visit.reach is :through) == (any contact in stretch { contact.reach is :through })
     and (visit.reach is :dead_end) == (every contact in stretch { contact.reach is :dead_end })
     and visit.was_flushed == (any contact in stretch { past.flush_in(runs, contact) is not none })
+    and visit.is_top_up
+      == (grouping.operations.get(visit.operation)?.kind == :transfer
+        and past.is_top_up(runs, stretch))
     and if grouping.operations.get(visit.operation)?.kind == :cycle {
       is_condition(visit.condition, recipe, runs, seen + stretch, visit.to)
+    } else if visit.is_top_up {
+      is_top_up_condition(visit.condition, recipe, runs, seen, first)
     } else {
       is_condition(visit.condition, recipe, runs, seen, arrived_at(stretch))
     }
@@ -394,7 +459,22 @@ fn Tracker.visit(edit self, stretch: [Contact]) -> Visit {
   // Every contact is taken into account, so beer and chemicals leave their mark.
   claim @seen == old @seen + stretch
   claim result.section == @section
-    and is_account(result, @hygiene.wash.recipe, @runs, @grouping, old @seen, stretch)
+    and is_account(
+      result,
+      @hygiene.wash.recipe,
+      @runs,
+      @grouping,
+      old @seen,
+      old @first_beer,
+      stretch,
+    )
+  claim @first_beer
+    == if past.is_first_beer(@runs, stretch) {
+      Arrival { seen: old @seen, at: arrived_at(stretch) }
+    } else {
+      old @first_beer
+    }
+
   claim identical(@hygiene.wash.recipe, old @hygiene.wash.recipe)
 
   first = stretch[0]
@@ -406,6 +486,7 @@ fn Tracker.visit(edit self, stretch: [Contact]) -> Visit {
   for at, contact in stretch {
     invariant every earlier in stretch[..at] { Int(earlier.reach) <= Int(reach) }
     invariant any other in stretch { other.reach == reach }
+    invariant @under_beer == old @under_beer and @first_beer == old @first_beer
     invariant was_flushed
       == any earlier in stretch[..at] { past.flush_in(@runs, earlier) is not none }
 
@@ -421,16 +502,28 @@ fn Tracker.visit(edit self, stretch: [Contact]) -> Visit {
   }
 
   @is_wash_begun = not has_beer and (@is_wash_begun or was_flushed)
-  goes_in = kind is :transfer and reach is not :dead_end
-  is_top_up =
-    goes_in and stretch.all(contact => contact.reach is :dead_end or tops_up(@runs, contact))
-  if (goes_in and not is_top_up) or (has_beer and kind is :fill) { @under_beer = found }
+  is_on_beer = stretch.all(contact => contact.reach is :dead_end or tops_up(@runs, contact))
+  proof top_up_is_true(
+    @hygiene.wash.recipe,
+    @runs,
+    old @seen,
+    old @first_beer,
+    arrived_at(stretch),
+    old @under_beer,
+    found,
+  )
+  is_top_up = kind is :transfer and reach is not :dead_end and is_on_beer
   condition = if kind is :cycle {
     @condition(to)
   } else if is_top_up {
     found_by_top_up(@under_beer, found)
   } else {
     found
+  }
+
+  if has_beer and (@runs[first.run].flow.is_fill() or (reach is not :dead_end and not is_on_beer)) {
+    @under_beer = found
+    @first_beer = proof_only(Arrival { seen: old @seen, at: arrived_at(stretch) })
   }
 
   took_time = stretch.any(contact => contact.reach is :through and contact.from < contact.to)

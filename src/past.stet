@@ -79,9 +79,30 @@ pub spec fn rinse_owed(runs: [Run], past: [Contact]) -> Int {
 
 // Washed, rinsed and within the hold time.
 pub spec fn is_fit(recipe: Recipe, runs: [Run], past: [Contact], now: Moment) -> Bool {
-  washed_at(recipe, runs, past) is some(end)
-    and now.micros() - end.micros() <= recipe.hold.micros()
-    and rinse_owed(runs, past) == 0
+  is_freshly_washed(recipe, runs, past, now) and rinse_owed(runs, past) == 0
+}
+
+pub spec fn is_freshly_washed(recipe: Recipe, runs: [Run], past: [Contact], now: Moment) -> Bool {
+  washed_at(recipe, runs, past) is some(end) and now.micros() - end.micros() <= recipe.hold.micros()
+}
+
+// Whether liquid went into a tank, or may have, and all of it on top of beer that was there.
+pub spec fn is_top_up(runs: [Run], stretch: [Contact]) -> Bool {
+  (any contact in stretch { contact.reach is not :dead_end })
+    and every contact in stretch { contact.reach is :dead_end or is_on_beer(runs, contact) }
+}
+
+pub spec fn is_on_beer(runs: [Run], contact: Contact) -> Bool {
+  0 <= contact.run < runs.size and runs[contact.run].tops_up.has(contact.section)
+}
+
+// Whether beer came by a fill, or was pumped in other than as a top-up.
+pub spec fn is_first_beer(runs: [Run], stretch: [Contact]) -> Bool {
+  stretch.first() is some(first)
+    and has_beer(liquids_in(runs, first))
+    and (is_fill(runs, first) or any contact in stretch {
+      contact.reach is not :dead_end and not is_on_beer(runs, contact)
+    })
 }
 
 // When liquid last went, or may have gone, through the section.

@@ -51,6 +51,7 @@ pub spec fn piece_of(run: Run, index: Int, reached: Reached, n: Int) -> Piece {
 // The first `count` pieces of a run.
 pub spec fn first_pieces(run: Run, index: Int, reached: Reached, count: Int) -> [Piece] {
   require 0 <= count <= cut_count(run, reached.reach) + 1 and 0 <= index <= Int.max_value()
+  claim every piece in result { piece.section == reached.section }
 
   if count == 0 { return [] }
   first_pieces(run, index, reached, count - 1) + [piece_of(run, index, reached, count - 1)]
@@ -59,6 +60,7 @@ pub spec fn first_pieces(run: Run, index: Int, reached: Reached, count: Int) -> 
 // The pieces that a run gives a section, going by these entries of its route.
 pub spec fn from_run(run: Run, index: Int, route: [Reached], section: Int) -> [Piece] {
   require 0 <= index <= Int.max_value()
+  claim every piece in result { Int(piece.section) == section }
 
   last = route.last() else return []
   earlier = from_run(run, index, route[..route.size - 1], section)
@@ -69,6 +71,7 @@ pub spec fn from_run(run: Run, index: Int, route: [Reached], section: Int) -> [P
 // All that the first `count` runs give a section.
 pub spec fn from_runs(runs: [Run], count: Int, section: Int) -> [Piece] {
   require 0 <= count <= runs.size and count <= Int.max_value()
+  claim every piece in result { Int(piece.section) == section }
 
   if count == 0 { return [] }
   run = runs[count - 1]

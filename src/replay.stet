@@ -39,11 +39,16 @@ pub data Warning { line: Int, at: Moment, problem: Problem }
 pub data Replay { runs: List<Run> = [], warnings: List<Warning> = [], end: Moment? = none }
 
 pub fn play(layout: Layout, recipe: Recipe, log: [Event]) -> Replay {
+  // A pipe, a hose or a pump is never topped up.
+  claim if succeeds { only_tanks_are_topped_up(layout, result.runs) }
+
   var replay = Replay {}
   var cellar = Cellar.new(layout)
   replay.add_first_contents(layout)
   var current = List<Int>()  // The runs that were going when the event came.
   for index, event in log {
+    invariant identical(cellar.layout, layout) and only_tanks_are_topped_up(layout, replay.runs)
+
     first_new = replay.runs.size
     if event.action is :fill(tank, liquids) and tanks.is_dirtied_by_fill(cellar, tank, liquids) {
       _ = replay.start(flows.of_fill(layout.section_of(tank), liquids), event)
@@ -82,8 +87,16 @@ pub fn play(layout: Layout, recipe: Recipe, log: [Event]) -> Replay {
   replay
 }
 
+pub spec fn only_tanks_are_topped_up(layout: Layout, runs: [Run]) -> Bool {
+  every run in runs {
+    every section in run.tops_up { layout.parts.get(Int(section))?.kind == :tank }
+  }
+}
+
 // A tank starts out unwashed anyway, so beer that the layout puts in it is left out.
 fn Replay.add_first_contents(edit self, layout: Layout) {
+  claim if only_tanks_are_topped_up(layout, old @runs) { only_tanks_are_topped_up(layout, @runs) }
+
   for place in layout.places {
     if place.section is some(tank) and place.kind is :tank([liquid]) and liquid.kind is not :beer {
       flow = flows.of_fill(tank, [liquid])
@@ -121,6 +134,11 @@ fn Replay.after_chemicals(
 // `going` is the runs that go on after an event. Those that it began are taken in order, so the
 // second of two beers that go in at once tops up the first.
 fn Replay.find_top_ups(edit self, edit cellar: Cellar, going: [Int], first_new: Int) {
+  claim identical(cellar.layout, old cellar.layout)
+  claim if only_tanks_are_topped_up(cellar.layout, old @runs) {
+    only_tanks_are_topped_up(cellar.layout, @runs)
+  }
+
   earlier = going.filter(run => run < first_new)
 
   // The event may have emptied a tank.
@@ -149,6 +167,10 @@ fn Replay.add_reading(
   pump: PartId,
   celsius: Celsius,
 ) {
+  claim if only_tanks_are_topped_up(cellar.layout, old @runs) {
+    only_tanks_are_topped_up(cellar.layout, @runs)
+  }
+
   match current.first_where(run => @runs[run].flow.pumps.has(pump)) {
     some(run) => {
       bypassed = flows.bypassed(cellar, @runs[run].flow, pump)

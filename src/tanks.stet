@@ -170,6 +170,9 @@ pub fn wash(edit cellar: Cellar, flow: Flow, from: Moment, to: Moment) {
 
 // The checked tanks in which a flow's beer would, or might, land on beer that's certainly there.
 pub fn topped_up(cellar: Cellar, flow: Flow) -> List<PartId> {
+  // A pipe, a hose or a pump is never topped up.
+  claim every section in result { cellar.kind_of(section) == :tank }
+
   if not flow.has_beer() or may_bring_chemical_first(cellar, flow) { return [] }
   flow.sections.filter_map(met => {
     if met.reach is :dead_end or not cellar.layout.is_tank(met.section) { return none }
