@@ -150,6 +150,6 @@
 - The second of two beers that go in at once tops up the first. So does a transfer's own beer,
   whenever that's judged again.
 - If a top-up's transfer is resumed after an `empty`, the rest of its beer is judged again. If one
-  flow goes on unchanged through the `empty`, none of that flow is a top-up.
+  flow goes on unchanged through a `fill` or an `empty`, none of that flow is a top-up.
 - Beer that's pumped along with a chemical that needs rinsing is no top-up if any of that beer is in
   doubt, since the chemical may have got there first.

@@ -311,6 +311,16 @@ fn State.meeting(
   (:past_its_mouth, others.keys() + (if is_drawn and has_beer { ["beer"] } else { [] }))
 }
 
+// This stays the same for as long as a flow does.
+fn State.description(self, stream: Stream, checked: [Text]) -> Text {
+  sections = stream.parts
+    .filter(part => part.kind != "valve")
+    .map(part => (copy part.name, stream.on_a_route.has(part.name)))
+  met = checked.filter(tank => @meeting(tank, stream, stream) is not none)
+  ends = (stream.sources.keys().sorted(), Set.of(stream.vessels_filled()).keys().sorted())
+  "{sections.sorted()} {met} {ends} {@liquids_of(stream).sorted()}"
+}
+
 fn reading_for(section: Text, line: Line, stream: Stream, sure: Stream) -> Int? {
   if line.verb != "temp" or not stream.is_moved_by(line.operands[0], section) { return none }
   is_sure = sure.is_moved_by(line.operands[0], section)
@@ -420,8 +430,7 @@ fn watch(cellar: Cellar) -> Watched {
         })
 
         // A flow that goes on unchanged is a top-up throughout, or not at all.
-        sections = stream.parts.filter(part => part.kind != "valve").map(part => part.name)
-        going = "{tank} {sections.sorted()} {stream.vessels_filled().sorted()} {brought} {beers}"
+        going = "{tank} {state.description(stream, checked)} {beers}"
         flowing[going] = was_flowing.get(going) else seen[tank].size - 1
         edit unchanged = seen[tank][flowing[going]..]
         if unchanged.any(other => not other.is_on_beer) {

@@ -19,8 +19,9 @@ pub data Run {
   to: Moment,
   readings: List<Reading>,
 
-  // The checked tanks that its beer may go into, and that had beer in them from before it began
-  // until it ended. This is no part of the flow, so that it never ends a run or a transfer.
+  // The checked tanks that its beer may go into, that had beer as it began, and that weren't filled
+  // or emptied before it ended. It's no part of the flow, so that it never ends a run or a
+  // transfer.
   tops_up: List<PartId> = [],
 }
 
@@ -74,7 +75,7 @@ pub fn play(layout: Layout, recipe: Recipe, log: [Event]) -> Replay {
       replay.runs[run].to = until
     }
 
-    if layout.has_balls { replay.find_top_ups(edit cellar, next, first_new) }
+    if layout.has_balls { replay.find_top_ups(edit cellar, next, first_new, event) }
     current = next
   }
 
@@ -133,7 +134,7 @@ fn Replay.after_chemicals(
 
 // `going` is the runs that go on after an event. Those that it began are taken in order, so the
 // second of two beers that go in at once tops up the first.
-fn Replay.find_top_ups(edit self, edit cellar: Cellar, going: [Int], first_new: Int) {
+fn Replay.find_top_ups(edit self, edit cellar: Cellar, going: [Int], first_new: Int, event: Event) {
   claim identical(cellar.layout, old cellar.layout)
   claim if only_tanks_are_topped_up(cellar.layout, old @runs) {
     only_tanks_are_topped_up(cellar.layout, @runs)
@@ -141,9 +142,11 @@ fn Replay.find_top_ups(edit self, edit cellar: Cellar, going: [Int], first_new: 
 
   earlier = going.filter(run => run < first_new)
 
-  // The event may have emptied a tank.
-  for run in earlier {
-    @runs[run].tops_up.retain(tank => cellar.can_top_up[cellar.layout.place_of(tank)])
+  // After a `fill` or an `empty`, the beer that they were topping up is gone.
+  if event.action is :fill(tank, _) {
+    for run in earlier {
+      @runs[run].tops_up.retain(other => cellar.layout.place_of(other) != tank)
+    }
   }
 
   for run in earlier { tanks.pour_beer(edit cellar, @runs[run].flow) }

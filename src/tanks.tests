@@ -381,7 +381,8 @@ test "beer is no top-up once the tank is emptied, even partway through, and nor 
   third = second_beer.replace("11:", "13:")
   expect flags(washed + beer_in + "10:00 empty BBT\n" + second_beer + third) == [flag, flag]
   expect flags(washed + beer_in + "10:00 fill BBT beer\n" + second_beer) == [flag]
-  expect flags(washed + beer_in + second_beer.replace("11:30", "11:10 empty BBT\n11:30")) == [flag]
+  slip = each("empty BBT", "fill BBT beer")
+  expect flags(washed + beer_in + second_beer.replace("11:30", "11:10 {slip}\n11:30")) == [flag]
 }
 
 test "a top-up stands if its transfer is resumed after an `empty`, and the rest is judged again" {
