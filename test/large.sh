@@ -83,6 +83,17 @@ sed -n '/^== Flagged beer ==$/,$p' out > flags
 test "$(grep -c '^transfer' flags)" = 1
 grep -q '^  went into T88: unwashed since transfer 2488 (hot-caustic had 0s' flags
 
+# The same year, but each tank is washed only once, and is then topped up through a washed line.
+awk '$3 == "empty" { n++ }
+n > 200 {
+  if ($3 == "empty" || $4 ~ /^bottom/ || $3 $4 == "stopR") next
+  sub(/ bottom[0-9]+/, ""); sub(/spray/, "dump"); sub(/start P R/, "start P")
+  sub(/temp R 65C/, "temp R 72C"); sub(/temp R/, "temp P")
+}
+{ print }' log > topped
+"$PROGRAM" layout "$recipe" topped > out
+test "$(grep -c '^  T[0-9]*: beer topped it up$' out)" = 2488
+
 # The search for routes mustn't run out of stack.
 awk 'BEGIN {
   print "tank FV beer\ndrain j200000\npump P FV j0"
