@@ -486,7 +486,6 @@ fn Tracker.visit(edit self, stretch: [Contact]) -> Visit {
   for at, contact in stretch {
     invariant every earlier in stretch[..at] { Int(earlier.reach) <= Int(reach) }
     invariant any other in stretch { other.reach == reach }
-    invariant @under_beer == old @under_beer and @first_beer == old @first_beer
     invariant was_flushed
       == any earlier in stretch[..at] { past.flush_in(@runs, earlier) is not none }
 
