@@ -227,25 +227,33 @@ pub fn Circuit.draw_only(edit self, sources: [Terminal]) {
   }
 }
 
-// Whether some pump's intake is open to a tank, other than by its ball.
-pub fn Circuit.drains(self, tank: PlaceId) -> Bool {
+// The vessels that some pump's intake is open to, other than by a ball.
+pub fn Circuit.drained(self) -> Set<PlaceId> {
   zones = @zones()
   intakes = intakes_of(@links.filter(link => link.is_pump))
-  @mouths.any(mouth => {
-    mouth.vessel == tank and not mouth.is_ball and shares_zone(zones, mouth.point, intakes)
-  })
+  open = @mouths.filter(mouth => not mouth.is_ball and shares_zone(zones, mouth.point, intakes))
+  Set.of(open.map(mouth => mouth.vessel))
 }
 
-// The mouths that the pumps would send liquid to from these others.
-pub fn Circuit.fed_by(self, is_supply: fn(Mouth) -> Bool) -> List<Mouth> {
+// The mouths that a pump would get liquid from, by itself or by way of other pumps, and the vessels
+// that it would send that to.
+pub data Delivery { supplies: List<Mouth>, filled: Set<PlaceId>, sprayed: Set<PlaceId> }
+
+// There's one for each pump.
+pub fn Circuit.deliveries(self) -> List<Delivery> {
   zones = @zones()
   pumps = @links.filter(link => link.is_pump)
-  supplies = @mouths.filter(mouth => not mouth.is_ball and is_supply(mouth))
-
-  // allow(slow-guard): it's one pass over the supplies, beside a search of the whole circuit
-  is_wet = @between(zones, pumps).reached(supplies.map(mouth => Int(zones[mouth.point])))
-  outlets = outlets_of(pumps.filter(pump => is_wet[zones[pump.from]]))
-  @mouths.filter(mouth => shares_zone(zones, mouth.point, outlets))
+  backwards = @between(zones, pumps).reversed()
+  pumps.map(pump => {
+    // allow(slow-guard): there's only one start to check
+    is_upstream = backwards.reached([Int(zones[pump.from])])
+    ends = @mouths.filter(mouth => zones[mouth.point] == zones[pump.to])
+    Delivery {
+      supplies: @mouths.filter(mouth => not mouth.is_ball and is_upstream[zones[mouth.point]]),
+      filled: Set.of(ends.map(mouth => mouth.vessel)),
+      sprayed: Set.of(ends.filter(mouth => mouth.is_ball).map(mouth => mouth.vessel)),
+    }
+  })
 }
 
 // What the pumps do to a circuit whose links are all open.

@@ -101,10 +101,10 @@ pub fn trace(cellar: Cellar) -> List<Flow> {
   var flows = if joined.is_empty() { copy apart } else { trace_with(cellar, joined, apart) }
 
   // Beer that may be in a tank is taken to be there, except where that would help.
-  while found.first_where(passage => {
-    not joined.has(passage) and would_do_harm(cellar, passage.tank, joined, apart, flows)
-  }) is some(passage) {
-    joined.push(passage)
+  loop {
+    harmful = next_harmful(cellar, found, joined, apart, flows)
+    if harmful.is_empty() { break }
+    joined += harmful
     flows = trace_with(cellar, joined, apart)
   }
 
@@ -129,6 +129,24 @@ fn trace_with(cellar: Cellar, found: [Passage], apart: [Flow]) -> List<Flow> {
   }
 
   flows
+}
+
+// Some of the passages that aren't joined yet and would do harm, if any would. Only one between two
+// flows can be harmless, so those within one flow need no trial, and are all taken at once.
+fn next_harmful(
+  cellar: Cellar,
+  found: [Passage],
+  joined: [Passage],
+  apart: [Flow],
+  flows: [Flow],
+) -> List<Passage> {
+  waiting = found.filter(passage => not joined.has(passage))
+  if waiting.is_empty() { return [] }
+  met = flows.map(flow => circuits.around(cellar, flow.pumps, joined).checked_tanks(cellar))
+  within = waiting.filter(passage => met.count(tanks => tanks.has(passage.tank)) == 1)
+  if not within.is_empty() { return within }
+  first = waiting.first_where(passage => would_do_harm(cellar, passage.tank, joined, apart, flows))
+  [first else return []]
 }
 
 // Whether liquid that passed through this tank might do worse than the flows that stop at it. It

@@ -1,6 +1,6 @@
 // Finds the checked tanks that liquid passes through, by being sprayed in while it's drawn out.
 import ./cellar { Cellar }
-import ./circuit as circuits { Circuit }
+import ./circuit as circuits { Circuit, Delivery }
 import ./layout { PlaceId }
 
 // A passage is in doubt if it depends on an unknown valve, or on a source in doubt. The tank may
@@ -12,42 +12,47 @@ pub fn find(cellar: Cellar) -> List<Passage> {
   possible = circuits.around(cellar, cellar.running, [])
   certain = possible.without_doubt()
   checked = possible.checked_tanks(cellar)
+
+  // Beer stays in a tank, whichever end it comes by.
+  with_beer = possible.deliveries()
+    .filter(delivery => delivery.supplies.any(mouth => cellar.has_beer(mouth.vessel)))
   hollow = checked.filter(tank => {
-    cellar.is_hollow(tank) and not is_sent_beer(cellar, possible, tank)
+    cellar.is_hollow(tank) and not with_beer.any(delivery => delivery.filled.has(tank))
   })
 
   maybe_hollow = checked.filter(tank => cellar.has_beer(tank) and cellar.may_be_dry(tank))
   sure = passed(cellar, certain, hollow)
+  sure_deliveries = certain.deliveries()
   passed(cellar, possible, hollow + maybe_hollow).map(tank => {
-    may_be_source = cellar.has_beer(tank) or not is_sprayed(cellar, certain, tank, sure)
+    may_be_source = cellar.has_beer(tank) or not is_sprayed(cellar, sure_deliveries, tank, sure)
     Passage { tank, is_in_doubt: not sure.has(tank), may_be_source }
   })
 }
 
 // What passes through one tank may be sprayed into the next.
-fn passed(cellar: Cellar, circuit: Circuit, tanks: [PlaceId]) -> List<PlaceId> {
-  drained = tanks.filter(tank => circuit.drains(tank))
-  var found = List<PlaceId>()
-  loop {
-    next = drained.first_where(tank => {
-      not found.has(tank) and is_sprayed(cellar, circuit, tank, found)
-    })
-
-    found.push(next else return found)
+fn passed(cellar: Cellar, circuit: Circuit, tanks: [PlaceId]) -> Set<PlaceId> {
+  if tanks.is_empty() { return Set() }
+  drained = circuit.drained()
+  deliveries = circuit.deliveries()
+  var waiting = tanks.filter(tank => drained.has(tank)), found = Set<PlaceId>()
+  while waiting.find_where(tank => is_sprayed(cellar, deliveries, tank, found)) is some(at) {
+    _ = found.add(waiting.remove(at))
   }
+
+  found
 }
 
-fn is_sprayed(cellar: Cellar, circuit: Circuit, tank: PlaceId, passed_tanks: [PlaceId]) -> Bool {
-  fed = circuit.fed_by(mouth => {
-    has_cleaner =
-      mouth.has_liquid and cellar.contents[mouth.vessel].any(liquid => liquid.kind is not :beer)
-    mouth.vessel != tank and (has_cleaner or passed_tanks.has(mouth.vessel))
+fn is_sprayed(
+  cellar: Cellar,
+  deliveries: [Delivery],
+  tank: PlaceId,
+  passed_tanks: Set<PlaceId>,
+) -> Bool {
+  deliveries.any(delivery => {
+    delivery.sprayed.has(tank) and delivery.supplies.any(mouth => {
+      has_cleaner =
+        mouth.has_liquid and cellar.contents[mouth.vessel].any(liquid => liquid.kind is not :beer)
+      mouth.vessel != tank and (has_cleaner or passed_tanks.has(mouth.vessel))
+    })
   })
-
-  fed.any(mouth => mouth.vessel == tank and mouth.is_ball)
-}
-
-// Beer stays in the tank, whichever end it comes by.
-fn is_sent_beer(cellar: Cellar, circuit: Circuit, tank: PlaceId) -> Bool {
-  circuit.fed_by(mouth => cellar.has_beer(mouth.vessel)).any(mouth => mouth.vessel == tank)
 }

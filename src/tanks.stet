@@ -112,8 +112,15 @@ fn is_contested(traced: [Flow], at: Int, tank: PartId) -> Bool {
 
 // All that a flow may draw from other tanks than this.
 fn other_liquids(cellar: Cellar, possible: Motion, tank: PlaceId) -> List<Liquid> {
-  others = possible.sources.filter(mouth => mouth.vessel != tank)
-  others.flat_map(mouth => cellar.contents[mouth.vessel])
+  var liquids = List<Liquid>()
+  for mouth in possible.sources {
+    if mouth.vessel == tank { continue }
+    for liquid in cellar.contents[mouth.vessel] {
+      if not liquids.has(liquid) { liquids.push(liquid) }
+    }
+  }
+
+  liquids
 }
 
 // What a flow draws from a checked tank, and from no other. That may have been partly rinsed out,
@@ -225,8 +232,9 @@ pub fn may_follow_itself(cellar: Cellar, flow: Flow) -> Bool {
 pub fn runs_on_since(cellar: Cellar, circuit: Circuit, possible: Motion) -> Moment? {
   if possible.is_fed or not cellar.layout.has_balls { return none }
   certain = circuit.without_doubt()
+  open_to_intake = certain.drained()
   drained = certain.checked_tanks(cellar)
-    .filter(tank => cellar.passed_at[tank] is not none and certain.drains(tank))
+    .filter(tank => cellar.passed_at[tank] is not none and open_to_intake.has(tank))
     .sorted_by(tank => cellar.passed_at[tank] else panic("it was passed through"))
   for at, tank in reverse drained {
     fed = certain.with_wet(drained[at..]).motion()
