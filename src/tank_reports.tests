@@ -391,3 +391,80 @@ test "a return pump may run on for only so long, and rousing leaves the tank alo
   expect outcome(tank_cellar.layout_text, dated(log))
     == Outcome { is_all_clear: false, report: expected }
 }
+
+test "lines that close an idle valve don't split two flows into a tank" {
+  layout = """
+    tank FV beer
+    tank lye caustic
+    tank BBT empty
+    ball top BBT
+    pump R FV a
+    pipe line a top
+    valve U a lye
+    pump P lye top
+    port x y
+    valve other x y
+    """
+  log = """
+    06:00 start R
+    06:01 start P
+    06:02 close other
+    06:03 close other
+    06:04 close other
+    06:10 stop P R
+    """
+  expected = """
+    == Transfers and cleaning cycles ==
+    transfer 1, 2027-01-04 06:00, for 10m
+      2027-01-04 06:00 beer for 1m: FV -> R, line -> lye? + BBT (unknown: U)
+      2027-01-04 06:01 beer for 9m: FV -> R, line -> lye? + BBT (unknown: U)
+      BBT: beer went in while it was unwashed
+      BBT: beer went in while it was unwashed since transfer 1; unrinsed (caustic needs another 5m of rinsing)
+      R, line: beer went through while it was unwashed
+    transfer 2, 2027-01-04 06:01, for 9m
+      2027-01-04 06:01 caustic + beer for 9m: lye -> P -> BBT
+      BBT: beer went in while it was unwashed since transfer 1
+      P: beer went through while it was unwashed
+
+    == History of each section ==
+    tank BBT
+      2027-01-04 06:00 transfer 1: beer went in while it was unwashed
+      2027-01-04 06:01 transfer 2: beer went in while it was unwashed since transfer 1
+      2027-01-04 06:01 transfer 1: beer went in while it was unwashed since transfer 1; unrinsed (caustic needs another 5m of rinsing)
+      as the log ends: unwashed since transfer 1; unrinsed (caustic needs another 5m of rinsing)
+    pump R
+      2027-01-04 06:00 transfer 1: beer went through while it was unwashed
+      as the log ends: unwashed since transfer 1
+    pipe line
+      2027-01-04 06:00 transfer 1: beer went through while it was unwashed
+      as the log ends: unwashed since transfer 1
+    pump P
+      2027-01-04 06:01 transfer 2: beer went through while it was unwashed
+      as the log ends: unwashed since transfer 2; unrinsed (caustic needs another 5m of rinsing)
+
+    == Never reached by cleaning ==
+    BBT: no cycle was open to it
+    R: no cycle was open to it
+    line: no cycle was open to it
+    P: no cycle was open to it
+
+    == Warnings ==
+    2027-01-04 06:00 (line 1): beer may have gone into lye, which held caustic
+    2027-01-04 06:00 (line 1): beer may have been pumped with no position known for U
+    2027-01-04 06:01 (line 2): caustic went into BBT, which held beer
+    2027-01-04 06:01 (line 2): beer may have been pumped with no position known for U
+
+    == Flagged beer ==
+    transfer 1, 2027-01-04 06:00, for 10m
+      went into BBT: unwashed
+      went into BBT: unwashed since transfer 1; unrinsed (caustic needs another 5m of rinsing)
+      went through R: unwashed
+      went through line: unwashed
+    transfer 2, 2027-01-04 06:01, for 9m
+      caustic may have been pumped along with the beer
+      went into BBT: unwashed since transfer 1
+      went through P: unwashed
+
+    """
+  expect outcome(layout, dated(log)) == Outcome { is_all_clear: false, report: expected }
+}
