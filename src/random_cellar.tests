@@ -236,6 +236,56 @@ pub fn generate(
   cellar
 }
 
+// Any pipework between the pumps and the checked tanks, so that flows often meet in a tank, and go
+// through one in odd ways.
+fn tangled_parts(edit rng: Rng, pumps: [Part]) -> List<Part> {
+  checked: List<Text> = ["buffer", "buffer", "FV2", "caustic"]
+  ends = checked + ["top", "top", "top", "rose", "crown", "floor", "floor"]
+  var spans: List<(Text, Text)> = [("water", "a")]
+  for pump in pumps {
+    for _ in 0..2 {
+      spans.push((pick(edit rng, checked + ["water", "FV1"]), pump.from))
+      spans.push((pump.to, pick(edit rng, ends)))
+    }
+  }
+
+  for _ in 0..rng.below(7) { spans.push((pick(edit rng, joints), pick(edit rng, joints + ends))) }
+
+  var parts = parts_in(spray_lines).filter(part => part.kind == "ball") + pumps
+  for n, (from, to) in spans {
+    parts.push(Part { kind: "pipe", name: "leg{n}", from, to: "end{n}" })
+    parts.push(Part { kind: "valve", name: "V{n}", from: "end{n}", to })
+  }
+
+  parts
+}
+
+// A cellar with such pipework, and a log with no plan. A minute of water is a whole wash.
+pub fn tangle(edit rng: Rng, has_doubt: Bool, pump_count: Size = 2) -> Cellar {
+  pumps = parts_in("pump P a b;pump Q e f;pump O g h")[..pump_count]
+  steps: List<Step> = [Step { liquid: "water", minutes: 1 }]
+  chemicals: List<(Text, Int)> = [("caustic", 2), ("acid", 1), ("sanitizer", 0)]
+  recipe = Recipe { chemicals, steps, hold: 20, pause: 3 }
+  var cellar = Cellar { recipe, parts: tangled_parts(edit rng, pumps), log: [] }
+  valves = cellar.names_of("valve")
+  verbs: List<Text> = ["open", "open", "close", "close"] + if has_doubt { ["unknown"] } else { [] }
+  var planned = valves.map(valve => line("{pick(edit rng, verbs)} {valve}"))
+  for _ in 0..5 + rng.below(25) {
+    tank = pick(edit rng, ["buffer", "buffer", "FV2", "caustic"])
+    text = match rng.below(10) {
+      0..=3 => "{pick(edit rng, ["start", "start", "stop"])} {pumps[rng.below(pump_count)].name}"
+      4..=7 => "{pick(edit rng, verbs)} {pick(edit rng, valves)}"
+      8 => "empty {tank}"
+      else => "fill {tank} {pick(edit rng, ["water", "caustic", "acid", "beer"])}"
+    }
+
+    planned.push(line(text, rng.below(3) * rng.below(3)))
+  }
+
+  cellar.log = possible_lines(planned) + [line("close V0")]
+  cellar
+}
+
 pub fn Cellar.layout_text(self) -> Text {
   var text = "drain floor\nport coupling {joints.join(" ")}\nhose {hoses.join(" ")}\n"
   for tank in tanks {
