@@ -26,6 +26,7 @@
     `fill`. For a top-up, the beer that's there and its time there don't make the tank unclean.
 11. Topping up never changes the verdict on a pipe, a hose or a pump.
 12. The rules for checked tanks change no answer for a layout with no ball.
+13. Repeating a valve's position in mid-log never adds a transfer or a flag.
 
 ## Other rules
 - Only pipes, hoses, pumps and tanks with a ball are checked, and not other tanks or valve bodies. A

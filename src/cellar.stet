@@ -7,7 +7,7 @@ import ./recipe { Liquid }
 // One beer, known by the tank that the layout or the log put it in, and by that tank's fills then.
 data Brew { tank: PlaceId, fills: Int }
 
-// Whether a beer is in a tank. If that's in doubt, it has the line of the latest run that may have
+// Whether a beer is in a tank. If that's in doubt, it has the line of the latest flow that may have
 // brought it.
 type Presence = sure | maybe(line: Int)
 
@@ -185,7 +185,7 @@ pub fn Cellar.rinse(edit self, tank: PlaceId, length: Duration) {
   }
 }
 
-// Records that one tank's beer was, or may have been, pumped into a vessel by a run that began on
+// Records that one tank's beer was, or may have been, pumped into a vessel by a flow that began on
 // this line, and returns whether that refilled it. More of the same beer doesn't, so a transfer can
 // go on by way of a buffer tank.
 pub fn Cellar.pass_beer(
@@ -202,7 +202,7 @@ pub fn Cellar.pass_beer(
       none => false
       some(:sure) => true
 
-      // Beer that only may have come in an earlier run could really be coming for the first time.
+      // Beer that only may have come in an earlier flow could really be coming for the first time.
       some(:maybe(latest)) => arrival is :maybe(_) and line <= latest
     }
 

@@ -249,7 +249,9 @@ fn tangled_parts(edit rng: Rng, pumps: [Part]) -> List<Part> {
     }
   }
 
-  for _ in 0..rng.below(7) { spans.push((pick(edit rng, joints), pick(edit rng, joints + ends))) }
+  for _ in 0..rng.below(7) {
+    spans.push((pick(edit rng, joints), pick(edit rng, joints + ends)))
+  }
 
   var parts = parts_in(spray_lines).filter(part => part.kind == "ball") + pumps
   for n, (from, to) in spans {

@@ -15,6 +15,8 @@ pub data Reading { at: Moment, celsius: Celsius, bypassed: Bypassed }
 pub data Run {
   flow: Flow,
   line: Int,
+  // Where its flow began, which is earlier if that was only cut to be judged again.
+  flow_line: Int,
   from: Moment,
   to: Moment,
   readings: List<Reading>,
@@ -101,7 +103,8 @@ fn Replay.add_first_contents(edit self, layout: Layout) {
   for place in layout.places {
     if place.section is some(tank) and place.kind is :tank([liquid]) and liquid.kind is not :beer {
       flow = flows.of_fill(tank, [liquid])
-      @runs.push(Run { flow, line: 0, from: Moment.epoch(), to: Moment.epoch(), readings: [] })
+      at = Moment.epoch()
+      @runs.push(Run { flow, line: 0, flow_line: 0, from: at, to: at, readings: [] })
     }
   }
 }
@@ -129,7 +132,10 @@ fn Replay.after_chemicals(
 ) -> Int {
   flow = @runs[run].flow
   later = @runs[max(first_new, run + 1)..]
-  if later.any(other => tanks.spoils(cellar, other.flow, flow)) { @start(flow, event) } else { run }
+  if not later.any(other => tanks.spoils(cellar, other.flow, flow)) { return run }
+  rest = @start(flow, event)
+  @runs[rest].flow_line = @runs[run].flow_line
+  rest
 }
 
 // `going` is the runs that go on after an event. Those that it began are taken in order, so the
@@ -157,7 +163,8 @@ fn Replay.find_top_ups(edit self, edit cellar: Cellar, going: [Int], first_new: 
 }
 
 fn Replay.start(edit self, take flow: Flow, event: Event) -> Int {
-  @runs.push(Run { flow, line: event.line, from: event.at, to: event.at, readings: [] })
+  line = event.line
+  @runs.push(Run { flow, line, flow_line: line, from: event.at, to: event.at, readings: [] })
   @runs.size - 1
 }
 
@@ -232,7 +239,7 @@ fn Replay.settle(edit self, edit cellar: Cellar, current: [Int], event: Event) -
     traced = flows.trace(cellar)
     var is_settled = true
     for flow in traced {
-      line = current.first_where(run => @runs[run].flow == flow).map(run => @runs[run].line)
+      line = current.first_where(run => @runs[run].flow == flow).map(run => @runs[run].flow_line)
         else event.line
       for destination in flow.destinations {
         for liquid in flow.liquids {
