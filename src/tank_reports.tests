@@ -468,3 +468,137 @@ test "lines that close an idle valve don't split two flows into a tank" {
     """
   expect outcome(layout, dated(log)) == Outcome { is_all_clear: false, report: expected }
 }
+
+test "a tank whose only way through is out by its ball gets no credit" {
+  layout = """
+    tank mains water
+    tank lye caustic
+    tank FV beer
+    tank BBT empty
+    ball top BBT
+    drain floor
+    valve W mains in
+    valve C lye in
+    valve B FV in
+    pump S in near
+    valve inlet near BBT
+    pipe header near far
+    valve spray far top
+    valve loop far sump
+    valve bottom BBT sump
+    pump R sump floor
+    """
+  log = """
+    06:00 close C B bottom; open W inlet spray loop; start S R
+    06:05 open C; close W; temp R 75C
+    06:25 temp R 75C; open W; close C
+    06:30 stop S R; close W spray loop
+    07:00 open B; start S
+    07:30 stop S
+    """
+  expected = """
+    == Transfers and cleaning cycles ==
+    cycle 1, 2027-01-04 06:00, for 30m
+      2027-01-04 06:00 water for 5m: mains -> S, header, R -> floor
+      2027-01-04 06:05 caustic for 20m, lowest return 75C: lye -> S, header, R -> floor
+      2027-01-04 06:25 water for 5m: mains -> S, header, R -> floor
+      BBT: no credit unless sprayed and drained, now unwashed; unrinsed (caustic needs another 5m of rinsing)
+      S, header, R: flushed, now clean
+    transfer 1, 2027-01-04 07:00, for 30m
+      2027-01-04 07:00 beer for 30m: FV -> S -> BBT
+      BBT: beer went in while it was unwashed; unrinsed (caustic needs another 5m of rinsing)
+      S: beer went through while it was clean
+      header: dead end open to the beer while it was clean
+
+    == History of each section ==
+    tank BBT
+      2027-01-04 06:00 cycle 1: no credit unless sprayed and drained, now unwashed; unrinsed (caustic needs another 5m of rinsing)
+      2027-01-04 07:00 transfer 1: beer went in while it was unwashed; unrinsed (caustic needs another 5m of rinsing)
+      as the log ends: unwashed since transfer 1; unrinsed (caustic needs another 5m of rinsing)
+    pump S
+      2027-01-04 06:00 cycle 1: flushed, now clean
+      2027-01-04 07:00 transfer 1: beer went through while it was clean
+      as the log ends: unwashed since transfer 1
+    pipe header
+      2027-01-04 06:00 cycle 1: flushed, now clean
+      2027-01-04 07:00 transfer 1: dead end open to the beer while it was clean
+      as the log ends: unwashed since transfer 1
+    pump R
+      2027-01-04 06:00 cycle 1: flushed, now clean
+      as the log ends: clean until 2027-01-06 06:30
+
+    == Never reached by cleaning ==
+    BBT: no credit unless sprayed and drained (1 time)
+
+    == Warnings ==
+    2027-01-04 07:00 (line 13): beer went into BBT, which held caustic
+
+    == Flagged beer ==
+    transfer 1, 2027-01-04 07:00, for 30m
+      went into BBT: unwashed; unrinsed (caustic needs another 5m of rinsing)
+
+    """
+  expect outcome(layout, dated(log)) == Outcome { is_all_clear: false, report: expected }
+}
+
+test "nor does a filled tank with no pump between its outlet and its ball" {
+  layout = """
+    tank vat water
+    tank FV beer
+    tank BBT empty
+    ball top BBT
+    drain floor
+    valve W vat in
+    valve B FV in
+    pump S in mid
+    valve inlet mid BBT
+    valve spray mid top
+    pump R mid floor
+    """
+  log = """
+    06:00 close B; open W inlet spray; fill BBT water; start S R
+    06:05 stop S R; fill vat caustic; fill BBT caustic; start S R; temp R 75C
+    06:25 temp R 75C; stop S R; fill vat water; fill BBT water; start S R
+    06:30 stop S R; empty BBT; close W spray
+    07:00 open B; start S
+    07:30 stop S
+    """
+  expected = """
+    == Transfers and cleaning cycles ==
+    cycle 1, 2027-01-04 06:00, for 30m
+      2027-01-04 06:00 water for 5m: vat + BBT -> S, R -> BBT + floor
+      2027-01-04 06:05 caustic for 20m, lowest return 75C: vat + BBT -> S, R -> BBT + floor
+      2027-01-04 06:25 water for 5m: vat + BBT -> S, R -> BBT + floor
+      BBT: no credit unless sprayed and drained, now unwashed; unrinsed (caustic needs another 5m of rinsing)
+      S, R: flushed, now clean
+    transfer 1, 2027-01-04 07:00, for 30m
+      2027-01-04 07:00 beer for 30m: FV -> S -> BBT
+      BBT: beer went in while it was unwashed; unrinsed (caustic needs another 5m of rinsing)
+      S: beer went through while it was clean
+
+    == History of each section ==
+    tank BBT
+      2027-01-04 06:00 cycle 1: no credit unless sprayed and drained, now unwashed; unrinsed (caustic needs another 5m of rinsing)
+      2027-01-04 07:00 transfer 1: beer went in while it was unwashed; unrinsed (caustic needs another 5m of rinsing)
+      as the log ends: unwashed since transfer 1; unrinsed (caustic needs another 5m of rinsing)
+    pump S
+      2027-01-04 06:00 cycle 1: flushed, now clean
+      2027-01-04 07:00 transfer 1: beer went through while it was clean
+      as the log ends: unwashed since transfer 1
+    pump R
+      2027-01-04 06:00 cycle 1: flushed, now clean
+      as the log ends: clean until 2027-01-06 06:30
+
+    == Never reached by cleaning ==
+    BBT: no credit unless sprayed and drained (1 time)
+
+    == Warnings ==
+    None.
+
+    == Flagged beer ==
+    transfer 1, 2027-01-04 07:00, for 30m
+      went into BBT: unwashed; unrinsed (caustic needs another 5m of rinsing)
+
+    """
+  expect outcome(layout, dated(log)) == Outcome { is_all_clear: false, report: expected }
+}
