@@ -17,6 +17,7 @@ type State {
   brews: Map<Text, Set<Text>>,  // The beers in each tank, named for where they began.
   // The tanks that liquid passes through, and whether that's sure.
   passed: Map<Text, Bool> = Map(),
+  apart: List<Stream> = [],  // What the streams would be if no liquid passed through a tank.
 }
 
 fn State.apply(edit self, line: Line) {
@@ -56,7 +57,8 @@ data Route { places: List<Text>, parts: List<Text> }
 
 fn Route.end(self) -> Text { @places[@places.size - 1] }
 
-fn routes_from(start: Text, parts: [Part]) -> List<Route> {
+// Liquid never leaves a tank by its ball. A route to an intake is walked from the pump, upstream.
+fn routes_from(start: Text, parts: [Part], is_upstream: Bool = false) -> List<Route> {
   var routes: List<Route> = [Route { places: [start], parts: [] }], done = 0
   while done < routes.size {
     route = routes[done]
@@ -64,6 +66,7 @@ fn routes_from(start: Text, parts: [Part]) -> List<Route> {
     if is_vessel(route.end()) { continue }
     for part in parts {
       if part.kind == "pump" or (part.from != route.end() and part.to != route.end()) { continue }
+      if part.kind == "ball" and (part.to == route.end()) != is_upstream { continue }
       next = if part.from == route.end() { part.to } else { part.from }
       if not route.places.has(next) {
         routes.push(Route { places: route.places + [next], parts: route.parts + [part.name] })
@@ -127,8 +130,14 @@ fn State.stream_of(self, first: Str, dry: [Text] = []) -> Stream {
   var stream = Stream { parts }, pumps_fed = 0
   pumps = parts.filter(part => part.kind == "pump")
   for pump in pumps {
-    feeds = routes_from(pump.from, parts).filter(route => {
-      has_liquid = (@contents.get(route.end())?.size else 0) > 0 and not dry.has(route.end())
+    feeds = routes_from(pump.from, parts, is_upstream: true).filter(route => {
+      // No pump draws on a tank by way of one that's passed through.
+      is_drawn = @passed.is_empty() or @apart.any(own => {
+        own.sources.has(route.end()) and pumps.any(other => own.has(other.name))
+      })
+
+      has_liquid =
+        (@contents.get(route.end())?.size else 0) > 0 and not dry.has(route.end()) and is_drawn
       has_liquid or pumps.any(other => other.to == route.end())
     })
 
@@ -178,15 +187,23 @@ fn Stream.is_moved_by(self, pump: Text, part: Text) -> Bool {
   names.has(part) or routes.any(route => route.parts.has(part)) or is_tank_on_line
 }
 
+// Whether a tank's own liquid comes back by its ball, through one pump or through both.
+fn Stream.returns(self, tank: Text, ball: Text) -> Bool {
+  pumps = @parts.filter(part => part.kind == "pump")
+  first = pumps.filter(pump => ends_of(@feeds[pump.name]).has(tank))
+  second = pumps.filter(pump => first.any(other => ends_of(@exits[other.name]).has(pump.from)))
+  (first + second).any(pump => ends_of(@exits[pump.name]).has(ball))
+}
+
 fn State.liquids_of(self, stream: Stream) -> List<Text> {
   Set.of(stream.sources.keys().flat_map(tank => @contents[tank])).keys()
 }
 
-fn State.streams(self, dry: [Text] = []) -> List<Stream> {
+fn State.streams(self) -> List<Stream> {
   var streams = List<Stream>()
   for pump in ["P", "Q"] {
     if @on.has(pump) and not streams.any(stream => stream.has(pump)) {
-      streams.push(@stream_of(pump, dry))
+      streams.push(@stream_of(pump))
     }
   }
 
@@ -238,22 +255,20 @@ fn State.passed_through(self, dry: [Text]) -> List<Text> {
   found
 }
 
-// Finds the tanks that are passed through, and returns those that no pump of such a line draws on.
-fn State.find_passages(edit self) -> List<Text> {
+fn State.find_passages(edit self) {
   @passed.clear()
-  if not @parts.any(part => part.kind == "ball") { return [] }
-  apart = @streams()
+  if not @parts.any(part => part.kind == "ball") { return }
+  @apart = @streams()
   sure = @passed_through(dry: @unmeasured.keys())
   @passed = Map.of(@passed_through(dry: []), tank => (tank, sure.has(tank)))
-  tanks.filter(tank => not apart.any(stream => stream.sources.has(tank)))
 }
 
 // Returns the streams, once every tank has been spoiled by what they bring it.
 fn State.settle(edit self) -> List<Stream> {
   loop {
     before = (copy @contents, copy @brews)
-    undrawn = @find_passages()
-    streams = @streams(dry: undrawn)
+    @find_passages()
+    streams = @streams()
     for stream in streams {
       brews = stream.sources.keys().flat_map(tank => @brews[tank].keys())
       for vessel in stream.vessels_filled() {
@@ -296,7 +311,7 @@ fn State.meeting(
   is_drawn = stream.sources.has(tank)
   has_beer = @contents[tank].has("beer")
   if is_drawn
-      and stream.destinations.has(ball)
+      and stream.returns(tank, ball)
       and not has_beer
       and not @is_hollow(tank)
       and not others.has("beer") {
@@ -374,7 +389,6 @@ fn watch(cellar: Cellar) -> Watched {
     met.clear()
     was_flowing = replace(edit flowing, Map())
     streams = state.settle()
-    undrawn = state.find_passages()
     for stream in streams {
       liquids = state.liquids_of(stream)
       if liquids.is_empty() { continue }
@@ -393,7 +407,7 @@ fn watch(cellar: Cellar) -> Watched {
         transfer = id
       }
 
-      var sure = state.stream_of(stream.parts[0].name, dry: undrawn + state.unmeasured.keys())
+      var sure = state.stream_of(stream.parts[0].name, dry: state.unmeasured.keys())
       if stream.has("stub") { sure.is_sound = false }
       for part in stream.parts {
         if part.kind == "ball" and not beers.is_empty() { continue }
@@ -622,4 +636,35 @@ test "and when a tank is topped up" {
 
   // Top-ups often find the tank clean, and often with one fault or with two.
   for faults in 0..3 { expect by_faults[faults] > 50 }
+}
+
+test "a tank, and each pipe beside it, is washed just when the model finds a way through it" {
+  set_time_limit(120s)
+  var washed = Map<Text, Int>()
+  for seed in 0..3000 {
+    var rng = random.new(seed)
+    cellar = random_cellar.rinsed_maze(edit rng)
+    if check_with_balls(seed, cellar, cellar.audited()) == [[]] {
+      washed.increment(cellar.log[1].verb)
+    }
+  }
+
+  // It's often washed by passing through, and often by recirculating.
+  expect washed["empty"] > 100 and washed["fill"] > 100
+}
+
+// Where flows meet like this, a tank may be judged again for reasons that the model doesn't have.
+test "with any pipework and any log, each section ends as the model leaves it" {
+  set_time_limit(120s)
+  for seed in 0..1500 {
+    var rng = random.new(seed)
+    cellar = random_cellar.tangle(edit rng, has_doubt: false)
+    result = cellar.audited()
+    seen = watch(cellar).seen
+    end = cellar.log.sum(line => line.minutes)
+    for index, name in cellar.section_names() {
+      expect (seed, name, washing_model.actual(result, result.histories[index]).last())
+        == (seed, name, cellar.recipe.faults(seen[name], end))
+    }
+  }
 }

@@ -262,13 +262,17 @@ fn tangled_parts(edit rng: Rng, pumps: [Part]) -> List<Part> {
   parts
 }
 
-// A cellar with such pipework, and a log with no plan. A minute of water is a whole wash.
+const one_rinse = Recipe {
+  chemicals: [("caustic", 2), ("acid", 1), ("sanitizer", 0)],
+  steps: [Step { liquid: "water", minutes: 1 }],
+  hold: 20,
+  pause: 3,
+}
+
+// A cellar with such pipework, and a log with no plan.
 pub fn tangle(edit rng: Rng, has_doubt: Bool, pump_count: Size = 2) -> Cellar {
   pumps = parts_in("pump P a b;pump Q e f;pump O g h")[..pump_count]
-  steps: List<Step> = [Step { liquid: "water", minutes: 1 }]
-  chemicals: List<(Text, Int)> = [("caustic", 2), ("acid", 1), ("sanitizer", 0)]
-  recipe = Recipe { chemicals, steps, hold: 20, pause: 3 }
-  var cellar = Cellar { recipe, parts: tangled_parts(edit rng, pumps), log: [] }
+  var cellar = Cellar { recipe: one_rinse, parts: tangled_parts(edit rng, pumps), log: [] }
   valves = cellar.names_of("valve")
   verbs: List<Text> = ["open", "open", "close", "close"] + if has_doubt { ["unknown"] } else { [] }
   var planned = valves.map(valve => line("{pick(edit rng, verbs)} {valve}"))
@@ -286,6 +290,27 @@ pub fn tangle(edit rng: Rng, has_doubt: Bool, pump_count: Size = 2) -> Cellar {
 
   cellar.log = possible_lines(planned) + [line("close V0")]
   cellar
+}
+
+// Water is pumped for a minute into a maze of pipes, which joins two checked tanks by any of their
+// ends, and Q pumps it out. The buffer tank is empty, or filled with water.
+pub fn rinsed_maze(edit rng: Rng) -> Cellar {
+  var parts = parts_in(spray_lines).filter(part => part.kind == "ball")
+    + parts_in("pipe in water a;pump P a b;pump Q e f;pipe out f floor")
+  inner: List<Text> = ["b", "c", "d", "e", "g"]
+  var ends: List<Text> = ["top", "buffer"]
+  for _ in 0..3 + rng.below(7) {
+    ends.push(pick(edit rng, inner + inner + ["f", "top", "buffer", "rose", "FV2"]))
+  }
+
+  for n, to in ends {
+    from = pick(edit rng, inner + if n == 0 { ["f"] } else { [] })
+    if from != to { parts.push(Part { kind: "pipe", name: "leg{n}", from, to }) }
+  }
+
+  first = pick(edit rng, ["empty buffer", "fill buffer water"])
+  log: List<Line> = [line("empty FV2"), line(first), line("start P Q", 1), line("stop P Q")]
+  Cellar { recipe: one_rinse, parts, log }
 }
 
 pub fn Cellar.layout_text(self) -> Text {
