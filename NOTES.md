@@ -20,8 +20,8 @@
 7. A chemical that needs rinsing is never forgotten by a tank until the log fills or empties it, or
    it's rinsed out of a checked tank that holds only chemicals that were pumped in.
 8. A wash by the book is always accepted.
-9. A tank is called washed only if every step went in by its ball while the tank was being drained,
-   since beer was last in it.
+9. A tank is called washed only if every step went in by its ball and out by another end, while the
+   tank was being drained, since beer was last in it.
 10. Beer that goes into an unclean checked tank is always flagged, or warned of if it came by a
     `fill`. For a top-up, the beer that's there and its time there don't make the tank unclean.
 11. Topping up never changes the verdict on a pipe, a hose or a pump.
@@ -111,6 +111,8 @@
 - Liquid passes through a tank that's empty, or holds only chemicals that were pumped in, when
   another tank's liquid, with no beer, is pumped to its ball while a running pump draws from it. The
   tank is then like a pipe in the route, and neither a source nor a destination.
+- No route leaves a tank by its ball. If every way through would have to, the tank is a dead end,
+  and so is any pipe that has no other route.
 - As with a pipe, the liquid also gets into every branch and vessel that's open to that tank, and a
   return that may lead back into the tank is a short circuit. But a return pump draws nothing from
   other tanks by way of it, and beer that joins the return line finds it only a dead end.
@@ -119,9 +121,9 @@
 - Beer that only may be in a tank stops liquid from passing through. But if passing through would
   have left any line worse off, the passage counts as in doubt. A return reading that's too cold
   for the step counts against the supply line either way.
-- A tank that was filled with a cleaning liquid is flushed by a flow that draws on it and returns by
-  its ball. If several do, only the one whose pump started first counts. None does while another
-  flow is open to the tank with beer, or a different chemical that needs rinsing.
+- A tank that was filled with a cleaning liquid is flushed by a flow that draws on it and pumps that
+  liquid back to its ball. If several do, only the one whose pump started first counts. None does
+  while another flow is open to the tank with beer, or a different chemical that needs rinsing.
 - Otherwise a tank's own liquid changes nothing, and it's a dead end to any other that's open to it.
   A transfer of its own beer isn't in its history, even if water pushes that out.
 - A chemical that needs rinsing stays in a tank even if it passed through. A tank that holds only

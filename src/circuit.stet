@@ -3,13 +3,24 @@ import graph { Graph }
 import ./cellar { Cellar }
 import ./flows { Terminal }
 import ./layout { Ends, PartId, PlaceId }
+import ./one_way
 import ./passages { Passage }
 import ./routes { Branch }
 
 part proofs/circuit
 
 // A part that isn't known to be closed. Only a valve can be in doubt.
-pub data Link { part: PartId, from: Size, to: Size, is_pump: Bool, is_in_doubt: Bool }
+pub data Link {
+  part: PartId,
+  from: Size,
+  to: Size,
+  is_pump: Bool,
+  is_in_doubt: Bool,
+
+  // It's the inside of a tank, which liquid never leaves by its ball. A passage in doubt earns no
+  // credit, so its direction is left open.
+  is_one_way: Bool,
+}
 
 // Where a link meets a vessel. Each has its own point, so that no route passes through the vessel.
 // It's in doubt if the vessel's liquid may be too little to draw.
@@ -127,6 +138,8 @@ pub fn around(cellar: Cellar, pumps: [PartId], passages: [Passage]) -> Circuit {
       to,
       is_pump,
       is_in_doubt: cellar.position(part) is :unknown,
+      is_one_way: cellar.layout.is_tank(part)
+        and passages.any(passage => passage.tank == ends.to and not passage.is_in_doubt),
     })
   }
 
@@ -260,7 +273,8 @@ pub fn Circuit.deliveries(self) -> List<Delivery> {
 pub data Motion {
   sources: List<Mouth>,
   destinations: List<Mouth>,
-  carrying: Set<PartId>,   // The parts that are on a route, as opposed to in a dead end.
+  carrying: Set<PartId>,  // The parts that are on a route, as opposed to in a dead end.
+  recirculated: Set<PlaceId>,
   is_short_circuit: Bool,  // Liquid can get from a pump's outlet back to its intake.
   is_joined: Bool,         // The pumps are all joined.
   is_fed: Bool,            // Each has something to draw.
@@ -286,7 +300,6 @@ pub fn Circuit.motion(self) -> Motion {
   }
 
   pumps = @links.filter(link => link.is_pump)
-  pipework = @links.filter(link => not link.is_pump)
   zones = @zones()
   intakes = intakes_of(pumps)
   outlets = outlets_of(pumps)
@@ -296,26 +309,8 @@ pub fn Circuit.motion(self) -> Motion {
   // Another pump can feed a pump, or take its liquid away, as well as a vessel can.
   feeds = points_of(sources) + outlets
   exits = points_of(destinations) + intakes
-  drawn = routes.carrying(@point_count, ends_of(pipework), feeds, intakes)
-  sent = routes.carrying(@point_count, ends_of(pipework), outlets, exits)
-  prove every index, link in pipework {
-    if drawn[index] or sent[index] { is_in_no_side_branch(self, link) }
-  } by {
-    if drawn[index] {
-      carrier_is_in_no_side_branch(self, ends_of(pipework), feeds, intakes, link)
-    } else {
-      carrier_is_in_no_side_branch(self, ends_of(pipework), outlets, exits, link)
-    }
-  }
-
-  var carrying = Set.of(pumps.map(pump => pump.part))
-  for index, link in pipework {
-    invariant every part in carrying {
-      any other in @links { other.part == part and is_in_no_side_branch(self, other) }
-    }
-
-    if drawn[index] or sent[index] { _ = carrying.add(link.part) }
-  }
+  on_route = pumps + @carriers(feeds, intakes) + @carriers(outlets, exits)
+  carrying = Set.of(on_route.map(link => link.part))
 
   pieces = @graph_of(ends_of(@links)).connected_components().labels
   is_joined = pumps.all(pump => pieces[pump.from] == pieces[pumps[0].from])
@@ -324,14 +319,60 @@ pub fn Circuit.motion(self) -> Motion {
 
   between_zones = @between(zones, pumps)
   is_short_circuit = between_zones.cycles().any(cycle => cycle is not none)
-  Motion { sources, destinations, carrying, is_short_circuit, is_joined, is_fed, is_complete }
+  Motion {
+    sources,
+    destinations,
+    carrying,
+    recirculated: @recirculated(),
+    is_short_circuit,
+    is_joined,
+    is_fed,
+    is_complete,
+  }
+}
+
+// The links other than pumps that are on a route from one of these inlets to one of these outlets.
+fn Circuit.carriers(self, inlets: [Int], outlets: [Int]) -> List<Link> {
+  proved require every point in inlets { is_terminal(self, point) }
+  proved require every point in outlets { is_terminal(self, point) }
+  claim every link in result { @links.has(link) and is_in_no_side_branch(self, link) }
+
+  two_way = ends_of(@links.filter(link => not link.is_pump and not link.is_one_way))
+  tanks = ends_of(@links.filter(link => link.is_one_way))
+  backward = one_way.unused(@point_count, two_way, tanks, inlets, outlets)
+  pipework = @links.filter(link => {
+    not link.is_pump and not (link.is_one_way and backward.has((link.from, link.to)))
+  })
+
+  is_carrying = routes.carrying(@point_count, ends_of(pipework), inlets, outlets)
+  prove every index, link in pipework {
+    if is_carrying[index] { is_in_no_side_branch(self, link) }
+  } by {
+    carrier_is_in_no_side_branch(self, ends_of(pipework), inlets, outlets, link)
+  }
+
+  var found = List<Link>()
+  for index, link in pipework {
+    if is_carrying[index] { found.push(link) }
+  }
+
+  found
+}
+
+// The tanks whose own liquid is pumped round to their balls.
+fn Circuit.recirculated(self) -> Set<PlaceId> {
+  if not @mouths.any(mouth => mouth.is_ball) { return Set() }
+  Set.of(@deliveries().flat_map(delivery => {
+    delivery.supplies
+      .filter(mouth => mouth.has_liquid and delivery.sprayed.has(mouth.vessel))
+      .map(mouth => mouth.vessel)
+  }))
 }
 
 // The parts whose liquid also goes through this pump, before or afterwards. That takes in pumps in
 // series with it, but not a line that only shares its supply or its return.
 pub fn Circuit.line_of(self, cellar: Cellar, part: PartId) -> Set<PartId> {
   pumps = @links.filter(link => link.is_pump)
-  pipework = @links.filter(link => not link.is_pump)
   zones = @zones()
   between_zones = @between(zones, pumps)
   own = pumps.first_where(pump => pump.part == part) else panic("the pump is in the circuit")
@@ -346,12 +387,9 @@ pub fn Circuit.line_of(self, cellar: Cellar, part: PartId) -> Set<PartId> {
 
   feeds = points_of(@mouths.filter(mouth => mouth.has_liquid)) + outlets_of(pumps)
   exits = points_of(@mouths) + intakes_of(pumps)
-  drawn = routes.carrying(@point_count, ends_of(pipework), feeds, intakes_of(before))
-  sent = routes.carrying(@point_count, ends_of(pipework), outlets_of(after), exits)
-  var line = Set.of((before + after).map(pump => pump.part))
-  for index, link in pipework {
-    if drawn[index] or sent[index] { _ = line.add(link.part) }
-  }
+  drawn = @carriers(feeds, intakes_of(before))
+  sent = @carriers(outlets_of(after), exits)
+  var line = Set.of((before + after + drawn + sent).map(link => link.part))
 
   // A checked tank is on the line that draws on it, and on the one that sprays it.
   for mouth in @mouths {

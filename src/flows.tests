@@ -167,3 +167,25 @@ test "liquid can pass through one tank after another" {
   expect flows_after("{sprayed}\n{second}", ["open W V X", "close D", "start Q R S"])
     == ["mains S T R link U Q floor"]
 }
+
+test "no route leaves a tank by its ball, so the legs to one that can't be drained are dead ends" {
+  header = """
+    tank T empty
+    ball top T
+    pump S mains near
+    pipe inlet near T
+    pipe header near far
+    pipe riser far top
+    valve X T far-end
+    pipe loop far far-end
+    pump R far-end floor
+    """
+  expect flows_after(header, ["close X", "start S R"])[0]
+      .words()
+      .filter(word => word.has('['))
+      .sorted()
+    == ["[T]", "[inlet]", "[riser]"]
+  expect flows_after(header, ["start S R"])[0].words().filter(word => word.has('?')).sorted()
+    == ["T?", "inlet?", "riser?"]
+  expect not flows_after(header, ["open X", "start S R"])[0].has('[')
+}

@@ -10,12 +10,13 @@ import ./recipe { Liquid }
 pub fn reached(cellar: Cellar, tank: PlaceId, motions: Motions) -> Reached? {
   claim if result is some(met) { cellar.kind_of(met.section) == :tank }
 
-  // Without another tank's beer, it's flushed only if it's certainly sprayed and drawn on.
+  // Without another tank's beer, it's flushed only if it's certainly drawn on, and that liquid is
+  // pumped round to its ball.
   claim if result?.reach == :through {
     motions.certain.is_complete
       and not motions.possible.is_short_circuit
       and (has_other_beer(cellar, motions.possible, tank)
-        or is_sprayed_and_drawn(motions.certain, tank))
+        or (is_sprayed_and_drawn(motions.certain, tank) and motions.certain.recirculated.has(tank)))
   }
 
   // Another tank's beer that may be pumped in is always judged.
@@ -64,7 +65,7 @@ fn reach_of(cellar: Cellar, tank: PlaceId, motions: Motions) -> Reach? {
 }
 
 fn recirculates(motion: Motion, tank: PlaceId) -> Bool {
-  motion.draws_on(tank) and motion.sprays(tank)
+  motion.draws_on(tank) and motion.sprays(tank) and motion.recirculated.has(tank)
 }
 
 // Several flows can meet in a tank. Only the first that may recirculate it can flush it, and none
