@@ -394,3 +394,239 @@ test "nor is a fill with beer" {
     """
   expect after_tank_wash(dated(log)) == Outcome { is_all_clear: false, report: expected }
 }
+
+test "beer that has been pumped out can't be topped up" {
+  log = """
+    09:00 open f b-in; start S
+    09:45 stop S; close f b-in
+    09:50 open bottom dump; start R
+    09:58 stop R; close bottom dump
+    """
+  later = """
+    10:00 open w waste; start S
+    10:05 stop S; close w; open c; start S; temp S 75C
+    10:25 temp S 72C; stop S; close c; open w; start S
+    10:30 stop S; close w waste
+    11:00 open f2 b-in; start S
+    11:30 stop S
+    """
+  expected = """
+    == Transfers and cleaning cycles ==
+    cycle 1, 2027-01-04 06:00, for 30m
+      2027-01-04 06:00 water for 5m: mains -> S, supply, BBT, R, return -> floor
+      2027-01-04 06:05 caustic for 20m, lowest return 72C: lye -> S, supply, BBT, R, return -> lye
+      2027-01-04 06:25 water for 5m: mains -> S, supply, BBT, R, return -> floor
+      S, supply, BBT, R, return: flushed, now clean
+    transfer 1, 2027-01-04 09:00, for 45m
+      2027-01-04 09:00 beer for 45m: FV -> S, supply -> BBT
+      S, supply: beer went through while it was clean
+      BBT: beer went in while it was clean
+    transfer 2, 2027-01-04 09:50, for 8m
+      2027-01-04 09:50 beer for 8m: BBT -> R, return -> floor
+      R, return: beer went through while it was clean
+    cycle 2, 2027-01-25 10:00, for 30m
+      2027-01-25 10:00 water for 5m: mains -> S, supply -> floor
+      2027-01-25 10:05 caustic for 20m, lowest return 72C: lye -> S, supply -> floor
+      2027-01-25 10:25 water for 5m: mains -> S, supply -> floor
+      S, supply: flushed, now clean
+    transfer 3, 2027-01-25 11:00, for 30m
+      2027-01-25 11:00 beer for 30m: FV2 -> S, supply -> BBT
+      S, supply: beer went through while it was clean
+      BBT: beer went in while it was unwashed since transfer 1
+
+    == History of each section ==
+    pump S
+      2027-01-04 06:00 cycle 1: flushed, now clean
+      2027-01-04 09:00 transfer 1: beer went through while it was clean
+      2027-01-25 10:00 cycle 2: flushed, now clean
+      2027-01-25 11:00 transfer 3: beer went through while it was clean
+      as the log ends: unwashed since transfer 3
+    pipe supply
+      2027-01-04 06:00 cycle 1: flushed, now clean
+      2027-01-04 09:00 transfer 1: beer went through while it was clean
+      2027-01-25 10:00 cycle 2: flushed, now clean
+      2027-01-25 11:00 transfer 3: beer went through while it was clean
+      as the log ends: unwashed since transfer 3
+    tank BBT
+      2027-01-04 06:00 cycle 1: flushed, now clean
+      2027-01-04 09:00 transfer 1: beer went in while it was clean
+      2027-01-25 11:00 transfer 3: beer went in while it was unwashed since transfer 1
+      as the log ends: unwashed since transfer 3
+    pump R
+      2027-01-04 06:00 cycle 1: flushed, now clean
+      2027-01-04 09:50 transfer 2: beer went through while it was clean
+      as the log ends: unwashed since transfer 2
+    pipe return
+      2027-01-04 06:00 cycle 1: flushed, now clean
+      2027-01-04 09:50 transfer 2: beer went through while it was clean
+      as the log ends: unwashed since transfer 2
+
+    == Never reached by cleaning ==
+    None.
+
+    == Warnings ==
+    None.
+
+    == Flagged beer ==
+    transfer 3, 2027-01-25 11:00, for 30m
+      went into BBT: unwashed since transfer 1
+
+    """
+  expect after_tank_wash(dated(log) + dated(later).replace("01-04", "01-25"))
+    == Outcome { is_all_clear: false, report: expected }
+}
+
+test "beer that has only been roused can" {
+  log = """
+    09:00 open f b-in; start S
+    09:45 stop S; close f b-in
+    09:50 open bottom rouse; start R
+    09:58 stop R; close bottom rouse
+    10:00 open w waste; start S
+    10:05 stop S; close w; open c; start S; temp S 75C
+    10:25 temp S 72C; stop S; close c; open w; start S
+    10:30 stop S; close w waste
+    11:00 open f2 b-in; start S
+    11:30 stop S
+    """
+  expected = """
+    == Transfers and cleaning cycles ==
+    cycle 1, 2027-01-04 06:00, for 30m
+      2027-01-04 06:00 water for 5m: mains -> S, supply, BBT, R, return -> floor
+      2027-01-04 06:05 caustic for 20m, lowest return 72C: lye -> S, supply, BBT, R, return -> lye
+      2027-01-04 06:25 water for 5m: mains -> S, supply, BBT, R, return -> floor
+      S, supply, BBT, R, return: flushed, now clean
+    transfer 1, 2027-01-04 09:00, for 45m
+      2027-01-04 09:00 beer for 45m: FV -> S, supply -> BBT
+      S, supply: beer went through while it was clean
+      BBT: beer went in while it was clean
+    transfer 2, 2027-01-04 09:50, for 8m
+      2027-01-04 09:50 beer for 8m: BBT -> R, return -> BBT
+      R, return: beer went through while it was clean
+    cycle 2, 2027-01-04 10:00, for 30m
+      2027-01-04 10:00 water for 5m: mains -> S, supply -> floor
+      2027-01-04 10:05 caustic for 20m, lowest return 72C: lye -> S, supply -> floor
+      2027-01-04 10:25 water for 5m: mains -> S, supply -> floor
+      S, supply: flushed, now clean
+    transfer 3, 2027-01-04 11:00, for 30m
+      2027-01-04 11:00 beer for 30m: FV2 -> S, supply -> BBT
+      S, supply: beer went through while it was clean
+      BBT: beer topped it up
+
+    == History of each section ==
+    pump S
+      2027-01-04 06:00 cycle 1: flushed, now clean
+      2027-01-04 09:00 transfer 1: beer went through while it was clean
+      2027-01-04 10:00 cycle 2: flushed, now clean
+      2027-01-04 11:00 transfer 3: beer went through while it was clean
+      as the log ends: unwashed since transfer 3
+    pipe supply
+      2027-01-04 06:00 cycle 1: flushed, now clean
+      2027-01-04 09:00 transfer 1: beer went through while it was clean
+      2027-01-04 10:00 cycle 2: flushed, now clean
+      2027-01-04 11:00 transfer 3: beer went through while it was clean
+      as the log ends: unwashed since transfer 3
+    tank BBT
+      2027-01-04 06:00 cycle 1: flushed, now clean
+      2027-01-04 09:00 transfer 1: beer went in while it was clean
+      2027-01-04 11:00 transfer 3: beer topped it up
+      as the log ends: unwashed since transfer 3
+    pump R
+      2027-01-04 06:00 cycle 1: flushed, now clean
+      2027-01-04 09:50 transfer 2: beer went through while it was clean
+      as the log ends: unwashed since transfer 2
+    pipe return
+      2027-01-04 06:00 cycle 1: flushed, now clean
+      2027-01-04 09:50 transfer 2: beer went through while it was clean
+      as the log ends: unwashed since transfer 2
+
+    == Never reached by cleaning ==
+    None.
+
+    == Warnings ==
+    None.
+
+    == Flagged beer ==
+    None.
+
+    """
+  expect after_tank_wash(dated(log)) == Outcome { is_all_clear: true, report: expected }
+}
+
+test "unless an unknown valve may have let some out" {
+  log = """
+    09:00 open f b-in; start S
+    09:45 stop S; close f b-in
+    09:50 open bottom rouse; unknown dump; start R
+    09:58 stop R; close bottom rouse dump
+    10:00 open w waste; start S
+    10:05 stop S; close w; open c; start S; temp S 75C
+    10:25 temp S 72C; stop S; close c; open w; start S
+    10:30 stop S; close w waste
+    11:00 open f2 b-in; start S
+    11:30 stop S
+    """
+  expected = """
+    == Transfers and cleaning cycles ==
+    cycle 1, 2027-01-04 06:00, for 30m
+      2027-01-04 06:00 water for 5m: mains -> S, supply, BBT, R, return -> floor
+      2027-01-04 06:05 caustic for 20m, lowest return 72C: lye -> S, supply, BBT, R, return -> lye
+      2027-01-04 06:25 water for 5m: mains -> S, supply, BBT, R, return -> floor
+      S, supply, BBT, R, return: flushed, now clean
+    transfer 1, 2027-01-04 09:00, for 45m
+      2027-01-04 09:00 beer for 45m: FV -> S, supply -> BBT
+      S, supply: beer went through while it was clean
+      BBT: beer went in while it was clean
+    transfer 2, 2027-01-04 09:50, for 8m
+      2027-01-04 09:50 beer for 8m: BBT -> R, return -> BBT + floor? (unknown: dump)
+      R, return: beer went through while it was clean
+    cycle 2, 2027-01-04 10:00, for 30m
+      2027-01-04 10:00 water for 5m: mains -> S, supply -> floor
+      2027-01-04 10:05 caustic for 20m, lowest return 72C: lye -> S, supply -> floor
+      2027-01-04 10:25 water for 5m: mains -> S, supply -> floor
+      S, supply: flushed, now clean
+    transfer 3, 2027-01-04 11:00, for 30m
+      2027-01-04 11:00 beer for 30m: FV2 -> S, supply -> BBT
+      S, supply: beer went through while it was clean
+      BBT: beer went in while it was unwashed since transfer 1
+
+    == History of each section ==
+    pump S
+      2027-01-04 06:00 cycle 1: flushed, now clean
+      2027-01-04 09:00 transfer 1: beer went through while it was clean
+      2027-01-04 10:00 cycle 2: flushed, now clean
+      2027-01-04 11:00 transfer 3: beer went through while it was clean
+      as the log ends: unwashed since transfer 3
+    pipe supply
+      2027-01-04 06:00 cycle 1: flushed, now clean
+      2027-01-04 09:00 transfer 1: beer went through while it was clean
+      2027-01-04 10:00 cycle 2: flushed, now clean
+      2027-01-04 11:00 transfer 3: beer went through while it was clean
+      as the log ends: unwashed since transfer 3
+    tank BBT
+      2027-01-04 06:00 cycle 1: flushed, now clean
+      2027-01-04 09:00 transfer 1: beer went in while it was clean
+      2027-01-04 11:00 transfer 3: beer went in while it was unwashed since transfer 1
+      as the log ends: unwashed since transfer 3
+    pump R
+      2027-01-04 06:00 cycle 1: flushed, now clean
+      2027-01-04 09:50 transfer 2: beer went through while it was clean
+      as the log ends: unwashed since transfer 2
+    pipe return
+      2027-01-04 06:00 cycle 1: flushed, now clean
+      2027-01-04 09:50 transfer 2: beer went through while it was clean
+      as the log ends: unwashed since transfer 2
+
+    == Never reached by cleaning ==
+    None.
+
+    == Warnings ==
+    2027-01-04 09:50 (line 22): beer may have been pumped with no position known for dump
+
+    == Flagged beer ==
+    transfer 3, 2027-01-04 11:00, for 30m
+      went into BBT: unwashed since transfer 1
+
+    """
+  expect after_tank_wash(dated(log)) == Outcome { is_all_clear: false, report: expected }
+}
