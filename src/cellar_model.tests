@@ -367,6 +367,7 @@ fn watch(cellar: Cellar) -> Watched {
   var transfer_count = 0
   var with_beer = Set.of(tanks.filter(tank => contents[tank].has("beer")))  // Certainly so.
   var flowing = Map<Text, Int>()  // Where each flow that meets a tank begins in that tank's past.
+  var going_in = Set<(Text, (Text, Int, Int))>()  // Each tank, with a beer that's surely going in.
   for line in cellar.log {
     if line.verb == "fill" and line.operands is [tank, liquid] and checked.has(tank) {
       held = state.contents[tank]
@@ -379,7 +380,9 @@ fn watch(cellar: Cellar) -> Watched {
     }
 
     state.apply(line)
-    if line.verb is "fill" | "empty" {
+    filled: Text? = if line.verb is "fill" | "empty" { line.operands[0] } else { none }
+    if filled is not none {
+      going_in.retain(pair => pair.0 != filled)
       _ = with_beer.swap_remove(line.operands[0])
       if line.operands.has("beer") { _ = with_beer.add(line.operands[0]) }
     }
@@ -388,7 +391,15 @@ fn watch(cellar: Cellar) -> Watched {
     now += line.minutes
     met.clear()
     was_flowing = replace(edit flowing, Map())
+    was_going_in = replace(edit going_in, Set())
     streams = state.settle()
+
+    // Beer that may have been pumped to another tank or a drain can't be topped up.
+    drawn_off = tanks.filter(tank => streams.any(stream => {
+      stream.sources.has(tank) and stream.vessels_filled().any(vessel => vessel != tank)
+    }))
+
+    with_beer.retain(tank => not drawn_off.has(tank))
     for stream in streams {
       liquids = state.liquids_of(stream)
       if liquids.is_empty() { continue }
@@ -432,7 +443,13 @@ fn watch(cellar: Cellar) -> Watched {
         (flow, brought) = state.meeting(tank, stream, sure) else continue
         reading = reading_for(tank, line, stream, sure)
         if not met.add(tank) { _ = shared.add(tank) }
+        going = "{tank} {state.description(stream, checked)} {beers}"
+
+        // Beer that's already going in keeps its verdict.
+        incoming = beers.filter(beer => beer.0 != tank).map(beer => (copy tank, beer))
         is_on_beer = with_beer.has(tank)
+          or incoming.all(pair => was_going_in.has(pair))
+          or (was_flowing.has(going) and filled != tank)
         seen[tank].push(Seen {
           liquids: brought,
           flow,
@@ -444,14 +461,16 @@ fn watch(cellar: Cellar) -> Watched {
         })
 
         // A flow that goes on unchanged is a top-up throughout, or not at all.
-        going = "{tank} {state.description(stream, checked)} {beers}"
         flowing[going] = was_flowing.get(going) else seen[tank].size - 1
         edit unchanged = seen[tank][flowing[going]..]
         if unchanged.any(other => not other.is_on_beer) {
           for edit other in unchanged { other.is_on_beer = false }
         }
 
-        if flow is :through and brought.has("beer") { _ = with_beer.add(tank) }
+        if flow is :through and brought.has("beer") {
+          going_in.extend(incoming)
+          if not drawn_off.has(tank) { _ = with_beer.add(tank) }
+        }
       }
     }
 

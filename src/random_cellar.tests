@@ -149,12 +149,23 @@ fn to_buffer(edit rng: Rng, sources: [Text]) -> List<Line> {
   [line("open {route}"), line("start P", 2), line("stop P"), line("close {route}")]
 }
 
-// More for the buffer tank, which is mostly beer, and may come after the hold time.
+// More for the buffer tank, which is mostly beer, and may come after the hold time. Q may draw on
+// the tank before that or meanwhile, to the floor, to another tank or back to its own ball.
 fn top_ups(edit rng: Rng) -> List<Line> {
   var lines = List<Line>()
   for _ in 0..rng.below(4) {
     lines.push(line(if rng.below(8) == 0 { "empty buffer" } else { "close D" }, rng.below(12)))
-    lines += to_buffer(edit rng, if rng.below(6) == 0 { cleaners } else { ["FV1", "FV2"] })
+    var more = to_buffer(edit rng, if rng.below(6) == 0 { cleaners } else { ["FV1", "FV2"] })
+    if rng.below(4) == 0 {
+      route = "S {pick(edit rng, ["E", "Y", "R"])}"
+      var drawing: List<Line> = [line("open {route}"), line("start Q", 1)]
+      if rng.below(2) == 0 { drawing += [line("open D", 1), line("close D")] }
+      drawing += [line("stop Q"), line("close {route}", rng.below(2))]
+      at = 2 * rng.below(2)
+      more = more[..at] + drawing + more[at..]
+    }
+
+    lines += more
   }
 
   lines
