@@ -1,11 +1,9 @@
 # Notes
 
 ## Open questions about the spec
-- Should a top-up be flagged if the tank wasn't clean when the first beer went in? For now it is,
-  with the fault that the first beer found, since rule 10 holds and the ticket only excuses the beer
-  that's in the tank and its time there.
-- Should beer that the *layout* puts in a checked tank vouch for that tank? For now it doesn't. The
-  log shows no wash, so a top-up is flagged as `unwashed`.
+- Can beer be topped up if it goes on arriving after some was pumped out? For now it can, as after
+  an `empty`, however briefly it goes on. So a buffer tank whose outlet pump is stopped before its
+  inlet pump still needs its `empty` line.
 
 ## Rules that must always hold
 1. A pipe is never called washed unless every step of the recipe flowed through it, in order, for
@@ -149,9 +147,12 @@
 - Only beer that's certainly there can be topped up: it came by the layout or a `fill`, or it
   certainly went in, however briefly, from a tank that certainly had beer. Beer that follows beer
   that only may have gone in finds the tank `unwashed since` that.
-- Beer is there until the next `fill` or `empty`, however much of it has been pumped out.
+- A flow may have pumped a tank's beer out if it may draw on that tank, and may send liquid to any
+  other tank or a drain, however briefly. A pump with no way out hasn't.
+- Beer that's already going in keeps its verdict through a change of route, if it's certain that the
+  same beer was going in. Beer that starts or is resumed once the drawing has begun is no top-up.
 - The second of two beers that go in at once tops up the first. So does a transfer's own beer,
-  whenever that's judged again.
+  whenever that's judged again. Both need the first beer not to have been pumped out.
 - If a top-up's transfer is resumed after an `empty`, the rest of its beer is judged again. If one
   flow goes on unchanged through a `fill` or an `empty`, none of that flow is a top-up.
 - Beer that's pumped along with a chemical that needs rinsing is no top-up if any of that beer is in

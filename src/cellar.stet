@@ -28,7 +28,7 @@ pub type Cellar {
   pub passed_at: SideTable<PlaceId, Moment?>,  // When liquid last certainly passed through.
 
   // Whether a checked tank has beer to top up: the layout or a `fill` put it there, or it certainly
-  // went in.
+  // went in, and none may have been pumped out since.
   pub can_top_up: SideTable<PlaceId, Bool>,
 
   // How many times the log has filled or emptied it, or another beer has been pumped in.

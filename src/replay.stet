@@ -77,7 +77,10 @@ pub fn play(layout: Layout, recipe: Recipe, log: [Event]) -> Replay {
       replay.runs[run].to = until
     }
 
-    if layout.has_balls { replay.find_top_ups(edit cellar, next, first_new, event) }
+    if layout.has_balls {
+      replay.find_top_ups(edit cellar, current, next, first_new, event)
+    }
+
     current = next
   }
 
@@ -138,27 +141,40 @@ fn Replay.after_chemicals(
   rest
 }
 
-// `going` is the runs that go on after an event. Those that it began are taken in order, so the
-// second of two beers that go in at once tops up the first.
-fn Replay.find_top_ups(edit self, edit cellar: Cellar, going: [Int], first_new: Int, event: Event) {
+// `current` is the runs that were going when an event came, and `going` those that go on after it.
+// Those that it began are taken in order, so the second of two beers that go in at once tops up the
+// first.
+fn Replay.find_top_ups(
+  edit self,
+  edit cellar: Cellar,
+  current: [Int],
+  going: [Int],
+  first_new: Int,
+  event: Event,
+) {
   claim identical(cellar.layout, old cellar.layout)
   claim if only_tanks_are_topped_up(cellar.layout, old @runs) {
     only_tanks_are_topped_up(cellar.layout, @runs)
   }
 
   earlier = going.filter(run => run < first_new)
+  var already = current.flat_map(run => tanks.inflows(cellar, @runs[run].flow))
 
   // After a `fill` or an `empty`, the beer that they were topping up is gone.
   if event.action is :fill(tank, _) {
+    already.retain(inflow => inflow.tank != tank)
     for run in earlier {
       @runs[run].tops_up.retain(other => cellar.layout.place_of(other) != tank)
     }
   }
 
-  for run in earlier { tanks.pour_beer(edit cellar, @runs[run].flow) }
+  // The log has no volumes, so any beer that's pumped out may be the last of it.
+  leaving = going.flat_map(run => tanks.drawn_off(@runs[run].flow))
+  for tank in leaving { cellar.can_top_up[tank] = false }
+  for run in earlier { tanks.pour_beer(edit cellar, @runs[run].flow, leaving) }
   for edit run in @runs[first_new..] {
-    run.tops_up = tanks.topped_up(cellar, run.flow)
-    tanks.pour_beer(edit cellar, run.flow)
+    run.tops_up = tanks.topped_up(cellar, run.flow, already)
+    tanks.pour_beer(edit cellar, run.flow, leaving)
   }
 }
 

@@ -1,7 +1,7 @@
 // How flows meet checked tanks, and what they leave in them.
 import ./cellar { Cellar }
 import ./circuit { Circuit, Motion }
-import ./flows { Flow, Motions, Reach, Reached, Terminal }
+import ./flows { Batch, Flow, Motions, Reach, Reached, Terminal }
 import ./layout { PartId, PlaceId }
 import ./past
 import ./recipe { Liquid }
@@ -176,15 +176,24 @@ pub fn wash(edit cellar: Cellar, flow: Flow, from: Moment, to: Moment) {
   }
 }
 
-// The checked tanks in which a flow's beer would, or might, land on beer that's certainly there.
-pub fn topped_up(cellar: Cellar, flow: Flow) -> List<PartId> {
+// One beer that's certainly going into a checked tank.
+pub data Inflow { tank: PlaceId, batch: Batch }
+
+// The checked tanks in which a flow's beer would, or might, land on beer that can be topped up.
+// Beer that was `already` going in can always top itself up, so that it keeps its verdict.
+pub fn topped_up(cellar: Cellar, flow: Flow, already: [Inflow]) -> List<PartId> {
   // A pipe, a hose or a pump is never topped up.
   claim every section in result { cellar.kind_of(section) == :tank }
 
   if not flow.has_beer() or may_bring_chemical_first(cellar, flow) { return [] }
   flow.sections.filter_map(met => {
     if met.reach is :dead_end or not cellar.layout.is_tank(met.section) { return none }
-    if cellar.can_top_up[cellar.layout.place_of(met.section)] { met.section } else { none }
+    tank = cellar.layout.place_of(met.section)
+    goes_on = flow.batches.all(batch => {
+      batch.tank.vessel == tank or already.has(Inflow { tank, batch })
+    })
+
+    if cellar.can_top_up[tank] or goes_on { met.section } else { none }
   })
 }
 
@@ -197,17 +206,33 @@ fn may_bring_chemical_first(cellar: Cellar, flow: Flow) -> Bool {
     )
 }
 
-// Records the checked tanks that a flow certainly puts beer in. A route that's certain isn't
-// enough, since all that certainly takes it may be water.
-pub fn pour_beer(edit cellar: Cellar, flow: Flow) {
-  sure =
-    flow.sources.filter(source => not source.is_in_doubt and cellar.has_sure_beer(source.vessel))
-  if sure.is_empty() { return }
-  for met in flow.sections {
-    if met.reach is not :through or not cellar.layout.is_tank(met.section) { continue }
+// A route that's certain isn't enough, since all that certainly takes it may be water.
+pub fn inflows(cellar: Cellar, flow: Flow) -> List<Inflow> {
+  sure = flow.batches.filter(batch => {
+    not batch.tank.is_in_doubt and cellar.has_sure_beer(batch.tank.vessel)
+  })
+
+  if sure.is_empty() { return [] }
+  flow.sections.flat_map(met => {
+    if met.reach is not :through or not cellar.layout.is_tank(met.section) { return List<Inflow>() }
     tank = cellar.layout.place_of(met.section)
-    if sure.any(source => source.vessel != tank) { cellar.can_top_up[tank] = true }
+    sure.filter(batch => batch.tank.vessel != tank).map(batch => Inflow { tank, batch })
+  })
+}
+
+// Records the checked tanks that a flow certainly puts beer in, but for those that it may be
+// `leaving` meanwhile.
+pub fn pour_beer(edit cellar: Cellar, flow: Flow, leaving: [PlaceId]) {
+  for inflow in inflows(cellar, flow) {
+    if not leaving.has(inflow.tank) { cellar.can_top_up[inflow.tank] = true }
   }
+}
+
+// The tanks whose beer a flow may be pumping to another tank or a drain.
+pub fn drawn_off(flow: Flow) -> List<PlaceId> {
+  flow.batches
+    .map(batch => batch.tank.vessel)
+    .filter(tank => flow.destinations.any(destination => destination.vessel != tank))
 }
 
 // Whether one flow leaves a tank unrinsed that another's beer may be going into.

@@ -414,3 +414,48 @@ test "an unknown valve doesn't hide that a chemical may have got in ahead of a t
   from_lye = "10:59 start Q\n" + both.replace("open c f", "open c")
   expect flags(washed + beer_in + from_lye, "pump Q FV q\nvalve leak q lye") == [flag]
 }
+
+const since_first: Text = "went into BBT: unwashed since transfer 1"
+
+test "beer can't be topped up once any may have been pumped to a drain or another tank" {
+  route = each("open dump", "open back", "open rouse dump", "open rouse; unknown dump")
+  drawn = "10:00 open bottom; {route}; start R; stop R; close bottom\n"
+  expect flags(washed + beer_in + drawn + second_beer) == [since_first]
+  expect flags(washed + "09:00 fill BBT beer\n" + drawn + second_beer)
+    == ["went into BBT: unwashed"]
+}
+
+test "the tank still holds that beer, so no wash counts for it until it's emptied" {
+  drawn = washed + beer_in + "09:50 open bottom dump; start R; stop R\n"
+  rewashed = washed.replace("06:", "10:") + second_beer
+  expect flags(drawn + rewashed).size == 1
+  expect flags(drawn + "09:55 empty BBT\n" + rewashed) == []
+}
+
+test "it can if it only went back into the tank, had no way out, or left with no pump" {
+  slip =
+    each("open bottom rouse; start R; stop R", "open bottom; start R; stop R", "open bottom dump")
+  expect flags(washed + beer_in + "10:00 {slip}\n" + second_beer) == []
+}
+
+test "beer that's already going in keeps its verdict, even if its route changes" {
+  change = each("open waste", "open spray", "stop R; start R")
+  drawn = second_beer.replace("11:30", "11:10 open bottom dump; start R\n11:20 {change}\n11:30")
+  log = washed + beer_in + drawn + "11:40 stop R\n"
+  expect flags(log) == []
+  expect flags(log + second_beer.replace("11:", "13:"))
+    == ["went into BBT: unwashed since transfer 2"]
+}
+
+test "but not beer that starts as the tank is drawn on, or that's resumed afterwards" {
+  both = second_beer.replace("start S", "open bottom dump; start {each("S R", "R S")}")
+  expect flags(washed + beer_in + both) == [since_first]
+  resumed = "11:10 stop S; open bottom dump; start R; stop R; start S\n11:30"
+  expect flags(washed + beer_in + second_beer.replace("11:30", resumed))
+    == ["went into BBT: unwashed since transfer 2"]
+}
+
+test "beer that goes on arriving after the drawing has stopped can be topped up" {
+  sampled = beer_in.replace("09:45", "09:10 open bottom dump; start R\n09:11 stop R\n09:45")
+  expect flags(washed + sampled + second_beer) == []
+}
