@@ -602,3 +602,164 @@ test "nor does a filled tank with no pump between its outlet and its ball" {
     """
   expect outcome(layout, dated(log)) == Outcome { is_all_clear: false, report: expected }
 }
+
+test "caustic that's sprayed into a tank gets into the line from its open bottom" {
+  layout = """
+    {tank_cellar.layout_text}
+    valve low BBT g0
+    valve join s2 g0
+    pipe outlet g0 g1
+    valve fall g1 floor
+    tank keg empty
+    valve out g1 keg
+    """
+  log = """
+    05:50 close w c f waste b-in spray bottom dump back rouse; close low join fall out
+    06:00 open w join fall; start S
+    06:05 stop S; close w; open c; start S; temp S 75C
+    06:25 temp S 72C; stop S; close c; open w; start S
+    06:30 stop S; close w join fall
+    07:10 open c spray low fall; start S
+    07:30 stop S; close c spray low fall
+    10:00 open w waste; start S
+    10:05 stop S; close w; open c; start S; temp S 75C
+    10:25 temp S 72C; stop S; close c; open w; start S
+    10:30 stop S; close w waste
+    11:00 open f join out; start S
+    11:30 stop S
+    """
+  expected = """
+    == Transfers and cleaning cycles ==
+    cycle 1, 2027-01-04 06:00, for 30m
+      2027-01-04 06:00 water for 5m: mains -> S, supply, outlet -> floor
+      2027-01-04 06:05 caustic for 20m, lowest return 72C: lye -> S, supply, outlet -> floor
+      2027-01-04 06:25 water for 5m: mains -> S, supply, outlet -> floor
+      S, supply, outlet: flushed, now clean
+    cycle 2, 2027-01-04 07:10, for 20m
+      2027-01-04 07:10 caustic for 20m: lye -> S, supply -> BBT
+      S, supply: flushed, now unrinsed (caustic needs another 5m of rinsing)
+      BBT: no credit unless sprayed and drained, now unwashed; unrinsed (caustic needs another 5m of rinsing)
+      outlet: no credit for a dead end, now unrinsed (caustic needs another 5m of rinsing)
+    cycle 3, 2027-01-04 10:00, for 30m
+      2027-01-04 10:00 water for 5m: mains -> S, supply -> floor
+      2027-01-04 10:05 caustic for 20m, lowest return 72C: lye -> S, supply -> floor
+      2027-01-04 10:25 water for 5m: mains -> S, supply -> floor
+      S, supply: flushed, now clean
+    transfer 1, 2027-01-04 11:00, for 30m
+      2027-01-04 11:00 beer for 30m: FV -> S, supply, outlet -> keg
+      S, supply: beer went through while it was clean
+      outlet: beer went through while it was unrinsed (caustic needs another 5m of rinsing)
+
+    == History of each section ==
+    pump S
+      2027-01-04 06:00 cycle 1: flushed, now clean
+      2027-01-04 07:10 cycle 2: flushed, now unrinsed (caustic needs another 5m of rinsing)
+      2027-01-04 10:00 cycle 3: flushed, now clean
+      2027-01-04 11:00 transfer 1: beer went through while it was clean
+      as the log ends: unwashed since transfer 1
+    pipe supply
+      2027-01-04 06:00 cycle 1: flushed, now clean
+      2027-01-04 07:10 cycle 2: flushed, now unrinsed (caustic needs another 5m of rinsing)
+      2027-01-04 10:00 cycle 3: flushed, now clean
+      2027-01-04 11:00 transfer 1: beer went through while it was clean
+      as the log ends: unwashed since transfer 1
+    tank BBT
+      2027-01-04 07:10 cycle 2: no credit unless sprayed and drained, now unwashed; unrinsed (caustic needs another 5m of rinsing)
+      as the log ends: unwashed; unrinsed (caustic needs another 5m of rinsing)
+    pump R
+      as the log ends: unwashed
+    pipe return
+      as the log ends: unwashed
+    pipe outlet
+      2027-01-04 06:00 cycle 1: flushed, now clean
+      2027-01-04 07:10 cycle 2: no credit for a dead end, now unrinsed (caustic needs another 5m of rinsing)
+      2027-01-04 11:00 transfer 1: beer went through while it was unrinsed (caustic needs another 5m of rinsing)
+      as the log ends: unwashed since transfer 1; unrinsed (caustic needs another 5m of rinsing)
+
+    == Never reached by cleaning ==
+    BBT: no credit unless sprayed and drained (1 time)
+    R: no cycle was open to it
+    return: no cycle was open to it
+
+    == Warnings ==
+    None.
+
+    == Flagged beer ==
+    transfer 1, 2027-01-04 11:00, for 30m
+      went through outlet: unrinsed (caustic needs another 5m of rinsing)
+
+    """
+  expect outcome(layout, dated(log)) == Outcome { is_all_clear: false, report: expected }
+}
+
+test "and into a line that's open to a tank while it's recirculated" {
+  layout = """
+    {tank_cellar.layout_text}
+    valve round r2 top
+    """
+  log = """
+    05:50 close w c f waste b-in spray bottom dump back rouse; close round
+    06:00 open w waste; start S
+    06:05 stop S; close w; open c; start S; temp S 75C
+    06:25 temp S 72C; stop S; close c; open w; start S
+    06:30 stop S; close w waste
+    07:10 open bottom round; fill BBT water; start R
+    07:15 stop R; fill BBT caustic; open b-in; start R; temp R 75C
+    07:35 temp R 72C; stop R; close b-in; fill BBT water; start R
+    07:40 stop R; close bottom round; empty BBT
+    09:00 open f b-in; start S
+    09:45 stop S
+    """
+  expected = """
+    == Transfers and cleaning cycles ==
+    cycle 1, 2027-01-04 06:00, for 30m
+      2027-01-04 06:00 water for 5m: mains -> S, supply -> floor
+      2027-01-04 06:05 caustic for 20m, lowest return 72C: lye -> S, supply -> floor
+      2027-01-04 06:25 water for 5m: mains -> S, supply -> floor
+      S, supply: flushed, now clean
+    cycle 2, 2027-01-04 07:10, for 30m
+      2027-01-04 07:10 water for 5m: BBT -> R, return -> BBT
+      2027-01-04 07:15 caustic for 20m, lowest return 72C: BBT -> R, return -> BBT
+      2027-01-04 07:35 water for 5m: BBT -> R, return -> BBT
+      supply: no credit for a dead end, now unrinsed (caustic needs another 5m of rinsing)
+      BBT, R, return: flushed, now clean
+    transfer 1, 2027-01-04 09:00, for 45m
+      2027-01-04 09:00 beer for 45m: FV -> S, supply -> BBT
+      S: beer went through while it was clean
+      supply: beer went through while it was unrinsed (caustic needs another 5m of rinsing)
+      BBT: beer went in while it was clean
+
+    == History of each section ==
+    pump S
+      2027-01-04 06:00 cycle 1: flushed, now clean
+      2027-01-04 09:00 transfer 1: beer went through while it was clean
+      as the log ends: unwashed since transfer 1
+    pipe supply
+      2027-01-04 06:00 cycle 1: flushed, now clean
+      2027-01-04 07:15 cycle 2: no credit for a dead end, now unrinsed (caustic needs another 5m of rinsing)
+      2027-01-04 09:00 transfer 1: beer went through while it was unrinsed (caustic needs another 5m of rinsing)
+      as the log ends: unwashed since transfer 1; unrinsed (caustic needs another 5m of rinsing)
+    tank BBT
+      2027-01-04 07:10 cycle 2: flushed, now clean
+      2027-01-04 09:00 transfer 1: beer went in while it was clean
+      as the log ends: unwashed since transfer 1
+    pump R
+      2027-01-04 07:10 cycle 2: flushed, now clean
+      as the log ends: clean until 2027-01-06 07:40
+    pipe return
+      2027-01-04 07:10 cycle 2: flushed, now clean
+      as the log ends: clean until 2027-01-06 07:40
+
+    == Never reached by cleaning ==
+    None.
+
+    == Warnings ==
+    None.
+
+    == Flagged beer ==
+    transfer 1, 2027-01-04 09:00, for 45m
+      went through supply: unrinsed (caustic needs another 5m of rinsing)
+
+    """
+  expect outcome(layout, dated(log)) == Outcome { is_all_clear: false, report: expected }
+}
