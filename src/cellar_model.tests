@@ -326,6 +326,29 @@ fn State.meeting(
   (:past_its_mouth, others.keys() + (if is_drawn and has_beer { ["beer"] } else { [] }))
 }
 
+// The sections outside a stream that its chemical gets into, by being open to a checked tank that
+// it's pumped into.
+fn State.seeped_into(self, stream: Stream, checked: [Text]) -> Set<Text> {
+  if not @liquids_of(stream).any(liquid => liquid is "caustic" | "acid") { return Set() }
+  filled = stream.vessels_filled().filter(vessel => checked.has(vessel))
+  open = @open_parts()
+  var parts = open.filter(part => filled.has(part.from) or filled.has(part.to))
+  while open.first_where(a => not parts.has(a) and parts.any(b => are_joined(a, b))) is some(next) {
+    parts.push(next)
+  }
+
+  sections_of(parts, checked).difference(sections_of(stream.parts, checked))
+}
+
+// Those of the parts that are sections, and the checked tanks at their ends.
+fn sections_of(parts: [Part], checked: [Text]) -> Set<Text> {
+  ends = parts.flat_map(part => [part.from, part.to]).map(end => copy balls.get(end) else end)
+  Set.of(
+    parts.filter(part => part.kind != "valve").map(part => part.name)
+      + ends.filter(end => checked.has(end))
+  )
+}
+
 // This stays the same for as long as a flow does.
 fn State.description(self, stream: Stream, checked: [Text]) -> Text {
   sections = stream.parts
@@ -333,7 +356,8 @@ fn State.description(self, stream: Stream, checked: [Text]) -> Text {
     .map(part => (copy part.name, stream.on_a_route.has(part.name)))
   met = checked.filter(tank => @meeting(tank, stream, stream) is not none)
   ends = (stream.sources.keys().sorted(), Set.of(stream.vessels_filled()).keys().sorted())
-  "{sections.sorted()} {met} {ends} {@liquids_of(stream).sorted()}"
+  seeped = @seeped_into(stream, checked).keys().sorted()
+  "{sections.sorted()} {met} {seeped} {ends} {@liquids_of(stream).sorted()}"
 }
 
 fn reading_for(section: Text, line: Line, stream: Stream, sure: Stream) -> Int? {
@@ -346,8 +370,8 @@ fn filled_with(liquids: [Text], at: Int) -> Seen {
   Seen { liquids, flow: :past_its_mouth, from: at, to: at, reading: none, transfer: none }
 }
 
-// What each section saw. The tanks in `shared` were open to two streams at once, or were filled
-// while beer was going in, and the model has no order for what happens at the same time.
+// What each section saw. Those in `shared` were open to two streams at once, or were filled while
+// beer was going in, and the model has no order for what happens at the same time.
 data Watched { seen: Map<Text, List<Seen>>, shared: Set<Text> }
 
 fn watch(cellar: Cellar) -> Watched {
@@ -400,6 +424,8 @@ fn watch(cellar: Cellar) -> Watched {
     }))
 
     with_beer.retain(tank => not drawn_off.has(tank))
+    var seeping = List<(Text, Seen)>()
+    var carrying = Set<Text>()  // The sections that a stream's own liquid gets into.
     for stream in streams {
       liquids = state.liquids_of(stream)
       if liquids.is_empty() { continue }
@@ -416,6 +442,23 @@ fn watch(cellar: Cellar) -> Watched {
 
         transfers[beers] = (id, now)
         transfer = id
+      }
+
+      carrying.extend(stream.parts.map(part => part.name))
+
+      // A cleaning stream that another's chemical gets into takes that along.
+      seeped = streams
+        .filter(
+          other => beers.is_empty() and state.seeped_into(other, checked).has(stream.parts[0].name)
+        )
+        .flat_map(other => state.liquids_of(other))
+      for section in state.seeped_into(stream, checked) {
+        seeping.push(
+          (
+            section,
+            Seen { liquids, flow: :past_its_mouth, from, to: now, reading: none, transfer, seeped },
+          )
+        )
       }
 
       var sure = state.stream_of(stream.parts[0].name, dry: state.unmeasured.keys())
@@ -472,6 +515,25 @@ fn watch(cellar: Cellar) -> Watched {
           if not drawn_off.has(tank) { _ = with_beer.add(tank) }
         }
       }
+    }
+
+    // A pipe that's being flushed meanwhile has its step but no rinse, and beer undoes the step.
+    for (section, entry) in seeping {
+      edit past = seen[section]
+      is_shared = carrying.has(section) or met.has(section)
+      if is_shared and edit past.last() is some(own) {
+        if own.flow is :through
+            and own.liquids.size == 1
+            and own.transfer is none
+            and not checked.has(section) {
+          own.seeped = entry.liquids
+          if entry.transfer is none { continue }
+        }
+
+        if own.transfer is not none or entry.transfer is not none { _ = shared.add(section) }
+      }
+
+      past.push(entry)
     }
 
     for tank in checked {
@@ -606,7 +668,7 @@ fn check_with_balls(seed: Int, cellar: Cellar, result: Audit) -> List<List<washi
     var verdicts = cellar.recipe.expected(seen[name], end)
     var found = washing_model.actual(result, result.histories[index])
 
-    // How often a shared tank is flagged depends on that order, but how it's left doesn't.
+    // How often a shared section is flagged depends on that order, but how it's left doesn't.
     if shared.has(name) {
       (found, verdicts) = (found.last_items(1), verdicts.last_items(1))
     }

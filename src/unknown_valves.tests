@@ -297,3 +297,21 @@ test "a route holds for every way that its unknown valves could stand" {
 
   expect certain_despite_doubt > 100
 }
+
+test "a section that ends clean, or rinsed, does so for any pipework however its valves stood" {
+  set_time_limit(120s)
+  for seed in 0..1000 {
+    var rng = random.new(seed)
+    cellar = random_cellar.tangle(edit rng, has_doubt: true, pump_count: 3)
+    real = as_it_really_was(edit rng, cellar).audited()
+    for index, history in cellar.audited().histories {
+      missed = real.histories[index].condition.faults.filter(truth => {
+        is_found =
+          history.condition.faults.any(fault => (fault is :unrinsed(_)) == (truth is :unrinsed(_)))
+        not is_found
+      })
+
+      expect (seed, missed) == (seed, [])
+    }
+  }
+}

@@ -34,6 +34,7 @@ pub data Seen {
   reading: Int?,
   transfer: Int?,
   is_on_beer: Bool = false,  // It's a tank, and certainly had beer in it already.
+  seeped: List<Text> = [],   // The chemicals that got in from a tank all the while.
 }
 
 fn Seen.is_flush_of(self, liquid: Str) -> Bool { @flow is :through and @liquids == [liquid] }
@@ -103,8 +104,8 @@ pub fn Recipe.latest_break(self, seen: [Seen]) -> Int? {
 pub fn Recipe.rinse_owed(self, seen: [Seen]) -> Int {
   var owed = 0
   for (chemical, minutes) in @chemicals {
-    at = seen.find_last_where(entry => entry.liquids.has(chemical)) else continue
-    rinses = seen[at..].filter(entry => entry.is_flush_of("water"))
+    at = seen.find_last_where(entry => (entry.liquids + entry.seeped).has(chemical)) else continue
+    rinses = seen[at + 1..].filter(entry => entry.is_flush_of("water"))
     owed = max(owed, minutes - rinses.sum(entry => entry.to - entry.from))
   }
 
