@@ -126,6 +126,12 @@
   A transfer of its own beer isn't in its history, even if water pushes that out.
 - A chemical that needs rinsing stays in a tank even if it passed through. A tank that holds only
   chemicals that were pumped in is empty again once it's no longer unrinsed.
+- A chemical that gets out of a tank as it's pumped in reaches all that's joined to that tank,
+  through running pumps too. It gets into another checked tank as into a dead end, and goes no
+  further unless liquid passes through that. A tank that the flow only draws on is left alone.
+- If that chemical reaches a cleaning flow, that flow rinses nothing meanwhile, but its step still
+  counts. The pipes that it flushes are reported in its own cycle, and not as the chemical's dead
+  ends, unless beer comes with the chemical. A route is printed again when such dead ends change.
 - What a `fill` or the layout puts in a tank dirties it, as in a dead end. Neither `fill` nor
   `empty` washes or rinses it.
 - Another tank's beer that may be pumped in, by any end, is judged as beer through a pipe is, unless

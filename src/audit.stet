@@ -564,6 +564,7 @@ fn meet(
   liquids = flow.liquids
   if contact.as_flush(liquids) is some(flush) {
     section.flush(flush)
+    owe_rinses(edit section, flow.seepage)
     return true
   }
 
@@ -583,7 +584,22 @@ fn meet(
     if flow.dirties(contact.section, liquid) { section.wet(liquid) }
   }
 
+  owe_rinses(edit section, flow.seepage)
   false
+}
+
+fn owe_rinses(edit section: Hygiene, liquids: [Liquid]) {
+  claim identical(section.wash, old section.wash)
+  claim hygiene.rinse_owed(section)
+    == max(hygiene.rinse_owed(old section), past.most_rinse_needed(liquids))
+
+  for at, liquid in liquids {
+    invariant identical(section.wash, old section.wash)
+    invariant hygiene.rinse_owed(section)
+      == max(hygiene.rinse_owed(old section), past.most_rinse_needed(liquids[..at]))
+
+    section.owe_rinse_for(liquid)
+  }
 }
 
 spec fn is_no_cleaner(now: Hygiene, before: Hygiene) -> Bool {

@@ -87,18 +87,18 @@ pub spec fn is_surely_on_route(cellar: Cellar, part: PartId) -> Bool {
   }
 }
 
-// Gathers all that's joined to these running pumps if every unknown valve is open. A tank with a
-// passage is like a pipe, between a junction at its ball and one at its own place.
-pub fn around(cellar: Cellar, pumps: [PartId], passages: [Passage]) -> Circuit {
+// Gathers all that's joined to these parts, such as running pumps, if every unknown valve is open.
+// A tank with a passage is like a pipe, between a junction at its ball and one at its own place.
+pub fn around(cellar: Cellar, starts: [PartId], passages: [Passage]) -> Circuit {
   claim result.is_in(cellar)
 
   var circuit = Circuit {}
   var junctions = Map<PlaceId, Size>()
-  var seen = Set.of(pumps)
+  var seen = Set.of(starts)
   var pending = List<PartId>()
-  for pump in pumps {
-    if cellar.position(pump) is :closed { panic("the pumps are running") }
-    pending.push(pump)
+  for start in starts {
+    if cellar.position(start) is :closed { panic("a circuit starts from parts that may be open") }
+    pending.push(start)
   }
 
   while pending.pop() is some(part) {

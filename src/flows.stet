@@ -8,6 +8,7 @@ import ./circuit as circuits { Circuit, Motion, Mouth }
 import ./layout { PartId, PlaceId }
 import ./passages { Passage }
 import ./recipe { Liquid }
+import ./seepage
 import ./tanks { Dilution, Leftover }
 
 // How a liquid met a section, from least to most.
@@ -35,9 +36,11 @@ pub data Flow {
   liquids: List<Liquid>,  // All that the sources hold.
   batches: List<Batch>,   // The beer among that.
 
-  // The route in order from the sources, and then the checked tanks at its ends. It's empty if
-  // there's no liquid.
+  // The route in order from the sources, then the checked tanks at its ends, and then what its
+  // chemical gets into from those. It's empty if there's no liquid.
   sections: List<Reached>,
+  // What's getting into all of them from a tank that another flow fills.
+  seepage: List<Liquid> = [],
   passages: List<Passage> = [],
   leftovers: List<Leftover> = [],
   unknown_valves: List<PartId>,
@@ -87,8 +90,8 @@ pub fn Flow.is_presumed(self, cellar: Cellar) -> Bool {
     or @sources.any(source => cellar.has_presumed_liquid(source.vessel))
 }
 
-// Returns a flow for each set of running pumps that may be joined. No section but a checked tank
-// is in two of them.
+// Returns a flow for each set of running pumps that may be joined. No section is flushed by two of
+// them.
 pub fn trace(cellar: Cellar) -> List<Flow> {
   // Liquid is only said to flow through a section that isn't in a dead end, whichever way each
   // unknown valve really stands.
@@ -108,6 +111,7 @@ pub fn trace(cellar: Cellar) -> List<Flow> {
     flows = trace_with(cellar, joined, apart)
   }
 
+  seepage.spread(cellar, found, edit flows)
   tanks.share(cellar, edit flows)
   flows
 }

@@ -51,12 +51,16 @@ pub fn Hygiene.wet(edit self, liquid: Liquid) {
 
   claim rinse_owed(self) == max(rinse_owed(old self), rinse_needed(liquid))
 
-  match liquid.kind {
-    :beer => @wash.undo()
-    :chemical(rinse_time) => if rinse_time > @rinse_left() {
-      @residue = Residue { chemical: liquid.name, rinse_left: rinse_time }
-    }
-    :rinse => {}
+  if liquid.kind is :beer { @wash.undo() }
+  @owe_rinse_for(liquid)
+}
+
+pub fn Hygiene.owe_rinse_for(edit self, liquid: Liquid) {
+  claim identical(@wash, old @wash)
+  claim rinse_owed(self) == max(rinse_owed(old self), rinse_needed(liquid))
+
+  if liquid.kind is :chemical(rinse_time) and rinse_time > @rinse_left() {
+    @residue = Residue { chemical: liquid.name, rinse_left: rinse_time }
   }
 }
 

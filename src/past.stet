@@ -67,13 +67,21 @@ pub spec fn dirt_in(runs: [Run], contact: Contact, liquids: [Liquid]) -> [Liquid
   liquids.filter(liquid => not is_leftover(runs, contact, liquid))
 }
 
+// What was getting in from a tank for as long as the contact lasted.
+pub spec fn seepage_in(runs: [Run], contact: Contact) -> [Liquid] {
+  if 0 <= contact.run < runs.size { runs[contact.run].flow.seepage } else { [] }
+}
+
 pub spec fn rinse_owed(runs: [Run], past: [Contact]) -> Int {
   claim result >= 0
 
   last = past.last() else return 0
   max(
     rinse_owed(runs, past[..past.size - 1]) - rinse_given(runs, last),
-    most_rinse_needed(dirt_in(runs, last, liquids_in(runs, last))),
+    max(
+      most_rinse_needed(dirt_in(runs, last, liquids_in(runs, last))),
+      most_rinse_needed(seepage_in(runs, last)),
+    ),
   )
 }
 

@@ -6,6 +6,7 @@ import ./flows { Bypassed, Flow, Terminal, Trouble }
 import ./hygiene
 import ./layout { Layout, PartId, PlaceId }
 import ./recipe { Liquid, Recipe }
+import ./seepage
 import ./tanks
 import ./units { Celsius }
 
@@ -124,8 +125,8 @@ fn Replay.run_for(edit self, cellar: Cellar, current: [Int], take flow: Flow, ev
   @start(flow, event)
 }
 
-// If a new run gets a chemical into a tank while this one's beer is going in, the rest of that beer
-// is a run after it, so that the tank is judged again.
+// If a new run gets a chemical into a tank while this one's beer is going in, or into pipes beyond
+// that tank, the rest of that beer is a run after it, so that they're judged again.
 fn Replay.after_chemicals(
   edit self,
   cellar: Cellar,
@@ -135,7 +136,11 @@ fn Replay.after_chemicals(
 ) -> Int {
   flow = @runs[run].flow
   later = @runs[max(first_new, run + 1)..]
-  if not later.any(other => tanks.spoils(cellar, other.flow, flow)) { return run }
+  is_spoiled = later.any(other => {
+    tanks.spoils(cellar, other.flow, flow) or seepage.spoils(other.flow, flow)
+  })
+
+  if not is_spoiled { return run }
   rest = @start(flow, event)
   @runs[rest].flow_line = @runs[run].flow_line
   rest

@@ -91,7 +91,7 @@ pub fn share(cellar: Cellar, edit traced: List<Flow>) {
   }
 }
 
-spec fn gains_no_credit(now: [Flow], before: [Flow]) -> Bool {
+pub spec fn gains_no_credit(now: [Flow], before: [Flow]) -> Bool {
   now.size == before.size and every at, flow in now {
     every met in flow.sections { met.reach is :dead_end or before[at].sections.has(met) }
   }
@@ -166,6 +166,7 @@ pub fn wash(edit cellar: Cellar, flow: Flow, from: Moment, to: Moment) {
       if flow.dirties(met.section, liquid) { cellar.wet(tank, liquid) }
     }
 
+    for liquid in flow.seepage { cellar.wet(tank, liquid) }
     if met.reach is not :through { continue }
     if is_rinse { cellar.rinse(tank, to - from) }
     if flow.passages.any(passage => passage.tank == tank) { cellar.passed_at[tank] = to }
