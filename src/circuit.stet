@@ -310,6 +310,7 @@ pub fn Circuit.motion(self) -> Motion {
   feeds = points_of(sources) + outlets
   exits = points_of(destinations) + intakes
   on_route = pumps + @carriers(feeds, intakes) + @carriers(outlets, exits)
+  prove every link in on_route { @links.has(link) and is_in_no_side_branch(self, link) }
   carrying = Set.of(on_route.map(link => link.part))
 
   pieces = @graph_of(ends_of(@links)).connected_components().labels

@@ -232,6 +232,10 @@ fn solve(cellar: Cellar, circuit: Circuit) -> Flow {
     none
   }
 
+  prove if has_doubt { certain.is_complete == circuit.without_doubt().motion().is_complete }
+  prove if not has_doubt { circuit.without_doubt().links == circuit.links }
+  prove if not has_doubt { circuit.without_doubt() == circuit }
+  prove certain.is_complete == circuit.without_doubt().motion().is_complete
   may_not_pass = circuit.passages.any(passage => passage.is_in_doubt)
   motions = Motions { possible, certain, lacking, may_not_pass }
   links = circuit.links_from(possible.sources.filter(mouth => not circuit.passes(mouth.vessel)))

@@ -113,6 +113,12 @@ fn is_contested(traced: [Flow], at: Int, tank: PartId) -> Bool {
 
 // All that a flow may draw from other tanks than this.
 fn other_liquids(cellar: Cellar, possible: Motion, tank: PlaceId) -> List<Liquid> {
+  claim every liquid: Liquid {
+    result.has(liquid) == any mouth in possible.sources {
+      mouth.vessel != tank and cellar.holds(mouth.vessel, liquid)
+    }
+  }
+
   var liquids = List<Liquid>()
   for mouth in possible.sources {
     if mouth.vessel == tank { continue }
