@@ -484,6 +484,7 @@ fn Tracker.visit(edit self, stretch: [Contact]) -> Visit {
   var was_flushed = false
   var reach = first.reach
   for at, contact in stretch {
+    // `reach` is the most that any contact so far had.
     invariant every earlier in stretch[..at] { Int(earlier.reach) <= Int(reach) }
     invariant any other in stretch { other.reach == reach }
     invariant was_flushed
@@ -593,13 +594,7 @@ fn owe_rinses(edit section: Hygiene, liquids: [Liquid]) {
   claim hygiene.rinse_owed(section)
     == max(hygiene.rinse_owed(old section), past.most_rinse_needed(liquids))
 
-  for at, liquid in liquids {
-    invariant identical(section.wash, old section.wash)
-    invariant hygiene.rinse_owed(section)
-      == max(hygiene.rinse_owed(old section), past.most_rinse_needed(liquids[..at]))
-
-    section.owe_rinse_for(liquid)
-  }
+  for liquid in liquids { section.owe_rinse_for(liquid) }
 }
 
 spec fn is_no_cleaner(now: Hygiene, before: Hygiene) -> Bool {

@@ -232,7 +232,7 @@ fn solve(cellar: Cellar, circuit: Circuit) -> Flow {
     none
   }
 
-  prove if has_doubt { certain.is_complete == circuit.without_doubt().motion().is_complete }
+  // With no doubt there's nothing to leave out, so the one motion serves for both.
   prove if not has_doubt { circuit.without_doubt().links == circuit.links }
   prove if not has_doubt { circuit.without_doubt() == circuit }
   prove certain.is_complete == circuit.without_doubt().motion().is_complete
