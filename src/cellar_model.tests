@@ -425,7 +425,7 @@ fn watch(cellar: Cellar) -> Watched {
 
     with_beer.retain(tank => not drawn_off.has(tank))
     var seeping = List<(Text, Seen)>()
-    var carrying = Set<Text>()  // The sections that a stream's own liquid gets into.
+    var wetted = Set<Text>()  // The sections that some stream's liquid has got into.
     for stream in streams {
       liquids = state.liquids_of(stream)
       if liquids.is_empty() { continue }
@@ -444,7 +444,7 @@ fn watch(cellar: Cellar) -> Watched {
         transfer = id
       }
 
-      carrying.extend(stream.parts.map(part => part.name))
+      wetted.extend(stream.parts.map(part => part.name))
 
       // A cleaning stream that another's chemical gets into takes that along.
       seeped = streams
@@ -486,7 +486,7 @@ fn watch(cellar: Cellar) -> Watched {
         (flow, brought) = state.meeting(tank, stream, sure) else continue
         reading = reading_for(tank, line, stream, sure)
         if not met.add(tank) { _ = shared.add(tank) }
-        going = "{tank} {state.description(stream, checked)} {beers}"
+        going = "{tank} {flow} {state.description(stream, checked)} {beers}"
 
         // Beer that's already going in keeps its verdict.
         incoming = beers.filter(beer => beer.0 != tank).map(beer => (copy tank, beer))
@@ -501,6 +501,7 @@ fn watch(cellar: Cellar) -> Watched {
           reading,
           transfer,
           is_on_beer,
+          seeped,
         })
 
         // A flow that goes on unchanged is a top-up throughout, or not at all.
@@ -520,7 +521,7 @@ fn watch(cellar: Cellar) -> Watched {
     // A pipe that's being flushed meanwhile has its step but no rinse, and beer undoes the step.
     for (section, entry) in seeping {
       edit past = seen[section]
-      is_shared = carrying.has(section) or met.has(section)
+      is_shared = not wetted.add(section) or met.has(section)
       if is_shared and edit past.last() is some(own) {
         if own.flow is :through
             and own.liquids.size == 1
