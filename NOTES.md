@@ -136,8 +136,9 @@
   `empty` washes or rinses it.
 - Another tank's beer that may be pumped in, by any end, is judged as beer through a pipe is, unless
   it tops the tank up.
-- If a chemical that needs rinsing gets into a tank while beer is going in, the rest of that beer is
-  judged again. So is beer that's resumed after any `fill` of that tank.
+- If a chemical that needs rinsing gets into a tank while beer is going in, or from a tank into a
+  line that beer is going through, the rest of that beer is judged again. So is beer that's resumed
+  after any `fill` of that tank.
 - If only unknown valves join the pumps of a flow that meets a checked tank, and it has two beers or
   beer and a chemical that needs rinsing, its first instant is a transfer by itself.
 - A `fill` with beer is an entry in the history, and leaves the tank plain `unwashed`. It's a

@@ -125,8 +125,8 @@ fn Replay.run_for(edit self, cellar: Cellar, current: [Int], take flow: Flow, ev
   @start(flow, event)
 }
 
-// If a new run gets a chemical into a tank while this one's beer is going in, or into pipes beyond
-// that tank, the rest of that beer is a run after it, so that they're judged again.
+// If a new run gets a chemical into a tank while this one's beer is going in, or into pipes that
+// the beer meets, the rest of that beer is a run after it, so that they're judged again.
 fn Replay.after_chemicals(
   edit self,
   cellar: Cellar,

@@ -519,6 +519,14 @@ test "beer that's going into the tank meanwhile is flagged for its line" {
     .any(line => line.starts_with("went through leg: ") and line.contains("unrinsed"))
 }
 
+test "so is beer that's being drawn from the tank, even if that may have had the chemical already" {
+  earlier = each("", "05:30 open c waste; unknown b-in; start S; stop S; close c waste b-in")
+  log = "05:20 fill BBT beer\n{earlier}\n06:00 open bottom dump; start R\n"
+    + "06:05 open c spray; start S\n06:10 stop S R"
+  expect under(report_of(log), "Flagged beer")
+    .any(line => line.starts_with("went through return: ") and line.contains("unrinsed"))
+}
+
 test "a wash from a checked tank of caustic stands, while another pump stirs that tank" {
   stirred = washed.replace("\n06:25", "\n06:10 start Q\n06:12 open waste\n06:15 stop Q\n06:25")
   report = report_of(stirred, "ball rose lye\npump Q lye rose")
