@@ -362,7 +362,8 @@ fn Circuit.carriers(self, inlets: [Int], outlets: [Int]) -> List<Link> {
 
 // The tanks whose own liquid is pumped round to their balls.
 fn Circuit.recirculated(self) -> Set<PlaceId> {
-  if not @mouths.any(mouth => mouth.is_ball) { return Set() }
+  balls = Set.of(@mouths.filter(mouth => mouth.is_ball).map(mouth => mouth.vessel))
+  if not @mouths.any(mouth => mouth.has_liquid and balls.has(mouth.vessel)) { return Set() }
   Set.of(@deliveries().flat_map(delivery => {
     delivery.supplies
       .filter(mouth => mouth.has_liquid and delivery.sprayed.has(mouth.vessel))

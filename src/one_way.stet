@@ -24,13 +24,14 @@ pub fn unused(
 data Trial { first: List<Int>, second: List<Int> }
 
 // Whether there's a way between each pair of points, with no point on both. If the shortest ways
-// meet, one of them has to go round that point, so this tries each.
+// meet, one of them has to go round that point, so this tries each. That's quick for headers, rings
+// and ladders, but can take exponential time in a wide, flat mesh.
 fn are_ways_apart(network: Graph, first: (Int, Int), second: (Int, Int)) -> Bool {
   var trials: List<Trial> = [Trial { first: [second.0], second: [first.0] }]
   while trials.pop() is some(trial) {
     one = shortest_way(network, first, trial.first) else continue
     other = Set.of(shortest_way(network, second, trial.second) else continue)
-    meeting = one.first_where(point => other.has(point)) else return true
+    meeting = one.last_where(point => other.has(point)) else return true
     trials.push(Trial { ..trial, first: trial.first + [meeting] })
     trials.push(Trial { ..trial, second: trial.second + [meeting] })
   }
@@ -38,7 +39,28 @@ fn are_ways_apart(network: Graph, first: (Int, Int), second: (Int, Int)) -> Bool
   false
 }
 
+// Returns its points, from the last to the first.
 fn shortest_way(network: Graph, ends: (Int, Int), barred: [Int]) -> List<Int>? {
-  open = network.filter_edges((_, edge) => not barred.has(edge.target))
-  open.shortest_path(Size.of(ends.0) else panic("it's a point"), point => point == ends.1)
+  (from, to) = ends
+  var came_from = List<Int?>.filled(network.node_count, none)
+  if barred.has(from) or barred.has(to) { return none }
+  for point in barred + [from] { came_from[point] = point }
+  var found: List<Int> = [from], done = 0
+  while came_from[to] is none {
+    here = try found.get(done)
+    done += 1
+    for next in network.successors(here) {
+      if came_from[next] is not none { continue }
+      came_from[next] = here
+      found.push(next)
+    }
+  }
+
+  var way: List<Int> = [to], point = to
+  while point != from {
+    point = came_from[point] else panic("the search reached it")
+    way.push(point)
+  }
+
+  way
 }

@@ -1,6 +1,6 @@
 // Finds the checked tanks that liquid passes through, by being sprayed in while it's drawn out.
 import ./cellar { Cellar }
-import ./circuit as circuits { Circuit, Delivery }
+import ./circuit as circuits { Delivery }
 import ./layout { PlaceId }
 
 // A passage is in doubt if it depends on an unknown valve, or on a source in doubt. The tank may
@@ -10,31 +10,32 @@ pub data Passage { tank: PlaceId, is_in_doubt: Bool, may_be_source: Bool }
 // Some may be through a tank that holds beer, if it's only by an unknown valve that it does.
 pub fn find(cellar: Cellar) -> List<Passage> {
   possible = circuits.around(cellar, cellar.running, [])
-  certain = possible.without_doubt()
-  checked = possible.checked_tanks(cellar)
+  open_to_intake = possible.drained()
+  drained = possible.checked_tanks(cellar).filter(tank => open_to_intake.has(tank))
+  if drained.is_empty() { return [] }
 
   // Beer stays in a tank, whichever end it comes by.
-  with_beer = possible.deliveries()
-    .filter(delivery => delivery.supplies.any(mouth => cellar.has_beer(mouth.vessel)))
-  hollow = checked.filter(tank => {
+  deliveries = possible.deliveries()
+  with_beer =
+    deliveries.filter(delivery => delivery.supplies.any(mouth => cellar.has_beer(mouth.vessel)))
+  hollow = drained.filter(tank => {
     cellar.is_hollow(tank) and not with_beer.any(delivery => delivery.filled.has(tank))
   })
 
-  maybe_hollow = checked.filter(tank => cellar.has_beer(tank) and cellar.may_be_dry(tank))
-  sure = passed(cellar, certain, hollow)
-  sure_deliveries = certain.deliveries()
-  passed(cellar, possible, hollow + maybe_hollow).map(tank => {
+  maybe_hollow = drained.filter(tank => cellar.has_beer(tank) and cellar.may_be_dry(tank))
+  certain = possible.without_doubt()
+  (sure_deliveries, surely_drained) = (certain.deliveries(), certain.drained())
+  sure = passed(cellar, sure_deliveries, hollow.filter(tank => surely_drained.has(tank)))
+  passed(cellar, deliveries, hollow + maybe_hollow).map(tank => {
     may_be_source = cellar.has_beer(tank) or not is_sprayed(cellar, sure_deliveries, tank, sure)
     Passage { tank, is_in_doubt: not sure.has(tank), may_be_source }
   })
 }
 
-// What passes through one tank may be sprayed into the next.
-fn passed(cellar: Cellar, circuit: Circuit, tanks: [PlaceId]) -> Set<PlaceId> {
-  if tanks.is_empty() { return Set() }
-  drained = circuit.drained()
-  deliveries = circuit.deliveries()
-  var waiting = tanks.filter(tank => drained.has(tank)), found = Set<PlaceId>()
+// Those of the drained tanks that are sprayed. What passes through one may be sprayed into the
+// next.
+fn passed(cellar: Cellar, deliveries: [Delivery], drained: [PlaceId]) -> Set<PlaceId> {
+  var waiting = copy drained, found = Set<PlaceId>()
   while waiting.find_where(tank => is_sprayed(cellar, deliveries, tank, found)) is some(at) {
     _ = found.add(waiting.remove(at))
   }
