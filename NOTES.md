@@ -128,7 +128,8 @@
   chemicals that were pumped in is empty again once it's no longer unrinsed.
 - A chemical that gets out of a tank as it's pumped in reaches all that's joined to that tank,
   through running pumps too. It gets into another checked tank as into a dead end, and goes no
-  further unless liquid passes through that. A tank that the flow only draws on is left alone.
+  further unless liquid passes through that. A tank that the flow only draws on is left alone, and
+  an unknown valve beyond the tank isn't named in the route or warned of.
 - If that chemical reaches a cleaning flow, that flow rinses nothing meanwhile, but its step still
   counts. The pipes that it flushes are reported in its own cycle, and not as the chemical's dead
   ends, unless beer comes with the chemical. A route is printed again when such dead ends change.
