@@ -239,3 +239,11 @@ test "a ball in something that isn't a tank is refused" with scenarios {
     expect run_command(arguments) == refusal("layout:2: the layout has no tank named 'floor'")
   })
 }
+
+test "a second hose on one port is refused" with scenarios {
+  with_example(() => {
+    write_file("layout", "tank BBT empty\ndrain floor\nport in out\npump P in out\nhose red blue")
+    write_file("log", small_cellar.dated("06:00 connect red out floor\n06:05 connect blue out BBT"))
+    expect run_command(arguments) == refusal("log:2: 'blue' can't go on 'out', which is in use")
+  })
+}

@@ -763,3 +763,114 @@ test "and into a line that's open to a tank while it's recirculated" {
     """
   expect outcome(layout, dated(log)) == Outcome { is_all_clear: false, report: expected }
 }
+
+test "each drain-down between bursts of water restarts the return line's rinse" {
+  log = """
+    05:50 close w c f waste b-in spray bottom dump back rouse
+    06:00 open w spray bottom dump; start S R
+    06:05 stop S R; close w dump; open c back; start S R; temp R 75C
+    06:25 temp R 72C; stop S R; close c back; open w dump; start S R
+    06:27 stop S
+    06:28 start S
+    06:30 stop S
+    06:31 start S
+    06:33 stop S R
+    """
+  expected = """
+    == Transfers and cleaning cycles ==
+    cycle 1, 2027-01-04 06:00, for 33m
+      2027-01-04 06:00 water for 5m: mains -> S, supply, BBT, R, return -> floor
+      2027-01-04 06:05 caustic for 20m, lowest return 72C: lye -> S, supply, BBT, R, return -> lye
+      2027-01-04 06:25 water for 2m: mains -> S, supply, BBT, R, return -> floor
+      2027-01-04 06:27 caustic for 1m: BBT? -> R?, return? -> floor
+      2027-01-04 06:28 water for 2m: mains -> S, supply, BBT, R, return -> floor
+      2027-01-04 06:30 caustic for 1m: BBT? -> R?, return? -> floor
+      2027-01-04 06:31 water for 2m: mains -> S, supply, BBT, R, return -> floor
+      S, supply, BBT: flushed, now clean
+      R, return: flushed, now unrinsed (caustic needs another 3m of rinsing)
+
+    == History of each section ==
+    pump S
+      2027-01-04 06:00 cycle 1: flushed, now clean
+      as the log ends: clean until 2027-01-06 06:33
+    pipe supply
+      2027-01-04 06:00 cycle 1: flushed, now clean
+      as the log ends: clean until 2027-01-06 06:33
+    tank BBT
+      2027-01-04 06:00 cycle 1: flushed, now clean
+      as the log ends: clean until 2027-01-06 06:33
+    pump R
+      2027-01-04 06:00 cycle 1: flushed, now unrinsed (caustic needs another 3m of rinsing)
+      as the log ends: unrinsed (caustic needs another 3m of rinsing)
+    pipe return
+      2027-01-04 06:00 cycle 1: flushed, now unrinsed (caustic needs another 3m of rinsing)
+      as the log ends: unrinsed (caustic needs another 3m of rinsing)
+
+    == Never reached by cleaning ==
+    None.
+
+    == Warnings ==
+    None.
+
+    == Flagged beer ==
+    None.
+
+    """
+  expect outcome(tank_cellar.layout_text, dated(log))
+    == Outcome { is_all_clear: true, report: expected }
+}
+
+test "a line that pumps water into a tank is rinsed only once the caustic spray has stopped" {
+  layout = """
+    tank mains water
+    tank lye caustic
+    tank BBT empty
+    ball top BBT
+    pump S lye top
+    pump Q mains q
+    pipe leg q BBT
+    """
+  log = """
+    06:00 start S Q
+    06:20 stop S
+    06:23 stop Q
+    """
+  expected = """
+    == Transfers and cleaning cycles ==
+    cycle 1, 2027-01-04 06:00, for 20m
+      2027-01-04 06:00 caustic for 20m: lye -> S -> BBT
+      BBT: no credit unless sprayed and drained, now unwashed; unrinsed (caustic needs another 5m of rinsing)
+      S: flushed, now unwashed (pre-rinse had 0s of its 5m); unrinsed (caustic needs another 5m of rinsing)
+    cycle 2, 2027-01-04 06:00, for 23m
+      2027-01-04 06:00 water for 20m: mains -> Q, leg -> BBT
+      2027-01-04 06:20 water for 3m: mains -> Q, leg -> BBT
+      BBT: no credit unless sprayed and drained, now unwashed; unrinsed (caustic needs another 5m of rinsing)
+      Q, leg: flushed, now unwashed (hot-caustic had 0s of its 20m at 70C); unrinsed (caustic needs another 2m of rinsing)
+
+    == History of each section ==
+    tank BBT
+      2027-01-04 06:00 cycle 1: no credit unless sprayed and drained, now unwashed; unrinsed (caustic needs another 5m of rinsing)
+      2027-01-04 06:00 cycle 2: no credit unless sprayed and drained, now unwashed; unrinsed (caustic needs another 5m of rinsing)
+      as the log ends: unwashed; unrinsed (caustic needs another 5m of rinsing)
+    pump S
+      2027-01-04 06:00 cycle 1: flushed, now unwashed (pre-rinse had 0s of its 5m); unrinsed (caustic needs another 5m of rinsing)
+      as the log ends: unwashed (pre-rinse had 0s of its 5m); unrinsed (caustic needs another 5m of rinsing)
+    pump Q
+      2027-01-04 06:00 cycle 2: flushed, now unwashed (hot-caustic had 0s of its 20m at 70C); unrinsed (caustic needs another 2m of rinsing)
+      as the log ends: unwashed (hot-caustic had 0s of its 20m at 70C); unrinsed (caustic needs another 2m of rinsing)
+    pipe leg
+      2027-01-04 06:00 cycle 2: flushed, now unwashed (hot-caustic had 0s of its 20m at 70C); unrinsed (caustic needs another 2m of rinsing)
+      as the log ends: unwashed (hot-caustic had 0s of its 20m at 70C); unrinsed (caustic needs another 2m of rinsing)
+
+    == Never reached by cleaning ==
+    BBT: no credit unless sprayed and drained (2 times)
+
+    == Warnings ==
+    None.
+
+    == Flagged beer ==
+    None.
+
+    """
+  expect outcome(layout, dated(log)) == Outcome { is_all_clear: true, report: expected }
+}

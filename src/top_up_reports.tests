@@ -630,3 +630,80 @@ test "unless an unknown valve may have let some out" {
     """
   expect after_tank_wash(dated(log)) == Outcome { is_all_clear: false, report: expected }
 }
+
+test "beer that goes on arriving after some was pumped out is topped up" {
+  log = """
+    09:00 open f b-in; start S
+    09:10 open bottom dump; start R
+    09:20 stop R; close bottom dump
+    09:45 stop S; close f b-in
+    10:00 open w waste; start S
+    10:05 stop S; close w; open c; start S; temp S 75C
+    10:25 temp S 72C; stop S; close c; open w; start S
+    10:30 stop S; close w waste
+    11:00 open f2 b-in; start S
+    11:30 stop S
+    """
+  expected = """
+    == Transfers and cleaning cycles ==
+    cycle 1, 2027-01-04 06:00, for 30m
+      2027-01-04 06:00 water for 5m: mains -> S, supply, BBT, R, return -> floor
+      2027-01-04 06:05 caustic for 20m, lowest return 72C: lye -> S, supply, BBT, R, return -> lye
+      2027-01-04 06:25 water for 5m: mains -> S, supply, BBT, R, return -> floor
+      S, supply, BBT, R, return: flushed, now clean
+    transfer 1, 2027-01-04 09:00, for 45m
+      2027-01-04 09:00 beer for 45m: FV -> S, supply -> BBT
+      S, supply: beer went through while it was clean
+      BBT: beer went in while it was clean
+    transfer 2, 2027-01-04 09:10, for 10m
+      2027-01-04 09:10 beer for 10m: BBT -> R, return -> floor
+      R, return: beer went through while it was clean
+    cycle 2, 2027-01-04 10:00, for 30m
+      2027-01-04 10:00 water for 5m: mains -> S, supply -> floor
+      2027-01-04 10:05 caustic for 20m, lowest return 72C: lye -> S, supply -> floor
+      2027-01-04 10:25 water for 5m: mains -> S, supply -> floor
+      S, supply: flushed, now clean
+    transfer 3, 2027-01-04 11:00, for 30m
+      2027-01-04 11:00 beer for 30m: FV2 -> S, supply -> BBT
+      S, supply: beer went through while it was clean
+      BBT: beer topped it up
+
+    == History of each section ==
+    pump S
+      2027-01-04 06:00 cycle 1: flushed, now clean
+      2027-01-04 09:00 transfer 1: beer went through while it was clean
+      2027-01-04 10:00 cycle 2: flushed, now clean
+      2027-01-04 11:00 transfer 3: beer went through while it was clean
+      as the log ends: unwashed since transfer 3
+    pipe supply
+      2027-01-04 06:00 cycle 1: flushed, now clean
+      2027-01-04 09:00 transfer 1: beer went through while it was clean
+      2027-01-04 10:00 cycle 2: flushed, now clean
+      2027-01-04 11:00 transfer 3: beer went through while it was clean
+      as the log ends: unwashed since transfer 3
+    tank BBT
+      2027-01-04 06:00 cycle 1: flushed, now clean
+      2027-01-04 09:00 transfer 1: beer went in while it was clean
+      2027-01-04 11:00 transfer 3: beer topped it up
+      as the log ends: unwashed since transfer 3
+    pump R
+      2027-01-04 06:00 cycle 1: flushed, now clean
+      2027-01-04 09:10 transfer 2: beer went through while it was clean
+      as the log ends: unwashed since transfer 2
+    pipe return
+      2027-01-04 06:00 cycle 1: flushed, now clean
+      2027-01-04 09:10 transfer 2: beer went through while it was clean
+      as the log ends: unwashed since transfer 2
+
+    == Never reached by cleaning ==
+    None.
+
+    == Warnings ==
+    None.
+
+    == Flagged beer ==
+    None.
+
+    """
+  expect after_tank_wash(dated(log)) == Outcome { is_all_clear: true, report: expected }
+}
