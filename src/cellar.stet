@@ -1,15 +1,9 @@
 // How the cellar stands at one point in the log: its valves, hoses, pumps and tanks.
+import ./contents { Contents }
 import ./events { Event, Position }
 import ./layout { Ends, Layout, PartId, PartKind, PlaceId }
 import ./lines { Mistake }
 import ./recipe { Liquid }
-
-// One beer, known by the tank that the layout or the log put it in, and by that tank's fills then.
-data Brew { tank: PlaceId, fills: Int }
-
-// Whether a beer is in a tank. If that's in doubt, it has the line of the latest flow that may have
-// brought it.
-type Presence = sure | maybe(line: Int)
 
 pub type Cellar {
   pub readonly layout: read Layout,
@@ -17,22 +11,11 @@ pub type Cellar {
   valves: SideTable<PartId, Position>,
   ends: SideTable<PartId, Ends?>,
   parts_at: SideTable<PlaceId, List<PartId>>,
-  pub readonly contents: SideTable<PlaceId, List<Liquid>>,
-  was_empty: SideTable<PlaceId, Bool>,    // As the layout or the log last gave it.
-  is_presumed: SideTable<PlaceId, Bool>,  // An unknown valve may have decided what's come in since.
-  brews: SideTable<PlaceId, Map<Brew, Presence>>,
-
-  // What a checked tank is still owed. The audit works that out afterwards, but what the tank holds
-  // depends on it now.
-  rinse_left: SideTable<PlaceId, Duration>,
-  pub passed_at: SideTable<PlaceId, Moment?>,  // When liquid last certainly passed through.
+  pub contents: SideTable<PlaceId, Contents>,  // Every place but a tank stays empty.
 
   // Whether a checked tank has beer to top up: the layout or a `fill` put it there, or it certainly
   // went in, and none may have been pumped out since.
   pub can_top_up: SideTable<PlaceId, Bool>,
-
-  // How many times the log has filled or emptied it, or another beer has been pumped in.
-  pub readonly fills: SideTable<PlaceId, Int>,
 }
 
 // Until the log says otherwise, valves are unknown, hoses are off and pumps are stopped.
@@ -46,14 +29,8 @@ pub fn Cellar.new(layout: Layout) -> Cellar {
     valves: SideTable<PartId, Position>.filled(layout.parts, :unknown),
     ends: SideTable<PartId, Ends?>.filled(layout.parts, none),
     parts_at: SideTable<PlaceId, List<PartId>>.filled(layout.places, []),
-    contents: SideTable<PlaceId, List<Liquid>>.filled(layout.places, []),
-    was_empty: SideTable<PlaceId, Bool>.filled(layout.places, false),
-    is_presumed: SideTable<PlaceId, Bool>.filled(layout.places, false),
-    brews: SideTable<PlaceId, Map<Brew, Presence>>.filled(layout.places, Map()),
-    rinse_left: SideTable<PlaceId, Duration>.filled(layout.places, 0s),
-    passed_at: SideTable<PlaceId, Moment?>.filled(layout.places, none),
+    contents: SideTable<PlaceId, Contents>.filled(layout.places, Contents.new()),
     can_top_up: SideTable<PlaceId, Bool>.filled(layout.places, false),
-    fills: SideTable<PlaceId, Int>.filled(layout.places, 0),
   }
 
   for id: PartId, part in layout.parts { cellar.ends[id] = part.ends }
@@ -92,7 +69,7 @@ pub spec fn Cellar.is_tank(self, place: PlaceId) -> Bool {
 }
 
 pub spec fn Cellar.holds(self, tank: PlaceId, liquid: Liquid) -> Bool {
-  @contents.items.get(Int(tank)) is some(liquids) and liquids.has(liquid)
+  @contents.items.get(Int(tank)) is some(held) and held.liquids.has(liquid)
 }
 
 pub spec fn Cellar.span(self, part: PartId) -> Ends? { try @ends.items.get(Int(part)) }
@@ -116,78 +93,13 @@ pub fn Cellar.ends_of(self, part: PartId) -> Ends {
 
 pub fn Cellar.parts_joining(self, place: PlaceId) -> [PartId] { @parts_at[place] }
 
-pub fn Cellar.has_beer(self, tank: PlaceId) -> Bool {
-  @contents[tank].any(liquid => liquid.kind is :beer)
-}
-
-// Whether a tank would have beer however each unknown valve had stood.
-pub fn Cellar.has_sure_beer(self, tank: PlaceId) -> Bool {
-  @brews[tank].any((_, presence) => presence is :sure)
-}
-
-// Whether some beer only may have got into a tank.
-pub fn Cellar.has_unsure_beer(self, tank: PlaceId) -> Bool {
-  @brews[tank].any((_, presence) => presence is :maybe(_))
-}
-
-// Whether a tank is empty, or holds only chemicals that were pumped in.
-pub fn Cellar.is_hollow(self, tank: PlaceId) -> Bool { @was_empty[tank] and not @has_beer(tank) }
-
-pub fn Cellar.was_filled_with_cleaner(self, tank: PlaceId) -> Bool {
-  not @was_empty[tank] and not @has_beer(tank)
-}
-
-// Whether all that a tank holds is chemicals that were pumped in. Nobody knows how much is there.
-pub fn Cellar.is_source_in_doubt(self, tank: PlaceId) -> Bool {
-  liquids = @contents[tank]
-  @was_empty[tank] and not liquids.is_empty() and liquids.all(liquid => liquid.kind is not :beer)
-}
-
-pub fn Cellar.has_presumed_liquid(self, tank: PlaceId) -> Bool { @is_presumed[tank] }
-
-// Whether a tank would have less to draw, had some unknown valve stood another way.
-pub fn Cellar.may_be_dry(self, tank: PlaceId) -> Bool {
-  @was_empty[tank] and @is_presumed[tank] and not @has_sure_beer(tank)
-}
-
-// Whether a vessel's contents change when this liquid is pumped in. Pumping only ever spoils them:
-// it takes a `fill` line to make a tank a source of cleaning liquid.
+// Whether pumping this liquid in changes what a vessel holds. A drain keeps nothing.
 pub fn Cellar.would_keep(self, vessel: PlaceId, liquid: Liquid) -> Bool {
-  if @layout.places[vessel].kind is :drain or @contents[vessel].has(liquid) { return false }
-  match liquid.kind {
-    :beer => true
-    :chemical(rinse_time) => rinse_time > 0s or not @contents[vessel].is_empty()
-    :rinse => false
-  }
-}
-
-pub fn Cellar.receive(edit self, tank: PlaceId, take liquid: Liquid, is_presumed: Bool) {
-  @contents[tank].push(liquid)
-  if is_presumed { @is_presumed[tank] = true }
-}
-
-// Records that an unknown valve may have decided what's left in a tank.
-pub fn Cellar.presume(edit self, tank: PlaceId) {
-  if not @contents[tank].is_empty() { @is_presumed[tank] = true }
-}
-
-// Records that a liquid got into a tank, or may have, whether or not it stays.
-pub fn Cellar.wet(edit self, tank: PlaceId, liquid: Liquid) {
-  @rinse_left[tank] = max(@rinse_left[tank], liquid.rinse_time())
-}
-
-// Chemicals that were pumped into an empty tank are gone once it's no longer unrinsed.
-pub fn Cellar.rinse(edit self, tank: PlaceId, length: Duration) {
-  @rinse_left[tank] = max(@rinse_left[tank] - length, 0s)
-  if @rinse_left[tank] == 0s and @is_hollow(tank) {
-    @contents[tank].clear()
-    @is_presumed[tank] = false
-  }
+  @layout.places[vessel].kind is not :drain and @contents[vessel].would_keep(liquid)
 }
 
 // Records that one tank's beer was, or may have been, pumped into a vessel by a flow that began on
-// this line, and returns whether that refilled it. More of the same beer doesn't, so a transfer can
-// go on by way of a buffer tank.
+// this line, and returns whether that refilled it.
 pub fn Cellar.pass_beer(
   edit self,
   from: PlaceId,
@@ -196,34 +108,14 @@ pub fn Cellar.pass_beer(
   is_in_doubt: Bool,
 ) -> Bool {
   if @layout.places[to].kind is :drain or from == to { return false }
-  new = @brews[from].filter_map((brew, presence) => {
-    arrival: Presence = if is_in_doubt or presence is :maybe(_) { :maybe(line) } else { :sure }
-    is_known = match @brews[to].get(brew) {
-      none => false
-      some(:sure) => true
-
-      // Beer that only may have come in an earlier flow could really be coming for the first time.
-      some(:maybe(latest)) => arrival is :maybe(_) and line <= latest
-    }
-
-    if is_known { none } else { some((brew, arrival)) }
+  @contents.items.edit_two(Int(from), Int(to), (source, tank) => {
+    tank.receive_beer(source, line, is_in_doubt)
   })
-
-  if new.is_empty() { return false }
-  for (brew, arrival) in new { @brews[to][brew] = arrival }
-  @fills[to] += 1
-  true
 }
 
 fn Cellar.fill(edit self, tank: PlaceId, liquids: [Liquid]) {
-  @contents[tank] = liquids
-  @was_empty[tank] = liquids.is_empty()
-  @is_presumed[tank] = false
-  @fills[tank] += 1
-  @brews[tank].clear()
-  for liquid in liquids { @wet(tank, liquid) }
-  @can_top_up[tank] = @has_beer(tank)
-  if @has_beer(tank) { @brews[tank][Brew { tank, fills: @fills[tank] }] = :sure }
+  @contents[tank].fill(tank, liquids)
+  @can_top_up[tank] = @contents[tank].has_beer()
 }
 
 // Fails if the event can't have happened, which means that the log has lost an earlier one.

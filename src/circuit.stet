@@ -156,8 +156,8 @@ fn Circuit.add_mouth(edit self, cellar: Cellar, place: PlaceId) -> Size {
   point = @add_point(proof_only(place))
   vessel = cellar.layout.vessel_at(place)
   is_ball = vessel != place
-  has_liquid = not is_ball and not cellar.contents[vessel].is_empty()
-  is_in_doubt = has_liquid and cellar.is_source_in_doubt(vessel)
+  has_liquid = not is_ball and not cellar.contents[vessel].liquids.is_empty()
+  is_in_doubt = has_liquid and cellar.contents[vessel].holding() is :dregs
   @mouths.push(Mouth { point, vessel, is_ball, has_liquid, is_in_doubt })
   point
 }

@@ -87,7 +87,7 @@ pub fn Flow.section_set(self) -> Set<PartId> { Set.of(@sections.map(reached => r
 // Whether an unknown valve, now or earlier, may decide what the flow does to a tank.
 pub fn Flow.is_presumed(self, cellar: Cellar) -> Bool {
   not @unknown_valves.is_empty()
-    or @sources.any(source => cellar.has_presumed_liquid(source.vessel))
+    or @sources.any(source => cellar.contents[source.vessel].certainty() is not :certain)
 }
 
 // Returns a flow for each set of running pumps that may be joined. No section is flushed by two of
@@ -100,7 +100,7 @@ pub fn trace(cellar: Cellar) -> List<Flow> {
   apart = trace_with(cellar, [], [])
   if not cellar.layout.has_balls { return apart }
   found = passages.find(cellar)
-  var joined = found.filter(passage => not cellar.has_beer(passage.tank))
+  var joined = found.filter(passage => not cellar.contents[passage.tank].has_beer())
   var flows = if joined.is_empty() { copy apart } else { trace_with(cellar, joined, apart) }
 
   // Beer that may be in a tank is taken to be there, except where that would help.
@@ -216,15 +216,17 @@ fn solve(cellar: Cellar, circuit: Circuit) -> Flow {
   sources = terminals(possible.sources, certain.sources)
   var liquids = List<Liquid>(), batches = List<Batch>()
   for source in sources {
-    for liquid in cellar.contents[source.vessel] {
+    for liquid in cellar.contents[source.vessel].liquids {
       liquids.push_unique(liquid)
       if liquid.kind is :beer {
-        batches.push(Batch { tank: source, fills: cellar.fills[source.vessel] })
+        batches.push(Batch { tank: source, fills: cellar.contents[source.vessel].fills })
       }
     }
   }
 
-  dry = sources.map(source => source.vessel).filter(tank => cellar.may_be_dry(tank))
+  dry = sources
+    .map(source => source.vessel)
+    .filter(tank => cellar.contents[tank].certainty() is :may_be_dry)
   may_lack_a_source = dry.any(tank => batches.any(batch => batch.tank.vessel != tank))
   lacking: Motion? = if may_lack_a_source {
     circuit.without_doubt().with_dry(dry).motion()

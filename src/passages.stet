@@ -4,7 +4,7 @@ import ./circuit as circuits { Delivery }
 import ./layout { PlaceId }
 
 // A passage is in doubt if it depends on an unknown valve, or on a source in doubt. The tank may
-// then be a destination after all, and a source too unless it's certainly hollow and sprayed.
+// then be a destination after all, and a source too unless it's certainly sprayed and has no beer.
 pub data Passage { tank: PlaceId, is_in_doubt: Bool, may_be_source: Bool }
 
 // Some may be through a tank that holds beer, if it's only by an unknown valve that it does.
@@ -16,18 +16,26 @@ pub fn find(cellar: Cellar) -> List<Passage> {
 
   // Beer stays in a tank, whichever end it comes by.
   deliveries = possible.deliveries()
-  with_beer =
-    deliveries.filter(delivery => delivery.supplies.any(mouth => cellar.has_beer(mouth.vessel)))
-  hollow = drained.filter(tank => {
-    cellar.is_hollow(tank) and not with_beer.any(delivery => delivery.filled.has(tank))
+  with_beer = deliveries.filter(delivery => {
+    delivery.supplies.any(mouth => cellar.contents[mouth.vessel].has_beer())
   })
 
-  maybe_hollow = drained.filter(tank => cellar.has_beer(tank) and cellar.may_be_dry(tank))
+  // Liquid can pass through a hollow tank, which is one with nothing in it but dregs at most.
+  hollow = drained.filter(tank => {
+    cellar.contents[tank].holding() is :nothing | :dregs
+      and not with_beer.any(delivery => delivery.filled.has(tank))
+  })
+
+  maybe_hollow = drained.filter(tank => {
+    cellar.contents[tank].has_beer() and cellar.contents[tank].certainty() is :may_be_dry
+  })
+
   certain = possible.without_doubt()
   (sure_deliveries, surely_drained) = (certain.deliveries(), certain.drained())
   sure = passed(cellar, sure_deliveries, hollow.filter(tank => surely_drained.has(tank)))
   passed(cellar, deliveries, hollow + maybe_hollow).map(tank => {
-    may_be_source = cellar.has_beer(tank) or not is_sprayed(cellar, sure_deliveries, tank, sure)
+    may_be_source =
+      cellar.contents[tank].has_beer() or not is_sprayed(cellar, sure_deliveries, tank, sure)
     Passage { tank, is_in_doubt: not sure.has(tank), may_be_source }
   })
 }
@@ -51,8 +59,8 @@ fn is_sprayed(
 ) -> Bool {
   deliveries.any(delivery => {
     delivery.sprayed.has(tank) and delivery.supplies.any(mouth => {
-      has_cleaner =
-        mouth.has_liquid and cellar.contents[mouth.vessel].any(liquid => liquid.kind is not :beer)
+      has_cleaner = mouth.has_liquid
+        and cellar.contents[mouth.vessel].liquids.any(liquid => liquid.kind is not :beer)
       mouth.vessel != tank and (has_cleaner or passed_tanks.has(mouth.vessel))
     })
   })

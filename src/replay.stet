@@ -265,9 +265,9 @@ fn Replay.settle(edit self, edit cellar: Cellar, current: [Int], event: Event) -
       for destination in flow.destinations {
         for liquid in flow.liquids {
           if not cellar.would_keep(destination.vessel, liquid) { continue }
-          held = cellar.contents[destination.vessel]
+          held = cellar.contents[destination.vessel].liquids
           if not held.is_empty() { @warn(event, :spill(liquid, destination, held)) }
-          cellar.receive(destination.vessel, liquid, flow.is_presumed(cellar))
+          cellar.contents[destination.vessel].receive(liquid, flow.is_presumed(cellar))
           is_settled = false
         }
 
@@ -282,7 +282,7 @@ fn Replay.settle(edit self, edit cellar: Cellar, current: [Int], event: Event) -
       for passage in flow.passages {
         for liquid in flow.liquids {
           if liquid.rinse_time() > 0s and cellar.would_keep(passage.tank, liquid) {
-            cellar.receive(passage.tank, liquid, flow.is_presumed(cellar))
+            cellar.contents[passage.tank].receive(liquid, flow.is_presumed(cellar))
             is_settled = false
           }
         }

@@ -31,8 +31,8 @@ pub fn reached(cellar: Cellar, tank: PlaceId, motions: Motions) -> Reached? {
 spec fn has_other_beer(cellar: Cellar, motion: Motion, tank: PlaceId) -> Bool {
   any mouth in motion.sources {
     mouth.vessel != tank
-      and cellar.contents.items.get(Int(mouth.vessel)) is some(liquids)
-      and past.has_beer(liquids)
+      and cellar.contents.items.get(Int(mouth.vessel)) is some(held)
+      and past.has_beer(held.liquids)
   }
 }
 
@@ -53,13 +53,14 @@ fn reach_of(cellar: Cellar, tank: PlaceId, motions: Motions) -> Reach? {
     return if is_sure { :through } else { :maybe }
   }
 
-  if cellar.was_filled_with_cleaner(tank) and recirculates(possible, tank) {
+  if cellar.contents[tank].holding() is :cleaner and recirculates(possible, tank) {
     return if motions.surely(motion => recirculates(motion, tank)) { :through } else { :maybe }
   }
 
   // A transfer of the tank's own beer is no part of its history, even if water pushes it out.
   is_one_flow = motions.certain.is_joined and not motions.may_not_pass
-  is_own_transfer = cellar.has_beer(tank) and motions.certain.draws_on(tank) and is_one_flow
+  is_own_transfer =
+    cellar.contents[tank].has_beer() and motions.certain.draws_on(tank) and is_one_flow
   is_met = others.any(liquid => not is_own_transfer or liquid.rinse_time() > 0s)
   if is_met { :dead_end } else { none }
 }
@@ -122,7 +123,7 @@ fn other_liquids(cellar: Cellar, possible: Motion, tank: PlaceId) -> List<Liquid
   var liquids = List<Liquid>()
   for mouth in possible.sources {
     if mouth.vessel == tank { continue }
-    for liquid in cellar.contents[mouth.vessel] {
+    for liquid in cellar.contents[mouth.vessel].liquids {
       if not liquids.has(liquid) { liquids.push(liquid) }
     }
   }
@@ -137,14 +138,15 @@ pub data Leftover { tank: PartId, liquid: Liquid }
 pub fn leftovers(cellar: Cellar, tank: PlaceId, possible: Motion) -> List<Leftover> {
   if not possible.draws_on(tank) { return [] }
   others = other_liquids(cellar, possible, tank)
-  cellar.contents[tank]
+  cellar.contents[tank].liquids
     .filter(liquid => liquid.rinse_time() > 0s and not others.has(liquid))
     .map(liquid => Leftover { tank: cellar.layout.section_of(tank), liquid })
 }
 
 // More of the cleaner that a tank was filled with changes nothing.
 pub fn is_dirtied_by_fill(cellar: Cellar, tank: PlaceId, liquids: [Liquid]) -> Bool {
-  is_top_up = cellar.was_filled_with_cleaner(tank) and cellar.contents[tank] == liquids
+  is_top_up =
+    cellar.contents[tank].holding() is :cleaner and cellar.contents[tank].liquids == liquids
   cellar.layout.is_checked(tank) and not liquids.is_empty() and not is_top_up
 }
 
@@ -169,17 +171,19 @@ pub fn wash(edit cellar: Cellar, flow: Flow, from: Moment, to: Moment) {
     if not cellar.layout.is_tank(met.section) { continue }
     tank = cellar.layout.place_of(met.section)
     for liquid in flow.liquids {
-      if flow.dirties(met.section, liquid) { cellar.wet(tank, liquid) }
+      if flow.dirties(met.section, liquid) { cellar.contents[tank].wet(liquid) }
     }
 
-    for liquid in flow.seepage { cellar.wet(tank, liquid) }
+    for liquid in flow.seepage { cellar.contents[tank].wet(liquid) }
     if met.reach is not :through { continue }
-    if is_rinse { cellar.rinse(tank, to - from) }
-    if flow.passages.any(passage => passage.tank == tank) { cellar.passed_at[tank] = to }
+    if is_rinse { cellar.contents[tank].rinse(to - from) }
+    if flow.passages.any(passage => passage.tank == tank) {
+      cellar.contents[tank].pass_through(until: to)
+    }
   }
 
   if flow.is_presumed(cellar) {
-    for passage in flow.passages { cellar.presume(passage.tank) }
+    for passage in flow.passages { cellar.contents[passage.tank].presume() }
   }
 }
 
@@ -209,14 +213,14 @@ pub fn topped_up(cellar: Cellar, flow: Flow, already: [Inflow]) -> List<PartId> 
 fn may_bring_chemical_first(cellar: Cellar, flow: Flow) -> Bool {
   flow.needs_rinsing()
     and flow.batches.any(
-      batch => batch.tank.is_in_doubt or cellar.has_unsure_beer(batch.tank.vessel)
+      batch => batch.tank.is_in_doubt or cellar.contents[batch.tank.vessel].has_unsure_beer()
     )
 }
 
 // A route that's certain isn't enough, since all that certainly takes it may be water.
 pub fn inflows(cellar: Cellar, flow: Flow) -> List<Inflow> {
   sure = flow.batches.filter(batch => {
-    not batch.tank.is_in_doubt and cellar.has_sure_beer(batch.tank.vessel)
+    not batch.tank.is_in_doubt and cellar.contents[batch.tank.vessel].has_sure_beer()
   })
 
   if sure.is_empty() { return [] }
@@ -267,12 +271,14 @@ pub fn runs_on_since(cellar: Cellar, circuit: Circuit, possible: Motion) -> Mome
   certain = circuit.without_doubt()
   open_to_intake = certain.drained()
   drained = certain.checked_tanks(cellar)
-    .filter(tank => cellar.passed_at[tank] is not none and open_to_intake.has(tank))
-    .sorted_by(tank => cellar.passed_at[tank] else panic("it was passed through"))
+    .filter(tank => cellar.contents[tank].passed_at is not none and open_to_intake.has(tank))
+    .sorted_by(tank => cellar.contents[tank].passed_at else panic("it was passed through"))
   for at, tank in reverse drained {
     fed = certain.with_wet(drained[at..]).motion()
     is_sound = fed.is_complete and not possible.is_short_circuit
-    if fed.is_fed and (possible.sources.is_empty() or is_sound) { return cellar.passed_at[tank] }
+    if fed.is_fed and (possible.sources.is_empty() or is_sound) {
+      return cellar.contents[tank].passed_at
+    }
   }
 
   none
@@ -282,8 +288,9 @@ pub fn runs_on_since(cellar: Cellar, circuit: Circuit, possible: Motion) -> Mome
 pub data Dilution { rinse: Liquid, tank: Terminal, held: List<Liquid> }
 
 pub fn dilutions(cellar: Cellar, tank: Terminal, possible: Motion) -> List<Dilution> {
-  if not cellar.has_beer(tank.vessel) or not possible.sprays(tank.vessel) { return [] }
+  if not cellar.contents[tank.vessel].has_beer() or not possible.sprays(tank.vessel) { return [] }
   liquids = other_liquids(cellar, possible, tank.vessel)
-  Set.of(liquids.filter(liquid => liquid.kind is :rinse))
-    .map(rinse => { Dilution { rinse, tank, held: cellar.contents[tank.vessel] } })
+  Set.of(liquids.filter(liquid => liquid.kind is :rinse)).map(rinse => {
+    Dilution { rinse, tank, held: cellar.contents[tank.vessel].liquids }
+  })
 }
