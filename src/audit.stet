@@ -112,7 +112,9 @@ fn of_replay(layout: Layout, recipe: Recipe, take played: Replay) -> Audit {
 
   // A section that no run tops up is judged as if there were no such thing.
   claim every history in result.histories {
-    if every run in result.runs { not run.tops_up.has(history.section) } {
+    if every run in result.runs {
+      every tank in run.tops_up { tank.section != history.section }
+    } {
       every contact in met[history.section].contacts { not past.is_on_beer(result.runs, contact) }
     }
   }
@@ -252,7 +254,9 @@ fn stretches_of(
   done
 }
 
-fn tops_up(runs: [Run], contact: Contact) -> Bool { runs[contact.run].tops_up.has(contact.section) }
+fn tops_up(runs: [Run], contact: Contact) -> Bool {
+  runs[contact.run].tops_up.any(tank => tank.section == contact.section)
+}
 
 // The cuts are exactly where they should be.
 spec fn are_stretches(

@@ -2,7 +2,7 @@
 import graph { Graph }
 import ./cellar { Cellar }
 import ./flows { Terminal }
-import ./layout { Ends, PartId, PlaceId }
+import ./layout { CheckedTank, Ends, PartId, PlaceId }
 import ./one_way
 import ./passages { Passage }
 import ./routes { Branch }
@@ -116,7 +116,7 @@ pub fn around(cellar: Cellar, starts: [PartId], passages: [Passage]) -> Circuit 
       if junctions.has(place) { continue }
       if cellar.layout.places[place].is_vessel() {
         tank = cellar.layout.vessel_at(place)
-        passage = passages.first_where(passage => passage.tank == tank) else continue
+        passage = passages.first_where(passage => passage.tank.place == tank) else continue
         junctions[place] = circuit.add_passage(cellar, place, passage)
       } else {
         junctions[place] = circuit.add_point(proof_only(place))
@@ -139,7 +139,7 @@ pub fn around(cellar: Cellar, starts: [PartId], passages: [Passage]) -> Circuit 
       is_pump,
       is_in_doubt: cellar.position(part) is :unknown,
       is_one_way: cellar.layout.is_tank(part)
-        and passages.any(passage => passage.tank == ends.to and not passage.is_in_doubt),
+        and passages.any(passage => passage.tank.place == ends.to and not passage.is_in_doubt),
     })
   }
 
@@ -173,17 +173,17 @@ fn Circuit.add_passage(edit self, cellar: Cellar, place: PlaceId, passage: Passa
 }
 
 // The checked tanks that it has a mouth at.
-pub fn Circuit.checked_tanks(self, cellar: Cellar) -> List<PlaceId> {
-  var tanks = List<PlaceId>()
+pub fn Circuit.checked_tanks(self, cellar: Cellar) -> List<CheckedTank> {
+  var tanks = List<CheckedTank>()
   for mouth in @mouths {
-    if cellar.layout.is_checked(mouth.vessel) { tanks.push_unique(mouth.vessel) }
+    if cellar.layout.checked_tank_at(mouth.vessel) is some(tank) { tanks.push_unique(tank) }
   }
 
   tanks
 }
 
-pub fn Circuit.passes(self, tank: PlaceId) -> Bool {
-  @passages.any(passage => passage.tank == tank)
+pub fn Circuit.passes(self, vessel: PlaceId) -> Bool {
+  @passages.any(passage => passage.tank.place == vessel)
 }
 
 pub fn Circuit.has_doubt(self) -> Bool {

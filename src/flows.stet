@@ -5,7 +5,7 @@
 // flowed through.
 import ./cellar { Cellar }
 import ./circuit as circuits { Circuit, Motion, Mouth }
-import ./layout { PartId, PlaceId }
+import ./layout { CheckedTank, PartId, PlaceId }
 import ./passages { Passage }
 import ./recipe { Liquid }
 import ./seepage
@@ -57,14 +57,14 @@ pub data Flow {
 
 // What a `fill` or the layout puts in a checked tank dirties it as a dead end does, so it's kept as
 // a flow with no pumps.
-pub fn of_fill(tank: PartId, liquids: [Liquid]) -> Flow {
+pub fn of_fill(tank: CheckedTank, liquids: [Liquid]) -> Flow {
   Flow {
     pumps: [],
     sources: [],
     destinations: [],
     liquids,
     batches: [],
-    sections: [Reached { section: tank, reach: :dead_end }],
+    sections: [Reached { section: tank.section, reach: :dead_end }],
     unknown_valves: [],
     may_be_split: false,
     may_lack_a_source: false,
@@ -79,7 +79,8 @@ pub fn Flow.has_beer(self) -> Bool { @liquids.any(liquid => liquid.kind is :beer
 pub fn Flow.needs_rinsing(self) -> Bool { @liquids.any(liquid => liquid.rinse_time() > 0s) }
 
 pub fn Flow.dirties(self, section: PartId, liquid: Liquid) -> Bool {
-  liquid.kind is :beer or not @leftovers.any(own => own.tank == section and own.liquid == liquid)
+  liquid.kind is :beer
+    or not @leftovers.any(own => own.tank.section == section and own.liquid == liquid)
 }
 
 pub fn Flow.section_set(self) -> Set<PartId> { Set.of(@sections.map(reached => reached.section)) }
@@ -100,7 +101,7 @@ pub fn trace(cellar: Cellar) -> List<Flow> {
   apart = trace_with(cellar, [], [])
   if not cellar.layout.has_balls { return apart }
   found = passages.find(cellar)
-  var joined = found.filter(passage => not cellar.contents[passage.tank].has_beer())
+  var joined = found.filter(passage => not cellar.contents[passage.tank.place].has_beer())
   var flows = if joined.is_empty() { copy apart } else { trace_with(cellar, joined, apart) }
 
   // Beer that may be in a tank is taken to be there, except where that would help.
@@ -157,7 +158,7 @@ fn next_harmful(
 // wouldn't if it only carried the supply's liquid along the same two lines, just as surely.
 fn would_do_harm(
   cellar: Cellar,
-  tank: PlaceId,
+  tank: CheckedTank,
   joined: [Passage],
   apart: [Flow],
   flows: [Flow],
@@ -170,9 +171,7 @@ fn would_do_harm(
   destinations = first.destinations + second.destinations
   (whole.sources != first.sources and whole.sources != second.sources)
     or whole.destinations.any(destination => not destinations.has(destination))
-    or whole.sections.any(met => {
-      met.section != cellar.layout.section_of(tank) and not sections.has(met)
-    })
+    or whole.sections.any(met => { met.section != tank.section and not sections.has(met) })
 }
 
 // Whether a flow would be one with another pump's, but for beer that may not be in a tank.
@@ -250,7 +249,7 @@ fn solve(cellar: Cellar, circuit: Circuit) -> Flow {
   })
 
   route = wetted.map(link => Reached { section: link.part, reach: reach_of(link.part, motions) })
-  at_ends = circuit.checked_tanks(cellar).filter(tank => not circuit.passes(tank))
+  at_ends = circuit.checked_tanks(cellar).filter(tank => not circuit.passes(tank.place))
     + circuit.passages.filter(_ => has_beer).map(passage => passage.tank)
   ends = at_ends.filter_map(tank => tanks.reached(cellar, tank, motions))
   surely_sent = certain.destinations.filter(mouth => not circuit.passes(mouth.vessel))

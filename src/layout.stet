@@ -30,6 +30,9 @@ pub data Part { name: Text, kind: PartKind, ends: Ends? }
 // A section is a part that has a history, and has to be washed.
 pub fn Part.is_section(self) -> Bool { @kind is not :valve }
 
+// A tank with a ball. It's both a place, which holds liquid, and a section, which has a history.
+pub data CheckedTank { place: PlaceId, section: PartId }
+
 pub type Layout {
   pub readonly places: List<Place> = [],
   pub readonly parts: List<Part> = [],
@@ -45,14 +48,14 @@ pub fn Layout.find_place(self, name: Str) -> PlaceId? { try @place_ids.get(name)
 
 pub fn Layout.find_part(self, name: Str) -> PartId? { try @part_ids.get(name) }
 
-pub fn Layout.is_checked(self, place: PlaceId) -> Bool { @places[place].section is not none }
-
-pub fn Layout.section_of(self, tank: PlaceId) -> PartId {
-  @places[tank].section else panic("it's a checked tank")
+pub fn Layout.checked_tank_at(self, place: PlaceId) -> CheckedTank? {
+  CheckedTank { place, section: try @places[place].section }
 }
 
-pub fn Layout.place_of(self, tank: PartId) -> PlaceId {
-  @parts[tank].ends?.to else panic("a tank has ends")
+// Returns none for a pipe, a hose or a pump.
+pub fn Layout.checked_tank_of(self, section: PartId) -> CheckedTank? {
+  if not @is_tank(section) { return none }
+  CheckedTank { place: @parts[section].ends?.to else panic("a tank has ends"), section }
 }
 
 pub fn Layout.is_tank(self, section: PartId) -> Bool { @parts[section].kind is :tank }

@@ -59,7 +59,7 @@ pub spec fn is_leftover(runs: [Run], contact: Contact, liquid: Liquid) -> Bool {
     and liquid.kind is not :beer
     and flush_in(runs, contact) is none
     and any own in runs[contact.run].flow.leftovers {
-      own.tank == contact.section and own.liquid == liquid
+      own.tank.section == contact.section and own.liquid == liquid
     }
 }
 
@@ -101,7 +101,8 @@ pub spec fn is_top_up(runs: [Run], stretch: [Contact]) -> Bool {
 }
 
 pub spec fn is_on_beer(runs: [Run], contact: Contact) -> Bool {
-  0 <= contact.run < runs.size and runs[contact.run].tops_up.has(contact.section)
+  0 <= contact.run < runs.size
+    and any tank in runs[contact.run].tops_up { tank.section == contact.section }
 }
 
 // Whether beer came by a fill, or was pumped in other than as a top-up.

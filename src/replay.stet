@@ -4,7 +4,7 @@ import ./cellar { Cellar }
 import ./events { Event }
 import ./flows { Bypassed, Flow, Terminal, Trouble }
 import ./hygiene
-import ./layout { Layout, PartId, PlaceId }
+import ./layout { CheckedTank, Layout, PartId, PlaceId }
 import ./recipe { Liquid, Recipe }
 import ./seepage
 import ./tanks
@@ -25,7 +25,7 @@ pub data Run {
   // The checked tanks that its beer may go into, that had beer as it began, and that weren't filled
   // or emptied before it ended. It's no part of the flow, so that it never ends a run or a
   // transfer.
-  tops_up: List<PartId> = [],
+  tops_up: List<CheckedTank> = [],
 }
 
 // Something that a person should look into, apart from the state of the pipes.
@@ -54,9 +54,7 @@ pub fn play(layout: Layout, recipe: Recipe, log: [Event]) -> Replay {
     invariant identical(cellar.layout, layout) and only_tanks_are_topped_up(layout, replay.runs)
 
     first_new = replay.runs.size
-    if event.action is :fill(tank, liquids) and tanks.is_dirtied_by_fill(cellar, tank, liquids) {
-      _ = replay.start(flows.of_fill(layout.section_of(tank), liquids), event)
-    }
+    if tanks.flow_of_fill(cellar, event) is some(flow) { _ = replay.start(flow, event) }
 
     cellar.apply(event)
     if event.action is :reading(pump, celsius) {
@@ -96,7 +94,7 @@ pub fn play(layout: Layout, recipe: Recipe, log: [Event]) -> Replay {
 
 pub spec fn only_tanks_are_topped_up(layout: Layout, runs: [Run]) -> Bool {
   every run in runs {
-    every section in run.tops_up { layout.parts.get(Int(section))?.kind == :tank }
+    every tank in run.tops_up { layout.parts.get(Int(tank.section))?.kind == :tank }
   }
 }
 
@@ -104,8 +102,9 @@ pub spec fn only_tanks_are_topped_up(layout: Layout, runs: [Run]) -> Bool {
 fn Replay.add_first_contents(edit self, layout: Layout) {
   claim if only_tanks_are_topped_up(layout, old @runs) { only_tanks_are_topped_up(layout, @runs) }
 
-  for place in layout.places {
-    if place.section is some(tank) and place.kind is :tank([liquid]) and liquid.kind is not :beer {
+  for id: PlaceId, place in layout.places {
+    tank = layout.checked_tank_at(id) else continue
+    if place.kind is :tank([liquid]) and liquid.kind is not :beer {
       flow = flows.of_fill(tank, [liquid])
       at = Moment.epoch()
       @runs.push(Run { flow, line: 0, flow_line: 0, from: at, to: at, readings: [] })
@@ -167,10 +166,8 @@ fn Replay.find_top_ups(
 
   // After a `fill` or an `empty`, the beer that they were topping up is gone.
   if event.action is :fill(tank, _) {
-    already.retain(inflow => inflow.tank != tank)
-    for run in earlier {
-      @runs[run].tops_up.retain(other => cellar.layout.place_of(other) != tank)
-    }
+    already.retain(inflow => inflow.tank.place != tank)
+    for run in earlier { @runs[run].tops_up.retain(other => other.place != tank) }
   }
 
   // The log has no volumes, so any beer that's pumped out may be the last of it.
@@ -242,8 +239,8 @@ fn Replay.settle(edit self, edit cellar: Cellar, current: [Int], event: Event) -
   claim every flow in result {
     every passage in flow.passages {
       every liquid in flow.liquids {
-        if cellar.is_tank(passage.tank) and hygiene.rinse_needed(liquid) > 0 {
-          cellar.holds(passage.tank, liquid)
+        if cellar.is_tank(passage.tank.place) and hygiene.rinse_needed(liquid) > 0 {
+          cellar.holds(passage.tank.place, liquid)
         }
       }
     }
@@ -281,8 +278,8 @@ fn Replay.settle(edit self, edit cellar: Cellar, current: [Int], event: Event) -
 
       for passage in flow.passages {
         for liquid in flow.liquids {
-          if liquid.rinse_time() > 0s and cellar.would_keep(passage.tank, liquid) {
-            cellar.contents[passage.tank].receive(liquid, flow.is_presumed(cellar))
+          if liquid.rinse_time() > 0s and cellar.would_keep(passage.tank.place, liquid) {
+            cellar.contents[passage.tank.place].receive(liquid, flow.is_presumed(cellar))
             is_settled = false
           }
         }

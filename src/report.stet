@@ -104,7 +104,7 @@ fn joined(earlier: Visit, later: Visit) -> Visit {
 
 fn Report.run_text(self, run: Run) -> Text {
   flow = run.flow
-  passed = flow.passages.map(passage => @layout.section_of(passage.tank))
+  passed = flow.passages.map(passage => passage.tank.section)
   route = flow.sections
     .filter(reached => reached.reach is not :dead_end)
     .filter(reached => not @layout.is_tank(reached.section) or passed.has(reached.section))

@@ -49,8 +49,8 @@ fn takes_in(flow: Flow, other: Flow) -> Bool {
 // All that may be open to the checked tanks that a flow may fill, other than by their balls.
 fn open_to_its_tanks(cellar: Cellar, flow: Flow, passages: [Passage]) -> Circuit {
   starts = flow.destinations
-    .filter(destination => cellar.layout.is_checked(destination.vessel))
-    .flat_map(tank => cellar.parts_joining(tank.vessel))
+    .filter_map(destination => cellar.layout.checked_tank_at(destination.vessel))
+    .flat_map(tank => cellar.parts_joining(tank.place))
     .filter(part => not cellar.layout.is_tank(part) and cellar.position(part) is not :closed)
   circuits.around(cellar, Set.of(starts).keys(), passages)
 }
@@ -60,8 +60,8 @@ fn beyond(cellar: Cellar, flow: Flow, circuit: Circuit) -> Set<PartId> {
   layout = cellar.layout
   parts = circuit.links.map(link => link.part).filter(part => layout.parts[part].is_section())
   at_ends = circuit.checked_tanks(cellar)
-    .filter(tank => not flow.sources.any(source => source.vessel == tank))
-    .map(tank => layout.section_of(tank))
+    .filter(tank => not flow.sources.any(source => source.vessel == tank.place))
+    .map(tank => tank.section)
   Set.of(parts + at_ends).difference(flow.section_set())
 }
 

@@ -1,13 +1,15 @@
 // How flows meet checked tanks, and what they leave in them.
 import ./cellar { Cellar }
 import ./circuit { Circuit, Motion }
+import ./events { Event }
 import ./flows { Batch, Flow, Motions, Reach, Reached, Terminal }
-import ./layout { PartId, PlaceId }
+import ./layout { CheckedTank, PartId, PlaceId }
 import ./past
 import ./recipe { Liquid }
 
 // Returns none if the flow changes nothing in the tank.
-pub fn reached(cellar: Cellar, tank: PlaceId, motions: Motions) -> Reached? {
+pub fn reached(cellar: Cellar, tank: CheckedTank, motions: Motions) -> Reached? {
+  require cellar.layout.is_tank(tank.section)
   claim if result is some(met) { cellar.kind_of(met.section) == :tank }
 
   // Without another tank's beer, it's flushed only if it's certainly drawn on, and that liquid is
@@ -15,17 +17,18 @@ pub fn reached(cellar: Cellar, tank: PlaceId, motions: Motions) -> Reached? {
   claim if result?.reach == :through {
     motions.certain.is_complete
       and not motions.possible.is_short_circuit
-      and (has_other_beer(cellar, motions.possible, tank)
-        or (is_sprayed_and_drawn(motions.certain, tank) and motions.certain.recirculated.has(tank)))
+      and (has_other_beer(cellar, motions.possible, tank.place)
+        or (is_sprayed_and_drawn(motions.certain, tank.place)
+          and motions.certain.recirculated.has(tank.place)))
   }
 
   // Another tank's beer that may be pumped in is always judged.
-  claim if has_other_beer(cellar, motions.possible, tank)
-      and (any mouth in motions.possible.destinations { mouth.vessel == tank }) {
+  claim if has_other_beer(cellar, motions.possible, tank.place)
+      and (any mouth in motions.possible.destinations { mouth.vessel == tank.place }) {
     result is some(met) and met.reach is not :dead_end
   }
 
-  Reached { section: cellar.layout.section_of(tank), reach: try reach_of(cellar, tank, motions) }
+  Reached { section: tank.section, reach: try reach_of(cellar, tank.place, motions) }
 }
 
 spec fn has_other_beer(cellar: Cellar, motion: Motion, tank: PlaceId) -> Bool {
@@ -133,21 +136,24 @@ fn other_liquids(cellar: Cellar, possible: Motion, tank: PlaceId) -> List<Liquid
 
 // What a flow draws from a checked tank, and from no other. That may have been partly rinsed out,
 // and it doesn't dirty the tank afresh by leaving.
-pub data Leftover { tank: PartId, liquid: Liquid }
+pub data Leftover { tank: CheckedTank, liquid: Liquid }
 
-pub fn leftovers(cellar: Cellar, tank: PlaceId, possible: Motion) -> List<Leftover> {
-  if not possible.draws_on(tank) { return [] }
-  others = other_liquids(cellar, possible, tank)
-  cellar.contents[tank].liquids
+pub fn leftovers(cellar: Cellar, tank: CheckedTank, possible: Motion) -> List<Leftover> {
+  if not possible.draws_on(tank.place) { return [] }
+  others = other_liquids(cellar, possible, tank.place)
+  cellar.contents[tank.place].liquids
     .filter(liquid => liquid.rinse_time() > 0s and not others.has(liquid))
-    .map(liquid => Leftover { tank: cellar.layout.section_of(tank), liquid })
+    .map(liquid => Leftover { tank, liquid })
 }
 
-// More of the cleaner that a tank was filled with changes nothing.
-pub fn is_dirtied_by_fill(cellar: Cellar, tank: PlaceId, liquids: [Liquid]) -> Bool {
-  is_top_up =
-    cellar.contents[tank].holding() is :cleaner and cellar.contents[tank].liquids == liquids
-  cellar.layout.is_checked(tank) and not liquids.is_empty() and not is_top_up
+// The flow that stands for a line of the log, if that's a `fill` that dirties a checked tank. More
+// of the cleaner that the tank was filled with changes nothing.
+pub fn flow_of_fill(cellar: Cellar, event: Event) -> Flow? {
+  :fill(place, liquids) = event.action else return none
+  tank = try cellar.layout.checked_tank_at(place)
+  held = cellar.contents[place]
+  is_same_cleaner = held.holding() is :cleaner and held.liquids == liquids
+  if liquids.is_empty() or is_same_cleaner { none } else { flows.of_fill(tank, liquids) }
 }
 
 // Records what a flow does to its checked tanks, between two times.
@@ -168,43 +174,41 @@ pub fn wash(edit cellar: Cellar, flow: Flow, from: Moment, to: Moment) {
 
   is_rinse = flow.liquids is [liquid] and liquid.kind is :rinse
   for met in flow.sections {
-    if not cellar.layout.is_tank(met.section) { continue }
-    tank = cellar.layout.place_of(met.section)
+    tank = cellar.layout.checked_tank_of(met.section) else continue
+    edit held = cellar.contents[tank.place]
     for liquid in flow.liquids {
-      if flow.dirties(met.section, liquid) { cellar.contents[tank].wet(liquid) }
+      if flow.dirties(tank.section, liquid) { held.wet(liquid) }
     }
 
-    for liquid in flow.seepage { cellar.contents[tank].wet(liquid) }
+    for liquid in flow.seepage { held.wet(liquid) }
     if met.reach is not :through { continue }
-    if is_rinse { cellar.contents[tank].rinse(to - from) }
-    if flow.passages.any(passage => passage.tank == tank) {
-      cellar.contents[tank].pass_through(until: to)
-    }
+    if is_rinse { held.rinse(to - from) }
+    if flow.passages.any(passage => passage.tank == tank) { held.pass_through(until: to) }
   }
 
   if flow.is_presumed(cellar) {
-    for passage in flow.passages { cellar.contents[passage.tank].presume() }
+    for passage in flow.passages { cellar.contents[passage.tank.place].presume() }
   }
 }
 
 // One beer that's certainly going into a checked tank.
-pub data Inflow { tank: PlaceId, batch: Batch }
+pub data Inflow { tank: CheckedTank, batch: Batch }
 
 // The checked tanks in which a flow's beer would, or might, land on beer that can be topped up.
 // Beer that was `already` going in can always top itself up, so that it keeps its verdict.
-pub fn topped_up(cellar: Cellar, flow: Flow, already: [Inflow]) -> List<PartId> {
+pub fn topped_up(cellar: Cellar, flow: Flow, already: [Inflow]) -> List<CheckedTank> {
   // A pipe, a hose or a pump is never topped up.
-  claim every section in result { cellar.kind_of(section) == :tank }
+  claim every tank in result { cellar.kind_of(tank.section) == :tank }
 
   if not flow.has_beer() or may_bring_chemical_first(cellar, flow) { return [] }
   flow.sections.filter_map(met => {
-    if met.reach is :dead_end or not cellar.layout.is_tank(met.section) { return none }
-    tank = cellar.layout.place_of(met.section)
+    if met.reach is :dead_end { return none }
+    tank = try cellar.layout.checked_tank_of(met.section)
     goes_on = flow.batches.all(batch => {
-      batch.tank.vessel == tank or already.has(Inflow { tank, batch })
+      batch.tank.vessel == tank.place or already.has(Inflow { tank, batch })
     })
 
-    if cellar.can_top_up[tank] or goes_on { met.section } else { none }
+    if cellar.can_top_up[tank.place] or goes_on { tank } else { none }
   })
 }
 
@@ -225,9 +229,9 @@ pub fn inflows(cellar: Cellar, flow: Flow) -> List<Inflow> {
 
   if sure.is_empty() { return [] }
   flow.sections.flat_map(met => {
-    if met.reach is not :through or not cellar.layout.is_tank(met.section) { return List<Inflow>() }
-    tank = cellar.layout.place_of(met.section)
-    sure.filter(batch => batch.tank.vessel != tank).map(batch => Inflow { tank, batch })
+    if met.reach is not :through { return List<Inflow>() }
+    tank = cellar.layout.checked_tank_of(met.section) else return List<Inflow>()
+    sure.filter(batch => batch.tank.vessel != tank.place).map(batch => Inflow { tank, batch })
   })
 }
 
@@ -235,7 +239,7 @@ pub fn inflows(cellar: Cellar, flow: Flow) -> List<Inflow> {
 // `leaving` meanwhile.
 pub fn pour_beer(edit cellar: Cellar, flow: Flow, leaving: [PlaceId]) {
   for inflow in inflows(cellar, flow) {
-    if not leaving.has(inflow.tank) { cellar.can_top_up[inflow.tank] = true }
+    if not leaving.has(inflow.tank.place) { cellar.can_top_up[inflow.tank.place] = true }
   }
 }
 
@@ -271,6 +275,7 @@ pub fn runs_on_since(cellar: Cellar, circuit: Circuit, possible: Motion) -> Mome
   certain = circuit.without_doubt()
   open_to_intake = certain.drained()
   drained = certain.checked_tanks(cellar)
+    .map(tank => tank.place)
     .filter(tank => cellar.contents[tank].passed_at is not none and open_to_intake.has(tank))
     .sorted_by(tank => cellar.contents[tank].passed_at else panic("it was passed through"))
   for at, tank in reverse drained {
