@@ -1,12 +1,12 @@
 // Plays the log forward, and cuts it into runs: stretches of time in which a flow didn't change.
 import ./audit { Condition }
 import ./cellar { Cellar }
+import ./cuts
 import ./events { Event }
 import ./flows { Bypassed, Flow, Terminal, Trouble }
-import ./hygiene
 import ./layout { CheckedTank, Layout, PartId, PlaceId }
 import ./recipe { Liquid, Recipe }
-import ./seepage
+import ./streams { Stream }
 import ./tanks
 import ./units { Celsius }
 
@@ -15,9 +15,8 @@ pub data Reading { at: Moment, celsius: Celsius, bypassed: Bypassed }
 // Lines with the same time are played one by one, so a run may take no time. It still wets pipes.
 pub data Run {
   flow: Flow,
+  number: Int,  // Runs are numbered as they begin.
   line: Int,
-  // Where its flow began, which is earlier if that was only cut to be judged again.
-  flow_line: Int,
   from: Moment,
   to: Moment,
   readings: List<Reading>,
@@ -39,57 +38,24 @@ pub type Problem =
 
 pub data Warning { line: Int, at: Moment, problem: Problem }
 
+pub fn Warning.new(event: Event, take problem: Problem) -> Warning {
+  Warning { line: event.line, at: event.at, problem }
+}
+
 // Both lists are in order of time. `end` is the time of the last event.
-pub data Replay { runs: List<Run> = [], warnings: List<Warning> = [], end: Moment? = none }
+pub data Replay { runs: List<Run>, warnings: List<Warning>, end: Moment? }
 
 pub fn play(layout: Layout, recipe: Recipe, log: [Event]) -> Replay {
   // A pipe, a hose or a pump is never topped up.
   claim if succeeds { only_tanks_are_topped_up(layout, result.runs) }
 
-  var replay = Replay {}
-  var cellar = Cellar.new(layout)
-  replay.add_first_contents(layout)
-  var current = List<Int>()  // The runs that were going when the event came.
+  var player = Player { recipe, cellar: Cellar.new(layout) }
+  player.add_first_contents()
   for index, event in log {
-    invariant identical(cellar.layout, layout) and only_tanks_are_topped_up(layout, replay.runs)
-
-    first_new = replay.runs.size
-    if tanks.flow_of_fill(cellar, event) is some(flow) { _ = replay.start(flow, event) }
-
-    cellar.apply(event)
-    if event.action is :reading(pump, celsius) {
-      replay.add_reading(cellar, recipe, current, event, pump, celsius)
-    }
-
-    until = log.get(index + 1)?.at else event.at
-    var next = List<Int>()
-    for flow in take replay.settle(edit cellar, current, event) {
-      next.push(replay.run_for(cellar, current, flow, event))
-    }
-
-    for edit run in next {
-      if layout.has_balls {
-        run = replay.after_chemicals(cellar, run, first_new, event)
-        tanks.wash(edit cellar, replay.runs[run].flow, event.at, until)
-      }
-
-      replay.runs[run].to = until
-    }
-
-    if layout.has_balls {
-      replay.find_top_ups(edit cellar, current, next, first_new, event)
-    }
-
-    current = next
+    player.play_line(event, until: log.get(index + 1)?.at else event.at)
   }
 
-  if log.last() is some(last) {
-    replay.end = last.at
-    for pump in cellar.running { replay.warn(last, :never_stopped(pump)) }
-  }
-
-  replay.warn_of_runs(recipe.pause)
-  replay
+  player.finish(log.last())
 }
 
 pub spec fn only_tanks_are_topped_up(layout: Layout, runs: [Run]) -> Bool {
@@ -98,206 +64,138 @@ pub spec fn only_tanks_are_topped_up(layout: Layout, runs: [Run]) -> Bool {
   }
 }
 
-// A tank starts out unwashed anyway, so beer that the layout puts in it is left out.
-fn Replay.add_first_contents(edit self, layout: Layout) {
-  claim if only_tanks_are_topped_up(layout, old @runs) { only_tanks_are_topped_up(layout, @runs) }
+// The replay, as far as it has got.
+type Player {
+  recipe: read Recipe,
+  cellar: Cellar,
+  streams: List<Stream> = [],
+  going: List<Run> = [],  // The latest run of each stream.
+  ended: List<Run> = [],
+  run_count: Int = 0,
+  warnings: List<Warning> = [],
+}
 
-  for id: PlaceId, place in layout.places {
-    tank = layout.checked_tank_at(id) else continue
+// Plays one line of the log, and then the time until the next.
+fn Player.play_line(edit self, event: Event, until: Moment) {
+  // Whether a fill changes a tank depends on what that held, so it's asked before that's replaced.
+  fill = tanks.flow_of_fill(@cellar, event)
+  @cellar.apply(event)
+
+  // A reading is of the liquid that has been flowing, so it's added before any run ends.
+  if event.action is :reading(pump, celsius) { @add_reading(event, pump, celsius) }
+
+  // What the tanks hold decides the flows, and the flows decide the runs.
+  before = replace(edit @streams, [])
+  @streams = streams.after(event, before, edit @cellar, edit @warnings)
+  beginning = cuts.flows_to_begin(@cellar.layout, fill, @streams, event.line)
+  @end_runs(beginning)
+
+  // Top-ups treat runs that go on and new ones differently, so they're found before the two mix.
+  var begun = List<Run>()
+  for flow in take beginning { begun.push(@new_run(flow, event.line, event.at)) }
+  @find_top_ups(event, before, edit begun)
+  for run in take begun { @begin(run) }
+
+  // Only now does time pass. If that rinses a tank empty, the flows change at the next line.
+  for edit run in @going { run.to = until }
+  for stream in @streams { tanks.wash(edit @cellar, stream.flow, event.at, until) }
+}
+
+// A tank starts out unwashed anyway, so beer that the layout puts in it is left out.
+fn Player.add_first_contents(edit self) {
+  for id: PlaceId, place in @cellar.layout.places {
+    tank = @cellar.layout.checked_tank_at(id) else continue
     if place.kind is :tank([liquid]) and liquid.kind is not :beer {
-      flow = flows.of_fill(tank, [liquid])
-      at = Moment.epoch()
-      @runs.push(Run { flow, line: 0, flow_line: 0, from: at, to: at, readings: [] })
+      @begin(@new_run(flows.of_fill(tank, [liquid]), line: 0, at: Moment.epoch()))
     }
   }
 }
 
-// Finds the run that a flow continues, or starts one.
-fn Replay.run_for(edit self, cellar: Cellar, current: [Int], take flow: Flow, event: Event) -> Int {
-  if current.first_where(run => @runs[run].flow == flow) is some(run) { return run }
-
-  // An instant of it stands for whichever came first, and leaves the warnings to the rest.
-  if tanks.may_follow_itself(cellar, flow) {
-    _ = @start(Flow { ..flow, unknown_valves: [], dilutions: [] }, event)
-  }
-
-  @start(flow, event)
+fn Player.new_run(edit self, take flow: Flow, line: Int, at: Moment) -> Run {
+  @run_count += 1
+  Run { flow, number: @run_count, line, from: at, to: at, readings: [] }
 }
 
-// If a new run gets a chemical into a tank while this one's beer is going in, or into pipes that
-// the beer meets, the rest of that beer is a run after it, so that they're judged again.
-fn Replay.after_chemicals(
-  edit self,
-  cellar: Cellar,
-  run: Int,
-  first_new: Int,
-  event: Event,
-) -> Int {
-  flow = @runs[run].flow
-  later = @runs[max(first_new, run + 1)..]
-  is_spoiled = later.any(other => {
-    tanks.spoils(cellar, other.flow, flow) or seepage.spoils(other.flow, flow)
-  })
-
-  if not is_spoiled { return run }
-  rest = @start(flow, event)
-  @runs[rest].flow_line = @runs[run].flow_line
-  rest
+// Ends each run whose pumps no longer make a flow, or are about to begin another run.
+fn Player.end_runs(edit self, beginning: [Flow]) {
+  for run in take replace(edit @going, []) {
+    goes_on = @streams.any(stream => stream.flow.pumps == run.flow.pumps)
+      and not beginning.any(flow => flow.pumps == run.flow.pumps)
+    if goes_on { @going.push(run) } else { @ended.push(run) }
+  }
 }
 
-// `current` is the runs that were going when an event came, and `going` those that go on after it.
-// Those that it began are taken in order, so the second of two beers that go in at once tops up the
-// first.
-fn Replay.find_top_ups(
-  edit self,
-  edit cellar: Cellar,
-  current: [Int],
-  going: [Int],
-  first_new: Int,
-  event: Event,
-) {
-  claim identical(cellar.layout, old cellar.layout)
-  claim if only_tanks_are_topped_up(cellar.layout, old @runs) {
-    only_tanks_are_topped_up(cellar.layout, @runs)
+// A fill is over at once, and so is a run that another of the same pumps follows on the same line.
+fn Player.begin(edit self, take run: Run) {
+  if @going.find_where(other => other.flow.pumps == run.flow.pumps) is some(at) {
+    @ended.push(@going.remove(at))
   }
 
-  earlier = going.filter(run => run < first_new)
-  var already = current.flat_map(run => tanks.inflows(cellar, @runs[run].flow))
+  if run.flow.is_fill() { @ended.push(run) } else { @going.push(run) }
+}
+
+// The runs that an event began are taken in order, so the second of two beers that go in at once
+// tops up the first.
+fn Player.find_top_ups(edit self, event: Event, before: [Stream], edit begun: List<Run>) {
+  var already = before.flat_map(stream => tanks.inflows(@cellar, stream.flow))
 
   // After a `fill` or an `empty`, the beer that they were topping up is gone.
   if event.action is :fill(tank, _) {
     already.retain(inflow => inflow.tank.place != tank)
-    for run in earlier { @runs[run].tops_up.retain(other => other.place != tank) }
+    for edit run in @going { run.tops_up.retain(other => other.place != tank) }
   }
 
   // The log has no volumes, so any beer that's pumped out may be the last of it.
-  leaving = going.flat_map(run => tanks.drawn_off(@runs[run].flow))
-  for tank in leaving { cellar.can_top_up[tank] = false }
-  for run in earlier { tanks.pour_beer(edit cellar, @runs[run].flow, leaving) }
-  for edit run in @runs[first_new..] {
-    run.tops_up = tanks.topped_up(cellar, run.flow, already)
-    tanks.pour_beer(edit cellar, run.flow, leaving)
+  leaving = @streams.flat_map(stream => tanks.drawn_off(stream.flow))
+  for tank in leaving { @cellar.can_top_up[tank] = false }
+  for run in @going { tanks.pour_beer(edit @cellar, run.flow, leaving) }
+  for edit run in begun {
+    run.tops_up = tanks.topped_up(@cellar, run.flow, already)
+    tanks.pour_beer(edit @cellar, run.flow, leaving)
   }
 }
 
-fn Replay.start(edit self, take flow: Flow, event: Event) -> Int {
-  line = event.line
-  @runs.push(Run { flow, line, flow_line: line, from: event.at, to: event.at, readings: [] })
-  @runs.size - 1
-}
-
-fn Replay.add_reading(
-  edit self,
-  cellar: Cellar,
-  recipe: Recipe,
-  current: [Int],
-  event: Event,
-  pump: PartId,
-  celsius: Celsius,
-) {
-  claim if only_tanks_are_topped_up(cellar.layout, old @runs) {
-    only_tanks_are_topped_up(cellar.layout, @runs)
-  }
-
-  match current.first_where(run => @runs[run].flow.pumps.has(pump)) {
-    some(run) => {
-      bypassed = flows.bypassed(cellar, @runs[run].flow, pump)
-      @runs[run].readings.push(Reading { at: event.at, celsius, bypassed })
-    }
-    none => return @warn(event, :idle_reading(pump))
+fn Player.add_reading(edit self, event: Event, pump: PartId, celsius: Celsius) {
+  if edit @going.first_where(run => run.flow.pumps.has(pump)) is some(own) {
+    own.readings.push(Reading {
+      at: event.at,
+      celsius,
+      bypassed: flows.bypassed(@cellar, own.flow, pump),
+    })
+  } else {
+    return @warnings.push(Warning(event, :idle_reading(pump)))
   }
 
   // One that's too cold for a step also counts against a line that may really be joined to its own.
-  for index in current {
-    edit run = @runs[index]
-    is_too_cold = recipe.steps.any(step => {
+  for edit run in @going {
+    is_too_cold = @recipe.steps.any(step => {
       run.flow.liquids == [step.liquid] and step.min_celsius is some(least) and celsius < least
     })
 
-    if is_too_cold and flows.may_be_joined(cellar, run.flow, pump) {
+    if is_too_cold and flows.may_be_joined(@cellar, run.flow, pump) {
       bypassed = Bypassed { maybe: run.flow.section_set() }
       run.readings.push(Reading { at: event.at, celsius, bypassed })
     }
   }
 }
 
-// Returns the flows, once each tank holds what they bring it. Another flow may draw on that tank,
-// so this goes round until nothing new arrives.
-fn Replay.settle(edit self, edit cellar: Cellar, current: [Int], event: Event) -> List<Flow> {
-  // A chemical that needs rinsing is in every tank that it may have been pumped into.
-  claim every flow in result {
-    every destination in flow.destinations {
-      every liquid in flow.liquids {
-        if cellar.is_tank(destination.vessel) and hygiene.rinse_needed(liquid) > 0 {
-          cellar.holds(destination.vessel, liquid)
-        }
-      }
+fn Player.finish(take self, last: read Event?) -> Replay {
+  Player { recipe, cellar, going, ended, warnings: so_far, .. } = take self
+  var runs = ended, warnings = so_far
+  runs.append(going)
+  runs.sort_by_int(run => run.number)
+  if last is some(event) {
+    for pump in cellar.running { warnings.push(Warning(event, :never_stopped(pump))) }
+  }
+
+  for run in runs {
+    for problem in problems_of(run, recipe.pause) {
+      warnings.push(Warning { line: run.line, at: run.from, problem })
     }
   }
 
-  // It's in every tank that it may have passed through, too.
-  claim every flow in result {
-    every passage in flow.passages {
-      every liquid in flow.liquids {
-        if cellar.is_tank(passage.tank.place) and hygiene.rinse_needed(liquid) > 0 {
-          cellar.holds(passage.tank.place, liquid)
-        }
-      }
-    }
-  }
-
-  // Pumping never takes a liquid out of a tank.
-  claim every tank: PlaceId {
-    every liquid: Liquid {
-      if (old cellar).holds(tank, liquid) { cellar.holds(tank, liquid) }
-    }
-  }
-
-  loop {
-    traced = flows.trace(cellar)
-    var is_settled = true
-    for flow in traced {
-      line = current.first_where(run => @runs[run].flow == flow).map(run => @runs[run].flow_line)
-        else event.line
-      for destination in flow.destinations {
-        for liquid in flow.liquids {
-          if not cellar.would_keep(destination.vessel, liquid) { continue }
-          held = cellar.contents[destination.vessel].liquids
-          if not held.is_empty() { @warn(event, :spill(liquid, destination, held)) }
-          cellar.contents[destination.vessel].receive(liquid, flow.is_presumed(cellar))
-          is_settled = false
-        }
-
-        for batch in flow.batches {
-          is_in_doubt = batch.tank.is_in_doubt or destination.is_in_doubt or flow.may_be_split
-          if cellar.pass_beer(batch.tank.vessel, destination.vessel, line, is_in_doubt) {
-            is_settled = false
-          }
-        }
-      }
-
-      for passage in flow.passages {
-        for liquid in flow.liquids {
-          if liquid.rinse_time() > 0s and cellar.would_keep(passage.tank.place, liquid) {
-            cellar.contents[passage.tank.place].receive(liquid, flow.is_presumed(cellar))
-            is_settled = false
-          }
-        }
-      }
-    }
-
-    if is_settled { return traced }
-  }
-}
-
-fn Replay.warn_of_runs(edit self, pause: Duration) {
-  for run in @runs {
-    for problem in problems_of(run, pause) {
-      @warnings.push(Warning { line: run.line, at: run.from, problem })
-    }
-  }
-
-  @warnings.sort_by(warning => warning.line)
+  warnings.sort_by(warning => warning.line)
+  Replay { runs, warnings, end: last?.at }
 }
 
 fn problems_of(run: Run, pause: Duration) -> List<Problem> {
@@ -317,8 +215,4 @@ fn problems_of(run: Run, pause: Duration) -> List<Problem> {
   }
 
   problems
-}
-
-fn Replay.warn(edit self, event: Event, take problem: Problem) {
-  @warnings.push(Warning { line: event.line, at: event.at, problem })
 }

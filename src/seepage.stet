@@ -34,18 +34,6 @@ pub fn spread(cellar: Cellar, passages: [Passage], edit traced: List<Flow>) {
   }
 }
 
-// Whether a flow leaves a chemical in pipes that another's beer meets. Either the beer's line is
-// among its dead ends, or it's a cleaning flow among the beer's.
-pub fn spoils(flow: Flow, beer: Flow) -> Bool {
-  beer.has_beer()
-    and ((flow.needs_rinsing() and takes_in(flow, beer))
-      or (not flow.seepage.is_empty() and takes_in(beer, flow)))
-}
-
-fn takes_in(flow: Flow, other: Flow) -> Bool {
-  flow.sections.any(met => met.reach is :dead_end and other.pumps.has(met.section))
-}
-
 // All that may be open to the checked tanks that a flow may fill, other than by their balls.
 fn open_to_its_tanks(cellar: Cellar, flow: Flow, passages: [Passage]) -> Circuit {
   starts = flow.destinations

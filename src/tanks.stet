@@ -250,24 +250,6 @@ pub fn drawn_off(flow: Flow) -> List<PlaceId> {
     .filter(tank => flow.destinations.any(destination => destination.vessel != tank))
 }
 
-// Whether one flow leaves a tank unrinsed that another's beer may be going into.
-pub fn spoils(cellar: Cellar, flow: Flow, beer: Flow) -> Bool {
-  beer.has_beer() and flow.needs_rinsing() and beer.sections.any(met => {
-    cellar.layout.is_tank(met.section)
-      and met.reach is not :dead_end
-      and flow.sections.any(other => other.section == met.section)
-  })
-}
-
-// Whether the flow may really be a beer and something else that spoils a tank for it, from pumps
-// that only meet there.
-pub fn may_follow_itself(cellar: Cellar, flow: Flow) -> Bool {
-  flow.may_be_split
-    and flow.has_beer()
-    and (flow.batches.size > 1 or flow.needs_rinsing())
-    and flow.sections.any(met => cellar.layout.is_tank(met.section))
-}
-
 // If pumps have nothing to draw only because liquid has stopped passing through the tanks that they
 // drain, returns when it stopped for the one that has gone without for longest.
 pub fn runs_on_since(cellar: Cellar, circuit: Circuit, possible: Motion) -> Moment? {
