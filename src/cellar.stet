@@ -12,10 +12,6 @@ pub type Cellar {
   ends: SideTable<PartId, Ends?>,
   parts_at: SideTable<PlaceId, List<PartId>>,
   pub contents: SideTable<PlaceId, Contents>,  // Every place but a tank stays empty.
-
-  // Whether a checked tank has beer to top up: the layout or a `fill` put it there, or it certainly
-  // went in, and none may have been pumped out since.
-  pub can_top_up: SideTable<PlaceId, Bool>,
 }
 
 // Until the log says otherwise, valves are unknown, hoses are off and pumps are stopped.
@@ -30,13 +26,12 @@ pub fn Cellar.new(layout: Layout) -> Cellar {
     ends: SideTable<PartId, Ends?>.filled(layout.parts, none),
     parts_at: SideTable<PlaceId, List<PartId>>.filled(layout.places, []),
     contents: SideTable<PlaceId, Contents>.filled(layout.places, Contents.new()),
-    can_top_up: SideTable<PlaceId, Bool>.filled(layout.places, false),
   }
 
   for id: PartId, part in layout.parts { cellar.ends[id] = part.ends }
   for id: PlaceId, place in layout.places {
     cellar.parts_at[id] = place.fixed_parts
-    if place.kind is :tank(liquids) { cellar.fill(id, liquids) }
+    if place.kind is :tank(liquids) { cellar.contents[id].fill(id, liquids) }
   }
 
   cellar
@@ -113,11 +108,6 @@ pub fn Cellar.pass_beer(
   })
 }
 
-fn Cellar.fill(edit self, tank: PlaceId, liquids: [Liquid]) {
-  @contents[tank].fill(tank, liquids)
-  @can_top_up[tank] = @contents[tank].has_beer()
-}
-
 // Fails if the event can't have happened, which means that the log has lost an earlier one.
 pub fn Cellar.apply(edit self, event: Event) {
   // A valve's position is the one on the last line that named it.
@@ -153,7 +143,7 @@ pub fn Cellar.apply(edit self, event: Event) {
       ends = @ends[hose].take() else fail @impossible(event, hose, "isn't connected")
       for place in [ends.from, ends.to] { @parts_at[place].retain(part => part != hose) }
     }
-    :fill(tank, liquids) => @fill(tank, liquids)
+    :fill(tank, liquids) => @contents[tank].fill(tank, liquids)
     :reading(_, _) => {}
   }
 }

@@ -8,6 +8,7 @@ import ./layout { CheckedTank, Layout, PartId, PlaceId }
 import ./recipe { Liquid, Recipe }
 import ./streams { Stream }
 import ./tanks
+import ./top_ups { TopUps }
 import ./units { Celsius }
 
 pub data Reading { at: Moment, celsius: Celsius, bypassed: Bypassed }
@@ -21,9 +22,10 @@ pub data Run {
   to: Moment,
   readings: List<Reading>,
 
-  // The checked tanks that its beer may go into, that had beer as it began, and that weren't filled
-  // or emptied before it ended. It's no part of the flow, so that it never ends a run or a
-  // transfer.
+  // The checked tanks in which its beer may be going in on top of other beer. Each had beer as the
+  // run began, none of which may have been pumped out, or else this beer was already going in. A
+  // tank that's filled or emptied before the run ends is left out. This is no part of the flow, so
+  // that it never ends a run or a transfer.
   tops_up: List<CheckedTank> = [],
 }
 
@@ -49,7 +51,8 @@ pub fn play(layout: Layout, recipe: Recipe, log: [Event]) -> Replay {
   // A pipe, a hose or a pump is never topped up.
   claim if succeeds { only_tanks_are_topped_up(layout, result.runs) }
 
-  var player = Player { recipe, cellar: Cellar.new(layout) }
+  cellar = Cellar.new(layout)
+  var player = Player { recipe, top_ups: TopUps.new(cellar), cellar }
   player.add_first_contents()
   for index, event in log {
     player.play_line(event, until: log.get(index + 1)?.at else event.at)
@@ -68,6 +71,7 @@ pub spec fn only_tanks_are_topped_up(layout: Layout, runs: [Run]) -> Bool {
 type Player {
   recipe: read Recipe,
   cellar: Cellar,
+  top_ups: TopUps,
   streams: List<Stream> = [],
   going: List<Run> = [],  // The latest run of each stream.
   ended: List<Run> = [],
@@ -93,7 +97,7 @@ fn Player.play_line(edit self, event: Event, until: Moment) {
   // Top-ups treat runs that go on and new ones differently, so they're found before the two mix.
   var begun = List<Run>()
   for flow in take beginning { begun.push(@new_run(flow, event.line, event.at)) }
-  @find_top_ups(event, before, edit begun)
+  @top_ups.mark(@cellar, event, before, edit @going, edit begun)
   for run in take begun { @begin(run) }
 
   // Only now does time pass. If that rinses a tank empty, the flows change at the next line.
@@ -132,27 +136,6 @@ fn Player.begin(edit self, take run: Run) {
   }
 
   if run.flow.is_fill() { @ended.push(run) } else { @going.push(run) }
-}
-
-// The runs that an event began are taken in order, so the second of two beers that go in at once
-// tops up the first.
-fn Player.find_top_ups(edit self, event: Event, before: [Stream], edit begun: List<Run>) {
-  var already = before.flat_map(stream => tanks.inflows(@cellar, stream.flow))
-
-  // After a `fill` or an `empty`, the beer that they were topping up is gone.
-  if event.action is :fill(tank, _) {
-    already.retain(inflow => inflow.tank.place != tank)
-    for edit run in @going { run.tops_up.retain(other => other.place != tank) }
-  }
-
-  // The log has no volumes, so any beer that's pumped out may be the last of it.
-  leaving = @streams.flat_map(stream => tanks.drawn_off(stream.flow))
-  for tank in leaving { @cellar.can_top_up[tank] = false }
-  for run in @going { tanks.pour_beer(edit @cellar, run.flow, leaving) }
-  for edit run in begun {
-    run.tops_up = tanks.topped_up(@cellar, run.flow, already)
-    tanks.pour_beer(edit @cellar, run.flow, leaving)
-  }
 }
 
 fn Player.add_reading(edit self, event: Event, pump: PartId, celsius: Celsius) {

@@ -2,7 +2,7 @@
 import ./cellar { Cellar }
 import ./circuit { Circuit, Motion }
 import ./events { Event }
-import ./flows { Batch, Flow, Motions, Reach, Reached, Terminal }
+import ./flows { Flow, Motions, Reach, Reached, Terminal }
 import ./layout { CheckedTank, PartId, PlaceId }
 import ./past
 import ./recipe { Liquid }
@@ -189,65 +189,6 @@ pub fn wash(edit cellar: Cellar, flow: Flow, from: Moment, to: Moment) {
   if flow.is_presumed(cellar) {
     for passage in flow.passages { cellar.contents[passage.tank.place].presume() }
   }
-}
-
-// One beer that's certainly going into a checked tank.
-pub data Inflow { tank: CheckedTank, batch: Batch }
-
-// The checked tanks in which a flow's beer would, or might, land on beer that can be topped up.
-// Beer that was `already` going in can always top itself up, so that it keeps its verdict.
-pub fn topped_up(cellar: Cellar, flow: Flow, already: [Inflow]) -> List<CheckedTank> {
-  // A pipe, a hose or a pump is never topped up.
-  claim every tank in result { cellar.kind_of(tank.section) == :tank }
-
-  if not flow.has_beer() or may_bring_chemical_first(cellar, flow) { return [] }
-  flow.sections.filter_map(met => {
-    if met.reach is :dead_end { return none }
-    tank = try cellar.layout.checked_tank_of(met.section)
-    goes_on = flow.batches.all(batch => {
-      batch.tank.vessel == tank.place or already.has(Inflow { tank, batch })
-    })
-
-    if cellar.can_top_up[tank.place] or goes_on { tank } else { none }
-  })
-}
-
-// If an unknown valve decides which beer comes with a chemical, that beer may really have begun
-// later, and found the tank unrinsed.
-fn may_bring_chemical_first(cellar: Cellar, flow: Flow) -> Bool {
-  flow.needs_rinsing()
-    and flow.batches.any(
-      batch => batch.tank.is_in_doubt or cellar.contents[batch.tank.vessel].has_unsure_beer()
-    )
-}
-
-// A route that's certain isn't enough, since all that certainly takes it may be water.
-pub fn inflows(cellar: Cellar, flow: Flow) -> List<Inflow> {
-  sure = flow.batches.filter(batch => {
-    not batch.tank.is_in_doubt and cellar.contents[batch.tank.vessel].has_sure_beer()
-  })
-
-  if sure.is_empty() { return [] }
-  flow.sections.flat_map(met => {
-    if met.reach is not :through { return List<Inflow>() }
-    tank = cellar.layout.checked_tank_of(met.section) else return List<Inflow>()
-    sure.filter(batch => batch.tank.vessel != tank.place).map(batch => Inflow { tank, batch })
-  })
-}
-
-// Records the checked tanks that a flow certainly puts beer in, but for those that it may be
-// `leaving` meanwhile.
-pub fn pour_beer(edit cellar: Cellar, flow: Flow, leaving: [PlaceId]) {
-  for inflow in inflows(cellar, flow) {
-    if not leaving.has(inflow.tank.place) { cellar.can_top_up[inflow.tank.place] = true }
-  }
-}
-
-// The tanks whose beer a flow may be pumping to another tank or a drain.
-pub fn drawn_off(flow: Flow) -> List<PlaceId> {
-  flow.batches
-    .map(batch => batch.tank.vessel)
-    .filter(tank => flow.destinations.any(destination => destination.vessel != tank))
 }
 
 // If pumps have nothing to draw only because liquid has stopped passing through the tanks that they
