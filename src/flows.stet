@@ -9,7 +9,9 @@ import ./layout { CheckedTank, PartId, PlaceId }
 import ./passages { Passage }
 import ./recipe { Liquid }
 import ./seepage
-import ./tanks { Dilution, Leftover }
+import ./shared_tanks
+import ./tanks { Leftover }
+import ./troubles { Dilution, Trouble }
 
 // How a liquid met a section, from least to most.
 pub type Reach =
@@ -25,9 +27,6 @@ pub data Terminal { vessel: PlaceId, is_in_doubt: Bool }
 
 // The beer in one tank. Each time that the tank is refilled, it's a different batch.
 pub data Batch { tank: Terminal, fills: Int }
-
-// Why a running pump can't have moved liquid from one vessel to another.
-pub type Trouble = no_source | no_way_out | no_route | short_circuit
 
 pub data Flow {
   pumps: List<PartId>,
@@ -113,7 +112,7 @@ pub fn trace(cellar: Cellar) -> List<Flow> {
   }
 
   seepage.spread(cellar, found, edit flows)
-  tanks.share(cellar, edit flows)
+  shared_tanks.share(cellar, edit flows)
   flows
 }
 
@@ -254,7 +253,7 @@ fn solve(cellar: Cellar, circuit: Circuit) -> Flow {
   ends = at_ends.filter_map(tank => tanks.reached(cellar, tank, motions))
   surely_sent = certain.destinations.filter(mouth => not circuit.passes(mouth.vessel))
   destinations = terminals(possible.destinations, surely_sent)
-  dilutions = destinations.flat_map(tank => tanks.dilutions(cellar, tank, possible))
+  dilutions = destinations.flat_map(tank => troubles.dilutions(cellar, tank, possible))
   Flow {
     pumps: links.filter(link => link.is_pump).map(link => link.part),
     sources,
@@ -268,8 +267,8 @@ fn solve(cellar: Cellar, circuit: Circuit) -> Flow {
     unknown_valves: links.filter(link => link.is_in_doubt).map(link => link.part),
     may_be_split: may_not_pass or not certain.is_joined,
     may_lack_a_source,
-    trouble: trouble_of(possible),
-    runs_on_since: tanks.runs_on_since(cellar, circuit, possible),
+    trouble: troubles.of_pumps(possible),
+    runs_on_since: troubles.runs_on_since(cellar, circuit, possible),
     dilutions,
   }
 }
@@ -320,13 +319,6 @@ pub fn bypassed(cellar: Cellar, flow: Flow, pump: PartId) -> Bypassed {
     surely: sections.difference(possible),
     maybe: sections.intersection(possible).difference(certain),
   }
-}
-
-fn trouble_of(possible: Motion) -> Trouble? {
-  if possible.sources.is_empty() { return :no_source }
-  if possible.destinations.is_empty() { return :no_way_out }
-  if not possible.is_complete { return :no_route }
-  if possible.is_short_circuit { :short_circuit } else { none }
 }
 
 // Lists each vessel once, in the layout's order.

@@ -3,12 +3,13 @@ import ./audit { Condition }
 import ./cellar { Cellar }
 import ./cuts
 import ./events { Event }
-import ./flows { Bypassed, Flow, Terminal, Trouble }
+import ./flows { Bypassed, Flow, Terminal }
 import ./layout { CheckedTank, Layout, PartId, PlaceId }
 import ./recipe { Liquid, Recipe }
 import ./streams { Stream }
 import ./tanks
 import ./top_ups { TopUps }
+import ./troubles { Trouble }
 import ./units { Celsius }
 
 pub data Reading { at: Moment, celsius: Celsius, bypassed: Bypassed }

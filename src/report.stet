@@ -1,11 +1,12 @@
 // Puts an audit into words. The flags come last, where they're left on the screen.
 import ./audit { Audit, Condition, Flag, History, Stall, Visit }
-import ./flows { Reach, Terminal, Trouble }
+import ./flows { Reach, Terminal }
 import ./hygiene { Fault }
 import ./layout { Layout, PartId }
 import ./operations { Operation }
 import ./recipe { Liquid, Recipe }
 import ./replay { Problem, Run }
+import ./troubles { Trouble }
 import ./units { celsius_text, duration_text, moment_text }
 
 type Report { layout: read Layout, recipe: read Recipe, audit: read Audit }

@@ -4,12 +4,12 @@ import ./circuit as circuits { Circuit }
 import ./flows { Flow, Reached }
 import ./layout { PartId }
 import ./passages { Passage }
-import ./tanks
+import ./shared_tanks
 
 // Gives each flow with a chemical that needs rinsing the dead ends that it reaches in that way. If
 // they take in a cleaning flow, that has the chemical as its seepage, and so rinses nothing.
 pub fn spread(cellar: Cellar, passages: [Passage], edit traced: List<Flow>) {
-  claim tanks.gains_no_credit(traced, old traced)
+  claim shared_tanks.gains_no_credit(traced, old traced)
 
   for at in 0..traced.size {
     if not traced[at].needs_rinsing() { continue }
@@ -53,7 +53,7 @@ fn beyond(cellar: Cellar, flow: Flow, circuit: Circuit) -> Set<PartId> {
   Set.of(parts + at_ends).difference(flow.section_set())
 }
 
-// The pipes, hoses and pumps that a cleaning flow flushes. Tanks are left to `tanks.share`.
+// The pipes, hoses and pumps that a cleaning flow flushes. Tanks are left to `shared_tanks`.
 fn flushed_by(cellar: Cellar, flow: Flow) -> Set<PartId> {
   if flow.liquids.size != 1 { return Set() }
   through = flow.sections.filter(met => met.reach is :through)

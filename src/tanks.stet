@@ -1,9 +1,9 @@
 // How flows meet checked tanks, and what they leave in them.
 import ./cellar { Cellar }
-import ./circuit { Circuit, Motion }
+import ./circuit { Motion }
 import ./events { Event }
-import ./flows { Flow, Motions, Reach, Reached, Terminal }
-import ./layout { CheckedTank, PartId, PlaceId }
+import ./flows { Flow, Motions, Reach, Reached }
+import ./layout { CheckedTank, PlaceId }
 import ./past
 import ./recipe { Liquid }
 
@@ -72,51 +72,8 @@ fn recirculates(motion: Motion, tank: PlaceId) -> Bool {
   motion.draws_on(tank) and motion.sprays(tank) and motion.recirculated.has(tank)
 }
 
-// Several flows can meet in a tank. Only the first that may recirculate it can flush it, and none
-// can while another is open to it with beer, or a different chemical that needs rinsing. The others
-// are harmless to a tank that is flushed, so they leave it out, and don't come between its
-// readings.
-pub fn share(cellar: Cellar, edit traced: List<Flow>) {
-  claim gains_no_credit(traced, old traced)
-
-  for at in 0..traced.size {
-    if traced[at].has_beer() { continue }
-    for n in 0..traced[at].sections.size {
-      Reached { section, reach } = traced[at].sections[n]
-      if not cellar.layout.is_tank(section) { continue }
-      if is_contested(traced, at, section) {
-        traced[at].sections[n].reach = :dead_end
-      } else if reach is :through and traced[at].liquids.size == 1 {
-        for other, edit flow in traced {
-          if other != at { flow.sections.retain(met => met.section != section) }
-        }
-      }
-    }
-  }
-}
-
-pub spec fn gains_no_credit(now: [Flow], before: [Flow]) -> Bool {
-  now.size == before.size and every at, flow in now {
-    every met in flow.sections { met.reach is :dead_end or before[at].sections.has(met) }
-  }
-}
-
-fn is_contested(traced: [Flow], at: Int, tank: PartId) -> Bool {
-  for other, flow in traced {
-    if other == at { continue }
-    reached = flow.sections.first_where(reached => reached.section == tank) else continue
-    brings_dirt = flow.liquids.any(liquid => {
-      (liquid.kind is :beer or liquid.rinse_time() > 0s) and not traced[at].liquids.has(liquid)
-    })
-
-    if brings_dirt or (other < at and reached.reach is not :dead_end) { return true }
-  }
-
-  false
-}
-
 // All that a flow may draw from other tanks than this.
-fn other_liquids(cellar: Cellar, possible: Motion, tank: PlaceId) -> List<Liquid> {
+pub fn other_liquids(cellar: Cellar, possible: Motion, tank: PlaceId) -> List<Liquid> {
   claim every liquid: Liquid {
     result.has(liquid) == any mouth in possible.sources {
       mouth.vessel != tank and cellar.holds(mouth.vessel, liquid)
@@ -189,36 +146,4 @@ pub fn wash(edit cellar: Cellar, flow: Flow, from: Moment, to: Moment) {
   if flow.is_presumed(cellar) {
     for passage in flow.passages { cellar.contents[passage.tank.place].presume() }
   }
-}
-
-// If pumps have nothing to draw only because liquid has stopped passing through the tanks that they
-// drain, returns when it stopped for the one that has gone without for longest.
-pub fn runs_on_since(cellar: Cellar, circuit: Circuit, possible: Motion) -> Moment? {
-  if possible.is_fed or not cellar.layout.has_balls { return none }
-  certain = circuit.without_doubt()
-  open_to_intake = certain.drained()
-  drained = certain.checked_tanks(cellar)
-    .map(tank => tank.place)
-    .filter(tank => cellar.contents[tank].passed_at is not none and open_to_intake.has(tank))
-    .sorted_by(tank => cellar.contents[tank].passed_at else panic("it was passed through"))
-  for at, tank in reverse drained {
-    fed = certain.with_wet(drained[at..]).motion()
-    is_sound = fed.is_complete and not possible.is_short_circuit
-    if fed.is_fed and (possible.sources.is_empty() or is_sound) {
-      return cellar.contents[tank].passed_at
-    }
-  }
-
-  none
-}
-
-// Rinse liquid that may go by a ball into beer. Nobody pushes beer out that way.
-pub data Dilution { rinse: Liquid, tank: Terminal, held: List<Liquid> }
-
-pub fn dilutions(cellar: Cellar, tank: Terminal, possible: Motion) -> List<Dilution> {
-  if not cellar.contents[tank.vessel].has_beer() or not possible.sprays(tank.vessel) { return [] }
-  liquids = other_liquids(cellar, possible, tank.vessel)
-  Set.of(liquids.filter(liquid => liquid.kind is :rinse)).map(rinse => {
-    Dilution { rinse, tank, held: cellar.contents[tank.vessel].liquids }
-  })
 }
