@@ -1,11 +1,8 @@
 // Works out where liquid goes while the cellar stands as it does.
-//
-// Each circuit is solved twice. With its unknown valves open, it shows all that the liquid may have
-// reached. With them closed, and its sources in doubt dry, it shows what the liquid certainly
-// flowed through.
 import ./cellar { Cellar }
-import ./circuit as circuits { Circuit, Motion, Mouth }
+import ./circuit as circuits { Circuit, Link, Mouth }
 import ./layout { CheckedTank, PartId, PlaceId }
+import ./motions { Motions }
 import ./passages { Passage }
 import ./recipe { Liquid }
 import ./seepage
@@ -200,59 +197,16 @@ fn solve(cellar: Cellar, circuit: Circuit) -> Flow {
     }
   }
 
-  possible = circuit.motion()
-  has_doubt = circuit.has_doubt()
-  certain = if has_doubt { circuit.without_doubt().motion() } else { copy possible }
-  prove every part in certain.carrying { circuits.is_surely_on_route(cellar, part) } by {
-    circuits.known_route_is_sure(
-      cellar,
-      if has_doubt { circuit.without_doubt() } else { circuit },
-      part,
-    )
-  }
-
+  motions = Motions.new(cellar, circuit)
+  Motions { possible, certain, .. } = motions
   sources = terminals(possible.sources, certain.sources)
-  var liquids = List<Liquid>(), batches = List<Batch>()
-  for source in sources {
-    for liquid in cellar.contents[source.vessel].liquids {
-      liquids.push_unique(liquid)
-      if liquid.kind is :beer {
-        batches.push(Batch { tank: source, fills: cellar.contents[source.vessel].fills })
-      }
-    }
-  }
-
-  dry = sources
-    .map(source => source.vessel)
-    .filter(tank => cellar.contents[tank].certainty() is :may_be_dry)
-  may_lack_a_source = dry.any(tank => batches.any(batch => batch.tank.vessel != tank))
-  lacking: Motion? = if may_lack_a_source {
-    circuit.without_doubt().with_dry(dry).motion()
-  } else {
-    none
-  }
-
-  // With no doubt there's nothing to leave out, so the one motion serves for both.
-  prove if not has_doubt { circuit.without_doubt().links == circuit.links }
-  prove if not has_doubt { circuit.without_doubt() == circuit }
-  prove certain.is_complete == circuit.without_doubt().motion().is_complete
-  may_not_pass = circuit.passages.any(passage => passage.is_in_doubt)
-  motions = Motions { possible, certain, lacking, may_not_pass }
-  links = circuit.links_from(possible.sources.filter(mouth => not circuit.passes(mouth.vessel)))
-
-  // Beer never passes through a tank, so a flow with beer meets each one as it would at an end.
-  has_beer = not batches.is_empty()
-  wetted = links.filter(link => {
-    part = cellar.layout.parts[link.part]
-    part.is_section() and liquids.size > 0 and not (has_beer and part.kind is :tank)
-  })
-
-  route = wetted.map(link => Reached { section: link.part, reach: reach_of(link.part, motions) })
-  at_ends = circuit.checked_tanks(cellar).filter(tank => not circuit.passes(tank.place))
-    + circuit.passages.filter(_ => has_beer).map(passage => passage.tank)
-  ends = at_ends.filter_map(tank => tanks.reached(cellar, tank, motions))
   surely_sent = certain.destinations.filter(mouth => not circuit.passes(mouth.vessel))
   destinations = terminals(possible.destinations, surely_sent)
+  liquids = liquids_in(cellar, sources)
+  batches = batches_in(cellar, sources)
+  has_beer = not batches.is_empty()
+  links = circuit.links_from(possible.sources.filter(mouth => not circuit.passes(mouth.vessel)))
+  route = if liquids.is_empty() { [] } else { route_along(cellar, links, motions, has_beer) }
   dilutions = destinations.flat_map(tank => troubles.dilutions(cellar, tank, possible))
   Flow {
     pumps: links.filter(link => link.is_pump).map(link => link.part),
@@ -260,36 +214,55 @@ fn solve(cellar: Cellar, circuit: Circuit) -> Flow {
     destinations,
     liquids,
     batches,
-    sections: route + ends,
+    sections: route + tanks_at_ends(cellar, circuit, motions, has_beer),
     passages: circuit.passages,
     leftovers: circuit.checked_tanks(cellar)
       .flat_map(tank => tanks.leftovers(cellar, tank, possible)),
     unknown_valves: links.filter(link => link.is_in_doubt).map(link => link.part),
-    may_be_split: may_not_pass or not certain.is_joined,
-    may_lack_a_source,
+    may_be_split: motions.may_not_pass or not certain.is_joined,
+    may_lack_a_source: motions.lacking is not none,
     trouble: troubles.of_pumps(possible),
     runs_on_since: troubles.runs_on_since(cellar, circuit, possible),
     dilutions,
   }
 }
 
-// What the pumps do with all the unknown valves open, with them all closed, and also without the
-// tanks that an earlier one may have left dry.
-pub data Motions {
-  possible: read Motion,
-  certain: read Motion,
-  lacking: read Motion?,
-  may_not_pass: Bool,  // A passage is in doubt, and then nothing is certain.
+fn liquids_in(cellar: Cellar, sources: [Terminal]) -> List<Liquid> {
+  var liquids = List<Liquid>()
+  for source in sources {
+    for liquid in cellar.contents[source.vessel].liquids { liquids.push_unique(liquid) }
+  }
+
+  liquids
 }
 
-// Whether liquid certainly flows, and does this. Opening a valve never takes anything off a route,
-// but it can let a pump churn its own liquid.
-pub fn Motions.surely(self, happens: fn(Motion) -> Bool) -> Bool {
-  if @lacking is some(motion) and not (motion.is_complete and happens(motion)) { return false }
-  @certain.is_complete
-    and happens(@certain)
-    and not @possible.is_short_circuit
-    and not @may_not_pass
+fn batches_in(cellar: Cellar, sources: [Terminal]) -> List<Batch> {
+  sources
+    .filter(tank => cellar.contents[tank.vessel].has_beer())
+    .map(tank => Batch { tank, fills: cellar.contents[tank.vessel].fills })
+}
+
+// The sections among these links. Beer never passes through a tank, so a flow with beer leaves
+// them out of its route, and meets each one as it would at an end.
+fn route_along(cellar: Cellar, links: [Link], motions: Motions, has_beer: Bool) -> List<Reached> {
+  wetted = links.filter(link => {
+    part = cellar.layout.parts[link.part]
+    part.is_section() and not (has_beer and part.kind is :tank)
+  })
+
+  wetted.map(link => Reached { section: link.part, reach: reach_of(link.part, motions) })
+}
+
+// The checked tanks that a flow meets and that aren't on its route.
+fn tanks_at_ends(
+  cellar: Cellar,
+  circuit: Circuit,
+  motions: Motions,
+  has_beer: Bool,
+) -> List<Reached> {
+  var ends = circuit.checked_tanks(cellar).filter(tank => not circuit.passes(tank.place))
+  if has_beer { ends += circuit.passages.map(passage => passage.tank) }
+  ends.filter_map(tank => tanks.reached(cellar, tank, motions))
 }
 
 fn reach_of(part: PartId, motions: Motions) -> Reach {

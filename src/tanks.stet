@@ -2,8 +2,9 @@
 import ./cellar { Cellar }
 import ./circuit { Motion }
 import ./events { Event }
-import ./flows { Flow, Motions, Reach, Reached }
+import ./flows { Flow, Reach, Reached }
 import ./layout { CheckedTank, PlaceId }
+import ./motions { Motions }
 import ./past
 import ./recipe { Liquid }
 
