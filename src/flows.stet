@@ -95,7 +95,7 @@ pub fn trace(cellar: Cellar) -> List<Flow> {
   claim every flow in result { has_sure_route(cellar, flow) }
 
   apart = trace_with(cellar, [], [])
-  if not cellar.layout.has_balls { return apart }
+  if not cellar.layout.has_balls { return apart }  // This only saves time.
   found = passages.find(cellar)
   var joined = found.filter(passage => not cellar.contents[passage.tank.place].has_beer())
   var flows = if joined.is_empty() { copy apart } else { trace_with(cellar, joined, apart) }
@@ -172,8 +172,8 @@ fn would_do_harm(
 
 // Whether a flow would be one with another pump's, but for beer that may not be in a tank.
 pub fn may_be_joined(cellar: Cellar, flow: Flow, pump: PartId) -> Bool {
-  cellar.layout.has_balls
-    and not flow.pumps.has(pump)
+  if not cellar.layout.has_balls { return false }  // This only saves time.
+  not flow.pumps.has(pump)
     and circuits.around(cellar, [pump], passages.find(cellar)).links
       .any(link => link.part == flow.pumps[0])
 }

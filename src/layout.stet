@@ -36,6 +36,8 @@ pub data CheckedTank { place: PlaceId, section: PartId }
 pub type Layout {
   pub readonly places: List<Place> = [],
   pub readonly parts: List<Part> = [],
+
+  // Testing this only ever saves time, by skipping a search that would find no checked tank.
   pub readonly has_balls: Bool = false,
   place_ids: Map<Text, PlaceId> = Map(),
   part_ids: Map<Text, PartId> = Map(),

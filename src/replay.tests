@@ -1,4 +1,6 @@
+import random
 import ./layout as layouts
+import ./random_cellar
 import ./recipe as recipes
 import ./small_cellar
 
@@ -128,4 +130,19 @@ test "nor can beer from a tank that only may have had any" {
 
 test "the second of two beers that go in at once tops up the first" {
   expect top_ups("06:00 open 1 T; start P Q\n06:10 stop P Q", "pump Q FV2 BBT") == [false, true]
+}
+
+test "the shortcuts for a layout with no ball change no run and no warning" {
+  set_time_limit(120s)
+  for seed in 0..300 {
+    var rng = random.new(seed)
+    cellar = random_cellar.generate(edit rng, has_doubt: true)
+    recipe = recipes.parse(cellar.recipe.file_text())
+    replays = ["", "tank spare empty\nball spare-top spare"].map(unused => {
+      layout = layouts.parse(cellar.layout_text() + unused, recipe)
+      play(layout, recipe, events.parse(cellar.log_text(), layout, recipe))
+    })
+
+    expect (seed, replays[0]) == (seed, replays[1])
+  }
 }

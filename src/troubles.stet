@@ -18,7 +18,8 @@ pub fn of_pumps(possible: Motion) -> Trouble? {
 // If pumps have nothing to draw only because liquid has stopped passing through the tanks that they
 // drain, returns when it stopped for the one that has gone without for longest.
 pub fn runs_on_since(cellar: Cellar, circuit: Circuit, possible: Motion) -> Moment? {
-  if possible.is_fed or not cellar.layout.has_balls { return none }
+  if possible.is_fed { return none }
+  if not cellar.layout.has_balls { return none }  // This only saves time.
   certain = circuit.without_doubt()
   open_to_intake = certain.drained()
   drained = certain.checked_tanks(cellar)
