@@ -70,6 +70,10 @@ pub fn of_fill(tank: CheckedTank, liquids: [Liquid]) -> Flow {
 
 pub fn Flow.is_fill(self) -> Bool { @pumps.is_empty() }
 
+// A flow's pumps are all joined, so whatever is open to one of them is open to the rest, and any
+// one can stand for the whole flow.
+pub fn Flow.any_pump(self) -> PartId { @pumps[0] }
+
 pub fn Flow.has_beer(self) -> Bool { @liquids.any(liquid => liquid.kind is :beer) }
 
 pub fn Flow.needs_rinsing(self) -> Bool { @liquids.any(liquid => liquid.rinse_time() > 0s) }
@@ -122,7 +126,7 @@ fn trace_with(cellar: Cellar, found: [Passage], apart: [Flow]) -> List<Flow> {
     if flows.any(flow => flow.pumps.has(pump)) { continue }
     var circuit = circuits.around(cellar, [pump], found)
     if not circuit.passages.is_empty() {
-      joined = apart.filter(flow => circuit.links.any(link => link.part == flow.pumps[0]))
+      joined = apart.filter(flow => circuit.links.any(link => link.part == flow.any_pump()))
       circuit.draw_only(joined.flat_map(flow => flow.sources))
     }
 
@@ -162,7 +166,7 @@ fn would_do_harm(
   passage = Passage { tank, is_in_doubt: false, may_be_source: false }
   passing = trace_with(cellar, joined + [passage], apart)
   whole = passing.first_where(flow => flow.passages.has(passage)) else panic("a pump drains it")
-  [first, second] = flows.filter(flow => whole.pumps.has(flow.pumps[0])) else return true
+  [first, second] = flows.filter(flow => whole.pumps.has(flow.any_pump())) else return true
   sections = Set.of(first.sections + second.sections)
   destinations = first.destinations + second.destinations
   (whole.sources != first.sources and whole.sources != second.sources)
@@ -175,7 +179,7 @@ pub fn may_be_joined(cellar: Cellar, flow: Flow, pump: PartId) -> Bool {
   if not cellar.layout.has_balls { return false }  // This only saves time.
   not flow.pumps.has(pump)
     and circuits.around(cellar, [pump], passages.find(cellar)).links
-      .any(link => link.part == flow.pumps[0])
+      .any(link => link.part == flow.any_pump())
 }
 
 spec fn has_sure_route(cellar: Cellar, flow: Flow) -> Bool {

@@ -103,7 +103,9 @@ fn Player.play_line(edit self, event: Event, until: Moment) {
 
   // Only now does time pass. If that rinses a tank empty, the flows change at the next line.
   for edit run in @going { run.to = until }
-  for stream in @streams { tanks.wash(edit @cellar, stream.flow, event.at, until) }
+  for stream in @streams {
+    tanks.record_flow(edit @cellar, stream.flow, event.at, until)
+  }
 }
 
 // A tank starts out unwashed anyway, so beer that the layout puts in it is left out.

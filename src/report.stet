@@ -252,13 +252,13 @@ fn Report.flag_text(self, flag: Flag) -> Text {
   match flag.hazard {
     :mixed(chemical) => "{chemical.name} may have been pumped along with the beer"
     :unclean(visit) => {
-      passage = passage_text(visit.reach, @layout.is_tank(visit.section))
-      "{passage} {@names([visit.section])}: {@condition_text(visit.condition)}"
+      verb = flag_verb(visit.reach, @layout.is_tank(visit.section))
+      "{verb} {@names([visit.section])}: {@condition_text(visit.condition)}"
     }
   }
 }
 
-table passage_text(reach: Reach, is_tank: Bool) -> Str {
+table flag_verb(reach: Reach, is_tank: Bool) -> Str {
   :through  | false => "went through"
   :through  | true  => "went into"
   :maybe    | false => "may have gone through"

@@ -26,8 +26,8 @@ test "the report leaves out no flag, fault or warning, and no section that clean
       :unclean(visit) = flag.hazard else continue
       printed = flag_lines[at]
       faults = visit.condition.faults
-      passage = if visit.reach is :dead_end { "passed the mouth of" } else { "through" }
-      expect printed.contains(" {passage} {layout.parts[visit.section].name}: ")
+      verb = if visit.reach is :dead_end { "passed the mouth of" } else { "through" }
+      expect printed.contains(" {verb} {layout.parts[visit.section].name}: ")
       expect printed.contains("unwashed") == faults.has(:unwashed)
       expect printed.contains("unrinsed") == faults.any(fault => fault is :unrinsed(_))
       expect printed.contains("standing too long") == faults.any(fault => fault is :stood(_))

@@ -16,7 +16,8 @@ pub fn spread(cellar: Cellar, passages: [Passage], edit traced: List<Flow>) {
     (liquids, has_beer) = (copy traced[at].liquids, traced[at].has_beer())
     var sections = beyond(cellar, traced[at], open_to_its_tanks(cellar, traced[at], passages))
     for edit flow in traced {
-      if not sections.has(flow.pumps[0]) or flow.has_beer() or flow.liquids.is_empty() { continue }
+      is_cleaning = not flow.liquids.is_empty() and not flow.has_beer()
+      if not is_cleaning or not sections.has(flow.any_pump()) { continue }
 
       // A contact between that flow's readings would break its step, so what it flushes is left
       // out. Beer undoes the wash anyway.

@@ -114,8 +114,8 @@ pub fn flow_of_fill(cellar: Cellar, event: Event) -> Flow? {
   if liquids.is_empty() or is_same_cleaner { none } else { flows.of_fill(tank, liquids) }
 }
 
-// Records what a flow does to its checked tanks, between two times.
-pub fn wash(edit cellar: Cellar, flow: Flow, from: Moment, to: Moment) {
+// Records how a flow dirties, rinses or passes through its checked tanks, between two times.
+pub fn record_flow(edit cellar: Cellar, flow: Flow, from: Moment, to: Moment) {
   // Nothing but a flush of rinse liquid takes anything out of a tank, and that never takes beer.
   claim every tank: PlaceId {
     every liquid: Liquid {
