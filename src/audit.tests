@@ -1,3 +1,4 @@
+import ./hygiene { Fault }
 import ./layout as layouts
 import ./recipe as recipes
 import ./small_cellar

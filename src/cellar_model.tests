@@ -2,6 +2,7 @@
 // model walks every route after every line of the log, and calls none of the real code.
 import random
 import ./audit { Audit }
+import ./histories { Visit }
 import ./layout as layouts
 import ./random_cellar { Cellar, Line, Part, tanks }
 import ./recipe as recipes
@@ -681,7 +682,7 @@ fn check_with_balls(seed: Int, cellar: Cellar, result: Audit) -> List<List<washi
   on_buffer
 }
 
-fn buffer_visits(cellar: Cellar, result: Audit) -> List<audit.Visit> {
+fn buffer_visits(cellar: Cellar, result: Audit) -> List<Visit> {
   result.histories[cellar.section_names().find("buffer") else panic("it's checked")].visits
 }
 

@@ -2,10 +2,11 @@
 // is audited twice: as written, and with the positions that its valves really had. A valve may move
 // whenever it isn't part of a flow.
 import random { Rng }
-import ./audit { Audit, Visit }
+import ./audit { Audit }
 import ./cellar { Cellar }
 import ./events
 import ./flows
+import ./histories { Visit }
 import ./layout as layouts { Layout, PartId }
 import ./random_cellar { pick }
 import ./recipe as recipes { Recipe }

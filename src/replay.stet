@@ -1,9 +1,9 @@
 // Plays the log forward, and cuts it into runs: stretches of time in which a flow didn't change.
-import ./audit { Condition }
 import ./cellar { Cellar }
 import ./cuts
 import ./events { Event }
 import ./flows { Bypassed, Flow, Terminal }
+import ./histories { Condition }
 import ./layout { CheckedTank, Layout, PartId, PlaceId }
 import ./recipe { Liquid, Recipe }
 import ./streams { Stream }

@@ -1,6 +1,7 @@
 // Puts an audit into words. The flags come last, where they're left on the screen.
-import ./audit { Audit, Condition, Flag, History, Stall, Visit }
+import ./audit { Audit, Flag }
 import ./flows { Reach, Terminal }
+import ./histories { Condition, History, Stall, Visit }
 import ./hygiene { Fault }
 import ./layout { Layout, PartId }
 import ./operations { Operation }

@@ -5,6 +5,7 @@ import ./audit { Audit }
 import ./cellar as cellars
 import ./events
 import ./flows { Flow }
+import ./histories { Visit }
 import ./layout as layouts
 import ./random_cellar { Cellar, Line, pick }
 import ./recipe as recipes
@@ -216,7 +217,7 @@ test "and for checked tanks" {
   expect clean_tanks > 5
 }
 
-fn tank_visits(result: Audit, cellar: Cellar) -> List<audit.Visit> {
+fn tank_visits(result: Audit, cellar: Cellar) -> List<Visit> {
   result.histories[cellar.section_names().find("buffer") else panic("it's checked")].visits
 }
 

@@ -1,6 +1,7 @@
 // A slow model of the washing rules, for any recipe. It counts in minutes, searches the whole of a
 // section's past for each verdict, and calls none of the real code.
-import ./audit { Audit, History }
+import ./audit { Audit }
+import ./histories { History }
 
 pub data Step { liquid: Text, minutes: Int, celsius: Int? = none }
 

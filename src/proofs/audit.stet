@@ -12,19 +12,20 @@ proof fn risk_is_real(
   spec stretches = stretches_of(recipe, runs, grouping, met)
 
   require operations.is_grouping_of(grouping, runs) and 0 <= at < stretches.size
-  require is_account(
+  require accounts.is_account(
     visit,
     recipe,
     runs,
     grouping,
-    before(stretches, at),
-    first_beer(runs, stretches, at),
+    accounts.before(stretches, at),
+    accounts.first_beer(runs, stretches, at),
     stretches[at],
   )
 
-  claim is_risky(grouping.operations, visit) == is_beer_at_risk(recipe, runs, stretches, at)
-  claim if is_fill_at_risk(recipe, runs, stretches, at) {
-    is_unclean_fill(runs, grouping.operations, visit)
+  claim accounts.is_risky(grouping.operations, visit)
+    == accounts.is_beer_at_risk(recipe, runs, stretches, at)
+  claim if accounts.is_fill_at_risk(recipe, runs, stretches, at) {
+    accounts.is_unclean_fill(runs, grouping.operations, visit)
   }
 
   // A stretch is all of one operation, so it has pumped beer throughout or not at all.
@@ -32,18 +33,4 @@ proof fn risk_is_real(
     (past.has_beer(past.liquids_in(runs, contact)) and not past.is_fill(runs, contact))
       == (grouping.operations.get(visit.operation)?.kind == :transfer)
   }
-}
-
-proof fn top_up_is_true(
-  recipe: Recipe,
-  runs: [Run],
-  seen: [Contact],
-  first: Arrival,
-  now: Moment,
-  under_beer: Condition,
-  found: Condition,
-) {
-  require is_condition(under_beer, recipe, runs, first.seen, first.at)
-  require is_condition(found, recipe, runs, seen, now)
-  claim is_top_up_condition(found_by_top_up(under_beer, found), recipe, runs, seen, first)
 }
