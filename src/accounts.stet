@@ -6,18 +6,19 @@ import ./operations { Grouping, Operation }
 import ./past
 import ./recipe { Recipe }
 import ./replay { Run, Warning }
-import ./stretches { stretches_of }
+import ./stretches { Stretch, stretches_of }
 
 // The cuts are exactly where they should be.
 pub spec fn are_stretches(
-  stretches: [List<Contact>],
+  stretches: [Stretch],
   recipe: Recipe,
   runs: [Run],
   grouping: Grouping,
 ) -> Bool {
-  every n, stretch in stretches {
+  every n in 0..stretches.size {
+    stretch = stretches[n].contacts
     stretch.size > 0
-      and (n == 0 or not goes_on(recipe, runs, grouping, stretches[n - 1], stretch[0]))
+      and (n == 0 or not goes_on(recipe, runs, grouping, stretches[n - 1].contacts, stretch[0]))
       and every at in 1..stretch.size {
         goes_on(recipe, runs, grouping, stretch[..at], stretch[at])
       }
@@ -38,10 +39,10 @@ spec fn goes_on(
     and if past.is_top_up(runs, stretch) { next.reach is :dead_end or past.is_on_beer(runs, next) }
 }
 
-pub spec fn before(stretches: [List<Contact>], at: Int) -> [Contact] {
+pub spec fn before(stretches: [Stretch], at: Int) -> [Contact] {
   require 0 <= at <= stretches.size
 
-  stretches[..at].flat_map(stretch => stretch)
+  stretches[..at].flat_map(stretch => stretch.contacts)
 }
 
 // When the liquid first went through. If that's in doubt, it's the latest time that it could have.
@@ -62,10 +63,10 @@ pub spec data Arrival { seen: List<Contact>, at: Moment }
 
 // The latest beer before this stretch that was no top-up. If there's none, a tank's beer is from
 // the layout, and nothing came before it.
-pub spec fn first_beer(runs: [Run], stretches: [List<Contact>], at: Int) -> Arrival {
+pub spec fn first_beer(runs: [Run], stretches: [Stretch], at: Int) -> Arrival {
   if at <= 0 or at > stretches.size { return Arrival { seen: [], at: Moment.epoch() } }
-  if past.is_first_beer(runs, stretches[at - 1]) {
-    Arrival { seen: before(stretches, at - 1), at: arrived_at(stretches[at - 1]) }
+  if past.is_first_beer(runs, stretches[at - 1].contacts) {
+    Arrival { seen: before(stretches, at - 1), at: arrived_at(stretches[at - 1].contacts) }
   } else {
     first_beer(runs, stretches, at - 1)
   }
@@ -164,43 +165,33 @@ pub spec fn is_history(
           grouping,
           before(stretches, at),
           first_beer(runs, stretches, at),
-          stretches[at],
+          stretches[at].contacts,
         )
     }
 }
 
-pub spec fn is_beer_at_risk(
-  recipe: Recipe,
-  runs: [Run],
-  stretches: [List<Contact>],
-  at: Int,
-) -> Bool {
-  0 <= at < stretches.size and any contact in stretches[at] {
+pub spec fn is_beer_at_risk(recipe: Recipe, runs: [Run], stretches: [Stretch], at: Int) -> Bool {
+  0 <= at < stretches.size and any contact in stretches[at].contacts {
     past.has_beer(past.liquids_in(runs, contact))
       and not past.is_fill(runs, contact)
       and if contact.reach is :dead_end {
         past.rinse_owed(runs, before(stretches, at)) > 0
-      } else if past.is_top_up(runs, stretches[at]) {
+      } else if past.is_top_up(runs, stretches[at].contacts) {
         first = first_beer(runs, stretches, at)
         not past.is_freshly_washed(recipe, runs, first.seen, first.at)
           or past.rinse_owed(runs, before(stretches, at)) > 0
       } else {
-        not past.is_fit(recipe, runs, before(stretches, at), arrived_at(stretches[at]))
+        not past.is_fit(recipe, runs, before(stretches, at), arrived_at(stretches[at].contacts))
       }
   }
 }
 
-pub spec fn is_fill_at_risk(
-  recipe: Recipe,
-  runs: [Run],
-  stretches: [List<Contact>],
-  at: Int,
-) -> Bool {
+pub spec fn is_fill_at_risk(recipe: Recipe, runs: [Run], stretches: [Stretch], at: Int) -> Bool {
   0 <= at < stretches.size
-    and stretches[at].first() is some(contact)
+    and stretches[at].contacts.first() is some(contact)
     and past.is_fill(runs, contact)
     and past.has_beer(past.liquids_in(runs, contact))
-    and not past.is_fit(recipe, runs, before(stretches, at), arrived_at(stretches[at]))
+    and not past.is_fit(recipe, runs, before(stretches, at), arrived_at(stretches[at].contacts))
 }
 
 pub spec fn is_risky(all: [Operation], visit: Visit) -> Bool {

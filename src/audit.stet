@@ -95,9 +95,9 @@ fn of_replay(layout: Layout, recipe: Recipe, take played: Replay) -> Audit {
   // One verdict never covers beer that came back to a section after a long break.
   claim every history in result.histories {
     every stretch in stretches_of(recipe, result.runs, grouped, met[history.section].contacts) {
-      every at, contact in stretch {
+      every at, contact in stretch.contacts {
         if past.has_beer(past.liquids_in(result.runs, contact)) {
-          not past.comes_back_late(recipe, stretch[..at], contact)
+          not past.comes_back_late(recipe, stretch.contacts[..at], contact)
         }
       }
     }

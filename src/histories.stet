@@ -8,7 +8,7 @@ import ./operations { Grouping }
 import ./past
 import ./recipe { Liquid, Recipe }
 import ./replay { Run }
-import ./stretches { stretches_of, tops_up }
+import ./stretches { Stretch, stretches_of }
 
 part proofs/histories
 
@@ -89,14 +89,16 @@ type Tracker {
   )
 
 // A transfer is judged by what came before it, so that its own beer isn't held against it.
-fn Tracker.visit(edit self, stretch: [Contact]) -> Visit {
+fn Tracker.visit(edit self, stretch: Stretch) -> Visit {
+  proved require stretch.is_top_up == past.is_top_up(@runs, stretch.contacts)
+
   // Liquid that didn't certainly flow through leaves the section no cleaner than it was.
-  claim if stretch.all(contact => contact.reach is not :through) {
+  claim if stretch.contacts.all(contact => contact.reach is not :through) {
     accounts.is_no_cleaner(@hygiene, old @hygiene)
   }
 
   // Every contact is taken into account, so beer and chemicals leave their mark.
-  claim @seen == old @seen + stretch
+  claim @seen == old @seen + stretch.contacts
   claim result.section == @section
     and accounts.is_account(
       result,
@@ -105,79 +107,88 @@ fn Tracker.visit(edit self, stretch: [Contact]) -> Visit {
       @grouping,
       old @seen,
       old @first_beer,
-      stretch,
+      stretch.contacts,
     )
   claim @first_beer
-    == if past.is_first_beer(@runs, stretch) {
-      Arrival { seen: old @seen, at: accounts.arrived_at(stretch) }
+    == if past.is_first_beer(@runs, stretch.contacts) {
+      Arrival { seen: old @seen, at: accounts.arrived_at(stretch.contacts) }
     } else {
       old @first_beer
     }
 
   claim identical(@hygiene.wash.recipe, old @hygiene.wash.recipe)
 
-  first = stretch[0]
-  to = stretch[stretch.size - 1].to
+  met = stretch.contacts
+  (first, to) = (met[0], met[met.size - 1].to)
   operation = @grouping.operation_of[first.run] else panic("a run with liquid is in an operation")
-  found = @condition(arrival(stretch))
-  var was_flushed = false
-  var reach = first.reach
-  for at, contact in stretch {
-    // `reach` is the most that any contact so far had.
-    invariant every earlier in stretch[..at] { Int(earlier.reach) <= Int(reach) }
-    invariant any other in stretch { other.reach == reach }
-    invariant was_flushed
-      == any earlier in stretch[..at] { past.flush_in(@runs, earlier) is not none }
-
-    if Int(contact.reach) > Int(reach) { reach = contact.reach }
-    if meet(edit @hygiene, @runs, contact, proof_only(@seen + stretch[..at])) { was_flushed = true }
-  }
-
-  @seen = proof_only(@seen + stretch)
   kind = @grouping.operations[operation].kind
-  has_beer = @runs[first.run].flow.has_beer()
-  if has_beer {
-    @last_transfer = if kind is :transfer { operation } else { none }
-  }
-
-  @is_wash_begun = not has_beer and (@is_wash_begun or was_flushed)
-  is_on_beer = stretch.all(contact => contact.reach is :dead_end or tops_up(@runs, contact))
+  found = @condition(arrival(met))
+  was_flushed = @meet_all(met, operation)
   proof top_up_is_true(
     @hygiene.wash.recipe,
     @runs,
     old @seen,
     old @first_beer,
-    accounts.arrived_at(stretch),
+    accounts.arrived_at(met),
     old @under_beer,
     found,
   )
-  is_top_up = kind is :transfer and reach is not :dead_end and is_on_beer
-  condition = if kind is :cycle {
-    @condition(to)
-  } else if is_top_up {
-    found_by_top_up(@under_beer, found)
-  } else {
-    found
+  condition = match kind {
+    :cycle => @condition(to)
+    :transfer if stretch.is_top_up => found_by_top_up(@under_beer, found)
+    :transfer | :fill => found
   }
 
-  if has_beer and (@runs[first.run].flow.is_fill() or (reach is not :dead_end and not is_on_beer)) {
+  if brings_first_beer(@runs, stretch) {
     @under_beer = found
-    @first_beer = proof_only(Arrival { seen: old @seen, at: accounts.arrived_at(stretch) })
+    @first_beer = proof_only(Arrival { seen: old @seen, at: accounts.arrived_at(met) })
   }
 
-  took_time = stretch.any(contact => contact.reach is :through and contact.from < contact.to)
   Visit {
     section: @section,
     operation,
     first_run: first.run,
     from: first.from,
     to,
-    reach,
+    reach: most_reach(met),
     was_flushed,
-    took_time,
-    is_top_up,
+    took_time: met.any(contact => contact.reach is :through and contact.from < contact.to),
+    is_top_up: kind is :transfer and stretch.is_top_up,
     condition,
   }
+}
+
+// Records one operation's contacts, and returns whether any was a flush.
+fn Tracker.meet_all(edit self, met: [Contact], operation: Int) -> Bool {
+  claim @seen == old @seen + met
+  claim result == any contact in met { past.flush_in(@runs, contact) is not none }
+  claim if met.all(contact => contact.reach is not :through) {
+    accounts.is_no_cleaner(@hygiene, old @hygiene)
+  }
+
+  claim identical(@hygiene.wash.recipe, old @hygiene.wash.recipe)
+
+  var was_flushed = false
+  for at, contact in met {
+    invariant was_flushed == any earlier in met[..at] { past.flush_in(@runs, earlier) is not none }
+
+    if meet(edit @hygiene, @runs, contact, proof_only(@seen + met[..at])) { was_flushed = true }
+  }
+
+  @seen = proof_only(@seen + met)
+  if @runs[met[0].run].flow.has_beer() {
+    @last_transfer = if @grouping.operations[operation].kind is :transfer {
+      operation
+    } else {
+      none
+    }
+
+    @is_wash_begun = false
+  } else if was_flushed {
+    @is_wash_begun = true
+  }
+
+  was_flushed
 }
 
 fn Tracker.condition(self, now: Moment) -> Condition {
@@ -207,11 +218,23 @@ fn found_by_top_up(under_beer: Condition, now: Condition) -> Condition {
   Condition { ..under_beer, faults: of_wash + now.faults.filter(fault => fault is :unrinsed(_)) }
 }
 
-fn arrival(stretch: [Contact]) -> Moment {
-  claim result == accounts.arrived_at(stretch)
+// Whether beer came by a fill, or may have been pumped in other than as a top-up.
+fn brings_first_beer(runs: [Run], stretch: Stretch) -> Bool {
+  flow = runs[stretch.contacts[0].run].flow
+  may_go_in = stretch.contacts.any(contact => contact.reach is not :dead_end)
+  flow.has_beer() and (flow.is_fill() or (may_go_in and not stretch.is_top_up))
+}
 
-  if stretch.first_where(contact => contact.reach is :through) is some(first) { return first.from }
-  stretch.last_where(contact => contact.reach is :maybe)?.to else stretch[0].from
+fn most_reach(met: [Contact]) -> Reach {
+  if met.any(contact => contact.reach is :through) { return :through }
+  if met.any(contact => contact.reach is :maybe) { :maybe } else { :dead_end }
+}
+
+fn arrival(met: [Contact]) -> Moment {
+  claim result == accounts.arrived_at(met)
+
+  if met.first_where(contact => contact.reach is :through) is some(first) { return first.from }
+  met.last_where(contact => contact.reach is :maybe)?.to else met[0].from
 }
 
 // Records one contact, and returns whether it was a flush.

@@ -19,7 +19,7 @@ proof fn risk_is_real(
     grouping,
     accounts.before(stretches, at),
     accounts.first_beer(runs, stretches, at),
-    stretches[at],
+    stretches[at].contacts,
   )
 
   claim accounts.is_risky(grouping.operations, visit)
@@ -29,7 +29,7 @@ proof fn risk_is_real(
   }
 
   // A stretch is all of one operation, so it has pumped beer throughout or not at all.
-  prove every contact in stretches[at] {
+  prove every contact in stretches[at].contacts {
     (past.has_beer(past.liquids_in(runs, contact)) and not past.is_fill(runs, contact))
       == (grouping.operations.get(visit.operation)?.kind == :transfer)
   }
