@@ -79,9 +79,13 @@ type Player {
   run_count: Int = 0,
   warnings: List<Warning> = [],
 }
+  claim only_tanks_are_topped_up(@cellar.layout, @going)
+  claim only_tanks_are_topped_up(@cellar.layout, @ended)
 
 // Plays one line of the log, and then the time until the next.
 fn Player.play_line(edit self, event: Event, until: Moment) {
+  claim identical(@cellar.layout, old @cellar.layout)
+
   // Whether a fill changes a tank depends on what that held, so it's asked before that's replaced.
   fill = tanks.flow_of_fill(@cellar, event)
   @cellar.apply(event)
@@ -134,6 +138,8 @@ fn Player.end_runs(edit self, beginning: [Flow]) {
 
 // A fill is over at once, and so is a run that another of the same pumps follows on the same line.
 fn Player.begin(edit self, take run: Run) {
+  proved require only_tanks_are_topped_up(@cellar.layout, [run])
+
   if @going.find_where(other => other.flow.pumps == run.flow.pumps) is some(at) {
     @ended.push(@going.remove(at))
   }
@@ -166,6 +172,8 @@ fn Player.add_reading(edit self, event: Event, pump: PartId, celsius: Celsius) {
 }
 
 fn Player.finish(take self, last: read Event?) -> Replay {
+  claim only_tanks_are_topped_up((old self).cellar.layout, result.runs)
+
   Player { recipe, cellar, going, ended, warnings: so_far, .. } = take self
   var runs = ended, warnings = so_far
   runs.append(going)

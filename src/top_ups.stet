@@ -3,7 +3,7 @@ import ./cellar { Cellar }
 import ./events { Event }
 import ./flows { Batch, Flow }
 import ./layout { CheckedTank, PlaceId }
-import ./replay { Run }
+import ./replay { Run, only_tanks_are_topped_up }
 import ./streams { Stream }
 
 pub type TopUps {
@@ -32,6 +32,12 @@ pub fn TopUps.mark(
   edit continued: List<Run>,
   edit begun: List<Run>,
 ) {
+  claim if only_tanks_are_topped_up(cellar.layout, old continued) {
+    only_tanks_are_topped_up(cellar.layout, continued)
+  }
+
+  claim only_tanks_are_topped_up(cellar.layout, begun)
+
   var already = before.flat_map(stream => inflows(cellar, stream.flow))
 
   // After a `fill` or an `empty`, the beer that was being topped up is gone.
