@@ -1,6 +1,6 @@
 // Gives every section its history, and flags the transfers that put beer at risk.
 import ./accounts
-import ./contacts { Contact }
+import ./contacts { Contact, Timeline }
 import ./events { Event }
 import ./histories { History, Visit, history_of }
 import ./layout { Layout, PartId }
@@ -120,34 +120,7 @@ fn of_replay(layout: Layout, recipe: Recipe, take played: Replay) -> Audit {
     }
   }
 
-  prove every history in histories {
-    every at, visit in history.visits {
-      accounts.is_risky(grouping.operations, visit) == accounts.is_beer_at_risk(
-        recipe,
-        runs,
-        stretches_of(recipe, runs, grouping, timelines[history.section].contacts),
-        at,
-      )
-    }
-  } by {
-    risk_is_real(recipe, runs, grouping, timelines[history.section].contacts, visit, at)
-  }
-
-  prove every history in histories {
-    every at, visit in history.visits {
-      if accounts.is_fill_at_risk(
-        recipe,
-        runs,
-        stretches_of(recipe, runs, grouping, timelines[history.section].contacts),
-        at,
-      ) {
-        accounts.is_unclean_fill(runs, grouping.operations, visit)
-      }
-    }
-  } by {
-    risk_is_real(recipe, runs, grouping, timelines[history.section].contacts, visit, at)
-  }
-
+  proof risks_are_real(recipe, runs, grouping, timelines, histories, now)
   flags = find_flags(runs, grouping.operations, histories)
   all_warnings = (warnings + fill_warnings(runs, grouping.operations, histories)).sorted_by(
     warning => warning.line

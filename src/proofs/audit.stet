@@ -1,6 +1,56 @@
 // Why a true history gives the right flags.
 part of audit
 
+proof fn risks_are_real(
+  recipe: Recipe,
+  runs: [Run],
+  grouping: Grouping,
+  timelines: SideTable<PartId, Timeline>,
+  histories: [History],
+  end: Moment,
+) {
+  require operations.is_grouping_of(grouping, runs)
+  require every history in histories {
+    Int(history.section) < timelines.items.size
+      and accounts.is_history(
+        history,
+        recipe,
+        runs,
+        grouping,
+        timelines[history.section].contacts,
+        end,
+      )
+  }
+
+  claim every history in histories {
+    every at, visit in history.visits {
+      accounts.is_risky(grouping.operations, visit) == accounts.is_beer_at_risk(
+        recipe,
+        runs,
+        stretches_of(recipe, runs, grouping, timelines[history.section].contacts),
+        at,
+      )
+    }
+  } by {
+    risk_is_real(recipe, runs, grouping, timelines[history.section].contacts, visit, at)
+  }
+
+  claim every history in histories {
+    every at, visit in history.visits {
+      if accounts.is_fill_at_risk(
+        recipe,
+        runs,
+        stretches_of(recipe, runs, grouping, timelines[history.section].contacts),
+        at,
+      ) {
+        accounts.is_unclean_fill(runs, grouping.operations, visit)
+      }
+    }
+  } by {
+    risk_is_real(recipe, runs, grouping, timelines[history.section].contacts, visit, at)
+  }
+}
+
 proof fn risk_is_real(
   recipe: Recipe,
   runs: [Run],
