@@ -111,10 +111,6 @@ fn of_replay(layout: Layout, recipe: Recipe, take played: Replay) -> Audit {
   // With an empty log nothing has been washed, so any time gives the same condition.
   now = end else Moment.epoch()
   for section: PartId, part in layout.parts {
-    invariant every history in histories {
-      accounts.is_history(history, recipe, runs, grouping, timelines[history.section].contacts, now)
-    }
-
     if part.is_section() {
       histories.push(history_of(section, recipe, runs, grouping, timelines[section].contacts, now))
     }

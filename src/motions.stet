@@ -34,7 +34,6 @@ pub fn Motions.new(cellar: Cellar, circuit: Circuit) -> Motions {
     )
   }
 
-  prove if not has_doubt { circuit.without_doubt().links == circuit.links }
   prove if not has_doubt { circuit.without_doubt() == circuit }
   lacking = without_dry_sources(cellar, circuit, possible)
   may_not_pass = circuit.passages.any(passage => passage.is_in_doubt)
