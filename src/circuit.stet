@@ -174,12 +174,7 @@ fn Circuit.add_passage(edit self, cellar: Cellar, place: PlaceId, passage: Passa
 
 // The checked tanks that it has a mouth at.
 pub fn Circuit.checked_tanks(self, cellar: Cellar) -> List<CheckedTank> {
-  var tanks = List<CheckedTank>()
-  for mouth in @mouths {
-    if cellar.layout.checked_tank_at(mouth.vessel) is some(tank) { tanks.push_unique(tank) }
-  }
-
-  tanks
+  Set.of(@mouths.filter_map(mouth => cellar.layout.checked_tank_at(mouth.vessel))).keys()
 }
 
 pub fn Circuit.passes(self, vessel: PlaceId) -> Bool {
@@ -313,8 +308,7 @@ pub fn Circuit.motion(self) -> Motion {
   prove every link in on_route { @links.has(link) and is_in_no_side_branch(self, link) }
   carrying = Set.of(on_route.map(link => link.part))
 
-  pieces = @graph_of(ends_of(@links)).connected_components().labels
-  is_joined = pumps.all(pump => pieces[pump.from] == pieces[pumps[0].from])
+  is_joined = @joins(pumps)
   is_fed = pumps.all(pump => shares_zone(zones, pump.from, feeds))
   is_complete = is_joined and is_fed and pumps.all(pump => shares_zone(zones, pump.to, exits))
 
@@ -330,6 +324,12 @@ pub fn Circuit.motion(self) -> Motion {
     is_fed,
     is_complete,
   }
+}
+
+fn Circuit.joins(self, pumps: [Link]) -> Bool {
+  if pumps.size == 1 { return true }  // This only saves time.
+  pieces = @graph_of(ends_of(@links)).connected_components().labels
+  pumps.all(pump => pieces[pump.from] == pieces[pumps[0].from])
 }
 
 // The links other than pumps that are on a route from one of these inlets to one of these outlets.

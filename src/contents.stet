@@ -89,7 +89,8 @@ pub fn Contents.receive(edit self, take liquid: Liquid, is_presumed: Bool) {
 // line, and returns whether that refilled it. More of the same beer doesn't, so a transfer can go
 // on by way of a buffer tank.
 pub fn Contents.receive_beer(edit self, source: Contents, line: Int, is_in_doubt: Bool) -> Bool {
-  new = source.brews.filter_map((brew, presence) => {
+  var is_refilled = false
+  for brew, presence in source.brews {
     arrival: Presence = if is_in_doubt or presence is :maybe(_) { :maybe(line) } else { :sure }
     is_known = match @brews.get(brew) {
       none => false
@@ -99,13 +100,13 @@ pub fn Contents.receive_beer(edit self, source: Contents, line: Int, is_in_doubt
       some(:maybe(latest)) => arrival is :maybe(_) and line <= latest
     }
 
-    if is_known { none } else { some((brew, arrival)) }
-  })
+    if is_known { continue }
+    @brews[brew] = arrival
+    is_refilled = true
+  }
 
-  if new.is_empty() { return false }
-  for (brew, arrival) in new { @brews[brew] = arrival }
-  @fills += 1
-  true
+  if is_refilled { @fills += 1 }
+  is_refilled
 }
 
 // Records that an unknown valve may have decided what's left in it.

@@ -211,6 +211,9 @@ fn solve(cellar: Cellar, circuit: Circuit) -> Flow {
   has_beer = not batches.is_empty()
   links = circuit.links_from(possible.sources.filter(mouth => not circuit.passes(mouth.vessel)))
   route = if liquids.is_empty() { [] } else { route_along(cellar, links, motions, has_beer) }
+  checked = circuit.checked_tanks(cellar)
+  ends = tanks_at_ends(circuit, checked, has_beer)
+    .filter_map(tank => tanks.reached(cellar, tank, motions))
   dilutions = destinations.flat_map(tank => troubles.dilutions(cellar, tank, possible))
   Flow {
     pumps: links.filter(link => link.is_pump).map(link => link.part),
@@ -218,10 +221,9 @@ fn solve(cellar: Cellar, circuit: Circuit) -> Flow {
     destinations,
     liquids,
     batches,
-    sections: route + tanks_at_ends(cellar, circuit, motions, has_beer),
+    sections: route + ends,
     passages: circuit.passages,
-    leftovers: circuit.checked_tanks(cellar)
-      .flat_map(tank => tanks.leftovers(cellar, tank, possible)),
+    leftovers: checked.flat_map(tank => tanks.leftovers(cellar, tank, possible)),
     unknown_valves: links.filter(link => link.is_in_doubt).map(link => link.part),
     may_be_split: motions.may_not_pass or not certain.is_joined,
     may_lack_a_source: motions.lacking is not none,
@@ -257,16 +259,10 @@ fn route_along(cellar: Cellar, links: [Link], motions: Motions, has_beer: Bool) 
   wetted.map(link => Reached { section: link.part, reach: reach_of(link.part, motions) })
 }
 
-// The checked tanks that a flow meets and that aren't on its route.
-fn tanks_at_ends(
-  cellar: Cellar,
-  circuit: Circuit,
-  motions: Motions,
-  has_beer: Bool,
-) -> List<Reached> {
-  var ends = circuit.checked_tanks(cellar).filter(tank => not circuit.passes(tank.place))
-  if has_beer { ends += circuit.passages.map(passage => passage.tank) }
-  ends.filter_map(tank => tanks.reached(cellar, tank, motions))
+// The checked tanks that a flow meets and that aren't on its route, given those at its mouths.
+fn tanks_at_ends(circuit: Circuit, at_mouths: [CheckedTank], has_beer: Bool) -> List<CheckedTank> {
+  ends = at_mouths.filter(tank => not circuit.passes(tank.place))
+  if has_beer { ends + circuit.passages.map(passage => passage.tank) } else { ends }
 }
 
 fn reach_of(part: PartId, motions: Motions) -> Reach {
