@@ -1,17 +1,13 @@
 import ./hygiene { Fault }
-import ./layout as layouts
-import ./recipe as recipes
 import ./small_cellar
 
 // Describes each flag. ? marks beer that only may have gone through, and brackets a dead end.
 fn flags_of(text: Str, hold: Str = "48h", more_layout: Str = "") -> List<Text> {
-  recipe = recipes.parse(small_cellar.recipe_text.replace("48h", hold))
-  layout = layouts.parse("{small_cellar.layout_text}\n{more_layout}", recipe)
-  audit = of_log(layout, recipe, events.parse(small_cellar.log_of(text), layout, recipe))
-  audit.flags.map(flag => match flag.hazard {
+  given = small_cellar.with_log(text, more_layout, small_cellar.recipe_text.replace("48h", hold))
+  given.audited().flags.map(flag => match flag.hazard {
     :mixed(liquid) => "mixed with {liquid.name}"
     :unclean(visit) => {
-      name = layout.parts[visit.section].name
+      name = given.layout.parts[visit.section].name
       faults = visit.condition.faults.map(fault_name).join(" ")
       match visit.reach {
         :through => "{name} {faults}"

@@ -1,14 +1,14 @@
-import ./layout as layouts
-import ./recipe as recipes
+import ./inputs { Inputs }
 
 // Returns the positions of the valve, the pump and the first hose after these events.
 fn positions_after(actions: [Str]) -> List<Position> {
-  recipe = recipes.parse("rinse water\nstep rinse water 5m\nhold 1h\npause 1m")
-  layout = layouts.parse("tank T beer\nport p link\nvalve V T a\npump P a p\nhose H I J", recipe)
+  layout = "tank T beer\nport p link\nvalve V T a\npump P a p\nhose H I J"
   log = actions.map(action => "2027-01-04 06:00 {action}").join("\n")
-  var cellar = Cellar.new(layout)
-  for event in events.parse(log, layout, recipe) { cellar.apply(event) }
-  ["V", "P", "H"].map(name => cellar.position(layout.find_part(name) else panic("it's there")))
+  given = Inputs(layout, "rinse water\nstep rinse water 5m\nhold 1h\npause 1m", log)
+  cellar = given.last_cellar()
+  ["V", "P", "H"].map(
+    name => cellar.position(given.layout.find_part(name) else panic("it's there"))
+  )
 }
 
 test "events change the positions" {

@@ -2,11 +2,7 @@
 // model walks every route after every line of the log, and calls none of the real code.
 import random
 import ./audit { Audit }
-import ./histories { Visit }
-import ./layout as layouts
 import ./random_cellar { Cellar, Line, Part, tanks }
-import ./recipe as recipes
-import ./report
 import ./washing_model { Seen }
 
 type State {
@@ -626,7 +622,7 @@ test "so does a pipe's condition after hours of cleaning liquids in any order" {
 
     cellar.log.push(Line { verb: "stop", operands: ["P"] })
     result = cellar.audited()
-    pump = result.histories[cellar.section_names().find("P") else panic("it's a section")]
+    pump = cellar.history_in(result, "P")
     verdicts = cellar.recipe.expected(watch(cellar).seen["P"], cellar.log.sum(line => line.minutes))
     expect (seed, washing_model.actual(result, pump)) == (seed, verdicts)
     if not verdicts[0].has(:unwashed) { washed += 1 }
@@ -641,8 +637,7 @@ test "the report gives a break for just the unwashed sections that the model fin
   for seed in 0..500 {
     var rng = random.new(seed)
     cellar = random_cellar.generate(edit rng, has_doubt: false)
-    recipe = recipes.parse(cellar.recipe.file_text())
-    text = report.text(layouts.parse(cellar.layout_text(), recipe), recipe, cellar.audited())
+    text = cellar.inputs().outcome().report
     endings = text.lines().filter(line => line.starts_with("  as the log ends: "))
     seen = watch(cellar).seen
     for index, name in cellar.section_names() {
@@ -682,10 +677,6 @@ fn check_with_balls(seed: Int, cellar: Cellar, result: Audit) -> List<List<washi
   on_buffer
 }
 
-fn buffer_visits(cellar: Cellar, result: Audit) -> List<Visit> {
-  result.histories[cellar.section_names().find("buffer") else panic("it's checked")].visits
-}
-
 test "so do the flags and conditions in cellars with spray balls" {
   set_time_limit(120s)
   var outcomes = Set<List<Text>>(), clean_beer = 0
@@ -695,7 +686,7 @@ test "so do the flags and conditions in cellars with spray balls" {
     result = cellar.audited()
     verdicts = check_with_balls(seed, cellar, result)
     outcomes.extend(verdicts.map(verdict => washing_model.kind_of(verdict)))
-    has_had_beer = buffer_visits(cellar, result)
+    has_had_beer = cellar.history_in(result, "buffer").visits
       .any(visit => { result.operations[visit.operation].kind is :transfer })
 
     if verdicts.size == 1 and has_had_beer { clean_beer += 1 }
@@ -712,7 +703,7 @@ test "and when a tank is topped up" {
     cellar = random_cellar.generate(edit rng, has_doubt: false, has_balls: true, has_top_ups: true)
     result = cellar.audited()
     if check_with_balls(seed, cellar, result).is_empty() { continue }
-    for visit in buffer_visits(cellar, result) {
+    for visit in cellar.history_in(result, "buffer").visits {
       if visit.is_top_up { by_faults.increment(visit.condition.faults.size) }
     }
   }

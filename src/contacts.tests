@@ -1,13 +1,9 @@
-import ./events
-import ./layout as layouts
-import ./recipe as recipes
 import ./small_cellar
 
 // Describes the section's flushes.
 fn flushes(section: Str, text: Str) -> List<Text> {
-  recipe = recipes.parse(small_cellar.recipe_text)
-  layout = layouts.parse(small_cellar.layout_text, recipe)
-  runs = replay.play(layout, recipe, events.parse(small_cellar.log_of(text), layout, recipe)).runs
+  given = small_cellar.with_log(text)
+  (layout, runs) = (given.layout, given.played().runs)
   timelines = of_parts(layout, runs)
   timelines[layout.find_part(section) else panic("it's there")].contacts.filter_map(contact => {
     flush = try contact.as_flush(runs[contact.run].flow.liquids)

@@ -1,13 +1,11 @@
-import ./layout as layouts
-import ./recipe as recipes
+import ./small_cellar
 
 const water = Liquid { name: "water", kind: :rinse }
 const caustic = Liquid { name: "caustic", kind: :chemical(5m) }
 const beer = Liquid { name: "beer", kind: :beer }
 
 fn filled_with(liquids: [Liquid]) -> Contents {
-  recipe = recipes.parse("rinse water\nstep rinse water 5m\nhold 1h\npause 1m")
-  tank = layouts.parse("tank T empty", recipe).find_place("T") else panic("it's there")
+  tank = small_cellar.with_log("").layout.find_place("BBT") else panic("it's there")
   var contents = Contents.new()
   contents.fill(tank, liquids)
   contents

@@ -1,11 +1,9 @@
-import ./layout as layouts
+import ./inputs { Inputs }
 import ./lines { Mistake }
-import ./recipe as recipes
 
 fn read(text: Str) -> List<Event> {
-  recipe = recipes.parse("rinse water\nstep rinse water 5m\nhold 1h\npause 1m")
   layout = "tank T beer\nport p\nvalve V T a\nvalve W T a\npump P a p\nhose H"
-  parse(text, layouts.parse(layout, recipe), recipe)
+  Inputs(layout, "rinse water\nstep rinse water 5m\nhold 1h\npause 1m", text).log
 }
 
 test "each kind of event is read" {

@@ -1,17 +1,14 @@
-import ./events
-import ./layout as layouts
-import ./recipe as recipes
+import ./inputs { Inputs }
+import ./layout { Layout }
 
 const recipe_text = "rinse water\nstep rinse water 5m\nhold 1h\npause 1m"
 
 // Describes each flow after these events. ? marks a doubt, and brackets a dead end.
 fn flows_after(layout_text: Str, actions: [Str]) -> List<Text> {
-  recipe = recipes.parse(recipe_text)
-  layout = layouts.parse("tank mains water\ntank FV beer\ndrain floor\n{layout_text}", recipe)
   log = actions.map(action => "2027-01-04 06:00 {action}").join("\n")
-  var cellar = Cellar.new(layout)
-  for event in events.parse(log, layout, recipe) { cellar.apply(event) }
-  trace(cellar).map(flow => {
+  given = Inputs("tank mains water\ntank FV beer\ndrain floor\n{layout_text}", recipe_text, log)
+  layout = given.layout
+  trace(given.last_cellar()).map(flow => {
     sections = flow.sections.map(reached => {
       name = layout.parts[reached.section].name
       match reached.reach {
@@ -27,7 +24,7 @@ fn flows_after(layout_text: Str, actions: [Str]) -> List<Text> {
   })
 }
 
-fn names(layout: layouts.Layout, ends: [Terminal]) -> List<Text> {
+fn names(layout: Layout, ends: [Terminal]) -> List<Text> {
   ends.map(end => layout.places[end.vessel].name + (if end.is_in_doubt { "?" } else { "" }))
 }
 

@@ -3,13 +3,12 @@
 // whenever it isn't part of a flow.
 import random { Rng }
 import ./audit { Audit }
-import ./cellar { Cellar }
 import ./events
 import ./flows
 import ./histories { Visit }
-import ./layout as layouts { Layout, PartId }
+import ./inputs { Inputs }
+import ./layout { PartId }
 import ./random_cellar { pick }
-import ./recipe as recipes { Recipe }
 import ./small_cellar
 
 const recipe_text = """
@@ -113,12 +112,9 @@ fn random_lines(edit rng: Rng, has_balls: Bool) -> List<Text> {
 }
 
 // Before each line, every unknown valve that isn't part of a flow takes a new position.
-fn as_it_really_was(edit rng: Rng, layout: Layout, recipe: Recipe, lines: [Text]) -> List<Text> {
-  var real = List<Text>(), state = Cellar.new(layout)
-  for event in events.parse(small_cellar.dated(wash(layout.has_balls)), layout, recipe) {
-    state.apply(event)
-  }
-
+fn as_it_really_was(edit rng: Rng, washed: Inputs, lines: [Text]) -> List<Text> {
+  Inputs { layout, recipe, .. } = washed
+  var real = List<Text>(), state = washed.last_cellar()
   for line in lines {
     time = line.cut(' ').0
     in_a_flow = flows.trace(state).flat_map(flow => flow.unknown_valves)
@@ -139,9 +135,9 @@ fn as_it_really_was(edit rng: Rng, layout: Layout, recipe: Recipe, lines: [Text]
   real
 }
 
-fn audited(layout: Layout, recipe: Recipe, lines: [Text]) -> Audit {
-  log = small_cellar.dated(wash(layout.has_balls) + lines.join("\n"))
-  audit.of_log(layout, recipe, events.parse(log, layout, recipe))
+// `washed` is the cellar, with the lines of its wash.
+fn audited(washed: Inputs, lines: [Text]) -> Audit {
+  washed.with_log(small_cellar.dated(wash(washed.layout.has_balls) + lines.join("\n"))).audited()
 }
 
 fn flagged_visits(result: Audit) -> List<Visit> {
@@ -153,16 +149,16 @@ fn flagged_visits(result: Audit) -> List<Visit> {
 
 // Returns how many logs had no flag, though beer was pumped beside an unknown valve.
 fn check_no_flag_is_hidden(seeds: Int, has_balls: Bool) -> Int {
-  recipe = recipes.parse(recipe_text)
-  layout = layouts.parse(layout_text(has_balls), recipe)
+  washed = Inputs(layout_text(has_balls), recipe_text, small_cellar.dated(wash(has_balls)))
+  layout = washed.layout
   var unflagged_beside_doubt = 0
   for seed in 0..seeds {
     var rng = random.new(seed)
     lines = random_lines(edit rng, has_balls)
-    written = audited(layout, recipe, lines)
+    written = audited(washed, lines)
     flagged = flagged_visits(written)
-    real_lines = as_it_really_was(edit rng, layout, recipe, lines)
-    real = audited(layout, recipe, real_lines)
+    real_lines = as_it_really_was(edit rng, washed, lines)
+    real = audited(washed, real_lines)
     hidden = flagged_visits(real).filter(truth => {
       not flagged.any(visit => {
         visit.section == truth.section and visit.from <= truth.to and truth.from <= visit.to

@@ -1,11 +1,6 @@
 // A line of the log that changes nothing in the cellar changes nothing in the report.
 import random
-import ./audit
-import ./events { Event }
-import ./layout as layouts
-import ./random_cellar { Cellar, Line, Part }
-import ./recipe as recipes
-import ./report
+import ./random_cellar { Cellar, Line }
 
 // The same log, with more lines at each minute between its first and its last. They repeat a
 // valve's position, and move a valve that's joined to nothing.
@@ -27,11 +22,10 @@ fn with_idle_lines(cellar: Cellar) -> Cellar {
 
 // The report, with no line numbers.
 fn report_of(cellar: Cellar) -> Text {
-  recipe = recipes.parse(cellar.recipe.file_text())
-  layout = layouts.parse("{cellar.layout_text()}port x y\nvalve idle x y", recipe)
-  var result = audit.of_log(layout, recipe, events.parse(cellar.log_text(), layout, recipe))
+  given = cellar.inputs(more_layout: "port x y\nvalve idle x y")
+  var result = given.audited()
   for edit warning in result.warnings { warning.line = 0 }
-  report.text(layout, recipe, result)
+  given.report(result)
 }
 
 test "idle lines don't change the report on three pumps with any pipework" {

@@ -1,10 +1,6 @@
 // Checks the whole audit against a slow model of the small cellar, on logs with no unknown valve.
 // The model knows that one layout by heart, counts in minutes, and calls none of the real code.
 import random
-import ./audit
-import ./events
-import ./layout as layouts
-import ./recipe as recipes
 import ./small_cellar
 import ./washing_model { Fault, Recipe, Seen, Step }
 
@@ -76,11 +72,11 @@ fn actual(log: [Line], section: Str) -> List<List<Fault>> {
     now += line.minutes
   }
 
-  recipe = recipes.parse(three_steps.file_text())
-  layout = layouts.parse(small_cellar.layout_text, recipe)
-  result = audit.of_log(layout, recipe, events.parse(small_cellar.log_of(text), layout, recipe))
-  history = result.histories.first_where(history => layout.parts[history.section].name == section)
-    else panic("it's in the layout")
+  given = small_cellar.with_log(text, recipe: three_steps.file_text())
+  result = given.audited()
+  history = result.histories.first_where(
+    history => given.layout.parts[history.section].name == section
+  ) else panic("it's in the layout")
   washing_model.actual(result, history)
 }
 

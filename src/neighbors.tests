@@ -1,11 +1,8 @@
 // What goes on in one line never changes the verdict on a line beside it. Each log here is audited
 // twice: as written, and with the neighbor left out.
 import random { Rng }
-import ./audit { Audit }
-import ./events
 import ./hygiene { Fault }
-import ./layout as layouts
-import ./recipe as recipes
+import ./inputs { Inputs }
 
 const recipe_text = """
   rinse water
@@ -34,9 +31,7 @@ fn random_layout(edit rng: Rng) -> Text {
 
 // The faults that `in`, `P` and `out` are left with.
 fn verdicts(layout_text: Str, log: Str) -> List<List<Fault>> {
-  recipe = recipes.parse(recipe_text)
-  layout = layouts.parse(layout_text, recipe)
-  result = audit.of_log(layout, recipe, events.parse(log, layout, recipe))
+  result = Inputs(layout_text, recipe_text, log).audited()
   result.histories[..3].map(history => copy history.condition.faults)
 }
 

@@ -1,15 +1,11 @@
 import random
-import ./events
-import ./layout as layouts
-import ./recipe as recipes
+import ./inputs { Inputs }
 import ./small_cellar
 import ./units
 
 fn grouped(text: Str, more_layout: Str = "") -> List<Text> {
-  recipe = recipes.parse(small_cellar.recipe_text)
-  layout = layouts.parse("{small_cellar.layout_text}\n{more_layout}", recipe)
-  runs = replay.play(layout, recipe, events.parse(small_cellar.log_of(text), layout, recipe)).runs
-  group(runs, recipe).operations.map(operation => {
+  given = small_cellar.with_log(text, more_layout)
+  group(given.played().runs, given.recipe).operations.map(operation => {
     "{operation.kind.name} {operation.number} {units.duration_text(operation.to - operation.from)}"
   })
 }
@@ -73,7 +69,6 @@ test "another beer that's pumped into a tank begins another transfer out of it" 
 }
 
 test "two runs are in one transfer exactly when they carry the same brews from the same tank" {
-  recipe = recipes.parse(small_cellar.recipe_text)
   var layout_text = "drain T3\n"
   for from in 0..3 {
     layout_text.add("tank T{from} beer\n")
@@ -84,7 +79,7 @@ test "two runs are in one transfer exactly when they carry the same brews from t
     }
   }
 
-  layout = layouts.parse(layout_text, recipe)
+  given = Inputs(layout_text, small_cellar.recipe_text)
   for seed in 0..500 {
     var rng = random.new(seed), log = "", carried = List<(Int, Set<Int>)>()
     var brews = List.filled_by(4, tank => Set.of([Int(tank)]))
@@ -101,8 +96,7 @@ test "two runs are in one transfer exactly when they carry the same brews from t
       }
     }
 
-    runs = replay.play(layout, recipe, events.parse(log, layout, recipe)).runs
-    transfers = group(runs, recipe).operation_of
+    transfers = group(given.with_log(log).played().runs, given.recipe).operation_of
     expect (seed, transfers.map(transfer => transfers.find(transfer)))
       == (seed, carried.map(beer => carried.find(beer)))
   }

@@ -1,6 +1,7 @@
 // Whole reports for pumps and hoses, word for word, as the owner wrote them out.
+import ./inputs { Outcome }
 import ./small_cellar { dated }
-import ./tank_cellar { Outcome, outcome }
+import ./tank_cellar { outcome }
 
 // Each test adds the pumps that draw on `in`.
 const supplies = """

@@ -2,9 +2,8 @@
 // of washes and transfers with slips in it.
 import random { Rng }
 import ./audit { Audit }
-import ./events
-import ./layout as layouts
-import ./recipe as recipes
+import ./histories { History }
+import ./inputs { Inputs }
 import ./washing_model { Recipe, Step }
 
 pub data Part { kind: Text, name: Text, from: Text, to: Text }
@@ -324,7 +323,7 @@ pub fn rinsed_maze(edit rng: Rng) -> Cellar {
   Cellar { recipe: one_rinse, parts, log }
 }
 
-pub fn Cellar.layout_text(self) -> Text {
+fn Cellar.layout_text(self) -> Text {
   var text = "drain floor\nport coupling {joints.join(" ")}\nhose {hoses.join(" ")}\n"
   for tank in tanks {
     text.add("tank {tank} {first_contents(tank).first() else "empty"}\n")
@@ -338,7 +337,7 @@ pub fn Cellar.layout_text(self) -> Text {
   text
 }
 
-pub fn Cellar.log_text(self) -> Text {
+fn Cellar.log_text(self) -> Text {
   var text = "", now = 0
   for next in @log {
     time = "{(now / 60).zero_pad(2)}:{(now % 60).zero_pad(2)}"
@@ -349,11 +348,15 @@ pub fn Cellar.log_text(self) -> Text {
   text
 }
 
+pub fn Cellar.inputs(self, more_layout: Str = "") -> Inputs {
+  Inputs(@layout_text() + more_layout, @recipe.file_text(), @log_text())
+}
+
 // Its histories are in the order of `section_names`.
-pub fn Cellar.audited(self) -> Audit {
-  recipe = recipes.parse(@recipe.file_text())
-  layout = layouts.parse(@layout_text(), recipe)
-  audit.of_log(layout, recipe, events.parse(@log_text(), layout, recipe))
+pub fn Cellar.audited(self) -> Audit { @inputs().audited() }
+
+pub fn Cellar.history_in(self, result: Audit, section: Str) -> read History {
+  result.histories[@section_names().find(section) else panic("it's a section")]
 }
 
 pub fn Cellar.section_names(self) -> List<Text> {

@@ -1,13 +1,9 @@
 import random
-import ./layout as layouts
 import ./random_cellar
-import ./recipe as recipes
 import ./small_cellar
 
 fn played(text: Str, more_layout: Str = "") -> Replay {
-  recipe = recipes.parse(small_cellar.recipe_text)
-  layout = layouts.parse("{small_cellar.layout_text}\n{more_layout}", recipe)
-  play(layout, recipe, events.parse(small_cellar.log_of(text), layout, recipe))
+  small_cellar.with_log(text, more_layout).played()
 }
 
 fn Replay.summary(self) -> List<Text> {
@@ -62,10 +58,9 @@ test "a chemical gets a warning if it goes into a tank that holds something" {
 }
 
 test "so does a chemical that needs no rinsing" {
-  recipe = recipes.parse("{small_cellar.recipe_text}\nchemical peracetic no-rinse")
-  layout = layouts.parse(small_cellar.layout_text, recipe)
-  log = small_cellar.log_of("06:00 fill BBT beer; fill lye peracetic; open C T; start P; stop P")
-  expect play(layout, recipe, events.parse(log, layout, recipe)).warnings
+  recipe = "{small_cellar.recipe_text}\nchemical peracetic no-rinse"
+  log = "06:00 fill BBT beer; fill lye peracetic; open C T; start P; stop P"
+  expect small_cellar.with_log(log, recipe: recipe).played().warnings
     is [Warning { problem: :spill(_, _, _), .. }]
 }
 
@@ -137,12 +132,7 @@ test "the shortcuts for a layout with no ball change no run and no warning" {
   for seed in 0..300 {
     var rng = random.new(seed)
     cellar = random_cellar.generate(edit rng, has_doubt: true)
-    recipe = recipes.parse(cellar.recipe.file_text())
-    replays = ["", "tank spare empty\nball spare-top spare"].map(unused => {
-      layout = layouts.parse(cellar.layout_text() + unused, recipe)
-      play(layout, recipe, events.parse(cellar.log_text(), layout, recipe))
-    })
-
-    expect (seed, replays[0]) == (seed, replays[1])
+    with_ball = cellar.inputs(more_layout: "tank spare empty\nball spare-top spare")
+    expect (seed, with_ball.played()) == (seed, cellar.inputs().played())
   }
 }

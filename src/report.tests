@@ -1,36 +1,27 @@
 import random
 import time
-import ./layout as layouts
+import ./printed { lines_under }
 import ./random_cellar
-import ./recipe as recipes
-
-// The lines under a heading.
-fn lines_under(report: Str, heading: Str) -> List<Str> {
-  (_, some(rest)) = report.cut_text("== {heading} ==\n") else panic("every heading is printed")
-  rest.cut_text("\n\n").0.lines().filter(line => line != "None.")
-}
 
 test "the report leaves out no flag, fault or warning, and no section that cleaning never reached" {
   set_time_limit(120s)
   var most_flags = 0
   for seed in 0..500 {
     var rng = random.new(seed)
-    cellar = random_cellar.generate(edit rng, has_doubt: true)
-    recipe = recipes.parse(cellar.recipe.file_text())
-    layout = layouts.parse(cellar.layout_text(), recipe)
-    result = cellar.audited()
-    report = text(layout, recipe, result)
+    given = random_cellar.generate(edit rng, has_doubt: true).inputs()
+    (layout, result) = (given.layout, given.audited())
+    report = given.report(result)
     flag_lines = lines_under(report, "Flagged beer").filter(line => line.starts_with(" "))
     expect flag_lines.size == result.flags.size
     for at, flag in result.flags {
       :unclean(visit) = flag.hazard else continue
-      printed = flag_lines[at]
+      line = flag_lines[at]
       faults = visit.condition.faults
       verb = if visit.reach is :dead_end { "passed the mouth of" } else { "through" }
-      expect printed.contains(" {verb} {layout.parts[visit.section].name}: ")
-      expect printed.contains("unwashed") == faults.has(:unwashed)
-      expect printed.contains("unrinsed") == faults.any(fault => fault is :unrinsed(_))
-      expect printed.contains("standing too long") == faults.any(fault => fault is :stood(_))
+      expect line.contains(" {verb} {layout.parts[visit.section].name}: ")
+      expect line.contains("unwashed") == faults.has(:unwashed)
+      expect line.contains("unrinsed") == faults.any(fault => fault is :unrinsed(_))
+      expect line.contains("standing too long") == faults.any(fault => fault is :stood(_))
     }
 
     expect lines_under(report, "Warnings").size == result.warnings.size
@@ -61,12 +52,11 @@ test "whenever a liquid flowed, its transfer or cycle shows it" {
   set_time_limit(120s)
   for seed in 0..500 {
     var rng = random.new(seed)
-    cellar = random_cellar.generate(edit rng, has_doubt: true)
-    recipe = recipes.parse(cellar.recipe.file_text())
-    result = cellar.audited()
-    report = text(layouts.parse(cellar.layout_text(), recipe), recipe, result)
-    printed = lines_under(report, "Transfers and cleaning cycles")
-    blocks = printed.chunks_by(line => line.starts_with(" "))  // Each title, and then its lines.
+    given = random_cellar.generate(edit rng, has_doubt: true).inputs()
+    result = given.audited()
+    report = given.report(result)
+    listed = lines_under(report, "Transfers and cleaning cycles")
+    blocks = listed.chunks_by(line => line.starts_with(" "))  // Each title, and then its lines.
     for id, operation in result.operations {
       for run in operation.runs.map(index => copy result.runs[index]) {
         missing = run.flow.liquids.filter(liquid => {

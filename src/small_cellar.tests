@@ -1,4 +1,5 @@
 // A small cellar that the tests of several modules share.
+import ./inputs { Inputs }
 
 pub const recipe_text = """
   rinse water
@@ -34,6 +35,11 @@ pub const layout_text = """
   valve E e floor
   valve U e BBT
   """
+
+// The small cellar, with a log such as "06:00 open W; start P".
+pub fn with_log(log: Str, more_layout: Str = "", recipe: Str = recipe_text) -> Inputs {
+  Inputs("{layout_text}\n{more_layout}", recipe, log_of(log))
+}
 
 // A log that begins with one line that closes every valve.
 pub fn log_of(text: Str) -> Text { dated("00:00 close W C 1 2 D T X E U\n{text}") }

@@ -1,6 +1,7 @@
 // Whole reports for checked tanks, word for word, as the owner wrote them out.
+import ./inputs { Outcome }
 import ./small_cellar { dated }
-import ./tank_cellar { Outcome, outcome }
+import ./tank_cellar { outcome }
 
 test "a tank that's sprayed and not drained gets no credit" {
   log = """

@@ -1,17 +1,19 @@
 // The rules for checked tanks, by example.
+import ./printed { entries_under, history }
 import ./small_cellar
-import ./tank_cellar { history, outcome, report_of, under }
+import ./tank_cellar { outcome, report_of }
 
 fn of_tank(log: Str, more_layout: Str = "") -> List<Text> {
   history(report_of(log, more_layout), "tank BBT")
 }
 
 fn flags(log: Str, more_layout: Str = "") -> List<Text> {
-  under(report_of(log, more_layout), "Flagged beer").filter(line => line.contains(" BBT: "))
+  entries_under(report_of(log, more_layout), "Flagged beer").filter(line => line.contains(" BBT: "))
 }
 
 fn warnings(log: Str, more_layout: Str = "") -> List<Text> {
-  under(report_of(log, more_layout), "Warnings").map(line => copy line.cut_text("): ").1 else "")
+  entries_under(report_of(log, more_layout), "Warnings")
+    .map(line => copy line.cut_text("): ").1 else "")
 }
 
 const beer_in = "09:00 open f b-in; start S\n09:45 stop S; close f b-in\n"
@@ -67,7 +69,7 @@ test "what a fill or the layout puts in dirties a tank, with no entry, and no fi
   ending: Text = "as the log ends: {unrinsed}"
   log = "06:00 fill BBT caustic\n06:10 {each("empty BBT", "fill BBT water")}\n07:00 empty BBT"
   expect of_tank(log) == [ending]
-  expect under(report_of(log), "Transfers and cleaning cycles") == []
+  expect entries_under(report_of(log), "Transfers and cleaning cycles") == []
   expect history(outcome("tank lye caustic\nball top lye", "").report, "tank lye") == [ending]
   expect outcome("tank FV beer\nball top FV", "").is_all_clear
 }
@@ -87,7 +89,7 @@ test "another fill doesn't split a cycle's entry, and doesn't count in one that'
   expect of_tank(sprayed)[0] == "{entry} unwashed"
   again = sprayed + "06:06 start S\n06:07 stop S"
   expect of_tank(again) == ["{entry} {unrinsed}", "as the log ends: {unrinsed}"]
-  expect under(report_of(again), "Never reached by cleaning")[0]
+  expect entries_under(report_of(again), "Never reached by cleaning")[0]
     == "BBT: no credit unless sprayed and drained (1 time)"
 }
 
@@ -154,7 +156,7 @@ const washed = """
 
 test "either pump's readings count for the whole line" {
   log = washed.replace("temp R", each("temp R", "temp S"))
-  expect under(report_of(log), "Transfers and cleaning cycles").last()
+  expect entries_under(report_of(log), "Transfers and cleaning cycles").last()
     == "S, supply, BBT, R, return: flushed, now clean"
   expect of_tank(log.replace("\n06:25", "\n06:15 temp R 60C\n06:25"))[0].contains("now unwashed")
 }
@@ -162,14 +164,14 @@ test "either pump's readings count for the whole line" {
 test "one chemical that passes through after another is no warning, and both stay" {
   log = washed.replace("temp R 75C; open w; close c", "fill lye acid") + "07:00 open bottom dump"
   report = report_of(log + "; start R; stop R")
-  expect under(report, "Warnings") == []
+  expect entries_under(report, "Warnings") == []
   expect report.contains("07:00 caustic + acid for 0s: BBT? -> R?, return? -> floor")
 }
 
 test "a passage in doubt cleans nothing, and dirties all that it would either way" {
   valve = each("spray", "bottom")
   report = report_of(washed.replace("start S R", "unknown {valve}; open waste; start S R"))
-  expect under(report, "Transfers and cleaning cycles").last()
+  expect entries_under(report, "Transfers and cleaning cycles").last()
     == "S, supply, BBT, R, return: no credit for a route in doubt, now {unrinsed}"
 }
 
@@ -330,7 +332,7 @@ test "a top-up isn't flagged for the beer that's there, or for how long that has
   later = small_cellar.dated(second_beer + second_beer.replace("11:", "13:"))
   report = outcome(tank_cellar.layout_text, log + later.replace("2027-01-04", "2099-12-31")).report
   expect history(report, "tank BBT").count(entry => entry.ends_with(": beer topped it up")) == 2
-  expect under(report, "Flagged beer").all(line => not line.contains("BBT"))
+  expect entries_under(report, "Flagged beer").all(line => not line.contains("BBT"))
 }
 
 test "beer that only may have gone in may have topped it up, and later beer still does" {
@@ -352,7 +354,8 @@ test "a top-up is flagged for what was wrong as the first beer went in" {
   late = small_cellar.dated(beer_in + second_beer).replace("01-04", "01-07")
   report = outcome(tank_cellar.layout_text, tank_cellar.dated_log(washed) + late).report
   stood: Text = "went into BBT: left standing too long (74h30m, limit 48h)"
-  expect under(report, "Flagged beer").filter(line => line.contains("BBT")) == [stood, stood]
+  expect entries_under(report, "Flagged beer").filter(line => line.contains("BBT"))
+    == [stood, stood]
 }
 
 test "and for a chemical that has got in since, unless that needs no rinsing" {
@@ -364,7 +367,8 @@ test "and for a chemical that has got in since, unless that needs no rinsing" {
 
 test "the layout's beer doesn't show that its tank was ever washed" {
   layout = tank_cellar.layout_text.replace("BBT empty", "BBT beer")
-  expect under(outcome(layout, tank_cellar.dated_log(second_beer)).report, "Flagged beer").last()
+  expect entries_under(outcome(layout, tank_cellar.dated_log(second_beer)).report, "Flagged beer")
+      .last()
     == "went into BBT: unwashed"
 }
 
@@ -373,7 +377,7 @@ test "beer that only may be there doesn't stop the hold time" {
     beer_in.replace("open f b-in", "open f {each("waste; unknown b-in", "w b-in; unknown f")}")
   late = small_cellar.dated("10:00 close w\n{second_beer}").replace("01-04", "01-07")
   report = outcome(tank_cellar.layout_text, tank_cellar.dated_log(washed + unsure) + late).report
-  expect under(report, "Flagged beer").last() == "went into BBT: unwashed since transfer 1"
+  expect entries_under(report, "Flagged beer").last() == "went into BBT: unwashed since transfer 1"
 }
 
 test "beer is no top-up once the tank is emptied, even partway through, and nor is a fill" {
@@ -405,7 +409,7 @@ test "a tank that's emptied and washed starts afresh" {
 test "an unknown valve doesn't hide that a chemical may have got in ahead of a top-up" {
   both = second_beer.replace("open f", "open c f")
   expect flags(washed + beer_in + both) == []
-  expect under(report_of(washed + beer_in + both), "Flagged beer")
+  expect entries_under(report_of(washed + beer_in + both), "Flagged beer")
     .has("caustic may have been pumped along with the beer")
 
   // The beer's valve is unknown, or the one by which beer may be getting into the caustic.
@@ -515,7 +519,7 @@ test "water that's pumped into the tank meanwhile rinses its line only once the 
 test "beer that's going into the tank meanwhile is flagged for its line" {
   start = each("start S Q", "start Q S", "start Q\n06:05 start S")
   report = report_of("06:00 open c spray; {start}\n06:20 stop S Q", second_line("FV"))
-  expect under(report, "Flagged beer")
+  expect entries_under(report, "Flagged beer")
     .any(line => line.starts_with("went through leg: ") and line.contains("unrinsed"))
 }
 
@@ -523,7 +527,7 @@ test "so is beer that's being drawn from the tank, even if that may have had the
   earlier = each("", "05:30 open c waste; unknown b-in; start S; stop S; close c waste b-in")
   log = "05:20 fill BBT beer\n{earlier}\n06:00 open bottom dump; start R\n"
     + "06:05 open c spray; start S\n06:10 stop S R"
-  expect under(report_of(log), "Flagged beer")
+  expect entries_under(report_of(log), "Flagged beer")
     .any(line => line.starts_with("went through return: ") and line.contains("unrinsed"))
 }
 
@@ -537,5 +541,6 @@ test "a wash from a checked tank of caustic stands, while another pump stirs tha
 test "an unknown valve doesn't hide a flag for a line that beer and a chemical share with water" {
   log = "06:00 {each("open", "unknown")} V; open c f spray; start Q\n06:05 start S\n06:10 stop S Q"
   report = report_of(log, "valve V mains p\n{second_line("p")}")
-  expect under(report, "Flagged beer").any(line => line.starts_with("passed the mouth of leg: "))
+  expect entries_under(report, "Flagged beer")
+    .any(line => line.starts_with("passed the mouth of leg: "))
 }

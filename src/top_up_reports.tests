@@ -1,6 +1,7 @@
 // Whole reports for topping up, word for word, as the owner wrote them out.
+import ./inputs { Outcome }
 import ./small_cellar { dated }
-import ./tank_cellar { Outcome, outcome }
+import ./tank_cellar { outcome }
 
 const tank_wash = """
   05:50 close w c f waste b-in spray bottom dump back rouse f2

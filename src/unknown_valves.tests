@@ -2,13 +2,10 @@
 // `unknown` replaced by a position that the valve might really have had.
 import random { Rng }
 import ./audit { Audit }
-import ./cellar as cellars
-import ./events
 import ./flows { Flow }
-import ./histories { Visit }
-import ./layout as layouts
+import ./inputs { Inputs }
 import ./random_cellar { Cellar, Line, pick }
-import ./recipe as recipes
+import ./recipe { Liquid }
 
 const recipe_text = """
   rinse water
@@ -96,12 +93,6 @@ fn random_logs(edit rng: Rng) -> (Text, Text) {
   (written, real)
 }
 
-fn audited(layout_text: Str, log: Str) -> Audit {
-  recipe = recipes.parse(recipe_text)
-  layout = layouts.parse(layout_text, recipe)
-  audit.of_log(layout, recipe, events.parse(log, layout, recipe))
-}
-
 fn flagged_sections(result: Audit, first_beer_only: Bool = false) -> Set<Int> {
   Set.of(result.flags.filter_map(flag => {
     :unclean(visit) = flag.hazard else return none
@@ -141,8 +132,12 @@ test "a section that's called clean is clean however the unknown valves stood" {
     var rng = random.new(seed)
     layout = random_layout(edit rng)
     (written_log, real_log) = random_logs(edit rng)
-    written = audited(layout, written_log)
-    clean_despite_doubt += check_doubt_never_helps(seed, written, audited(layout, real_log)).size
+    written = Inputs(layout, recipe_text, written_log).audited()
+    clean_despite_doubt += check_doubt_never_helps(
+      seed,
+      written,
+      Inputs(layout, recipe_text, real_log).audited(),
+    ).size
   }
 
   expect clean_despite_doubt > 100
@@ -217,10 +212,6 @@ test "and for checked tanks" {
   expect clean_tanks > 5
 }
 
-fn tank_visits(result: Audit, cellar: Cellar) -> List<Visit> {
-  result.histories[cellar.section_names().find("buffer") else panic("it's checked")].visits
-}
-
 test "a top-up that finds a tank clean would however the unknown valves stood" {
   set_time_limit(120s)
   var clean_despite_doubt = 0
@@ -230,12 +221,12 @@ test "a top-up that finds a tank clean would however the unknown valves stood" {
     real = as_it_really_was(edit rng, cellar).audited()
     written = cellar.audited()
     _ = check_doubt_never_helps(seed, written, real)
-    for visit in tank_visits(written, cellar) {
+    for visit in cellar.history_in(written, "buffer").visits {
       if not visit.is_top_up or not visit.condition.faults.is_empty() or visit.from == visit.to {
         continue
       }
 
-      truths = tank_visits(real, cellar).filter(truth => {
+      truths = cellar.history_in(real, "buffer").visits.filter(truth => {
         truth.reach is not :dead_end and visit.from <= truth.from < truth.to <= visit.to
       })
 
@@ -250,16 +241,10 @@ test "a top-up that finds a tank clean would however the unknown valves stood" {
 }
 
 // The flows as the log ends.
-fn last_flows(cellar: Cellar) -> List<Flow> {
-  recipe = recipes.parse(cellar.recipe.file_text())
-  layout = layouts.parse(cellar.layout_text(), recipe)
-  var state = cellars.Cellar.new(layout)
-  for event in events.parse(cellar.log_text(), layout, recipe) { state.apply(event) }
-  flows.trace(state)
-}
+fn last_flows(cellar: Cellar) -> List<Flow> { flows.trace(cellar.inputs().last_cellar()) }
 
 // Each section's reach, with the liquids that may have got to it.
-fn by_section(traced: [Flow]) -> Map<Int, (flows.Reach, List<recipes.Liquid>)> {
+fn by_section(traced: [Flow]) -> Map<Int, (flows.Reach, List<Liquid>)> {
   Map.of_pairs(traced.flat_map(flow => {
     flow.sections.map(reached => (Int(reached.section), (reached.reach, copy flow.liquids)))
   }))

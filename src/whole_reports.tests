@@ -1,9 +1,5 @@
 // Whole reports, word for word, as the owner wrote them out.
-import ./audit
-import ./events
-import ./layout as layouts
-import ./recipe as recipes
-import ./report
+import ./inputs { Inputs, Outcome }
 import ./small_cellar
 
 const one_line = """
@@ -47,13 +43,8 @@ const ends_in_sanitizer = """
   pause 30m
   """
 
-data Outcome { is_all_clear: Bool, report: Text }
-
 fn outcome(log: Str, more_layout: Str = "", recipe_text: Str = ends_in_water) -> Outcome {
-  recipe = recipes.parse(recipe_text)
-  layout = layouts.parse("{one_line}\n{more_layout}", recipe)
-  result = audit.of_log(layout, recipe, events.parse(small_cellar.dated(log), layout, recipe))
-  Outcome { is_all_clear: result.is_all_clear(), report: report.text(layout, recipe, result) }
+  Inputs("{one_line}\n{more_layout}", recipe_text, small_cellar.dated(log)).outcome()
 }
 
 test "beer on top of caustic in an empty tank gets a warning" {
