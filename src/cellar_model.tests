@@ -2,7 +2,8 @@
 // model walks every route after every line of the log, and calls none of the real code.
 import random
 import ./audit { Audit }
-import ./random_cellar { Cellar, Line, Part, tanks }
+import ./log_lines { Line }
+import ./random_cellar { Cellar, Part, tanks }
 import ./washing_model { Seen }
 
 type State {

@@ -1,6 +1,7 @@
 // A line of the log that changes nothing in the cellar changes nothing in the report.
 import random
-import ./random_cellar { Cellar, Line }
+import ./log_lines { Line }
+import ./random_cellar { Cellar }
 
 // The same log, with more lines at each minute between its first and its last. They repeat a
 // valve's position, and move a valve that's joined to nothing.

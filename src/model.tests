@@ -1,6 +1,8 @@
 // Checks the whole audit against a slow model of the small cellar, on logs with no unknown valve.
 // The model knows that one layout by heart, counts in minutes, and calls none of the real code.
 import random
+import ./inputs { Inputs }
+import ./log_lines { Line }
 import ./small_cellar
 import ./washing_model { Fault, Recipe, Seen, Step }
 
@@ -15,15 +17,12 @@ const three_steps = Recipe {
   pause: 4,
 }
 
-// One line of a log. Nothing changes for `minutes` after it.
-data Line { verb: Text, operand: Text, minutes: Int }
-
 fn watch(log: [Line], section: Str) -> List<Seen> {
   var seen = List<Seen>(), on = Set<Text>(), now = 0
   var transfers = Map<List<Text>, (Int, Int)>()  // For each beer, its transfer and when that ended.
   for index, line in log {
-    if line.verb is "open" | "start" { _ = on.add(line.operand) }
-    if line.verb is "close" | "stop" { on.retain(name => name != line.operand) }
+    if line.verb is "open" | "start" { on.extend(line.operands) }
+    if line.verb is "close" | "stop" { on.retain(name => not line.operands.has(name)) }
     from = now
     now += line.minutes
     if not on.has("P") { continue }
@@ -51,13 +50,12 @@ fn watch(log: [Line], section: Str) -> List<Seen> {
     if liquids.is_empty() or (section == "branch" and not on.has("X")) { continue }
     by_branch = on.has("X") and (on.has("E") or on.has("U"))
     is_through = by_branch or (section == "main" and (on.has("D") or on.has("T")))
-    reading = line.operand.trim_prefix("P ").trim_suffix("C").to_int()
     seen.push(Seen {
       liquids,
       flow: if is_through { :through } else { :past_its_mouth },
       from,
       to: now,
-      reading: if line.verb == "temp" { reading } else { none },
+      reading: if line.verb == "temp" { line.operands[1].trim_suffix("C").to_int() } else { none },
       transfer,
     })
   }
@@ -66,13 +64,8 @@ fn watch(log: [Line], section: Str) -> List<Seen> {
 }
 
 fn actual(log: [Line], section: Str) -> List<List<Fault>> {
-  var text = "", now = 0
-  for line in log {
-    text.add("{(now / 60).zero_pad(2)}:{(now % 60).zero_pad(2)} {line.verb} {line.operand}\n")
-    now += line.minutes
-  }
-
-  given = small_cellar.with_log(text, recipe: three_steps.file_text())
+  log_text = small_cellar.log_of("") + log_lines.text_of(log)
+  given = Inputs(small_cellar.layout_text, three_steps.file_text(), log_text)
   result = given.audited()
   history = result.histories.first_where(
     history => given.layout.parts[history.section].name == section
@@ -103,14 +96,14 @@ fn sloppy_log(seed: Int) -> List<Line> {
     if rng.below(odds) == 0 { planned.clear() }
     if rng.below(odds) == 0 { planned.push((slips[rng.below(slips.size)], rng.below(3))) }
     for (words, wait) in planned {
-      (verb, some(operand)) = words.cut(' ') else panic("it has two words")
-      if verb == (if is_running { "start" } else { "stop" }) { continue }
-      if verb is "start" | "stop" { is_running = not is_running }
-      log.push(Line { verb, operand, minutes: wait })
+      next = log_lines.line(words, wait)
+      if next.verb == (if is_running { "start" } else { "stop" }) { continue }
+      if next.verb is "start" | "stop" { is_running = not is_running }
+      log.push(next)
     }
   }
 
-  log.push(Line { verb: "close", operand: "W", minutes: 0 })  // The log ends at its last line.
+  log.push(log_lines.line("close W"))  // The log ends at its last line.
   log
 }
 

@@ -4,12 +4,10 @@ import random { Rng }
 import ./audit { Audit }
 import ./histories { History }
 import ./inputs { Inputs }
+import ./log_lines { Line, line }
 import ./washing_model { Recipe, Step }
 
 pub data Part { kind: Text, name: Text, from: Text, to: Text }
-
-// One line of a log. Nothing changes for `minutes` after it.
-pub data Line { verb: Text, operands: List<Text>, minutes: Int = 0 }
 
 pub data Cellar { recipe: Recipe, parts: List<Part>, log: List<Line> }
 
@@ -77,11 +75,6 @@ fn parts_in(statements: Str) -> List<Part> {
     [kind, name, from, to] = statement.words().list() else panic("it has four words")
     Part { kind, name, from, to }
   })
-}
-
-fn line(text: Str, minutes: Int = 0) -> Line {
-  words = text.words().list().map(word => "{word}")
-  Line { verb: words[0], operands: words[1..], minutes }
 }
 
 fn readings(edit rng: Rng, pumps: [Text], step: Step) -> List<Line> {
@@ -337,19 +330,8 @@ fn Cellar.layout_text(self) -> Text {
   text
 }
 
-fn Cellar.log_text(self) -> Text {
-  var text = "", now = 0
-  for next in @log {
-    time = "{(now / 60).zero_pad(2)}:{(now % 60).zero_pad(2)}"
-    text.add("2027-01-04 {time} {next.verb} {next.operands.join(" ")}\n")
-    now += next.minutes
-  }
-
-  text
-}
-
 pub fn Cellar.inputs(self, more_layout: Str = "") -> Inputs {
-  Inputs(@layout_text() + more_layout, @recipe.file_text(), @log_text())
+  Inputs(@layout_text() + more_layout, @recipe.file_text(), log_lines.text_of(@log))
 }
 
 // Its histories are in the order of `section_names`.

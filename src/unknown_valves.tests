@@ -4,7 +4,8 @@ import random { Rng }
 import ./audit { Audit }
 import ./flows { Flow }
 import ./inputs { Inputs }
-import ./random_cellar { Cellar, Line, pick }
+import ./log_lines { Line }
+import ./random_cellar { Cellar, pick }
 import ./recipe { Liquid }
 
 const recipe_text = """
