@@ -57,10 +57,10 @@ fn random_recipe(edit rng: Rng) -> Recipe {
 }
 
 // Joins the backbone up at random, which gives it branches, loops, bypasses and pumps in series.
-fn random_parts(edit rng: Rng) -> List<Part> {
+fn random_parts(edit rng: Rng, leg_count: Int = 4) -> List<Part> {
   var parts = supplies.map(tank => Part { kind: "valve", name: "{tank}-out", from: tank, to: "a" })
   parts += parts_in(backbone)
-  for n in 0..4 {
+  for n in 0..leg_count {
     from = pick(edit rng, joints)
     to = pick(edit rng, joints + ["buffer", "floor", "floor", "caustic"])
     parts.push(Part { kind: "pipe", name: "leg{n}", from, to: "end{n}" })
@@ -236,6 +236,56 @@ pub fn generate(
   }
 
   cellar.log = possible_lines(planned) + [line("close D")]  // The log ends at its last line.
+  cellar
+}
+
+const hot_wash = Recipe {
+  chemicals: [("caustic", 2), ("acid", 1), ("sanitizer", 0)],
+  steps: [
+    Step { liquid: "water", minutes: 1 },
+    Step { liquid: "caustic", minutes: 2, celsius: 70 },
+    Step { liquid: "water", minutes: 2 },
+  ],
+  hold: 8,
+  pause: 4,
+}
+
+// That wash and a transfer, by valves alone. A number is a wait in minutes.
+const nonstop_routine = "open D;open water-out;1;open caustic-out;close water-out;temp P 75C;2;"
+  + "temp P 75C;open water-out;close caustic-out;3;close water-out;4;open FV1-out;1;close FV1-out;"
+
+fn nonstop_slip(edit rng: Rng, valves: [Text]) -> Text {
+  match rng.below(10) {
+    0..=3 => "unknown {pick(edit rng, valves)}"
+    4 | 5 => "open {pick(edit rng, valves)}"
+    6 => "close {pick(edit rng, valves)}"
+    7 => "fill buffer {pick(edit rng, ["water", "caustic", "beer"])}"
+    8 => "temp Q {pick(edit rng, ["60C", "80C"])}"
+    else => "{rng.below(7)}"
+  }
+}
+
+// A cellar whose pumps run from the start of the log to its end, and whose valves are often logged
+// as unknown meanwhile. The log may stop partway through a wash.
+pub fn nonstop(edit rng: Rng) -> Cellar {
+  var cellar = Cellar { recipe: hot_wash, parts: random_parts(edit rng, leg_count: 5), log: [] }
+  valves = cellar.names_of("valve")
+  in_use = valves.filter(valve => valve is not "acid-out" | "sanitizer-out" | "FV2-out" | "T")
+  pumps = pick(edit rng, ["P", "P Q"])
+  var actions: List<Text> = ["close {valves.join(" ")}", "start {pumps}"]
+  steps = nonstop_routine.repeat(2).split(';').list()
+  for step in steps[..12 + rng.below(steps.size - 12)] {
+    actions.push(step)
+    if rng.below(6) == 0 { actions.push(nonstop_slip(edit rng, in_use)) }
+  }
+
+  for action in actions + ["stop {pumps}"] {
+    match action.to_int() {
+      some(minutes) => cellar.log[cellar.log.size - 1].minutes += minutes
+      none => cellar.log.push(line(action))
+    }
+  }
+
   cellar
 }
 

@@ -3,95 +3,36 @@
 import random { Rng }
 import ./audit { Audit }
 import ./flows { Flow }
-import ./inputs { Inputs }
 import ./log_lines { Line }
 import ./random_cellar { Cellar, pick }
 import ./recipe { Liquid }
 
-const recipe_text = """
-  rinse water
-  chemical caustic rinse 2m
-  step pre-rinse water 1m
-  step hot-caustic caustic 2m 70C
-  step final-rinse water 2m
-  hold 8m
-  pause 4m
-  """
-
-// A line of pipes from a pump, and a second pump that draws on the buffer tank.
-const backbone = """
-  tank mains water
-  tank lye caustic
-  tank FV beer
-  tank buffer empty
-  drain floor
-  port a b c d e f g h
-  valve W mains a
-  valve C lye a
-  valve B FV a
-  pump P a b
-  pipe one b c
-  pipe two c d
-  valve D d floor
-  valve S buffer e
-  pump Q e f
-  pipe three f g
-  valve E g floor
-  """
-const places: List<Text> = ["a", "b", "c", "d", "e", "f", "g", "h", "buffer", "floor", "lye"]
-const extra_valves: List<Text> = ["V1", "V2", "V3", "V4", "V5"]
-const valves: List<Text> = ["W", "C", "B", "D", "S", "E"] + extra_valves
-
-// Joins the backbone up at random, which gives it branches, loops, bypasses and pumps in series.
-fn random_layout(edit rng: Rng) -> Text {
-  var text = copy backbone
-  for valve in extra_valves {
-    from = pick(edit rng, places[..8])
-    to = pick(edit rng, places)
-    text.add("\npipe to-{valve} {from} at-{valve}\nvalve {valve} at-{valve} {to}")
-  }
-
-  text
-}
-
-// A good wash and a transfer. A number is a wait in minutes.
-const routine = "open D;open W;1;open C;close W;temp P 75C;2;temp P 75C;open W;close C;3;close W;4;"
-  + "open B;1;close B;"
-
-fn random_slip(edit rng: Rng) -> Text {
-  match rng.below(10) {
-    0..=3 => "unknown {pick(edit rng, valves)}"
-    4 | 5 => "open {pick(edit rng, valves)}"
-    6 => "close {pick(edit rng, valves)}"
-    7 => "fill buffer {pick(edit rng, ["water", "caustic", "beer"])}"
-    8 => "temp Q {pick(edit rng, ["60C", "80C"])}"
-    else => "{rng.below(7)}"
-  }
-}
-
-// Returns the log as written, and as it really was.
-fn random_logs(edit rng: Rng) -> (Text, Text) {
-  pumps = pick(edit rng, ["P", "P Q"])
-  var actions: List<Text> = ["close {valves.join(" ")}", "start {pumps}"]
-  steps = routine.repeat(2).split(';').list()
-  for step in steps[..12 + rng.below(steps.size - 12)] {
-    actions.push(step)
-    if rng.below(6) == 0 { actions.push(random_slip(edit rng)) }
-  }
-
-  var written = "", real = "", now = Moment.epoch()
-  for action in actions + ["stop {pumps}"] {
-    if action.to_int() is some(minutes) {
-      now += 1m * minutes
+// Gives each valve a position wherever the log doesn't, and moves it now and then while it's
+// unknown.
+fn as_it_really_was(edit rng: Rng, written: Cellar) -> Cellar {
+  var log = List<Line>(), in_doubt = written.names_of("valve")
+  for valve in in_doubt { log.push(random_position(edit rng, valve)) }
+  for line in written.log {
+    if line.verb is "open" | "close" { in_doubt.retain(valve => not line.operands.has(valve)) }
+    if line.verb == "unknown" {
+      in_doubt.push_unique(line.operands[0])
+      log.push(random_position(edit rng, line.operands[0]))
     } else {
-      stamp =
-        "1970-01-01 {(now.seconds() / 3600).zero_pad(2)}:{(now.seconds() / 60 % 60).zero_pad(2)}"
-      written.add("{stamp} {action}\n")
-      real.add("{stamp} {action.replace("unknown", pick(edit rng, ["open", "close"]))}\n")
+      log.push(Line { ..line, minutes: 0 })
     }
+
+    if not in_doubt.is_empty() and rng.below(10) == 0 {
+      log.push(random_position(edit rng, pick(edit rng, in_doubt)))
+    }
+
+    log[log.size - 1].minutes = line.minutes
   }
 
-  (written, real)
+  Cellar { ..written, log }
+}
+
+fn random_position(edit rng: Rng, valve: Text) -> Line {
+  Line { verb: pick(edit rng, ["open", "close"]), operands: [valve] }
 }
 
 fn flagged_sections(result: Audit, first_beer_only: Bool = false) -> Set<Int> {
@@ -131,45 +72,12 @@ test "a section that's called clean is clean however the unknown valves stood" {
   var clean_despite_doubt = 0
   for seed in 0..4000 {
     var rng = random.new(seed)
-    layout = random_layout(edit rng)
-    (written_log, real_log) = random_logs(edit rng)
-    written = Inputs(layout, recipe_text, written_log).audited()
-    clean_despite_doubt += check_doubt_never_helps(
-      seed,
-      written,
-      Inputs(layout, recipe_text, real_log).audited(),
-    ).size
+    cellar = random_cellar.nonstop(edit rng)
+    real = as_it_really_was(edit rng, cellar).audited()
+    clean_despite_doubt += check_doubt_never_helps(seed, cellar.audited(), real).size
   }
 
   expect clean_despite_doubt > 100
-}
-
-// Gives each valve a position wherever the log doesn't, and moves it now and then while it's
-// unknown.
-fn as_it_really_was(edit rng: Rng, written: Cellar) -> Cellar {
-  var log = List<Line>(), in_doubt = written.names_of("valve")
-  for valve in in_doubt { log.push(random_position(edit rng, valve)) }
-  for line in written.log {
-    if line.verb is "open" | "close" { in_doubt.retain(valve => not line.operands.has(valve)) }
-    if line.verb == "unknown" {
-      in_doubt.push_unique(line.operands[0])
-      log.push(random_position(edit rng, line.operands[0]))
-    } else {
-      log.push(Line { ..line, minutes: 0 })
-    }
-
-    if not in_doubt.is_empty() and rng.below(10) == 0 {
-      log.push(random_position(edit rng, pick(edit rng, in_doubt)))
-    }
-
-    log[log.size - 1].minutes = line.minutes
-  }
-
-  Cellar { ..written, log }
-}
-
-fn random_position(edit rng: Rng, valve: Text) -> Line {
-  Line { verb: pick(edit rng, ["open", "close"]), operands: [valve] }
 }
 
 test "the same goes for hoses, any recipe, and valves that the log never mentions" {
