@@ -597,7 +597,7 @@ test "in random cellars, with random recipes, the flags and conditions agree wit
   for name in ["H1", "H2", "H3", "Q", "water", "sanitizer"] { expect clean_beer[name] > 20 }
 }
 
-test "so does a pipe's condition after hours of cleaning liquids in any order" {
+test "after hours of cleaning liquids in any order, a pump's condition agrees with the model" {
   set_time_limit(120s)
   var washed = 0
   for seed in 0..1000 {
@@ -678,7 +678,7 @@ fn check_with_balls(seed: Int, cellar: Cellar, result: Audit) -> List<List<washi
   on_buffer
 }
 
-test "so do the flags and conditions in cellars with spray balls" {
+test "in cellars with spray balls, the flags and conditions agree with the model" {
   set_time_limit(120s)
   var outcomes = Set<List<Text>>(), clean_beer = 0
   for seed in 0..1500 {
@@ -696,7 +696,7 @@ test "so do the flags and conditions in cellars with spray balls" {
   expect outcomes.size == 6 and clean_beer > 100
 }
 
-test "and when a tank is topped up" {
+test "when a tank is topped up, the flags and conditions agree with the model" {
   set_time_limit(120s)
   var by_faults = Map<Int, Int>()
   for seed in 0..800 {

@@ -133,7 +133,7 @@ test "liquid passes through a tank that's sprayed while it's drained" {
     == ["mains S T T", "floor !no_source"]
 }
 
-test "if an unknown valve decides that, nothing is certain" {
+test "if an unknown valve decides whether liquid passes through a tank, nothing is certain" {
   doubt = each("V", "X")
   expect flows_after(sprayed, ["open W V X D", "unknown {doubt}", "start S R"])
     == ["mains S? T? R? floor T?"]

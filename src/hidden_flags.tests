@@ -186,7 +186,7 @@ test "beer that would be flagged for some way that the valves stood is flagged t
   expect check_no_flag_is_hidden(12_000, has_balls: false) > 500
 }
 
-test "so is beer that goes into a checked tank, or follows a wash of one" {
+test "an unknown valve hides no flag on beer that goes into a checked tank, or follows its wash" {
   set_time_limit(120s)
   expect check_no_flag_is_hidden(5000, has_balls: true) > 100
 }

@@ -38,7 +38,7 @@ test "idle lines don't change the report on three pumps with any pipework" {
   }
 }
 
-test "or on washes and transfers with slips in them" {
+test "idle lines don't change the report on washes and transfers with slips in them" {
   set_time_limit(120s)
   for seed in 0..300 {
     var rng = random.new(seed)

@@ -5,7 +5,7 @@ test "a link is unused if the ways to it and from it would have to meet" {
   expect unused(6, header + [(4, 3)], [(5, 4)], [0], [3]) == []
 }
 
-test "or to cross, however many ways there are" {
+test "a link is unused if the ways to it and from it would have to cross, however many there are" {
   var ladder = List<(Int, Int)>()
   for n in 0..100 { ladder += [(n, n + 100)] }
   for n in 0..99 { ladder += [(n, n + 1), (n + 100, n + 101)] }
@@ -30,7 +30,7 @@ fn pairs(links: Links) -> List<(Int, Int)> {
   links.filter(((a, b)) => a != b).map(((a, b)) => (Int(a), Int(b)))
 }
 
-test "it agrees with walking each route" (pipes: Links, tanks: Links, ins: Points, outs: Points) {
+test "unused links match a full walk" (pipes: Links, tanks: Links, ins: Points, outs: Points) {
   (inlets, outlets) = (ins.map(point => Int(point)), outs.map(point => Int(point)))
   edges = pairs(pipes).flat_map(((a, b)) => [(a, b), (b, a)]) + pairs(tanks)
   expect unused(8, pairs(pipes), pairs(tanks), inlets, outlets)

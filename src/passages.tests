@@ -2,7 +2,7 @@
 import ./printed { entries_under, history }
 import ./tank_cellar { beer_in, of_tank, report_of, unrinsed, warnings, washed }
 
-test "either pump's readings count for the whole line" {
+test "when liquid passes through a tank, either pump's readings count for the whole line" {
   log = washed.replace("temp R", each("temp R", "temp S"))
   expect entries_under(report_of(log), "Transfers and cleaning cycles").last()
     == "S, supply, BBT, R, return: flushed, now clean"
@@ -71,7 +71,7 @@ test "a return pump may run on for as long as the pause, in the tank that was wa
     == ["R ran for 1m with no liquid to draw"]
 }
 
-test "it may run on beside a pump that has liquid, but doesn't excuse one that has none" {
+test "a return pump may run on beside a pump that has liquid, but doesn't excuse a dry one" {
   log = supply_stopped + "06:31 start Q\n06:35 stop Q R"
   expect warnings(log, "pump Q mains r2") == []
   expect warnings(log, "port cap\npump Q cap r2") == ["R, Q ran for 4m with no liquid to draw"]
@@ -86,14 +86,14 @@ test "beer that only may be in a tank stops a wash from passing through" {
   expect warnings(log).has("water went into BBT, which held beer")
 }
 
-test "but the supply line gets no credit that it would lose if the tank were empty" {
+test "beer that only may be in a tank gives its supply line no credit that an empty tank wouldn't" {
   log = maybe_beer + washed.replace("temp R", "temp R 75C; temp S")
   slip = each("06:15 temp R 60C", "06:15 close dump\n06:16 open dump")
   ending = history(report_of(log.replace("\n06:25", "\n{slip}\n06:25")), "pipe supply").last()
   expect ending is some(line) and line.starts_with("as the log ends: unwashed")
 }
 
-test "and a branch off that tank is dirtied as it would be then" {
+test "a branch off a tank that only may have beer is dirtied as if the tank were empty" {
   report = report_of(maybe_beer + washed, "port cap\npipe leg BBT cap")
   expect history(report, "pipe leg").last() is some(line) and line.contains("unrinsed")
 }

@@ -57,7 +57,7 @@ test "a chemical gets a warning if it goes into a tank that holds something" {
     is [Warning { problem: :spill(_, Terminal { is_in_doubt: true, .. }, _), .. }]
 }
 
-test "so does a chemical that needs no rinsing" {
+test "a chemical that needs no rinsing gets a warning if it goes into beer" {
   recipe = "{small_cellar.recipe_text}\nchemical peracetic no-rinse"
   log = "06:00 fill BBT beer; fill lye peracetic; open C T; start P; stop P"
   expect small_cellar.with_log(log, recipe: recipe).played().warnings
@@ -106,7 +106,7 @@ test "beer tops up a checked tank that has beer, until the log fills or empties 
   expect top_ups(first_beer + second_beer.replace("stop P", "{gone}; stop P")) == [false, false]
 }
 
-test "nothing else is topped up, and only beer tops up" {
+test "only a checked tank is topped up, and only by beer" {
   expect played(first_beer + second_beer).runs.all(run => run.tops_up.is_empty())
   expect top_ups(first_beer + second_beer.replace("open 2", "open W")) == [false, false]
 }
@@ -117,7 +117,7 @@ test "beer that only may be in a tank can't be topped up" {
   expect top_ups(log + second_beer) == [false, false]
 }
 
-test "nor can beer from a tank that only may have had any" {
+test "beer from a tank that only may have had any can't be topped up" {
   maybe_filled = "05:00 fill FV1 water; unknown V; start Q; stop Q\n"
   expect top_ups(maybe_filled + first_beer + second_beer, "pump Q FV2 q\nvalve V q FV1")
     == [false, false, false]

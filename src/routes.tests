@@ -60,7 +60,7 @@ type Point = Int where 0 <= it < 9
 type Links = List<(Point, Point)> where it.size <= 12
 type Points = List<Point> where it.size <= 3
 
-test "so do networks with several inlets and outlets" (links: Links, ins: Points, outs: Points) {
+test "many inlets and outlets match a full walk" (links: Links, ins: Points, outs: Points) {
   pairs = links.map(((a, b)) => (Int(a), Int(b)))
   check_against_model(9, pairs, ins.map(point => Int(point)), outs.map(point => Int(point)))
 }

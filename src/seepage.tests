@@ -21,7 +21,7 @@ test "a chemical that may be pumped into a tank gets into whatever may be open t
   expect report_of(log, leg).lines()[2] == report_of(closed, leg).lines()[2]
 }
 
-test "but not by its ball, by a closed valve, once the pump has stopped, or if it needs no rinse" {
+test "no chemical leaves a tank by a ball or a closed valve, once its pump stops, or if no-rinse" {
   sprayed = "06:00 open low c b-in; start S\n06:10 stop S"
   untouched: Text = "as the log ends: unwashed"
   expect leg_after(sprayed, leg.replace("BBT", "top")) == untouched
@@ -34,7 +34,7 @@ test "water that drains by gravity rinses nothing" {
   expect leg_after(log, "valve low BBT g\npipe leg g floor") == "as the log ends: {unrinsed}"
 }
 
-test "it gets into another checked tank, but goes no further, and leaves its own tank alone" {
+test "a chemical seeps into another checked tank but no further, and leaves its own tank alone" {
   log = "06:00 open low c b-in; start S\n06:10 stop S"
   more = "tank next empty\nball crown next\nvalve low BBT next\npipe leg next floor\nball rose lye"
   report = report_of(log, more)
@@ -46,7 +46,7 @@ test "it gets into another checked tank, but goes no further, and leaves its own
 // Q fills BBT through a line of its own.
 fn second_line(supply: Str) -> Text { "pump Q {supply} q\npipe leg q BBT" }
 
-test "water that's pumped into the tank meanwhile rinses its line only once the chemical stops" {
+test "water that's pumped into a tank beside a chemical rinses its line only once that stops" {
   start = each("start S Q", "start Q S", "start Q\n06:05 start S", "start S\n06:05 start Q")
   log = "06:00 open c spray; {start}\n06:20 stop S\n06:23 stop Q"
   expect leg_after(log, second_line("mains"))
@@ -54,14 +54,14 @@ test "water that's pumped into the tank meanwhile rinses its line only once the 
   expect not leg_after(log.replace("06:23", "06:25"), second_line("mains")).contains("unrinsed")
 }
 
-test "beer that's going into the tank meanwhile is flagged for its line" {
+test "beer that's going into a tank as a chemical is sprayed in is flagged for its line" {
   start = each("start S Q", "start Q S", "start Q\n06:05 start S")
   report = report_of("06:00 open c spray; {start}\n06:20 stop S Q", second_line("FV"))
   expect entries_under(report, "Flagged beer")
     .any(line => line.starts_with("went through leg: ") and line.contains("unrinsed"))
 }
 
-test "so is beer that's being drawn from the tank, even if that may have had the chemical already" {
+test "beer that's drawn from a tank as a chemical is sprayed in is flagged, even if it had some" {
   earlier = each("", "05:30 open c waste; unknown b-in; start S; stop S; close c waste b-in")
   log = "05:20 fill BBT beer\n{earlier}\n06:00 open bottom dump; start R\n"
     + "06:05 open c spray; start S\n06:10 stop S R"

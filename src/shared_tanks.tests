@@ -26,7 +26,7 @@ test "a chemical that's pumped into water as that's recirculated leaves the tank
   expect of_tank(log, ring).last() == "as the log ends: {unrinsed}"
 }
 
-test "topping up a tank that's recirculated doesn't come between its readings" {
+test "adding cleaning liquid to a tank that's recirculated doesn't come between its readings" {
   top_up = each("fill BBT caustic", "open w b-in; start S; stop S; close w b-in")
   log = recirculated.replace("\n06:25", "\n06:10 {top_up}; open back; close back\n06:25")
   expect of_tank(log, ring)
@@ -68,7 +68,7 @@ test "an unknown valve between two pumps doesn't hide that they spoil a tank for
   expect flags(log + beer_in.replace(" S", " S Q"), second).size == if is_top_up { 0 } else { 1 }
 }
 
-test "nor does one on its outlet hide that water got in during a transfer" {
+test "an unknown valve on a tank's outlet doesn't hide that water got in during a transfer" {
   slip = "09:10 {each("close", "unknown")} bottom; open rouse push; start R; stop R"
   log = beer_in.replace("09:45", "{slip}\n09:11 open waste\n09:45")
   entries = of_tank("05:00 close push\n{washed}{log}", "valve push mains r0")

@@ -542,7 +542,7 @@ test "a tank whose only way through is out by its ball gets no credit" {
   expect outcome(layout, dated(log)) == Outcome { is_all_clear: false, report: expected }
 }
 
-test "nor does a filled tank with no pump between its outlet and its ball" {
+test "a filled tank with no pump between its outlet and its ball gets no credit" {
   layout = """
     tank vat water
     tank FV beer
@@ -693,7 +693,7 @@ test "caustic that's sprayed into a tank gets into the line from its open bottom
   expect outcome(layout, dated(log)) == Outcome { is_all_clear: false, report: expected }
 }
 
-test "and into a line that's open to a tank while it's recirculated" {
+test "caustic that's recirculated in a tank gets into a line that's open to it" {
   layout = """
     {tank_cellar.layout_text}
     valve round r2 top

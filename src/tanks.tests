@@ -61,7 +61,7 @@ test "a fill with beer is an entry and a warning, and leaves the tank plain unwa
   expect warnings(log) == ["BBT was filled with beer while it was unwashed since transfer 1"]
 }
 
-test "another fill doesn't split a cycle's entry, and doesn't count in one that's over" {
+test "a fill with a cleaner doesn't split a cycle's entry, and doesn't count in one that's over" {
   sprayed = "06:00 open w spray; start S\n06:05 stop S; fill BBT caustic\n"
   entry = "06:00 cycle 1: no credit unless sprayed and drained, now"
   expect of_tank(sprayed)[0] == "{entry} unwashed"

@@ -86,7 +86,7 @@ test "a second beer tops up a tank, through a line that was washed again" {
   expect after_tank_wash(dated(log)) == Outcome { is_all_clear: true, report: expected }
 }
 
-test "the line is flagged if it isn't washed between the two" {
+test "a top-up's line is flagged if it isn't washed between the two beers" {
   log = """
     09:00 open f b-in; start S
     09:45 stop S; close f b-in
@@ -147,7 +147,7 @@ test "the line is flagged if it isn't washed between the two" {
   expect after_tank_wash(dated(log)) == Outcome { is_all_clear: false, report: expected }
 }
 
-test "the same beer tops it up after the hold time" {
+test "the same beer tops up a tank after the hold time" {
   log = """
     09:00 open f b-in; start S
     09:45 stop S; close f b-in
@@ -344,7 +344,7 @@ test "beer that goes in after `empty` is no top-up" {
   expect after_tank_wash(dated(log)) == Outcome { is_all_clear: false, report: expected }
 }
 
-test "nor is a fill with beer" {
+test "a fill with beer is no top-up" {
   log = """
     09:00 open f b-in; start S
     09:45 stop S; close f b-in
@@ -477,7 +477,7 @@ test "beer that has been pumped out can't be topped up" {
     == Outcome { is_all_clear: false, report: expected }
 }
 
-test "beer that has only been roused can" {
+test "beer that has only been roused can be topped up" {
   log = """
     09:00 open f b-in; start S
     09:45 stop S; close f b-in
@@ -554,7 +554,7 @@ test "beer that has only been roused can" {
   expect after_tank_wash(dated(log)) == Outcome { is_all_clear: true, report: expected }
 }
 
-test "unless an unknown valve may have let some out" {
+test "roused beer can't be topped up if an unknown valve may have let some out" {
   log = """
     09:00 open f b-in; start S
     09:45 stop S; close f b-in

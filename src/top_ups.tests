@@ -54,7 +54,7 @@ test "a top-up is flagged for what was wrong as the first beer went in" {
     == [stood, stood]
 }
 
-test "and for a chemical that has got in since, unless that needs no rinsing" {
+test "a top-up is flagged for a chemical that followed the first beer, unless it needs no rinsing" {
   slip = "10:00 open c b-in; start S; stop S; close c b-in\n"
   expect flags(washed + beer_in + slip + second_beer)
     == ["went into BBT: unrinsed (caustic needs another 5m of rinsing)"]
@@ -125,14 +125,14 @@ test "beer can't be topped up once any may have been pumped to a drain or anothe
     == ["went into BBT: unwashed"]
 }
 
-test "the tank still holds that beer, so no wash counts for it until it's emptied" {
+test "a tank still holds beer that was pumped out, so no wash counts for it until it's emptied" {
   drawn = washed + beer_in + "09:50 open bottom dump; start R; stop R\n"
   rewashed = washed.replace("06:", "10:") + second_beer
   expect flags(drawn + rewashed).size == 1
   expect flags(drawn + "09:55 empty BBT\n" + rewashed) == []
 }
 
-test "it can if it only went back into the tank, had no way out, or left with no pump" {
+test "beer can be topped up if it only went back into its tank, had no way out, or left unpumped" {
   slip =
     each("open bottom rouse; start R; stop R", "open bottom; start R; stop R", "open bottom dump")
   expect flags(washed + beer_in + "10:00 {slip}\n" + second_beer) == []
@@ -147,7 +147,7 @@ test "beer that's already going in keeps its verdict, even if its route changes"
     == ["went into BBT: unwashed since transfer 2"]
 }
 
-test "but not beer that starts as the tank is drawn on, or that's resumed afterwards" {
+test "beer is no top-up if it starts as the tank is drawn on, or is resumed afterwards" {
   both = second_beer.replace("start S", "open bottom dump; start {each("S R", "R S")}")
   expect flags(washed + beer_in + both) == [since_first]
   resumed = "11:10 stop S; open bottom dump; start R; stop R; start S\n11:30"

@@ -80,7 +80,7 @@ test "a section that's called clean is clean however the unknown valves stood" {
   expect clean_despite_doubt > 100
 }
 
-test "the same goes for hoses, any recipe, and valves that the log never mentions" {
+test "an unknown valve never helps with hoses, any recipe, or valves that the log never mentions" {
   set_time_limit(120s)
   var clean_hoses = 0, clean_beside_unmentioned = 0
   for seed in 0..3000 {
@@ -105,7 +105,7 @@ fn unclean_fills(result: Audit) -> List<Moment> {
     .map(warning => warning.at)
 }
 
-test "and for checked tanks" {
+test "an unknown valve never helps a checked tank, or hides the warning for a fill" {
   set_time_limit(120s)
   var clean_tanks = 0
   for seed in 0..2000 {
