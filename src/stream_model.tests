@@ -16,6 +16,12 @@ pub data State {
   apart: List<Stream> = [],  // What the streams would be if no liquid passed through a tank.
 }
 
+pub fn State.new(parts: [Part]) -> State {
+  contents = Map.of(tanks, tank => (tank, random_cellar.first_contents(tank)))
+  brews = Map.of(tanks, tank => (tank, brews_in(tank, contents[tank])))
+  State { parts, contents, brews }
+}
+
 pub fn State.apply(edit self, line: Line) {
   name = line.operands[0]
   match line.verb {
@@ -35,7 +41,7 @@ pub fn State.apply(edit self, line: Line) {
   }
 }
 
-pub fn brews_in(name: Text, contents: [Text]) -> Set<Text> {
+fn brews_in(name: Text, contents: [Text]) -> Set<Text> {
   if contents.has("beer") { Set.of([name]) } else { Set() }
 }
 
@@ -210,6 +216,11 @@ pub fn State.is_hollow(self, tank: Text) -> Bool {
   @contents[tank].is_empty() or @unmeasured.has(tank)
 }
 
+pub fn State.rinse_out(edit self, tank: Text) {
+  @contents[tank].clear()
+  _ = @unmeasured.swap_remove(tank)
+}
+
 // The places that a running pump's routes end at, on one side of it.
 fn ends_of(sides: [Route]) -> List<Text> { sides.map(route => route.end()) }
 
@@ -345,4 +356,28 @@ fn sections_of(parts: [Part], checked: [Text]) -> Set<Text> {
     parts.filter(part => part.kind != "valve").map(part => part.name)
       + ends.filter(end => checked.has(end))
   )
+}
+
+// All that tells one flow from another, apart from its beers. The lists are each in a fixed order.
+pub data Shape {
+  on_a_route: List<Text>,
+  dead_ends: List<Text>,
+  tanks_met: List<Text>,
+  seeped_into: List<Text>,
+  sources: List<Text>,
+  destinations: List<Text>,
+  liquids: List<Text>,
+}
+
+pub fn State.shape_of(self, stream: Stream, checked: [Text]) -> Shape {
+  sections = stream.parts.filter(part => part.kind != "valve").map(part => part.name).sorted()
+  Shape {
+    on_a_route: sections.filter(name => stream.on_a_route.has(name)),
+    dead_ends: sections.filter(name => not stream.on_a_route.has(name)),
+    tanks_met: checked.filter(tank => @meeting(tank, stream, stream) is not none),
+    seeped_into: @seeped_into(stream, checked).keys().sorted(),
+    sources: stream.sources.keys().sorted(),
+    destinations: Set.of(stream.vessels_filled()).keys().sorted(),
+    liquids: @liquids_of(stream).sorted(),
+  }
 }
