@@ -123,9 +123,9 @@ These are the ones that neither SPEC.md nor README.md gives.
   unrinsed, and a return pump that runs by itself meanwhile draws it. So if a tank is rinsed in
   bursts, with its return pump running between them, each drain-down of a chemical restarts the
   return line's rinse.
-- A return pump that runs on is spared its warning only if no unknown valve decides that liquid
-  passed through the tank, or that the pump drains it. One that's started before the supply is
-  warned of.
+- A return pump that runs on gets no warning if that ends within `pause` after liquid passed through
+  the tank that it drains. No unknown valve may decide that it passed, or that the pump drains it.
+  One that's started before the supply is warned of.
 
 ### Other flows in a checked tank
 - If several flows recirculate a tank, only the one whose pump started first flushes it. None does
