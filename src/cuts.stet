@@ -47,8 +47,8 @@ fn may_spoil_itself(layout: Layout, flow: Flow) -> Bool {
 // beer's line by way of a tank, or in a cleaning flow's line that's among the beer's dead ends.
 fn spoils(layout: Layout, flow: Flow, beer: Flow) -> Bool {
   if not beer.has_beer() { return false }
-  (flow.needs_rinsing() and (meets_tank_of(layout, flow, beer) or seeps_into(flow, beer)))
-    or (not flow.seepage.is_empty() and seeps_into(beer, flow))
+  (flow.needs_rinsing() and (meets_tank_of(layout, flow, beer) or has_in_dead_end(flow, beer)))
+    or (not flow.seepage.is_empty() and has_in_dead_end(beer, flow))
 }
 
 // Whether a flow meets a checked tank that the beer may be going into.
@@ -61,6 +61,6 @@ fn meets_tank_of(layout: Layout, flow: Flow, beer: Flow) -> Bool {
 }
 
 // Whether the other flow's line is among this one's dead ends.
-fn seeps_into(flow: Flow, other: Flow) -> Bool {
+fn has_in_dead_end(flow: Flow, other: Flow) -> Bool {
   flow.sections.any(met => met.reach is :dead_end and other.pumps.has(met.section))
 }
